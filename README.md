@@ -1,0 +1,3 @@
+# acquire
+
+A Stet package that works out an expert's unstated constraints by asking about examples.
