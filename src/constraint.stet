@@ -1,0 +1,98 @@
+// The kinds of constraint, and what it takes to break one.
+import ./example { Example, Variable }
+
+// How the first of two values stands to the second.
+pub type Relation =
+  | equal
+  | different
+  | before     // The first is less.
+  | not_after  // The first is less, or they're equal.
+  | adjacent   // They differ by exactly 1.
+  | not_adjacent
+  | apart(Int)   // They differ by at least this much.
+  | within(Int)  // They differ by at most this much.
+
+// What one value has to be.
+pub type Limit = exactly(Int) | other_than(Int) | at_least(Int) | at_most(Int)
+
+// A constraint of the caller's own. `holds` is given the values of `variables`, in that order.
+pub data Custom { name: Text, variables: List<Variable>, holds: fn([Int]) -> Bool }
+
+pub type Constraint = pair(Variable, Relation, Variable) | single(Variable, Limit) | custom(Custom)
+
+Constraint is Shown {
+  fn text(self) -> Text {
+    match self {
+      :pair(first, relation, second) => "{first} {relation.words()} {second}"
+      :single(variable, limit) => "{variable} {limit.words()}"
+      :custom(custom) => "{custom.name}({custom.variables.map(each => each.name).join(", ")})"
+    }
+  }
+}
+
+// An example breaks a constraint only if it shows all of that constraint's variables.
+pub fn Constraint.is_broken_by(self, example: Example) -> Bool {
+  match self {
+    :pair(first, relation, second) =>
+      example.get(first) is some(a) and example.get(second) is some(b) and not relation.holds(a, b)
+    :single(variable, limit) => example.get(variable) is some(value) and not limit.holds(value)
+    :custom(custom) => {
+      values = custom.variables.filter_map(variable => example.get(variable))
+      values.size == custom.variables.size and not custom.holds(values)
+    }
+  }
+}
+
+pub fn Constraint.variables(self) -> List<Variable> {
+  match self {
+    :pair(first, _, second) => [first, second]
+    :single(variable, _) => [variable]
+    :custom(custom) => custom.variables
+  }
+}
+
+fn Relation.holds(self, first: Int, second: Int) -> Bool {
+  // Two Ints can be further apart than an Int can hold.
+  distance = i128(max(first, second)) - i128(min(first, second))
+  match self {
+    :equal => first == second
+    :different => first != second
+    :before => first < second
+    :not_after => first <= second
+    :adjacent => distance == 1
+    :not_adjacent => distance != 1
+    :apart(least) => distance >= least
+    :within(most) => distance <= most
+  }
+}
+
+fn Relation.words(self) -> Text {
+  match self {
+    :equal => "equal to"
+    :different => "different from"
+    :before => "before"
+    :not_after => "not after"
+    :adjacent => "adjacent to"
+    :not_adjacent => "not adjacent to"
+    :apart(least) => "at least {least} from"
+    :within(most) => "within {most} of"
+  }
+}
+
+fn Limit.holds(self, value: Int) -> Bool {
+  match self {
+    :exactly(required) => value == required
+    :other_than(forbidden) => value != forbidden
+    :at_least(low) => value >= low
+    :at_most(high) => value <= high
+  }
+}
+
+fn Limit.words(self) -> Text {
+  match self {
+    :exactly(required) => "exactly {required}"
+    :other_than(forbidden) => "other than {forbidden}"
+    :at_least(low) => "at least {low}"
+    :at_most(high) => "at most {high}"
+  }
+}

@@ -1,0 +1,44 @@
+// Variables, and the examples that give values to some or all of them.
+
+// Something that an example gives a value to, such as the hour of a talk. `Pool.add_variable` makes
+// one, and `position` counts the variables that were added before it.
+pub type Variable { pub readonly position: Size, pub readonly name: Text }
+
+Variable is Equal
+
+Variable is Shown {
+  fn text(self) -> Text { @name }
+}
+
+internal fn Variable.new(position: Size, take name: Text) -> Variable {
+  Variable { position, name }
+}
+
+// Values for some or all of a pool's variables. Both lists are indexed by a variable's position.
+pub type Example { variables: Frozen<List<Variable>>, values: List<Int?> }
+
+Example is Equal
+
+Example is Shown {
+  fn text(self) -> Text {
+    @entries().map(((variable, value)) => "{variable}={value}").join(", ")
+  }
+}
+
+// Returns an example that shows none of these variables yet.
+internal fn Example.blank(take variables: List<Variable>) -> Example {
+  values = List<Int?>.filled(variables.size, none)
+  Example { variables: Frozen.of(variables), values }
+}
+
+// Returns a variable's value, or none if the example leaves it out.
+pub fn Example.get(self, variable: Variable) -> Int? { @at(variable.position) }
+
+// Returns the variables that the example shows, with their values, in the order they were declared.
+pub fn Example.entries(self) -> List<(Variable, Int)> {
+  @variables.filter_map(variable => (variable, try @get(variable)))
+}
+
+internal fn Example.at(self, position: Int) -> Int? { try @values.get(position) }
+
+internal fn Example.set(edit self, position: Size, value: Int?) { @values[position] = value }
