@@ -4,7 +4,10 @@ pub module
 
 import ./src/constraint
 import ./src/example
+import ./src/pool
 
+pub type Pool = pool.Pool
+pub type PoolError = pool.PoolError
 pub type Variable = example.Variable
 pub type Example = example.Example
 pub type Constraint = constraint.Constraint

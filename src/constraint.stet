@@ -51,6 +51,16 @@ pub fn Constraint.variables(self) -> List<Variable> {
   }
 }
 
+// Returns the same constraint with its two variables swapped, if their order makes no difference.
+internal fn Constraint.mirror(self) -> Constraint? {
+  :pair(first, relation, second) = self else return none
+  match relation {
+    :before | :not_after => none
+    :equal | :different | :adjacent | :not_adjacent | :apart(_) | :within(_) =>
+      :pair(second, relation, first)
+  }
+}
+
 fn Relation.holds(self, first: Int, second: Int) -> Bool {
   // Two Ints can be further apart than an Int can hold.
   distance = i128(max(first, second)) - i128(min(first, second))

@@ -1,0 +1,80 @@
+// What the caller declares: variables, their values, and the candidate constraints.
+import ./constraint { Constraint, Relation }
+import ./example { Example, Variable }
+
+pub type PoolError =
+  | duplicate_name(Text)
+  | no_values(Text)
+  | unknown_variable(Text)
+  | no_variables(Text)
+
+PoolError is Shown {
+  fn text(self) -> Text {
+    match self {
+      :duplicate_name(name) => "there's already a variable called {name}"
+      :no_values(name) => "the variable {name} has no values"
+      :unknown_variable(name) => "the variable {name} belongs to another pool"
+      :no_variables(name) => "the constraint {name} has no variables"
+    }
+  }
+}
+
+pub type Pool {
+  pub readonly variables: List<Variable>,
+  pub readonly candidates: List<Constraint>,
+  domains: List<List<Int>>,  // Each variable's values, by its position.
+  names: Set<Text>,
+  candidates_by_text: Map<Text, List<Constraint>>,  // Finds a repeated candidate without a scan.
+}
+
+pub fn Pool.new() -> Pool {
+  Pool { variables: [], candidates: [], domains: [], names: Set(), candidates_by_text: Map() }
+}
+
+// Declares a variable and the values that it can take. A repeated value counts once.
+pub fn Pool.add_variable(edit self, name: Str, values: [Int]) -> Variable fails PoolError {
+  if values.is_empty() { fail :no_values(name) }
+  if not @names.add(name) { fail :duplicate_name(name) }
+
+  variable = Variable.new(@variables.size, name)
+  @variables.push(variable)
+  @domains.push(Set.of(values).keys())
+  variable
+}
+
+// Adds a candidate, unless the pool has it already. "b different from a" counts as a repeat of
+// "a different from b", since no answer could ever confirm one of two such twins.
+pub fn Pool.add(edit self, candidate: Constraint) fails PoolError {
+  variables = candidate.variables()
+  if variables.is_empty() { fail :no_variables("{candidate}") }
+  @check_declared(variables)
+
+  if @has(candidate) or (candidate.mirror() is some(twin) and @has(twin)) { return }
+  @candidates_by_text.get_or_insert("{candidate}", []).push(candidate)
+  @candidates.push(candidate)
+}
+
+// Adds each relation between each two of the variables, in both directions if those differ.
+pub fn Pool.add_pairs(edit self, variables: [Variable], relations: [Relation]) fails PoolError {
+  @check_declared(variables)
+
+  for index, second in variables {
+    for first in variables[..index] {
+      if first == second { continue }
+      for relation in relations {
+        @add(:pair(first, relation, second))
+        @add(:pair(second, relation, first))
+      }
+    }
+  }
+}
+
+fn Pool.has(self, candidate: Constraint) -> Bool {
+  @candidates_by_text.get("{candidate}") is some(alike) and alike.has(candidate)
+}
+
+fn Pool.check_declared(self, variables: [Variable]) fails PoolError {
+  for variable in variables {
+    if @variables.get(variable.position) != variable { fail :unknown_variable(variable.name) }
+  }
+}
