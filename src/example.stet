@@ -42,3 +42,13 @@ pub fn Example.entries(self) -> List<(Variable, Int)> {
 internal fn Example.at(self, position: Int) -> Int? { try @values.get(position) }
 
 internal fn Example.set(edit self, position: Size, value: Int?) { @values[position] = value }
+
+// Returns the positions of the variables that the example shows, in order.
+internal fn Example.shown(self) -> List<Size> {
+  var positions = List<Size>()
+  for position, value in @values {
+    if value is not none { positions.push(position) }
+  }
+
+  positions
+}

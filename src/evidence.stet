@@ -1,0 +1,97 @@
+// What the answers so far say about each candidate. A candidate's id is its position in the pool.
+import ./constraint { Constraint }
+import ./example { Example }
+
+internal type Status = undecided | confirmed | eliminated
+
+// A refused example that has been narrowed as far as it goes.
+internal data Cause {
+  example: Example,
+  positions: List<Size>,     // The variables that it shows.
+  explanations: List<Size>,  // The remaining candidates that it breaks.
+}
+
+internal fn Cause.is_gap(self) -> Bool { @explanations.is_empty() }
+
+internal fn Cause.is_only_explained_by(self, id: Size) -> Bool {
+  @explanations.has(id) and @explanations.all(other => other == id)
+}
+
+internal type Evidence {
+  internal readonly candidates: List<Constraint>,
+  internal readonly statuses: List<Status>,
+  internal readonly accepted: List<Example>,
+  internal readonly causes: List<Cause>,
+}
+  claim @statuses.size == @candidates.size
+
+  // A candidate is eliminated exactly when an accepted example breaks it.
+  claim every id, candidate in @candidates {
+    (@statuses[id] == :eliminated) == @accepted.any(example => candidate.is_broken_by(example))
+  }
+
+  // A cause is explained by all the remaining candidates that it breaks, and by nothing else.
+  claim every cause in @causes {
+    every id in cause.explanations { id < @candidates.size }
+  }
+  claim every cause in @causes {
+    every id, candidate in @candidates {
+      cause.explanations.has(id)
+        == (@statuses[id] != :eliminated and candidate.is_broken_by(cause.example))
+    }
+  }
+
+  // A confirmed candidate is the only explanation of some refusal.
+  claim every id, status in @statuses {
+    if status == :confirmed { @causes.any(cause => cause.is_only_explained_by(id)) }
+  }
+
+internal fn Evidence.new(take candidates: List<Constraint>) -> Evidence {
+  statuses = List.filled(candidates.size, Status.undecided)
+  Evidence { candidates, statuses, accepted: [], causes: [] }
+}
+
+// Returns the remaining candidates that an example breaks.
+internal fn Evidence.broken_by(self, example: Example) -> List<Size> {
+  claim every id in result { id < @candidates.size }
+  claim every id, candidate in @candidates {
+    result.has(id) == (@statuses[id] != :eliminated and candidate.is_broken_by(example))
+  }
+
+  var broken = List<Size>()
+  for id, candidate in @candidates {
+    if @statuses[id] != :eliminated and candidate.is_broken_by(example) { broken.push(id) }
+  }
+
+  broken
+}
+
+// Records an accepted example, and eliminates each candidate that it breaks. A cause that loses its
+// last explanation becomes a gap.
+internal fn Evidence.accept(edit self, example: Example) {
+  claim @accepted == old @accepted + [example]
+
+  for id, candidate in @candidates {
+    if @statuses[id] != :eliminated and candidate.is_broken_by(example) {
+      @statuses[id] = :eliminated
+    }
+  }
+
+  for edit cause in @causes {
+    cause.explanations.retain(id => @statuses[id] != :eliminated)
+  }
+
+  @accepted.push(example)
+}
+
+// Records a refused example that has been narrowed.
+internal fn Evidence.add_cause(edit self, example: Example) {
+  explanations = @broken_by(example)
+  @causes.push(Cause { example, positions: example.shown(), explanations })
+}
+
+internal fn Evidence.confirm(edit self, id: Size) {
+  require @causes.any(cause => cause.is_only_explained_by(id))
+
+  @statuses[id] = :confirmed
+}
