@@ -51,6 +51,13 @@ pub fn Constraint.variables(self) -> List<Variable> {
   }
 }
 
+// Returns the positions of the constraint's variables, in order and without repeats.
+internal fn Constraint.scope(self) -> List<Size> {
+  var positions = @variables().map(variable => variable.position).sorted()
+  positions.dedup()
+  positions
+}
+
 // Returns the same constraint with its two variables swapped, if their order makes no difference.
 internal fn Constraint.mirror(self) -> Constraint? {
   :pair(first, relation, second) = self else return none

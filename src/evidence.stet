@@ -66,6 +66,12 @@ internal fn Evidence.broken_by(self, example: Example) -> List<Size> {
   broken
 }
 
+// Whether an example's values at these positions have been accepted together. No values at all
+// can't break a rule, so they count as accepted.
+internal fn Evidence.has_accepted(self, example: Example, positions: [Size]) -> Bool {
+  positions.is_empty() or @accepted.any(earlier => earlier.agrees_with(example, positions))
+}
+
 // Records an accepted example, and eliminates each candidate that it breaks. A cause that loses its
 // last explanation becomes a gap.
 internal fn Evidence.accept(edit self, example: Example) {

@@ -52,3 +52,14 @@ internal fn Example.shown(self) -> List<Size> {
 
   positions
 }
+
+// Returns the part of the example that shows only these variables.
+internal fn Example.only(self, positions: [Size]) -> Example {
+  var values = List<Int?>.filled(@values.size, none)
+  for position in positions { values[position] = @values[position] }
+  Example { variables: @variables, values }
+}
+
+internal fn Example.agrees_with(self, other: Example, positions: [Size]) -> Bool {
+  positions.all(position => @at(position) == other.at(position))
+}

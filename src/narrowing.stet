@@ -1,0 +1,60 @@
+// Narrows a refused example to its cause, by choosing parts of it to ask about.
+//
+// Nothing is kept between questions. A part that's refused takes the example's place, and one
+// that's accepted goes into the evidence, so either answer leads to a new choice.
+import ./evidence { Evidence }
+import ./example { Example }
+
+// Returns the next part to ask about, or none if every part has been accepted.
+internal fn next_part(evidence: Evidence, refused: Example) -> Example? {
+  positions = try (halve_candidates(evidence, refused) else halve_variables(evidence, refused))
+  refused.only(positions)
+}
+
+// Chooses variables that break about half of the candidates that could be to blame. Returns none
+// if no part of the example breaks one.
+fn halve_candidates(evidence: Evidence, refused: Example) -> List<Size>? {
+  shown_count = refused.shown().size
+  var scopes = evidence.broken_by(refused).map(id => evidence.candidates[id].scope())
+  scopes.sort_by_int(scope => scope.size)
+
+  // Line the variables up as the candidates mention them. `lengths` says how much of that line it
+  // takes to break each candidate, and leaves out those that take the whole example.
+  var ranks = Map<Size, Size>(), lengths = List<Size>()
+  for scope in scopes {
+    var length: Size = 0
+    for position in scope {
+      length = max(length, ranks.get_or_insert(position, ranks.size) + 1)
+    }
+
+    if length < shown_count { lengths.push(length) }
+  }
+
+  if lengths.is_empty() { return none }
+  lengths.sort()
+  ranks.keys()[..lengths[min((scopes.size - 1) / 2, lengths.size - 1)]]
+}
+
+// Searches the variables themselves, since the cause may be a rule that isn't in the pool. Returns
+// none if the example is known to be accepted without any one of them.
+fn halve_variables(evidence: Evidence, refused: Example) -> List<Size>? {
+  shown = refused.shown()
+  var needed = List<Size>(), doubtful = List<Size>()
+  for position in shown {
+    others = shown.filter(other => other != position)
+    if evidence.has_accepted(refused, others) {
+      needed.push(position)
+    } else {
+      doubtful.push(position)
+    }
+  }
+
+  if doubtful.is_empty() { return none }
+
+  // Bisect for the fewest doubtful variables that are refused along with the needed ones. The last
+  // of those is then needed too. Leaving out only the very last isn't known to be accepted, or it
+  // wouldn't be doubtful, so `fewest` stops short of the whole.
+  var fewest = 0
+  while evidence.has_accepted(refused, needed + doubtful[..fewest]) { fewest += 1 }
+  needed + doubtful[..(fewest + doubtful.size - 1) / 2]
+}
