@@ -22,7 +22,7 @@ PoolError is Shown {
 pub type Pool {
   pub readonly variables: List<Variable>,
   pub readonly candidates: List<Constraint>,
-  domains: List<List<Int>>,  // Each variable's values, by its position.
+  internal readonly domains: List<List<Int>>,  // Each variable's values, by its position.
   names: Set<Text>,
   candidates_by_text: Map<Text, List<Constraint>>,  // Finds a repeated candidate without a scan.
 }

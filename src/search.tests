@@ -1,0 +1,58 @@
+import ./constraint { Custom }
+import ./helpers { example_of, pool_of }
+
+const different = 0
+const a_before_b = 1
+const b_before_a = 2
+
+fn two_talks() -> Pool {
+  var pool = pool_of(2, [1, 2])
+  pool.add_pairs(pool.variables, [:different, :before])
+  pool
+}
+
+fn found(pool: Pool, evidence: Evidence, id: Size, novelty: Novelty) -> Text? {
+  var rng = random.new(0)
+  "{try find_breaking(pool, evidence, id, novelty, edit rng)}"
+}
+
+test "a predicted refusal is only asked about when that's wanted, and never twice" {
+  pool = two_talks()
+  var evidence = Evidence.new(pool.candidates)
+  evidence.add_cause(example_of(pool, [1, 1]))
+  expect found(pool, evidence, a_before_b, :unpredicted) == "a=2, b=1"
+  expect found(pool, evidence, different, :unpredicted) is none
+  expect found(pool, evidence, different, :unasked) == "a=2, b=2"
+
+  evidence.add_cause(example_of(pool, [2, 2]))
+  expect found(pool, evidence, different, :unasked) is none
+}
+
+test "a candidate isn't broken at the cost of a confirmed one" {
+  pool = two_talks()
+  var evidence = Evidence.new(pool.candidates)
+  evidence.add_cause(example_of(pool, [2, 1]))
+  evidence.confirm(a_before_b)
+  novelty = each(Novelty.all)
+  expect found(pool, evidence, different, novelty) is none
+  expect found(pool, evidence, b_before_a, novelty) == "a=1, b=2"
+}
+
+test "a gap on fewer variables is avoided" {
+  var pool = pool_of(2, [1, 2])
+  pool.add_pairs(pool.variables, [:different])
+  var evidence = Evidence.new(pool.candidates)
+  evidence.add_cause(example_of(pool, [none, 1]))
+  expect found(pool, evidence, different, each(Novelty.all)) == "a=2, b=2"
+}
+
+fn is_not(values: [Int], forbidden: [Int]) -> Bool { values != forbidden }
+
+test "the only way to break a candidate is found, wherever it is" {
+  var pool = pool_of(4, [1, 2, 3])
+  [a, b, _, d] = pool.variables else panic("there are four")
+  (x, y, z) = (each(1..=3), each(1..=3), each(1..=3))
+  forbidden: List<Int> = [z, x, y, x]
+  pool.add(:custom(Custom { name: "odd", variables: [d, a, b, a], holds: is_not(_, forbidden) }))
+  expect found(pool, Evidence.new(pool.candidates), 0, :unpredicted) == "a={x}, b={y}, d={z}"
+}
