@@ -1,0 +1,81 @@
+fn talks(names: [Str], hours: [Int], relations: [Relation]) -> Pool {
+  var talks = Pool.new()
+  talks.add_pairs(names.map(name => talks.add_variable(name, hours)), relations)
+  talks
+}
+
+fn judge(rules: [Constraint], question: Example) -> Answer {
+  if rules.any(rule => rule.is_broken_by(question)) { :refuse } else { :accept }
+}
+
+fn texts<T: Shown>(items: [T]) -> List<Text> { items.map(item => "{item}") }
+
+test "each candidate ends up confirmed, eliminated or indistinguishable" {
+  day = talks(["a", "b", "c"], [1, 2, 3, 4], [:different, :before, :adjacent])
+  [a, b, c] = day.variables else panic("there are three")
+  report = learn(day, question => judge([:pair(b, :before, a), :pair(b, :adjacent, c)], question))
+
+  expect texts(report.confirmed) == ["b before a", "b adjacent to c"]
+  expect texts(report.indistinguishable) == ["a different from b", "b different from c"]
+  expect report.eliminated.size == 8 and report.undecided.is_empty() and report.gaps.is_empty()
+}
+
+test "a candidate that only follows from a chain of rules is told apart by a partial example" {
+  day = talks(["a", "b", "c"], [1, 2, 3], [:before])
+  [a, b, c] = day.variables else panic("there are three")
+  report = learn(day, question => judge([:pair(a, :before, b), :pair(b, :before, c)], question))
+  expect texts(report.confirmed) == ["a before b", "b before c"]
+  expect report.eliminated.has(:pair(a, :before, c))
+}
+
+test "rules that no full schedule can meet are still learned" {
+  day = talks(["a", "b", "c"], [1, 2], [:different])
+  expect learn(day, question => judge(day.candidates, question)).confirmed == day.candidates
+}
+
+test "a candidate that can't be broken is indistinguishable, and needs no question" {
+  day = talks(["a", "b"], [1, 2], [:within(5)])
+  session = Learner.new(day)
+  expect session.question is none and session.report().indistinguishable == day.candidates
+}
+
+test "an empty pool has nothing to ask" { expect Learner.new(Pool.new()).question is none }
+
+test "a rule about one variable is reported as a gap, and isn't blamed on a pair" {
+  day = talks(["a", "b"], [1, 2], [:before])
+  [a, b] = day.variables else panic("there are two")
+  report =
+    learn(day, question => judge([:single(a, :other_than(1)), :pair(b, :before, a)], question))
+  expect texts(report.gaps) == ["a=1"] and texts(report.confirmed) == ["b before a"]
+}
+
+test "a missing rule isn't mistaken for a candidate that it overlaps" {
+  day = talks(["a", "b"], [1, 2, 3], [:different])
+
+  // The expert only objects to the two talks sharing one particular hour.
+  clash = Learner.new(day).question else panic("the candidate can be broken")
+  report = learn(day, question => if question == clash { :refuse } else { :accept })
+  expect report.eliminated == day.candidates and report.gaps == [clash]
+
+  hasty = Options { refusals_to_confirm: 1 }
+  misled = learn(day, question => if question == clash { :refuse } else { :accept }, hasty)
+  expect misled.confirmed == day.candidates and misled.gaps.is_empty()
+}
+
+test "a session that stops early reports what's still undecided" {
+  day = talks(["a", "b"], [1, 2], [:different])
+  var session = Learner.new(day)
+  session.answer(:refuse)
+  expect session.report().undecided == day.candidates and session.report().gaps.is_empty()
+
+  // The next question shows one variable, and no candidate explains refusing it.
+  part = session.question else panic("the refusal is narrowed")
+  session.answer(:refuse)
+  expect session.report().gaps == [part]
+}
+
+data WentHome {}
+
+test "a failure to get an answer reaches the caller" {
+  expect learn(talks(["a", "b"], [1, 2], [:before]), _ => fail WentHome {}) fails WentHome {}
+}

@@ -1,0 +1,103 @@
+// Chooses what to ask when there's no refusal to narrow, and decides when to confirm a candidate.
+import random { Rng }
+import ./evidence { Evidence }
+import ./example { Example }
+import ./pool { Pool }
+import ./search { find_breaking }
+
+// How far the questions about an undecided candidate have come.
+type Stage =
+  | open
+  | predicted  // Every example that breaks it is expected to be refused.
+  | checked    // That has been tried as often as the caller asked, or in every way that's left.
+
+internal type Planner { stages: List<Stage>, refusals_to_confirm: Int, rng: Rng }
+
+internal fn Planner.new(candidate_count: Size, refusals_to_confirm: Int) -> Planner {
+  // The seed is fixed, so that the same answers always lead to the same questions.
+  Planner {
+    stages: List.filled(candidate_count, Stage.open),
+    refusals_to_confirm,
+    rng: random.new(0),
+  }
+}
+
+// Whether a candidate has been asked about as far as it can be.
+fn Planner.is_done_with(self, id: Size) -> Bool { @stages[id] == :checked }
+
+// Withdraws every prediction, for when a refusal turns out not to be explained by the pool.
+internal fn Planner.reopen(edit self) { @stages.fill(:open) }
+
+// Returns the next question, or none if there's nothing left to learn. On the way, it confirms the
+// candidates that need no more questions.
+internal fn Planner.next_question(edit self, pool: Pool, edit evidence: Evidence) -> Example? {
+  // A suspect explains some refusal. Asking about its own variables takes no narrowing, so the
+  // suspects are finished with first.
+  suspects = find_suspects(evidence)
+  for id, _ in suspects {
+    if @challenge(pool, evidence, id) is some(question) { return question }
+  }
+
+  // Confirming these first saves checking the weaker candidates that they imply.
+  for id, suspicion in suspects {
+    if not suspicion.is_only_explanation { continue }
+    if @double_check(pool, evidence, id, suspicion.refusals) is some(question) { return question }
+    evidence.confirm(id)
+  }
+
+  for id, suspicion in suspects {
+    if suspicion.is_only_explanation { continue }
+    if @double_check(pool, evidence, id, suspicion.refusals) is some(question) { return question }
+  }
+
+  for id, status in evidence.statuses {
+    if status != :undecided or @is_done_with(id) { continue }
+    if @challenge(pool, evidence, id) is some(question) { return question }
+    if @double_check(pool, evidence, id, refusals: 0) is some(question) { return question }
+  }
+
+  none
+}
+
+// Finds an example that breaks a candidate and may yet be accepted.
+fn Planner.challenge(edit self, pool: Pool, evidence: Evidence, id: Size) -> Example? {
+  if @stages[id] != :open { return none }
+  question = find_breaking(pool, evidence, id, :unpredicted, edit @rng)
+  if question is none { @stages[id] = :predicted }
+  question
+}
+
+// Finds another way to break a candidate, in case it's taking the blame for a rule that isn't in
+// the pool.
+fn Planner.double_check(
+  edit self,
+  pool: Pool,
+  evidence: Evidence,
+  id: Size,
+  refusals: Int,
+) -> Example? {
+  if @is_done_with(id) { return none }
+  if refusals < @refusals_to_confirm {
+    if find_breaking(pool, evidence, id, :unasked, edit @rng) is some(question) { return question }
+  }
+
+  @stages[id] = :checked
+  none
+}
+
+// How many refusals a candidate explains, and whether one of them has no other explanation.
+data Suspicion { refusals: Int = 0, is_only_explanation: Bool = false }
+
+fn find_suspects(evidence: Evidence) -> Map<Size, Suspicion> {
+  var suspects = Map<Size, Suspicion>()
+  for cause in evidence.causes {
+    for id in cause.explanations {
+      if evidence.statuses[id] != :undecided { continue }
+      edit suspicion = suspects.get_or_insert(id, Suspicion {})
+      suspicion.refusals += 1
+      if cause.is_only_explained_by(id) { suspicion.is_only_explanation = true }
+    }
+  }
+
+  suspects
+}
