@@ -54,7 +54,8 @@ fn halve_variables(evidence: Evidence, refused: Example) -> List<Size>? {
   // Bisect for the fewest doubtful variables that are refused along with the needed ones. The last
   // of those is then needed too. Leaving out only the very last isn't known to be accepted, or it
   // wouldn't be doubtful, so `fewest` stops short of the whole.
-  var fewest = 0
-  while evidence.has_accepted(refused, needed + doubtful[..fewest]) { fewest += 1 }
-  needed + doubtful[..(fewest + doubtful.size - 1) / 2]
+  var fewest = needed.size
+  line = needed + doubtful
+  while evidence.has_accepted(refused, line[..fewest]) { fewest += 1 }
+  line[..(fewest + line.size - 1) / 2]
 }

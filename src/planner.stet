@@ -4,6 +4,7 @@ import ./evidence { Evidence }
 import ./example { Example }
 import ./pool { Pool }
 import ./search { find_breaking }
+import ./widening { widen }
 
 // How far the questions about an undecided candidate have come.
 type Stage =
@@ -42,6 +43,8 @@ internal fn Planner.next_question(edit self, pool: Pool, edit evidence: Evidence
   for id, suspicion in suspects {
     if not suspicion.is_only_explanation { continue }
     if @double_check(pool, evidence, id, suspicion.refusals) is some(question) { return question }
+
+    // allow(slow-guard): It runs once for each confirmed candidate, and costs less than a question.
     evidence.confirm(id)
   }
 
@@ -52,7 +55,10 @@ internal fn Planner.next_question(edit self, pool: Pool, edit evidence: Evidence
 
   for id, status in evidence.statuses {
     if status != :undecided or @is_done_with(id) { continue }
-    if @challenge(pool, evidence, id) is some(question) { return question }
+    if @challenge(pool, evidence, id) is some(core) {
+      return widen(pool, evidence, core, edit @rng)
+    }
+
     if @double_check(pool, evidence, id, refusals: 0) is some(question) { return question }
   }
 

@@ -1,0 +1,83 @@
+// Adds variables to a question, so that one answer can eliminate many candidates.
+//
+// This is greedy, and never backtracks. It leaves out a variable that has no value that fits, which
+// may cost more questions, but loses nothing that could be learned.
+import random { Rng }
+import ./evidence { Evidence }
+import ./example { Example }
+import ./pool { Pool }
+import ./search { rules_out }
+
+// The ids of the undecided candidates and of the causes that mention one variable.
+data Mentions { candidates: List<Size> = [], causes: List<Size> = [] }
+
+// Gives each of the other variables the value that breaks the most undecided candidates, among
+// those that leave the example a chance of being accepted.
+internal fn widen(pool: Pool, evidence: Evidence, take example: Example, edit rng: Rng) -> Example {
+  for position, mentions in find_mentions(pool, evidence) {
+    if example.at(position) is not none { continue }
+
+    var values = copy pool.domains[position]
+    rng.shuffle(edit values)
+    gap_scopes = gap_scopes_completed_by(evidence, mentions, example, position)
+    var best: Int? = none, most_broken = -1
+    for value in values {
+      example.set(position, value)
+      broken = mentions.candidates.count(id => evidence.candidates[id].is_broken_by(example))
+      if broken > most_broken and has_a_chance(evidence, mentions, gap_scopes, example) {
+        (best, most_broken) = (value, broken)
+      }
+    }
+
+    example.set(position, best)
+  }
+
+  example
+}
+
+// Where there's a gap, nothing says which other values the missing rule forbids. So its variables
+// only get values that have been accepted together, or the expert could be led through every one.
+fn has_a_chance(
+  evidence: Evidence,
+  mentions: Mentions,
+  gap_scopes: Set<List<Size>>,
+  example: Example,
+) -> Bool {
+  gap_scopes.all(scope => evidence.has_accepted(example, scope))
+    and not mentions.causes.any(
+      at => rules_out(evidence, evidence.causes[at], example, :unpredicted)
+    )
+}
+
+fn gap_scopes_completed_by(
+  evidence: Evidence,
+  mentions: Mentions,
+  example: Example,
+  position: Size,
+) -> Set<List<Size>> {
+  var scopes = Set<List<Size>>()
+  for at in mentions.causes {
+    cause = evidence.causes[at]
+    if cause.is_gap()
+        and cause.positions.all(other => other == position or example.at(other) is not none) {
+      scopes.add(cause.positions)
+    }
+  }
+
+  scopes
+}
+
+// The result is indexed by a variable's position.
+fn find_mentions(pool: Pool, evidence: Evidence) -> List<Mentions> {
+  var mentions = List.filled(pool.variables.size, Mentions {})
+  for id, candidate in evidence.candidates {
+    if evidence.statuses[id] != :undecided { continue }
+    for position in candidate.scope() { mentions[position].candidates.push(id) }
+  }
+
+  for at, cause in evidence.causes {
+    for position in cause.positions { mentions[position].causes.push(at) }
+  }
+
+  mentions
+}
