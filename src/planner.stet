@@ -12,7 +12,16 @@ type Stage =
   | predicted  // Every example that breaks it is expected to be refused.
   | checked    // That has been tried as often as the caller asked, or in every way that's left.
 
-internal type Planner { stages: List<Stage>, refusals_to_confirm: Int, rng: Rng }
+internal type Planner {
+  stages: List<Stage>,
+  refusals_to_confirm: Int,
+  rng: Rng,
+  last_widening: Widening? = none,
+}
+
+// The latest widened question. `aim` is how many candidates it was meant to break, or did break if
+// that's fewer, and `cause_count` is how many causes were known then.
+data Widening { aim: Size, cause_count: Size }
 
 internal fn Planner.new(candidate_count: Size, refusals_to_confirm: Int) -> Planner {
   // The seed is fixed, so that the same answers always lead to the same questions.
@@ -55,9 +64,7 @@ internal fn Planner.next_question(edit self, pool: Pool, edit evidence: Evidence
 
   for id, status in evidence.statuses {
     if status != :undecided or @is_done_with(id) { continue }
-    if @challenge(pool, evidence, id) is some(core) {
-      return widen(pool, evidence, core, edit @rng)
-    }
+    if @challenge(pool, evidence, id) is some(core) { return @explore(pool, evidence, core) }
 
     if @double_check(pool, evidence, id, refusals: 0) is some(question) { return question }
   }
@@ -70,6 +77,24 @@ fn Planner.challenge(edit self, pool: Pool, evidence: Evidence, id: Size) -> Exa
   if @stages[id] != :open { return none }
   question = find_breaking(pool, evidence, id, :unpredicted, edit @rng)
   if question is none { @stages[id] = :predicted }
+  question
+}
+
+// Widens a question. An answer says the most when it could go either way, so this aims to break
+// twice as many candidates as last time if that was accepted, and half as many if it was refused.
+fn Planner.explore(edit self, pool: Pool, evidence: Evidence, take core: Example) -> Example {
+  enough = match @last_widening {
+    none => evidence.candidates.size
+    some(last) if evidence.causes.size > last.cause_count => max(last.aim / 2, 1)
+    some(last) => min(last.aim * 2, evidence.candidates.size)
+  }
+
+  question = widen(pool, evidence, core, enough, edit @rng)
+  @last_widening = Widening {
+    aim: min(enough, evidence.broken_by(question).size),
+    cause_count: evidence.causes.size,
+  }
+
   question
 }
 

@@ -12,9 +12,17 @@ import ./search { rules_out }
 data Mentions { candidates: List<Size> = [], causes: List<Size> = [] }
 
 // Gives each of the other variables the value that breaks the most undecided candidates, among
-// those that leave the example a chance of being accepted.
-internal fn widen(pool: Pool, evidence: Evidence, take example: Example, edit rng: Rng) -> Example {
+// those that leave the example a chance of being accepted. Stops once it breaks `enough` of them.
+internal fn widen(
+  pool: Pool,
+  evidence: Evidence,
+  take example: Example,
+  enough: Size,
+  edit rng: Rng,
+) -> Example {
+  var total_broken = evidence.broken_by(example).size
   for position, mentions in find_mentions(pool, evidence) {
+    if total_broken >= enough { break }
     if example.at(position) is not none { continue }
 
     var values = copy pool.domains[position]
@@ -30,6 +38,7 @@ internal fn widen(pool: Pool, evidence: Evidence, take example: Example, edit rn
     }
 
     example.set(position, best)
+    if best is not none { total_broken += most_broken }
   }
 
   example

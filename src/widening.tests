@@ -8,7 +8,7 @@ fn three_talks() -> Pool {
 
 fn widened(pool: Pool, evidence: Evidence, values: [Int?], seed: Int) -> Text {
   var rng = random.new(seed)
-  "{widen(pool, evidence, example_of(pool, values), edit rng)}"
+  "{widen(pool, evidence, example_of(pool, values), pool.candidates.size, edit rng)}"
 }
 
 test "each variable gets the value that breaks the most" (seed: Int) {
@@ -37,4 +37,11 @@ test "a gap's variables only get values that have been accepted" (seed: Int) {
 
   evidence.accept(example_of(pool, [none, none, 3]))
   expect widened(pool, evidence, [2, 2], seed) == "a=2, b=2, c=3"
+}
+
+test "no variable is added once enough is broken" {
+  var pool = pool_of(5, [1]), rng = random.new(0)
+  pool.add_pairs(pool.variables, [:different])
+  question = widen(pool, Evidence.new(pool.candidates), example_of(pool, [1, 1]), 3, edit rng)
+  expect "{question}" == "a=1, b=1, c=1"
 }
