@@ -9,6 +9,7 @@ import ./src/constraint
 import ./src/example
 import ./src/learner
 import ./src/pool
+import ./src/report
 
 pub type RefusalCount = learner.RefusalCount
 
@@ -23,7 +24,7 @@ pub type Custom = constraint.Custom
 pub type Learner = learner.Learner
 pub type Answer = learner.Answer
 pub type Options = learner.Options
-pub type Report = learner.Report
+pub type Report = report.Report
 
 // Asks about examples until there's nothing left to learn. An example may leave variables out, and
 // `ask` should refuse it only if the values that it shows already break a rule.

@@ -13,19 +13,33 @@ fn texts<T: Shown>(items: [T]) -> List<Text> { items.map(item => "{item}") }
 test "each candidate ends up confirmed, eliminated or indistinguishable" {
   day = talks(["a", "b", "c"], [1, 2, 3, 4], [:different, :before, :adjacent])
   [a, b, c] = day.variables else panic("there are three")
-  report = learn(day, question => judge([:pair(b, :before, a), :pair(b, :adjacent, c)], question))
+  found = learn(day, question => judge([:pair(b, :before, a), :pair(b, :adjacent, c)], question))
 
-  expect texts(report.confirmed) == ["b before a", "b adjacent to c"]
-  expect texts(report.indistinguishable) == ["a different from b", "b different from c"]
-  expect report.eliminated.size == 8 and report.undecided.is_empty() and report.gaps.is_empty()
+  expect texts(found.confirmed) == ["b before a", "b adjacent to c"]
+  expect texts(found.indistinguishable) == ["a different from b", "b different from c"]
+  expect found.eliminated.size == 8 and found.undecided.is_empty() and found.gaps.is_empty()
+  expect found.alternatives.is_empty() and found.model == found.confirmed
 }
 
 test "a candidate that only follows from a chain of rules is told apart by a partial example" {
   day = talks(["a", "b", "c"], [1, 2, 3], [:before])
   [a, b, c] = day.variables else panic("there are three")
-  report = learn(day, question => judge([:pair(a, :before, b), :pair(b, :before, c)], question))
-  expect texts(report.confirmed) == ["a before b", "b before c"]
-  expect report.eliminated.has(:pair(a, :before, c))
+  found = learn(day, question => judge([:pair(a, :before, b), :pair(b, :before, c)], question))
+  expect texts(found.confirmed) == ["a before b", "b before c"]
+  expect found.eliminated.has(:pair(a, :before, c))
+}
+
+test "rules that can stand in for each other are reported as alternatives" {
+  day = talks(["a", "b"], [1, 2, 3], [:different, :not_after, :before])
+  [a, b] = day.variables else panic("there are two")
+  found = learn(day, question => judge([:pair(a, :before, b)], question))
+
+  // The expert might as well have had the first two in mind as the third.
+  expect found.confirmed.is_empty()
+  expect texts(found.indistinguishable) == ["a different from b", "a not after b", "a before b"]
+  expect found.alternatives.map(group => texts(group).join(" or ")).sorted()
+    == ["a different from b or a before b", "a not after b or a before b"]
+  expect texts(found.model) == ["a before b"]
 }
 
 test "rules that no full schedule can meet are still learned" {
@@ -44,9 +58,9 @@ test "an empty pool has nothing to ask" { expect Learner.new(Pool.new()).questio
 test "a rule about one variable is reported as a gap, and isn't blamed on a pair" {
   day = talks(["a", "b"], [1, 2], [:before])
   [a, b] = day.variables else panic("there are two")
-  report =
+  found =
     learn(day, question => judge([:single(a, :other_than(1)), :pair(b, :before, a)], question))
-  expect texts(report.gaps) == ["a=1"] and texts(report.confirmed) == ["b before a"]
+  expect texts(found.gaps) == ["a=1"] and texts(found.confirmed) == ["b before a"]
 }
 
 test "a missing rule isn't mistaken for a candidate that it overlaps" {
@@ -54,8 +68,8 @@ test "a missing rule isn't mistaken for a candidate that it overlaps" {
 
   // The expert only objects to the two talks sharing one particular hour.
   clash = Learner.new(day).question else panic("the candidate can be broken")
-  report = learn(day, question => if question == clash { :refuse } else { :accept })
-  expect report.eliminated == day.candidates and report.gaps == [clash]
+  found = learn(day, question => if question == clash { :refuse } else { :accept })
+  expect found.eliminated == day.candidates and found.gaps == [clash]
 
   hasty = Options { refusals_to_confirm: 1 }
   misled = learn(day, question => if question == clash { :refuse } else { :accept }, hasty)

@@ -1,10 +1,10 @@
 // A session with the expert, one question at a time.
-import ./constraint { Constraint }
 import ./evidence { Evidence }
 import ./example { Example }
 import ./narrowing
 import ./planner { Planner }
 import ./pool { Pool }
+import ./report { Report, summarize }
 
 pub type Answer = accept | refuse
 
@@ -15,15 +15,6 @@ pub data Options {
   // many. One is enough if all the expert's rules are in the pool. More make it likelier that a
   // missing rule is reported as a gap, and not mistaken for a candidate on the same variables.
   refusals_to_confirm: RefusalCount = 3,
-}
-
-// Each candidate is in exactly one of the first four lists, in the pool's order.
-pub data Report {
-  confirmed: List<Constraint>,
-  eliminated: List<Constraint>,
-  indistinguishable: List<Constraint>,  // No question can confirm or eliminate these.
-  undecided: List<Constraint>,          // This is empty once the questions have ended.
-  gaps: List<Example>,                  // Refused examples that no remaining candidate explains.
 }
 
 pub type Learner {
@@ -72,30 +63,5 @@ fn Learner.choose_question(edit self) {
 
 // Returns what the answers so far have shown.
 pub fn Learner.report(self) -> Report {
-  var report = Report {
-    confirmed: [],
-    eliminated: [],
-    indistinguishable: [],
-    undecided: [],
-    gaps: @gaps(),
-  }
-
-  for id, candidate in @evidence.candidates {
-    match @evidence.statuses[id] {
-      :confirmed => report.confirmed.push(candidate)
-      :eliminated => report.eliminated.push(candidate)
-      :undecided if @question is none => report.indistinguishable.push(candidate)
-      :undecided => report.undecided.push(candidate)
-    }
-  }
-
-  report
-}
-
-fn Learner.gaps(self) -> List<Example> {
-  var gaps = @evidence.causes.filter(cause => cause.is_gap()).map(cause => cause.example)
-
-  // A caller may stop before a refusal has been narrowed, and still has to hear of it.
-  if @narrowing is some(refused) and @evidence.broken_by(refused).is_empty() { gaps.push(refused) }
-  gaps
+  summarize(@evidence, @narrowing, is_finished: @question is none)
 }

@@ -1,0 +1,135 @@
+// Checks each rule in NOTES.md against brute force, on whole sessions in small random worlds.
+import acquire { Constraint, Learner, Options, Report }
+import random
+import ./world { Values, World, breaks, contains, random_world, values_of }
+
+type Few = Int where 0 <= it <= 3
+
+data Transcript { accepted: List<Values> = [], refused: List<Values> = [] }
+
+// Runs a session, and checks what has to hold after each answer and at the end, whatever the
+// answers are.
+fn run(world: World, refusals_to_confirm: Int, refuses: fn(Values) -> Bool) -> Report {
+  var session = Learner.new(world.pool, Options { refusals_to_confirm }), heard = Transcript {}
+  var report = session.report()
+  while session.question is some(question) {
+    values = values_of(world, question)
+    expect world.examples.has(values) and values.any(value => value is not none)
+    expect not report.confirmed.any(rule => breaks(values, rule))
+
+    // No question comes twice, so there can't be more of them than there are examples.
+    expect not heard.accepted.any(earlier => contains(earlier, values))
+    expect not heard.refused.any(earlier => contains(values, earlier))
+
+    is_refused = refuses(values)
+    if is_refused { heard.refused.push(values) } else { heard.accepted.push(values) }
+    session.answer(if is_refused { :refuse } else { :accept })
+
+    previous = replace(edit report, session.report())
+    expect previous.confirmed.all(rule => report.confirmed.has(rule))
+    check_progress(world, heard, report)
+  }
+
+  check_ending(world, heard, report)
+  report
+}
+
+fn remaining(world: World, heard: Transcript) -> List<Constraint> {
+  world.pool.candidates.filter(rule => not heard.accepted.any(values => breaks(values, rule)))
+}
+
+fn check_progress(world: World, heard: Transcript, report: Report) {
+  left = remaining(world, heard)
+  expect report.eliminated == world.pool.candidates.filter(rule => not left.has(rule))
+  listed = report.confirmed + report.indistinguishable + report.undecided
+  expect listed.size == left.size and left.all(rule => listed.has(rule))
+
+  gaps = report.gaps.map(gap => values_of(world, gap))
+  unexplained = heard.refused.filter(values => not left.any(rule => breaks(values, rule)))
+  expect gaps.all(gap => unexplained.has(gap))
+  expect unexplained.all(values => gaps.any(gap => contains(values, gap)))
+
+  for rule in report.confirmed {
+    expect heard.refused.any(values => left.filter(other => breaks(values, other)) == [rule])
+  }
+}
+
+// Whether the example has been accepted without each one of its values.
+fn is_minimal(heard: Transcript, values: Values) -> Bool {
+  for at, value in values {
+    var part = copy values
+    part[at] = none
+    is_known = part.all(each => each is none) or heard.accepted.any(whole => contains(whole, part))
+    if value is not none and not is_known { return false }
+  }
+
+  true
+}
+
+fn check_ending(world: World, heard: Transcript, report: Report) {
+  expect report.undecided.is_empty()
+  causes = heard.refused.filter(values => is_minimal(heard, values))
+  expect heard.refused.all(values => causes.any(cause => contains(values, cause)))
+  expect report.gaps.all(gap => causes.has(values_of(world, gap)))
+
+  // The only explanation of a cause is never left as indistinguishable.
+  left = remaining(world, heard)
+  groups = causes.map(cause => left.filter(rule => breaks(cause, rule)))
+  expect groups.all(group => group.size != 1 or report.confirmed.has(group[0]))
+
+  // Whatever breaks an indistinguishable candidate is bound to be refused for another reason.
+  for values in world.examples {
+    if not report.indistinguishable.any(rule => breaks(values, rule)) { continue }
+    expect causes.any(cause => contains(values, cause))
+      or groups.any(group => not group.is_empty() and group.all(rule => breaks(values, rule)))
+  }
+}
+
+test "rules that are all in the pool are learned exactly" (seed: Int, more_refusals: Few) {
+  world = random_world(seed, missing_count: 0)
+  report = run(world, 1 + more_refusals, values => world.refuses(values))
+
+  expect report.gaps.is_empty()
+  expect report.confirmed.all(rule => world.rules.has(rule))
+  expect not report.eliminated.any(rule => world.rules.has(rule))
+  expect report.alternatives.all(group => group.any(rule => world.rules.has(rule)))
+  for values in world.examples {
+    expect report.model.any(rule => breaks(values, rule)) == world.refuses(values)
+  }
+
+  // Each of these could be a rule, or not, and the expert would give the same answers.
+  for doubtful in report.indistinguishable {
+    others = (report.confirmed + report.indistinguishable).filter(rule => rule != doubtful)
+    for values in world.examples {
+      if breaks(values, doubtful) {
+        expect world.refuses(values) and others.any(rule => breaks(values, rule))
+      }
+    }
+  }
+}
+
+test "rules that are missing from the pool don't derail a session" (
+  seed: Int,
+  missing: Few,
+  more_refusals: Few,
+) {
+  world = random_world(seed, missing_count: 1 + missing)
+  report = run(world, 1 + more_refusals, values => world.refuses(values))
+  expect not report.eliminated.any(rule => world.rules.has(rule))
+}
+
+test "with no limit on double checks, a missing rule never misleads" (seed: Int, missing: Few) {
+  world = random_world(seed, missing_count: 1 + missing)
+  report = run(world, Int.max_value(), values => world.refuses(values))
+  for values in world.examples {
+    if (report.confirmed + report.indistinguishable).any(rule => breaks(values, rule)) {
+      expect world.refuses(values)
+    }
+  }
+}
+
+test "an expert who answers at random doesn't derail a session" (seed: Int, more_refusals: Few) {
+  var rng = random.new(seed)
+  chance = rng.float()
+  _ = run(random_world(seed, missing_count: 0), 1 + more_refusals, _ => rng.chance(chance))
+}
