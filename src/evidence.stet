@@ -66,6 +66,12 @@ internal fn Evidence.broken_by(self, example: Example) -> List<Size> {
   broken
 }
 
+internal fn Evidence.obeys_confirmed(self, example: Example) -> Bool {
+  every id, candidate in @candidates {
+    @statuses[id] != :confirmed or not candidate.is_broken_by(example)
+  }
+}
+
 // Whether an example's values at these positions have been accepted together. No values at all
 // can't break a rule, so they count as accepted.
 internal fn Evidence.has_accepted(self, example: Example, positions: [Size]) -> Bool {
@@ -100,4 +106,11 @@ internal fn Evidence.confirm(edit self, id: Size) {
   require @causes.any(cause => cause.is_only_explained_by(id))
 
   @statuses[id] = :confirmed
+}
+
+// Whether each candidate that an example breaks has also been broken by an accepted one.
+internal spec fn Evidence.cannot_explain(self, refused: Example) -> Bool {
+  every candidate in @candidates {
+    if candidate.is_broken_by(refused) { @accepted.any(example => candidate.is_broken_by(example)) }
+  }
 }

@@ -19,16 +19,23 @@ pub data Options {
 
 pub type Learner {
   pub readonly question: Example?,  // This is none once there's nothing left to ask.
+  internal readonly evidence: Evidence,
+  // The smallest refused example, while its cause is sought.
+  internal readonly narrowing: Example?,
   pool: Pool,
-  evidence: Evidence,
   planner: Planner,
-  narrowing: Example?,  // The smallest refused example so far, while its cause is being sought.
 }
+  // No question breaks a confirmed constraint.
+  claim if @question is some(question) { @evidence.obeys_confirmed(question) }
 
 pub fn Learner.new(take pool: Pool, options: Options = Options {}) -> Learner {
+  claim identical(result.evidence.candidates, old pool.candidates)
+  claim result.evidence.accepted.is_empty() and result.evidence.causes.is_empty()
+  claim result.narrowing is none
+
   evidence = Evidence.new(pool.candidates)
   planner = Planner.new(pool.candidates.size, options.refusals_to_confirm)
-  var learner = Learner { question: none, pool, evidence, planner, narrowing: none }
+  var learner = Learner { question: none, evidence, narrowing: none, pool, planner }
   learner.choose_question()
   learner
 }
@@ -36,6 +43,15 @@ pub fn Learner.new(take pool: Pool, options: Options = Options {}) -> Learner {
 // Records the expert's answer to `question`, and chooses the next one.
 pub fn Learner.answer(edit self, answer: Answer) {
   require @question is not none
+
+  claim identical(@evidence.candidates, old @evidence.candidates)
+  claim old @question is some(asked)
+    and @evidence.accepted == old @evidence.accepted + if answer == :accept { [asked] } else { [] }
+
+  // What's eliminated or confirmed stays that way.
+  claim every id, status in old @evidence.statuses {
+    if status != :undecided { @evidence.statuses[id] == status }
+  }
 
   asked = @question.take() else panic("there's a question to answer")
   match answer {
@@ -51,14 +67,19 @@ pub fn Learner.answer(edit self, answer: Answer) {
 }
 
 fn Learner.choose_question(edit self) {
+  @question = none
+  var next: Example? = none
   if @narrowing is some(refused) {
-    @question = narrowing.next_part(@evidence, refused)
-    if @question is not none { return }
-    @evidence.add_cause(refused)
-    @narrowing = none
+    next = narrowing.next_part(@evidence, refused)
+    if next is none {
+      @evidence.add_cause(refused)
+      @narrowing = none
+    }
   }
 
-  @question = @planner.next_question(@pool, edit @evidence)
+  question = next else @planner.next_question(@pool, edit @evidence) else return
+  if not @evidence.obeys_confirmed(question) { panic("the search broke a confirmed constraint") }
+  @question = question
 }
 
 // Returns what the answers so far have shown.

@@ -41,6 +41,13 @@ internal fn Planner.reopen(edit self) { @stages.fill(:open) }
 // Returns the next question, or none if there's nothing left to learn. On the way, it confirms the
 // candidates that need no more questions.
 internal fn Planner.next_question(edit self, pool: Pool, edit evidence: Evidence) -> Example? {
+  claim identical(evidence.candidates, old evidence.candidates)
+  claim identical(evidence.accepted, old evidence.accepted)
+  claim identical(evidence.causes, old evidence.causes)
+  claim every id, status in old evidence.statuses {
+    if status != :undecided { evidence.statuses[id] == status }
+  }
+
   // A suspect explains some refusal. Asking about its own variables takes no narrowing, so the
   // suspects are finished with first.
   suspects = find_suspects(evidence)

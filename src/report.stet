@@ -23,6 +23,17 @@ pub data Report {
 
 // `narrowing` is a refused example whose cause hasn't been found yet.
 internal fn summarize(evidence: Evidence, narrowing: Example?, is_finished: Bool) -> Report {
+  // A candidate is reported as eliminated exactly when an accepted example breaks it.
+  claim identical(
+    result.eliminated,
+    evidence.candidates.filter(
+      candidate => evidence.accepted.any(example => candidate.is_broken_by(example))
+    ),
+  )
+
+  claim identical(result.confirmed, with_status(evidence, :confirmed))
+  claim identical(result.gaps, gaps(evidence, narrowing))
+
   confirmed = with_status(evidence, :confirmed)
   unsettled = with_status(evidence, :undecided)
   groups = unconfirmed_explanations(evidence)
@@ -38,6 +49,16 @@ internal fn summarize(evidence: Evidence, narrowing: Example?, is_finished: Bool
 }
 
 fn with_status(evidence: Evidence, wanted: Status) -> List<Constraint> {
+  claim every listed in result {
+    any id, candidate in evidence.candidates {
+      identical(candidate, listed) and evidence.statuses[id] == wanted
+    }
+  }
+
+  claim every id, candidate in evidence.candidates {
+    if evidence.statuses[id] == wanted { result.any(listed => identical(candidate, listed)) }
+  }
+
   var found = List<Constraint>()
   for id, candidate in evidence.candidates {
     if evidence.statuses[id] == wanted { found.push(candidate) }
@@ -47,11 +68,52 @@ fn with_status(evidence: Evidence, wanted: Status) -> List<Constraint> {
 }
 
 fn gaps(evidence: Evidence, narrowing: Example?) -> List<Example> {
+  // The gaps are just the refusals that no remaining candidate explains.
+  claim every gap in result {
+    evidence.cannot_explain(gap)
+      and (narrowing == gap or evidence.causes.any(cause => cause.example == gap))
+  }
+
+  claim every cause in evidence.causes {
+    if evidence.cannot_explain(cause.example) { result.has(cause.example) }
+  }
+
+  claim if narrowing is some(refused) and evidence.cannot_explain(refused) { result.has(refused) }
+
+  prove every cause in evidence.causes {
+    cause.is_gap() == evidence.cannot_explain(cause.example)
+  } by {
+    no_explanations_means_unexplained(evidence, cause.explanations, cause.example)
+  }
+
   var found = evidence.causes.filter(cause => cause.is_gap()).map(cause => cause.example)
 
   // A caller may stop before a refusal has been narrowed, and still has to hear of it.
-  if narrowing is some(refused) and evidence.broken_by(refused).is_empty() { found.push(refused) }
+  if narrowing is some(refused) {
+    explanations = evidence.broken_by(refused)
+    proof no_explanations_means_unexplained(evidence, explanations, refused)
+    if explanations.is_empty() { found.push(refused) }
+  }
+
   found
+}
+
+proof fn no_explanations_means_unexplained(
+  evidence: Evidence,
+  explanations: [Size],
+  refused: Example,
+) {
+  require every id in explanations { id < evidence.candidates.size }
+  require every id, candidate in evidence.candidates {
+    explanations.has(id)
+      == (evidence.statuses[id] != :eliminated and candidate.is_broken_by(refused))
+  }
+
+  claim explanations.is_empty() == evidence.cannot_explain(refused)
+
+  if explanations.first() is some(id) {
+    prove explanations.has(id) and evidence.candidates[id].is_broken_by(refused)
+  }
 }
 
 // Returns the explanations of each cause that no confirmed constraint explains, without repeats.
