@@ -82,6 +82,11 @@ internal fn Evidence.has_accepted(self, example: Example, positions: [Size]) -> 
 // last explanation becomes a gap.
 internal fn Evidence.accept(edit self, example: Example) {
   claim @accepted == old @accepted + [example]
+  claim @cause_examples() == (old self).cause_examples()
+  claim identical(@candidates, old @candidates)
+  claim every id, candidate in @candidates {
+    @statuses[id] == if candidate.is_broken_by(example) { :eliminated } else { (old @statuses)[id] }
+  }
 
   for id, candidate in @candidates {
     if @statuses[id] != :eliminated and candidate.is_broken_by(example) {
@@ -114,3 +119,5 @@ internal spec fn Evidence.cannot_explain(self, refused: Example) -> Bool {
     if candidate.is_broken_by(refused) { @accepted.any(example => candidate.is_broken_by(example)) }
   }
 }
+
+internal spec fn Evidence.cause_examples(self) -> [Example] { @causes.map(cause => cause.example) }

@@ -55,6 +55,8 @@ internal fn Example.shown(self) -> List<Size> {
 
 // Returns the part of the example that shows only these variables.
 internal fn Example.only(self, positions: [Size]) -> Example {
+  claim @contains(result)
+
   var values = List<Int?>.filled(@values.size, none)
   for position in positions { values[position] = @values[position] }
   Example { variables: @variables, values }
@@ -62,4 +64,9 @@ internal fn Example.only(self, positions: [Size]) -> Example {
 
 internal fn Example.agrees_with(self, other: Example, positions: [Size]) -> Bool {
   positions.all(position => @at(position) == other.at(position))
+}
+
+// Whether the example has each value that `part` shows.
+internal spec fn Example.contains(self, part: Example) -> Bool {
+  every position, value in part.values { value is none or value == @at(position) }
 }

@@ -28,16 +28,19 @@ pub type Learner {
   // No question breaks a confirmed constraint.
   claim if @question is some(question) { @evidence.obeys_confirmed(question) }
 
+  // A refusal is followed by questions about its parts.
+  claim if @narrowing is some(refused) { @question is some(part) and refused.contains(part) }
+
 pub fn Learner.new(take pool: Pool, options: Options = Options {}) -> Learner {
   claim identical(result.evidence.candidates, old pool.candidates)
   claim result.evidence.accepted.is_empty() and result.evidence.causes.is_empty()
   claim result.narrowing is none
 
-  evidence = Evidence.new(pool.candidates)
-  planner = Planner.new(pool.candidates.size, options.refusals_to_confirm)
-  var learner = Learner { question: none, evidence, narrowing: none, pool, planner }
-  learner.choose_question()
-  learner
+  var evidence = Evidence.new(pool.candidates)
+  var planner = Planner.new(pool.candidates.size, options.refusals_to_confirm)
+  question = planner.next_question(pool, edit evidence)
+  check_question(evidence, question)
+  Learner { question, evidence, narrowing: none, pool, planner }
 }
 
 // Records the expert's answer to `question`, and chooses the next one.
@@ -47,6 +50,15 @@ pub fn Learner.answer(edit self, answer: Answer) {
   claim identical(@evidence.candidates, old @evidence.candidates)
   claim old @question is some(asked)
     and @evidence.accepted == old @evidence.accepted + if answer == :accept { [asked] } else { [] }
+
+  // A refusal is kept, and only makes way for a part of it that's refused too.
+  claim old @question is some(asked)
+    and @refusals()
+      == if answer == :accept {
+        (old self).refusals()
+      } else {
+        (old @evidence).cause_examples() + [asked]
+      }
 
   // What's eliminated or confirmed stays that way.
   claim every id, status in old @evidence.statuses {
@@ -63,26 +75,33 @@ pub fn Learner.answer(edit self, answer: Answer) {
     :refuse => @narrowing = asked
   }
 
-  @choose_question()
-}
-
-fn Learner.choose_question(edit self) {
-  @question = none
-  var next: Example? = none
   if @narrowing is some(refused) {
-    next = narrowing.next_part(@evidence, refused)
-    if next is none {
+    @question = narrowing.next_part(@evidence, refused)
+    if @question is none {
       @evidence.add_cause(refused)
       @narrowing = none
     }
   }
 
-  question = next else @planner.next_question(@pool, edit @evidence) else return
-  if not @evidence.obeys_confirmed(question) { panic("the search broke a confirmed constraint") }
-  @question = question
+  if @question is none { @question = @planner.next_question(@pool, edit @evidence) }
+  check_question(@evidence, @question)
+}
+
+// The searches aren't proved, so what they propose is checked.
+fn check_question(evidence: Evidence, proposed: Example?) {
+  if proposed is some(question) and not evidence.obeys_confirmed(question) {
+    panic("a question breaks a confirmed constraint")
+  }
 }
 
 // Returns what the answers so far have shown.
 pub fn Learner.report(self) -> Report {
+  claim identical(result, summarize(@evidence, @narrowing, is_finished: @question is none))
+
   summarize(@evidence, @narrowing, is_finished: @question is none)
+}
+
+// The refused examples that the report is drawn from.
+internal spec fn Learner.refusals(self) -> [Example] {
+  @evidence.cause_examples() + if @narrowing is some(refused) { [refused] } else { [] }
 }

@@ -7,6 +7,8 @@ import ./example { Example }
 
 // Returns the next part to ask about, or none if every part has been accepted.
 internal fn next_part(evidence: Evidence, refused: Example) -> Example? {
+  claim if result is some(part) { refused.contains(part) }
+
   positions = try (halve_candidates(evidence, refused) else halve_variables(evidence, refused))
   refused.only(positions)
 }
