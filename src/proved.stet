@@ -66,6 +66,7 @@ proof fn only_a_rule_is_confirmed(evidence: Evidence, rules: [Constraint], id: S
 
   claim is_one_of(evidence.candidates[id], rules)
 
+  // Look at the refusal that it was confirmed by.
   if evidence.causes.first_where(cause => cause.is_only_explained_by(id)) is some(cause) {
     a_rule_explains(evidence, rules, cause.example)
   }
