@@ -21,3 +21,18 @@
 6. The questions come to an end, and I'm never asked about part of an example that I accepted, or
    about one that contains an example that I refused.
 7. A candidate is called indistinguishable only if no question could settle it.
+
+## Other rules
+- A variable needs a name of its own and at least one value. A repeated value counts once.
+- A candidate needs at least one variable, all from its own pool. A call that's refused leaves the
+  pool as it was.
+- "b different from a" is a repeat of "a different from b", and so for each symmetric relation.
+- A question shows at least one variable. The first breaks as many candidates as it readily can,
+  and later ones aim for more after an acceptance and for fewer after a refusal.
+- A question obeys each confirmed constraint whose variables it shows, but there may be no way to
+  finish it. So a candidate that only follows from a chain of rules, as "a before c" does from
+  "a before b" and "b before c", is eliminated unless the expert refuses it on its own.
+- A candidate that no values can break is indistinguishable.
+- Each refused set of values is a gap of its own, so one missing rule may be listed several times.
+  A gap that's still being narrowed when the report is made is listed as it stands.
+- Answering when there's no question is the caller's mistake, and panics.

@@ -1,3 +1,90 @@
 # acquire
 
-A Stet package that works out an expert's unstated constraints by asking about examples.
+An expert can tell a good schedule from a bad one, but can't write down the rules. This Stet package works them out by asking. You declare variables and a pool of candidate constraints. It builds examples that obey what it has learned and break some undecided candidates, asks whether each is acceptable, and narrows each refusal to its cause with smaller examples.
+
+Add it to a project with `stet add PATH/TO/THIS/FOLDER local/acquire`.
+
+```stet
+import local/acquire { Answer, Example, Pool, Variable }
+
+// This stands in for a person, who wants the keynote before the panel.
+fn expert(example: Example, keynote: Variable, panel: Variable) -> Answer {
+  first = example.get(keynote) else return :accept
+  second = example.get(panel) else return :accept
+  if first < second { :accept } else { :refuse }
+}
+
+fn main() {
+  var pool = Pool.new()
+  keynote = pool.add_variable("keynote", [9, 10, 11, 12])
+  panel = pool.add_variable("panel", [9, 10, 11, 12])
+  lunch = pool.add_variable("lunch", [11, 12, 13])
+  pool.add_pairs([keynote, panel, lunch], [:different, :before, :adjacent])
+  pool.add(:single(lunch, :at_least(12)))
+
+  report = acquire.learn(pool, example => expert(example, keynote, panel))
+  Console.print("{report.confirmed}")          // [keynote before panel]
+  Console.print("{report.indistinguishable}")  // [keynote different from panel]
+  Console.print("{report.eliminated.size} eliminated, {report.gaps.size} gaps")  // 11 eliminated, 0 gaps
+}
+```
+
+**An example may leave variables out.** The expert should refuse it only if the values that it shows already break a rule.
+
+To play the expert yourself, run `stet build demo/main.stet -o tmp/demo && tmp/demo`.
+
+## Candidates
+Values are Ints. A candidate that the pool already has is ignored.
+
+| Constraint | Kinds |
+|-|-|
+| `:pair(a, relation, b)` | `:equal`, `:different`, `:before`, `:not_after`, `:adjacent`, `:not_adjacent`, `:apart(n)` (at least n apart) and `:within(n)` (at most n apart). `add_pairs` adds these for every two variables, in both directions. |
+| `:single(a, limit)` | `:exactly(n)`, `:other_than(n)`, `:at_least(n)` and `:at_most(n)` |
+| `:custom(Custom { name, variables, holds })` | Any number of variables. `holds` is a named `fn([Int]) -> Bool`, which gets their values in order. |
+
+## The report
+| Field | What it lists |
+|-|-|
+| `confirmed` | Candidates that are the only explanation of some refusal. |
+| `eliminated` | Candidates that an accepted example breaks. |
+| `indistinguishable` | Candidates that no question can settle. Above, "different" can't be broken without breaking "before". |
+| `undecided` | What isn't settled yet, if you ask for a report before the questions end. |
+| `gaps` | Refused examples that no remaining candidate explains, so the pool lacks a rule. |
+| `alternatives` | Groups of unconfirmed candidates, of which at least one is a rule. If the pool also had `:not_after`, the expert above might mean "before", or both "different" and "not after". |
+| `model` | What to give a solver: the confirmed constraints, and one from each group. |
+
+## One question at a time
+`learn` runs a whole session. If answers arrive as events, or the expert may leave early, use `Learner.new(pool)`. Show its `question` until that's none, call `answer(:accept)` or `answer(:refuse)` for each, and call `report()` at any time, as the demo does. The same pool, options and answers always lead to the same questions, so you can resume a session or undo a slip by replaying its answers.
+
+## When the pool lacks a rule
+A missing rule is only noticed if some question happens to break it, so a report with no gaps doesn't show that the pool is complete. It can also be mistaken for a candidate on the same variables. To make that less likely, a candidate isn't confirmed until it has been broken in three refused examples, or in every way that's left. `Options { refusals_to_confirm: n }`, the last argument of `learn` and `Learner.new`, changes that. Use 1 if you trust the pool. `Int.max_value()` rules the mistake out, at the price of a question for each way to break a rule.
+
+## Cost
+These are from test/large.stet. The time is for the whole session.
+
+| Problem | Variables | Values each | Candidates | Rules | Questions | Time |
+|-|-:|-:|-:|-:|-:|-:|
+| A day | 8 | 8 | 112 | 6 | 58 | under 1 ms |
+| A day, by the minute | 20 | 1,440 | 760 | 20 | 244 | 0.6 s |
+| A conference | 100 | 40 | 19,800 | 100 | 1,428 | 0.3 s |
+| Sudoku | 81 | 9 | 19,440 | 810 | 7,240 | 1.3 s |
+
+Showing that no question can settle a candidate means trying every combination of its own variables' values. That takes a few seconds for each hundred million, as for two variables with 10,000 values each.
+
+## What's proved
+- A candidate is reported as eliminated exactly when an accepted example breaks it.
+- No answer changes a candidate that's eliminated or confirmed.
+- A confirmed candidate is the only remaining one that some refused example breaks.
+- No refusal is dropped, unless a part of it is refused in its place. The gaps are exactly the kept refusals that no remaining candidate explains.
+- If all of an expert's rules are in the pool, then whenever they stop, only their rules are confirmed, none of them is eliminated, and there are no gaps (src/proved.stet).
+
+These are about a `Learner`, and take `Constraint.is_broken_by` as the meaning of a constraint.
+
+**Checked at run time:** no question breaks a confirmed constraint. Each is checked before it's shown, and one that failed the check would be a panic.
+
+**Only tested,** mostly against brute force on small random problems (tests/rules.tests):
+- What each kind of constraint means, building a pool, the loop in `learn`, and replaying answers.
+- The questions end, and none asks for an answer that's already been given.
+- Each refusal ends up so small that leaving out any one variable makes it acceptable.
+- No question could settle an indistinguishable candidate, and each group of alternatives has a rule.
+- If the pool has every rule, the final `model` judges every example as the expert does.

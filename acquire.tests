@@ -88,6 +88,20 @@ test "a session that stops early reports what's still undecided" {
   expect session.report().gaps == [part]
 }
 
+test "a session is resumed by replaying its answers" (answers: List<Answer>) {
+  day = talks(["a", "b", "c"], [1, 2, 3], [:different, :before])
+  var first = Learner.new(day), resumed = Learner.new(day)
+  for answer in answers {
+    if first.question is not none { first.answer(answer) }
+  }
+
+  for answer in answers {
+    if resumed.question is not none { resumed.answer(answer) }
+  }
+
+  expect resumed.question == first.question and resumed.report() == first.report()
+}
+
 data WentHome {}
 
 test "a failure to get an answer reaches the caller" {
