@@ -76,6 +76,29 @@ test "a missing rule isn't mistaken for a candidate that it overlaps" {
   expect misled.confirmed == day.candidates and misled.gaps.is_empty()
 }
 
+// There are six ways to break the one rule.
+fn refusals_until_confirmed(options: Options) -> Int {
+  day = talks(["a", "b"], [1, 2, 3, 4, 5, 6], [:different])
+  var refusals = 0
+  found = learn(day, options: options, ask: question => {
+    answer = judge(day.candidates, question)
+    if answer == :refuse { refusals += 1 }
+    answer
+  })
+
+  expect found.confirmed == day.candidates
+  refusals
+}
+
+test "confirming takes just as many refusals as were asked for, or all that there are" {
+  wanted = each(1, 2, 3, 5, 6, 7, Int.max_value())
+  expect refusals_until_confirmed(Options { refusals_to_confirm: wanted }) == min(wanted, 6)
+}
+
+test "by default, confirming takes three refusals" {
+  expect refusals_until_confirmed(Options {}) == 3
+}
+
 test "a session that stops early reports what's still undecided" {
   day = talks(["a", "b"], [1, 2], [:different])
   var session = Learner.new(day)

@@ -28,6 +28,9 @@ fn run(world: World, refusals_to_confirm: Int, refuses: fn(Values) -> Bool) -> R
     previous = replace(edit report, session.report())
     expect previous.confirmed.all(rule => report.confirmed.has(rule))
     check_progress(world, heard, report)
+    for rule in report.confirmed.filter(rule => not previous.confirmed.has(rule)) {
+      check_confirmation(world, heard, report, rule, refusals_to_confirm)
+    }
   }
 
   check_ending(world, heard, report)
@@ -51,6 +54,27 @@ fn check_progress(world: World, heard: Transcript, report: Report) {
 
   for rule in report.confirmed {
     expect heard.refused.any(values => left.filter(other => breaks(values, other)) == [rule])
+  }
+}
+
+// Refusals that give the rule's own variables the same values only count once, or narrowing one
+// refusal could confirm it.
+fn check_confirmation(
+  world: World,
+  heard: Transcript,
+  report: Report,
+  rule: Constraint,
+  refusals_to_confirm: Int,
+) {
+  refused_ways = heard.refused
+    .filter(values => breaks(values, rule))
+    .map(values => rule.variables().filter_map(variable => values[variable.position]))
+  if Set.of(refused_ways).size >= refusals_to_confirm { return }
+
+  for values in world.examples {
+    if not breaks(values, rule) { continue }
+    expect heard.refused.any(earlier => contains(values, earlier))
+      or report.confirmed.any(other => other != rule and breaks(values, other))
   }
 }
 
