@@ -76,6 +76,48 @@ test "a missing rule isn't mistaken for a candidate that it overlaps" {
   expect misled.confirmed == day.candidates and misled.gaps.is_empty()
 }
 
+// Learns from an expert who wants one of twenty talks after d, and at least 3 hours from another.
+// The pool lacks the second rule.
+fn learn_without_apart(first: Size, second: Size, options: Options) -> Report {
+  names = "a b c d e f g h i j k l m n o p q r s t".words().list()
+  day = talks(names, [1, 2, 3, 4, 5, 6, 7, 8], [:different, :before])
+  rules: List<Constraint> = [
+    :pair(day.variables[3], :before, day.variables[second]),
+    :pair(day.variables[first], :apart(3), day.variables[second]),
+  ]
+  learn(day, question => judge(rules, question), options)
+}
+
+test "among twenty talks, a missing 'at least 3 apart' is traced to its two" {
+  (first, second) = (each(0, 7), each(8, 19))
+  found = learn_without_apart(first, second, Options { refusals_to_confirm: Int.max_value() })
+
+  // "Different" explains the refusals of equal hours, which leaves those that are 1 or 2 apart.
+  (x, y) = (Char(u8(97 + first)), Char(u8(97 + second)))
+  expect Set.of(texts(found.confirmed)) == Set.of(["d before {y}", "{x} different from {y}"])
+  expect not found.gaps.is_empty()
+  for gap in found.gaps {
+    expect gap.entries() is [(a, a_hour), (b, b_hour)]
+      and (a.position, b.position) == (first, second)
+      and 1 <= (a_hour - b_hour).abs() <= 2
+  }
+}
+
+test "by default, a missing rule can only be mistaken for a candidate on its own variables" {
+  (first, second) = (each(0, 7), each(8, 19))
+  found = learn_without_apart(first, second, Options {})
+
+  known = "d before {Char(u8(97 + second))}"
+  expect texts(found.confirmed).has(known)
+  for rule in found.confirmed.filter(rule => "{rule}" != known) {
+    expect rule.variables().map(variable => variable.position).sorted() == [first, second]
+  }
+
+  for gap in found.gaps {
+    expect gap.entries().map(((variable, _)) => variable.position) == [first, second]
+  }
+}
+
 // There are six ways to break the one rule.
 fn refusals_until_confirmed(options: Options) -> Int {
   day = talks(["a", "b"], [1, 2, 3, 4, 5, 6], [:different])

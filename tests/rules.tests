@@ -1,7 +1,7 @@
-// Checks each rule in NOTES.md against brute force, on whole sessions in small random worlds.
+// Checks each rule in NOTES.md against brute force, on whole sessions in random worlds.
 import acquire { Constraint, Learner, Options, Report }
 import random
-import ./world { Values, World, breaks, contains, random_world, values_of }
+import ./world { Values, World, breaks, contains, random_world, values_of, wide_world }
 
 type Few = Int where 0 <= it <= 3
 
@@ -14,7 +14,8 @@ fn run(world: World, refusals_to_confirm: Int, refuses: fn(Values) -> Bool) -> R
   var report = session.report()
   while session.question is some(question) {
     values = values_of(world, question)
-    expect world.examples.has(values) and values.any(value => value is not none)
+    expect values.any(value => value is not none)
+    expect every at, value in values { value is not some(shown) or world.domains[at].has(shown) }
     expect not report.confirmed.any(rule => breaks(values, rule))
 
     // No question comes twice, so there can't be more of them than there are examples.
@@ -156,4 +157,40 @@ test "an expert who answers at random doesn't derail a session" (seed: Int, more
   var rng = random.new(seed)
   chance = rng.float()
   _ = run(random_world(seed, missing_count: 0), 1 + more_refusals, _ => rng.chance(chance))
+}
+
+test "among many variables, a whole missing rule's refusals are narrowed to its own" (
+  seed: Int,
+  missing: Few,
+  more_refusals: Few,
+) {
+  set_time_limit(120s)
+  world = wide_world(seed, missing_count: 1 + missing)
+  report = run(world, 1 + more_refusals, values => world.refuses(values))
+
+  expect not report.eliminated.any(rule => world.rules.has(rule))
+  for gap in report.gaps {
+    expect world.missing_rules.any(
+      rule => breaks(values_of(world, gap), rule) and gap.entries().size == rule.variables().size
+    )
+  }
+}
+
+test "among many variables, a whole missing rule never misleads if double checks have no limit" (
+  seed: Int,
+  missing: Few,
+) {
+  set_time_limit(120s)
+  world = wide_world(seed, missing_count: 1 + missing)
+  options = Options { refusals_to_confirm: Int.max_value() }
+  report = acquire.learn(
+    world.pool,
+    question => if world.refuses(values_of(world, question)) { :refuse } else { :accept },
+    options,
+  )
+
+  standing = report.confirmed + report.indistinguishable
+  for values in world.examples {
+    if standing.any(rule => breaks(values, rule)) { expect world.refuses(values) }
+  }
 }

@@ -1,6 +1,6 @@
-// Small random problems, with a simulated expert who judges by definitions that are written out
+// Random problems, with a simulated expert who judges by definitions that are written out
 // here. Nothing that decides what's right calls the package.
-import acquire { Constraint, Custom, Example, Limit, Pool, Relation }
+import acquire { Constraint, Custom, Example, Limit, Pool, Relation, Variable }
 import random { Rng }
 
 // An example as a plain list, with a place for each variable.
@@ -8,9 +8,14 @@ pub type Values = List<Int?>
 
 pub data World {
   pool: Pool,
-  rules: List<Constraint>,  // The expert's rules that are in the pool.
-  forbidden: List<Values>,  // The expert also refuses whatever contains one of these.
-  examples: List<Values>,   // Every example that there is, full or partial.
+  domains: List<List<Int>>,
+  rules: List<Constraint>,               // The expert's rules that are in the pool.
+  forbidden: List<Values>,               // The expert also refuses whatever contains one of these.
+  missing_rules: List<Constraint> = [],  // Whole rules of the expert's that the pool lacks.
+
+  // In a small world, this is every example that there is, full or partial. In a wide one, it's
+  // every example that shows just the variables of one candidate.
+  examples: List<Values>,
 }
 
 pub fn values_of(world: World, example: Example) -> Values {
@@ -26,7 +31,9 @@ pub fn contains(whole: Values, part: Values) -> Bool {
 }
 
 pub fn World.refuses(self, values: Values) -> Bool {
-  @rules.any(rule => breaks(values, rule)) or @forbidden.any(part => contains(values, part))
+  @rules.any(rule => breaks(values, rule))
+    or @missing_rules.any(rule => breaks(values, rule))
+    or @forbidden.any(part => contains(values, part))
 }
 
 pub fn breaks(values: Values, rule: Constraint) -> Bool {
@@ -80,9 +87,11 @@ const limits: List<Limit> = [:exactly(1), :other_than(1), :at_least(1), :at_most
 // Returns a world whose expert has `missing_count` more rules than the pool was given.
 pub fn random_world(seed: Int, missing_count: Size) -> World {
   var rng = random.new(seed), pool = Pool.new(), examples: List<Values> = [[]]
+  var domains = List<List<Int>>()
   for n in 0..rng.between(2, 4) {
     domain = rng.sample([-1, 0, 1, 2, 3], Size(rng.between(1, 4)))
     _ = pool.add_variable("v{n}", domain)
+    domains.push(domain)
     choices: Values = [none] + domain.map(value => some(value))
     examples = examples.flat_map(start => choices.map(choice => start + [choice]))
   }
@@ -91,7 +100,7 @@ pub fn random_world(seed: Int, missing_count: Size) -> World {
   density = rng.choice([0.05, 0.2, 0.6]) else panic("there are three")
   rules = pool.candidates.filter(_ => rng.chance(density))
   forbidden = rng.sample(examples[1..], missing_count)  // The first example shows nothing.
-  World { pool, rules, forbidden, examples }
+  World { pool, domains, rules, forbidden, examples }
 }
 
 fn add_candidates(edit pool: Pool, edit rng: Rng) {
@@ -107,4 +116,48 @@ fn add_candidates(edit pool: Pool, edit rng: Rng) {
     picked = List.filled_by(rng.between(1, 4), _ => variables[rng.below(variables.size)])
     pool.add(:custom(Custom { name: "sum", variables: picked, holds: is_not_a_multiple_of_three }))
   }
+}
+
+// Returns a world with too many variables to list its examples. Its expert has `missing_count`
+// whole rules of kinds that the pool has none of, though they may overlap its candidates.
+pub fn wide_world(seed: Int, missing_count: Size) -> World {
+  var rng = random.new(seed), pool = Pool.new()
+  domains = List.filled_by(
+    rng.between(6, 14),
+    _ => rng.sample([-1, 0, 1, 2, 3, 4, 5, 6, 7], Size(rng.between(4, 8))),
+  )
+  for n, domain in domains { _ = pool.add_variable("v{n}", domain) }
+  pool.add_pairs(pool.variables, rng.sample(relations, Size(rng.between(1, 3))))
+
+  rules = rng.sample(pool.candidates, rng.below(domains.size))
+  missing_rules = List.filled_by(missing_count, _ => unlisted_rule(pool.variables, edit rng))
+  World { pool, domains, rules, forbidden: [], missing_rules, examples: pairs_of_values(domains) }
+}
+
+fn unlisted_rule(variables: [Variable], edit rng: Rng) -> Constraint {
+  picked = rng.sample(variables, Size(rng.between(3, 5)))
+  match rng.below(5) {
+    0 | 1 => :pair(picked[0], :apart(3), picked[1])
+    2 => :pair(picked[0], :within(3), picked[1])
+    3 => :single(picked[0], :at_least(2))
+    else => :custom(Custom { name: "sum", variables: picked, holds: is_not_a_multiple_of_three })
+  }
+}
+
+// Returns every example that shows exactly two variables.
+fn pairs_of_values(domains: [List<Int>]) -> List<Values> {
+  var examples = List<Values>()
+  for second in 0..domains.size {
+    for first in 0..second {
+      var values = List<Int?>.filled(domains.size, none)
+      for a in domains[first] {
+        for b in domains[second] {
+          (values[first], values[second]) = (a, b)
+          examples.push(values)
+        }
+      }
+    }
+  }
+
+  examples
 }
