@@ -32,6 +32,8 @@ Constraint is Shown {
 
 // An example breaks a constraint only if it shows all of that constraint's variables.
 pub fn Constraint.is_broken_by(self, example: Example) -> Bool {
+  claim result == @is_broken_in_meaning(example)
+
   match self {
     :pair(first, relation, second) =>
       example.get(first) is some(a) and example.get(second) is some(b) and not relation.holds(a, b)
@@ -40,6 +42,39 @@ pub fn Constraint.is_broken_by(self, example: Example) -> Bool {
       values = custom.variables.filter_map(variable => example.get(variable))
       values.size == custom.variables.size and not custom.holds(values)
     }
+  }
+}
+
+// What the README says that each kind means, written apart from the code that it checks.
+spec fn Constraint.is_broken_in_meaning(self, example: Example) -> Bool {
+  opaque
+
+  match self {
+    :pair(first, relation, second) => {
+      a = example.get(first) else return false
+      b = example.get(second) else return false
+      match relation {
+        :equal => a != b
+        :different => a == b
+        :before => a >= b
+        :not_after => a > b
+        :adjacent => a != b + 1 and b != a + 1
+        :not_adjacent => a == b + 1 or b == a + 1
+        :apart(least) => b - least < a < b + least
+        :within(most) => a > b + most or b > a + most
+      }
+    }
+    :single(variable, limit) => {
+      value = example.get(variable) else return false
+      match limit {
+        :exactly(required) => value != required
+        :other_than(forbidden) => value == forbidden
+        :at_least(low) => value < low
+        :at_most(high) => value > high
+      }
+    }
+    :custom(custom) => custom.variables.all(variable => example.get(variable) is not none)
+      and not custom.holds(custom.variables.map(variable => example.get(variable) else 0))
   }
 }
 
@@ -53,9 +88,42 @@ pub fn Constraint.variables(self) -> List<Variable> {
 
 // Returns the positions of the constraint's variables, in order and without repeats.
 internal fn Constraint.scope(self) -> List<Size> {
+  claim every position: Size { result.has(position) == @mentions(position) }
+  claim every j in 0..result.size {
+    every i in 0..j { result[i] < result[j] }
+  }
+
   var positions = @variables().map(variable => variable.position).sorted()
   positions.dedup()
   positions
+}
+
+internal spec fn Constraint.mentions(self, position: Int) -> Bool {
+  opaque
+
+  match self {
+    :pair(first, _, second) => position == first.position or position == second.position
+    :single(variable, _) => position == variable.position
+    :custom(custom) => custom.variables.any(variable => variable.position == position)
+  }
+}
+
+// An example that leaves out one of a constraint's variables never breaks it.
+internal proof fn breaking_shows_each_variable(constraint: Constraint, example: Example) {
+  require constraint.is_broken_by(example)
+
+  claim every position: Size {
+    if constraint.mentions(position) { example.at(position) is not none }
+  }
+}
+
+// No other variable makes a difference.
+internal proof fn only_its_variables_matter(constraint: Constraint, one: Example, other: Example) {
+  require every position: Size {
+    if constraint.mentions(position) { one.at(position) == other.at(position) }
+  }
+
+  claim constraint.is_broken_by(one) == constraint.is_broken_by(other)
 }
 
 // Returns the same constraint with its two variables swapped, if their order makes no difference.
