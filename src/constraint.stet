@@ -98,6 +98,12 @@ internal fn Constraint.scope(self) -> List<Size> {
   positions
 }
 
+internal spec fn Constraint.has_variables(self) -> Bool {
+  opaque
+
+  self is not :custom(custom) or not custom.variables.is_empty()
+}
+
 internal spec fn Constraint.mentions(self, position: Int) -> Bool {
   opaque
 
@@ -106,6 +112,14 @@ internal spec fn Constraint.mentions(self, position: Int) -> Bool {
     :single(variable, _) => position == variable.position
     :custom(custom) => custom.variables.any(variable => variable.position == position)
   }
+}
+
+internal proof fn some_variable_is_mentioned(constraint: Constraint) {
+  require constraint.has_variables()
+
+  claim any position: Size { constraint.mentions(position) }
+
+  prove constraint.mentions(constraint.variables()[0].position)
 }
 
 // An example that leaves out one of a constraint's variables never breaks it.

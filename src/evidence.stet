@@ -24,6 +24,10 @@ internal type Evidence {
   internal readonly causes: List<Cause>,
 }
   claim @statuses.size == @candidates.size
+  claim every candidate in @candidates { candidate.has_variables() }
+
+  // A cause has been accepted without each one of its values.
+  claim every cause in @causes { is_narrowed(cause.example, cause.positions, @accepted) }
 
   // A candidate is eliminated exactly when an accepted example breaks it.
   claim every id, candidate in @candidates {
@@ -47,6 +51,8 @@ internal type Evidence {
   }
 
 internal fn Evidence.new(take candidates: List<Constraint>) -> Evidence {
+  proved require every candidate in candidates { candidate.has_variables() }
+
   statuses = List.filled(candidates.size, Status.undecided)
   Evidence { candidates, statuses, accepted: [], causes: [] }
 }
@@ -103,6 +109,8 @@ internal fn Evidence.accept(edit self, example: Example) {
 
 // Records a refused example that has been narrowed.
 internal fn Evidence.add_cause(edit self, example: Example) {
+  proved require is_narrowed(example, example.shown(), @accepted)
+
   explanations = @broken_by(example)
   @causes.push(Cause { example, positions: example.shown(), explanations })
 }
@@ -111,6 +119,29 @@ internal fn Evidence.confirm(edit self, id: Size) {
   require @causes.any(cause => cause.is_only_explained_by(id))
 
   @statuses[id] = :confirmed
+}
+
+// Whether a refused example, which shows these variables, is known to be accepted without any one.
+internal spec fn is_narrowed(refused: Example, positions: [Size], accepted: [Example]) -> Bool {
+  opaque
+
+  refused.shows_just(positions)
+    and every left_out in positions { is_needed(left_out, refused, positions, accepted) }
+}
+
+internal spec fn is_needed(
+  left_out: Size,
+  refused: Example,
+  positions: [Size],
+  accepted: [Example],
+) -> Bool {
+  opaque
+
+  positions.all(position => position == left_out) or any earlier in accepted {
+    every position in positions {
+      position == left_out or earlier.at(position) == refused.at(position)
+    }
+  }
 }
 
 // Whether each candidate that an example breaks has also been broken by an accepted one.

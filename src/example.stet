@@ -45,6 +45,8 @@ internal fn Example.set(edit self, position: Size, value: Int?) { @values[positi
 
 // Returns the positions of the variables that the example shows, in order.
 internal fn Example.shown(self) -> List<Size> {
+  claim @shows_just(result)
+
   var positions = List<Size>()
   for position, value in @values {
     if value is not none { positions.push(position) }
@@ -64,6 +66,18 @@ internal fn Example.only(self, positions: [Size]) -> Example {
 
 internal fn Example.agrees_with(self, other: Example, positions: [Size]) -> Bool {
   positions.all(position => @at(position) == other.at(position))
+}
+
+internal spec fn Example.shows(self, position: Size) -> Bool { @at(position) is not none }
+
+// Whether these are the variables that the example shows, in order and without repeats.
+internal spec fn Example.shows_just(self, positions: [Size]) -> Bool {
+  opaque
+
+  (every position: Size { positions.has(position) == @shows(position) })
+    and every j in 0..positions.size {
+      every i in 0..j { positions[i] < positions[j] }
+    }
 }
 
 // Whether the example has each value that `part` shows.

@@ -2,12 +2,13 @@
 //
 // Nothing is kept between questions. A part that's refused takes the example's place, and one
 // that's accepted goes into the evidence, so either answer leads to a new choice.
-import ./evidence { Evidence }
+import ./evidence { Evidence, is_narrowed, is_needed }
 import ./example { Example }
 
 // Returns the next part to ask about, or none if every part has been accepted.
 internal fn next_part(evidence: Evidence, refused: Example) -> Example? {
   claim if result is some(part) { refused.contains(part) }
+  claim if result is none { is_narrowed(refused, refused.shown(), evidence.accepted) }
 
   positions = try (halve_candidates(evidence, refused) else halve_variables(evidence, refused))
   refused.only(positions)
@@ -40,9 +41,15 @@ fn halve_candidates(evidence: Evidence, refused: Example) -> List<Size>? {
 // Searches the variables themselves, since the cause may be a rule that isn't in the pool. Returns
 // none if the example is known to be accepted without any one of them.
 fn halve_variables(evidence: Evidence, refused: Example) -> List<Size>? {
+  claim if result is none { is_narrowed(refused, refused.shown(), evidence.accepted) }
+
   shown = refused.shown()
   var needed = List<Size>(), doubtful = List<Size>()
-  for position in shown {
+  for at, position in shown {
+    invariant if doubtful.is_empty() {
+      every done in shown[..at] { is_needed(done, refused, shown, evidence.accepted) }
+    }
+
     others = shown.filter(other => other != position)
     if evidence.has_accepted(refused, others) {
       needed.push(position)

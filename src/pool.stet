@@ -26,6 +26,7 @@ pub type Pool {
   names: Set<Text>,
   candidates_by_text: Map<Text, List<Constraint>>,  // Finds a repeated candidate without a scan.
 }
+  claim every candidate in @candidates { candidate.has_variables() }
 
 pub fn Pool.new() -> Pool {
   Pool { variables: [], candidates: [], domains: [], names: Set(), candidates_by_text: Map() }
