@@ -32,7 +32,7 @@ Constraint is Shown {
 
 // An example breaks a constraint only if it shows all of that constraint's variables.
 pub fn Constraint.is_broken_by(self, example: Example) -> Bool {
-  claim result == @is_broken_in_meaning(example)
+  claim result == @forbids(example)
 
   match self {
     :pair(first, relation, second) =>
@@ -45,8 +45,9 @@ pub fn Constraint.is_broken_by(self, example: Example) -> Bool {
   }
 }
 
-// What the README says that each kind means, written apart from the code that it checks.
-spec fn Constraint.is_broken_in_meaning(self, example: Example) -> Bool {
+// What the README says that each kind means, written apart from the code that it checks. The
+// package's claims are all stated in terms of this.
+pub spec fn Constraint.forbids(self, example: Example) -> Bool {
   opaque
 
   match self {
@@ -74,9 +75,12 @@ spec fn Constraint.is_broken_in_meaning(self, example: Example) -> Bool {
       }
     }
     :custom(custom) => custom.variables.all(variable => example.get(variable) is not none)
-      and not custom.holds(custom.variables.map(variable => example.get(variable) else 0))
+      and custom.verdict(custom.variables.map(variable => example.get(variable) else 0)) == false
   }
 }
+
+// To a proof, this is none if the caller's function panics, so `forbids` always has a value.
+fn Custom.verdict(self, values: [Int]) -> Bool? { @holds(values) }
 
 pub fn Constraint.variables(self) -> List<Variable> {
   match self {
@@ -124,7 +128,7 @@ internal proof fn some_variable_is_mentioned(constraint: Constraint) {
 
 // An example that leaves out one of a constraint's variables never breaks it.
 internal proof fn breaking_shows_each_variable(constraint: Constraint, example: Example) {
-  require constraint.is_broken_by(example)
+  require constraint.forbids(example)
 
   claim every position: Size {
     if constraint.mentions(position) { example.at(position) is not none }
@@ -137,7 +141,7 @@ internal proof fn only_its_variables_matter(constraint: Constraint, one: Example
     if constraint.mentions(position) { one.at(position) == other.at(position) }
   }
 
-  claim constraint.is_broken_by(one) == constraint.is_broken_by(other)
+  claim constraint.forbids(one) == constraint.forbids(other)
 }
 
 // Returns the same constraint with its two variables swapped, if their order makes no difference.

@@ -31,7 +31,7 @@ internal type Evidence {
 
   // A candidate is eliminated exactly when an accepted example breaks it.
   claim every id, candidate in @candidates {
-    (@statuses[id] == :eliminated) == @accepted.any(example => candidate.is_broken_by(example))
+    (@statuses[id] == :eliminated) == @accepted.any(example => candidate.forbids(example))
   }
 
   // A cause is explained by all the remaining candidates that it breaks, and by nothing else.
@@ -41,7 +41,7 @@ internal type Evidence {
   claim every cause in @causes {
     every id, candidate in @candidates {
       cause.explanations.has(id)
-        == (@statuses[id] != :eliminated and candidate.is_broken_by(cause.example))
+        == (@statuses[id] != :eliminated and candidate.forbids(cause.example))
     }
   }
 
@@ -61,7 +61,7 @@ internal fn Evidence.new(take candidates: List<Constraint>) -> Evidence {
 internal fn Evidence.broken_by(self, example: Example) -> List<Size> {
   claim every id in result { id < @candidates.size }
   claim every id, candidate in @candidates {
-    result.has(id) == (@statuses[id] != :eliminated and candidate.is_broken_by(example))
+    result.has(id) == (@statuses[id] != :eliminated and candidate.forbids(example))
   }
 
   var broken = List<Size>()
@@ -91,7 +91,7 @@ internal fn Evidence.accept(edit self, example: Example) {
   claim @cause_examples() == (old self).cause_examples()
   claim identical(@candidates, old @candidates)
   claim every id, candidate in @candidates {
-    @statuses[id] == if candidate.is_broken_by(example) { :eliminated } else { (old @statuses)[id] }
+    @statuses[id] == if candidate.forbids(example) { :eliminated } else { (old @statuses)[id] }
   }
 
   for id, candidate in @candidates {
@@ -147,7 +147,7 @@ internal spec fn is_needed(
 // Whether each candidate that an example breaks has also been broken by an accepted one.
 internal spec fn Evidence.cannot_explain(self, refused: Example) -> Bool {
   every candidate in @candidates {
-    if candidate.is_broken_by(refused) { @accepted.any(example => candidate.is_broken_by(example)) }
+    if candidate.forbids(refused) { @accepted.any(example => candidate.forbids(example)) }
   }
 }
 

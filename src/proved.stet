@@ -52,7 +52,7 @@ proof fn a_rule_explains(evidence: Evidence, rules: [Constraint], refused: Examp
   claim not evidence.cannot_explain(refused)
   claim any id, candidate in evidence.candidates {
     is_one_of(candidate, rules)
-      and candidate.is_broken_by(refused)
+      and candidate.forbids(refused)
       and evidence.statuses[id] != :eliminated
   }
 }

@@ -27,7 +27,7 @@ internal fn summarize(evidence: Evidence, narrowing: Example?, is_finished: Bool
   claim identical(
     result.eliminated,
     evidence.candidates.filter(
-      candidate => evidence.accepted.any(example => candidate.is_broken_by(example))
+      candidate => evidence.accepted.any(example => candidate.forbids(example))
     ),
   )
 
@@ -105,14 +105,13 @@ proof fn no_explanations_means_unexplained(
 ) {
   require every id in explanations { id < evidence.candidates.size }
   require every id, candidate in evidence.candidates {
-    explanations.has(id)
-      == (evidence.statuses[id] != :eliminated and candidate.is_broken_by(refused))
+    explanations.has(id) == (evidence.statuses[id] != :eliminated and candidate.forbids(refused))
   }
 
   claim explanations.is_empty() == evidence.cannot_explain(refused)
 
   if explanations.first() is some(id) {
-    prove explanations.has(id) and evidence.candidates[id].is_broken_by(refused)
+    prove explanations.has(id) and evidence.candidates[id].forbids(refused)
   }
 }
 
