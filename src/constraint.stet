@@ -1,4 +1,6 @@
 // The kinds of constraint, and what it takes to break one.
+part proofs/constraint
+
 import ./example { Example, Variable }
 
 // How the first of two values stands to the second.
@@ -116,32 +118,6 @@ internal spec fn Constraint.mentions(self, position: Int) -> Bool {
     :single(variable, _) => position == variable.position
     :custom(custom) => custom.variables.any(variable => variable.position == position)
   }
-}
-
-internal proof fn some_variable_is_mentioned(constraint: Constraint) {
-  require constraint.has_variables()
-
-  claim any position: Size { constraint.mentions(position) }
-
-  prove constraint.mentions(constraint.variables()[0].position)
-}
-
-// An example that leaves out one of a constraint's variables never breaks it.
-internal proof fn breaking_shows_each_variable(constraint: Constraint, example: Example) {
-  require constraint.forbids(example)
-
-  claim every position: Size {
-    if constraint.mentions(position) { example.at(position) is not none }
-  }
-}
-
-// No other variable makes a difference.
-internal proof fn only_its_variables_matter(constraint: Constraint, one: Example, other: Example) {
-  require every position: Size {
-    if constraint.mentions(position) { one.at(position) == other.at(position) }
-  }
-
-  claim constraint.forbids(one) == constraint.forbids(other)
 }
 
 // Returns the same constraint with its two variables swapped, if their order makes no difference.

@@ -1,5 +1,7 @@
 // What the answers so far say about each candidate. A candidate's id is its position in the pool.
-import ./constraint { Constraint }
+import ./constraint {
+  Constraint, breaking_shows_each_variable, only_its_variables_matter, some_variable_is_mentioned,
+}
 import ./example { Example }
 
 internal type Status = undecided | confirmed | eliminated
@@ -72,9 +74,9 @@ internal fn Evidence.broken_by(self, example: Example) -> List<Size> {
   broken
 }
 
-internal fn Evidence.obeys_confirmed(self, example: Example) -> Bool {
+internal spec fn Evidence.obeys_confirmed(self, example: Example) -> Bool {
   every id, candidate in @candidates {
-    @statuses[id] != :confirmed or not candidate.is_broken_by(example)
+    @statuses[id] != :confirmed or not candidate.forbids(example)
   }
 }
 
@@ -152,3 +154,30 @@ internal spec fn Evidence.cannot_explain(self, refused: Example) -> Bool {
 }
 
 internal spec fn Evidence.cause_examples(self) -> [Example] { @causes.map(cause => cause.example) }
+
+// A cause shows just the variables of each candidate that explains it. If it showed another, it
+// would have been accepted without that one, and the candidate would have been eliminated.
+internal proof fn explanation_spans_cause(evidence: Evidence, at: Size, id: Size) {
+  require at < evidence.causes.size and evidence.causes[at].explanations.has(id)
+
+  claim every position: Size {
+    evidence.candidates[id].mentions(position) == evidence.causes[at].positions.has(position)
+  }
+
+  cause = evidence.causes[at]
+  candidate = evidence.candidates[id]
+  breaking_shows_each_variable(candidate, cause.example)
+  some_variable_is_mentioned(candidate)
+  prove cause.example.shows_just(cause.positions)
+  prove every earlier in evidence.accepted {
+    any position: Size {
+      candidate.mentions(position) and earlier.at(position) != cause.example.at(position)
+    }
+  } by {
+    only_its_variables_matter(candidate, earlier, cause.example)
+  }
+
+  prove every position in cause.positions { candidate.mentions(position) } by {
+    prove is_needed(position, cause.example, cause.positions, evidence.accepted)
+  }
+}

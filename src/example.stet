@@ -70,6 +70,10 @@ internal fn Example.agrees_with(self, other: Example, positions: [Size]) -> Bool
 
 internal spec fn Example.shows(self, position: Size) -> Bool { @at(position) is not none }
 
+internal spec fn Example.differs_only_at(self, other: Example, changed: Size) -> Bool {
+  every position: Size { position == changed or @at(position) == other.at(position) }
+}
+
 // Whether these are the variables that the example shows, in order and without repeats.
 internal spec fn Example.shows_just(self, positions: [Size]) -> Bool {
   opaque

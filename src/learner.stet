@@ -30,6 +30,7 @@ pub type Learner {
 
   // A refusal is followed by questions about its parts.
   claim if @narrowing is some(refused) { @question is some(part) and refused.contains(part) }
+  claim if @narrowing is some(refused) { @evidence.obeys_confirmed(refused) }
 
 pub fn Learner.new(take pool: Pool, options: Options = Options {}) -> Learner {
   claim identical(result.evidence.candidates, old pool.candidates)
@@ -39,7 +40,6 @@ pub fn Learner.new(take pool: Pool, options: Options = Options {}) -> Learner {
   var evidence = Evidence.new(pool.candidates)
   var planner = Planner.new(pool.candidates.size, options.refusals_to_confirm)
   question = planner.next_question(pool, edit evidence)
-  check_question(evidence, question)
   Learner { question, evidence, narrowing: none, pool, planner }
 }
 
@@ -84,14 +84,6 @@ pub fn Learner.answer(edit self, answer: Answer) {
   }
 
   if @question is none { @question = @planner.next_question(@pool, edit @evidence) }
-  check_question(@evidence, @question)
-}
-
-// The searches aren't proved, so what they propose is checked.
-fn check_question(evidence: Evidence, proposed: Example?) {
-  if proposed is some(question) and not evidence.obeys_confirmed(question) {
-    panic("a question breaks a confirmed constraint")
-  }
 }
 
 // Returns what the answers so far have shown.

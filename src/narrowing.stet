@@ -2,16 +2,28 @@
 //
 // Nothing is kept between questions. A part that's refused takes the example's place, and one
 // that's accepted goes into the evidence, so either answer leads to a new choice.
+import ./constraint { whole_breaks_what_part_does }
 import ./evidence { Evidence, is_narrowed, is_needed }
 import ./example { Example }
 
 // Returns the next part to ask about, or none if every part has been accepted.
 internal fn next_part(evidence: Evidence, refused: Example) -> Example? {
   claim if result is some(part) { refused.contains(part) }
+  claim if result is some(part) and evidence.obeys_confirmed(refused) {
+    evidence.obeys_confirmed(part)
+  }
+
   claim if result is none { is_narrowed(refused, refused.shown(), evidence.accepted) }
 
   positions = try (halve_candidates(evidence, refused) else halve_variables(evidence, refused))
-  refused.only(positions)
+  part = refused.only(positions)
+  prove every candidate in evidence.candidates {
+    if candidate.forbids(part) { candidate.forbids(refused) }
+  } by {
+    whole_breaks_what_part_does(candidate, refused, part)
+  }
+
+  part
 }
 
 // Chooses variables that break about half of the candidates that could be to blame. Returns none

@@ -3,7 +3,7 @@ import random { Rng }
 import ./evidence { Evidence }
 import ./example { Example }
 import ./pool { Pool }
-import ./search { find_breaking }
+import ./search { find_breaking, is_worth_asking }
 import ./widening { widen }
 
 // How far the questions about an undecided candidate have come.
@@ -41,6 +41,7 @@ internal fn Planner.reopen(edit self) { @stages.fill(:open) }
 // Returns the next question, or none if there's nothing left to learn. On the way, it confirms the
 // candidates that need no more questions.
 internal fn Planner.next_question(edit self, pool: Pool, edit evidence: Evidence) -> Example? {
+  claim if result is some(question) { evidence.obeys_confirmed(question) }
   claim identical(evidence.candidates, old evidence.candidates)
   claim identical(evidence.accepted, old evidence.accepted)
   claim identical(evidence.causes, old evidence.causes)
@@ -90,6 +91,10 @@ fn Planner.challenge(edit self, pool: Pool, evidence: Evidence, id: Size) -> Exa
 // Widens a question. An answer says the most when it could go either way, so this aims to break
 // twice as many candidates as last time if that was accepted, and half as many if it was refused.
 fn Planner.explore(edit self, pool: Pool, evidence: Evidence, take core: Example) -> Example {
+  proved require is_worth_asking(evidence, core, :unpredicted)
+
+  claim evidence.obeys_confirmed(result)
+
   enough = match @last_widening {
     none => evidence.candidates.size
     some(last) if evidence.causes.size > last.cause_count => max(last.aim / 2, 1)

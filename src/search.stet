@@ -2,8 +2,13 @@
 //
 // The search is exhaustive. Showing more variables can only break more, so if it finds nothing,
 // no larger example would do either.
+part proofs/search
+
 import random { Rng }
-import ./evidence { Cause, Evidence }
+import ./constraint {
+  breaking_shows_each_variable, only_its_variables_matter, some_variable_is_mentioned,
+}
+import ./evidence { Cause, Evidence, explanation_spans_cause }
 import ./example { Example }
 import ./pool { Pool }
 
@@ -19,6 +24,8 @@ internal fn rules_out(
   example: Example,
   novelty: Novelty,
 ) -> Bool {
+  claim result == is_ruled_out_by(evidence, cause, example, novelty)
+
   if example.agrees_with(cause.example, cause.positions) { return true }
 
   // One of a cause's explanations is a rule, so an example that breaks them all would be refused.
@@ -27,6 +34,31 @@ internal fn rules_out(
       id => (novelty == :unpredicted or evidence.statuses[id] == :confirmed)
         and evidence.candidates[id].is_broken_by(example)
     )
+}
+
+internal spec fn is_ruled_out_by(
+  evidence: Evidence,
+  cause: Cause,
+  example: Example,
+  novelty: Novelty,
+) -> Bool {
+  opaque
+
+  (every position in cause.positions { example.at(position) == cause.example.at(position) })
+    or (cause.explanations.size > 0 and every id in cause.explanations {
+      id < evidence.candidates.size
+        and evidence.candidates[id].forbids(example)
+        and (novelty == :unpredicted or evidence.statuses[id] == :confirmed)
+    })
+}
+
+// Whether no cause rules an example out. The searches keep this true as they add each variable.
+internal spec fn is_worth_asking(evidence: Evidence, example: Example, novelty: Novelty) -> Bool {
+  opaque
+
+  every cause in evidence.causes {
+    cause.positions.is_empty() or not is_ruled_out_by(evidence, cause, example, novelty)
+  }
 }
 
 // One variable of the search.
@@ -44,23 +76,40 @@ internal fn find_breaking(
   novelty: Novelty,
   edit rng: Rng,
 ) -> Example? {
-  candidate = evidence.candidates[id]
-  scope = candidate.scope()
-  var levels = scope.map(position => Level {
-    position,
-    values: values_to_try(pool, evidence, position, edit rng),
-    causes: evidence.causes.filter(
-      cause => cause.positions.last() == position and cause.positions.all(other => scope.has(other))
-    ),
-  })
+  claim if result is some(found) {
+    is_worth_asking(evidence, found, novelty) and evidence.obeys_confirmed(found)
+  }
 
+  candidate = evidence.candidates[id]
+  var levels = levels_for(pool, evidence, candidate.scope(), edit rng)
   var example = Example.blank(pool.variables), depth = 0
+
+  spec scope = candidate.scope()
+  spec var passed = example  // This is the latest example that no cause ruled out.
+  proof blank_is_worth_asking(evidence, example, novelty)
   while depth >= 0 {
+    invariant levels.size == scope.size and depth >= -1
+    invariant every at, each in levels {
+      each.position == scope[at]
+        and are_causes_ending_at(each.causes, scope[at], scope, evidence.causes)
+    }
+
+    invariant every position: Size {
+      if example.shows(position) {
+        any at in 0..scope.size { at <= depth and scope[at] == position }
+      }
+    }
+
+    invariant is_worth_asking(evidence, passed, novelty)
+    invariant if 0 <= depth < scope.size { example.differs_only_at(passed, scope[depth]) }
+
     is_last = depth == levels.size - 1
     edit level = levels[depth]
     value = level.values.get(level.tried)
     example.set(level.position, value)
     if value is none {
+      proof stays_worth_asking(evidence, passed, example, level.position, novelty)
+      spec passed = example
       level.tried = 0
       depth -= 1
       continue
@@ -69,11 +118,38 @@ internal fn find_breaking(
     level.tried += 1
     if is_last and not candidate.is_broken_by(example) { continue }
     if level.causes.any(cause => rules_out(evidence, cause, example, novelty)) { continue }
+    proof level_tests_enough(evidence, level.causes, level.position, scope, example, novelty)
+    proof stays_worth_asking(evidence, passed, example, level.position, novelty)
+    proof worth_asking_obeys_confirmed(evidence, example, novelty)
+    spec passed = example
     if is_last { return example }
     depth += 1
   }
 
   none
+}
+
+fn levels_for(pool: Pool, evidence: Evidence, scope: [Size], edit rng: Rng) -> List<Level> {
+  claim result.size == scope.size
+  claim every at, level in result {
+    level.position == scope[at]
+      and are_causes_ending_at(level.causes, scope[at], scope, evidence.causes)
+  }
+
+  scope.map(position => Level {
+    position,
+    values: values_to_try(pool, evidence, position, edit rng),
+    causes: causes_ending_at(position, scope, evidence.causes),
+  })
+}
+
+// Returns the causes whose variables are all in `scope`, and whose last is at `position`.
+fn causes_ending_at(position: Size, scope: [Size], causes: [Cause]) -> List<Cause> {
+  claim are_causes_ending_at(result, position, scope, causes)
+
+  causes.filter(
+    cause => cause.positions.last() == position and cause.positions.all(other => scope.has(other))
+  )
 }
 
 // Values that have been accepted come first, since a refusal then can't be down to one of them

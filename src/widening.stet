@@ -6,7 +6,10 @@ import random { Rng }
 import ./evidence { Evidence }
 import ./example { Example }
 import ./pool { Pool }
-import ./search { rules_out }
+import ./search {
+  is_ruled_out_by, is_worth_asking, rules_out, same_values_are_worth_asking, stays_worth_asking,
+  worth_asking_obeys_confirmed,
+}
 
 // The ids of the undecided candidates and of the causes that mention one variable.
 data Mentions { candidates: List<Size> = [], causes: List<Size> = [] }
@@ -20,8 +23,14 @@ internal fn widen(
   enough: Size,
   edit rng: Rng,
 ) -> Example {
+  proved require is_worth_asking(evidence, example, :unpredicted)
+
+  claim evidence.obeys_confirmed(result)
+
   var total_broken = evidence.broken_by(example).size
   for position, mentions in find_mentions(pool, evidence) {
+    invariant is_worth_asking(evidence, example, :unpredicted)
+
     if total_broken >= enough { break }
     if example.at(position) is not none { continue }
 
@@ -29,18 +38,26 @@ internal fn widen(
     rng.shuffle(edit values)
     gap_scopes = gap_scopes_completed_by(evidence, mentions, example, position)
     var best: Int? = none, most_broken = -1
+    spec var chosen = example
     for value in values {
+      invariant is_worth_asking(evidence, chosen, :unpredicted)
+      invariant chosen.at(position) == best and example.differs_only_at(chosen, position)
+
       example.set(position, value)
       broken = mentions.candidates.count(id => evidence.candidates[id].is_broken_by(example))
       if broken > most_broken and has_a_chance(evidence, mentions, gap_scopes, example) {
         (best, most_broken) = (value, broken)
+        proof stays_worth_asking(evidence, chosen, example, position, :unpredicted)
+        spec chosen = example
       }
     }
 
     example.set(position, best)
+    proof same_values_are_worth_asking(evidence, chosen, example, :unpredicted)
     if best is not none { total_broken += most_broken }
   }
 
+  proof worth_asking_obeys_confirmed(evidence, example, :unpredicted)
   example
 }
 
@@ -52,6 +69,12 @@ fn has_a_chance(
   gap_scopes: Set<List<Size>>,
   example: Example,
 ) -> Bool {
+  claim if result {
+    every at, cause in evidence.causes {
+      if mentions.causes.has(at) { not is_ruled_out_by(evidence, cause, example, :unpredicted) }
+    }
+  }
+
   gap_scopes.all(scope => evidence.has_accepted(example, scope))
     and not mentions.causes.any(
       at => rules_out(evidence, evidence.causes[at], example, :unpredicted)
@@ -78,6 +101,12 @@ fn gap_scopes_completed_by(
 
 // The result is indexed by a variable's position.
 fn find_mentions(pool: Pool, evidence: Evidence) -> List<Mentions> {
+  claim every position, listed in result {
+    every at, cause in evidence.causes {
+      if cause.positions.has(position) { listed.causes.has(at) }
+    }
+  }
+
   var mentions = List.filled(pool.variables.size, Mentions {})
   for id, candidate in evidence.candidates {
     if evidence.statuses[id] != :undecided { continue }
