@@ -70,6 +70,17 @@ pub fn Pool.add_pairs(edit self, variables: [Variable], relations: [Relation]) f
   }
 }
 
+// Whether each value that an example shows is one of those that its variable was declared with.
+pub spec fn Pool.allows(self, example: Example) -> Bool {
+  opaque
+
+  every position: Size {
+    if example.at(position) is some(value) {
+      position < @domains.size and @domains[position].has(value)
+    }
+  }
+}
+
 fn Pool.has(self, candidate: Constraint) -> Bool {
   @candidates_by_text.get("{candidate}") is some(alike) and alike.has(candidate)
 }

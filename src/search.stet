@@ -61,6 +61,22 @@ internal spec fn is_worth_asking(evidence: Evidence, example: Example, novelty: 
   }
 }
 
+// Whether the search for a way to break a candidate may return this example.
+internal spec fn is_sought(
+  pool: Pool,
+  evidence: Evidence,
+  id: Size,
+  novelty: Novelty,
+  example: Example,
+) -> Bool {
+  opaque
+
+  pool.allows(example)
+    and id < evidence.candidates.size
+    and evidence.candidates[id].forbids(example)
+    and is_worth_asking(evidence, example, novelty)
+}
+
 // One variable of the search.
 data Level {
   position: Size,
@@ -78,6 +94,11 @@ internal fn find_breaking(
 ) -> Example? {
   claim if result is some(found) {
     is_worth_asking(evidence, found, novelty) and evidence.obeys_confirmed(found)
+  }
+
+  claim if result is some(found) { evidence.candidates[id].forbids(found) }
+  claim if result is none {
+    every missed: Example { not is_sought(pool, evidence, id, novelty, missed) }
   }
 
   candidate = evidence.candidates[id]
@@ -102,7 +123,23 @@ internal fn find_breaking(
 
     invariant is_worth_asking(evidence, passed, novelty)
     invariant if 0 <= depth < scope.size { example.differs_only_at(passed, scope[depth]) }
+    invariant depth < scope.size or depth == 0
+    invariant every at, each in levels {
+      if at > depth { each.tried == 0 }
+    }
 
+    invariant every at, each in levels { has_every_value(each.values, pool, scope[at]) }
+    invariant every at, each in levels {
+      if at < depth {
+        0 < each.tried <= each.values.size and example.at(scope[at]) == each.values[each.tried - 1]
+      }
+    }
+
+    invariant every sought: Example {
+      if is_sought(pool, evidence, id, novelty, sought) { is_ahead(sought, levels, depth) }
+    }
+
+    spec before = levels
     is_last = depth == levels.size - 1
     edit level = levels[depth]
     value = level.values.get(level.tried)
@@ -111,18 +148,46 @@ internal fn find_breaking(
       proof stays_worth_asking(evidence, passed, example, level.position, novelty)
       spec passed = example
       level.tried = 0
+      prove every sought: Example {
+        if is_sought(pool, evidence, id, novelty, sought) { is_ahead(sought, levels, depth - 1) }
+      } by {
+        breaking_shows_each_variable(candidate, sought)
+        prove scope.has(scope[depth])
+        backing_up_skips_nothing(sought, before, levels, depth)
+      }
+
       depth -= 1
       continue
     }
 
     level.tried += 1
-    if is_last and not candidate.is_broken_by(example) { continue }
-    if level.causes.any(cause => rules_out(evidence, cause, example, novelty)) { continue }
+    if (is_last and not candidate.is_broken_by(example))
+        or level.causes.any(cause => rules_out(evidence, cause, example, novelty)) {
+      prove (is_last and not candidate.forbids(example))
+        or not is_worth_asking(evidence, example, novelty)
+      prove every sought: Example {
+        if is_sought(pool, evidence, id, novelty, sought) { is_ahead(sought, levels, depth) }
+      } by {
+        dead_end_is_not_sought(pool, evidence, id, novelty, sought, example, scope, depth)
+        next_value_skips_one(sought, before, levels, depth)
+      }
+
+      continue
+    }
+
     proof level_tests_enough(evidence, level.causes, level.position, scope, example, novelty)
     proof stays_worth_asking(evidence, passed, example, level.position, novelty)
     proof worth_asking_obeys_confirmed(evidence, example, novelty)
     spec passed = example
     if is_last { return example }
+    prove every sought: Example {
+      if is_sought(pool, evidence, id, novelty, sought) { is_ahead(sought, levels, depth + 1) }
+    } by {
+      prove scope.has(scope[depth + 1])
+      sought_value_is_listed(pool, evidence, id, novelty, sought, levels[depth + 1])
+      next_value_skips_one(sought, before, levels, depth)
+    }
+
     depth += 1
   }
 
@@ -131,6 +196,10 @@ internal fn find_breaking(
 
 fn levels_for(pool: Pool, evidence: Evidence, scope: [Size], edit rng: Rng) -> List<Level> {
   claim result.size == scope.size
+  claim every at, level in result {
+    level.tried == 0 and has_every_value(level.values, pool, scope[at])
+  }
+
   claim every at, level in result {
     level.position == scope[at]
       and are_causes_ending_at(level.causes, scope[at], scope, evidence.causes)
@@ -155,6 +224,8 @@ fn causes_ending_at(position: Size, scope: [Size], causes: [Cause]) -> List<Caus
 // Values that have been accepted come first, since a refusal then can't be down to one of them
 // alone. Otherwise the order is random, so that a candidate is broken in varied ways.
 fn values_to_try(pool: Pool, evidence: Evidence, position: Size, edit rng: Rng) -> List<Int> {
+  claim has_every_value(result, pool, position)
+
   accepted = Set.of(evidence.accepted.filter_map(example => example.at(position)))
   var values = copy pool.domains[position]
   rng.shuffle(edit values)

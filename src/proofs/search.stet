@@ -1,4 +1,5 @@
-// Why the searches only have to test a cause as they complete its variables.
+// Why the searches only have to test a cause as they complete it, and why `find_breaking` misses
+// nothing.
 part of search
 
 // A confirmed constraint is the only explanation of some cause, which rules out what breaks it.
@@ -116,11 +117,12 @@ spec fn are_causes_ending_at(
 ) -> Bool {
   opaque
 
-  (every cause in found { causes.has(cause) }) and every cause in causes {
-    if cause.positions.last() == position and cause.positions.all(other => scope.has(other)) {
-      found.has(cause)
+  (every cause in found { causes.has(cause) and not cause.positions.is_empty() })
+    and every cause in causes {
+      if cause.positions.last() == position and cause.positions.all(other => scope.has(other)) {
+        found.has(cause)
+      }
     }
-  }
 }
 
 proof fn blank_is_worth_asking(evidence: Evidence, blank: Example, novelty: Novelty) {
@@ -159,5 +161,136 @@ proof fn level_tests_enough(
   } by {
     prove cause.example.shows_just(cause.positions)
     prove cause.positions.last() == latest
+  }
+}
+
+spec fn has_every_value(values: [Int], pool: Pool, position: Size) -> Bool {
+  opaque
+
+  position < pool.domains.size and every value in pool.domains[position] { values.has(value) }
+}
+
+// Whether the search has yet to reach an example. It has the values that were chosen above some
+// level, and there it has one that hasn't been tried.
+spec fn is_ahead(example: Example, levels: [Level], depth: Int) -> Bool {
+  opaque
+
+  any fork in 0..levels.size { fork <= depth and forks_at(example, levels, fork) }
+}
+
+spec fn forks_at(example: Example, levels: [Level], fork: Int) -> Bool {
+  opaque
+
+  0 <= fork < levels.size
+    and levels[fork].has_yet_to_try(example)
+    and every at in 0..fork { levels[at].has_chosen(example) }
+}
+
+spec fn Level.has_chosen(self, example: Example) -> Bool {
+  0 < @tried <= @values.size and example.at(@position) == @values[@tried - 1]
+}
+
+spec fn Level.has_yet_to_try(self, example: Example) -> Bool {
+  any at in @tried..@values.size { example.at(@position) == @values[at] }
+}
+
+// Whether all that has changed is how many values one level has tried.
+spec fn only_count_differs(was: [Level], now: [Level], depth: Int, tried: Int) -> Bool {
+  0 <= depth < was.size and now.size == was.size and every at, level in now {
+    level.position == was[at].position
+      and level.values == was[at].values
+      and level.tried == if at == depth { tried } else { was[at].tried }
+  }
+}
+
+proof fn backing_up_skips_nothing(example: Example, was: [Level], now: [Level], depth: Int) {
+  require only_count_differs(was, now, depth, 0) and was[depth].tried >= was[depth].values.size
+  require is_ahead(example, was, depth)
+
+  claim is_ahead(example, now, depth - 1)
+
+  prove every fork in 0..=depth {
+    if forks_at(example, was, fork) { fork < depth and forks_at(example, now, fork) }
+  }
+}
+
+// Trying a value only passes the examples that have it, and the next level goes through those.
+proof fn next_value_skips_one(example: Example, was: [Level], now: [Level], depth: Int) {
+  require 0 <= depth < was.size and only_count_differs(was, now, depth, was[depth].tried + 1)
+  require is_ahead(example, was, depth)
+
+  claim is_ahead(example, now, depth) or every at in 0..=depth { now[at].has_chosen(example) }
+  claim if depth + 1 < now.size and now[depth + 1].has_yet_to_try(example) {
+    is_ahead(example, now, depth + 1)
+  }
+
+  prove every fork in 0..=depth {
+    if forks_at(example, was, fork) {
+      forks_at(example, now, fork) or every at in 0..=depth { now[at].has_chosen(example) }
+    }
+  }
+
+  prove if depth + 1 < now.size and now[depth + 1].has_yet_to_try(example) {
+    is_ahead(example, now, depth) or forks_at(example, now, depth + 1)
+  }
+}
+
+proof fn sought_value_is_listed(
+  pool: Pool,
+  evidence: Evidence,
+  id: Size,
+  novelty: Novelty,
+  sought: Example,
+  level: Level,
+) {
+  require id < evidence.candidates.size and is_sought(pool, evidence, id, novelty, sought)
+  require evidence.candidates[id].mentions(level.position)
+  require level.tried == 0 and has_every_value(level.values, pool, level.position)
+
+  claim level.has_yet_to_try(sought)
+
+  breaking_shows_each_variable(evidence.candidates[id], sought)
+  prove pool.allows(sought)
+}
+
+// Nothing that's sought starts with values that are ruled out, or that obey the candidate.
+proof fn dead_end_is_not_sought(
+  pool: Pool,
+  evidence: Evidence,
+  id: Size,
+  novelty: Novelty,
+  sought: Example,
+  dead_end: Example,
+  scope: [Size],
+  depth: Int,
+) {
+  require id < evidence.candidates.size and is_sought(pool, evidence, id, novelty, sought)
+  require 0 <= depth < scope.size
+  require every position: Size {
+    scope.has(position) == evidence.candidates[id].mentions(position)
+  }
+
+  require every position: Size {
+    if dead_end.shows(position) {
+      any at in 0..scope.size { at <= depth and scope[at] == position }
+    }
+  }
+
+  require (depth == scope.size - 1 and not evidence.candidates[id].forbids(dead_end))
+    or not is_worth_asking(evidence, dead_end, novelty)
+
+  claim any at in 0..=depth { sought.at(scope[at]) != dead_end.at(scope[at]) }
+
+  if every at in 0..=depth { sought.at(scope[at]) == dead_end.at(scope[at]) } {
+    prove every at, cause in evidence.causes {
+      if is_ruled_out_by(evidence, cause, dead_end, novelty) {
+        is_ruled_out_by(evidence, cause, sought, novelty)
+      }
+    } by {
+      only_cause_variables_matter(evidence, at, dead_end, sought, novelty)
+    }
+
+    prove is_worth_asking(evidence, dead_end, novelty)
+    only_its_variables_matter(evidence.candidates[id], sought, dead_end)
   }
 }
