@@ -3,6 +3,7 @@ import ./constraint {
   Constraint, breaking_shows_each_variable, only_its_variables_matter, some_variable_is_mentioned,
 }
 import ./example { Example }
+import ./pool { Pool }
 
 internal type Status = undecided | confirmed | eliminated
 
@@ -47,6 +48,9 @@ internal type Evidence {
     }
   }
 
+  // No cause counts twice against a candidate.
+  claim every cause in @causes { has_no_repeats(cause.explanations) }
+
   // A confirmed candidate is the only explanation of some refusal.
   claim every id, status in @statuses {
     if status == :confirmed { @causes.any(cause => cause.is_only_explained_by(id)) }
@@ -62,12 +66,15 @@ internal fn Evidence.new(take candidates: List<Constraint>) -> Evidence {
 // Returns the remaining candidates that an example breaks.
 internal fn Evidence.broken_by(self, example: Example) -> List<Size> {
   claim every id in result { id < @candidates.size }
+  claim has_no_repeats(result)
   claim every id, candidate in @candidates {
     result.has(id) == (@statuses[id] != :eliminated and candidate.forbids(example))
   }
 
   var broken = List<Size>()
   for id, candidate in @candidates {
+    invariant has_no_repeats(broken) and broken.all(earlier => earlier < id)
+
     if @statuses[id] != :eliminated and candidate.is_broken_by(example) { broken.push(id) }
   }
 
@@ -120,6 +127,8 @@ internal fn Evidence.add_cause(edit self, example: Example) {
 internal fn Evidence.confirm(edit self, id: Size) {
   require @causes.any(cause => cause.is_only_explained_by(id))
 
+  claim @builds_on(old self)
+
   @statuses[id] = :confirmed
 }
 
@@ -150,6 +159,45 @@ internal spec fn is_needed(
 internal spec fn Evidence.cannot_explain(self, refused: Example) -> Bool {
   every candidate in @candidates {
     if candidate.forbids(refused) { @accepted.any(example => candidate.forbids(example)) }
+  }
+}
+
+spec fn has_no_repeats(ids: [Size]) -> Bool {
+  opaque
+
+  every j in 0..ids.size {
+    every i in 0..j { ids[i] != ids[j] }
+  }
+}
+
+// Whether this keeps every cause and every confirmed constraint that `earlier` had.
+internal spec fn Evidence.builds_on(self, earlier: Evidence) -> Bool {
+  identical(@candidates, earlier.candidates)
+    and @causes.size >= earlier.causes.size
+    and (every at, cause in earlier.causes { @causes[at].example == cause.example })
+    and every id, status in earlier.statuses { status == :undecided or @statuses[id] == status }
+}
+
+internal spec fn Evidence.refusal_count(self, candidate: Constraint) -> Int {
+  @causes.count(cause => candidate.forbids(cause.example))
+}
+
+// Whether a candidate has been broken in as many causes as were wanted, or else each way to break
+// it contains a cause or breaks another confirmed constraint.
+internal spec fn Evidence.is_double_checked(self, pool: Pool, id: Size, wanted: Int) -> Bool {
+  opaque
+
+  candidate = @candidates.get(id) else return false
+  @refusal_count(candidate) >= wanted or every example: Example {
+    if pool.allows(example) and candidate.forbids(example) { @is_off_limits(example, id) }
+  }
+}
+
+internal spec fn Evidence.is_off_limits(self, example: Example, id: Size) -> Bool {
+  opaque
+
+  @causes.any(cause => example.contains(cause.example)) or any other, candidate in @candidates {
+    other != id and @statuses[other] == :confirmed and candidate.forbids(example)
   }
 }
 

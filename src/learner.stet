@@ -2,7 +2,7 @@
 import ./evidence { Evidence }
 import ./example { Example }
 import ./narrowing
-import ./planner { Planner }
+import ./planner { Planner, double_checks_last }
 import ./pool { Pool }
 import ./report { Report, summarize }
 
@@ -22,11 +22,14 @@ pub type Learner {
   internal readonly evidence: Evidence,
   // The smallest refused example, while its cause is sought.
   internal readonly narrowing: Example?,
-  pool: Pool,
-  planner: Planner,
+  internal readonly pool: Pool,
+  internal readonly planner: Planner,
 }
   // No question breaks a confirmed constraint.
   claim if @question is some(question) { @evidence.obeys_confirmed(question) }
+
+  // Nothing is confirmed until enough refusals break it, or there's no way left to break it.
+  claim @planner.has_checked_enough(@pool, @evidence)
 
   // A refusal is followed by questions about its parts.
   claim if @narrowing is some(refused) { @question is some(part) and refused.contains(part) }
@@ -36,6 +39,8 @@ pub fn Learner.new(take pool: Pool, options: Options = Options {}) -> Learner {
   claim identical(result.evidence.candidates, old pool.candidates)
   claim result.evidence.accepted.is_empty() and result.evidence.causes.is_empty()
   claim result.narrowing is none
+  claim identical(result.pool, pool)
+    and result.planner.refusals_to_confirm == options.refusals_to_confirm
 
   var evidence = Evidence.new(pool.candidates)
   var planner = Planner.new(pool.candidates.size, options.refusals_to_confirm)
@@ -48,6 +53,8 @@ pub fn Learner.answer(edit self, answer: Answer) {
   require @question is not none
 
   claim identical(@evidence.candidates, old @evidence.candidates)
+  claim identical(@pool, old @pool)
+    and @planner.refusals_to_confirm == old @planner.refusals_to_confirm
   claim old @question is some(asked)
     and @evidence.accepted == old @evidence.accepted + if answer == :accept { [asked] } else { [] }
 
@@ -65,6 +72,7 @@ pub fn Learner.answer(edit self, answer: Answer) {
     if status != :undecided { @evidence.statuses[id] == status }
   }
 
+  spec before = @evidence
   asked = @question.take() else panic("there's a question to answer")
   match answer {
     :accept => {
@@ -83,6 +91,7 @@ pub fn Learner.answer(edit self, answer: Answer) {
     }
   }
 
+  proof double_checks_last(@pool, before, @evidence, @planner.refusals_to_confirm)
   if @question is none { @question = @planner.next_question(@pool, edit @evidence) }
 }
 

@@ -1,9 +1,12 @@
 // Chooses what to ask when there's no refusal to narrow, and decides when to confirm a candidate.
+part proofs/planner
+
 import random { Rng }
-import ./evidence { Evidence }
+import ./constraint { Constraint }
+import ./evidence { Cause, Evidence }
 import ./example { Example }
 import ./pool { Pool }
-import ./search { find_breaking, is_worth_asking }
+import ./search { find_breaking, is_ruled_out_by, is_sought, is_worth_asking }
 import ./widening { widen }
 
 // How far the questions about an undecided candidate have come.
@@ -14,7 +17,7 @@ type Stage =
 
 internal type Planner {
   stages: List<Stage>,
-  refusals_to_confirm: Int,
+  internal readonly refusals_to_confirm: Int,
   rng: Rng,
   last_widening: Widening? = none,
 }
@@ -32,6 +35,15 @@ internal fn Planner.new(candidate_count: Size, refusals_to_confirm: Int) -> Plan
   }
 }
 
+// Whether the evidence bears out each stage that's been reached, and each confirmation.
+internal spec fn Planner.has_checked_enough(self, pool: Pool, evidence: Evidence) -> Bool {
+  @stages.size == evidence.statuses.size and every id, stage in @stages {
+    if stage == :checked or evidence.statuses[id] == :confirmed {
+      evidence.is_double_checked(pool, id, @refusals_to_confirm)
+    }
+  }
+}
+
 // Whether a candidate has been asked about as far as it can be.
 fn Planner.is_done_with(self, id: Size) -> Bool { @stages[id] == :checked }
 
@@ -41,6 +53,9 @@ internal fn Planner.reopen(edit self) { @stages.fill(:open) }
 // Returns the next question, or none if there's nothing left to learn. On the way, it confirms the
 // candidates that need no more questions.
 internal fn Planner.next_question(edit self, pool: Pool, edit evidence: Evidence) -> Example? {
+  proved require @has_checked_enough(pool, evidence)
+
+  claim @has_checked_enough(pool, evidence) and @refusals_to_confirm == old @refusals_to_confirm
   claim if result is some(question) { evidence.obeys_confirmed(question) }
   claim identical(evidence.candidates, old evidence.candidates)
   claim identical(evidence.accepted, old evidence.accepted)
@@ -58,11 +73,20 @@ internal fn Planner.next_question(edit self, pool: Pool, edit evidence: Evidence
 
   // Confirming these first saves checking the weaker candidates that they imply.
   for id, suspicion in suspects {
+    invariant every suspect, each in suspects {
+      if _rest.has(suspect) or not each.is_only_explanation {
+        evidence.statuses.get(suspect) == :undecided
+      }
+    }
+
     if not suspicion.is_only_explanation { continue }
     if @double_check(pool, evidence, id, suspicion.refusals) is some(question) { return question }
 
+    spec before = evidence
+
     // allow(slow-guard): It runs once for each confirmed candidate, and costs less than a question.
     evidence.confirm(id)
+    proof double_checks_last(pool, before, evidence, @refusals_to_confirm)
   }
 
   for id, suspicion in suspects {
@@ -119,9 +143,18 @@ fn Planner.double_check(
   id: Size,
   refusals: Int,
 ) -> Example? {
+  proved require @has_checked_enough(pool, evidence)
+  proved require id < evidence.statuses.size and evidence.statuses[id] == :undecided
+  proved require refusals <= evidence.refusal_count(evidence.candidates[id])
+
+  claim @has_checked_enough(pool, evidence)
+  claim if result is none { @is_done_with(id) }
+  claim if result is some(question) { evidence.obeys_confirmed(question) }
+
   if @is_done_with(id) { return none }
   if refusals < @refusals_to_confirm {
     if find_breaking(pool, evidence, id, :unasked, edit @rng) is some(question) { return question }
+    proof no_way_is_left(pool, evidence, id, @refusals_to_confirm)
   }
 
   @stages[id] = :checked
@@ -132,9 +165,32 @@ fn Planner.double_check(
 data Suspicion { refusals: Int = 0, is_only_explanation: Bool = false }
 
 fn find_suspects(evidence: Evidence) -> Map<Size, Suspicion> {
+  claim every id, suspicion in result {
+    id < evidence.statuses.size
+      and evidence.statuses[id] == :undecided
+      and suspicion.refusals <= evidence.refusal_count(evidence.candidates[id])
+  }
+
   var suspects = Map<Size, Suspicion>()
-  for cause in evidence.causes {
-    for id in cause.explanations {
+  for done, cause in evidence.causes {
+    invariant every id, suspicion in suspects {
+      id < evidence.statuses.size
+        and evidence.statuses[id] == :undecided
+        and suspicion.refusals <= evidence.causes[..done].count(
+          earlier => evidence.candidates[id].forbids(earlier.example)
+        )
+    }
+
+    for at, id in cause.explanations {
+      invariant every suspect, suspicion in suspects {
+        suspect < evidence.statuses.size
+          and evidence.statuses[suspect] == :undecided
+          and suspicion.refusals
+            <= evidence.causes[..done].count(
+              earlier => evidence.candidates[suspect].forbids(earlier.example)
+            ) + Int(cause.explanations[..at].has(suspect))
+      }
+
       if evidence.statuses[id] != :undecided { continue }
       edit suspicion = suspects.get_or_insert(id, Suspicion {})
       suspicion.refusals += 1
