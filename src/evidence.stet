@@ -201,6 +201,37 @@ internal spec fn Evidence.is_off_limits(self, example: Example, id: Size) -> Boo
   }
 }
 
+// Whether there's nothing left to learn.
+internal spec fn Evidence.is_complete(self, pool: Pool) -> Bool {
+  every id, candidate in @candidates {
+    if @statuses[id] == :undecided { @cannot_settle(pool, candidate) }
+  }
+}
+
+// Whether no question could settle a candidate, since whatever breaks it is bound to be refused.
+internal spec fn Evidence.cannot_settle(self, pool: Pool, candidate: Constraint) -> Bool {
+  opaque
+
+  every example: Example {
+    if pool.allows(example) and candidate.forbids(example) { @predicts_refusal(example) }
+  }
+}
+
+// Whether an example contains a cause, or breaks every candidate that could explain one.
+internal spec fn Evidence.predicts_refusal(self, example: Example) -> Bool {
+  opaque
+
+  any cause in @causes {
+    example.contains(cause.example)
+      or (not cause.is_gap() and cause.explanations.all(id => @candidates[id].forbids(example)))
+  }
+}
+
+internal spec fn Evidence.has_no_new_gap(self, earlier: Evidence) -> Bool {
+  @causes.size >= earlier.causes.size
+    and every at, cause in earlier.causes { cause.is_gap() or not @causes[at].is_gap() }
+}
+
 internal spec fn Evidence.cause_examples(self) -> [Example] { @causes.map(cause => cause.example) }
 
 // A cause shows just the variables of each candidate that explains it. If it showed another, it

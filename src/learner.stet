@@ -2,7 +2,7 @@
 import ./evidence { Evidence }
 import ./example { Example }
 import ./narrowing
-import ./planner { Planner, double_checks_last }
+import ./planner { Planner, counting_finds_new_gaps, double_checks_last, predictions_last }
 import ./pool { Pool }
 import ./report { Report, summarize }
 
@@ -30,6 +30,10 @@ pub type Learner {
 
   // Nothing is confirmed until enough refusals break it, or there's no way left to break it.
   claim @planner.has_checked_enough(@pool, @evidence)
+
+  // The questions only end when none could settle a candidate that's left.
+  claim @planner.predicts_rightly(@pool, @evidence)
+  claim if @question is none { @evidence.is_complete(@pool) }
 
   // A refusal is followed by questions about its parts.
   claim if @narrowing is some(refused) { @question is some(part) and refused.contains(part) }
@@ -78,6 +82,7 @@ pub fn Learner.answer(edit self, answer: Answer) {
     :accept => {
       gaps_before = @evidence.causes.count(cause => cause.is_gap())
       @evidence.accept(asked)
+      proof counting_finds_new_gaps(before, @evidence)
       if @evidence.causes.count(cause => cause.is_gap()) > gaps_before { @planner.reopen() }
     }
     :refuse => @narrowing = asked
@@ -92,6 +97,7 @@ pub fn Learner.answer(edit self, answer: Answer) {
   }
 
   proof double_checks_last(@pool, before, @evidence, @planner.refusals_to_confirm)
+  proof if @evidence.has_no_new_gap(before) { predictions_last(@pool, before, @evidence) }
   if @question is none { @question = @planner.next_question(@pool, edit @evidence) }
 }
 

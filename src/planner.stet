@@ -35,7 +35,14 @@ internal fn Planner.new(candidate_count: Size, refusals_to_confirm: Int) -> Plan
   }
 }
 
-// Whether the evidence bears out each stage that's been reached, and each confirmation.
+// Whether the evidence bears out each prediction.
+internal spec fn Planner.predicts_rightly(self, pool: Pool, evidence: Evidence) -> Bool {
+  @stages.size == evidence.candidates.size and every id, stage in @stages {
+    if stage != :open { evidence.cannot_settle(pool, evidence.candidates[id]) }
+  }
+}
+
+// Whether each candidate that's checked or confirmed has had the double checks that were wanted.
 internal spec fn Planner.has_checked_enough(self, pool: Pool, evidence: Evidence) -> Bool {
   @stages.size == evidence.statuses.size and every id, stage in @stages {
     if stage == :checked or evidence.statuses[id] == :confirmed {
@@ -53,8 +60,10 @@ internal fn Planner.reopen(edit self) { @stages.fill(:open) }
 // Returns the next question, or none if there's nothing left to learn. On the way, it confirms the
 // candidates that need no more questions.
 internal fn Planner.next_question(edit self, pool: Pool, edit evidence: Evidence) -> Example? {
-  proved require @has_checked_enough(pool, evidence)
+  proved require @has_checked_enough(pool, evidence) and @predicts_rightly(pool, evidence)
 
+  claim @predicts_rightly(pool, evidence)
+  claim if result is none { evidence.is_complete(pool) }
   claim @has_checked_enough(pool, evidence) and @refusals_to_confirm == old @refusals_to_confirm
   claim if result is some(question) { evidence.obeys_confirmed(question) }
   claim identical(evidence.candidates, old evidence.candidates)
@@ -68,11 +77,20 @@ internal fn Planner.next_question(edit self, pool: Pool, edit evidence: Evidence
   // suspects are finished with first.
   suspects = find_suspects(evidence)
   for id, _ in suspects {
+    invariant every suspect, _ in suspects {
+      _rest.has(suspect) or evidence.cannot_settle(pool, evidence.candidates[suspect])
+    }
+
     if @challenge(pool, evidence, id) is some(question) { return question }
   }
 
   // Confirming these first saves checking the weaker candidates that they imply.
   for id, suspicion in suspects {
+    invariant identical(evidence.candidates, old evidence.candidates)
+    invariant every suspect, _ in suspects {
+      evidence.cannot_settle(pool, evidence.candidates[suspect])
+    }
+
     invariant every suspect, each in suspects {
       if _rest.has(suspect) or not each.is_only_explanation {
         evidence.statuses.get(suspect) == :undecided
@@ -87,6 +105,7 @@ internal fn Planner.next_question(edit self, pool: Pool, edit evidence: Evidence
     // allow(slow-guard): It runs once for each confirmed candidate, and costs less than a question.
     evidence.confirm(id)
     proof double_checks_last(pool, before, evidence, @refusals_to_confirm)
+    proof predictions_last(pool, before, evidence)
   }
 
   for id, suspicion in suspects {
@@ -95,6 +114,12 @@ internal fn Planner.next_question(edit self, pool: Pool, edit evidence: Evidence
   }
 
   for id, status in evidence.statuses {
+    invariant every done in 0..id {
+      if evidence.statuses[done] == :undecided {
+        evidence.cannot_settle(pool, evidence.candidates[done])
+      }
+    }
+
     if status != :undecided or @is_done_with(id) { continue }
     if @challenge(pool, evidence, id) is some(core) { return @explore(pool, evidence, core) }
 
@@ -106,9 +131,18 @@ internal fn Planner.next_question(edit self, pool: Pool, edit evidence: Evidence
 
 // Finds an example that breaks a candidate and may yet be accepted.
 fn Planner.challenge(edit self, pool: Pool, evidence: Evidence, id: Size) -> Example? {
+  proved require @predicts_rightly(pool, evidence)
+
+  claim @predicts_rightly(pool, evidence)
+  claim if result is none { evidence.cannot_settle(pool, evidence.candidates[id]) }
+
   if @stages[id] != :open { return none }
   question = find_breaking(pool, evidence, id, :unpredicted, edit @rng)
-  if question is none { @stages[id] = :predicted }
+  if question is none {
+    proof nothing_could_be_accepted(pool, evidence, id)
+    @stages[id] = :predicted
+  }
+
   question
 }
 
@@ -146,8 +180,10 @@ fn Planner.double_check(
   proved require @has_checked_enough(pool, evidence)
   proved require id < evidence.statuses.size and evidence.statuses[id] == :undecided
   proved require refusals <= evidence.refusal_count(evidence.candidates[id])
+  proved require @predicts_rightly(pool, evidence)
+    and evidence.cannot_settle(pool, evidence.candidates[id])
 
-  claim @has_checked_enough(pool, evidence)
+  claim @has_checked_enough(pool, evidence) and @predicts_rightly(pool, evidence)
   claim if result is none { @is_done_with(id) }
   claim if result is some(question) { evidence.obeys_confirmed(question) }
 

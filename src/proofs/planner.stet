@@ -46,3 +46,71 @@ proof fn refusals_only_grow(was: [Cause], now: [Cause], candidate: Constraint) {
 
   if was.size > 0 { refusals_only_grow(was[1..], now[1..], candidate) }
 }
+
+proof fn nothing_could_be_accepted(pool: Pool, evidence: Evidence, id: Size) {
+  require id < evidence.candidates.size
+  require every example: Example { not is_sought(pool, evidence, id, :unpredicted, example) }
+
+  claim evidence.cannot_settle(pool, evidence.candidates[id])
+
+  prove every example: Example {
+    if pool.allows(example) and evidence.candidates[id].forbids(example) {
+      evidence.predicts_refusal(example)
+    }
+  } by {
+    prove not is_sought(pool, evidence, id, :unpredicted, example)
+    prove not is_worth_asking(evidence, example, :unpredicted)
+    prove every cause in evidence.causes {
+      if is_ruled_out_by(evidence, cause, example, :unpredicted) {
+        evidence.predicts_refusal(example)
+      }
+    } by {
+      prove cause.example.shows_just(cause.positions)
+    }
+  }
+}
+
+// A cause only loses explanations, so it predicts at least as much until it becomes a gap.
+internal proof fn predictions_last(pool: Pool, was: Evidence, now: Evidence) {
+  require now.builds_on(was) and now.has_no_new_gap(was)
+
+  claim every candidate in was.candidates {
+    if was.cannot_settle(pool, candidate) { now.cannot_settle(pool, candidate) }
+  }
+
+  prove every at, cause in was.causes {
+    every id in now.causes[at].explanations { cause.explanations.has(id) }
+  }
+
+  prove every example: Example {
+    if was.predicts_refusal(example) { now.predicts_refusal(example) }
+  }
+}
+
+// A gap stays one, so counting them shows whether there's a new one.
+internal proof fn counting_finds_new_gaps(was: Evidence, now: Evidence) {
+  require now.builds_on(was) and now.causes.size == was.causes.size
+
+  claim now.has_no_new_gap(was)
+    or now.causes.count(cause => cause.is_gap()) > was.causes.count(cause => cause.is_gap())
+
+  prove every at, cause in was.causes {
+    if cause.is_gap() { now.causes[at].is_gap() }
+  } by {
+    prove cause.explanations.has(now.causes[at].explanations[0])
+  }
+
+  gaps_only_grow(was.causes, now.causes)
+}
+
+proof fn gaps_only_grow(was: [Cause], now: [Cause]) {
+  require now.size == was.size and every at, cause in was {
+    if cause.is_gap() { now[at].is_gap() }
+  }
+
+  claim now.count(cause => cause.is_gap()) >= was.count(cause => cause.is_gap())
+  claim now.count(cause => cause.is_gap()) > was.count(cause => cause.is_gap())
+    or every at, cause in was { cause.is_gap() == now[at].is_gap() }
+
+  if was.size > 0 { gaps_only_grow(was[..was.size - 1], now[..was.size - 1]) }
+}
