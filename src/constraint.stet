@@ -81,6 +81,15 @@ pub spec fn Constraint.forbids(self, example: Example) -> Bool {
   }
 }
 
+internal spec fn breaks_any(example: Example, rules: [Constraint]) -> Bool {
+  rules.any(rule => rule.forbids(example))
+}
+
+// A constraint may hold a function, so claims compare them by `identical` and not by `==`.
+pub spec fn Constraint.is_one_of(self, constraints: [Constraint]) -> Bool {
+  constraints.any(constraint => identical(constraint, self))
+}
+
 // To a proof, this is none if the caller's function panics, so `forbids` always has a value.
 fn Custom.verdict(self, values: [Int]) -> Bool? { @holds(values) }
 

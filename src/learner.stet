@@ -25,6 +25,8 @@ pub type Learner {
   internal readonly pool: Pool,
   internal readonly planner: Planner,
 }
+  claim identical(@evidence.candidates, @pool.candidates)
+
   // No question breaks a confirmed constraint.
   claim if @question is some(question) { @evidence.obeys_confirmed(question) }
 
@@ -104,6 +106,7 @@ pub fn Learner.answer(edit self, answer: Answer) {
 // Returns what the answers so far have shown.
 pub fn Learner.report(self) -> Report {
   claim identical(result, summarize(@evidence, @narrowing, is_finished: @question is none))
+  claim every candidate in result.indistinguishable { @evidence.cannot_settle(@pool, candidate) }
 
   summarize(@evidence, @narrowing, is_finished: @question is none)
 }

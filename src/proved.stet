@@ -1,5 +1,5 @@
 // This file is only here for its proof, which is about a whole session.
-import ./constraint { Constraint }
+import ./constraint { Constraint, breaks_any }
 import ./evidence { Evidence }
 import ./example { Example }
 import ./learner { Learner, Options }
@@ -13,10 +13,10 @@ pub fn learn_known_rules(
   options: Options,
   patience: Size,
 ) -> Report {
-  proved require every rule in rules { is_one_of(rule, pool.candidates) }
+  proved require every rule in rules { rule.is_one_of(pool.candidates) }
 
-  claim every listed in result.confirmed { is_one_of(listed, rules) }
-  claim every listed in result.eliminated { not is_one_of(listed, rules) }
+  claim every listed in result.confirmed { listed.is_one_of(rules) }
+  claim every listed in result.eliminated { not listed.is_one_of(rules) }
   claim result.gaps.is_empty()
 
   var learner = Learner.new(pool, options)
@@ -26,7 +26,7 @@ pub fn learn_known_rules(
     invariant every example in learner.refusals() { breaks_any(example, rules) }
 
     question = learner.question else break
-    learner.answer(if breaks_any(question, rules) { :refuse } else { :accept })
+    learner.answer(if rules.any(rule => rule.is_broken_by(question)) { :refuse } else { :accept })
   }
 
   prove every cause in learner.evidence.causes { breaks_any(cause.example, rules) }
@@ -35,7 +35,7 @@ pub fn learn_known_rules(
   }
 
   prove every id, status in learner.evidence.statuses {
-    if status == :confirmed { is_one_of(learner.evidence.candidates[id], rules) }
+    if status == :confirmed { learner.evidence.candidates[id].is_one_of(rules) }
   } by {
     only_a_rule_is_confirmed(learner.evidence, rules, id)
   }
@@ -45,13 +45,13 @@ pub fn learn_known_rules(
 
 // The rule that a refusal breaks is still a candidate, since no accepted example breaks a rule.
 proof fn a_rule_explains(evidence: Evidence, rules: [Constraint], refused: Example) {
-  require every rule in rules { is_one_of(rule, evidence.candidates) }
+  require every rule in rules { rule.is_one_of(evidence.candidates) }
   require every example in evidence.accepted { not breaks_any(example, rules) }
   require breaks_any(refused, rules)
 
   claim not evidence.cannot_explain(refused)
   claim any id, candidate in evidence.candidates {
-    is_one_of(candidate, rules)
+    candidate.is_one_of(rules)
       and candidate.forbids(refused)
       and evidence.statuses[id] != :eliminated
   }
@@ -59,23 +59,15 @@ proof fn a_rule_explains(evidence: Evidence, rules: [Constraint], refused: Examp
 
 // So if a refusal has only one explanation, that's the rule.
 proof fn only_a_rule_is_confirmed(evidence: Evidence, rules: [Constraint], id: Size) {
-  require every rule in rules { is_one_of(rule, evidence.candidates) }
+  require every rule in rules { rule.is_one_of(evidence.candidates) }
   require every example in evidence.accepted { not breaks_any(example, rules) }
   require every cause in evidence.causes { breaks_any(cause.example, rules) }
   require id < evidence.statuses.size and evidence.statuses[id] == :confirmed
 
-  claim is_one_of(evidence.candidates[id], rules)
+  claim evidence.candidates[id].is_one_of(rules)
 
   // Look at the refusal that it was confirmed by.
   if evidence.causes.first_where(cause => cause.is_only_explained_by(id)) is some(cause) {
     a_rule_explains(evidence, rules, cause.example)
   }
-}
-
-fn breaks_any(example: Example, rules: [Constraint]) -> Bool {
-  rules.any(rule => rule.is_broken_by(example))
-}
-
-spec fn is_one_of(wanted: Constraint, constraints: [Constraint]) -> Bool {
-  constraints.any(constraint => identical(constraint, wanted))
 }

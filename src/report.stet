@@ -1,6 +1,8 @@
 // Turns the evidence into what the caller is told.
-import ./constraint { Constraint }
-import ./evidence { Evidence, Status }
+part proofs/report
+
+import ./constraint { Constraint, breaks_any }
+import ./evidence { Cause, Evidence, Status }
 import ./example { Example }
 
 // Each candidate is in exactly one of the first four lists, in the pool's order.
@@ -34,6 +36,43 @@ internal fn summarize(evidence: Evidence, narrowing: Example?, is_finished: Bool
   claim identical(result.confirmed, with_status(evidence, :confirmed))
   claim identical(result.gaps, gaps(evidence, narrowing))
 
+  // Each candidate is listed once, and none is called indistinguishable while questions remain.
+  claim is_permutation(
+    result.confirmed + result.eliminated + result.indistinguishable + result.undecided,
+    evidence.candidates,
+  )
+  claim identical(result.indistinguishable + result.undecided, with_status(evidence, :undecided))
+  claim if is_finished { result.undecided.is_empty() } else { result.indistinguishable.is_empty() }
+
+  // The groups are just the explanations of the causes that no confirmed constraint explains.
+  claim every group in result.alternatives {
+    any cause in evidence.causes {
+      is_ambiguous(evidence, cause) and identical(group, look_up(evidence, cause.explanations))
+    }
+  }
+
+  claim every cause in evidence.causes {
+    if is_ambiguous(evidence, cause) {
+      any group in result.alternatives { identical(group, look_up(evidence, cause.explanations)) }
+    }
+  }
+
+  // The model has the confirmed constraints, a member of each group, and nothing else.
+  claim every rule in result.confirmed { rule.is_one_of(result.model) }
+  claim every group in result.alternatives { group.any(member => member.is_one_of(result.model)) }
+  claim every rule in result.model {
+    rule.is_one_of(result.confirmed) or result.alternatives.any(group => rule.is_one_of(group))
+  }
+
+  claim result.model.size <= result.confirmed.size + result.alternatives.size
+
+  // A solver is never denied what the expert accepted, or allowed a cause that isn't a gap.
+  claim every example in evidence.accepted { not breaks_any(example, result.model) }
+  claim every cause in evidence.causes {
+    cause.is_gap() or cause.explanations.any(id => evidence.candidates[id].is_one_of(result.model))
+  }
+
+  proof each_has_one_status(evidence.candidates, evidence.statuses)
   confirmed = with_status(evidence, :confirmed)
   unsettled = with_status(evidence, :undecided)
   groups = unconfirmed_explanations(evidence)
@@ -43,12 +82,29 @@ internal fn summarize(evidence: Evidence, narrowing: Example?, is_finished: Bool
     indistinguishable: if is_finished { unsettled } else { [] },
     undecided: if is_finished { [] } else { unsettled },
     gaps: gaps(evidence, narrowing),
-    alternatives: groups.map(group => group.map(id => evidence.candidates[id])),
-    model: confirmed + one_from_each(groups).map(id => evidence.candidates[id]),
+    alternatives: groups.map(group => look_up(evidence, group)),
+    model: confirmed + look_up(evidence, one_from_each(groups)),
   }
 }
 
+fn look_up(evidence: Evidence, ids: [Size]) -> List<Constraint> {
+  claim result.size == ids.size
+  claim every at, id in ids {
+    id < evidence.candidates.size and identical(result[at], evidence.candidates[id])
+  }
+
+  ids.map(id => evidence.candidates[id])
+}
+
+// The candidates that have a status, in the pool's order.
+spec fn having(candidates: [Constraint], statuses: [Status], wanted: Status) -> [Constraint] {
+  last = candidates.last() else return []
+  having(candidates[..candidates.size - 1], statuses, wanted)
+    + if statuses.get(candidates.size - 1) == wanted { [last] } else { [] }
+}
+
 fn with_status(evidence: Evidence, wanted: Status) -> List<Constraint> {
+  claim identical(result, having(evidence.candidates, evidence.statuses, wanted))
   claim every listed in result {
     any id, candidate in evidence.candidates {
       identical(candidate, listed) and evidence.statuses[id] == wanted
@@ -98,25 +154,23 @@ fn gaps(evidence: Evidence, narrowing: Example?) -> List<Example> {
   found
 }
 
-proof fn no_explanations_means_unexplained(
-  evidence: Evidence,
-  explanations: [Size],
-  refused: Example,
-) {
-  require every id in explanations { id < evidence.candidates.size }
-  require every id, candidate in evidence.candidates {
-    explanations.has(id) == (evidence.statuses[id] != :eliminated and candidate.forbids(refused))
-  }
-
-  claim explanations.is_empty() == evidence.cannot_explain(refused)
-
-  if explanations.first() is some(id) {
-    prove explanations.has(id) and evidence.candidates[id].forbids(refused)
-  }
+spec fn is_ambiguous(evidence: Evidence, cause: Cause) -> Bool {
+  cause.explanations.size > 0
+    and not cause.explanations.any(id => evidence.statuses.get(id) == :confirmed)
 }
 
 // Returns the explanations of each cause that no confirmed constraint explains, without repeats.
 fn unconfirmed_explanations(evidence: Evidence) -> List<List<Size>> {
+  claim every group in result {
+    any cause in evidence.causes {
+      is_ambiguous(evidence, cause) and cause.explanations == group
+    }
+  }
+
+  claim every cause in evidence.causes {
+    if is_ambiguous(evidence, cause) { result.has(cause.explanations) }
+  }
+
   var groups = Set<List<Size>>()
   for cause in evidence.causes {
     if not cause.is_gap() and cause.explanations.all(id => evidence.statuses[id] != :confirmed) {
@@ -130,13 +184,22 @@ fn unconfirmed_explanations(evidence: Evidence) -> List<List<Size>> {
 // Picks candidates until each group has one. It prefers those that are in the most groups, so that
 // "before" is picked in place of both "different" and "not after".
 fn one_from_each(groups: [List<Size>]) -> List<Size> {
+  claim every group in groups { group.any(id => result.has(id)) }
+  claim every id in result { groups.any(group => group.has(id)) }
+  claim result.size <= groups.size
+
   var group_counts = Map<Size, Int>()
   for group in groups {
     for id in group { group_counts.increment(id) }
   }
 
   var picked = Set<Size>()
-  for group in groups {
+  for at, group in groups {
+    invariant every done in groups[..at] { done.any(id => picked.has(id)) }
+    invariant every id: Size {
+      if picked.has(id) { groups.any(each => each.has(id)) }
+    }
+
     if group.any(id => picked.has(id)) { continue }
     picked.add(
       group.max_by(id => group_counts.get(id) else panic("it was counted"))
@@ -144,5 +207,7 @@ fn one_from_each(groups: [List<Size>]) -> List<Size> {
     )
   }
 
-  picked.keys().sorted()
+  in_order = picked.keys().sorted()
+  prove every id: Size { in_order.has(id) == picked.has(id) }
+  in_order
 }
