@@ -1,12 +1,39 @@
-// This file is only here for its proof, which is about a whole session.
-import ./constraint { Constraint, breaks_any }
+// This file is only here for its proofs, which are about an expert whose rules are all in the pool.
+import ./constraint { Constraint, breaks_any, whole_breaks_what_part_does }
 import ./evidence { Evidence }
 import ./example { Example }
 import ./learner { Learner, Options }
 import ./pool { Pool }
 import ./report { Report }
 
+// Whether everything that a report says is true of an expert who has just these rules.
+internal spec fn is_true_of(report: Report, rules: [Constraint]) -> Bool {
+  opaque
+
+  report.confirmed.all(listed => listed.is_one_of(rules))
+    and not report.eliminated.any(listed => listed.is_one_of(rules))
+    and report.alternatives.all(group => group.any(member => member.is_one_of(rules)))
+    and report.gaps.is_empty()
+}
+
+// Whether two sets of constraints refuse the same examples, full or partial.
+internal spec fn judge_alike(model: [Constraint], rules: [Constraint], pool: Pool) -> Bool {
+  opaque
+
+  every example: Example {
+    if pool.allows(example) { breaks_any(example, model) == breaks_any(example, rules) }
+  }
+}
+
+// Whether these rules are all candidates, and account for each answer so far.
+internal spec fn explain_answers(rules: [Constraint], learner: Learner) -> Bool {
+  rules.all(rule => rule.is_one_of(learner.evidence.candidates))
+    and not learner.evidence.accepted.any(example => breaks_any(example, rules))
+    and learner.refusals().all(example => breaks_any(example, rules))
+}
+
 // An expert whose rules are all in the pool is never misreported, whenever they stop answering.
+// This loop stands for a caller who steps a Learner. `learn` has claims of its own.
 pub fn learn_known_rules(
   pool: Pool,
   rules: [Constraint],
@@ -17,6 +44,7 @@ pub fn learn_known_rules(
 
   claim every listed in result.confirmed { listed.is_one_of(rules) }
   claim every listed in result.eliminated { not listed.is_one_of(rules) }
+  claim every group in result.alternatives { group.any(member => member.is_one_of(rules)) }
   claim result.gaps.is_empty()
 
   var learner = Learner.new(pool, options)
@@ -29,6 +57,15 @@ pub fn learn_known_rules(
     learner.answer(if rules.any(rule => rule.is_broken_by(question)) { :refuse } else { :accept })
   }
 
+  proof report_is_true(learner, rules)
+  learner.report()
+}
+
+internal proof fn report_is_true(learner: Learner, rules: [Constraint]) {
+  require explain_answers(rules, learner)
+
+  claim if learner.report() returns report { is_true_of(report, rules) }
+
   prove every cause in learner.evidence.causes { breaks_any(cause.example, rules) }
   prove every refused in learner.refusals() { not learner.evidence.cannot_explain(refused) } by {
     a_rule_explains(learner.evidence, rules, refused)
@@ -40,7 +77,82 @@ pub fn learn_known_rules(
     only_a_rule_is_confirmed(learner.evidence, rules, id)
   }
 
-  learner.report()
+  each_cause_has_a_rule(learner.evidence, rules)
+  if learner.report() returns report {
+    prove report.confirmed.all(listed => listed.is_one_of(rules))
+    prove not report.eliminated.any(listed => listed.is_one_of(rules))
+    prove report.alternatives.all(group => group.any(member => member.is_one_of(rules)))
+    prove report.gaps.is_empty()
+  }
+}
+
+internal proof fn final_model_is_exact(learner: Learner, rules: [Constraint]) {
+  require explain_answers(rules, learner) and learner.question is none
+
+  claim if learner.report() returns report { judge_alike(report.model, rules, learner.pool) }
+
+  evidence = learner.evidence
+  prove every cause in evidence.causes { breaks_any(cause.example, rules) }
+  each_cause_has_a_rule(evidence, rules)
+  prove all_remain(rules, evidence)
+  if learner.report() returns report {
+    prove covers_causes(report.model, evidence)
+    prove all_remain(report.model, evidence)
+    one_cover_implies_another(evidence, learner.pool, report.model, rules)
+    one_cover_implies_another(evidence, learner.pool, rules, report.model)
+  }
+}
+
+spec fn covers_causes(rules: [Constraint], evidence: Evidence) -> Bool {
+  every cause in evidence.causes {
+    cause.explanations.any(id => evidence.candidates[id].is_one_of(rules))
+  }
+}
+
+spec fn all_remain(rules: [Constraint], evidence: Evidence) -> Bool {
+  every rule in rules {
+    any id, candidate in evidence.candidates {
+      identical(candidate, rule) and evidence.statuses[id] != :eliminated
+    }
+  }
+}
+
+// At the end, whatever breaks a remaining candidate breaks every explanation of some cause. So it
+// makes no difference which explanation of each cause is taken as the rule.
+proof fn one_cover_implies_another(
+  evidence: Evidence,
+  pool: Pool,
+  broken: [Constraint],
+  cover: [Constraint],
+) {
+  require evidence.is_complete(pool)
+    and all_remain(broken, evidence)
+    and covers_causes(cover, evidence)
+
+  claim every example: Example {
+    if pool.allows(example) and breaks_any(example, broken) { breaks_any(example, cover) }
+  } by {
+    prove evidence.predicts_refusal(example)
+    prove every rule in cover {
+      every cause in evidence.causes {
+        if example.contains(cause.example) and rule.forbids(cause.example) { rule.forbids(example) }
+      }
+    } by {
+      whole_breaks_what_part_does(rule, example, cause.example)
+    }
+  }
+}
+
+proof fn each_cause_has_a_rule(evidence: Evidence, rules: [Constraint]) {
+  require every rule in rules { rule.is_one_of(evidence.candidates) }
+  require every example in evidence.accepted { not breaks_any(example, rules) }
+  require every cause in evidence.causes { breaks_any(cause.example, rules) }
+
+  claim every cause in evidence.causes {
+    cause.explanations.any(id => evidence.candidates[id].is_one_of(rules))
+  } by {
+    a_rule_explains(evidence, rules, cause.example)
+  }
 }
 
 // The rule that a refusal breaks is still a candidate, since no accepted example breaks a rule.
