@@ -5,10 +5,13 @@
 
 pub module
 
-import ./src/constraint
+import ./src/constraint { breaks_any }
 import ./src/example
 import ./src/learner
 import ./src/pool
+import ./src/proved {
+  explain_answers, final_model_is_exact, is_true_of, judge_alike, report_is_true,
+}
 import ./src/report
 
 pub type RefusalCount = learner.RefusalCount
@@ -33,7 +36,94 @@ pub fn learn<E>(
   ask: fn(Example) -> Answer fails E,
   options: Options = Options {},
 ) -> Report fails E {
+  // Each candidate is listed once, and none is left undecided.
+  claim if succeeds {
+    result.undecided.is_empty()
+      and is_permutation(
+        result.confirmed + result.eliminated + result.indistinguishable,
+        candidates.candidates,
+      )
+  }
+
+  // A candidate is eliminated exactly when `ask` accepted an example that breaks it.
+  claim if succeeds {
+    every candidate in candidates.candidates {
+      candidate.is_one_of(result.eliminated)
+        == any consult(asked, _) returned :accept { candidate.forbids(asked) }
+    }
+  }
+
+  // A gap is an example that `ask` refused, and that only eliminated candidates explain.
+  claim if succeeds {
+    every gap in result.gaps {
+      was_answered(gap, :refuse) and is_unexplained(gap, candidates, result)
+    }
+  }
+
+  // Each such refusal is reported, or a part of it is.
+  claim if succeeds {
+    every consult(asked, _) returned answer {
+      if answer == :refuse and is_unexplained(asked, candidates, result) {
+        result.gaps.any(gap => asked.contains(gap))
+      }
+    }
+  }
+
+  // If the answers came from rules that are all in the pool, the report is true of those rules, and
+  // its model refuses just what they do, even among the examples that were never asked about.
+  claim every rules: List<Constraint> {
+    if succeeds
+        and rules.all(rule => rule.is_one_of(candidates.candidates))
+        and answers_follow(rules) {
+      is_true_of(result, rules) and judge_alike(result.model, rules, candidates)
+    }
+  }
+
   var session = Learner.new(candidates, options)
-  while session.question is some(question) { session.answer(ask(question)) }
-  session.report()
+  while session.question is some(question) {
+    invariant session.was_made_from(candidates, options)
+    invariant every accepted in session.acceptances() { was_answered(accepted, :accept) }
+    invariant every refused in session.refusals() { was_answered(refused, :refuse) }
+    invariant every consult(asked, _) returned answer {
+      if answer == :accept {
+        session.acceptances().has(asked)
+      } else {
+        session.refusals().any(part => asked.contains(part))
+      }
+    }
+
+    session.answer(consult(question, ask))
+  }
+
+  found = session.report()
+  prove every rules: List<Constraint> {
+    if rules.all(rule => rule.is_one_of(candidates.candidates)) and answers_follow(rules) {
+      is_true_of(found, rules) and judge_alike(found.model, rules, candidates)
+    }
+  } by {
+    prove explain_answers(rules, session)
+    report_is_true(session, rules)
+    final_model_is_exact(session, rules)
+  }
+
+  found
+}
+
+// A claim can't name a closure's calls, so `learn` makes them through this.
+fn consult<E>(question: Example, ask: fn(Example) -> Answer fails E) -> Answer fails E {
+  ask(question)
+}
+
+spec fn was_answered(question: Example, answer: Answer) -> Bool {
+  any consult(asked, _) returned given { asked == question and given == answer }
+}
+
+spec fn answers_follow(rules: [Constraint]) -> Bool {
+  every consult(asked, _) returned answer { (answer == :refuse) == breaks_any(asked, rules) }
+}
+
+spec fn is_unexplained(refused: Example, declared: Pool, found: Report) -> Bool {
+  every candidate in declared.candidates {
+    if candidate.forbids(refused) { candidate.is_one_of(found.eliminated) }
+  }
 }

@@ -81,7 +81,7 @@ pub spec fn Constraint.forbids(self, example: Example) -> Bool {
   }
 }
 
-internal spec fn breaks_any(example: Example, rules: [Constraint]) -> Bool {
+pub spec fn breaks_any(example: Example, rules: [Constraint]) -> Bool {
   rules.any(rule => rule.forbids(example))
 }
 

@@ -85,6 +85,6 @@ internal spec fn Example.shows_just(self, positions: [Size]) -> Bool {
 }
 
 // Whether the example has each value that `part` shows.
-internal spec fn Example.contains(self, part: Example) -> Bool {
+pub spec fn Example.contains(self, part: Example) -> Bool {
   every position, value in part.values { value is none or value == @at(position) }
 }

@@ -45,8 +45,7 @@ pub fn Learner.new(take pool: Pool, options: Options = Options {}) -> Learner {
   claim identical(result.evidence.candidates, old pool.candidates)
   claim result.evidence.accepted.is_empty() and result.evidence.causes.is_empty()
   claim result.narrowing is none
-  claim identical(result.pool, pool)
-    and result.planner.refusals_to_confirm == options.refusals_to_confirm
+  claim result.was_made_from(pool, options)
 
   var evidence = Evidence.new(pool.candidates)
   var planner = Planner.new(pool.candidates.size, options.refusals_to_confirm)
@@ -111,7 +110,13 @@ pub fn Learner.report(self) -> Report {
   summarize(@evidence, @narrowing, is_finished: @question is none)
 }
 
+pub spec fn Learner.was_made_from(self, pool: Pool, options: Options) -> Bool {
+  identical(@pool, pool) and @planner.refusals_to_confirm == options.refusals_to_confirm
+}
+
+pub spec fn Learner.acceptances(self) -> [Example] { @evidence.accepted }
+
 // The refused examples that the report is drawn from.
-internal spec fn Learner.refusals(self) -> [Example] {
+pub spec fn Learner.refusals(self) -> [Example] {
   @evidence.cause_examples() + if @narrowing is some(refused) { [refused] } else { [] }
 }

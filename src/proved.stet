@@ -7,7 +7,7 @@ import ./pool { Pool }
 import ./report { Report }
 
 // Whether everything that a report says is true of an expert who has just these rules.
-internal spec fn is_true_of(report: Report, rules: [Constraint]) -> Bool {
+pub spec fn is_true_of(report: Report, rules: [Constraint]) -> Bool {
   opaque
 
   report.confirmed.all(listed => listed.is_one_of(rules))
@@ -17,7 +17,7 @@ internal spec fn is_true_of(report: Report, rules: [Constraint]) -> Bool {
 }
 
 // Whether two sets of constraints refuse the same examples, full or partial.
-internal spec fn judge_alike(model: [Constraint], rules: [Constraint], pool: Pool) -> Bool {
+pub spec fn judge_alike(model: [Constraint], rules: [Constraint], pool: Pool) -> Bool {
   opaque
 
   every example: Example {
@@ -26,7 +26,7 @@ internal spec fn judge_alike(model: [Constraint], rules: [Constraint], pool: Poo
 }
 
 // Whether these rules are all candidates, and account for each answer so far.
-internal spec fn explain_answers(rules: [Constraint], learner: Learner) -> Bool {
+pub spec fn explain_answers(rules: [Constraint], learner: Learner) -> Bool {
   rules.all(rule => rule.is_one_of(learner.evidence.candidates))
     and not learner.evidence.accepted.any(example => breaks_any(example, rules))
     and learner.refusals().all(example => breaks_any(example, rules))
@@ -61,7 +61,7 @@ pub fn learn_known_rules(
   learner.report()
 }
 
-internal proof fn report_is_true(learner: Learner, rules: [Constraint]) {
+pub proof fn report_is_true(learner: Learner, rules: [Constraint]) {
   require explain_answers(rules, learner)
 
   claim if learner.report() returns report { is_true_of(report, rules) }
@@ -86,7 +86,7 @@ internal proof fn report_is_true(learner: Learner, rules: [Constraint]) {
   }
 }
 
-internal proof fn final_model_is_exact(learner: Learner, rules: [Constraint]) {
+pub proof fn final_model_is_exact(learner: Learner, rules: [Constraint]) {
   require explain_answers(rules, learner) and learner.question is none
 
   claim if learner.report() returns report { judge_alike(report.model, rules, learner.pool) }
