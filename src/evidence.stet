@@ -127,7 +127,7 @@ internal fn Evidence.add_cause(edit self, example: Example) {
 internal fn Evidence.confirm(edit self, id: Size) {
   require @causes.any(cause => cause.is_only_explained_by(id))
 
-  claim @builds_on(old self)
+  claim @builds_on(old self) and @statuses == (old @statuses).with_item_at(id, :confirmed)
 
   @statuses[id] = :confirmed
 }
@@ -201,11 +201,18 @@ internal spec fn Evidence.is_off_limits(self, example: Example, id: Size) -> Boo
   }
 }
 
-// Whether there's nothing left to learn.
+// Whether there's nothing left to learn: no question could settle an undecided candidate, and no
+// refusal already singles one out.
 internal spec fn Evidence.is_complete(self, pool: Pool) -> Bool {
   every id, candidate in @candidates {
-    if @statuses[id] == :undecided { @cannot_settle(pool, candidate) }
+    if @statuses[id] == :undecided {
+      @cannot_settle(pool, candidate) and not is_singled_out(id, @causes)
+    }
   }
+}
+
+internal spec fn is_singled_out(id: Size, causes: [Cause]) -> Bool {
+  causes.any(cause => cause.is_only_explained_by(id))
 }
 
 // Whether no question could settle a candidate, since whatever breaks it is bound to be refused.

@@ -3,7 +3,7 @@ part proofs/planner
 
 import random { Rng }
 import ./constraint { Constraint }
-import ./evidence { Cause, Evidence }
+import ./evidence { Cause, Evidence, is_singled_out }
 import ./example { Example }
 import ./pool { Pool }
 import ./search { find_breaking, is_ruled_out_by, is_sought, is_worth_asking }
@@ -94,6 +94,12 @@ internal fn Planner.next_question(edit self, pool: Pool, edit evidence: Evidence
     invariant every suspect, each in suspects {
       if _rest.has(suspect) or not each.is_only_explanation {
         evidence.statuses.get(suspect) == :undecided
+      }
+    }
+
+    invariant every suspect, status in evidence.statuses {
+      if status == :undecided and is_singled_out(suspect, evidence.causes) {
+        _rest.has(suspect) and is_marked(suspects, suspect)
       }
     }
 
@@ -200,11 +206,19 @@ fn Planner.double_check(
 // How many refusals a candidate explains, and whether one of them has no other explanation.
 data Suspicion { refusals: Int = 0, is_only_explanation: Bool = false }
 
+spec fn is_marked(suspects: Map<Size, Suspicion>, id: Size) -> Bool {
+  suspects.get(id) is some(suspicion) and suspicion.is_only_explanation
+}
+
 fn find_suspects(evidence: Evidence) -> Map<Size, Suspicion> {
   claim every id, suspicion in result {
     id < evidence.statuses.size
       and evidence.statuses[id] == :undecided
       and suspicion.refusals <= evidence.refusal_count(evidence.candidates[id])
+  }
+
+  claim every id, status in evidence.statuses {
+    if status == :undecided and is_singled_out(id, evidence.causes) { is_marked(result, id) }
   }
 
   var suspects = Map<Size, Suspicion>()
@@ -217,6 +231,12 @@ fn find_suspects(evidence: Evidence) -> Map<Size, Suspicion> {
         )
     }
 
+    invariant every id, status in evidence.statuses {
+      if status == :undecided and is_singled_out(id, evidence.causes[..done]) {
+        is_marked(suspects, id)
+      }
+    }
+
     for at, id in cause.explanations {
       invariant every suspect, suspicion in suspects {
         suspect < evidence.statuses.size
@@ -225,6 +245,14 @@ fn find_suspects(evidence: Evidence) -> Map<Size, Suspicion> {
             <= evidence.causes[..done].count(
               earlier => evidence.candidates[suspect].forbids(earlier.example)
             ) + Int(cause.explanations[..at].has(suspect))
+      }
+
+      invariant every suspect, status in evidence.statuses {
+        if status == :undecided
+            and (is_singled_out(suspect, evidence.causes[..done])
+              or (cause.explanations[..at].has(suspect) and cause.is_only_explained_by(suspect))) {
+          is_marked(suspects, suspect)
+        }
       }
 
       if evidence.statuses[id] != :undecided { continue }
