@@ -29,7 +29,8 @@ internal type Evidence {
   claim @statuses.size == @candidates.size
   claim every candidate in @candidates { candidate.has_variables() }
 
-  // A cause has been accepted without each one of its values.
+  // A cause has some values, and has been accepted without each one of them.
+  claim every cause in @causes { not cause.positions.is_empty() }
   claim every cause in @causes { is_narrowed(cause.example, cause.positions, @accepted) }
 
   // A candidate is eliminated exactly when an accepted example breaks it.
@@ -49,6 +50,9 @@ internal type Evidence {
   }
 
   // No cause counts twice against a candidate.
+  claim every j in 0..@causes.size {
+    every i in 0..j { @causes[i].example != @causes[j].example }
+  }
   claim every cause in @causes { has_no_repeats(cause.explanations) }
 
   // A confirmed candidate is the only explanation of some refusal.
@@ -87,6 +91,17 @@ internal spec fn Evidence.obeys_confirmed(self, example: Example) -> Bool {
   }
 }
 
+// Whether an example is fit to be a question.
+internal spec fn Evidence.may_ask(self, example: Example) -> Bool {
+  @obeys_confirmed(example) and example.shows_something() and is_unrefused(example, @causes)
+}
+
+internal spec fn is_unrefused(example: Example, causes: [Cause]) -> Bool {
+  opaque
+
+  not causes.any(cause => example.contains(cause.example))
+}
+
 // Whether an example's values at these positions have been accepted together. No values at all
 // can't break a rule, so they count as accepted.
 internal fn Evidence.has_accepted(self, example: Example, positions: [Size]) -> Bool {
@@ -119,6 +134,7 @@ internal fn Evidence.accept(edit self, example: Example) {
 // Records a refused example that has been narrowed.
 internal fn Evidence.add_cause(edit self, example: Example) {
   proved require is_narrowed(example, example.shown(), @accepted)
+  proved require example.shows_something() and is_unrefused(example, @causes)
 
   explanations = @broken_by(example)
   @causes.push(Cause { example, positions: example.shown(), explanations })

@@ -58,6 +58,9 @@ internal fn Example.shown(self) -> List<Size> {
 // Returns the part of the example that shows only these variables.
 internal fn Example.only(self, positions: [Size]) -> Example {
   claim @contains(result)
+  claim every position: Size {
+    result.shows(position) == (positions.has(position) and @shows(position))
+  }
 
   var values = List<Int?>.filled(@values.size, none)
   for position in positions { values[position] = @values[position] }
@@ -69,6 +72,10 @@ internal fn Example.agrees_with(self, other: Example, positions: [Size]) -> Bool
 }
 
 internal spec fn Example.shows(self, position: Size) -> Bool { @at(position) is not none }
+
+internal spec fn Example.shows_something(self) -> Bool {
+  any position: Size { @shows(position) }
+}
 
 internal spec fn Example.differs_only_at(self, other: Example, changed: Size) -> Bool {
   every position: Size { position == changed or @at(position) == other.at(position) }

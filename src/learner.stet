@@ -1,5 +1,5 @@
 // A session with the expert, one question at a time.
-import ./evidence { Evidence }
+import ./evidence { Evidence, is_unrefused }
 import ./example { Example }
 import ./narrowing
 import ./planner { Planner, counting_finds_new_gaps, double_checks_last, predictions_last }
@@ -30,6 +30,11 @@ pub type Learner {
   // No question breaks a confirmed constraint.
   claim if @question is some(question) { @evidence.obeys_confirmed(question) }
 
+  // Nor is it empty, and it doesn't contain the cause of an earlier refusal.
+  claim if @question is some(question) {
+    question.shows_something() and is_unrefused(question, @evidence.causes)
+  }
+
   // Nothing is confirmed until enough refusals break it, or there's no way left to break it.
   claim @planner.has_checked_enough(@pool, @evidence)
 
@@ -39,7 +44,7 @@ pub type Learner {
 
   // A refusal is followed by questions about its parts.
   claim if @narrowing is some(refused) { @question is some(part) and refused.contains(part) }
-  claim if @narrowing is some(refused) { @evidence.obeys_confirmed(refused) }
+  claim if @narrowing is some(refused) { @evidence.may_ask(refused) }
 
 pub fn Learner.new(take pool: Pool, options: Options = Options {}) -> Learner {
   claim identical(result.evidence.candidates, old pool.candidates)

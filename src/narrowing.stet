@@ -2,16 +2,16 @@
 //
 // Nothing is kept between questions. A part that's refused takes the example's place, and one
 // that's accepted goes into the evidence, so either answer leads to a new choice.
-import ./constraint { whole_breaks_what_part_does }
+import ./constraint {
+  breaking_shows_each_variable, some_variable_is_mentioned, whole_breaks_what_part_does,
+}
 import ./evidence { Evidence, is_narrowed, is_needed }
 import ./example { Example }
 
 // Returns the next part to ask about, or none if every part has been accepted.
 internal fn next_part(evidence: Evidence, refused: Example) -> Example? {
   claim if result is some(part) { refused.contains(part) }
-  claim if result is some(part) and evidence.obeys_confirmed(refused) {
-    evidence.obeys_confirmed(part)
-  }
+  claim if result is some(part) and evidence.may_ask(refused) { evidence.may_ask(part) }
 
   claim if result is none { is_narrowed(refused, refused.shown(), evidence.accepted) }
 
@@ -29,16 +29,32 @@ internal fn next_part(evidence: Evidence, refused: Example) -> Example? {
 // Chooses variables that break about half of the candidates that could be to blame. Returns none
 // if no part of the example breaks one.
 fn halve_candidates(evidence: Evidence, refused: Example) -> List<Size>? {
+  claim if result is some(positions) { is_shown_scope(positions, refused) }
+
   shown_count = refused.shown().size
   var scopes = evidence.broken_by(refused).map(id => evidence.candidates[id].scope())
+  prove every id in evidence.broken_by(refused) {
+    is_shown_scope(evidence.candidates[id].scope(), refused)
+  } by {
+    breaking_shows_each_variable(evidence.candidates[id], refused)
+    some_variable_is_mentioned(evidence.candidates[id])
+  }
+
+  prove every scope in scopes { is_shown_scope(scope, refused) }
   scopes.sort_by_int(scope => scope.size)
 
   // Line the variables up as the candidates mention them. `lengths` says how much of that line it
   // takes to break each candidate, and leaves out those that take the whole example.
   var ranks = Map<Size, Size>(), lengths = List<Size>()
   for scope in scopes {
+    invariant every position, _ in ranks { refused.shows(position) }
+    invariant every each in lengths { each > 0 }
+
     var length: Size = 0
-    for position in scope {
+    for at, position in scope {
+      invariant every ranked, _ in ranks { refused.shows(ranked) }
+      invariant at == 0 or length > 0
+
       length = max(length, ranks.get_or_insert(position, ranks.size) + 1)
     }
 
@@ -50,10 +66,15 @@ fn halve_candidates(evidence: Evidence, refused: Example) -> List<Size>? {
   ranks.keys()[..lengths[min((scopes.size - 1) / 2, lengths.size - 1)]]
 }
 
+spec fn is_shown_scope(scope: [Size], example: Example) -> Bool {
+  scope.size > 0 and scope.all(position => example.shows(position))
+}
+
 // Searches the variables themselves, since the cause may be a rule that isn't in the pool. Returns
 // none if the example is known to be accepted without any one of them.
 fn halve_variables(evidence: Evidence, refused: Example) -> List<Size>? {
   claim if result is none { is_narrowed(refused, refused.shown(), evidence.accepted) }
+  claim if result is some(positions) { is_shown_scope(positions, refused) }
 
   shown = refused.shown()
   var needed = List<Size>(), doubtful = List<Size>()
@@ -61,6 +82,9 @@ fn halve_variables(evidence: Evidence, refused: Example) -> List<Size>? {
     invariant if doubtful.is_empty() {
       every done in shown[..at] { is_needed(done, refused, shown, evidence.accepted) }
     }
+
+    invariant needed.size + doubtful.size == at and (doubtful.is_empty() or shown.size >= 2)
+    invariant needed.all(each => refused.shows(each)) and doubtful.all(each => refused.shows(each))
 
     others = shown.filter(other => other != position)
     if evidence.has_accepted(refused, others) {

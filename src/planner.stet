@@ -65,7 +65,7 @@ internal fn Planner.next_question(edit self, pool: Pool, edit evidence: Evidence
   claim @predicts_rightly(pool, evidence)
   claim if result is none { evidence.is_complete(pool) }
   claim @has_checked_enough(pool, evidence) and @refusals_to_confirm == old @refusals_to_confirm
-  claim if result is some(question) { evidence.obeys_confirmed(question) }
+  claim if result is some(question) { evidence.may_ask(question) }
   claim identical(evidence.candidates, old evidence.candidates)
   claim identical(evidence.accepted, old evidence.accepted)
   claim identical(evidence.causes, old evidence.causes)
@@ -155,9 +155,9 @@ fn Planner.challenge(edit self, pool: Pool, evidence: Evidence, id: Size) -> Exa
 // Widens a question. An answer says the most when it could go either way, so this aims to break
 // twice as many candidates as last time if that was accepted, and half as many if it was refused.
 fn Planner.explore(edit self, pool: Pool, evidence: Evidence, take core: Example) -> Example {
-  proved require is_worth_asking(evidence, core, :unpredicted)
+  proved require is_worth_asking(evidence, core, :unpredicted) and core.shows_something()
 
-  claim evidence.obeys_confirmed(result)
+  claim evidence.may_ask(result)
 
   enough = match @last_widening {
     none => evidence.candidates.size
@@ -191,7 +191,7 @@ fn Planner.double_check(
 
   claim @has_checked_enough(pool, evidence) and @predicts_rightly(pool, evidence)
   claim if result is none { @is_done_with(id) }
-  claim if result is some(question) { evidence.obeys_confirmed(question) }
+  claim if result is some(question) { evidence.may_ask(question) }
 
   if @is_done_with(id) { return none }
   if refusals < @refusals_to_confirm {

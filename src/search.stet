@@ -56,9 +56,7 @@ internal spec fn is_ruled_out_by(
 internal spec fn is_worth_asking(evidence: Evidence, example: Example, novelty: Novelty) -> Bool {
   opaque
 
-  every cause in evidence.causes {
-    cause.positions.is_empty() or not is_ruled_out_by(evidence, cause, example, novelty)
-  }
+  every cause in evidence.causes { not is_ruled_out_by(evidence, cause, example, novelty) }
 }
 
 // Whether the search for a way to break a candidate may return this example.
@@ -93,7 +91,7 @@ internal fn find_breaking(
   edit rng: Rng,
 ) -> Example? {
   claim if result is some(found) {
-    is_worth_asking(evidence, found, novelty) and evidence.obeys_confirmed(found)
+    is_worth_asking(evidence, found, novelty) and evidence.may_ask(found)
   }
 
   claim if result is some(found) { evidence.candidates[id].forbids(found) }
@@ -177,7 +175,8 @@ internal fn find_breaking(
 
     proof level_tests_enough(evidence, level.causes, level.position, scope, example, novelty)
     proof stays_worth_asking(evidence, passed, example, level.position, novelty)
-    proof worth_asking_obeys_confirmed(evidence, example, novelty)
+    prove example.shows(level.position)
+    proof worth_asking_may_be_asked(evidence, example, novelty)
     spec passed = example
     if is_last { return example }
     prove every sought: Example {

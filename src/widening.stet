@@ -8,7 +8,7 @@ import ./example { Example }
 import ./pool { Pool }
 import ./search {
   is_ruled_out_by, is_worth_asking, rules_out, same_values_are_worth_asking, stays_worth_asking,
-  worth_asking_obeys_confirmed,
+  worth_asking_may_be_asked,
 }
 
 // The ids of the undecided candidates and of the causes that mention one variable.
@@ -23,13 +23,13 @@ internal fn widen(
   enough: Size,
   edit rng: Rng,
 ) -> Example {
-  proved require is_worth_asking(evidence, example, :unpredicted)
+  proved require is_worth_asking(evidence, example, :unpredicted) and example.shows_something()
 
-  claim evidence.obeys_confirmed(result)
+  claim evidence.may_ask(result)
 
   var total_broken = evidence.broken_by(example).size
   for position, mentions in find_mentions(pool, evidence) {
-    invariant is_worth_asking(evidence, example, :unpredicted)
+    invariant is_worth_asking(evidence, example, :unpredicted) and example.shows_something()
 
     if total_broken >= enough { break }
     if example.at(position) is not none { continue }
@@ -40,7 +40,7 @@ internal fn widen(
     var best: Int? = none, most_broken = -1
     spec var chosen = example
     for value in values {
-      invariant is_worth_asking(evidence, chosen, :unpredicted)
+      invariant is_worth_asking(evidence, chosen, :unpredicted) and chosen.shows_something()
       invariant chosen.at(position) == best and example.differs_only_at(chosen, position)
 
       example.set(position, value)
@@ -57,7 +57,7 @@ internal fn widen(
     if best is not none { total_broken += most_broken }
   }
 
-  proof worth_asking_obeys_confirmed(evidence, example, :unpredicted)
+  proof worth_asking_may_be_asked(evidence, example, :unpredicted)
   example
 }
 

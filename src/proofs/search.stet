@@ -3,14 +3,19 @@
 part of search
 
 // A confirmed constraint is the only explanation of some cause, which rules out what breaks it.
-internal proof fn worth_asking_obeys_confirmed(
+internal proof fn worth_asking_may_be_asked(
   evidence: Evidence,
   example: Example,
   novelty: Novelty,
 ) {
-  require is_worth_asking(evidence, example, novelty)
+  require is_worth_asking(evidence, example, novelty) and example.shows_something()
 
-  claim evidence.obeys_confirmed(example)
+  claim evidence.may_ask(example)
+
+  prove every cause in evidence.causes { not example.contains(cause.example) } by {
+    prove cause.example.shows_just(cause.positions)
+    prove not is_ruled_out_by(evidence, cause, example, novelty)
+  }
 
   prove every id, candidate in evidence.candidates {
     if evidence.statuses[id] == :confirmed { not candidate.forbids(example) }
@@ -117,12 +122,11 @@ spec fn are_causes_ending_at(
 ) -> Bool {
   opaque
 
-  (every cause in found { causes.has(cause) and not cause.positions.is_empty() })
-    and every cause in causes {
-      if cause.positions.last() == position and cause.positions.all(other => scope.has(other)) {
-        found.has(cause)
-      }
+  (every cause in found { causes.has(cause) }) and every cause in causes {
+    if cause.positions.last() == position and cause.positions.all(other => scope.has(other)) {
+      found.has(cause)
     }
+  }
 }
 
 proof fn blank_is_worth_asking(evidence: Evidence, blank: Example, novelty: Novelty) {
