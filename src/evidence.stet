@@ -268,8 +268,6 @@ internal proof fn explanation_spans_cause(evidence: Evidence, at: Size, id: Size
 
   cause = evidence.causes[at]
   candidate = evidence.candidates[id]
-  breaking_shows_each_variable(candidate, cause.example)
-  some_variable_is_mentioned(candidate)
   prove cause.example.shows_just(cause.positions)
   prove every earlier in evidence.accepted {
     any position: Size {
@@ -277,9 +275,5 @@ internal proof fn explanation_spans_cause(evidence: Evidence, at: Size, id: Size
     }
   } by {
     only_its_variables_matter(candidate, earlier, cause.example)
-  }
-
-  prove every position in cause.positions { candidate.mentions(position) } by {
-    prove is_needed(position, cause.example, cause.positions, evidence.accepted)
   }
 }

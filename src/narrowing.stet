@@ -2,9 +2,7 @@
 //
 // Nothing is kept between questions. A part that's refused takes the example's place, and one
 // that's accepted goes into the evidence, so either answer leads to a new choice.
-import ./constraint {
-  breaking_shows_each_variable, some_variable_is_mentioned, whole_breaks_what_part_does,
-}
+import ./constraint { breaking_shows_each_variable, some_variable_is_mentioned }
 import ./evidence { Evidence, is_narrowed, is_needed }
 import ./example { Example }
 
@@ -12,18 +10,10 @@ import ./example { Example }
 internal fn next_part(evidence: Evidence, refused: Example) -> Example? {
   claim if result is some(part) { refused.contains(part) }
   claim if result is some(part) and evidence.may_ask(refused) { evidence.may_ask(part) }
-
   claim if result is none { is_narrowed(refused, refused.shown(), evidence.accepted) }
 
   positions = try (halve_candidates(evidence, refused) else halve_variables(evidence, refused))
-  part = refused.only(positions)
-  prove every candidate in evidence.candidates {
-    if candidate.forbids(part) { candidate.forbids(refused) }
-  } by {
-    whole_breaks_what_part_does(candidate, refused, part)
-  }
-
-  part
+  refused.only(positions)
 }
 
 // Chooses variables that break about half of the candidates that could be to blame. Returns none
@@ -40,7 +30,6 @@ fn halve_candidates(evidence: Evidence, refused: Example) -> List<Size>? {
     some_variable_is_mentioned(evidence.candidates[id])
   }
 
-  prove every scope in scopes { is_shown_scope(scope, refused) }
   scopes.sort_by_int(scope => scope.size)
 
   // Line the variables up as the candidates mention them. `lengths` says how much of that line it
@@ -52,7 +41,6 @@ fn halve_candidates(evidence: Evidence, refused: Example) -> List<Size>? {
 
     var length: Size = 0
     for at, position in scope {
-      invariant every ranked, _ in ranks { refused.shows(ranked) }
       invariant at == 0 or length > 0
 
       length = max(length, ranks.get_or_insert(position, ranks.size) + 1)

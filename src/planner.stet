@@ -77,16 +77,11 @@ internal fn Planner.next_question(edit self, pool: Pool, edit evidence: Evidence
   // suspects are finished with first.
   suspects = find_suspects(evidence)
   for id, _ in suspects {
-    invariant every suspect, _ in suspects {
-      _rest.has(suspect) or evidence.cannot_settle(pool, evidence.candidates[suspect])
-    }
-
     if @challenge(pool, evidence, id) is some(question) { return question }
   }
 
   // Confirming these first saves checking the weaker candidates that they imply.
   for id, suspicion in suspects {
-    invariant identical(evidence.candidates, old evidence.candidates)
     invariant every suspect, _ in suspects {
       evidence.cannot_settle(pool, evidence.candidates[suspect])
     }

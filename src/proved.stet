@@ -50,8 +50,9 @@ pub fn learn_known_rules(
   var learner = Learner.new(pool, options)
   for _ in 0..patience {
     invariant identical(learner.evidence.candidates, pool.candidates)
-    invariant every example in learner.evidence.accepted { not breaks_any(example, rules) }
-    invariant every example in learner.refusals() { breaks_any(example, rules) }
+
+    // The learner only keeps answers that the expert gave.
+    invariant explain_answers(rules, learner)
 
     question = learner.question else break
     learner.answer(if rules.any(rule => rule.is_broken_by(question)) { :refuse } else { :accept })
@@ -150,8 +151,6 @@ proof fn each_cause_has_a_rule(evidence: Evidence, rules: [Constraint]) {
 
   claim every cause in evidence.causes {
     cause.explanations.any(id => evidence.candidates[id].is_one_of(rules))
-  } by {
-    a_rule_explains(evidence, rules, cause.example)
   }
 }
 

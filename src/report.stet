@@ -207,7 +207,5 @@ fn one_from_each(groups: [List<Size>]) -> List<Size> {
     )
   }
 
-  in_order = picked.keys().sorted()
-  prove every id: Size { in_order.has(id) == picked.has(id) }
-  in_order
+  picked.keys().sorted()
 }

@@ -107,32 +107,15 @@ internal fn find_breaking(
   spec var passed = example  // This is the latest example that no cause ruled out.
   proof blank_is_worth_asking(evidence, example, novelty)
   while depth >= 0 {
-    invariant levels.size == scope.size and depth >= -1
-    invariant every at, each in levels {
-      each.position == scope[at]
-        and are_causes_ending_at(each.causes, scope[at], scope, evidence.causes)
-    }
+    invariant -1 <= depth and (depth < scope.size or depth == 0)
+    invariant are_levels_for(levels, scope, pool, evidence)
+    invariant has_reached(example, levels, scope, depth)
 
-    invariant every position: Size {
-      if example.shows(position) {
-        any at in 0..scope.size { at <= depth and scope[at] == position }
-      }
-    }
-
+    // Only the latest value can have made the example unfit to ask about.
     invariant is_worth_asking(evidence, passed, novelty)
     invariant if 0 <= depth < scope.size { example.differs_only_at(passed, scope[depth]) }
-    invariant depth < scope.size or depth == 0
-    invariant every at, each in levels {
-      if at > depth { each.tried == 0 }
-    }
 
-    invariant every at, each in levels { has_every_value(each.values, pool, scope[at]) }
-    invariant every at, each in levels {
-      if at < depth {
-        0 < each.tried <= each.values.size and example.at(scope[at]) == each.values[each.tried - 1]
-      }
-    }
-
+    // Nothing that could be returned has been passed over.
     invariant every sought: Example {
       if is_sought(pool, evidence, id, novelty, sought) { is_ahead(sought, levels, depth) }
     }
@@ -149,8 +132,6 @@ internal fn find_breaking(
       prove every sought: Example {
         if is_sought(pool, evidence, id, novelty, sought) { is_ahead(sought, levels, depth - 1) }
       } by {
-        breaking_shows_each_variable(candidate, sought)
-        prove scope.has(scope[depth])
         backing_up_skips_nothing(sought, before, levels, depth)
       }
 
@@ -175,14 +156,12 @@ internal fn find_breaking(
 
     proof level_tests_enough(evidence, level.causes, level.position, scope, example, novelty)
     proof stays_worth_asking(evidence, passed, example, level.position, novelty)
-    prove example.shows(level.position)
     proof worth_asking_may_be_asked(evidence, example, novelty)
     spec passed = example
     if is_last { return example }
     prove every sought: Example {
       if is_sought(pool, evidence, id, novelty, sought) { is_ahead(sought, levels, depth + 1) }
     } by {
-      prove scope.has(scope[depth + 1])
       sought_value_is_listed(pool, evidence, id, novelty, sought, levels[depth + 1])
       next_value_skips_one(sought, before, levels, depth)
     }
@@ -194,15 +173,7 @@ internal fn find_breaking(
 }
 
 fn levels_for(pool: Pool, evidence: Evidence, scope: [Size], edit rng: Rng) -> List<Level> {
-  claim result.size == scope.size
-  claim every at, level in result {
-    level.tried == 0 and has_every_value(level.values, pool, scope[at])
-  }
-
-  claim every at, level in result {
-    level.position == scope[at]
-      and are_causes_ending_at(level.causes, scope[at], scope, evidence.causes)
-  }
+  claim are_levels_for(result, scope, pool, evidence) and result.all(level => level.tried == 0)
 
   scope.map(position => Level {
     position,

@@ -41,7 +41,6 @@ internal fn widen(
     spec var chosen = example
     for value in values {
       invariant is_worth_asking(evidence, chosen, :unpredicted) and chosen.shows_something()
-      invariant chosen.at(position) == best and example.differs_only_at(chosen, position)
 
       example.set(position, value)
       broken = mentions.candidates.count(id => evidence.candidates[id].is_broken_by(example))

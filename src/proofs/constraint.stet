@@ -5,8 +5,6 @@ internal proof fn some_variable_is_mentioned(constraint: Constraint) {
   require constraint.has_variables()
 
   claim any position: Size { constraint.mentions(position) }
-
-  prove constraint.mentions(constraint.variables()[0].position)
 }
 
 // An example that leaves out one of a constraint's variables never breaks it.
@@ -36,7 +34,4 @@ internal proof fn whole_breaks_what_part_does(
   require whole.contains(part) and constraint.forbids(part)
 
   claim constraint.forbids(whole)
-
-  breaking_shows_each_variable(constraint, part)
-  only_its_variables_matter(constraint, part, whole)
 }

@@ -11,17 +11,6 @@ proof fn no_way_is_left(pool: Pool, evidence: Evidence, id: Size, wanted: Int) {
     if pool.allows(example) and evidence.candidates[id].forbids(example) {
       evidence.is_off_limits(example, id)
     }
-  } by {
-    prove not is_sought(pool, evidence, id, :unasked, example)
-    prove not is_worth_asking(evidence, example, :unasked)
-    prove every cause in evidence.causes {
-      if is_ruled_out_by(evidence, cause, example, :unasked) { evidence.is_off_limits(example, id) }
-    } by {
-      prove cause.example.shows_just(cause.positions)
-      prove not example.contains(cause.example)
-      prove cause.explanations.size > 0
-      prove evidence.statuses[cause.explanations[0]] == :confirmed
-    }
   }
 }
 
@@ -52,22 +41,6 @@ proof fn nothing_could_be_accepted(pool: Pool, evidence: Evidence, id: Size) {
   require every example: Example { not is_sought(pool, evidence, id, :unpredicted, example) }
 
   claim evidence.cannot_settle(pool, evidence.candidates[id])
-
-  prove every example: Example {
-    if pool.allows(example) and evidence.candidates[id].forbids(example) {
-      evidence.predicts_refusal(example)
-    }
-  } by {
-    prove not is_sought(pool, evidence, id, :unpredicted, example)
-    prove not is_worth_asking(evidence, example, :unpredicted)
-    prove every cause in evidence.causes {
-      if is_ruled_out_by(evidence, cause, example, :unpredicted) {
-        evidence.predicts_refusal(example)
-      }
-    } by {
-      prove cause.example.shows_just(cause.positions)
-    }
-  }
 }
 
 // A cause only loses explanations, so it predicts at least as much until it becomes a gap.
@@ -76,14 +49,6 @@ internal proof fn predictions_last(pool: Pool, was: Evidence, now: Evidence) {
 
   claim every candidate in was.candidates {
     if was.cannot_settle(pool, candidate) { now.cannot_settle(pool, candidate) }
-  }
-
-  prove every at, cause in was.causes {
-    every id in now.causes[at].explanations { cause.explanations.has(id) }
-  }
-
-  prove every example: Example {
-    if was.predicts_refusal(example) { now.predicts_refusal(example) }
   }
 }
 
@@ -99,18 +64,4 @@ internal proof fn counting_finds_new_gaps(was: Evidence, now: Evidence) {
   } by {
     prove cause.explanations.has(now.causes[at].explanations[0])
   }
-
-  gaps_only_grow(was.causes, now.causes)
-}
-
-proof fn gaps_only_grow(was: [Cause], now: [Cause]) {
-  require now.size == was.size and every at, cause in was {
-    if cause.is_gap() { now[at].is_gap() }
-  }
-
-  claim now.count(cause => cause.is_gap()) >= was.count(cause => cause.is_gap())
-  claim now.count(cause => cause.is_gap()) > was.count(cause => cause.is_gap())
-    or every at, cause in was { cause.is_gap() == now[at].is_gap() }
-
-  if was.size > 0 { gaps_only_grow(was[..was.size - 1], now[..was.size - 1]) }
 }

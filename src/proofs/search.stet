@@ -12,18 +12,12 @@ internal proof fn worth_asking_may_be_asked(
 
   claim evidence.may_ask(example)
 
-  prove every cause in evidence.causes { not example.contains(cause.example) } by {
-    prove cause.example.shows_just(cause.positions)
-    prove not is_ruled_out_by(evidence, cause, example, novelty)
-  }
-
+  // Look at the cause that each constraint was confirmed by.
   prove every id, candidate in evidence.candidates {
     if evidence.statuses[id] == :confirmed { not candidate.forbids(example) }
   } by {
-    if evidence.causes.find_where(cause => cause.is_only_explained_by(id)) is some(at) {
-      explanation_spans_cause(evidence, at, id)
-      some_variable_is_mentioned(candidate)
-      prove not is_ruled_out_by(evidence, evidence.causes[at], example, novelty)
+    if evidence.causes.first_where(cause => cause.is_only_explained_by(id)) is some(cause) {
+      prove not is_ruled_out_by(evidence, cause, example, novelty)
     }
   }
 }
@@ -48,21 +42,18 @@ internal proof fn only_cause_variables_matter(
   }
 
   cause = evidence.causes[at]
-  prove cause.example.shows_just(cause.positions)
   prove every id in cause.explanations {
     if evidence.candidates[id].forbids(example) {
       every position in cause.positions { example.shows(position) }
     }
   } by {
     explanation_spans_cause(evidence, at, id)
-    breaking_shows_each_variable(evidence.candidates[id], example)
   }
 
   if every position in cause.positions { example.at(position) == other.at(position) } {
     prove every id in cause.explanations {
       evidence.candidates[id].forbids(example) == evidence.candidates[id].forbids(other)
     } by {
-      explanation_spans_cause(evidence, at, id)
       only_its_variables_matter(evidence.candidates[id], example, other)
     }
   }
@@ -138,7 +129,6 @@ proof fn blank_is_worth_asking(evidence: Evidence, blank: Example, novelty: Nove
     if is_ruled_out_by(evidence, cause, blank, novelty) { cause.positions.is_empty() }
   } by {
     only_cause_variables_matter(evidence, at, blank, blank, novelty)
-    prove blank.shows(cause.positions[0])
   }
 }
 
@@ -162,9 +152,26 @@ proof fn level_tests_enough(
     if cause.positions.has(latest) and cause.positions.all(position => example.shows(position)) {
       not is_ruled_out_by(evidence, cause, example, novelty)
     }
-  } by {
-    prove cause.example.shows_just(cause.positions)
-    prove cause.positions.last() == latest
+  }
+}
+
+spec fn are_levels_for(levels: [Level], scope: [Size], pool: Pool, evidence: Evidence) -> Bool {
+  levels.size == scope.size and every at, level in levels {
+    level.position == scope[at]
+      and has_every_value(level.values, pool, scope[at])
+      and are_causes_ending_at(level.causes, scope[at], scope, evidence.causes)
+  }
+}
+
+// Whether the example has the value that each level above `depth` chose, and those below it haven't
+// started.
+spec fn has_reached(example: Example, levels: [Level], scope: [Size], depth: Int) -> Bool {
+  above_are_chosen = every at, level in levels { at >= depth or level.has_chosen(example) }
+  below_are_fresh = every at, level in levels { at <= depth or level.tried == 0 }
+  above_are_chosen and below_are_fresh and every position: Size {
+    if example.shows(position) {
+      any at in 0..scope.size { at <= depth and scope[at] == position }
+    }
   }
 }
 
@@ -212,10 +219,6 @@ proof fn backing_up_skips_nothing(example: Example, was: [Level], now: [Level], 
   require is_ahead(example, was, depth)
 
   claim is_ahead(example, now, depth - 1)
-
-  prove every fork in 0..=depth {
-    if forks_at(example, was, fork) { fork < depth and forks_at(example, now, fork) }
-  }
 }
 
 // Trying a value only passes the examples that have it, and the next level goes through those.
@@ -226,16 +229,6 @@ proof fn next_value_skips_one(example: Example, was: [Level], now: [Level], dept
   claim is_ahead(example, now, depth) or every at in 0..=depth { now[at].has_chosen(example) }
   claim if depth + 1 < now.size and now[depth + 1].has_yet_to_try(example) {
     is_ahead(example, now, depth + 1)
-  }
-
-  prove every fork in 0..=depth {
-    if forks_at(example, was, fork) {
-      forks_at(example, now, fork) or every at in 0..=depth { now[at].has_chosen(example) }
-    }
-  }
-
-  prove if depth + 1 < now.size and now[depth + 1].has_yet_to_try(example) {
-    is_ahead(example, now, depth) or forks_at(example, now, depth + 1)
   }
 }
 
@@ -252,9 +245,6 @@ proof fn sought_value_is_listed(
   require level.tried == 0 and has_every_value(level.values, pool, level.position)
 
   claim level.has_yet_to_try(sought)
-
-  breaking_shows_each_variable(evidence.candidates[id], sought)
-  prove pool.allows(sought)
 }
 
 // Nothing that's sought starts with values that are ruled out, or that obey the candidate.
@@ -294,7 +284,6 @@ proof fn dead_end_is_not_sought(
       only_cause_variables_matter(evidence, at, dead_end, sought, novelty)
     }
 
-    prove is_worth_asking(evidence, dead_end, novelty)
     only_its_variables_matter(evidence.candidates[id], sought, dead_end)
   }
 }
