@@ -153,6 +153,28 @@ test "with no limit on double checks, a missing rule never misleads" (seed: Int,
   }
 }
 
+test "learn asks a Learner's questions and no others, and returns its report" (
+  seed: Int,
+  missing: Few,
+  more_refusals: Few,
+) {
+  world = random_world(seed, missing_count: missing)
+  var stepped = List<Values>(), asked = List<Values>()
+  report = run(world, 1 + more_refusals, values => {
+    stepped.push(values)
+    world.refuses(values)
+  })
+
+  options = Options { refusals_to_confirm: 1 + more_refusals }
+  learned = acquire.learn(world.pool, options: options, ask: question => {
+    values = values_of(world, question)
+    asked.push(values)
+    if world.refuses(values) { :refuse } else { :accept }
+  })
+
+  expect asked == stepped and learned == report
+}
+
 test "an expert who answers at random doesn't derail a session" (seed: Int, more_refusals: Few) {
   var rng = random.new(seed)
   chance = rng.float()
