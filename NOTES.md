@@ -6,7 +6,8 @@
 - **When is a candidate confirmed?** One refusal is enough if every rule is in the pool. But if one
   is missing, an innocent candidate takes the blame, and no later question may break it to find
   out. So a candidate has to be the only explanation of a refusal, and is broken a few more times
-  before it's confirmed. The caller chooses how many.
+  before it's confirmed. The caller chooses how many. Is three a safe enough default? With eight
+  hours and "at least 3 apart" missing, it has confirmed a "before" that isn't a rule.
 - **Does a gap end the questions?** We take it that it doesn't. It's reported, and the rest of the
   pool is still worked out.
 
@@ -21,6 +22,10 @@
 6. The questions come to an end, and I'm never asked about part of an example that I accepted, or
    about one that contains an example that I refused.
 7. A candidate is called indistinguishable only if no question could settle it.
+8. A candidate isn't confirmed until I've refused as many different ways to break it as the caller
+   asked for, or there's no other way that I could be asked about.
+9. The report lists each candidate exactly once. Its model allows every example that I accepted,
+   and if all my rules are in the pool, it ends up judging every example as I do.
 
 ## Other rules
 - A variable needs a name of its own and at least one value. A repeated value counts once.

@@ -57,7 +57,7 @@ Values are Ints. A candidate that the pool already has is ignored.
 `learn` runs a whole session. If answers arrive as events, or the expert may leave early, use `Learner.new(pool)`. Show its `question` until that's none, call `answer(:accept)` or `answer(:refuse)` for each, and call `report()` at any time, as the demo does. The same pool, options and answers always lead to the same questions, so you can resume a session or undo a slip by replaying its answers.
 
 ## When the pool lacks a rule
-A missing rule is only noticed if some question happens to break it, so a report with no gaps doesn't show that the pool is complete. It can also be mistaken for a candidate on the same variables. To make that less likely, a candidate isn't confirmed until it has been broken in three refused examples, or in every way that's left. `Options { refusals_to_confirm: n }`, the last argument of `learn` and `Learner.new`, changes that. Use 1 if you trust the pool. `Int.max_value()` rules the mistake out, at the price of a question for each way to break a rule.
+A missing rule is only noticed if some question happens to break it, so a report with no gaps doesn't show that the pool is complete. It can also be mistaken for a candidate on the same variables, as when "at least 3 apart" is taken for "before". To make that less likely, a candidate isn't confirmed until it has been broken in three refused examples, or in every way that's left. `Options { refusals_to_confirm: n }`, the last argument of `learn` and `Learner.new`, changes that. Use 1 if you trust the pool. `Int.max_value()` rules the mistake out, at the price of a question for each way to break a rule.
 
 ## Cost
 These are from test/large.stet. The time is for the whole session.
@@ -72,19 +72,30 @@ These are from test/large.stet. The time is for the whole session.
 Showing that no question can settle a candidate means trying every combination of its own variables' values. That takes a few seconds for each hundred million, as for two variables with 10,000 values each.
 
 ## What's proved
-- A candidate is reported as eliminated exactly when an accepted example breaks it.
-- No answer changes a candidate that's eliminated or confirmed.
-- A confirmed candidate is the only remaining one that some refused example breaks.
+**Constraints.** `is_broken_by` matches a separate definition of each kind, for any Ints. An example only breaks a constraint if it shows all of its variables, and no other variable matters. The claims all use that definition, `Constraint.forbids`.
+
+**A `Learner`, whatever the answers are.** A *cause* is a refused example that has been narrowed.
+- No question breaks a confirmed constraint, is empty, or contains an earlier cause. This is proved of the searches themselves, and nothing checks it at run time.
+- A candidate is reported as eliminated exactly when an accepted example breaks it, and no answer changes one that's eliminated or confirmed.
+- A confirmed candidate is the only remaining one that some cause breaks. Either `refusals_to_confirm` different causes break it, or each way to break it contains a cause or breaks another confirmed constraint.
+- A cause with several values has been accepted without each one of them.
 - No refusal is dropped, unless a part of it is refused in its place. The gaps are exactly the kept refusals that no remaining candidate explains.
-- If all of an expert's rules are in the pool, then whenever they stop, only their rules are confirmed, none of them is eliminated, and there are no gaps (src/proved.stet).
+- Each candidate is in exactly one of the report's first four lists. `indistinguishable` is empty until the questions end, and `undecided` is empty after that.
+- An indistinguishable candidate isn't the only explanation of any cause, and whatever breaks it contains a cause or breaks every explanation of one.
+- The `alternatives` are exactly the explanations of the causes that aren't gaps and that no confirmed constraint explains.
+- The `model` has every confirmed constraint and a member of each group, and nothing from outside those. No accepted example breaks it, and every cause that isn't a gap does.
 
-These are about a `Learner`, and take `Constraint.is_broken_by` as the meaning of a constraint.
+**`learn`, in terms of what `ask` answered** (acquire.stet). It lists each candidate once, and leaves none undecided. It eliminates exactly those that an accepted example breaks. Each gap is a refusal that only eliminated candidates explain, and each such refusal contains a gap.
 
-**Checked at run time:** no question breaks a confirmed constraint. Each is checked before it's shown, and one that failed the check would be a panic.
+**If all of an expert's rules are in the pool,** only their rules are confirmed, none of them is eliminated, each group of alternatives has one, and there are no gaps. That holds for `learn`, and for a `Learner` whenever they stop (src/proved.stet). Once the questions end, the `model` judges every example as they do, including those that they were never shown.
 
-**Only tested,** mostly against brute force on small random problems (tests/rules.tests):
-- What each kind of constraint means, building a pool, the loop in `learn`, and replaying answers.
-- The questions end, and none asks for an answer that's already been given.
-- Each refusal ends up so small that leaving out any one variable makes it acceptable.
-- No question could settle an indistinguishable candidate, and each group of alternatives has a rule.
-- If the pool has every rule, the final `model` judges every example as the expert does.
+**Where the proofs stop.** They're about calls that return, so they don't show that a session ends or never panics. A custom `holds` that panics will end it. "Every example" means those that use the declared values. Stet proves a package for the functions that its own code passes, so to have a claim proved for your `ask` and `holds`, state it on your function that calls the package.
+
+**Checked at run time:** `answer` is only called when there's a question, and indexes and sums are in range. `Evidence.confirm` also tests, each time, that the candidate is the only explanation of a cause. Each of these panics if it fails.
+
+**Only tested,** mostly over whole sessions in random worlds (tests/rules.tests). Small worlds are checked against every example. Wide ones have up to 14 variables, and whole rules that are missing from the pool.
+- The questions end without a panic, use only declared values, and never ask about part of an accepted example.
+- `learn` shows `ask` just the questions that a `Learner` would, and passes its answers and failures on unchanged.
+- A missing rule's gaps show just that rule's variables, and with `refusals_to_confirm: Int.max_value()`, no candidate that's left forbids an example that the expert would accept.
+- `refusals_to_confirm` is three by default, and a lone candidate takes no more refusals than that option asks for.
+- Building a pool, listing and printing an example's values, printing a constraint, replaying answers, and the numbers of questions above.

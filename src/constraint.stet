@@ -47,7 +47,7 @@ pub fn Constraint.is_broken_by(self, example: Example) -> Bool {
   }
 }
 
-// What the README says that each kind means, written apart from the code that it checks. The
+// What each kind of constraint means, written apart from the code that it checks. The
 // package's claims are all stated in terms of this.
 pub spec fn Constraint.forbids(self, example: Example) -> Bool {
   opaque
