@@ -141,6 +141,19 @@ test "by default, confirming takes three refusals" {
   expect refusals_until_confirmed(Options {}) == 3
 }
 
+fn totals_at_most(values: [Int], most: Int) -> Bool { values.sum() <= most }
+
+test "a rule about twelve variables is learned" {
+  var hours = talks("a b c d e f g h i j k l".words().list(), [0, 1, 2, 3, 4, 5, 6, 7], [])
+  hours.add(:custom(Custom {
+    name: "budget",
+    variables: hours.variables,
+    holds: totals_at_most(_, 48),
+  }))
+
+  expect learn(hours, question => judge(hours.candidates, question)).confirmed == hours.candidates
+}
+
 test "a session that stops early reports what's still undecided" {
   day = talks(["a", "b"], [1, 2], [:different])
   var session = Learner.new(day)
