@@ -54,7 +54,7 @@ Values are Ints. A candidate that the pool already has is ignored.
 | `model` | What to give a solver: the confirmed constraints, and one from each group. |
 
 ## One question at a time
-`learn` runs a whole session. If answers arrive as events, or the expert may leave early, use `Learner.new(pool)`. Show its `question` until that's none, call `answer(:accept)` or `answer(:refuse)` for each, and call `report()` at any time, as the demo does. The same pool, options and answers always lead to the same questions, so you can resume a session or undo a slip by replaying its answers.
+`learn` runs a whole session. If answers arrive as events, or the expert may leave early, use `Learner.new(pool)`. Show its `question` until that's none, call `answer(:accept)` or `answer(:refuse)` for each, and call `report()` at any time, as the demo does. The same pool, options and answers always lead to the same questions, so you can resume a session or undo a slip by replaying its answers. Another version of this package may ask different ones, so save each question with its answer, and compare it when you replay.
 
 ## When the pool lacks a rule
 A missing rule is only noticed if some question happens to break it, so a report with no gaps doesn't show that the pool is complete. It can also be mistaken for a candidate on the same variables, as when "at least 3 apart" is taken for "before". To make that less likely, a candidate isn't confirmed until it has been broken in three refused examples, or in every way that's left. `Options { refusals_to_confirm: n }`, the last argument of `learn` and `Learner.new`, changes that. Use 1 if you trust the pool. `Int.max_value()` rules the mistake out, at the price of a question for each way to break a rule.
@@ -64,12 +64,12 @@ These are from test/large.stet. The time is for the whole session.
 
 | Problem | Variables | Values each | Candidates | Rules | Questions | Time |
 |-|-:|-:|-:|-:|-:|-:|
-| A day | 8 | 8 | 112 | 6 | 58 | under 1 ms |
-| A day, by the minute | 20 | 1,440 | 760 | 20 | 244 | 0.6 s |
-| A conference | 100 | 40 | 19,800 | 100 | 1,428 | 0.3 s |
-| Sudoku | 81 | 9 | 19,440 | 810 | 7,240 | 1.3 s |
+| A day | 8 | 8 | 112 | 6 | 57 | under 1 ms |
+| A day, by the minute | 20 | 1,440 | 760 | 20 | 242 | 0.3 s |
+| A conference | 100 | 40 | 19,800 | 100 | 1,420 | 0.3 s |
+| Sudoku | 81 | 9 | 19,440 | 810 | 7,172 | 1.3 s |
 
-Showing that no question can settle a candidate means trying every combination of its own variables' values. That takes a few seconds for each hundred million, as for two variables with 10,000 values each.
+Showing that no question can settle a candidate means trying every combination of its own variables' values, unless it's the only explanation of a refusal. That takes a few seconds for each hundred million, as for two variables with 10,000 values each.
 
 ## What's proved
 **Constraints.** `is_broken_by` matches a separate definition of each kind, for any Ints. An example only breaks a constraint if it shows all of its variables, and no other variable matters. The claims all use that definition, `Constraint.forbids`.

@@ -138,6 +138,14 @@ fn Planner.challenge(edit self, pool: Pool, evidence: Evidence, id: Size) -> Exa
   claim if result is none { evidence.cannot_settle(pool, evidence.candidates[id]) }
 
   if @stages[id] != :open { return none }
+
+  // Whatever breaks the only explanation of a refusal would be refused too. A search would have to
+  // try every combination of values to find that out.
+  if evidence.causes.any(cause => cause.is_only_explained_by(id)) {
+    @stages[id] = :predicted
+    return none
+  }
+
   question = find_breaking(pool, evidence, id, :unpredicted, edit @rng)
   if question is none {
     proof nothing_could_be_accepted(pool, evidence, id)
