@@ -154,6 +154,21 @@ test "a rule about twelve variables is learned" {
   expect learn(hours, question => judge(hours.candidates, question)).confirmed == hours.candidates
 }
 
+test "a talk with a fixed start isn't asked about at every other minute of the day" {
+  var day = talks(["a", "b"], List.filled_by(1440, minute => minute), [:different])
+  [a, b] = copy day.variables else panic("there are two")
+  for limit in [Limit.exactly(720), :at_least(720), :at_most(720)] { day.add(:single(a, limit)) }
+
+  var question_count = 0
+  found = learn(day, question => {
+    question_count += 1
+    judge([:single(a, :exactly(720)), :pair(a, :different, b)], question)
+  })
+
+  expect texts(found.model) == ["a different from b", "a exactly 720"]
+  expect question_count <= 30
+}
+
 test "a session that stops early reports what's still undecided" {
   day = talks(["a", "b"], [1, 2], [:different])
   var session = Learner.new(day)
