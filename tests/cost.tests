@@ -1,6 +1,6 @@
 // Checks that a session's cost doesn't grow with the number of ways to break a rule.
 import acquire { Constraint, Custom, Options, Pool, Relation, Report }
-import random
+import random { Rng }
 
 type Few = Int where 0 <= it <= 3
 
@@ -10,12 +10,16 @@ fn are_all_different(values: [Int]) -> Bool { Set.of(values).size == values.size
 
 fn have_an_even_total(values: [Int]) -> Bool { values.sum() % 2 == 0 }
 
-fn learn_from(pool: Pool, rules: [Constraint], refusals_to_confirm: Int) -> Report {
-  acquire.learn(
-    pool,
-    question => if rules.any(rule => rule.is_broken_by(question)) { :refuse } else { :accept },
-    Options { refusals_to_confirm },
-  )
+data Interview { report: Report, question_count: Int }
+
+fn interview(pool: Pool, rules: [Constraint], refusals_to_confirm: Int) -> Interview {
+  var question_count = 0
+  report = acquire.learn(pool, options: Options { refusals_to_confirm }, ask: question => {
+    question_count += 1
+    if rules.any(rule => rule.is_broken_by(question)) { :refuse } else { :accept }
+  })
+
+  Interview { report, question_count }
 }
 
 test "a rule with no rival is confirmed, however many variables it has" (
@@ -38,7 +42,7 @@ test "a rule with no rival is confirmed, however many variables it has" (
     holds: have_an_even_total,
   }))
 
-  expect learn_from(pool, pool.candidates, 1 + more_refusals).confirmed == pool.candidates
+  expect interview(pool, pool.candidates, 1 + more_refusals).report.confirmed == pool.candidates
 }
 
 test "a rule with no rival is confirmed, however many values it has" {
@@ -48,5 +52,38 @@ test "a rule with no rival is confirmed, however many values it has" {
   end = pool.add_variable("end", values_below(86_400))
   pool.add(:pair(start, relation, end))
 
-  expect learn_from(pool, pool.candidates, 3).confirmed == pool.candidates
+  expect interview(pool, pool.candidates, 3).report.confirmed == pool.candidates
+}
+
+const value_count = 30
+
+// Each of these rules means the same as its two halves together, so none of them can be confirmed.
+fn add_ambiguous_rule(edit pool: Pool, edit rng: Rng) -> Constraint {
+  [a, b] = rng.sample(pool.variables, 2) else panic("there are two")
+  value = rng.below(value_count)
+  candidates: List<Constraint> = match rng.below(3) {
+    0 => [:single(a, :exactly(value)), :single(a, :at_least(value)), :single(a, :at_most(value))]
+    1 => [:pair(a, :before, b), :pair(a, :different, b), :pair(a, :not_after, b)]
+    else => [:pair(a, :adjacent, b), :pair(a, :different, b), :pair(a, :within(1), b)]
+  }
+
+  for candidate in candidates { pool.add(candidate) }
+  candidates[0]
+}
+
+test "if every rule is in the pool, each candidate only takes a few questions" (
+  seed: Int,
+  more_refusals: Few,
+) {
+  var rng = random.new(seed), pool = Pool.new()
+  variables = ["a", "b", "c"].map(name => pool.add_variable(name, values_below(value_count)))
+  pool.add_pairs(variables, rng.sample([Relation.different, :before, :equal], rng.below(2)))
+  pool.add(:custom(Custom { name: "different", variables, holds: are_all_different }))
+  var rules = pool.candidates.filter(_ => rng.chance(0.3))
+  for _ in 0..rng.between(1, 3) { rules.push(add_ambiguous_rule(edit pool, edit rng)) }
+
+  // A candidate takes a refusal or an acceptance of its own, and then its double checks. Narrowing
+  // a refusal of three values typically takes three more questions.
+  expect interview(pool, rules, 1 + more_refusals).question_count
+    <= pool.candidates.size * (2 + more_refusals) * 4
 }
