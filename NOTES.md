@@ -23,7 +23,8 @@
    about one that contains an example that I refused.
 7. A candidate is called indistinguishable only if no question could settle it.
 8. A candidate isn't confirmed until I've refused as many different ways to break it as the caller
-   asked for, or there's no other way that I could be asked about.
+   asked for, or there's no other way that could count. A way doesn't count if I'm expected to
+   refuse fewer of its values for another reason.
 9. The report lists each candidate exactly once. Its model allows every example that I accepted,
    and if all my rules are in the pool, it ends up judging every example as I do.
 

@@ -77,7 +77,7 @@ Showing that no question can settle a candidate means trying every combination o
 **A `Learner`, whatever the answers are.** A *cause* is a refused example that has been narrowed.
 - No question breaks a confirmed constraint, is empty, or contains an earlier cause. This is proved of the searches themselves, and nothing checks it at run time.
 - A candidate is reported as eliminated exactly when an accepted example breaks it, and no answer changes one that's eliminated or confirmed.
-- A confirmed candidate is the only remaining one that some cause breaks. Either `refusals_to_confirm` different causes break it, or each way to break it contains a cause or breaks another confirmed constraint.
+- A confirmed candidate is the only remaining one that some cause breaks. Either `refusals_to_confirm` different causes break it, or, when it was confirmed, each way to break it contained a cause, broke another confirmed constraint, or broke every explanation of a cause with fewer variables.
 - A cause with several values has been accepted without each one of them.
 - No refusal is dropped, unless a part of it is refused in its place. The gaps are exactly the kept refusals that no remaining candidate explains.
 - Each candidate is in exactly one of the report's first four lists. `indistinguishable` is empty until the questions end, and `undecided` is empty after that.
@@ -96,6 +96,7 @@ Showing that no question can settle a candidate means trying every combination o
 **Only tested,** mostly over whole sessions in random worlds (tests/rules.tests). Small worlds are checked against every example. Wide ones have up to 14 variables, and whole rules that are missing from the pool.
 - The questions end without a panic, use only declared values, and never ask about part of an accepted example.
 - `learn` shows `ask` just the questions that a `Learner` would, and passes its answers and failures on unchanged.
+- If the pool has every rule, each candidate only takes a few questions, in pools that mix candidates of one, two and three variables. A rule with no rival is confirmed quickly, with up to 22 variables or 86,400 values (tests/cost.tests).
 - A missing rule's gaps show just that rule's variables, and with `refusals_to_confirm: Int.max_value()`, no candidate that's left forbids an example that the expert would accept.
 - `refusals_to_confirm` is three by default, and a lone candidate takes no more refusals than that option asks for.
 - Building a pool, listing and printing an example's values, printing a constraint, replaying answers, and the numbers of questions above.

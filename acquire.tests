@@ -169,6 +169,23 @@ test "a talk with a fixed start isn't asked about at every other minute of the d
   expect question_count <= 30
 }
 
+test "with no limit on double checks, a guess about one talk doesn't confirm a rule about two" {
+  (usual, other) = (each(1..=6), each(1..=6))
+  var day = talks(["a", "b"], [1, 2, 3, 4, 5, 6], [:different])
+  [a, b] = copy day.variables else panic("there are two")
+  for limit in [Limit.exactly(usual), :at_least(usual), :at_most(usual)] {
+    day.add(:single(a, limit))
+  }
+
+  // The expert allows one more hour for a than the pool can say, and lets b share that one.
+  found = learn(day, options: Options { refusals_to_confirm: Int.max_value() }, ask: question => {
+    if question.get(a) == other { return :accept }
+    judge([:single(a, :exactly(usual)), :pair(a, :different, b)], question)
+  })
+
+  expect found.eliminated.has(:pair(a, :different, b))
+}
+
 test "a session that stops early reports what's still undecided" {
   day = talks(["a", "b"], [1, 2], [:different])
   var session = Learner.new(day)

@@ -113,6 +113,7 @@ internal fn Evidence.has_accepted(self, example: Example, positions: [Size]) -> 
 internal fn Evidence.accept(edit self, example: Example) {
   claim @accepted == old @accepted + [example]
   claim @cause_examples() == (old self).cause_examples()
+  claim every at, cause in old @causes { @causes[at].positions == cause.positions }
   claim identical(@candidates, old @candidates)
   claim every id, candidate in @candidates {
     @statuses[id] == if candidate.forbids(example) { :eliminated } else { (old @statuses)[id] }
@@ -190,7 +191,9 @@ spec fn has_no_repeats(ids: [Size]) -> Bool {
 internal spec fn Evidence.builds_on(self, earlier: Evidence) -> Bool {
   identical(@candidates, earlier.candidates)
     and @causes.size >= earlier.causes.size
-    and (every at, cause in earlier.causes { @causes[at].example == cause.example })
+    and (every at, cause in earlier.causes {
+      @causes[at].example == cause.example and @causes[at].positions == cause.positions
+    })
     and every id, status in earlier.statuses { status == :undecided or @statuses[id] == status }
 }
 
@@ -198,14 +201,31 @@ internal spec fn Evidence.refusal_count(self, candidate: Constraint) -> Int {
   @causes.count(cause => candidate.forbids(cause.example))
 }
 
+// Whether each candidate that has been confirmed since `earlier` has had its double checks.
+internal spec fn Evidence.only_confirms_checked(
+  self,
+  earlier: Evidence,
+  pool: Pool,
+  wanted: Int,
+) -> Bool {
+  every id, status in @statuses {
+    if status == :confirmed and earlier.statuses.get(id) != :confirmed {
+      @is_double_checked(pool, id, wanted)
+    }
+  }
+}
+
 // Whether a candidate has been broken in as many causes as were wanted, or else each way to break
-// it contains a cause or breaks another confirmed constraint.
+// it contains a cause, breaks another confirmed constraint, or is bound to be refused for fewer of
+// its values.
 internal spec fn Evidence.is_double_checked(self, pool: Pool, id: Size, wanted: Int) -> Bool {
   opaque
 
   candidate = @candidates.get(id) else return false
   @refusal_count(candidate) >= wanted or every example: Example {
-    if pool.allows(example) and candidate.forbids(example) { @is_off_limits(example, id) }
+    if pool.allows(example) and candidate.forbids(example) {
+      @is_off_limits(example, id) or @predicts_smaller_refusal(example, candidate.scope().size)
+    }
   }
 }
 
@@ -214,6 +234,21 @@ internal spec fn Evidence.is_off_limits(self, example: Example, id: Size) -> Boo
 
   @causes.any(cause => example.contains(cause.example)) or any other, candidate in @candidates {
     other != id and @statuses[other] == :confirmed and candidate.forbids(example)
+  }
+}
+
+// Whether an example breaks every explanation of a cause that has fewer than this many variables.
+internal spec fn Evidence.predicts_smaller_refusal(
+  self,
+  example: Example,
+  variable_count: Int,
+) -> Bool {
+  opaque
+
+  any cause in @causes {
+    cause.positions.size < variable_count
+      and not cause.is_gap()
+      and cause.explanations.all(id => @candidates[id].forbids(example))
   }
 }
 

@@ -35,11 +35,11 @@ pub type Learner {
     question.shows_something() and is_unrefused(question, @evidence.causes)
   }
 
-  // Nothing is confirmed until enough refusals break it, or there's no way left to break it.
+  // The planner only skips the searches that the evidence has made needless.
   claim @planner.has_checked_enough(@pool, @evidence)
+  claim @planner.predicts_rightly(@pool, @evidence)
 
   // The questions only end when none could settle a candidate that's left.
-  claim @planner.predicts_rightly(@pool, @evidence)
   claim if @question is none { @evidence.is_complete(@pool) }
 
   // A refusal is followed by questions about its parts.
@@ -82,6 +82,9 @@ pub fn Learner.answer(edit self, answer: Answer) {
     if status != :undecided { @evidence.statuses[id] == status }
   }
 
+  // Nothing is confirmed until enough refusals break it, or there's no way left that could count.
+  claim @evidence.only_confirms_checked(old @evidence, @pool, @planner.refusals_to_confirm)
+
   spec before = @evidence
   asked = @question.take() else panic("there's a question to answer")
   match answer {
@@ -102,8 +105,11 @@ pub fn Learner.answer(edit self, answer: Answer) {
     }
   }
 
-  proof double_checks_last(@pool, before, @evidence, @planner.refusals_to_confirm)
-  proof if @evidence.has_no_new_gap(before) { predictions_last(@pool, before, @evidence) }
+  proof if @evidence.has_no_new_gap(before) {
+    double_checks_last(@pool, before, @evidence, @planner.refusals_to_confirm)
+    predictions_last(@pool, before, @evidence)
+  }
+
   if @question is none { @question = @planner.next_question(@pool, edit @evidence) }
 }
 

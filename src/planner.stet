@@ -6,7 +6,7 @@ import ./constraint { Constraint }
 import ./evidence { Cause, Evidence, is_singled_out }
 import ./example { Example }
 import ./pool { Pool }
-import ./search { find_breaking, is_ruled_out_by, is_sought, is_worth_asking }
+import ./search { Novelty, find_breaking, is_ruled_out_by, is_sought, is_worth_asking }
 import ./widening { widen }
 
 // How far the questions about an undecided candidate have come.
@@ -42,12 +42,10 @@ internal spec fn Planner.predicts_rightly(self, pool: Pool, evidence: Evidence) 
   }
 }
 
-// Whether each candidate that's checked or confirmed has had the double checks that were wanted.
+// Whether each candidate that's checked has had the double checks that were wanted.
 internal spec fn Planner.has_checked_enough(self, pool: Pool, evidence: Evidence) -> Bool {
   @stages.size == evidence.statuses.size and every id, stage in @stages {
-    if stage == :checked or evidence.statuses[id] == :confirmed {
-      evidence.is_double_checked(pool, id, @refusals_to_confirm)
-    }
+    if stage == :checked { evidence.is_double_checked(pool, id, @refusals_to_confirm) }
   }
 }
 
@@ -65,6 +63,7 @@ internal fn Planner.next_question(edit self, pool: Pool, edit evidence: Evidence
   claim @predicts_rightly(pool, evidence)
   claim if result is none { evidence.is_complete(pool) }
   claim @has_checked_enough(pool, evidence) and @refusals_to_confirm == old @refusals_to_confirm
+  claim evidence.only_confirms_checked(old evidence, pool, @refusals_to_confirm)
   claim if result is some(question) { evidence.may_ask(question) }
   claim identical(evidence.candidates, old evidence.candidates)
   claim identical(evidence.accepted, old evidence.accepted)
@@ -75,13 +74,13 @@ internal fn Planner.next_question(edit self, pool: Pool, edit evidence: Evidence
 
   // A suspect explains some refusal. Asking about its own variables takes no narrowing, so the
   // suspects are finished with first.
-  suspects = find_suspects(evidence)
+  suspects = in_checking_order(evidence, find_suspects(evidence))
   for id, _ in suspects {
     if @challenge(pool, evidence, id) is some(question) { return question }
   }
 
-  // Confirming these first saves checking the weaker candidates that they imply.
   for id, suspicion in suspects {
+    invariant evidence.only_confirms_checked(old evidence, pool, @refusals_to_confirm)
     invariant every suspect, _ in suspects {
       evidence.cannot_settle(pool, evidence.candidates[suspect])
     }
@@ -98,8 +97,8 @@ internal fn Planner.next_question(edit self, pool: Pool, edit evidence: Evidence
       }
     }
 
-    if not suspicion.is_only_explanation { continue }
     if @double_check(pool, evidence, id, suspicion.refusals) is some(question) { return question }
+    if not suspicion.is_only_explanation { continue }
 
     spec before = evidence
 
@@ -107,11 +106,6 @@ internal fn Planner.next_question(edit self, pool: Pool, edit evidence: Evidence
     evidence.confirm(id)
     proof double_checks_last(pool, before, evidence, @refusals_to_confirm)
     proof predictions_last(pool, before, evidence)
-  }
-
-  for id, suspicion in suspects {
-    if suspicion.is_only_explanation { continue }
-    if @double_check(pool, evidence, id, suspicion.refusals) is some(question) { return question }
   }
 
   for id, status in evidence.statuses {
@@ -198,7 +192,8 @@ fn Planner.double_check(
 
   if @is_done_with(id) { return none }
   if refusals < @refusals_to_confirm {
-    if find_breaking(pool, evidence, id, :unasked, edit @rng) is some(question) { return question }
+    novelty = Novelty.unasked(evidence.candidates[id].scope().size)
+    if find_breaking(pool, evidence, id, novelty, edit @rng) is some(question) { return question }
     proof no_way_is_left(pool, evidence, id, @refusals_to_confirm)
   }
 
@@ -211,6 +206,18 @@ data Suspicion { refusals: Int = 0, is_only_explanation: Bool = false }
 
 spec fn is_marked(suspects: Map<Size, Suspicion>, id: Size) -> Bool {
   suspects.get(id) is some(suspicion) and suspicion.is_only_explanation
+}
+
+// A double check trusts what's known about fewer variables, so those suspects come first. Among the
+// same number, confirming first saves checking the weaker candidates that are implied.
+fn in_checking_order(evidence: Evidence, suspects: Map<Size, Suspicion>) -> Map<Size, Suspicion> {
+  claim every id: Size { result.get(id) == suspects.get(id) }
+
+  Map.of_pairs(
+    suspects.into_list().sorted_by(
+      ((id, suspicion)) => (evidence.candidates[id].scope().size, not suspicion.is_only_explanation)
+    )
+  )
 }
 
 fn find_suspects(evidence: Evidence) -> Map<Size, Suspicion> {

@@ -14,8 +14,11 @@ import ./pool { Pool }
 
 // Which examples are worth asking about. Neither kind breaks a confirmed constraint.
 internal type Novelty =
-  | unpredicted  // It could be accepted even if all the expert's rules are in the pool.
-  | unasked      // It doesn't contain an example that was refused.
+  // It could be accepted even if all the expert's rules are in the pool.
+  | unpredicted
+  // It doesn't contain an example that was refused. Nor is it expected to be refused for fewer than
+  // this many of its values, since that would say nothing about a candidate with more.
+  | unasked(Size)
 
 // Whether a cause is a reason not to ask about an example.
 internal fn rules_out(
@@ -29,9 +32,10 @@ internal fn rules_out(
   if example.agrees_with(cause.example, cause.positions) { return true }
 
   // One of a cause's explanations is a rule, so an example that breaks them all would be refused.
+  is_trusted = novelty is not :unasked(variable_count) or cause.positions.size < variable_count
   not cause.is_gap()
     and cause.explanations.all(
-      id => (novelty == :unpredicted or evidence.statuses[id] == :confirmed)
+      id => (is_trusted or evidence.statuses[id] == :confirmed)
         and evidence.candidates[id].is_broken_by(example)
     )
 }
@@ -48,7 +52,10 @@ internal spec fn is_ruled_out_by(
     or (cause.explanations.size > 0 and every id in cause.explanations {
       id < evidence.candidates.size
         and evidence.candidates[id].forbids(example)
-        and (novelty == :unpredicted or evidence.statuses[id] == :confirmed)
+        and (evidence.statuses[id] == :confirmed or match novelty {
+          :unpredicted => true
+          :unasked(variable_count) => cause.positions.size < variable_count
+        })
     })
 }
 

@@ -72,11 +72,22 @@ fn check_confirmation(
     .map(values => rule.variables().filter_map(variable => values[variable.position]))
   if Set.of(refused_ways).size >= refusals_to_confirm { return }
 
+  left = remaining(world, heard)
+  variable_count = Set.of(rule.variables().map(variable => variable.position)).size
+  smaller_groups = heard.refused
+    .filter(values => values.count(value => value is not none) < variable_count)
+    .filter(values => is_minimal(heard, values))
+    .map(cause => left.filter(other => breaks(cause, other)))
   for values in world.examples {
     if not breaks(values, rule) { continue }
     expect heard.refused.any(earlier => contains(values, earlier))
       or report.confirmed.any(other => other != rule and breaks(values, other))
+      or smaller_groups.any(group => breaks_whole_group(values, group))
   }
+}
+
+fn breaks_whole_group(values: Values, group: [Constraint]) -> Bool {
+  not group.is_empty() and group.all(rule => breaks(values, rule))
 }
 
 // Whether the example has been accepted without each one of its values.
@@ -106,7 +117,7 @@ fn check_ending(world: World, heard: Transcript, report: Report) {
   for values in world.examples {
     if not report.indistinguishable.any(rule => breaks(values, rule)) { continue }
     expect causes.any(cause => contains(values, cause))
-      or groups.any(group => not group.is_empty() and group.all(rule => breaks(values, rule)))
+      or groups.any(group => breaks_whole_group(values, group))
   }
 }
 

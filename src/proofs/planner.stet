@@ -3,19 +3,22 @@ part of planner
 
 proof fn no_way_is_left(pool: Pool, evidence: Evidence, id: Size, wanted: Int) {
   require id < evidence.statuses.size and evidence.statuses[id] == :undecided
-  require every example: Example { not is_sought(pool, evidence, id, :unasked, example) }
+  require every example: Example {
+    not is_sought(pool, evidence, id, :unasked(evidence.candidates[id].scope().size), example)
+  }
 
   claim evidence.is_double_checked(pool, id, wanted)
 
   prove every example: Example {
     if pool.allows(example) and evidence.candidates[id].forbids(example) {
       evidence.is_off_limits(example, id)
+        or evidence.predicts_smaller_refusal(example, evidence.candidates[id].scope().size)
     }
   }
 }
 
 internal proof fn double_checks_last(pool: Pool, was: Evidence, now: Evidence, wanted: Int) {
-  require now.builds_on(was)
+  require now.builds_on(was) and now.has_no_new_gap(was)
 
   claim every id, _ in was.candidates {
     if was.is_double_checked(pool, id, wanted) { now.is_double_checked(pool, id, wanted) }
@@ -23,6 +26,20 @@ internal proof fn double_checks_last(pool: Pool, was: Evidence, now: Evidence, w
     refusals_only_grow(was.causes, now.causes, was.candidates[id])
     prove every example: Example {
       if was.is_off_limits(example, id) { now.is_off_limits(example, id) }
+    }
+
+    smaller_predictions_last(was, now)
+  }
+}
+
+proof fn smaller_predictions_last(was: Evidence, now: Evidence) {
+  require now.builds_on(was) and now.has_no_new_gap(was)
+
+  claim every example: Example {
+    every count: Int {
+      if was.predicts_smaller_refusal(example, count) {
+        now.predicts_smaller_refusal(example, count)
+      }
     }
   }
 }
