@@ -212,6 +212,16 @@ test "a session is resumed by replaying its answers" (answers: List<Answer>) {
   expect resumed.question == first.question and resumed.report() == first.report()
 }
 
+test "an example doesn't show another pool's variable" {
+  var lunches = Pool.new(), day = Pool.new()
+  lunch = lunches.add_variable("lunch", [12])
+  day.add(:single(day.add_variable("keynote", [9, 10]), :at_least(10)))
+
+  question = Learner.new(day).question else panic("the candidate can be broken")
+  expect "{question}" == "keynote=9" and question.get(lunch) is none
+  expect not Constraint.single(lunch, :at_least(12)).is_broken_by(question)
+}
+
 data WentHome {}
 
 test "a failure to get an answer reaches the caller" {
