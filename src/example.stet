@@ -32,7 +32,14 @@ internal fn Example.blank(take variables: List<Variable>) -> Example {
 }
 
 // Returns a variable's value, or none if the example leaves it out.
-pub fn Example.get(self, variable: Variable) -> Int? { @at(variable.position) }
+pub fn Example.get(self, variable: Variable) -> Int? {
+  // One variable is never given another's value.
+  claim if result is some(value) {
+    any position, own in @variables { own == variable and @at(position) == value }
+  }
+
+  @at(variable.position)
+}
 
 // Returns the variables that the example shows, with their values, in the order they were declared.
 pub fn Example.entries(self) -> List<(Variable, Int)> {
