@@ -32,6 +32,8 @@
 - A variable needs a name of its own and at least one value. A repeated value counts once.
 - A candidate needs at least one variable, all from its own pool. A call that's refused leaves the
   pool as it was.
+- An example doesn't show another pool's variable, and so doesn't break a constraint about one. Two
+  pools only share a variable if it has the same name and the same position in both.
 - "b different from a" is a repeat of "a different from b", and so for each symmetric relation.
 - A question shows at least one variable. The first breaks as many candidates as it readily can,
   and later ones aim for more after an acceptance and for fewer after a refusal.

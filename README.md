@@ -72,7 +72,7 @@ These are from test/large.stet. The time is for the whole session.
 Showing that no question can settle a candidate means trying every combination of its own variables' values, unless it's the only explanation of a refusal. That takes a few seconds for each hundred million, as for two variables with 10,000 values each.
 
 ## What's proved
-**Constraints.** `is_broken_by` matches a separate definition of each kind, for any Ints. An example only breaks a constraint if it shows all of its variables, and no other variable matters. The claims all use that definition, `Constraint.forbids`.
+**Constraints.** `is_broken_by` matches a separate definition of each kind, for any Ints. An example only breaks a constraint if it shows all of its variables, and no other variable matters. Another pool's variable is never given a value. The claims all use that definition, `Constraint.forbids`.
 
 **A `Learner`, whatever the answers are.** A *cause* is a refused example that has been narrowed.
 - No question breaks a confirmed constraint, is empty, or contains an earlier cause. This is proved of the searches themselves, and nothing checks it at run time.

@@ -34,28 +34,38 @@ Constraint is Shown {
 
 // An example breaks a constraint only if it shows all of that constraint's variables.
 pub fn Constraint.is_broken_by(self, example: Example) -> Bool {
+  claim result == (@is_about(example.variables) and @forbids(example))
+
+  @is_broken_by_own(example) and @variables().all(variable => variable.is_among(example.variables))
+}
+
+// The same, for an example from the constraint's own pool. Comparing the variables' names would
+// double the time that a session takes.
+internal fn Constraint.is_broken_by_own(self, example: Example) -> Bool {
   claim result == @forbids(example)
 
   match self {
-    :pair(first, relation, second) =>
-      example.get(first) is some(a) and example.get(second) is some(b) and not relation.holds(a, b)
-    :single(variable, limit) => example.get(variable) is some(value) and not limit.holds(value)
+    :pair(first, relation, second) => example.at(first.position) is some(a)
+      and example.at(second.position) is some(b)
+      and not relation.holds(a, b)
+    :single(variable, limit) =>
+      example.at(variable.position) is some(value) and not limit.holds(value)
     :custom(custom) => {
-      values = custom.variables.filter_map(variable => example.get(variable))
+      values = custom.variables.filter_map(variable => example.at(variable.position))
       values.size == custom.variables.size and not custom.holds(values)
     }
   }
 }
 
-// What each kind of constraint means, written apart from the code that it checks. The
-// package's claims are all stated in terms of this.
+// What each kind of constraint means for an example from its own pool, written apart from the code
+// that it checks. The package's claims are all stated in terms of this.
 pub spec fn Constraint.forbids(self, example: Example) -> Bool {
   opaque
 
   match self {
     :pair(first, relation, second) => {
-      a = example.get(first) else return false
-      b = example.get(second) else return false
+      a = example.at(first.position) else return false
+      b = example.at(second.position) else return false
       match relation {
         :equal => a != b
         :different => a == b
@@ -68,7 +78,7 @@ pub spec fn Constraint.forbids(self, example: Example) -> Bool {
       }
     }
     :single(variable, limit) => {
-      value = example.get(variable) else return false
+      value = example.at(variable.position) else return false
       match limit {
         :exactly(required) => value != required
         :other_than(forbidden) => value == forbidden
@@ -76,8 +86,9 @@ pub spec fn Constraint.forbids(self, example: Example) -> Bool {
         :at_most(high) => value > high
       }
     }
-    :custom(custom) => custom.variables.all(variable => example.get(variable) is not none)
-      and custom.verdict(custom.variables.map(variable => example.get(variable) else 0)) == false
+    :custom(custom) => custom.variables.all(variable => example.at(variable.position) is not none)
+      and custom.verdict(custom.variables.map(variable => example.at(variable.position) else 0))
+        == false
   }
 }
 
@@ -111,6 +122,17 @@ internal fn Constraint.scope(self) -> List<Size> {
   var positions = @variables().map(variable => variable.position).sorted()
   positions.dedup()
   positions
+}
+
+// Whether each of the constraint's variables is one of a pool's.
+pub spec fn Constraint.is_about(self, declared: [Variable]) -> Bool {
+  opaque
+
+  match self {
+    :pair(first, _, second) => first.is_among(declared) and second.is_among(declared)
+    :single(variable, _) => variable.is_among(declared)
+    :custom(custom) => custom.variables.all(variable => variable.is_among(declared))
+  }
 }
 
 internal spec fn Constraint.has_variables(self) -> Bool {

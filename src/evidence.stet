@@ -79,7 +79,7 @@ internal fn Evidence.broken_by(self, example: Example) -> List<Size> {
   for id, candidate in @candidates {
     invariant has_no_repeats(broken) and broken.all(earlier => earlier < id)
 
-    if @statuses[id] != :eliminated and candidate.is_broken_by(example) { broken.push(id) }
+    if @statuses[id] != :eliminated and candidate.is_broken_by_own(example) { broken.push(id) }
   }
 
   broken
@@ -120,7 +120,7 @@ internal fn Evidence.accept(edit self, example: Example) {
   }
 
   for id, candidate in @candidates {
-    if @statuses[id] != :eliminated and candidate.is_broken_by(example) {
+    if @statuses[id] != :eliminated and candidate.is_broken_by_own(example) {
       @statuses[id] = :eliminated
     }
   }

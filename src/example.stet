@@ -14,8 +14,13 @@ internal fn Variable.new(position: Size, take name: Text) -> Variable {
   Variable { position, name }
 }
 
+// Whether this is one of a pool's variables. Another pool may have a different one at its position.
+internal fn Variable.is_among(self, declared: [Variable]) -> Bool {
+  declared.get(@position) == self
+}
+
 // Values for some or all of a pool's variables. Both lists are indexed by a variable's position.
-pub type Example { variables: Frozen<List<Variable>>, values: List<Int?> }
+pub type Example { internal readonly variables: Frozen<List<Variable>>, values: List<Int?> }
 
 Example is Equal
 
@@ -31,14 +36,14 @@ internal fn Example.blank(take variables: List<Variable>) -> Example {
   Example { variables: Frozen.of(variables), values }
 }
 
-// Returns a variable's value, or none if the example leaves it out.
+// Returns a variable's value, or none if the example leaves it out or it's another pool's.
 pub fn Example.get(self, variable: Variable) -> Int? {
   // One variable is never given another's value.
   claim if result is some(value) {
     any position, own in @variables { own == variable and @at(position) == value }
   }
 
-  @at(variable.position)
+  if variable.is_among(@variables) { @at(variable.position) } else { none }
 }
 
 // Returns the variables that the example shows, with their values, in the order they were declared.
@@ -64,7 +69,7 @@ internal fn Example.shown(self) -> List<Size> {
 
 // Returns the part of the example that shows only these variables.
 internal fn Example.only(self, positions: [Size]) -> Example {
-  claim @contains(result)
+  claim @contains(result) and result.variables == @variables
   claim every position: Size {
     result.shows(position) == (positions.has(position) and @shows(position))
   }

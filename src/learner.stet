@@ -30,7 +30,11 @@ pub type Learner {
   // No question breaks a confirmed constraint.
   claim if @question is some(question) { @evidence.obeys_confirmed(question) }
 
-  // Nor is it empty, and it doesn't contain the cause of an earlier refusal.
+  // It's about the pool's own variables, so `is_broken_by` and `forbids` agree on each candidate.
+  claim if @question is some(question) { question.variables == @pool.variables }
+  claim if @narrowing is some(refused) { refused.variables == @pool.variables }
+
+  // It isn't empty, and it doesn't contain the cause of an earlier refusal.
   claim if @question is some(question) {
     question.shows_something() and is_unrefused(question, @evidence.causes)
   }

@@ -8,7 +8,10 @@ import ./example { Example }
 
 // Returns the next part to ask about, or none if every part has been accepted.
 internal fn next_part(evidence: Evidence, refused: Example) -> Example? {
-  claim if result is some(part) { refused.contains(part) }
+  claim if result is some(part) {
+    refused.contains(part) and part.variables == refused.variables
+  }
+
   claim if result is some(part) and evidence.may_ask(refused) { evidence.may_ask(part) }
   claim if result is none { is_narrowed(refused, refused.shown(), evidence.accepted) }
 

@@ -64,7 +64,10 @@ internal fn Planner.next_question(edit self, pool: Pool, edit evidence: Evidence
   claim if result is none { evidence.is_complete(pool) }
   claim @has_checked_enough(pool, evidence) and @refusals_to_confirm == old @refusals_to_confirm
   claim evidence.only_confirms_checked(old evidence, pool, @refusals_to_confirm)
-  claim if result is some(question) { evidence.may_ask(question) }
+  claim if result is some(question) {
+    evidence.may_ask(question) and question.variables == pool.variables
+  }
+
   claim identical(evidence.candidates, old evidence.candidates)
   claim identical(evidence.accepted, old evidence.accepted)
   claim identical(evidence.causes, old evidence.causes)
@@ -154,7 +157,7 @@ fn Planner.challenge(edit self, pool: Pool, evidence: Evidence, id: Size) -> Exa
 fn Planner.explore(edit self, pool: Pool, evidence: Evidence, take core: Example) -> Example {
   proved require is_worth_asking(evidence, core, :unpredicted) and core.shows_something()
 
-  claim evidence.may_ask(result)
+  claim evidence.may_ask(result) and result.variables == old core.variables
 
   enough = match @last_widening {
     none => evidence.candidates.size
@@ -188,7 +191,9 @@ fn Planner.double_check(
 
   claim @has_checked_enough(pool, evidence) and @predicts_rightly(pool, evidence)
   claim if result is none { @is_done_with(id) }
-  claim if result is some(question) { evidence.may_ask(question) }
+  claim if result is some(question) {
+    evidence.may_ask(question) and question.variables == pool.variables
+  }
 
   if @is_done_with(id) { return none }
   if refusals < @refusals_to_confirm {

@@ -27,6 +27,7 @@ pub type Pool {
   candidates_by_text: Map<Text, List<Constraint>>,  // Finds a repeated candidate without a scan.
 }
   claim every candidate in @candidates { candidate.has_variables() }
+  claim every candidate in @candidates { candidate.is_about(@variables) }
 
 pub fn Pool.new() -> Pool {
   Pool { variables: [], candidates: [], domains: [], names: Set(), candidates_by_text: Map() }
@@ -87,6 +88,6 @@ fn Pool.has(self, candidate: Constraint) -> Bool {
 
 fn Pool.check_declared(self, variables: [Variable]) fails PoolError {
   for variable in variables {
-    if @variables.get(variable.position) != variable { fail :unknown_variable(variable.name) }
+    if not variable.is_among(@variables) { fail :unknown_variable(variable.name) }
   }
 }

@@ -36,7 +36,7 @@ internal fn rules_out(
   not cause.is_gap()
     and cause.explanations.all(
       id => (is_trusted or evidence.statuses[id] == :confirmed)
-        and evidence.candidates[id].is_broken_by(example)
+        and evidence.candidates[id].is_broken_by_own(example)
     )
 }
 
@@ -102,6 +102,7 @@ internal fn find_breaking(
   }
 
   claim if result is some(found) { evidence.candidates[id].forbids(found) }
+  claim if result is some(found) { found.variables == pool.variables }
   claim if result is none {
     every missed: Example { not is_sought(pool, evidence, id, novelty, missed) }
   }
@@ -147,7 +148,7 @@ internal fn find_breaking(
     }
 
     level.tried += 1
-    if (is_last and not candidate.is_broken_by(example))
+    if (is_last and not candidate.is_broken_by_own(example))
         or level.causes.any(cause => rules_out(evidence, cause, example, novelty)) {
       prove (is_last and not candidate.forbids(example))
         or not is_worth_asking(evidence, example, novelty)

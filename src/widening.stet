@@ -25,7 +25,7 @@ internal fn widen(
 ) -> Example {
   proved require is_worth_asking(evidence, example, :unpredicted) and example.shows_something()
 
-  claim evidence.may_ask(result)
+  claim evidence.may_ask(result) and result.variables == old example.variables
 
   var total_broken = evidence.broken_by(example).size
   for position, mentions in find_mentions(pool, evidence) {
@@ -43,7 +43,7 @@ internal fn widen(
       invariant is_worth_asking(evidence, chosen, :unpredicted) and chosen.shows_something()
 
       example.set(position, value)
-      broken = mentions.candidates.count(id => evidence.candidates[id].is_broken_by(example))
+      broken = mentions.candidates.count(id => evidence.candidates[id].is_broken_by_own(example))
       if broken > most_broken and has_a_chance(evidence, mentions, gap_scopes, example) {
         (best, most_broken) = (value, broken)
         proof stays_worth_asking(evidence, chosen, example, position, :unpredicted)
