@@ -74,6 +74,8 @@ Showing that no question can settle a candidate means trying every combination o
 ## What's proved
 **Constraints.** `is_broken_by` matches a separate definition of each kind, for any Ints. An example only breaks a constraint if it shows all of its variables, and no other variable matters. Another pool's variable is never given a value. The claims all use that definition, `Constraint.forbids`.
 
+**A `Pool`.** A variable gets just the values that it was declared with. `add` only leaves a candidate out if the pool has an equal one, or one that forbids the same examples.
+
 **A `Learner`, whatever the answers are.** A *cause* is a refused example that has been narrowed.
 - No question breaks a confirmed constraint, is empty, or contains an earlier cause. This is proved of the searches themselves, and nothing checks it at run time.
 - A candidate is reported as eliminated exactly when an accepted example breaks it, and no answer changes one that's eliminated or confirmed.
@@ -99,4 +101,4 @@ Showing that no question can settle a candidate means trying every combination o
 - If the pool has every rule, each candidate only takes a few questions, in pools that mix candidates of one, two and three variables. A rule with no rival is confirmed quickly, with up to 22 variables or 86,400 values (tests/cost.tests).
 - A missing rule's gaps show just that rule's variables, and with `refusals_to_confirm: Int.max_value()`, no candidate that's left forbids an example that the expert would accept.
 - `refusals_to_confirm` is three by default, and a lone candidate takes no more refusals than that option asks for.
-- Building a pool, listing and printing an example's values, printing a constraint, replaying answers, and the numbers of questions above.
+- What a pool refuses, which repeats it notices, `add_pairs`, listing and printing an example's values, printing a constraint, replaying answers, and the numbers of questions above.

@@ -96,6 +96,10 @@ pub spec fn breaks_any(example: Example, rules: [Constraint]) -> Bool {
   rules.any(rule => rule.forbids(example))
 }
 
+pub spec fn Constraint.means_the_same_as(self, other: Constraint) -> Bool {
+  every example: Example { @forbids(example) == other.forbids(example) }
+}
+
 // A constraint may hold a function, so claims compare them by `identical` and not by `==`.
 pub spec fn Constraint.is_one_of(self, constraints: [Constraint]) -> Bool {
   constraints.any(constraint => identical(constraint, self))
@@ -153,6 +157,8 @@ internal spec fn Constraint.mentions(self, position: Int) -> Bool {
 
 // Returns the same constraint with its two variables swapped, if their order makes no difference.
 internal fn Constraint.mirror(self) -> Constraint? {
+  claim if result is some(twin) { @means_the_same_as(twin) }
+
   :pair(first, relation, second) = self else return none
   match relation {
     :before | :not_after => none

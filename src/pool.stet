@@ -28,6 +28,8 @@ pub type Pool {
 }
   claim every candidate in @candidates { candidate.has_variables() }
   claim every candidate in @candidates { candidate.is_about(@variables) }
+  claim @domains.size == @variables.size
+  claim every _, alike in @candidates_by_text { alike.all(each => each.is_one_of(@candidates)) }
 
 pub fn Pool.new() -> Pool {
   Pool { variables: [], candidates: [], domains: [], names: Set(), candidates_by_text: Map() }
@@ -35,6 +37,13 @@ pub fn Pool.new() -> Pool {
 
 // Declares a variable and the values that it can take. A repeated value counts once.
 pub fn Pool.add_variable(edit self, name: Str, values: [Int]) -> Variable fails PoolError {
+  // The new variable can take just these values, and the others keep theirs.
+  claim if succeeds {
+    @variables == old @variables + [result]
+      and @domains[..result.position] == old @domains
+      and every value: Int { @domains[result.position].has(value) == values.has(value) }
+  }
+
   if values.is_empty() { fail :no_values(name) }
   if not @names.add(name) { fail :duplicate_name(name) }
 
@@ -47,6 +56,14 @@ pub fn Pool.add_variable(edit self, name: Str, values: [Int]) -> Variable fails 
 // Adds a candidate, unless the pool has it already. "b different from a" counts as a repeat of
 // "a different from b", since no answer could ever confirm one of two such twins.
 pub fn Pool.add(edit self, candidate: Constraint) fails PoolError {
+  // A candidate is only left out if the pool has one that means the same, and none is ever lost.
+  claim if succeeds {
+    @candidates.any(kept => kept == candidate or candidate.means_the_same_as(kept))
+  }
+
+  claim identical(@candidates, old @candidates)
+    or identical(@candidates, old @candidates + [candidate])
+
   variables = candidate.variables()
   if variables.is_empty() { fail :no_variables("{candidate}") }
   @check_declared(variables)

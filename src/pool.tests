@@ -17,6 +17,17 @@ test "pairs are added in both directions only where the direction matters" {
   expect pool.candidates.map(each => "{each}") == ["a different from b", "a before b", "b before a"]
 }
 
+test "each relation is added both ways only if its direction matters" (relation: Relation) {
+  var pool = Pool.new()
+  a = pool.add_variable("a", [1, 2])
+  b = pool.add_variable("b", [1, 2])
+  pool.add_pairs([a, b], [relation])
+
+  both_ways: List<Constraint> = [:pair(a, relation, b), :pair(b, relation, a)]
+  expect pool.candidates
+    == both_ways.first_items(if relation is :before | :not_after { 2 } else { 1 })
+}
+
 fn sums_to(values: [Int], total: Int) -> Bool { values.sum() == total }
 
 test "custom candidates that only share a name are both kept" {
