@@ -5,11 +5,22 @@
   it only if the values shown already break a rule, and not because it would be hard to finish.
 - **When is a candidate confirmed?** One refusal is enough if every rule is in the pool. But if one
   is missing, an innocent candidate takes the blame, and no later question may break it to find
-  out. So a candidate has to be the only explanation of a refusal, and is broken a few more times
-  before it's confirmed. The caller chooses how many. Is three a safe enough default? With eight
-  hours and "at least 3 apart" missing, it has confirmed a "before" that isn't a rule.
+  out. So a candidate has to be the only explanation of one refusal, and be broken in three in all.
+  The caller may change that number. Is three a safe enough default? With eight hours and "at least
+  3 apart" missing, it confirmed a "before" that isn't a rule in 183 of 286 interviews, and 8 of the
+  286 showed no gap. Five confirmed it in 71, and eight in none, for 33 questions in place of 19.
+  Refusals that another candidate explains too count toward the three. Leaving those out gave 71.
 - **Does a gap end the questions?** We take it that it doesn't. It's reported, and the rest of the
-  pool is still worked out.
+  pool is still worked out. But that can take a question for each value that the missing rule
+  forbids. Two talks by the minute, with "a in the morning" and "b in the afternoon" missing, take
+  3,601 questions and list 1,440 gaps. Should it stop after a few gaps on the same variables, and
+  leave the candidates that they block undecided?
+- **Should it look for missing rules?** It only asks what could settle a candidate. Among eight
+  talks, a missing "not at this one hour" went unnoticed in 56 of 64 interviews. Asking about each
+  value of each variable would find those, for more questions.
+- **May a search give up?** It never does, so that "indistinguishable" is certain. But then a
+  candidate with a dozen variables, which a stronger rule implies, stalls the session for hours.
+  A limit on the search would leave it undecided instead.
 
 ## What must always hold
 1. A candidate that an example I accepted breaks is eliminated for good, and no other is.
@@ -21,7 +32,8 @@
    one of them.
 6. The questions come to an end, and I'm never asked about part of an example that I accepted, or
    about one that contains an example that I refused.
-7. A candidate is called indistinguishable only if no question could settle it.
+7. A candidate is called indistinguishable only if no question could settle it. A missing rule can
+   mislead this, just as it can a confirmation.
 8. A candidate isn't confirmed until I've refused as many different ways to break it as the caller
    asked for, or there's no other way that could count. A way doesn't count if I'm expected to
    refuse fewer of its values for another reason.

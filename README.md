@@ -57,7 +57,9 @@ Values are Ints. A candidate that the pool already has is ignored.
 `learn` runs a whole session. If answers arrive as events, or the expert may leave early, use `Learner.new(pool)`. Show its `question` until that's none, call `answer(:accept)` or `answer(:refuse)` for each, and call `report()` at any time, as the demo does. The same pool, options and answers always lead to the same questions, so you can resume a session or undo a slip by replaying its answers. Another version of this package may ask different ones, so save each question with its answer, and compare it when you replay.
 
 ## When the pool lacks a rule
-A missing rule is only noticed if some question happens to break it, so a report with no gaps doesn't show that the pool is complete. It can also be mistaken for a candidate on the same variables, as when "at least 3 apart" is taken for "before". To make that less likely, a candidate isn't confirmed until it has been broken in three refused examples, or in every way that's left. `Options { refusals_to_confirm: n }`, the last argument of `learn` and `Learner.new`, changes that. Use 1 if you trust the pool. `Int.max_value()` rules the mistake out, at the price of a question for each way to break a rule.
+A missing rule is only noticed if some question happens to break it, so a report with no gaps doesn't show that the pool is complete. It can also be mistaken for a candidate on the same variables, as when "at least 3 apart" is taken for "before". Then `confirmed`, `indistinguishable`, `alternatives` and `model` may all be wrong. To make that less likely, a candidate isn't confirmed until it has been broken in three refused examples, or in every way that's left. That's a weak check: with eight hours to choose from, that very mistake is still made more often than not. `Options { refusals_to_confirm: n }`, the last argument of `learn` and `Learner.new`, changes that. Use 1 if you trust the pool. `Int.max_value()` rules the mistake out, at the price of a question for each way to break a rule.
+
+A gap doesn't end the session, and the expert may be asked about each value that the missing rule forbids. If variables have many values, use a `Learner`, and stop to add the rule once `report().gaps` isn't empty.
 
 ## Cost
 These are from test/large.stet. The time is for the whole session.
@@ -69,7 +71,7 @@ These are from test/large.stet. The time is for the whole session.
 | A conference | 100 | 40 | 19,800 | 100 | 1,420 | 0.3 s |
 | Sudoku | 81 | 9 | 19,440 | 810 | 7,172 | 1.3 s |
 
-Showing that no question can settle a candidate means trying every combination of its own variables' values, unless it's the only explanation of a refusal. That takes a few seconds for each hundred million, as for two variables with 10,000 values each.
+Showing that no question can settle a candidate means trying every combination of its own variables' values, unless it's the only explanation of a refusal. That takes a few seconds for each hundred million, as for two variables with 10,000 values each, or nine with 8. Finding a way to break a custom candidate with dozens of variables can take as long. There's no time limit.
 
 ## What's proved
 **Constraints.** `is_broken_by` matches a separate definition of each kind, for any Ints. An example only breaks a constraint if it shows all of its variables, and no other variable matters. Another pool's variable is never given a value. The claims all use that definition, `Constraint.forbids`.
@@ -98,7 +100,7 @@ Showing that no question can settle a candidate means trying every combination o
 **Only tested,** mostly over whole sessions in random worlds (tests/rules.tests). Small worlds are checked against every example. Wide ones have up to 14 variables, and whole rules that are missing from the pool.
 - The questions end without a panic, use only declared values, and never ask about part of an accepted example.
 - `learn` shows `ask` just the questions that a `Learner` would, and passes its answers and failures on unchanged.
-- If the pool has every rule, each candidate only takes a few questions, in pools that mix candidates of one, two and three variables. A rule with no rival is confirmed quickly, with up to 22 variables or 86,400 values (tests/cost.tests).
+- If the pool has every rule, each candidate only takes a few questions, in pools that mix candidates of one, two and three variables. A rule that has no rival and is easy to break is confirmed quickly, with up to 22 variables or 86,400 values (tests/cost.tests).
 - A missing rule's gaps show just that rule's variables, and with `refusals_to_confirm: Int.max_value()`, no candidate that's left forbids an example that the expert would accept.
 - `refusals_to_confirm` is three by default, and a lone candidate takes no more refusals than that option asks for.
 - What a pool refuses, which repeats it notices, `add_pairs`, listing and printing an example's values, printing a constraint, replaying answers, and the numbers of questions above.
