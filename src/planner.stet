@@ -79,10 +79,17 @@ internal fn Planner.next_question(edit self, pool: Pool, edit evidence: Evidence
   // suspects are finished with first.
   suspects = in_checking_order(evidence, find_suspects(evidence))
   for id, _ in suspects {
+    // No question could eliminate the suspects that are done.
+    invariant every suspect, _ in suspects {
+      _rest.has(suspect) or evidence.cannot_settle(pool, evidence.candidates[suspect])
+    }
+
     if @challenge(pool, evidence, id) is some(question) { return question }
   }
 
   for id, suspicion in suspects {
+    // This lets each candidate be confirmed on the strength of its stage alone.
+    invariant @has_checked_enough(pool, evidence) and @predicts_rightly(pool, evidence)
     invariant evidence.only_confirms_checked(old evidence, pool, @refusals_to_confirm)
     invariant every suspect, _ in suspects {
       evidence.cannot_settle(pool, evidence.candidates[suspect])

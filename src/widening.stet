@@ -29,6 +29,7 @@ internal fn widen(
 
   var total_broken = evidence.broken_by(example).size
   for position, mentions in find_mentions(pool, evidence) {
+    // No variable that's added takes away the example's chance of being accepted.
     invariant is_worth_asking(evidence, example, :unpredicted) and example.shows_something()
 
     if total_broken >= enough { break }
@@ -40,6 +41,7 @@ internal fn widen(
     var best: Int? = none, most_broken = -1
     spec var chosen = example
     for value in values {
+      // `chosen` is the example with the best value so far.
       invariant is_worth_asking(evidence, chosen, :unpredicted) and chosen.shows_something()
 
       example.set(position, value)
