@@ -1,0 +1,64 @@
+// Checks where an interview stops short, and what it then reports.
+import acquire { Constraint, Example, Options, Pool, Relation, Report }
+
+data Interview { report: Report, questions: List<Example> }
+
+fn interview(pool: Pool, rules: [Constraint], options: Options = Options {}) -> Interview {
+  var questions = List<Example>()
+  report = acquire.learn(pool, options: options, ask: question => {
+    questions.push(question)
+    if rules.any(rule => rule.is_broken_by(question)) { :refuse } else { :accept }
+  })
+
+  Interview { report, questions }
+}
+
+fn talks(names: Str, first: Int, last: Int, relations: [Relation]) -> Pool {
+  var pool = Pool.new()
+  values = List.filled_by(last - first + 1, n => first + n)
+  pool.add_pairs(names.words().map(name => pool.add_variable(name, values)), relations)
+  pool
+}
+
+fn texts<T: Shown>(items: [T]) -> List<Text> { items.map(item => "{item}") }
+
+// The pool has no candidate for either of these rules.
+fn either_side_of(noon: Int, day: Pool) -> List<Constraint> {
+  [:single(day.variables[0], :at_most(noon - 1)), :single(day.variables[1], :at_least(noon))]
+}
+
+test "a missing rule isn't asked about at every minute that it forbids" {
+  day = talks("a b", 0, 1439, [:different, :before, :adjacent])
+  rules = either_side_of(720, day)
+  Interview { report, questions } = interview(day, rules)
+
+  expect questions.size <= 60
+  expect 1 <= report.gaps.size <= 10
+  for gap in report.gaps {
+    expect gap.entries().size == 1 and rules.any(rule => rule.is_broken_by(gap))
+  }
+
+  expect report.confirmed.is_empty()
+  expect Set.of(texts(report.undecided)).has_all(Set.of(["a before b", "a different from b"]))
+}
+
+test "the rest of the pool is worked out after a talk has had its share of gaps" {
+  day = talks("a b c d", 540, 1019, [:different, :before, :adjacent])
+  [a, _, c, d] = day.variables else panic("there are four")
+  report = interview(day, [:single(a, :exactly(720)), :pair(c, :before, d)]).report
+
+  expect report.gaps.size <= 5
+  expect report.gaps.all(gap => gap.entries() is [(variable, _)] and variable == a)
+  expect texts(report.confirmed) == ["c before d"]
+  expect texts(report.indistinguishable) == ["c different from d"]
+}
+
+test "a few gaps on each talk leave nothing undecided" {
+  day = talks("a b", 9, 14, [:different, :before])
+  report = interview(day, either_side_of(12, day)).report
+
+  expect texts(report.gaps).sorted() == ["a=12", "a=13", "a=14", "b=10", "b=11", "b=9"]
+  expect texts(report.eliminated) == ["b before a"]
+  expect texts(report.indistinguishable) == ["a different from b", "a before b"]
+  expect report.undecided.is_empty()
+}
