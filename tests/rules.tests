@@ -1,7 +1,7 @@
 // Checks each rule in NOTES.md against brute force, on whole sessions in random worlds.
 import acquire { Constraint, Learner, Options, Report }
 import random
-import ./world { Values, World, breaks, contains, random_world, values_of, wide_world }
+import ./world { Values, World, breaks, contains, gappy_world, random_world, values_of, wide_world }
 
 type Few = Int where 0 <= it <= 3
 
@@ -11,7 +11,7 @@ data Transcript { accepted: List<Values> = [], refused: List<Values> = [] }
 // answers are.
 fn run(world: World, refusals_to_confirm: Int, refuses: fn(Values) -> Bool) -> Report {
   var session = Learner.new(world.pool, Options { refusals_to_confirm }), heard = Transcript {}
-  var report = session.report()
+  var report = session.report(), closed = List<List<Size>>()
   while session.question is some(question) {
     values = values_of(world, question)
     expect values.any(value => value is not none)
@@ -21,6 +21,13 @@ fn run(world: World, refusals_to_confirm: Int, refuses: fn(Values) -> Bool) -> R
     // No question comes twice, so there can't be more of them than there are examples.
     expect not heard.accepted.any(earlier => contains(earlier, values))
     expect not heard.refused.any(earlier => contains(values, earlier))
+
+    // Variables that have had their share of gaps get no new values, except to finish narrowing.
+    if heard.refused.last() is not some(latest) or is_minimal(heard, latest) {
+      closed = with_enough_gaps(report, 5)
+    }
+
+    expect not has_new_values(heard, closed, values)
 
     is_refused = refuses(values)
     if is_refused { heard.refused.push(values) } else { heard.accepted.push(values) }
@@ -36,6 +43,20 @@ fn run(world: World, refusals_to_confirm: Int, refuses: fn(Values) -> Bool) -> R
 
   check_ending(world, heard, report)
   report
+}
+
+// Returns each set of variables that at least this many gaps show, and show alone.
+fn with_enough_gaps(report: Report, enough: Int) -> List<List<Size>> {
+  shown = report.gaps.map(gap => gap.entries().map(((variable, _)) => variable.position))
+  Set.of(shown).filter(positions => shown.count(each => each == positions) >= enough).keys()
+}
+
+// Whether an example shows all of one of these sets, with values that weren't accepted together.
+fn has_new_values(heard: Transcript, closed: [List<Size>], values: Values) -> Bool {
+  closed.any(
+    positions => positions.all(at => values[at] is not none)
+      and not heard.accepted.any(earlier => positions.all(at => earlier[at] == values[at]))
+  )
 }
 
 fn remaining(world: World, heard: Transcript) -> List<Constraint> {
@@ -150,6 +171,16 @@ test "rules that are missing from the pool don't derail a session" (
   more_refusals: Few,
 ) {
   world = random_world(seed, missing_count: 1 + missing)
+  report = run(world, 1 + more_refusals, values => world.refuses(values))
+  expect not report.eliminated.any(rule => world.rules.has(rule))
+}
+
+test "a missing rule that forbids many values is only asked about at a few" (
+  seed: Int,
+  missing: Few,
+  more_refusals: Few,
+) {
+  world = gappy_world(seed, missing_count: 1 + missing)
   report = run(world, 1 + more_refusals, values => world.refuses(values))
   expect not report.eliminated.any(rule => world.rules.has(rule))
 }

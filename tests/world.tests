@@ -86,12 +86,35 @@ const limits: List<Limit> = [:exactly(1), :other_than(1), :at_least(1), :at_most
 
 // Returns a world whose expert has `missing_count` more rules than the pool was given.
 pub fn random_world(seed: Int, missing_count: Size) -> World {
-  var rng = random.new(seed), pool = Pool.new(), examples: List<Values> = [[]]
-  var domains = List<List<Int>>()
-  for n in 0..rng.between(2, 4) {
-    domain = rng.sample([-1, 0, 1, 2, 3], Size(rng.between(1, 4)))
+  var rng = random.new(seed)
+  domains = List.filled_by(
+    rng.between(2, 4),
+    _ => rng.sample([-1, 0, 1, 2, 3], Size(rng.between(1, 4))),
+  )
+
+  var world = world_of(domains, edit rng)
+
+  // The first example shows nothing.
+  world.forbidden = rng.sample(world.examples[1..], missing_count)
+  world
+}
+
+// Returns a world of three variables, whose expert has `missing_count` whole rules that the pool
+// lacks. Each of those forbids many values.
+pub fn gappy_world(seed: Int, missing_count: Size) -> World {
+  var rng = random.new(seed)
+  domains = List.filled_by(3, _ => List.filled_by(rng.between(4, 9), value => value - 4))
+  var world = world_of(domains, edit rng)
+  world.missing_rules =
+    List.filled_by(missing_count, _ => unlisted_rule(world.pool.variables, edit rng))
+  world
+}
+
+// Returns a world that lists all its examples, and whose rules are all in the pool.
+fn world_of(domains: [List<Int>], edit rng: Rng) -> World {
+  var pool = Pool.new(), examples: List<Values> = [[]]
+  for n, domain in domains {
     _ = pool.add_variable("v{n}", domain)
-    domains.push(domain)
     choices: Values = [none] + domain.map(value => some(value))
     examples = examples.flat_map(start => choices.map(choice => start + [choice]))
   }
@@ -99,8 +122,7 @@ pub fn random_world(seed: Int, missing_count: Size) -> World {
   add_candidates(edit pool, edit rng)
   density = rng.choice([0.05, 0.2, 0.6]) else panic("there are three")
   rules = pool.candidates.filter(_ => rng.chance(density))
-  forbidden = rng.sample(examples[1..], missing_count)  // The first example shows nothing.
-  World { pool, domains, rules, forbidden, examples }
+  World { pool, domains, rules, forbidden: [], examples }
 }
 
 fn add_candidates(edit pool: Pool, edit rng: Rng) {
