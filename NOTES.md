@@ -10,11 +10,6 @@
   3 apart" missing, it confirmed a "before" that isn't a rule in 183 of 286 interviews, and 8 of the
   286 showed no gap. Five confirmed it in 71, and eight in none, for 33 questions in place of 19.
   Refusals that another candidate explains too count toward the three. Leaving those out gave 71.
-- **Does a gap end the questions?** We take it that it doesn't. It's reported, and the rest of the
-  pool is still worked out. But that can take a question for each value that the missing rule
-  forbids. Two talks by the minute, with "a in the morning" and "b in the afternoon" missing, take
-  3,601 questions and list 1,440 gaps. Should it stop after a few gaps on the same variables, and
-  leave the candidates that they block undecided?
 - **Should it look for missing rules?** It only asks what could settle a candidate. Among eight
   talks, a missing "not at this one hour" went unnoticed in 56 of 64 interviews. Asking about each
   value of each variable would find those, for more questions.
@@ -38,7 +33,12 @@
    asked for, or there's no other way that could count. A way doesn't count if I'm expected to
    refuse fewer of its values for another reason.
 9. The report lists each candidate exactly once. Its model allows every example that I accepted,
-   and if all my rules are in the pool, it ends up judging every example as I do.
+   and if all my rules are in the pool and nothing is undecided, it judges every example as I do.
+10. Once some variables have had their share of gaps, I'm asked about no new values for them
+    together, except to finish narrowing.
+11. Reaching a limit never gets a candidate confirmed, eliminated or called indistinguishable that
+    the answers don't justify.
+12. If no limit is reached, nothing is left undecided.
 
 ## Other rules
 - A variable needs a name of its own and at least one value. A repeated value counts once.
@@ -55,4 +55,6 @@
 - A candidate that no values can break is indistinguishable.
 - Each refused set of values is a gap of its own, so one missing rule may be listed several times.
   A gap that's still being narrowed when the report is made is listed as it stands.
+- More gaps than `gap_limit` may show the same variables, since an earlier refusal becomes a gap
+  when its last explanation is eliminated.
 - Answering when there's no question is the caller's mistake, and panics.

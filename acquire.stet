@@ -8,13 +8,15 @@ pub module
 import ./src/constraint { breaks_any }
 import ./src/example
 import ./src/learner
+import ./src/options as settings
 import ./src/pool
 import ./src/proved {
-  explain_answers, final_model_is_exact, is_true_of, judge_alike, report_is_true,
+  explain_answers, final_model_is_exact, has_enough_gaps, is_true_of, judge_alike, report_is_true,
 }
 import ./src/report
 
-pub type RefusalCount = learner.RefusalCount
+pub type RefusalCount = settings.RefusalCount
+pub type GapCount = settings.GapCount
 
 pub type Pool = pool.Pool
 pub type PoolError = pool.PoolError
@@ -26,7 +28,7 @@ pub type Limit = constraint.Limit
 pub type Custom = constraint.Custom
 pub type Learner = learner.Learner
 pub type Answer = learner.Answer
-pub type Options = learner.Options
+pub type Options = settings.Options
 pub type Report = report.Report
 
 // Asks about examples until there's nothing left to learn. An example may leave variables out, and
@@ -36,13 +38,17 @@ pub fn learn<E>(
   ask: fn(Example) -> Answer fails E,
   options: Options = Options {},
 ) -> Report fails E {
-  // Each candidate is listed once, and none is left undecided.
+  // Each candidate is listed once.
   claim if succeeds {
-    result.undecided.is_empty()
-      and is_permutation(
-        result.confirmed + result.eliminated + result.indistinguishable,
-        candidates.candidates,
-      )
+    is_permutation(
+      result.confirmed + result.eliminated + result.indistinguishable + result.undecided,
+      candidates.candidates,
+    )
+  }
+
+  // None is left undecided, unless a limit was reached.
+  claim if succeeds {
+    result.undecided.is_empty() or has_enough_gaps(result, options.gap_limit)
   }
 
   // A candidate is eliminated exactly when `ask` accepted an example that breaks it.
@@ -69,13 +75,15 @@ pub fn learn<E>(
     }
   }
 
-  // If the answers came from rules that are all in the pool, the report is true of those rules, and
-  // its model refuses just what they do, even among the examples that were never asked about.
+  // If the answers came from rules that are all in the pool, the report is true of those rules. If
+  // nothing is undecided, its model refuses just what they do, even among the examples that were
+  // never asked about.
   claim every rules: List<Constraint> {
     if succeeds
         and rules.all(rule => rule.is_one_of(candidates.candidates))
         and answers_follow(rules) {
-      is_true_of(result, rules) and judge_alike(result.model, rules, candidates)
+      is_true_of(result, rules)
+        and if result.undecided.is_empty() { judge_alike(result.model, rules, candidates) }
     }
   }
 
@@ -98,7 +106,8 @@ pub fn learn<E>(
   found = session.report()
   prove every rules: List<Constraint> {
     if rules.all(rule => rule.is_one_of(candidates.candidates)) and answers_follow(rules) {
-      is_true_of(found, rules) and judge_alike(found.model, rules, candidates)
+      is_true_of(found, rules)
+        and if found.undecided.is_empty() { judge_alike(found.model, rules, candidates) }
     }
   } by {
     prove explain_answers(rules, session)

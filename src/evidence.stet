@@ -16,6 +16,10 @@ internal data Cause {
 
 internal fn Cause.is_gap(self) -> Bool { @explanations.is_empty() }
 
+internal fn Cause.is_within(self, scope: [Size]) -> Bool {
+  @positions.all(position => scope.has(position))
+}
+
 internal fn Cause.is_only_explained_by(self, id: Size) -> Bool {
   @explanations.has(id) and @explanations.all(other => other == id)
 }

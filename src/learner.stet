@@ -1,21 +1,14 @@
 // A session with the expert, one question at a time.
 import ./evidence { Evidence, is_unrefused }
 import ./example { Example }
+import ./gaps { spares_closed }
 import ./narrowing
+import ./options { Options }
 import ./planner { Planner, counting_finds_new_gaps, double_checks_last, predictions_last }
 import ./pool { Pool }
 import ./report { Report, summarize }
 
 pub type Answer = accept | refuse
-
-pub type RefusalCount = Int where it >= 1
-
-pub data Options {
-  // How many refused examples have to break a candidate before it's confirmed, if there are that
-  // many. One is enough if all the expert's rules are in the pool. More make it likelier that a
-  // missing rule is reported as a gap, and not mistaken for a candidate on the same variables.
-  refusals_to_confirm: RefusalCount = 3,
-}
 
 pub type Learner {
   pub readonly question: Example?,  // This is none once there's nothing left to ask.
@@ -43,8 +36,8 @@ pub type Learner {
   claim @planner.has_checked_enough(@pool, @evidence)
   claim @planner.predicts_rightly(@pool, @evidence)
 
-  // The questions only end when none could settle a candidate that's left.
-  claim if @question is none { @evidence.is_complete(@pool) }
+  // The questions only end when none could settle a candidate that's left, or a limit holds it.
+  claim if @question is none { @planner.is_finished(@evidence) }
 
   // A refusal is followed by questions about its parts.
   claim if @narrowing is some(refused) { @question is some(part) and refused.contains(part) }
@@ -57,7 +50,7 @@ pub fn Learner.new(take pool: Pool, options: Options = Options {}) -> Learner {
   claim result.was_made_from(pool, options)
 
   var evidence = Evidence.new(pool.candidates)
-  var planner = Planner.new(pool.candidates.size, options.refusals_to_confirm)
+  var planner = Planner.new(pool.candidates.size, options)
   question = planner.next_question(pool, edit evidence)
   Learner { question, evidence, narrowing: none, pool, planner }
 }
@@ -67,8 +60,7 @@ pub fn Learner.answer(edit self, answer: Answer) {
   require @question is not none
 
   claim identical(@evidence.candidates, old @evidence.candidates)
-  claim identical(@pool, old @pool)
-    and @planner.refusals_to_confirm == old @planner.refusals_to_confirm
+  claim identical(@pool, old @pool) and @planner.options == old @planner.options
   claim old @question is some(asked)
     and @evidence.accepted == old @evidence.accepted + if answer == :accept { [asked] } else { [] }
 
@@ -87,7 +79,7 @@ pub fn Learner.answer(edit self, answer: Answer) {
   }
 
   // Nothing is confirmed until enough refusals break it, or there's no way left that could count.
-  claim @evidence.only_confirms_checked(old @evidence, @pool, @planner.refusals_to_confirm)
+  claim @evidence.only_confirms_checked(old @evidence, @pool, @planner.options.refusals_to_confirm)
 
   spec before = @evidence
   asked = @question.take() else panic("there's a question to answer")
@@ -110,7 +102,7 @@ pub fn Learner.answer(edit self, answer: Answer) {
   }
 
   proof if @evidence.has_no_new_gap(before) {
-    double_checks_last(@pool, before, @evidence, @planner.refusals_to_confirm)
+    double_checks_last(@pool, before, @evidence, @planner.options.refusals_to_confirm)
     predictions_last(@pool, before, @evidence)
   }
 
@@ -119,14 +111,19 @@ pub fn Learner.answer(edit self, answer: Answer) {
 
 // Returns what the answers so far have shown.
 pub fn Learner.report(self) -> Report {
-  claim identical(result, summarize(@evidence, @narrowing, is_finished: @question is none))
+  claim identical(result, summarize(@evidence, @narrowing, @finished_with()))
   claim every candidate in result.indistinguishable { @evidence.cannot_settle(@pool, candidate) }
 
-  summarize(@evidence, @narrowing, is_finished: @question is none)
+  summarize(@evidence, @narrowing, @finished_with())
+}
+
+// While questions remain, an answer could still withdraw any prediction.
+fn Learner.finished_with(self) -> Set<Size> {
+  if @question is none { @planner.checked() } else { Set() }
 }
 
 pub spec fn Learner.was_made_from(self, pool: Pool, options: Options) -> Bool {
-  identical(@pool, pool) and @planner.refusals_to_confirm == options.refusals_to_confirm
+  identical(@pool, pool) and @planner.options == options
 }
 
 pub spec fn Learner.acceptances(self) -> [Example] { @evidence.accepted }

@@ -5,6 +5,8 @@ import random { Rng }
 import ./constraint { Constraint }
 import ./evidence { Cause, Evidence, is_singled_out }
 import ./example { Example }
+import ./gaps { closed_within, is_anything_closed, spares_closed }
+import ./options { Options }
 import ./pool { Pool }
 import ./search { Novelty, find_breaking, is_ruled_out_by, is_sought, is_worth_asking }
 import ./widening { widen }
@@ -15,9 +17,15 @@ type Stage =
   | predicted  // Every example that breaks it is expected to be refused.
   | checked    // That has been tried as often as the caller asked, or in every way that's left.
 
+// Whether a limit keeps a candidate from its next stage.
+type Hold =
+  | free
+  | held_back  // It's put aside, and tried again when there's nothing else to ask.
+
 internal type Planner {
   stages: List<Stage>,
-  internal readonly refusals_to_confirm: Int,
+  holds: List<Hold>,
+  internal readonly options: Options,
   rng: Rng,
   last_widening: Widening? = none,
 }
@@ -26,11 +34,12 @@ internal type Planner {
 // that's fewer, and `cause_count` is how many causes were known then.
 data Widening { aim: Size, cause_count: Size }
 
-internal fn Planner.new(candidate_count: Size, refusals_to_confirm: Int) -> Planner {
+internal fn Planner.new(candidate_count: Size, options: Options) -> Planner {
   // The seed is fixed, so that the same answers always lead to the same questions.
   Planner {
     stages: List.filled(candidate_count, Stage.open),
-    refusals_to_confirm,
+    holds: List.filled(candidate_count, Hold.free),
+    options,
     rng: random.new(0),
   }
 }
@@ -45,12 +54,40 @@ internal spec fn Planner.predicts_rightly(self, pool: Pool, evidence: Evidence) 
 // Whether each candidate that's checked has had the double checks that were wanted.
 internal spec fn Planner.has_checked_enough(self, pool: Pool, evidence: Evidence) -> Bool {
   @stages.size == evidence.statuses.size and every id, stage in @stages {
-    if stage == :checked { evidence.is_double_checked(pool, id, @refusals_to_confirm) }
+    if stage == :checked {
+      evidence.is_double_checked(pool, id, @options.refusals_to_confirm)
+    }
   }
 }
 
 // Whether a candidate has been asked about as far as it can be.
 fn Planner.is_done_with(self, id: Size) -> Bool { @stages[id] == :checked }
+
+// Returns the candidates that no question can settle, and that have had their double checks.
+internal fn Planner.checked(self) -> Set<Size> {
+  var ids = Set<Size>()
+  for id, stage in @stages {
+    if stage == :checked { ids.add(id) }
+  }
+
+  ids
+}
+
+// Whether each candidate that's left has either been asked about as far as it can be, with no
+// refusal that singles it out, or is held by a limit.
+internal spec fn Planner.is_finished(self, evidence: Evidence) -> Bool {
+  @stages.size == evidence.statuses.size
+    and @holds.size == @stages.size
+    and every id, status in evidence.statuses {
+      if status == :undecided {
+        if @stages[id] == :checked {
+          not is_singled_out(id, evidence.causes)
+        } else {
+          @holds[id] != :free
+        }
+      }
+    }
+}
 
 // Withdraws every prediction, for when a refusal turns out not to be explained by the pool.
 internal fn Planner.reopen(edit self) { @stages.fill(:open) }
@@ -61,9 +98,9 @@ internal fn Planner.next_question(edit self, pool: Pool, edit evidence: Evidence
   proved require @has_checked_enough(pool, evidence) and @predicts_rightly(pool, evidence)
 
   claim @predicts_rightly(pool, evidence)
-  claim if result is none { evidence.is_complete(pool) }
-  claim @has_checked_enough(pool, evidence) and @refusals_to_confirm == old @refusals_to_confirm
-  claim evidence.only_confirms_checked(old evidence, pool, @refusals_to_confirm)
+  claim if result is none { @is_finished(evidence) }
+  claim @has_checked_enough(pool, evidence) and @options == old @options
+  claim evidence.only_confirms_checked(old evidence, pool, @options.refusals_to_confirm)
   claim if result is some(question) {
     evidence.may_ask(question) and question.variables == pool.variables
   }
@@ -75,6 +112,16 @@ internal fn Planner.next_question(edit self, pool: Pool, edit evidence: Evidence
     if status != :undecided { evidence.statuses[id] == status }
   }
 
+  if @plan(pool, edit evidence) is some(question) { return question }
+  if not @holds.has(:held_back) { return none }
+
+  // What has been learned since a candidate was held back may settle it after all.
+  @holds.fill(:free)
+  @plan(pool, edit evidence)
+}
+
+// Goes through the candidates once, until one of them has a question.
+fn Planner.plan(edit self, pool: Pool, edit evidence: Evidence) -> Example? {
   // A suspect explains some refusal. Asking about its own variables takes no narrowing, so the
   // suspects are finished with first.
   suspects = in_checking_order(evidence, find_suspects(evidence))
@@ -90,7 +137,7 @@ internal fn Planner.next_question(edit self, pool: Pool, edit evidence: Evidence
   for id, suspicion in suspects {
     // This lets each candidate be confirmed on the strength of its stage alone.
     invariant @has_checked_enough(pool, evidence) and @predicts_rightly(pool, evidence)
-    invariant evidence.only_confirms_checked(old evidence, pool, @refusals_to_confirm)
+    invariant evidence.only_confirms_checked(old evidence, pool, @options.refusals_to_confirm)
     invariant every suspect, _ in suspects {
       evidence.cannot_settle(pool, evidence.candidates[suspect])
     }
@@ -108,13 +155,13 @@ internal fn Planner.next_question(edit self, pool: Pool, edit evidence: Evidence
     }
 
     if @double_check(pool, evidence, id, suspicion.refusals) is some(question) { return question }
-    if not suspicion.is_only_explanation { continue }
+    if not suspicion.is_only_explanation or not @is_done_with(id) { continue }
 
     spec before = evidence
 
     // allow(slow-guard): It runs once for each confirmed candidate, and costs less than a question.
     evidence.confirm(id)
-    proof double_checks_last(pool, before, evidence, @refusals_to_confirm)
+    proof double_checks_last(pool, before, evidence, @options.refusals_to_confirm)
     proof predictions_last(pool, before, evidence)
   }
 
@@ -150,10 +197,25 @@ fn Planner.challenge(edit self, pool: Pool, evidence: Evidence, id: Size) -> Exa
     return none
   }
 
-  question = find_breaking(pool, evidence, id, :unpredicted, edit @rng)
-  if question is none {
+  question = @seek(pool, evidence, id, :unpredicted)
+  if question is none and @holds[id] == :free {
     proof nothing_could_be_accepted(pool, evidence, id)
     @stages[id] = :predicted
+  }
+
+  question
+}
+
+// Searches within the limits. If one of them is why nothing is found, the candidate is held.
+fn Planner.seek(edit self, pool: Pool, evidence: Evidence, id: Size, novelty: Novelty) -> Example? {
+  if @holds[id] != :free { return none }
+
+  closed = closed_within(evidence, evidence.candidates[id].scope(), @options.gap_limit)
+  question = find_breaking(pool, evidence, id, novelty, closed, edit @rng)
+  if question is none
+      and not closed.is_empty()
+      and find_breaking(pool, evidence, id, novelty, [], edit @rng) is not none {
+    @holds[id] = :held_back
   }
 
   question
@@ -202,14 +264,16 @@ fn Planner.double_check(
     evidence.may_ask(question) and question.variables == pool.variables
   }
 
-  if @is_done_with(id) { return none }
-  if refusals < @refusals_to_confirm {
+  if @stages[id] != :predicted { return none }
+  if refusals < @options.refusals_to_confirm {
     novelty = Novelty.unasked(evidence.candidates[id].scope().size)
-    if find_breaking(pool, evidence, id, novelty, edit @rng) is some(question) { return question }
-    proof no_way_is_left(pool, evidence, id, @refusals_to_confirm)
+    if @seek(pool, evidence, id, novelty) is some(question) { return question }
+    if @holds[id] != :free { return none }
+    proof no_way_is_left(pool, evidence, id, @options.refusals_to_confirm)
   }
 
   @stages[id] = :checked
+  @holds[id] = :free
   none
 }
 

@@ -2,7 +2,8 @@
 import ./constraint { Constraint, breaks_any, whole_breaks_what_part_does }
 import ./evidence { Evidence }
 import ./example { Example }
-import ./learner { Learner, Options }
+import ./learner { Learner }
+import ./options { Options }
 import ./pool { Pool }
 import ./report { Report }
 
@@ -22,6 +23,15 @@ pub spec fn judge_alike(model: [Constraint], rules: [Constraint], pool: Pool) ->
 
   every example: Example {
     if pool.allows(example) { breaks_any(example, model) == breaks_any(example, rules) }
+  }
+}
+
+// Whether this many of a report's gaps show exactly the same variables.
+pub spec fn has_enough_gaps(report: Report, enough: Int) -> Bool {
+  opaque
+
+  any positions: List<Size> {
+    report.gaps.count(gap => gap.shows_just(positions)) >= enough
   }
 }
 
@@ -90,7 +100,9 @@ pub proof fn report_is_true(learner: Learner, rules: [Constraint]) {
 pub proof fn final_model_is_exact(learner: Learner, rules: [Constraint]) {
   require explain_answers(rules, learner) and learner.question is none
 
-  claim if learner.report() returns report { judge_alike(report.model, rules, learner.pool) }
+  claim if learner.report() returns report and report.undecided.is_empty() {
+    judge_alike(report.model, rules, learner.pool)
+  }
 
   evidence = learner.evidence
   prove every cause in evidence.causes { breaks_any(cause.example, rules) }

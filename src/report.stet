@@ -10,7 +10,10 @@ pub data Report {
   confirmed: List<Constraint>,
   eliminated: List<Constraint>,
   indistinguishable: List<Constraint>,  // No question can confirm or eliminate these.
-  undecided: List<Constraint>,  // All that's unsettled is here until the questions have ended.
+
+  // All that's unsettled is here until the questions have ended. After that, it's what a limit kept
+  // from being settled, or from getting its double checks.
+  undecided: List<Constraint>,
 
   // Refused examples that no remaining candidate explains.
   gaps: List<Example>,
@@ -18,13 +21,17 @@ pub data Report {
   // At least one candidate in each group is a rule, but none of them is confirmed.
   alternatives: List<List<Constraint>>,
 
-  // The confirmed constraints, and enough of the alternatives to have one from each group. Once the
-  // questions have ended, these judge every example as the expert does, if the pool had every rule.
+  // The confirmed constraints, and enough of the alternatives to have one from each group. If the
+  // pool had every rule and nothing is undecided, these judge every example as the expert does.
   model: List<Constraint>,
 }
 
-// `narrowing` is a refused example whose cause hasn't been found yet.
-internal fn summarize(evidence: Evidence, narrowing: Example?, is_finished: Bool) -> Report {
+// Which of a report's lists a candidate is in.
+type Verdict = confirmed | eliminated | indistinguishable | undecided
+
+// `narrowing` is a refused example whose cause hasn't been found yet, and `finished` has the
+// candidates that no question can settle.
+internal fn summarize(evidence: Evidence, narrowing: Example?, finished: Set<Size>) -> Report {
   // A candidate is reported as eliminated exactly when an accepted example breaks it.
   claim identical(
     result.eliminated,
@@ -33,16 +40,16 @@ internal fn summarize(evidence: Evidence, narrowing: Example?, is_finished: Bool
     ),
   )
 
-  claim identical(result.confirmed, with_status(evidence, :confirmed))
   claim identical(result.gaps, gaps(evidence, narrowing))
 
-  // Each candidate is listed once, and none is called indistinguishable while questions remain.
+  // Each candidate is listed once, and in the list that its status calls for.
   claim is_permutation(
     result.confirmed + result.eliminated + result.indistinguishable + result.undecided,
     evidence.candidates,
   )
-  claim identical(result.indistinguishable + result.undecided, with_status(evidence, :undecided))
-  claim if is_finished { result.undecided.is_empty() } else { result.indistinguishable.is_empty() }
+  claim identical(result.confirmed, with_verdict(evidence, finished, :confirmed))
+  claim identical(result.indistinguishable, with_verdict(evidence, finished, :indistinguishable))
+  claim identical(result.undecided, with_verdict(evidence, finished, :undecided))
 
   // The groups are just the explanations of the causes that no confirmed constraint explains.
   claim every group in result.alternatives {
@@ -72,15 +79,14 @@ internal fn summarize(evidence: Evidence, narrowing: Example?, is_finished: Bool
     cause.is_gap() or cause.explanations.any(id => evidence.candidates[id].is_one_of(result.model))
   }
 
-  proof each_has_one_status(evidence.candidates, evidence.statuses)
-  confirmed = with_status(evidence, :confirmed)
-  unsettled = with_status(evidence, :undecided)
+  proof each_has_one_verdict(evidence.candidates, evidence.statuses, finished)
+  confirmed = with_verdict(evidence, finished, :confirmed)
   groups = unconfirmed_explanations(evidence)
   Report {
     confirmed,
-    eliminated: with_status(evidence, :eliminated),
-    indistinguishable: if is_finished { unsettled } else { [] },
-    undecided: if is_finished { [] } else { unsettled },
+    eliminated: with_verdict(evidence, finished, :eliminated),
+    indistinguishable: with_verdict(evidence, finished, :indistinguishable),
+    undecided: with_verdict(evidence, finished, :undecided),
     gaps: gaps(evidence, narrowing),
     alternatives: groups.map(group => look_up(evidence, group)),
     model: confirmed + look_up(evidence, one_from_each(groups)),
@@ -96,28 +102,47 @@ fn look_up(evidence: Evidence, ids: [Size]) -> List<Constraint> {
   ids.map(id => evidence.candidates[id])
 }
 
-// The candidates that have a status, in the pool's order.
-spec fn having(candidates: [Constraint], statuses: [Status], wanted: Status) -> [Constraint] {
-  last = candidates.last() else return []
-  having(candidates[..candidates.size - 1], statuses, wanted)
-    + if statuses.get(candidates.size - 1) == wanted { [last] } else { [] }
+table verdict(status: Status, is_finished: Bool) -> Verdict {
+  :confirmed  | _     => :confirmed
+  :eliminated | _     => :eliminated
+  :undecided  | true  => :indistinguishable
+  :undecided  | false => :undecided
 }
 
-fn with_status(evidence: Evidence, wanted: Status) -> List<Constraint> {
-  claim identical(result, having(evidence.candidates, evidence.statuses, wanted))
+// The candidates that have a verdict, in the pool's order.
+spec fn having(
+  candidates: [Constraint],
+  statuses: [Status],
+  finished: Set<Size>,
+  wanted: Verdict,
+) -> [Constraint] {
+  last = candidates.last() else return []
+  id = candidates.size - 1
+  having(candidates[..id], statuses, finished, wanted)
+    + if statuses.get(id) is some(status) and verdict(status, finished.has(id)) == wanted {
+      [last]
+    } else {
+      []
+    }
+}
+
+fn with_verdict(evidence: Evidence, finished: Set<Size>, wanted: Verdict) -> List<Constraint> {
+  claim identical(result, having(evidence.candidates, evidence.statuses, finished, wanted))
   claim every listed in result {
     any id, candidate in evidence.candidates {
-      identical(candidate, listed) and evidence.statuses[id] == wanted
+      identical(candidate, listed) and verdict(evidence.statuses[id], finished.has(id)) == wanted
     }
   }
 
   claim every id, candidate in evidence.candidates {
-    if evidence.statuses[id] == wanted { result.any(listed => identical(candidate, listed)) }
+    if verdict(evidence.statuses[id], finished.has(id)) == wanted {
+      result.any(listed => identical(candidate, listed))
+    }
   }
 
   var found = List<Constraint>()
   for id, candidate in evidence.candidates {
-    if evidence.statuses[id] == wanted { found.push(candidate) }
+    if verdict(evidence.statuses[id], finished.has(id)) == wanted { found.push(candidate) }
   }
 
   found

@@ -1,7 +1,7 @@
 // Searches for an example that breaks one candidate, and shows only that candidate's variables.
 //
-// The search is exhaustive. Showing more variables can only break more, so if it finds nothing,
-// no larger example would do either.
+// The search is exhaustive, unless it's told to spare some closed variables. Showing more variables
+// can only break more, so if it finds nothing, no larger example would do either.
 part proofs/search
 
 import random { Rng }
@@ -86,7 +86,9 @@ internal spec fn is_sought(
 data Level {
   position: Size,
   values: List<Int>,
-  causes: List<Cause>,  // Those that can first be tested once this variable has a value.
+  // The causes and the closed sets that can first be tested once this variable has a value.
+  causes: List<Cause>,
+  closed: List<List<Size>>,
   tried: Size = 0,
 }
 
@@ -95,6 +97,7 @@ internal fn find_breaking(
   evidence: Evidence,
   id: Size,
   novelty: Novelty,
+  closed: [List<Size>],
   edit rng: Rng,
 ) -> Example? {
   claim if result is some(found) {
@@ -103,12 +106,12 @@ internal fn find_breaking(
 
   claim if result is some(found) { evidence.candidates[id].forbids(found) }
   claim if result is some(found) { found.variables == pool.variables }
-  claim if result is none {
+  claim if result is none and closed.is_empty() {
     every missed: Example { not is_sought(pool, evidence, id, novelty, missed) }
   }
 
   candidate = evidence.candidates[id]
-  var levels = levels_for(pool, evidence, candidate.scope(), edit rng)
+  var levels = levels_for(pool, evidence, candidate.scope(), closed, edit rng)
   var example = Example.blank(pool.variables), depth = 0
 
   spec scope = candidate.scope()
@@ -149,7 +152,8 @@ internal fn find_breaking(
 
     level.tried += 1
     if (is_last and not candidate.is_broken_by_own(example))
-        or level.causes.any(cause => rules_out(evidence, cause, example, novelty)) {
+        or level.causes.any(cause => rules_out(evidence, cause, example, novelty))
+        or not level.closed.all(positions => evidence.has_accepted(example, positions)) {
       prove (is_last and not candidate.forbids(example))
         or not is_worth_asking(evidence, example, novelty)
       prove every sought: Example {
@@ -180,13 +184,20 @@ internal fn find_breaking(
   none
 }
 
-fn levels_for(pool: Pool, evidence: Evidence, scope: [Size], edit rng: Rng) -> List<Level> {
+fn levels_for(
+  pool: Pool,
+  evidence: Evidence,
+  scope: [Size],
+  closed: [List<Size>],
+  edit rng: Rng,
+) -> List<Level> {
   claim are_levels_for(result, scope, pool, evidence) and result.all(level => level.tried == 0)
 
   scope.map(position => Level {
     position,
-    values: values_to_try(pool, evidence, position, edit rng),
+    values: values_to_try(pool, evidence, position, closed, edit rng),
     causes: causes_ending_at(position, scope, evidence.causes),
+    closed: closed.filter(positions => positions.last() == position),
   })
 }
 
@@ -194,18 +205,26 @@ fn levels_for(pool: Pool, evidence: Evidence, scope: [Size], edit rng: Rng) -> L
 fn causes_ending_at(position: Size, scope: [Size], causes: [Cause]) -> List<Cause> {
   claim are_causes_ending_at(result, position, scope, causes)
 
-  causes.filter(
-    cause => cause.positions.last() == position and cause.positions.all(other => scope.has(other))
-  )
+  causes.filter(cause => cause.positions.last() == position and cause.is_within(scope))
 }
 
 // Values that have been accepted come first, since a refusal then can't be down to one of them
 // alone. Otherwise the order is random, so that a candidate is broken in varied ways.
-fn values_to_try(pool: Pool, evidence: Evidence, position: Size, edit rng: Rng) -> List<Int> {
+fn values_to_try(
+  pool: Pool,
+  evidence: Evidence,
+  position: Size,
+  closed: [List<Size>],
+  edit rng: Rng,
+) -> List<Int> {
   claim has_every_value(result, pool, position)
 
   accepted = Set.of(evidence.accepted.filter_map(example => example.at(position)))
   var values = copy pool.domains[position]
+  if closed.any(positions => positions.has(position)) {
+    values.retain(value => accepted.has(value))
+  }
+
   rng.shuffle(edit values)
   values.sort_by(value => not accepted.has(value))
   values

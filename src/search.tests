@@ -11,9 +11,15 @@ fn two_talks() -> Pool {
   pool
 }
 
-fn found(pool: Pool, evidence: Evidence, id: Size, novelty: Novelty) -> Text? {
+fn found(
+  pool: Pool,
+  evidence: Evidence,
+  id: Size,
+  novelty: Novelty,
+  closed: [List<Size>] = [],
+) -> Text? {
   var rng = random.new(0)
-  "{try find_breaking(pool, evidence, id, novelty, edit rng)}"
+  "{try find_breaking(pool, evidence, id, novelty, closed, edit rng)}"
 }
 
 test "a predicted refusal is only asked about when that's wanted, and never twice" {
@@ -44,6 +50,22 @@ test "a gap on fewer variables is avoided" {
   var evidence = Evidence.new(pool.candidates)
   evidence.add_cause(example_of(pool, [none, 1]))
   expect found(pool, evidence, different, each(Novelty.unpredicted, :unasked(2))) == "a=2, b=2"
+}
+
+test "closed variables only get values that one accepted example showed together" {
+  var pool = pool_of(3, [1, 2, 3])
+  pool.add(:pair(pool.variables[0], :different, pool.variables[1]))
+  pool.add(:custom(Custom { name: "odd", variables: pool.variables, holds: is_not(_, [1, 3, 2]) }))
+  var evidence = Evidence.new(pool.candidates)
+  expect found(pool, evidence, different, :unpredicted, closed: [[1]]) is none
+
+  evidence.accept(example_of(pool, [1, 2, none]))
+  evidence.accept(example_of(pool, [2, 3, none]))
+  expect found(pool, evidence, different, :unpredicted, closed: [[0], [1]]) == "a=2, b=2"
+  expect found(pool, evidence, 1, :unpredicted, closed: [[0, 1]]) is none
+
+  evidence.accept(example_of(pool, [1, 3, none]))
+  expect found(pool, evidence, 1, :unpredicted, closed: [[0, 1]]) == "a=1, b=3, c=2"
 }
 
 fn is_not(values: [Int], forbidden: [Int]) -> Bool { values != forbidden }

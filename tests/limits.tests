@@ -62,3 +62,30 @@ test "a few gaps on each talk leave nothing undecided" {
   expect texts(report.indistinguishable) == ["a different from b", "a before b"]
   expect report.undecided.is_empty()
 }
+
+test "the caller may allow fewer gaps" {
+  day = talks("a b", 9, 14, [:different, :before])
+  report = interview(day, either_side_of(12, day), Options { gap_limit: 1 }).report
+
+  for talk in day.variables {
+    expect report.gaps.count(gap => gap.get(talk) is not none) <= 1
+  }
+
+  expect Set.of(texts(report.undecided)).has_all(Set.of(["a before b", "a different from b"]))
+}
+
+test "by default, a talk's share is five gaps" {
+  day = talks("a b", 0, 99, [:different])
+  expect interview(day, [:single(day.variables[0], :at_least(100))]).report.gaps.size == 5
+}
+
+test "a candidate that no question could settle isn't blamed on the limit on gaps" {
+  var day = talks("a b", 0, 19, [:different, :before])
+  [a, b] = copy day.variables else panic("there are two")
+  day.add(:pair(a, :different, day.add_variable("party", [19])))
+  rules: List<Constraint> = [:single(a, :at_most(18)), :pair(a, :before, b)]
+  report = interview(day, rules, Options { gap_limit: 1 }).report
+
+  expect texts(report.gaps) == ["a=19"] and texts(report.confirmed) == ["a before b"]
+  expect texts(report.indistinguishable) == ["a different from b", "a different from party"]
+}

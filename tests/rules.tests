@@ -5,12 +5,18 @@ import ./world { Values, World, breaks, contains, gappy_world, random_world, val
 
 type Few = Int where 0 <= it <= 3
 
+const gap_limits: List<Int> = [1, 2, 5, Int.max_value()]
+
+fn options_of(more_refusals: Few, gaps: Few) -> Options {
+  Options { refusals_to_confirm: 1 + more_refusals, gap_limit: gap_limits[gaps] }
+}
+
 data Transcript { accepted: List<Values> = [], refused: List<Values> = [] }
 
 // Runs a session, and checks what has to hold after each answer and at the end, whatever the
 // answers are.
-fn run(world: World, refusals_to_confirm: Int, refuses: fn(Values) -> Bool) -> Report {
-  var session = Learner.new(world.pool, Options { refusals_to_confirm }), heard = Transcript {}
+fn run(world: World, options: Options, refuses: fn(Values) -> Bool) -> Report {
+  var session = Learner.new(world.pool, options), heard = Transcript {}
   var report = session.report(), closed = List<List<Size>>()
   while session.question is some(question) {
     values = values_of(world, question)
@@ -24,7 +30,7 @@ fn run(world: World, refusals_to_confirm: Int, refuses: fn(Values) -> Bool) -> R
 
     // Variables that have had their share of gaps get no new values, except to finish narrowing.
     if heard.refused.last() is not some(latest) or is_minimal(heard, latest) {
-      closed = with_enough_gaps(report, 5)
+      closed = with_enough_gaps(report, options.gap_limit)
     }
 
     expect not has_new_values(heard, closed, values)
@@ -37,11 +43,11 @@ fn run(world: World, refusals_to_confirm: Int, refuses: fn(Values) -> Bool) -> R
     expect previous.confirmed.all(rule => report.confirmed.has(rule))
     check_progress(world, heard, report)
     for rule in report.confirmed.filter(rule => not previous.confirmed.has(rule)) {
-      check_confirmation(world, heard, report, rule, refusals_to_confirm)
+      check_confirmation(world, heard, report, rule, options.refusals_to_confirm)
     }
   }
 
-  check_ending(world, heard, report)
+  check_ending(world, heard, report, options)
   report
 }
 
@@ -123,8 +129,7 @@ fn is_minimal(heard: Transcript, values: Values) -> Bool {
   true
 }
 
-fn check_ending(world: World, heard: Transcript, report: Report) {
-  expect report.undecided.is_empty()
+fn check_ending(world: World, heard: Transcript, report: Report, options: Options) {
   causes = heard.refused.filter(values => is_minimal(heard, values))
   expect heard.refused.all(values => causes.any(cause => contains(values, cause)))
   expect report.gaps.all(gap => causes.has(values_of(world, gap)))
@@ -132,21 +137,45 @@ fn check_ending(world: World, heard: Transcript, report: Report) {
   // The only explanation of a cause is never left as indistinguishable.
   left = remaining(world, heard)
   groups = causes.map(cause => left.filter(rule => breaks(cause, rule)))
-  expect groups.all(group => group.size != 1 or report.confirmed.has(group[0]))
+  expect groups.all(group => group.size != 1 or not report.indistinguishable.has(group[0]))
 
   // Whatever breaks an indistinguishable candidate is bound to be refused for another reason.
   for values in world.examples {
     if not report.indistinguishable.any(rule => breaks(values, rule)) { continue }
-    expect causes.any(cause => contains(values, cause))
-      or groups.any(group => breaks_whole_group(values, group))
+    expect is_predicted(values, causes, groups)
+  }
+
+  // A candidate is only undecided if a way to break it has values that can't be asked about, and
+  // each way that could be accepted has.
+  closed = with_enough_gaps(report, options.gap_limit)
+  if closed.is_empty() { expect report.undecided.is_empty() }
+  for rule in report.undecided {
+    ways = world.examples.filter(values => breaks(values, rule))
+    expect ways.any(
+      values => has_new_values(heard, closed, values)
+        and not causes.any(cause => contains(values, cause))
+    )
+
+    expect ways.all(
+      values => is_predicted(values, causes, groups) or has_new_values(heard, closed, values)
+    )
   }
 }
 
-test "rules that are all in the pool are learned exactly" (seed: Int, more_refusals: Few) {
-  world = random_world(seed, missing_count: 0)
-  report = run(world, 1 + more_refusals, values => world.refuses(values))
+fn is_predicted(values: Values, causes: [Values], groups: [List<Constraint>]) -> Bool {
+  causes.any(cause => contains(values, cause))
+    or groups.any(group => breaks_whole_group(values, group))
+}
 
-  expect report.gaps.is_empty()
+test "rules that are all in the pool are learned exactly" (
+  seed: Int,
+  more_refusals: Few,
+  gaps: Few,
+) {
+  world = random_world(seed, missing_count: 0)
+  report = run(world, options_of(more_refusals, gaps), values => world.refuses(values))
+
+  expect report.gaps.is_empty() and report.undecided.is_empty()
   expect report.confirmed.all(rule => world.rules.has(rule))
   expect not report.eliminated.any(rule => world.rules.has(rule))
   expect report.alternatives.all(group => group.any(rule => world.rules.has(rule)))
@@ -169,9 +198,10 @@ test "rules that are missing from the pool don't derail a session" (
   seed: Int,
   missing: Few,
   more_refusals: Few,
+  gaps: Few,
 ) {
   world = random_world(seed, missing_count: 1 + missing)
-  report = run(world, 1 + more_refusals, values => world.refuses(values))
+  report = run(world, options_of(more_refusals, gaps), values => world.refuses(values))
   expect not report.eliminated.any(rule => world.rules.has(rule))
 }
 
@@ -179,15 +209,17 @@ test "a missing rule that forbids many values is only asked about at a few" (
   seed: Int,
   missing: Few,
   more_refusals: Few,
+  gaps: Few,
 ) {
   world = gappy_world(seed, missing_count: 1 + missing)
-  report = run(world, 1 + more_refusals, values => world.refuses(values))
+  report = run(world, options_of(more_refusals, gaps), values => world.refuses(values))
   expect not report.eliminated.any(rule => world.rules.has(rule))
 }
 
 test "with no limit on double checks, a missing rule never misleads" (seed: Int, missing: Few) {
   world = random_world(seed, missing_count: 1 + missing)
-  report = run(world, Int.max_value(), values => world.refuses(values))
+  report =
+    run(world, Options { refusals_to_confirm: Int.max_value() }, values => world.refuses(values))
   for values in world.examples {
     if (report.confirmed + report.indistinguishable).any(rule => breaks(values, rule)) {
       expect world.refuses(values)
@@ -199,15 +231,16 @@ test "learn asks a Learner's questions and no others, and returns its report" (
   seed: Int,
   missing: Few,
   more_refusals: Few,
+  gaps: Few,
 ) {
   world = random_world(seed, missing_count: missing)
   var stepped = List<Values>(), asked = List<Values>()
-  report = run(world, 1 + more_refusals, values => {
+  report = run(world, options_of(more_refusals, gaps), values => {
     stepped.push(values)
     world.refuses(values)
   })
 
-  options = Options { refusals_to_confirm: 1 + more_refusals }
+  options = options_of(more_refusals, gaps)
   learned = acquire.learn(world.pool, options: options, ask: question => {
     values = values_of(world, question)
     asked.push(values)
@@ -217,20 +250,29 @@ test "learn asks a Learner's questions and no others, and returns its report" (
   expect asked == stepped and learned == report
 }
 
-test "an expert who answers at random doesn't derail a session" (seed: Int, more_refusals: Few) {
+test "an expert who answers at random doesn't derail a session" (
+  seed: Int,
+  more_refusals: Few,
+  gaps: Few,
+) {
   var rng = random.new(seed)
   chance = rng.float()
-  _ = run(random_world(seed, missing_count: 0), 1 + more_refusals, _ => rng.chance(chance))
+  _ = run(
+    random_world(seed, missing_count: 0),
+    options_of(more_refusals, gaps),
+    _ => rng.chance(chance),
+  )
 }
 
 test "among many variables, a whole missing rule's refusals are narrowed to its own" (
   seed: Int,
   missing: Few,
   more_refusals: Few,
+  gaps: Few,
 ) {
   set_time_limit(120s)
   world = wide_world(seed, missing_count: 1 + missing)
-  report = run(world, 1 + more_refusals, values => world.refuses(values))
+  report = run(world, options_of(more_refusals, gaps), values => world.refuses(values))
 
   expect not report.eliminated.any(rule => world.rules.has(rule))
   for gap in report.gaps {

@@ -87,10 +87,8 @@ const limits: List<Limit> = [:exactly(1), :other_than(1), :at_least(1), :at_most
 // Returns a world whose expert has `missing_count` more rules than the pool was given.
 pub fn random_world(seed: Int, missing_count: Size) -> World {
   var rng = random.new(seed)
-  domains = List.filled_by(
-    rng.between(2, 4),
-    _ => rng.sample([-1, 0, 1, 2, 3], Size(rng.between(1, 4))),
-  )
+  domains =
+    List.filled_by(rng.between(2, 4), _ => rng.sample([-1, 0, 1, 2, 3], Size(rng.between(1, 4))))
 
   var world = world_of(domains, edit rng)
 

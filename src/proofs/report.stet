@@ -1,18 +1,19 @@
 // Lemmas for the report's claims.
 part of report
 
-proof fn each_has_one_status(candidates: [Constraint], statuses: [Status]) {
+proof fn each_has_one_verdict(candidates: [Constraint], statuses: [Status], finished: Set<Size>) {
   require candidates.size <= statuses.size
 
   claim is_permutation(
-    having(candidates, statuses, :confirmed)
-      + having(candidates, statuses, :eliminated)
-      + having(candidates, statuses, :undecided),
+    having(candidates, statuses, finished, :confirmed)
+      + having(candidates, statuses, finished, :eliminated)
+      + having(candidates, statuses, finished, :indistinguishable)
+      + having(candidates, statuses, finished, :undecided),
     candidates,
   )
 
   if candidates.size > 0 {
-    each_has_one_status(candidates[..candidates.size - 1], statuses)
+    each_has_one_verdict(candidates[..candidates.size - 1], statuses, finished)
   }
 }
 
