@@ -57,4 +57,6 @@
   A gap that's still being narrowed when the report is made is listed as it stands.
 - More gaps than `gap_limit` may show the same variables, since an earlier refusal becomes a gap
   when its last explanation is eliminated.
+- A candidate's double checks may skip ways that are expected to be refused for fewer values. If a
+  limit leaves every explanation of that refusal undecided, so is the candidate.
 - Answering when there's no question is the caller's mistake, and panics.

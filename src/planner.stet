@@ -266,15 +266,33 @@ fn Planner.double_check(
 
   if @stages[id] != :predicted { return none }
   if refusals < @options.refusals_to_confirm {
-    novelty = Novelty.unasked(evidence.candidates[id].scope().size)
-    if @seek(pool, evidence, id, novelty) is some(question) { return question }
+    scope = evidence.candidates[id].scope()
+    if @seek(pool, evidence, id, :unasked(scope.size)) is some(question) { return question }
     if @holds[id] != :free { return none }
     proof no_way_is_left(pool, evidence, id, @options.refusals_to_confirm)
+
+    // The ways that were passed over for a smaller cause are only as sure as its explanations.
+    if @smallest_unchecked_cause(evidence, scope) is some(size) {
+      if find_breaking(pool, evidence, id, :unasked(size), [], edit @rng) is not none {
+        @holds[id] = :held_back
+        return none
+      }
+    }
   }
 
   @stages[id] = :checked
   @holds[id] = :free
   none
+}
+
+// Looks at the causes on only some of these variables, whose explanations are all held by a limit.
+// Returns how many variables the smallest one has.
+fn Planner.smallest_unchecked_cause(self, evidence: Evidence, scope: [Size]) -> Size? {
+  evidence.causes
+    .filter(cause => cause.positions.size < scope.size and cause.is_within(scope))
+    .filter(cause => not cause.is_gap() and cause.explanations.all(id => @holds[id] != :free))
+    .map(cause => cause.positions.size)
+    .min()
 }
 
 // How many refusals a candidate explains, and whether one of them has no other explanation.

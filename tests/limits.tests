@@ -1,5 +1,5 @@
 // Checks where an interview stops short, and what it then reports.
-import acquire { Constraint, Example, Options, Pool, Relation, Report }
+import acquire { Constraint, Custom, Example, Options, Pool, Relation, Report }
 
 data Interview { report: Report, questions: List<Example> }
 
@@ -88,4 +88,25 @@ test "a candidate that no question could settle isn't blamed on the limit on gap
 
   expect texts(report.gaps) == ["a=19"] and texts(report.confirmed) == ["a before b"]
   expect texts(report.indistinguishable) == ["a different from b", "a different from party"]
+}
+
+fn are_not_all_equal(values: [Int]) -> Bool { Set.of(values).size > 1 }
+
+test "a guess that a limit kept from its double checks doesn't settle a wider candidate" {
+  (closed_hour, shared_hour) = (each(1..=6), each(1..=6))
+  if closed_hour == shared_hour { return }
+  var day = talks("a b c", 1, 6, [])
+  [a, b, _] = copy day.variables else panic("there are three")
+  day.add(:pair(a, :different, b))
+  day.add(:custom(Custom { name: "spread", variables: day.variables, holds: are_not_all_equal }))
+
+  // Neither candidate is a rule, since all three talks may share one hour.
+  rules: List<Constraint> = [:single(a, :other_than(closed_hour)), :pair(a, :different, b)]
+  options = Options { refusals_to_confirm: Int.max_value(), gap_limit: 1 }
+  report = acquire.learn(day, options: options, ask: question => {
+    if question.get(a) == shared_hour { return :accept }
+    if rules.any(rule => rule.is_broken_by(question)) { :refuse } else { :accept }
+  })
+
+  expect report.confirmed.is_empty() and report.indistinguishable.is_empty()
 }

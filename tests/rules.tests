@@ -100,9 +100,8 @@ fn check_confirmation(
   if Set.of(refused_ways).size >= refusals_to_confirm { return }
 
   left = remaining(world, heard)
-  variable_count = Set.of(rule.variables().map(variable => variable.position)).size
   smaller_groups = heard.refused
-    .filter(values => values.count(value => value is not none) < variable_count)
+    .filter(values => values.count(value => value is not none) < width(rule))
     .filter(values => is_minimal(heard, values))
     .map(cause => left.filter(other => breaks(cause, other)))
   for values in world.examples {
@@ -111,6 +110,10 @@ fn check_confirmation(
       or report.confirmed.any(other => other != rule and breaks(values, other))
       or smaller_groups.any(group => breaks_whole_group(values, group))
   }
+}
+
+fn width(rule: Constraint) -> Int {
+  Set.of(rule.variables().map(variable => variable.position)).size
 }
 
 fn breaks_whole_group(values: Values, group: [Constraint]) -> Bool {
@@ -145,17 +148,20 @@ fn check_ending(world: World, heard: Transcript, report: Report, options: Option
     expect is_predicted(values, causes, groups)
   }
 
-  // A candidate is only undecided if a way to break it has values that can't be asked about, and
-  // each way that could be accepted has.
+  // An undecided candidate needs values that can't be asked about, or rests on a smaller one that
+  // does. Each way to break it that could be accepted has such values.
   closed = with_enough_gaps(report, options.gap_limit)
   if closed.is_empty() { expect report.undecided.is_empty() }
   for rule in report.undecided {
     ways = world.examples.filter(values => breaks(values, rule))
-    expect ways.any(
-      values => has_new_values(heard, closed, values)
-        and not causes.any(cause => contains(values, cause))
+    unrefused = ways.filter(values => not causes.any(cause => contains(values, cause)))
+    unchecked = groups.filter(
+      group => group.all(other => report.undecided.has(other) and width(other) < width(rule))
     )
-
+    expect unrefused.any(
+      values => has_new_values(heard, closed, values)
+        or unchecked.any(group => breaks_whole_group(values, group))
+    )
     expect ways.all(
       values => is_predicted(values, causes, groups) or has_new_values(heard, closed, values)
     )
@@ -216,10 +222,14 @@ test "a missing rule that forbids many values is only asked about at a few" (
   expect not report.eliminated.any(rule => world.rules.has(rule))
 }
 
-test "with no limit on double checks, a missing rule never misleads" (seed: Int, missing: Few) {
-  world = random_world(seed, missing_count: 1 + missing)
-  report =
-    run(world, Options { refusals_to_confirm: Int.max_value() }, values => world.refuses(values))
+test "with no limit on double checks, a missing rule never misleads" (
+  seed: Int,
+  missing: Few,
+  gaps: Few,
+) {
+  world = each(random_world(seed, 1 + missing), gappy_world(seed, 1 + missing))
+  options = Options { refusals_to_confirm: Int.max_value(), gap_limit: gap_limits[gaps] }
+  report = run(world, options, values => world.refuses(values))
   for values in world.examples {
     if (report.confirmed + report.indistinguishable).any(rule => breaks(values, rule)) {
       expect world.refuses(values)
