@@ -110,3 +110,47 @@ test "a guess that a limit kept from its double checks doesn't settle a wider ca
 
   expect report.confirmed.is_empty() and report.indistinguishable.is_empty()
 }
+
+fn totals_at_most(values: [Int], most: Int) -> Bool { values.sum() <= most }
+
+// Each variable takes 1 to 8, and each candidate is a limit on the total of them all.
+fn budgets(variable_count: Size, totals: [Int]) -> Pool {
+  var pool = Pool.new()
+  variables =
+    List.filled_by(variable_count, n => pool.add_variable("v{n}", [1, 2, 3, 4, 5, 6, 7, 8]))
+  for most in totals {
+    pool.add(:custom(Custom { name: "at most {most}", variables, holds: totals_at_most(_, most) }))
+  }
+
+  pool
+}
+
+test "a wide candidate that a rule implies is left undecided, after the same questions each time" {
+  pool = budgets(12, [48, 60])
+  [rule, weaker] = pool.candidates else panic("there are two")
+  Interview { report, questions } = interview(pool, [rule])
+
+  expect report.confirmed == [rule] and report.undecided == [weaker] and report.gaps.is_empty()
+  expect interview(pool, [rule]).questions == questions
+}
+
+test "a narrow candidate that a rule implies is indistinguishable" {
+  pool = budgets(4, [16, 20])
+  [rule, weaker] = pool.candidates else panic("there are two")
+  report = interview(pool, [rule]).report
+  expect report.confirmed == [rule] and report.indistinguishable == [weaker]
+}
+
+test "a wide rule that's hard to break doesn't stall the interview" {
+  pool = budgets(40, [300])
+  report = interview(pool, pool.candidates).report
+  expect report.confirmed + report.undecided == pool.candidates and report.gaps.is_empty()
+}
+
+test "two talks by the minute are searched in full" {
+  day = talks("a b", 0, 1439, [:different, :before, :adjacent])
+  report = interview(day, [:pair(day.variables[0], :before, day.variables[1])]).report
+
+  expect texts(report.confirmed) == ["a before b"]
+  expect texts(report.indistinguishable) == ["a different from b"] and report.undecided.is_empty()
+}
