@@ -1,0 +1,54 @@
+// Checks that a session takes at most two seconds for each candidate, however many combinations of
+// values it has and however many rivals.
+import acquire { Constraint, Custom, Pool }
+
+data Shape { variable_count: Size, value_count: Size, rival_count: Size }
+
+const shapes: List<Shape> = [
+  Shape { variable_count: 2, value_count: 86_400, rival_count: 1 },
+  Shape { variable_count: 3, value_count: 1440, rival_count: 1 },
+  Shape { variable_count: 12, value_count: 8, rival_count: 1 },
+  Shape { variable_count: 12, value_count: 8, rival_count: 15 },
+  Shape { variable_count: 40, value_count: 2, rival_count: 3 },
+  Shape { variable_count: 300, value_count: 8, rival_count: 1 },
+]
+
+fn totals_at_most(values: [Int], most: Int) -> Bool { values.sum() <= most }
+
+// The first candidate limits the total to its average, and each rival allows a little more.
+fn pool_of(shape: Shape) -> Pool {
+  var pool = Pool.new()
+  values = List.filled_by(shape.value_count, value => value)
+  variables = List.filled_by(shape.variable_count, n => pool.add_variable("v{n}", values))
+  average = shape.variable_count * (shape.value_count - 1) / 2
+  for most in average..=average + shape.rival_count {
+    pool.add(:custom(Custom {
+      name: "at most {most}",
+      variables: copy variables,
+      holds: totals_at_most(_, most),
+    }))
+  }
+
+  pool
+}
+
+fn ends_in_time(shape: Shape) -> Bool {
+  pool = pool_of(shape)
+  rule = pool.candidates[0]
+  start = Clock.monotonic()
+  report =
+    acquire.learn(pool, question => if rule.is_broken_by(question) { :refuse } else { :accept })
+  elapsed = Clock.monotonic() - start
+  Console.print(
+    "{shape}: {report.confirmed.size} confirmed, {report.undecided.size} undecided, {elapsed}"
+  )
+
+  elapsed <= 2s * pool.candidates.size
+    and report.confirmed.all(listed => listed == rule)
+    and report.eliminated.is_empty()
+    and report.gaps.is_empty()
+}
+
+fn main() -> u8 {
+  if shapes.count(shape => not ends_in_time(shape)) == 0 { 0 } else { 1 }
+}
