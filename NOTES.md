@@ -13,9 +13,6 @@
 - **Should it look for missing rules?** It only asks what could settle a candidate. Among eight
   talks, a missing "not at this one hour" went unnoticed in 56 of 64 interviews. Asking about each
   value of each variable would find those, for more questions.
-- **May a search give up?** It never does, so that "indistinguishable" is certain. But then a
-  candidate with a dozen variables, which a stronger rule implies, stalls the session for hours.
-  A limit on the search would leave it undecided instead.
 
 ## What must always hold
 1. A candidate that an example I accepted breaks is eliminated for good, and no other is.
@@ -38,7 +35,7 @@
     together, except to finish narrowing.
 11. Reaching a limit never gets a candidate confirmed, eliminated or called indistinguishable that
     the answers don't justify.
-12. If no limit is reached, nothing is left undecided.
+12. If neither limit is reached, nothing is left undecided.
 
 ## Other rules
 - A variable needs a name of its own and at least one value. A repeated value counts once.
@@ -59,4 +56,6 @@
   when its last explanation is eliminated.
 - A candidate's double checks may skip ways that are expected to be refused for fewer values. If a
   limit leaves every explanation of that refusal undecided, so is the candidate.
+- A search that gave up is only tried again if its candidate becomes the only explanation of a
+  refusal, or if some refusal loses its last explanation, and then only once the rest is done.
 - Answering when there's no question is the caller's mistake, and panics.

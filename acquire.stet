@@ -14,9 +14,11 @@ import ./src/proved {
   explain_answers, final_model_is_exact, has_enough_gaps, is_true_of, judge_alike, report_is_true,
 }
 import ./src/report
+import ./src/search { has_large_candidate }
 
 pub type RefusalCount = settings.RefusalCount
 pub type GapCount = settings.GapCount
+pub type SearchSize = settings.SearchSize
 
 pub type Pool = pool.Pool
 pub type PoolError = pool.PoolError
@@ -46,9 +48,11 @@ pub fn learn<E>(
     )
   }
 
-  // None is left undecided, unless a limit was reached.
+  // None is left undecided, unless there were enough gaps or a search was too large.
   claim if succeeds {
-    result.undecided.is_empty() or has_enough_gaps(result, options.gap_limit)
+    result.undecided.is_empty()
+      or has_enough_gaps(result, options.gap_limit)
+      or has_large_candidate(candidates, options.search_limit)
   }
 
   // A candidate is eliminated exactly when `ask` accepted an example that breaks it.

@@ -2,6 +2,7 @@
 
 pub type RefusalCount = Int where it >= 1
 pub type GapCount = Int where it >= 1
+pub type SearchSize = Int where it >= 1
 
 pub data Options {
   // How many refused examples have to break a candidate before it's confirmed, if there are that
@@ -12,4 +13,9 @@ pub data Options {
   // Once this many gaps show exactly the same variables, a question only shows all of those with
   // values that have been accepted together. A candidate that needs other values is left undecided.
   gap_limit: GapCount = 5,
+
+  // A candidate with at most this many combinations of values is always searched in full. Any other
+  // search gives up once it has read ten times this many values, and leaves its candidate
+  // undecided.
+  search_limit: SearchSize = 2_500_000,
 }

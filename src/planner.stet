@@ -8,7 +8,7 @@ import ./example { Example }
 import ./gaps { closed_within, is_anything_closed, spares_closed }
 import ./options { Options }
 import ./pool { Pool }
-import ./search { Novelty, find_breaking, is_ruled_out_by, is_sought, is_worth_asking }
+import ./search { Novelty, Outcome, find_breaking, is_ruled_out_by, is_sought, is_worth_asking }
 import ./widening { widen }
 
 // How far the questions about an undecided candidate have come.
@@ -21,6 +21,7 @@ type Stage =
 type Hold =
   | free
   | held_back  // It's put aside, and tried again when there's nothing else to ask.
+  | gave_up    // Its search would only give up again, unless the evidence takes a new turn.
 
 internal type Planner {
   stages: List<Stage>,
@@ -90,7 +91,16 @@ internal spec fn Planner.is_finished(self, evidence: Evidence) -> Bool {
 }
 
 // Withdraws every prediction, for when a refusal turns out not to be explained by the pool.
-internal fn Planner.reopen(edit self) { @stages.fill(:open) }
+internal fn Planner.reopen(edit self) {
+  @stages.fill(:open)
+  @change_holds(:gave_up, :held_back)
+}
+
+fn Planner.change_holds(edit self, was: Hold, now: Hold) {
+  for edit hold in @holds {
+    if hold == was { hold = now }
+  }
+}
 
 // Returns the next question, or none if there's nothing left to learn. On the way, it confirms the
 // candidates that need no more questions.
@@ -116,7 +126,7 @@ internal fn Planner.next_question(edit self, pool: Pool, edit evidence: Evidence
   if not @holds.has(:held_back) { return none }
 
   // What has been learned since a candidate was held back may settle it after all.
-  @holds.fill(:free)
+  @change_holds(:held_back, :free)
   @plan(pool, edit evidence)
 }
 
@@ -194,6 +204,7 @@ fn Planner.challenge(edit self, pool: Pool, evidence: Evidence, id: Size) -> Exa
   // try every combination of values to find that out.
   if evidence.causes.any(cause => cause.is_only_explained_by(id)) {
     @stages[id] = :predicted
+    if @holds[id] == :gave_up { @holds[id] = :held_back }
     return none
   }
 
@@ -211,14 +222,36 @@ fn Planner.seek(edit self, pool: Pool, evidence: Evidence, id: Size, novelty: No
   if @holds[id] != :free { return none }
 
   closed = closed_within(evidence, evidence.candidates[id].scope(), @options.gap_limit)
-  question = find_breaking(pool, evidence, id, novelty, closed, edit @rng)
-  if question is none
-      and not closed.is_empty()
-      and find_breaking(pool, evidence, id, novelty, [], edit @rng) is not none {
-    @holds[id] = :held_back
+  match find_breaking(pool, evidence, id, novelty, closed, @options.search_limit, edit @rng) {
+    :found(question) => return question
+    :nothing => if not closed.is_empty() { @hold_if_breakable(pool, evidence, id, novelty) }
+    :gave_up => @holds[id] = :gave_up
   }
 
-  question
+  none
+}
+
+// Holds a candidate that can't be asked about, unless there would be nothing to ask anyway.
+fn Planner.hold_if_breakable(
+  edit self,
+  pool: Pool,
+  evidence: Evidence,
+  id: Size,
+  novelty: Novelty,
+) {
+  @holds[id] = match find_breaking(
+    pool,
+    evidence,
+    id,
+    novelty,
+    [],
+    @options.search_limit,
+    edit @rng,
+  ) {
+    :found(_) => :held_back
+    :nothing => :free
+    :gave_up => :gave_up
+  }
 }
 
 // Widens a question. An answer says the most when it could go either way, so this aims to break
@@ -273,10 +306,8 @@ fn Planner.double_check(
 
     // The ways that were passed over for a smaller cause are only as sure as its explanations.
     if @smallest_unchecked_cause(evidence, scope) is some(size) {
-      if find_breaking(pool, evidence, id, :unasked(size), [], edit @rng) is not none {
-        @holds[id] = :held_back
-        return none
-      }
+      @hold_if_breakable(pool, evidence, id, :unasked(size))
+      if @holds[id] != :free { return none }
     }
   }
 

@@ -1,7 +1,7 @@
 // Searches for an example that breaks one candidate, and shows only that candidate's variables.
 //
-// The search is exhaustive, unless it's told to spare some closed variables. Showing more variables
-// can only break more, so if it finds nothing, no larger example would do either.
+// The search is exhaustive, unless it gives up or is told to spare some closed variables. Showing
+// more variables can only break more, so if it finds nothing, no larger example would do either.
 part proofs/search
 
 import random { Rng }
@@ -82,6 +82,28 @@ internal spec fn is_sought(
     and is_worth_asking(evidence, example, novelty)
 }
 
+internal type Outcome = found(Example) | nothing | gave_up
+
+// A search's work is the number of values that it reads. It may read this many for each combination
+// that the limit allows, so that one that gives up takes about as long as one that just fits.
+const reads_per_combination = 10
+
+// Whether the variables at these positions have more combinations of values than the limit.
+fn is_large(pool: Pool, scope: [Size], limit: Int) -> Bool {
+  var combinations = 1
+  for position in scope {
+    combinations = combinations.checked_mul(pool.domains[position].size) else return true
+  }
+
+  combinations > limit
+}
+
+pub spec fn has_large_candidate(pool: Pool, limit: Int) -> Bool {
+  opaque
+
+  any candidate in pool.candidates { is_large(pool, candidate.scope(), limit) }
+}
+
 // One variable of the search.
 data Level {
   position: Size,
@@ -89,6 +111,7 @@ data Level {
   // The causes and the closed sets that can first be tested once this variable has a value.
   causes: List<Cause>,
   closed: List<List<Size>>,
+  cost: Int,  // How many values those tests may read.
   tried: Size = 0,
 }
 
@@ -98,21 +121,25 @@ internal fn find_breaking(
   id: Size,
   novelty: Novelty,
   closed: [List<Size>],
+  limit: Int,
   edit rng: Rng,
-) -> Example? {
-  claim if result is some(found) {
+) -> Outcome {
+  claim if result is :found(found) {
     is_worth_asking(evidence, found, novelty) and evidence.may_ask(found)
   }
 
-  claim if result is some(found) { evidence.candidates[id].forbids(found) }
-  claim if result is some(found) { found.variables == pool.variables }
-  claim if result is none and closed.is_empty() {
+  claim if result is :found(found) { evidence.candidates[id].forbids(found) }
+  claim if result is :found(found) { found.variables == pool.variables }
+  claim if result is :nothing and closed.is_empty() {
     every missed: Example { not is_sought(pool, evidence, id, novelty, missed) }
   }
 
   candidate = evidence.candidates[id]
   var levels = levels_for(pool, evidence, candidate.scope(), closed, edit rng)
   var example = Example.blank(pool.variables), depth = 0
+  may_give_up = is_large(pool, candidate.scope(), limit)
+  width = candidate.variables().size
+  var work = 0
 
   spec scope = candidate.scope()
   spec var passed = example  // This is the latest example that no cause ruled out.
@@ -150,8 +177,12 @@ internal fn find_breaking(
       continue
     }
 
+    if may_give_up and work / reads_per_combination >= limit { return :gave_up }
+
     level.tried += 1
-    if (is_last and not candidate.is_broken_by_own(example))
+    is_obeyed = is_last and not candidate.is_broken_by_own(example)
+    work += 1 + (if is_last { width } else { 0 }) + (if is_obeyed { 0 } else { level.cost })
+    if is_obeyed
         or level.causes.any(cause => rules_out(evidence, cause, example, novelty))
         or not level.closed.all(positions => evidence.has_accepted(example, positions)) {
       prove (is_last and not candidate.forbids(example))
@@ -170,7 +201,7 @@ internal fn find_breaking(
     proof stays_worth_asking(evidence, passed, example, level.position, novelty)
     proof worth_asking_may_be_asked(evidence, example, novelty)
     spec passed = example
-    if is_last { return example }
+    if is_last { return :found(example) }
     prove every sought: Example {
       if is_sought(pool, evidence, id, novelty, sought) { is_ahead(sought, levels, depth + 1) }
     } by {
@@ -181,7 +212,7 @@ internal fn find_breaking(
     depth += 1
   }
 
-  none
+  :nothing
 }
 
 fn levels_for(
@@ -193,11 +224,17 @@ fn levels_for(
 ) -> List<Level> {
   claim are_levels_for(result, scope, pool, evidence) and result.all(level => level.tried == 0)
 
-  scope.map(position => Level {
-    position,
-    values: values_to_try(pool, evidence, position, closed, edit rng),
-    causes: causes_ending_at(position, scope, evidence.causes),
-    closed: closed.filter(positions => positions.last() == position),
+  scope.map(position => {
+    causes = causes_ending_at(position, scope, evidence.causes)
+    ending = closed.filter(positions => positions.last() == position)
+    Level {
+      position,
+      values: values_to_try(pool, evidence, position, closed, edit rng),
+      cost: causes.sum(cause => cause.positions.size * (1 + cause.explanations.size))
+        + ending.sum(positions => positions.size * evidence.accepted.size),
+      causes,
+      closed: ending,
+    }
   })
 }
 

@@ -19,7 +19,11 @@ fn found(
   closed: [List<Size>] = [],
 ) -> Text? {
   var rng = random.new(0)
-  "{try find_breaking(pool, evidence, id, novelty, closed, edit rng)}"
+  match find_breaking(pool, evidence, id, novelty, closed, Int.max_value(), edit rng) {
+    :found(example) => "{example}"
+    :nothing => none
+    :gave_up => panic("there's no limit")
+  }
 }
 
 test "a predicted refusal is only asked about when that's wanted, and never twice" {
@@ -77,4 +81,15 @@ test "the only way to break a candidate is found, wherever it is" {
   forbidden: List<Int> = [z, x, y, x]
   pool.add(:custom(Custom { name: "odd", variables: [d, a, b, a], holds: is_not(_, forbidden) }))
   expect found(pool, Evidence.new(pool.candidates), 0, :unpredicted) == "a={x}, b={y}, d={z}"
+}
+
+test "a search only gives up if it has more combinations than the limit" {
+  var pool = pool_of(2, List.filled_by(40, value => value)), rng = random.new(0)
+  pool.add_pairs(pool.variables, [:within(40)])
+  evidence = Evidence.new(pool.candidates)
+  expect find_breaking(pool, evidence, 0, :unpredicted, [], 1600, edit rng) is :nothing
+
+  // This one's cheap enough to finish on less.
+  expect find_breaking(pool, evidence, 0, :unpredicted, [], 500, edit rng) is :nothing
+  expect find_breaking(pool, evidence, 0, :unpredicted, [], 400, edit rng) is :gave_up
 }

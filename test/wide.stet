@@ -2,26 +2,25 @@
 // values it has and however many rivals.
 import acquire { Constraint, Custom, Pool }
 
-data Shape { variable_count: Size, value_count: Size, rival_count: Size }
+// The rule limits the total of the variables to `budget`, and each rival allows a little more.
+data Shape { variable_count: Size, value_count: Size, budget: Int, rival_count: Size }
 
 const shapes: List<Shape> = [
-  Shape { variable_count: 2, value_count: 86_400, rival_count: 1 },
-  Shape { variable_count: 3, value_count: 1440, rival_count: 1 },
-  Shape { variable_count: 12, value_count: 8, rival_count: 1 },
-  Shape { variable_count: 12, value_count: 8, rival_count: 15 },
-  Shape { variable_count: 40, value_count: 2, rival_count: 3 },
-  Shape { variable_count: 300, value_count: 8, rival_count: 1 },
+  Shape { variable_count: 2, value_count: 86_400, budget: 86_399, rival_count: 1 },
+  Shape { variable_count: 3, value_count: 1440, budget: 2158, rival_count: 1 },
+  Shape { variable_count: 12, value_count: 8, budget: 42, rival_count: 1 },
+  Shape { variable_count: 12, value_count: 8, budget: 42, rival_count: 15 },
+  Shape { variable_count: 40, value_count: 2, budget: 20, rival_count: 3 },
+  Shape { variable_count: 300, value_count: 8, budget: 2000, rival_count: 1 },
 ]
 
 fn totals_at_most(values: [Int], most: Int) -> Bool { values.sum() <= most }
 
-// The first candidate limits the total to its average, and each rival allows a little more.
 fn pool_of(shape: Shape) -> Pool {
   var pool = Pool.new()
   values = List.filled_by(shape.value_count, value => value)
   variables = List.filled_by(shape.variable_count, n => pool.add_variable("v{n}", values))
-  average = shape.variable_count * (shape.value_count - 1) / 2
-  for most in average..=average + shape.rival_count {
+  for most in shape.budget..=shape.budget + shape.rival_count {
     pool.add(:custom(Custom {
       name: "at most {most}",
       variables: copy variables,

@@ -126,8 +126,9 @@ fn budgets(variable_count: Size, totals: [Int]) -> Pool {
 }
 
 test "a wide candidate that a rule implies is left undecided, after the same questions each time" {
-  pool = budgets(12, [48, 60])
-  [rule, weaker] = pool.candidates else panic("there are two")
+  rule_at = each(0, 1)
+  pool = budgets(12, if rule_at == 0 { [48, 60] } else { [60, 48] })
+  (rule, weaker) = (pool.candidates[rule_at], pool.candidates[1 - rule_at])
   Interview { report, questions } = interview(pool, [rule])
 
   expect report.confirmed == [rule] and report.undecided == [weaker] and report.gaps.is_empty()
@@ -153,4 +154,29 @@ test "two talks by the minute are searched in full" {
 
   expect texts(report.confirmed) == ["a before b"]
   expect texts(report.indistinguishable) == ["a different from b"] and report.undecided.is_empty()
+}
+
+test "the questions still end if every search gives up at once" {
+  day = talks("a b", 0, 1439, [:different, :before, :adjacent])
+  rules: List<Constraint> = [:pair(day.variables[0], :before, day.variables[1])]
+  report = interview(day, rules, Options { search_limit: 1 }).report
+  expect texts(report.undecided).has("a different from b")
+}
+
+test "an accepted example eliminates a candidate whose search gave up" {
+  var pool = budgets(6, [47])
+  expect interview(pool, [], Options { search_limit: 1 }).report.undecided == pool.candidates
+
+  for variable in copy pool.variables { pool.add(:single(variable, :at_most(7))) }
+  expect interview(pool, [], Options { search_limit: 8 }).report.eliminated == pool.candidates
+}
+
+test "a search that gave up isn't repeated at every question" {
+  set_time_limit(30s)
+  var pool = budgets(40, [320])
+  pool.add_pairs(pool.variables, [:before])
+  rules =
+    List.filled_by(39, n => Constraint.pair(pool.variables[n], :before, pool.variables[n + 1]))
+  Interview { report, questions } = interview(pool, rules, Options { search_limit: 500_000 })
+  expect questions.size > 200 and texts(report.undecided).size == 1
 }

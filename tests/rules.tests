@@ -151,8 +151,9 @@ fn check_ending(world: World, heard: Transcript, report: Report, options: Option
   // An undecided candidate needs values that can't be asked about, or rests on a smaller one that
   // does. Each way to break it that could be accepted has such values.
   closed = with_enough_gaps(report, options.gap_limit)
-  if closed.is_empty() { expect report.undecided.is_empty() }
-  for rule in report.undecided {
+  is_any_large = world.pool.candidates.any(rule => is_large(world, rule, options.search_limit))
+  if closed.is_empty() and not is_any_large { expect report.undecided.is_empty() }
+  for rule in report.undecided.filter(rule => not is_large(world, rule, options.search_limit)) {
     ways = world.examples.filter(values => breaks(values, rule))
     unrefused = ways.filter(values => not causes.any(cause => contains(values, cause)))
     unchecked = groups.filter(
@@ -166,6 +167,15 @@ fn check_ending(world: World, heard: Transcript, report: Report, options: Option
       values => is_predicted(values, causes, groups) or has_new_values(heard, closed, values)
     )
   }
+}
+
+fn is_large(world: World, rule: Constraint, search_limit: Int) -> Bool {
+  var combinations = 1
+  for at in Set.of(rule.variables().map(variable => variable.position)) {
+    combinations *= world.domains[at].size
+  }
+
+  combinations > search_limit
 }
 
 fn is_predicted(values: Values, causes: [Values], groups: [List<Constraint>]) -> Bool {
@@ -233,6 +243,33 @@ test "with no limit on double checks, a missing rule never misleads" (
   for values in world.examples {
     if (report.confirmed + report.indistinguishable).any(rule => breaks(values, rule)) {
       expect world.refuses(values)
+    }
+  }
+}
+
+test "a search that gives up settles nothing that the answers don't justify" (
+  seed: Int,
+  missing: Few,
+  gaps: Few,
+) {
+  world = each(random_world(seed, missing), gappy_world(seed, missing))
+  var rng = random.new(seed)
+  is_thorough = rng.chance(0.5)
+  options = Options {
+    refusals_to_confirm: if is_thorough { Int.max_value() } else { rng.between(1, 5) },
+    gap_limit: gap_limits[gaps],
+    search_limit: rng.between(1, 30),
+  }
+
+  report = run(world, options, values => world.refuses(values))
+  for values in world.examples {
+    if (is_thorough or missing == 0)
+        and (report.confirmed + report.indistinguishable).any(rule => breaks(values, rule)) {
+      expect world.refuses(values)
+    }
+
+    if missing == 0 and report.undecided.is_empty() {
+      expect report.model.any(rule => breaks(values, rule)) == world.refuses(values)
     }
   }
 }
