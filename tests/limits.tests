@@ -180,3 +180,27 @@ test "a search that gave up isn't repeated at every question" {
   Interview { report, questions } = interview(pool, rules, Options { search_limit: 500_000 })
   expect questions.size > 200 and texts(report.undecided).size == 1
 }
+
+fn refusal_count(options: Options) -> Int {
+  var day = talks("a b", 0, 7, [])
+  rule = Constraint.pair(day.variables[0], :before, day.variables[1])
+  day.add(rule)
+  Interview { report, questions } = interview(day, [rule], options)
+
+  expect report.confirmed == [rule]
+  questions.count(question => rule.is_broken_by(question))
+}
+
+test "a rule is confirmed after five refusals, or three if the caller asks" {
+  expect refusal_count(Options {}) == 5
+  expect refusal_count(Options { refusals_to_confirm: 3 }) == 3
+}
+
+test "among eight talks, a missing 'at least 3 apart' isn't taken for 'before'" {
+  day = talks("a b c d e f g h", 9, 16, [:different, :before, :adjacent])
+  (first, second) = (each(0..8), each(0..8))
+  if first >= second { return }
+
+  rule = Constraint.pair(day.variables[first], :apart(3), day.variables[second])
+  expect not interview(day, [rule]).report.confirmed.any(listed => listed is :pair(_, :before, _))
+}
