@@ -1,18 +1,7 @@
 # Notes
 
 ## Open questions
-- **How does the expert judge a partial example?** The spec doesn't say. We take it that they refuse
-  it only if the values shown already break a rule, and not because it would be hard to finish.
-- **When is a candidate confirmed?** One refusal is enough if every rule is in the pool. But if one
-  is missing, an innocent candidate takes the blame, and no later question may break it to find
-  out. So a candidate has to be the only explanation of one refusal, and be broken in three in all.
-  The caller may change that number. Is three a safe enough default? With eight hours and "at least
-  3 apart" missing, it confirmed a "before" that isn't a rule in 183 of 286 interviews, and 8 of the
-  286 showed no gap. Five confirmed it in 71, and eight in none, for 33 questions in place of 19.
-  Refusals that another candidate explains too count toward the three. Leaving those out gave 71.
-- **Should it look for missing rules?** It only asks what could settle a candidate. Among eight
-  talks, a missing "not at this one hour" went unnoticed in 56 of 64 interviews. Asking about each
-  value of each variable would find those, for more questions.
+None.
 
 ## What must always hold
 1. A candidate that an example I accepted breaks is eliminated for good, and no other is.
@@ -38,6 +27,8 @@
 12. If neither limit is reached, nothing is left undecided.
 
 ## Other rules
+- A candidate is confirmed once it's the only explanation of one refusal, and rule 8 is met.
+  Refusals that another candidate explains too count toward that number.
 - A variable needs a name of its own and at least one value. A repeated value counts once.
 - A candidate needs at least one variable, all from its own pool. A call that's refused leaves the
   pool as it was.

@@ -137,8 +137,8 @@ test "confirming takes just as many refusals as were asked for, or all that ther
   expect refusals_until_confirmed(Options { refusals_to_confirm: wanted }) == min(wanted, 6)
 }
 
-test "by default, confirming takes three refusals" {
-  expect refusals_until_confirmed(Options {}) == 3
+test "by default, confirming takes five refusals" {
+  expect refusals_until_confirmed(Options {}) == 5
 }
 
 fn totals_at_most(values: [Int], most: Int) -> Bool { values.sum() <= most }

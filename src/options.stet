@@ -8,7 +8,7 @@ pub data Options {
   // How many refused examples have to break a candidate before it's confirmed, if there are that
   // many. One is enough if all the expert's rules are in the pool. More make it likelier that a
   // missing rule is reported as a gap, and not mistaken for a candidate on the same variables.
-  refusals_to_confirm: RefusalCount = 3,
+  refusals_to_confirm: RefusalCount = 5,
 
   // Once this many gaps show exactly the same variables, a question only shows all of those with
   // values that have been accepted together. A candidate that needs other values is left undecided.

@@ -21,7 +21,7 @@ fn share_a_unit(first: Variable, second: Variable) -> Bool {
 fn sudoku() -> Problem {
   pool = pool_of(81, 9, comparisons)
   rules = pool.candidates.filter(rule => rule is :pair(a, :different, b) and share_a_unit(a, b))
-  Problem { name: "sudoku", pool, rules, question_limit: 9_000 }
+  Problem { name: "sudoku", pool, rules, question_limit: 11_000 }
 }
 
 // The rules are some of the candidates that one random schedule obeys.
@@ -71,9 +71,9 @@ fn is_learned(problem: Problem) -> Bool {
 
 fn main() -> u8 {
   problems = [
-    schedule("a day", 8, 8, 6, 80),
-    schedule("a conference", 100, 40, 100, 1_800),
-    schedule("by the minute", 20, 1440, 20, 300),
+    schedule("a day", 8, 8, 6, 110),
+    schedule("a conference", 100, 40, 100, 2_200),
+    schedule("by the minute", 20, 1440, 20, 390),
     sudoku(),
   ]
   if problems.count(problem => not is_learned(problem)) == 0 { 0 } else { 1 }
