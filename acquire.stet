@@ -11,10 +11,10 @@ import ./src/learner
 import ./src/options as settings
 import ./src/pool
 import ./src/proved {
-  explain_answers, final_model_is_exact, has_enough_gaps, is_true_of, judge_alike, report_is_true,
+  explain_answers, final_model_is_exact, is_at_a_limit, is_true_of, is_unexplained, judge_alike,
+  only_a_limit_leaves_undecided, report_is_true, unexplained_refusal_has_a_gap,
 }
 import ./src/report
-import ./src/search { has_large_candidate }
 
 pub type RefusalCount = settings.RefusalCount
 pub type GapCount = settings.GapCount
@@ -50,9 +50,7 @@ pub fn learn<E>(
 
   // None is left undecided, unless there were enough gaps or a search was too large.
   claim if succeeds {
-    result.undecided.is_empty()
-      or has_enough_gaps(result, options.gap_limit)
-      or has_large_candidate(candidates, options.search_limit)
+    result.undecided.is_empty() or is_at_a_limit(result, candidates, options)
   }
 
   // A candidate is eliminated exactly when `ask` accepted an example that breaks it.
@@ -108,6 +106,16 @@ pub fn learn<E>(
   }
 
   found = session.report()
+  prove every asked: Example {
+    if session.refusals().any(part => asked.contains(part))
+        and is_unexplained(asked, candidates, found) {
+      found.gaps.any(gap => asked.contains(gap))
+    }
+  } by {
+    unexplained_refusal_has_a_gap(session, asked)
+  }
+
+  proof only_a_limit_leaves_undecided(session, candidates, options)
   prove every rules: List<Constraint> {
     if rules.all(rule => rule.is_one_of(candidates.candidates)) and answers_follow(rules) {
       is_true_of(found, rules)
@@ -133,10 +141,4 @@ spec fn was_answered(question: Example, answer: Answer) -> Bool {
 
 spec fn answers_follow(rules: [Constraint]) -> Bool {
   every consult(asked, _) returned answer { (answer == :refuse) == breaks_any(asked, rules) }
-}
-
-spec fn is_unexplained(refused: Example, declared: Pool, found: Report) -> Bool {
-  every candidate in declared.candidates {
-    if candidate.forbids(refused) { candidate.is_one_of(found.eliminated) }
-  }
 }

@@ -201,6 +201,14 @@ internal spec fn Evidence.builds_on(self, earlier: Evidence) -> Bool {
     and every id, status in earlier.statuses { status == :undecided or @statuses[id] == status }
 }
 
+// Whether all that has happened since `earlier` is that some candidates were confirmed.
+internal spec fn Evidence.has_same_answers(self, earlier: Evidence) -> Bool {
+  identical(@candidates, earlier.candidates)
+    and identical(@accepted, earlier.accepted)
+    and identical(@causes, earlier.causes)
+    and every id, status in earlier.statuses { status == :undecided or @statuses[id] == status }
+}
+
 internal spec fn Evidence.refusal_count(self, candidate: Constraint) -> Int {
   @causes.count(cause => candidate.forbids(cause.example))
 }

@@ -2,6 +2,8 @@
 //
 // A set of variables is *closed* once enough gaps show exactly those. From then on, they're only
 // shown together with values that have been accepted together.
+part proofs/gaps
+
 import ./evidence { Cause, Evidence }
 import ./example { Example }
 
@@ -41,10 +43,68 @@ internal spec fn has_no_new_values(
   }
 }
 
+// Whether that's so for each of these sets.
+internal spec fn spares(evidence: Evidence, example: Example, sets: [List<Size>]) -> Bool {
+  opaque
+
+  every positions in sets { has_no_new_values(evidence, example, positions) }
+}
+
+// Whether it's so for each gap's variables, apart from those that had new values in `core` already.
+internal spec fn adds_no_new_values(evidence: Evidence, core: Example, example: Example) -> Bool {
+  opaque
+
+  every cause in evidence.causes {
+    if cause.is_gap() and has_no_new_values(evidence, core, cause.positions) {
+      has_no_new_values(evidence, example, cause.positions)
+    }
+  }
+}
+
+// Whether each of these sets is the variables of some cause.
+internal spec fn are_of_causes(sets: [List<Size>], causes: [Cause]) -> Bool {
+  opaque
+
+  every positions in sets { causes.any(cause => cause.positions == positions) }
+}
+
+spec fn is_subset(positions: [Size], scope: [Size]) -> Bool {
+  positions.all(position => scope.has(position))
+}
+
+internal spec fn are_closed_within(
+  sets: [List<Size>],
+  causes: [Cause],
+  scope: [Size],
+  gap_limit: Int,
+) -> Bool {
+  opaque
+
+  every positions: List<Size> {
+    sets.has(positions)
+      == (is_subset(positions, scope) and gap_count(causes, positions) >= gap_limit)
+  }
+}
+
 // Returns the closed sets whose variables are all in `scope`.
 internal fn closed_within(evidence: Evidence, scope: [Size], gap_limit: Int) -> List<List<Size>> {
+  proved require gap_limit >= 1
+
+  claim are_closed_within(result, evidence.causes, scope, gap_limit)
+
   var counts = Map<List<Size>, Int>(), closed = List<List<Size>>()
-  for cause in evidence.causes {
+  for done, cause in evidence.causes {
+    invariant every positions: List<Size> {
+      if is_subset(positions, scope) {
+        (counts.get(positions) else 0) == gap_count(evidence.causes[..done], positions)
+      }
+    }
+
+    invariant every positions: List<Size> {
+      closed.has(positions)
+        == (is_subset(positions, scope) and (counts.get(positions) else 0) >= gap_limit)
+    }
+
     if not cause.is_gap() or not cause.is_within(scope) { continue }
     counts.increment(cause.positions)
     if counts.get(cause.positions) == gap_limit { closed.push(cause.positions) }

@@ -1,7 +1,7 @@
 // A session with the expert, one question at a time.
-import ./evidence { Evidence, is_unrefused }
+import ./evidence { Evidence, is_singled_out, is_unrefused }
 import ./example { Example }
-import ./gaps { spares_closed }
+import ./gaps { closing_lasts, spares_closed }
 import ./narrowing
 import ./options { Options }
 import ./planner { Planner, counting_finds_new_gaps, double_checks_last, predictions_last }
@@ -32,9 +32,13 @@ pub type Learner {
     question.shows_something() and is_unrefused(question, @evidence.causes)
   }
 
-  // The planner only skips the searches that the evidence has made needless.
-  claim @planner.has_checked_enough(@pool, @evidence)
-  claim @planner.predicts_rightly(@pool, @evidence)
+  // Variables that have had their share of gaps get no new values, except to finish narrowing.
+  claim if @question is some(question) and @narrowing is none {
+    spares_closed(@evidence, question, @planner.options.gap_limit)
+  }
+
+  // The planner only skips the searches that the evidence has made needless, or that a limit bars.
+  claim @planner.is_right(@pool, @evidence)
 
   // The questions only end when none could settle a candidate that's left, or a limit holds it.
   claim if @question is none { @planner.is_finished(@evidence) }
@@ -101,6 +105,7 @@ pub fn Learner.answer(edit self, answer: Answer) {
     }
   }
 
+  proof closing_lasts(before, @evidence, @planner.options.gap_limit)
   proof if @evidence.has_no_new_gap(before) {
     double_checks_last(@pool, before, @evidence, @planner.options.refusals_to_confirm)
     predictions_last(@pool, before, @evidence)
@@ -114,7 +119,35 @@ pub fn Learner.report(self) -> Report {
   claim identical(result, summarize(@evidence, @narrowing, @finished_with()))
   claim every candidate in result.indistinguishable { @evidence.cannot_settle(@pool, candidate) }
 
-  summarize(@evidence, @narrowing, @finished_with())
+  // A refusal that no remaining candidate explains is a gap.
+  claim every refused in @refusals() {
+    if @evidence.cannot_explain(refused) { result.gaps.has(refused) }
+  }
+
+  // A candidate is only called indistinguishable once the questions have ended, and it has had its
+  // double checks.
+  claim every listed in result.indistinguishable {
+    @question is none and any id, candidate in @evidence.candidates {
+      identical(candidate, listed)
+        and not is_singled_out(id, @evidence.causes)
+        and @evidence.is_double_checked(@pool, id, @planner.options.refusals_to_confirm)
+    }
+  }
+
+  // If neither limit was reached, nothing is left undecided. If nothing is, no question could
+  // settle anything more.
+  claim if @question is none and not @planner.has_reached_a_limit(@evidence) {
+    result.undecided.is_empty()
+  }
+
+  claim if @question is none and result.undecided.is_empty() { @evidence.is_complete(@pool) }
+
+  finished = @finished_with()
+  prove if @question is none and not @planner.has_reached_a_limit(@evidence) {
+    every id, status in @evidence.statuses { status != :undecided or finished.has(id) }
+  }
+
+  summarize(@evidence, @narrowing, finished)
 }
 
 // While questions remain, an answer could still withdraw any prediction.

@@ -5,10 +5,15 @@ import random { Rng }
 import ./constraint { Constraint }
 import ./evidence { Cause, Evidence, is_singled_out }
 import ./example { Example }
-import ./gaps { closed_within, is_anything_closed, spares_closed }
+import ./gaps {
+  are_of_causes, closed_sets_have_gaps, closed_within, is_anything_closed, only_sets_within_matter,
+  spares, spares_closed,
+}
 import ./options { Options }
 import ./pool { Pool }
-import ./search { Novelty, Outcome, find_breaking, is_ruled_out_by, is_sought, is_worth_asking }
+import ./search {
+  Novelty, find_breaking, is_any_large, is_ruled_out_by, is_sought, is_worth_asking,
+}
 import ./widening { widen }
 
 // How far the questions about an undecided candidate have come.
@@ -29,7 +34,9 @@ internal type Planner {
   internal readonly options: Options,
   rng: Rng,
   last_widening: Widening? = none,
+  has_given_up: ProofOnly<Bool> = proof_only(false),  // Whether any search has.
 }
+  claim @holds.size == @stages.size
 
 // The latest widened question. `aim` is how many candidates it was meant to break, or did break if
 // that's fewer, and `cause_count` is how many causes were known then.
@@ -46,14 +53,14 @@ internal fn Planner.new(candidate_count: Size, options: Options) -> Planner {
 }
 
 // Whether the evidence bears out each prediction.
-internal spec fn Planner.predicts_rightly(self, pool: Pool, evidence: Evidence) -> Bool {
+spec fn Planner.predicts_rightly(self, pool: Pool, evidence: Evidence) -> Bool {
   @stages.size == evidence.candidates.size and every id, stage in @stages {
     if stage != :open { evidence.cannot_settle(pool, evidence.candidates[id]) }
   }
 }
 
 // Whether each candidate that's checked has had the double checks that were wanted.
-internal spec fn Planner.has_checked_enough(self, pool: Pool, evidence: Evidence) -> Bool {
+spec fn Planner.has_checked_enough(self, pool: Pool, evidence: Evidence) -> Bool {
   @stages.size == evidence.statuses.size and every id, stage in @stages {
     if stage == :checked {
       evidence.is_double_checked(pool, id, @options.refusals_to_confirm)
@@ -61,11 +68,54 @@ internal spec fn Planner.has_checked_enough(self, pool: Pool, evidence: Evidence
   }
 }
 
+// Whether candidates are only held once a limit has been reached.
+spec fn Planner.holds_rightly(self, pool: Pool, evidence: Evidence) -> Bool {
+  (@has_reached_a_limit(evidence) or @holds.all(hold => hold == :free))
+    and if @has_given_up {
+      is_any_large(pool, evidence.candidates, @options.search_limit)
+    }
+}
+
+internal spec fn Planner.has_reached_a_limit(self, evidence: Evidence) -> Bool {
+  @has_given_up or is_anything_closed(evidence, @options.gap_limit)
+}
+
+// Whether the evidence bears out each stage and each hold.
+internal spec fn Planner.is_right(self, pool: Pool, evidence: Evidence) -> Bool {
+  @predicts_rightly(pool, evidence)
+    and @has_checked_enough(pool, evidence)
+    and @holds_rightly(pool, evidence)
+}
+
+// Whether an example is fit to be a question, when there's no refusal to narrow.
+spec fn Planner.may_ask(self, pool: Pool, evidence: Evidence, example: Example) -> Bool {
+  evidence.may_ask(example)
+    and example.variables == pool.variables
+    and spares_closed(evidence, example, @options.gap_limit)
+}
+
 // Whether a candidate has been asked about as far as it can be.
 fn Planner.is_done_with(self, id: Size) -> Bool { @stages[id] == :checked }
 
+spec fn Planner.is_held(self, id: Size) -> Bool {
+  id < @holds.size and @holds[id] != :free and @stages[id] != :checked
+}
+
+spec fn Planner.is_challenged(self, id: Size) -> Bool {
+  id < @holds.size and (@stages[id] != :open or @holds[id] != :free)
+}
+
+// Whether the options and every other candidate are as they were.
+spec fn Planner.only_differs_at(self, was: Planner, id: Size) -> Bool {
+  @options == was.options and @stages.size == was.stages.size and every other in 0..@stages.size {
+    other == id or (@stages[other] == was.stages[other] and @holds[other] == was.holds[other])
+  }
+}
+
 // Returns the candidates that no question can settle, and that have had their double checks.
 internal fn Planner.checked(self) -> Set<Size> {
+  claim every id: Size { result.has(id) == (@stages.get(id) == :checked) }
+
   var ids = Set<Size>()
   for id, stage in @stages {
     if stage == :checked { ids.add(id) }
@@ -77,17 +127,15 @@ internal fn Planner.checked(self) -> Set<Size> {
 // Whether each candidate that's left has either been asked about as far as it can be, with no
 // refusal that singles it out, or is held by a limit.
 internal spec fn Planner.is_finished(self, evidence: Evidence) -> Bool {
-  @stages.size == evidence.statuses.size
-    and @holds.size == @stages.size
-    and every id, status in evidence.statuses {
-      if status == :undecided {
-        if @stages[id] == :checked {
-          not is_singled_out(id, evidence.causes)
-        } else {
-          @holds[id] != :free
-        }
+  @stages.size == evidence.statuses.size and every id, status in evidence.statuses {
+    if status == :undecided {
+      if @stages[id] == :checked {
+        not is_singled_out(id, evidence.causes)
+      } else {
+        @holds[id] != :free
       }
     }
+  }
 }
 
 // Withdraws every prediction, for when a refusal turns out not to be explained by the pool.
@@ -97,6 +145,10 @@ internal fn Planner.reopen(edit self) {
 }
 
 fn Planner.change_holds(edit self, was: Hold, now: Hold) {
+  claim every id, hold in old @holds {
+    @holds[id] == if hold == was { now } else { hold }
+  }
+
   for edit hold in @holds {
     if hold == was { hold = now }
   }
@@ -105,22 +157,17 @@ fn Planner.change_holds(edit self, was: Hold, now: Hold) {
 // Returns the next question, or none if there's nothing left to learn. On the way, it confirms the
 // candidates that need no more questions.
 internal fn Planner.next_question(edit self, pool: Pool, edit evidence: Evidence) -> Example? {
-  proved require @has_checked_enough(pool, evidence) and @predicts_rightly(pool, evidence)
+  proved require @is_right(pool, evidence)
 
-  claim @predicts_rightly(pool, evidence)
-  claim if result is none { @is_finished(evidence) }
-  claim @has_checked_enough(pool, evidence) and @options == old @options
-  claim evidence.only_confirms_checked(old evidence, pool, @options.refusals_to_confirm)
+  claim @is_right(pool, evidence) and @options == old @options
   claim if result is some(question) {
-    evidence.may_ask(question) and question.variables == pool.variables
+    @may_ask(pool, evidence, question)
+  } else {
+    @is_finished(evidence)
   }
 
-  claim identical(evidence.candidates, old evidence.candidates)
-  claim identical(evidence.accepted, old evidence.accepted)
-  claim identical(evidence.causes, old evidence.causes)
-  claim every id, status in old evidence.statuses {
-    if status != :undecided { evidence.statuses[id] == status }
-  }
+  claim evidence.only_confirms_checked(old evidence, pool, @options.refusals_to_confirm)
+  claim evidence.has_same_answers(old evidence)
 
   if @plan(pool, edit evidence) is some(question) { return question }
   if not @holds.has(:held_back) { return none }
@@ -132,26 +179,36 @@ internal fn Planner.next_question(edit self, pool: Pool, edit evidence: Evidence
 
 // Goes through the candidates once, until one of them has a question.
 fn Planner.plan(edit self, pool: Pool, edit evidence: Evidence) -> Example? {
+  proved require @is_right(pool, evidence)
+
+  claim @is_right(pool, evidence) and @options == old @options
+  claim if result is some(question) {
+    @may_ask(pool, evidence, question)
+  } else {
+    @is_finished(evidence)
+  }
+
+  claim evidence.only_confirms_checked(old evidence, pool, @options.refusals_to_confirm)
+  claim evidence.has_same_answers(old evidence)
+
   // A suspect explains some refusal. Asking about its own variables takes no narrowing, so the
   // suspects are finished with first.
   suspects = in_checking_order(evidence, find_suspects(evidence))
   for id, _ in suspects {
-    // No question could eliminate the suspects that are done.
-    invariant every suspect, _ in suspects {
-      _rest.has(suspect) or evidence.cannot_settle(pool, evidence.candidates[suspect])
-    }
+    invariant @is_right(pool, evidence) and @options == old @options
+
+    // No question could eliminate the suspects that are done, or a limit holds them.
+    invariant every suspect, _ in suspects { _rest.has(suspect) or @is_challenged(suspect) }
 
     if @challenge(pool, evidence, id) is some(question) { return question }
   }
 
   for id, suspicion in suspects {
     // This lets each candidate be confirmed on the strength of its stage alone.
-    invariant @has_checked_enough(pool, evidence) and @predicts_rightly(pool, evidence)
+    invariant @is_right(pool, evidence) and @options == old @options
     invariant evidence.only_confirms_checked(old evidence, pool, @options.refusals_to_confirm)
-    invariant every suspect, _ in suspects {
-      evidence.cannot_settle(pool, evidence.candidates[suspect])
-    }
-
+    invariant evidence.has_same_answers(old evidence)
+    invariant every suspect, _ in suspects { @is_challenged(suspect) }
     invariant every suspect, each in suspects {
       if _rest.has(suspect) or not each.is_only_explanation {
         evidence.statuses.get(suspect) == :undecided
@@ -160,7 +217,7 @@ fn Planner.plan(edit self, pool: Pool, edit evidence: Evidence) -> Example? {
 
     invariant every suspect, status in evidence.statuses {
       if status == :undecided and is_singled_out(suspect, evidence.causes) {
-        _rest.has(suspect) and is_marked(suspects, suspect)
+        is_marked(suspects, suspect) and (_rest.has(suspect) or @is_held(suspect))
       }
     }
 
@@ -176,13 +233,16 @@ fn Planner.plan(edit self, pool: Pool, edit evidence: Evidence) -> Example? {
   }
 
   for id, status in evidence.statuses {
-    invariant every done in 0..id {
-      if evidence.statuses[done] == :undecided {
-        evidence.cannot_settle(pool, evidence.candidates[done])
-      }
+    invariant @is_right(pool, evidence) and @options == old @options
+    invariant every other, each in evidence.statuses {
+      if each == :undecided and is_singled_out(other, evidence.causes) { @is_held(other) }
     }
 
-    if status != :undecided or @is_done_with(id) { continue }
+    invariant every done in 0..id {
+      if evidence.statuses[done] == :undecided { @stages[done] == :checked or @is_held(done) }
+    }
+
+    if status != :undecided or @is_done_with(id) or @holds[id] != :free { continue }
     if @challenge(pool, evidence, id) is some(core) { return @explore(pool, evidence, core) }
 
     if @double_check(pool, evidence, id, refusals: 0) is some(question) { return question }
@@ -193,16 +253,21 @@ fn Planner.plan(edit self, pool: Pool, edit evidence: Evidence) -> Example? {
 
 // Finds an example that breaks a candidate and may yet be accepted.
 fn Planner.challenge(edit self, pool: Pool, evidence: Evidence, id: Size) -> Example? {
-  proved require @predicts_rightly(pool, evidence)
+  proved require @is_right(pool, evidence)
 
-  claim @predicts_rightly(pool, evidence)
-  claim if result is none { evidence.cannot_settle(pool, evidence.candidates[id]) }
+  claim @is_right(pool, evidence) and @only_differs_at(old self, id)
+  claim if result is some(question) {
+    @may_ask(pool, evidence, question) and is_worth_asking(evidence, question, :unpredicted)
+  } else {
+    @is_challenged(id)
+  }
 
   if @stages[id] != :open { return none }
 
   // Whatever breaks the only explanation of a refusal would be refused too. A search would have to
   // try every combination of values to find that out.
   if evidence.causes.any(cause => cause.is_only_explained_by(id)) {
+    proof only_explanation_is_predicted(pool, evidence, id)
     @stages[id] = :predicted
     if @holds[id] == :gave_up { @holds[id] = :held_back }
     return none
@@ -219,47 +284,65 @@ fn Planner.challenge(edit self, pool: Pool, evidence: Evidence, id: Size) -> Exa
 
 // Searches within the limits. If one of them is why nothing is found, the candidate is held.
 fn Planner.seek(edit self, pool: Pool, evidence: Evidence, id: Size, novelty: Novelty) -> Example? {
+  proved require @holds_rightly(pool, evidence)
+
+  claim @holds_rightly(pool, evidence) and @only_differs_at(old self, id) and @stages == old @stages
+  claim if result is some(question) {
+    @may_ask(pool, evidence, question) and is_worth_asking(evidence, question, novelty)
+  }
+
+  claim if result is none and @holds[id] == :free {
+    every missed: Example { not is_sought(pool, evidence, id, novelty, missed) }
+  }
+
   if @holds[id] != :free { return none }
 
-  closed = closed_within(evidence, evidence.candidates[id].scope(), @options.gap_limit)
-  match find_breaking(pool, evidence, id, novelty, closed, @options.search_limit, edit @rng) {
-    :found(question) => return question
-    :nothing => if not closed.is_empty() { @hold_if_breakable(pool, evidence, id, novelty) }
-    :gave_up => @holds[id] = :gave_up
+  scope = evidence.candidates[id].scope()
+  closed = closed_within(evidence, scope, @options.gap_limit)
+  proof closed_sets_have_gaps(evidence, closed, scope, @options.gap_limit)
+  if @search(pool, evidence, id, novelty, closed) is some(question) {
+    proof only_sets_within_matter(evidence, question, closed, scope, @options.gap_limit)
+    return question
+  }
+
+  // The closed variables are only to blame if there would be something to ask without them.
+  if @holds[id] == :free
+      and not closed.is_empty()
+      and @search(pool, evidence, id, novelty) is not none {
+    @holds[id] = :held_back
   }
 
   none
 }
 
-// Holds a candidate that can't be asked about, unless there would be nothing to ask anyway.
-fn Planner.hold_if_breakable(
+// Runs one search, and holds the candidate if it gives up.
+fn Planner.search(
   edit self,
   pool: Pool,
   evidence: Evidence,
   id: Size,
   novelty: Novelty,
-) {
-  @holds[id] = match find_breaking(
-    pool,
-    evidence,
-    id,
-    novelty,
-    [],
-    @options.search_limit,
-    edit @rng,
-  ) {
-    :found(_) => :held_back
-    :nothing => :free
-    :gave_up => :gave_up
+  closed: [List<Size>] = [],
+) -> Example? {
+  proved require are_of_causes(closed, evidence.causes)
+
+  match find_breaking(pool, evidence, id, novelty, closed, @options.search_limit, edit @rng) {
+    :found(example) => example
+    :nothing => none
+    :gave_up => {
+      @holds[id] = :gave_up
+      @has_given_up = proof_only(true)
+      none
+    }
   }
 }
 
 // Widens a question. An answer says the most when it could go either way, so this aims to break
 // twice as many candidates as last time if that was accepted, and half as many if it was refused.
 fn Planner.explore(edit self, pool: Pool, evidence: Evidence, take core: Example) -> Example {
-  proved require is_worth_asking(evidence, core, :unpredicted) and core.shows_something()
+  proved require is_worth_asking(evidence, core, :unpredicted) and @may_ask(pool, evidence, core)
 
-  claim evidence.may_ask(result) and result.variables == old core.variables
+  claim @may_ask(pool, evidence, result)
 
   enough = match @last_widening {
     none => evidence.candidates.size
@@ -285,16 +368,15 @@ fn Planner.double_check(
   id: Size,
   refusals: Int,
 ) -> Example? {
-  proved require @has_checked_enough(pool, evidence)
-  proved require id < evidence.statuses.size and evidence.statuses[id] == :undecided
+  proved require @is_right(pool, evidence) and @is_challenged(id)
+  proved require evidence.statuses[id] == :undecided
   proved require refusals <= evidence.refusal_count(evidence.candidates[id])
-  proved require @predicts_rightly(pool, evidence)
-    and evidence.cannot_settle(pool, evidence.candidates[id])
 
-  claim @has_checked_enough(pool, evidence) and @predicts_rightly(pool, evidence)
-  claim if result is none { @is_done_with(id) }
+  claim @is_right(pool, evidence) and @only_differs_at(old self, id)
   claim if result is some(question) {
-    evidence.may_ask(question) and question.variables == pool.variables
+    @may_ask(pool, evidence, question)
+  } else {
+    @is_done_with(id) or @is_held(id)
   }
 
   if @stages[id] != :predicted { return none }
@@ -306,7 +388,7 @@ fn Planner.double_check(
 
     // The ways that were passed over for a smaller cause are only as sure as its explanations.
     if @smallest_unchecked_cause(evidence, scope) is some(size) {
-      @hold_if_breakable(pool, evidence, id, :unasked(size))
+      if @search(pool, evidence, id, :unasked(size)) is not none { @holds[id] = :held_back }
       if @holds[id] != :free { return none }
     }
   }
@@ -319,6 +401,8 @@ fn Planner.double_check(
 // Looks at the causes on only some of these variables, whose explanations are all held by a limit.
 // Returns how many variables the smallest one has.
 fn Planner.smallest_unchecked_cause(self, evidence: Evidence, scope: [Size]) -> Size? {
+  claim result is none or @holds.any(hold => hold != :free)
+
   evidence.causes
     .filter(cause => cause.positions.size < scope.size and cause.is_within(scope))
     .filter(cause => not cause.is_gap() and cause.explanations.all(id => @holds[id] != :free))

@@ -28,7 +28,7 @@ pub type Pool {
 }
   claim every candidate in @candidates { candidate.has_variables() }
   claim every candidate in @candidates { candidate.is_about(@variables) }
-  claim @domains.size == @variables.size
+  claim @domains.size == @variables.size and @domains.all(values => not values.is_empty())
   claim every _, alike in @candidates_by_text { alike.all(each => each.is_one_of(@candidates)) }
 
 pub fn Pool.new() -> Pool {

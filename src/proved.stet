@@ -1,11 +1,13 @@
 // This file is only here for its proofs, which are about an expert whose rules are all in the pool.
 import ./constraint { Constraint, breaks_any, whole_breaks_what_part_does }
-import ./evidence { Evidence }
+import ./evidence { Cause, Evidence }
 import ./example { Example }
+import ./gaps { gap_count, is_anything_closed }
 import ./learner { Learner }
 import ./options { Options }
 import ./pool { Pool }
-import ./report { Report }
+import ./report { Report, gap_examples }
+import ./search { is_any_large }
 
 // Whether everything that a report says is true of an expert who has just these rules.
 pub spec fn is_true_of(report: Report, rules: [Constraint]) -> Bool {
@@ -26,12 +28,20 @@ pub spec fn judge_alike(model: [Constraint], rules: [Constraint], pool: Pool) ->
   }
 }
 
-// Whether this many of a report's gaps show exactly the same variables.
-pub spec fn has_enough_gaps(report: Report, enough: Int) -> Bool {
+// Whether enough of a report's gaps show exactly the same variables, or some candidate has more
+// combinations of values than are always searched.
+pub spec fn is_at_a_limit(report: Report, pool: Pool, options: Options) -> Bool {
   opaque
 
-  any positions: List<Size> {
-    report.gaps.count(gap => gap.shows_just(positions)) >= enough
+  is_any_large(pool, pool.candidates, options.search_limit) or any positions: List<Size> {
+    report.gaps.count(gap => gap.shows_just(positions)) >= options.gap_limit
+  }
+}
+
+// Whether only eliminated candidates explain a refusal.
+pub spec fn is_unexplained(refused: Example, declared: Pool, found: Report) -> Bool {
+  every candidate in declared.candidates {
+    if candidate.forbids(refused) { candidate.is_one_of(found.eliminated) }
   }
 }
 
@@ -97,6 +107,48 @@ pub proof fn report_is_true(learner: Learner, rules: [Constraint]) {
   }
 }
 
+// Whatever explains a part of a refusal would explain the whole.
+pub proof fn unexplained_refusal_has_a_gap(learner: Learner, refused: Example) {
+  require learner.refusals().any(part => refused.contains(part))
+
+  claim if learner.report() returns report and is_unexplained(refused, learner.pool, report) {
+    report.gaps.any(gap => refused.contains(gap))
+  }
+
+  if learner.report() returns report and is_unexplained(refused, learner.pool, report) {
+    prove learner.evidence.cannot_explain(refused)
+    prove every part in learner.refusals() {
+      if refused.contains(part) { learner.evidence.cannot_explain(part) }
+    }
+  }
+}
+
+pub proof fn only_a_limit_leaves_undecided(learner: Learner, pool: Pool, options: Options) {
+  require learner.was_made_from(pool, options) and learner.question is none
+
+  claim if learner.report() returns report {
+    report.undecided.is_empty() or is_at_a_limit(report, pool, options)
+  }
+
+  causes = learner.evidence.causes
+  if learner.report() returns report {
+    prove every cause in causes {
+      gap_count(causes, cause.positions)
+        <= report.gaps.count(gap => gap.shows_just(cause.positions))
+    } by {
+      each_gap_is_counted(causes, cause.positions)
+    }
+  }
+}
+
+proof fn each_gap_is_counted(causes: [Cause], positions: [Size]) {
+  require every cause in causes { cause.example.shows_just(cause.positions) }
+
+  claim gap_count(causes, positions) <= gap_examples(causes).count(gap => gap.shows_just(positions))
+
+  if causes.size > 0 { each_gap_is_counted(causes[..causes.size - 1], positions) }
+}
+
 pub proof fn final_model_is_exact(learner: Learner, rules: [Constraint]) {
   require explain_answers(rules, learner) and learner.question is none
 
@@ -108,7 +160,7 @@ pub proof fn final_model_is_exact(learner: Learner, rules: [Constraint]) {
   prove every cause in evidence.causes { breaks_any(cause.example, rules) }
   each_cause_has_a_rule(evidence, rules)
   prove all_remain(rules, evidence)
-  if learner.report() returns report {
+  if learner.report() returns report and report.undecided.is_empty() {
     prove covers_causes(report.model, evidence)
     prove all_remain(report.model, evidence)
     one_cover_implies_another(evidence, learner.pool, report.model, rules)

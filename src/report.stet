@@ -50,6 +50,8 @@ internal fn summarize(evidence: Evidence, narrowing: Example?, finished: Set<Siz
   claim identical(result.confirmed, with_verdict(evidence, finished, :confirmed))
   claim identical(result.indistinguishable, with_verdict(evidence, finished, :indistinguishable))
   claim identical(result.undecided, with_verdict(evidence, finished, :undecided))
+  claim result.undecided.is_empty()
+    == every id, status in evidence.statuses { status != :undecided or finished.has(id) }
 
   // The groups are just the explanations of the causes that no confirmed constraint explains.
   claim every group in result.alternatives {
@@ -140,6 +142,9 @@ fn with_verdict(evidence: Evidence, finished: Set<Size>, wanted: Verdict) -> Lis
     }
   }
 
+  claim result.is_empty()
+    == every id, status in evidence.statuses { verdict(status, finished.has(id)) != wanted }
+
   var found = List<Constraint>()
   for id, candidate in evidence.candidates {
     if verdict(evidence.statuses[id], finished.has(id)) == wanted { found.push(candidate) }
@@ -148,7 +153,13 @@ fn with_verdict(evidence: Evidence, finished: Set<Size>, wanted: Verdict) -> Lis
   found
 }
 
+internal spec fn gap_examples(causes: [Cause]) -> [Example] {
+  causes.filter(cause => cause.is_gap()).map(cause => cause.example)
+}
+
 fn gaps(evidence: Evidence, narrowing: Example?) -> List<Example> {
+  claim if narrowing is none { result == gap_examples(evidence.causes) }
+
   // The gaps are just the refusals that no remaining candidate explains.
   claim every gap in result {
     evidence.cannot_explain(gap)

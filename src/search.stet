@@ -6,10 +6,11 @@ part proofs/search
 
 import random { Rng }
 import ./constraint {
-  breaking_shows_each_variable, only_its_variables_matter, some_variable_is_mentioned,
+  Constraint, breaking_shows_each_variable, only_its_variables_matter, some_variable_is_mentioned,
 }
 import ./evidence { Cause, Evidence, explanation_spans_cause }
 import ./example { Example }
+import ./gaps { are_of_causes, blank_spares, has_no_new_values, spares, still_spares }
 import ./pool { Pool }
 
 // Which examples are worth asking about. Neither kind breaks a confirmed constraint.
@@ -90,18 +91,31 @@ const reads_per_combination = 10
 
 // Whether the variables at these positions have more combinations of values than the limit.
 fn is_large(pool: Pool, scope: [Size], limit: Int) -> Bool {
+  claim if result { combination_count(pool, scope) > limit }
+
   var combinations = 1
-  for position in scope {
+  for done, position in scope {
+    invariant combinations == combination_count(pool, scope[..done])
+
+    proof more_variables_have_more_combinations(pool, scope, done + 1)
     combinations = combinations.checked_mul(pool.domains[position].size) else return true
   }
 
   combinations > limit
 }
 
-pub spec fn has_large_candidate(pool: Pool, limit: Int) -> Bool {
+spec fn combination_count(pool: Pool, scope: [Size]) -> Int {
+  claim result >= 1
+
+  last = scope.last() else return 1
+  combination_count(pool, scope[..scope.size - 1])
+    * if last < pool.domains.size { pool.domains[last].size } else { 1 }
+}
+
+internal spec fn is_any_large(pool: Pool, candidates: [Constraint], limit: Int) -> Bool {
   opaque
 
-  any candidate in pool.candidates { is_large(pool, candidate.scope(), limit) }
+  any candidate in candidates { combination_count(pool, candidate.scope()) > limit }
 }
 
 // One variable of the search.
@@ -124,12 +138,21 @@ internal fn find_breaking(
   limit: Int,
   edit rng: Rng,
 ) -> Outcome {
+  proved require are_of_causes(closed, evidence.causes)
+
   claim if result is :found(found) {
     is_worth_asking(evidence, found, novelty) and evidence.may_ask(found)
   }
 
   claim if result is :found(found) { evidence.candidates[id].forbids(found) }
   claim if result is :found(found) { found.variables == pool.variables }
+  claim if result is :found(found) {
+    spares(evidence, found, closed) and every position: Size {
+      if found.shows(position) { evidence.candidates[id].mentions(position) }
+    }
+  }
+
+  claim if result is :gave_up { is_any_large(pool, evidence.candidates, limit) }
   claim if result is :nothing and closed.is_empty() {
     every missed: Example { not is_sought(pool, evidence, id, novelty, missed) }
   }
@@ -144,18 +167,31 @@ internal fn find_breaking(
   spec scope = candidate.scope()
   spec var passed = example  // This is the latest example that no cause ruled out.
   proof blank_is_worth_asking(evidence, example, novelty)
+  proof blank_spares(evidence, example, closed)
+  prove every sought: Example {
+    if closed.is_empty() and is_sought(pool, evidence, id, novelty, sought) {
+      is_ahead(sought, levels, 0)
+    }
+  } by {
+    some_variable_is_mentioned(candidate)
+    sought_value_is_listed(pool, evidence, id, novelty, sought, levels[0])
+    prove forks_at(sought, levels, 0)
+  }
+
   while depth >= 0 {
     invariant -1 <= depth and (depth < scope.size or depth == 0)
-    invariant are_levels_for(levels, scope, pool, evidence)
+    invariant are_levels_for(levels, scope, pool, evidence, closed)
     invariant has_reached(example, levels, scope, depth)
 
     // Only the latest value can have made the example unfit to ask about.
-    invariant is_worth_asking(evidence, passed, novelty)
+    invariant is_worth_asking(evidence, passed, novelty) and spares(evidence, passed, closed)
     invariant if 0 <= depth < scope.size { example.differs_only_at(passed, scope[depth]) }
 
     // Nothing that could be returned has been passed over.
     invariant every sought: Example {
-      if is_sought(pool, evidence, id, novelty, sought) { is_ahead(sought, levels, depth) }
+      if closed.is_empty() and is_sought(pool, evidence, id, novelty, sought) {
+        is_ahead(sought, levels, depth)
+      }
     }
 
     spec before = levels
@@ -165,10 +201,13 @@ internal fn find_breaking(
     example.set(level.position, value)
     if value is none {
       proof stays_worth_asking(evidence, passed, example, level.position, novelty)
+      proof still_spares(evidence, passed, example, level.position, closed)
       spec passed = example
       level.tried = 0
       prove every sought: Example {
-        if is_sought(pool, evidence, id, novelty, sought) { is_ahead(sought, levels, depth - 1) }
+        if closed.is_empty() and is_sought(pool, evidence, id, novelty, sought) {
+          is_ahead(sought, levels, depth - 1)
+        }
       } by {
         backing_up_skips_nothing(sought, before, levels, depth)
       }
@@ -187,8 +226,11 @@ internal fn find_breaking(
         or not level.closed.all(positions => evidence.has_accepted(example, positions)) {
       prove (is_last and not candidate.forbids(example))
         or not is_worth_asking(evidence, example, novelty)
+        or not closed.is_empty()
       prove every sought: Example {
-        if is_sought(pool, evidence, id, novelty, sought) { is_ahead(sought, levels, depth) }
+        if closed.is_empty() and is_sought(pool, evidence, id, novelty, sought) {
+          is_ahead(sought, levels, depth)
+        }
       } by {
         dead_end_is_not_sought(pool, evidence, id, novelty, sought, example, scope, depth)
         next_value_skips_one(sought, before, levels, depth)
@@ -199,11 +241,19 @@ internal fn find_breaking(
 
     proof level_tests_enough(evidence, level.causes, level.position, scope, example, novelty)
     proof stays_worth_asking(evidence, passed, example, level.position, novelty)
+    proof level_spares_enough(evidence, level.closed, level.position, closed, example)
+    prove every position: Size {
+      if example.shows(position) { position <= level.position }
+    }
+
+    proof still_spares(evidence, passed, example, level.position, closed)
     proof worth_asking_may_be_asked(evidence, example, novelty)
     spec passed = example
     if is_last { return :found(example) }
     prove every sought: Example {
-      if is_sought(pool, evidence, id, novelty, sought) { is_ahead(sought, levels, depth + 1) }
+      if closed.is_empty() and is_sought(pool, evidence, id, novelty, sought) {
+        is_ahead(sought, levels, depth + 1)
+      }
     } by {
       sought_value_is_listed(pool, evidence, id, novelty, sought, levels[depth + 1])
       next_value_skips_one(sought, before, levels, depth)
@@ -222,7 +272,8 @@ fn levels_for(
   closed: [List<Size>],
   edit rng: Rng,
 ) -> List<Level> {
-  claim are_levels_for(result, scope, pool, evidence) and result.all(level => level.tried == 0)
+  claim are_levels_for(result, scope, pool, evidence, closed)
+    and result.all(level => level.tried == 0)
 
   scope.map(position => {
     causes = causes_ending_at(position, scope, evidence.causes)
@@ -254,7 +305,7 @@ fn values_to_try(
   closed: [List<Size>],
   edit rng: Rng,
 ) -> List<Int> {
-  claim has_every_value(result, pool, position)
+  claim if closed.is_empty() { has_every_value(result, pool, position) }
 
   accepted = Set.of(evidence.accepted.filter_map(example => example.at(position)))
   var values = copy pool.domains[position]

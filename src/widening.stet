@@ -3,8 +3,9 @@
 // This is greedy, and never backtracks. It leaves out a variable that has no value that fits, which
 // may cost more questions, but loses nothing that could be learned.
 import random { Rng }
-import ./evidence { Evidence }
+import ./evidence { Cause, Evidence }
 import ./example { Example }
+import ./gaps { adds_no_new_values, has_no_new_values, still_adds_no_new_values }
 import ./pool { Pool }
 import ./search {
   is_ruled_out_by, is_worth_asking, rules_out, same_values_are_worth_asking, stays_worth_asking,
@@ -26,11 +27,13 @@ internal fn widen(
   proved require is_worth_asking(evidence, example, :unpredicted) and example.shows_something()
 
   claim evidence.may_ask(result) and result.variables == old example.variables
+  claim adds_no_new_values(evidence, old example, result)
 
   var total_broken = evidence.broken_by(example).size
   for position, mentions in find_mentions(pool, evidence) {
     // No variable that's added takes away the example's chance of being accepted.
     invariant is_worth_asking(evidence, example, :unpredicted) and example.shows_something()
+    invariant adds_no_new_values(evidence, old example, example)
 
     if total_broken >= enough { break }
     if example.at(position) is not none { continue }
@@ -39,22 +42,28 @@ internal fn widen(
     rng.shuffle(edit values)
     gap_scopes = gap_scopes_completed_by(evidence, mentions, example, position)
     var best: Int? = none, most_broken = -1
+    spec start = example
     spec var chosen = example
     for value in values {
       // `chosen` is the example with the best value so far.
       invariant is_worth_asking(evidence, chosen, :unpredicted) and chosen.shows_something()
+      invariant adds_no_new_values(evidence, old example, chosen)
+      invariant example.differs_only_at(start, position)
 
       example.set(position, value)
       broken = mentions.candidates.count(id => evidence.candidates[id].is_broken_by_own(example))
       if broken > most_broken and has_a_chance(evidence, mentions, gap_scopes, example) {
         (best, most_broken) = (value, broken)
         proof stays_worth_asking(evidence, chosen, example, position, :unpredicted)
+        proof completed_scopes_suffice(evidence, gap_scopes, start, example, position)
+        proof still_adds_no_new_values(evidence, old example, chosen, example, position)
         spec chosen = example
       }
     }
 
     example.set(position, best)
     proof same_values_are_worth_asking(evidence, chosen, example, :unpredicted)
+    proof still_adds_no_new_values(evidence, old example, chosen, example, position)
     if best is not none { total_broken += most_broken }
   }
 
@@ -76,6 +85,12 @@ fn has_a_chance(
     }
   }
 
+  claim if result {
+    every scope in gap_scopes {
+      has_no_new_values(evidence, example, scope) or scope.is_empty()
+    }
+  }
+
   gap_scopes.all(scope => evidence.has_accepted(example, scope))
     and not mentions.causes.any(
       at => rules_out(evidence, evidence.causes[at], example, :unpredicted)
@@ -88,6 +103,12 @@ fn gap_scopes_completed_by(
   example: Example,
   position: Size,
 ) -> Set<List<Size>> {
+  claim every at, cause in evidence.causes {
+    if mentions.causes.has(at) and is_gap_completed_by(cause, example, position) {
+      result.has(cause.positions)
+    }
+  }
+
   var scopes = Set<List<Size>>()
   for at in mentions.causes {
     cause = evidence.causes[at]
@@ -98,6 +119,36 @@ fn gap_scopes_completed_by(
   }
 
   scopes
+}
+
+spec fn is_gap_completed_by(cause: Cause, example: Example, position: Size) -> Bool {
+  cause.is_gap() and cause.positions.all(other => other == position or example.shows(other))
+}
+
+// Any other gap on the new variable still has one that the example leaves out.
+proof fn completed_scopes_suffice(
+  evidence: Evidence,
+  scopes: Set<List<Size>>,
+  start: Example,
+  example: Example,
+  position: Size,
+) {
+  require example.differs_only_at(start, position)
+  require every scope in scopes {
+    has_no_new_values(evidence, example, scope) or scope.is_empty()
+  }
+
+  require every cause in evidence.causes {
+    if cause.positions.has(position) and is_gap_completed_by(cause, start, position) {
+      scopes.has(cause.positions)
+    }
+  }
+
+  claim every cause in evidence.causes {
+    if cause.is_gap() and cause.positions.has(position) {
+      has_no_new_values(evidence, example, cause.positions)
+    }
+  }
 }
 
 // The result is indexed by a variable's position.

@@ -120,6 +120,14 @@ spec fn are_causes_ending_at(
   }
 }
 
+spec fn are_sets_ending_at(found: [List<Size>], position: Size, sets: [List<Size>]) -> Bool {
+  opaque
+
+  found.size <= sets.size and every positions in sets {
+    if positions.last() == position { found.has(positions) }
+  }
+}
+
 proof fn blank_is_worth_asking(evidence: Evidence, blank: Example, novelty: Novelty) {
   require every position: Size { not blank.shows(position) }
 
@@ -155,10 +163,32 @@ proof fn level_tests_enough(
   }
 }
 
-spec fn are_levels_for(levels: [Level], scope: [Size], pool: Pool, evidence: Evidence) -> Bool {
+proof fn level_spares_enough(
+  evidence: Evidence,
+  tested: [List<Size>],
+  latest: Size,
+  closed: [List<Size>],
+  example: Example,
+) {
+  require are_sets_ending_at(tested, latest, closed)
+  require every positions in tested { evidence.has_accepted(example, positions) }
+
+  claim every positions in closed {
+    if positions.last() == latest { has_no_new_values(evidence, example, positions) }
+  }
+}
+
+spec fn are_levels_for(
+  levels: [Level],
+  scope: [Size],
+  pool: Pool,
+  evidence: Evidence,
+  closed: [List<Size>],
+) -> Bool {
   levels.size == scope.size and every at, level in levels {
     level.position == scope[at]
-      and has_every_value(level.values, pool, scope[at])
+      and (if closed.is_empty() { has_every_value(level.values, pool, scope[at]) })
+      and are_sets_ending_at(level.closed, scope[at], closed)
       and are_causes_ending_at(level.causes, scope[at], scope, evidence.causes)
   }
 }
@@ -285,5 +315,15 @@ proof fn dead_end_is_not_sought(
     }
 
     only_its_variables_matter(evidence.candidates[id], sought, dead_end)
+  }
+}
+
+proof fn more_variables_have_more_combinations(pool: Pool, scope: [Size], count: Int) {
+  require 0 <= count <= scope.size
+
+  claim combination_count(pool, scope[..count]) <= combination_count(pool, scope)
+
+  if count < scope.size {
+    more_variables_have_more_combinations(pool, scope[..scope.size - 1], count)
   }
 }

@@ -1,0 +1,152 @@
+// Why the searches only have to test a closed set as they complete it, and why it stays closed.
+part of gaps
+
+internal proof fn closed_sets_have_gaps(
+  evidence: Evidence,
+  closed: [List<Size>],
+  scope: [Size],
+  gap_limit: Int,
+) {
+  require gap_limit >= 1 and are_closed_within(closed, evidence.causes, scope, gap_limit)
+
+  claim are_of_causes(closed, evidence.causes)
+  claim closed.is_empty() or is_anything_closed(evidence, gap_limit)
+
+  prove every positions in closed {
+    gap_count(evidence.causes, positions) >= gap_limit
+      and evidence.causes.any(cause => cause.is_gap() and cause.positions == positions)
+  } by {
+    prove closed.has(positions)
+    unfold are_closed_within(closed, evidence.causes, scope, gap_limit)
+    count_range(evidence.causes, cause => cause.is_gap() and cause.positions == positions)
+  }
+
+  if closed.size > 0 { prove closed.has(closed[0]) }
+}
+
+// An example can't show all of a set that reaches outside its own variables.
+internal proof fn only_sets_within_matter(
+  evidence: Evidence,
+  example: Example,
+  closed: [List<Size>],
+  scope: [Size],
+  gap_limit: Int,
+) {
+  require are_closed_within(closed, evidence.causes, scope, gap_limit)
+  require spares(evidence, example, closed)
+  require every position: Size {
+    if example.shows(position) { scope.has(position) }
+  }
+
+  claim spares_closed(evidence, example, gap_limit)
+}
+
+internal proof fn blank_spares(evidence: Evidence, blank: Example, closed: [List<Size>]) {
+  require are_of_causes(closed, evidence.causes)
+    and every position: Size { not blank.shows(position) }
+
+  claim spares(evidence, blank, closed)
+
+  prove every positions in closed { has_no_new_values(evidence, blank, positions) } by {
+    prove positions.size > 0 and not blank.shows(positions[0])
+  }
+}
+
+// After one variable changes, only the sets that it completes need to be tested again.
+proof fn values_stay_old(
+  evidence: Evidence,
+  was: Example,
+  now: Example,
+  changed: Size,
+  positions: [Size],
+) {
+  require has_no_new_values(evidence, was, positions) and now.differs_only_at(was, changed)
+  require if positions.has(changed) and positions.all(position => now.shows(position)) {
+    has_no_new_values(evidence, now, positions)
+  }
+
+  claim has_no_new_values(evidence, now, positions)
+}
+
+// Variables get their values in order, so a set that has just been completed ends at the latest.
+internal proof fn still_spares(
+  evidence: Evidence,
+  was: Example,
+  now: Example,
+  latest: Size,
+  closed: [List<Size>],
+) {
+  require are_of_causes(closed, evidence.causes)
+  require spares(evidence, was, closed) and now.differs_only_at(was, latest)
+  require every position: Size {
+    if now.shows(position) { position <= latest }
+  }
+
+  require not now.shows(latest) or every positions in closed {
+    if positions.last() == latest { has_no_new_values(evidence, now, positions) }
+  }
+
+  claim spares(evidence, now, closed)
+
+  prove every positions in closed { has_no_new_values(evidence, now, positions) } by {
+    prove if positions.has(latest) and positions.all(position => now.shows(position)) {
+      positions.last() == latest
+    }
+
+    values_stay_old(evidence, was, now, latest, positions)
+  }
+}
+
+internal proof fn still_adds_no_new_values(
+  evidence: Evidence,
+  core: Example,
+  was: Example,
+  now: Example,
+  changed: Size,
+) {
+  require adds_no_new_values(evidence, core, was) and now.differs_only_at(was, changed)
+  require now.at(changed) == was.at(changed) or every cause in evidence.causes {
+    if cause.is_gap() and cause.positions.has(changed) {
+      has_no_new_values(evidence, now, cause.positions)
+    }
+  }
+
+  claim adds_no_new_values(evidence, core, now)
+
+  prove every cause in evidence.causes {
+    if cause.is_gap() and has_no_new_values(evidence, was, cause.positions) {
+      has_no_new_values(evidence, now, cause.positions)
+    }
+  } by {
+    values_stay_old(evidence, was, now, changed, cause.positions)
+  }
+}
+
+// A gap stays one, so a set that's closed stays closed.
+internal proof fn closing_lasts(was: Evidence, now: Evidence, gap_limit: Int) {
+  require now.builds_on(was)
+
+  claim if is_anything_closed(was, gap_limit) { is_anything_closed(now, gap_limit) }
+
+  prove every at, cause in was.causes {
+    if cause.is_gap() { now.causes[at].is_gap() }
+  } by {
+    prove cause.explanations.has(now.causes[at].explanations[0])
+  }
+
+  prove every cause in was.causes {
+    gap_count(was.causes, cause.positions) <= gap_count(now.causes, cause.positions)
+  } by {
+    gaps_only_grow(was.causes, now.causes, cause.positions)
+  }
+}
+
+proof fn gaps_only_grow(was: [Cause], now: [Cause], positions: [Size]) {
+  require now.size >= was.size and every at, cause in was {
+    now[at].positions == cause.positions and if cause.is_gap() { now[at].is_gap() }
+  }
+
+  claim gap_count(was, positions) <= gap_count(now, positions)
+
+  if was.size > 0 { gaps_only_grow(was[1..], now[1..], positions) }
+}
