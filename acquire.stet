@@ -33,8 +33,9 @@ pub type Answer = learner.Answer
 pub type Options = settings.Options
 pub type Report = report.Report
 
-// Asks about examples until there's nothing left to learn. An example may leave variables out, and
-// `ask` should refuse it only if the values that it shows already break a rule.
+// Asks about examples until there's nothing left to learn within the limits in `options`. An
+// example may leave variables out, and `ask` should refuse it only if the values that it shows
+// already break a rule.
 pub fn learn<E>(
   candidates: Pool,
   ask: fn(Example) -> Answer fails E,

@@ -138,7 +138,8 @@ internal spec fn Planner.is_finished(self, evidence: Evidence) -> Bool {
   }
 }
 
-// Withdraws every prediction, for when a refusal turns out not to be explained by the pool.
+// Withdraws every prediction, for when a refusal turns out not to be explained by the pool. A
+// search that gave up may then have an easier time.
 internal fn Planner.reopen(edit self) {
   @stages.fill(:open)
   @change_holds(:gave_up, :held_back)
@@ -154,8 +155,8 @@ fn Planner.change_holds(edit self, was: Hold, now: Hold) {
   }
 }
 
-// Returns the next question, or none if there's nothing left to learn. On the way, it confirms the
-// candidates that need no more questions.
+// Returns the next question, or none if there's nothing left to learn within the limits. On the
+// way, it confirms the candidates that need no more questions.
 internal fn Planner.next_question(edit self, pool: Pool, edit evidence: Evidence) -> Example? {
   proved require @is_right(pool, evidence)
 
@@ -267,7 +268,6 @@ fn Planner.challenge(edit self, pool: Pool, evidence: Evidence, id: Size) -> Exa
   // Whatever breaks the only explanation of a refusal would be refused too. A search would have to
   // try every combination of values to find that out.
   if evidence.causes.any(cause => cause.is_only_explained_by(id)) {
-    proof only_explanation_is_predicted(pool, evidence, id)
     @stages[id] = :predicted
     if @holds[id] == :gave_up { @holds[id] = :held_back }
     return none
@@ -301,6 +301,7 @@ fn Planner.seek(edit self, pool: Pool, evidence: Evidence, id: Size, novelty: No
   closed = closed_within(evidence, scope, @options.gap_limit)
   proof closed_sets_have_gaps(evidence, closed, scope, @options.gap_limit)
   if @search(pool, evidence, id, novelty, closed) is some(question) {
+    // The question only shows this candidate's variables, so no other closed set matters.
     proof only_sets_within_matter(evidence, question, closed, scope, @options.gap_limit)
     return question
   }

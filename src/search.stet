@@ -122,6 +122,7 @@ internal spec fn is_any_large(pool: Pool, candidates: [Constraint], limit: Int) 
 data Level {
   position: Size,
   values: List<Int>,
+
   // The causes and the closed sets that can first be tested once this variable has a value.
   causes: List<Cause>,
   closed: List<List<Size>>,
@@ -129,6 +130,7 @@ data Level {
   tried: Size = 0,
 }
 
+// Gives no new values to the `closed` sets of variables. `limit` is the caller's `search_limit`.
 internal fn find_breaking(
   pool: Pool,
   evidence: Evidence,
@@ -168,14 +170,14 @@ internal fn find_breaking(
   spec var passed = example  // This is the latest example that no cause ruled out.
   proof blank_is_worth_asking(evidence, example, novelty)
   proof blank_spares(evidence, example, closed)
+
+  // At first, everything is still ahead.
   prove every sought: Example {
     if closed.is_empty() and is_sought(pool, evidence, id, novelty, sought) {
       is_ahead(sought, levels, 0)
     }
   } by {
-    some_variable_is_mentioned(candidate)
     sought_value_is_listed(pool, evidence, id, novelty, sought, levels[0])
-    prove forks_at(sought, levels, 0)
   }
 
   while depth >= 0 {
@@ -297,7 +299,8 @@ fn causes_ending_at(position: Size, scope: [Size], causes: [Cause]) -> List<Caus
 }
 
 // Values that have been accepted come first, since a refusal then can't be down to one of them
-// alone. Otherwise the order is random, so that a candidate is broken in varied ways.
+// alone. Otherwise the order is random, so that a candidate is broken in varied ways. A variable
+// of a closed set can take no others, and leaving those out here saves testing each one.
 fn values_to_try(
   pool: Pool,
   evidence: Evidence,

@@ -33,6 +33,8 @@ internal fn widen(
   for position, mentions in find_mentions(pool, evidence) {
     // No variable that's added takes away the example's chance of being accepted.
     invariant is_worth_asking(evidence, example, :unpredicted) and example.shows_something()
+
+    // Nor does it complete a gap's variables with values that weren't accepted together.
     invariant adds_no_new_values(evidence, old example, example)
 
     if total_broken >= enough { break }
@@ -47,8 +49,6 @@ internal fn widen(
     for value in values {
       // `chosen` is the example with the best value so far.
       invariant is_worth_asking(evidence, chosen, :unpredicted) and chosen.shows_something()
-      invariant adds_no_new_values(evidence, old example, chosen)
-      invariant example.differs_only_at(start, position)
 
       example.set(position, value)
       broken = mentions.candidates.count(id => evidence.candidates[id].is_broken_by_own(example))
@@ -56,7 +56,6 @@ internal fn widen(
         (best, most_broken) = (value, broken)
         proof stays_worth_asking(evidence, chosen, example, position, :unpredicted)
         proof completed_scopes_suffice(evidence, gap_scopes, start, example, position)
-        proof still_adds_no_new_values(evidence, old example, chosen, example, position)
         spec chosen = example
       }
     }

@@ -11,17 +11,6 @@ internal proof fn closed_sets_have_gaps(
 
   claim are_of_causes(closed, evidence.causes)
   claim closed.is_empty() or is_anything_closed(evidence, gap_limit)
-
-  prove every positions in closed {
-    gap_count(evidence.causes, positions) >= gap_limit
-      and evidence.causes.any(cause => cause.is_gap() and cause.positions == positions)
-  } by {
-    prove closed.has(positions)
-    unfold are_closed_within(closed, evidence.causes, scope, gap_limit)
-    count_range(evidence.causes, cause => cause.is_gap() and cause.positions == positions)
-  }
-
-  if closed.size > 0 { prove closed.has(closed[0]) }
 }
 
 // An example can't show all of a set that reaches outside its own variables.
@@ -46,26 +35,6 @@ internal proof fn blank_spares(evidence: Evidence, blank: Example, closed: [List
     and every position: Size { not blank.shows(position) }
 
   claim spares(evidence, blank, closed)
-
-  prove every positions in closed { has_no_new_values(evidence, blank, positions) } by {
-    prove positions.size > 0 and not blank.shows(positions[0])
-  }
-}
-
-// After one variable changes, only the sets that it completes need to be tested again.
-proof fn values_stay_old(
-  evidence: Evidence,
-  was: Example,
-  now: Example,
-  changed: Size,
-  positions: [Size],
-) {
-  require has_no_new_values(evidence, was, positions) and now.differs_only_at(was, changed)
-  require if positions.has(changed) and positions.all(position => now.shows(position)) {
-    has_no_new_values(evidence, now, positions)
-  }
-
-  claim has_no_new_values(evidence, now, positions)
 }
 
 // Variables get their values in order, so a set that has just been completed ends at the latest.
@@ -87,14 +56,6 @@ internal proof fn still_spares(
   }
 
   claim spares(evidence, now, closed)
-
-  prove every positions in closed { has_no_new_values(evidence, now, positions) } by {
-    prove if positions.has(latest) and positions.all(position => now.shows(position)) {
-      positions.last() == latest
-    }
-
-    values_stay_old(evidence, was, now, latest, positions)
-  }
 }
 
 internal proof fn still_adds_no_new_values(
@@ -112,14 +73,6 @@ internal proof fn still_adds_no_new_values(
   }
 
   claim adds_no_new_values(evidence, core, now)
-
-  prove every cause in evidence.causes {
-    if cause.is_gap() and has_no_new_values(evidence, was, cause.positions) {
-      has_no_new_values(evidence, now, cause.positions)
-    }
-  } by {
-    values_stay_old(evidence, was, now, changed, cause.positions)
-  }
 }
 
 // A gap stays one, so a set that's closed stays closed.

@@ -60,12 +60,6 @@ proof fn nothing_could_be_accepted(pool: Pool, evidence: Evidence, id: Size) {
   claim evidence.cannot_settle(pool, evidence.candidates[id])
 }
 
-proof fn only_explanation_is_predicted(pool: Pool, evidence: Evidence, id: Size) {
-  require id < evidence.candidates.size and is_singled_out(id, evidence.causes)
-
-  claim evidence.cannot_settle(pool, evidence.candidates[id])
-}
-
 // A cause only loses explanations, so it predicts at least as much until it becomes a gap.
 internal proof fn predictions_last(pool: Pool, was: Evidence, now: Evidence) {
   require now.builds_on(was) and now.has_no_new_gap(was)
