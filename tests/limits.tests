@@ -171,14 +171,16 @@ test "an accepted example eliminates a candidate whose search gave up" {
   expect interview(pool, [], Options { search_limit: 8 }).report.eliminated == pool.candidates
 }
 
+// This would run out of time if it were.
 test "a search that gave up isn't repeated at every question" {
-  set_time_limit(30s)
   var pool = budgets(40, [320])
-  pool.add_pairs(pool.variables, [:before])
-  rules =
-    List.filled_by(39, n => Constraint.pair(pool.variables[n], :before, pool.variables[n + 1]))
-  Interview { report, questions } = interview(pool, rules, Options { search_limit: 500_000 })
-  expect questions.size > 200 and texts(report.undecided).size == 1
+  chain = List.filled_by(100, n => pool.add_variable("talk {n}", [1, 2, 3, 4, 5, 6, 7, 8]))
+  rules = List.filled_by(99, n => Constraint.pair(chain[n], :before, chain[n + 1]))
+  for rule in rules { pool.add(rule) }
+  Interview { report, questions } = interview(pool, rules)
+
+  expect questions.size > 500
+  expect report.confirmed == rules and report.undecided == [pool.candidates[0]]
 }
 
 fn refusal_count(options: Options) -> Int {
