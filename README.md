@@ -48,30 +48,43 @@ Values are Ints. A candidate that the pool already has is ignored.
 | `confirmed` | Candidates that are the only explanation of some refusal. |
 | `eliminated` | Candidates that an accepted example breaks. |
 | `indistinguishable` | Candidates that no question can settle. Above, "different" can't be broken without breaking "before". |
-| `undecided` | What isn't settled yet, if you ask for a report before the questions end. |
+| `undecided` | Candidates that a [limit](#the-two-limits) kept from being settled, or from getting their double checks. Before the questions end, it's all that isn't settled yet. |
 | `gaps` | Refused examples that no remaining candidate explains, so the pool lacks a rule. |
 | `alternatives` | Groups of unconfirmed candidates, of which at least one is a rule. If the pool also had `:not_after`, the expert above might mean "before", or both "different" and "not after". |
-| `model` | What to give a solver: the confirmed constraints, and one from each group. |
+| `model` | What to give a solver: the confirmed constraints, and one from each group. If anything is undecided, it may lack a rule or have a guess. |
 
 ## One question at a time
 `learn` runs a whole session. If answers arrive as events, or the expert may leave early, use `Learner.new(pool)`. Show its `question` until that's none, call `answer(:accept)` or `answer(:refuse)` for each, and call `report()` at any time, as the demo does. The same pool, options and answers always lead to the same questions, so you can resume a session or undo a slip by replaying its answers. Another version of this package may ask different ones, so save each question with its answer, and compare it when you replay.
 
 ## When the pool lacks a rule
-A missing rule is only noticed if some question happens to break it, so a report with no gaps doesn't show that the pool is complete. It can also be mistaken for a candidate on the same variables, as when "at least 3 apart" is taken for "before". Then `confirmed`, `indistinguishable`, `alternatives` and `model` may all be wrong. To make that less likely, a candidate isn't confirmed until it has been broken in three refused examples, or in every way that's left. That's a weak check: with eight hours to choose from, that very mistake is still made more often than not. `Options { refusals_to_confirm: n }`, the last argument of `learn` and `Learner.new`, changes that. Use 1 if you trust the pool. `Int.max_value()` rules the mistake out, at the price of a question for each way to break a rule.
+No question is asked just to look for a missing rule. One is only noticed if some question happens to break it, so a report with no gaps doesn't show that the pool is complete. It can also be mistaken for a candidate on the same variables, as when "at least 3 apart" is taken for "before". Then `confirmed`, `indistinguishable`, `alternatives` and `model` may all be wrong. To make that less likely, a candidate isn't confirmed until it has been broken in five refused examples, or in every way that's left. Those *double checks* can still be fooled, since five refusals may all happen to break the wrong candidate. `Options { refusals_to_confirm: n }`, the last argument of `learn` and `Learner.new`, changes that. Use 1 if you trust the pool. `Int.max_value()` rules the mistake out, at the price of a question for each way to break a rule.
 
-A gap doesn't end the session, and the expert may be asked about each value that the missing rule forbids. If variables have many values, use a `Learner`, and stop to add the rule once `report().gaps` isn't empty.
+## The two limits
+Both are fields of `Options`, and can be any number from 1 up.
+
+| Option | Default | What it limits |
+|-|-:|-|
+| `gap_limit` | 5 | A gap doesn't end the session. But once this many show exactly the same variables, a question only shows all of those with values that one accepted example showed together. A refusal that's being narrowed is still narrowed to its cause. |
+| `search_limit` | 2,500,000 | A candidate with at most this many combinations of values is always searched in full, as one on two variables with 1,440 values each is. Any other search gives up once it has read ten times this many values. That takes a few tenths of a second, unless a custom `holds` is slow. The clock plays no part. |
+
+A candidate that either limit keeps from being settled, or from getting its double checks, is listed as `undecided`. An accepted example that breaks it still eliminates it. The rest of the pool is still worked out, so a report may have both undecided and indistinguishable candidates.
+
+**An undecided candidate may or may not be a rule,** even if it's in the `model`. To settle it:
+- If there are gaps on its variables, add the missing rule to the pool and ask again. Raising `gap_limit` may settle it too, but can cost a question for each value that the rule forbids.
+- Otherwise it, or a candidate on some of its variables, was too large to search. Raise `search_limit`, give those variables fewer values, or split it into candidates on fewer variables.
+- Or show the expert the candidate itself, and ask whether it's a rule.
 
 ## Cost
 These are from test/large.stet. The time is for the whole session.
 
 | Problem | Variables | Values each | Candidates | Rules | Questions | Time |
 |-|-:|-:|-:|-:|-:|-:|
-| A day | 8 | 8 | 112 | 6 | 57 | under 1 ms |
-| A day, by the minute | 20 | 1,440 | 760 | 20 | 242 | 0.3 s |
-| A conference | 100 | 40 | 19,800 | 100 | 1,420 | 0.3 s |
-| Sudoku | 81 | 9 | 19,440 | 810 | 7,172 | 1.3 s |
+| A day | 8 | 8 | 112 | 6 | 78 | under 1 ms |
+| A day, by the minute | 20 | 1,440 | 760 | 20 | 311 | 0.3 s |
+| A conference | 100 | 40 | 19,800 | 100 | 1,743 | 0.4 s |
+| Sudoku | 81 | 9 | 19,440 | 810 | 8,903 | 1.6 s |
 
-Showing that no question can settle a candidate means trying every combination of its own variables' values, unless it's the only explanation of a refusal. That takes a few seconds for each hundred million, as for two variables with 10,000 values each, or nine with 8. Finding a way to break a custom candidate with dozens of variables can take as long. There's no time limit.
+Showing that no question can settle a candidate means trying every combination of its own variables' values, unless it's the only explanation of a refusal. That takes a few seconds for each hundred million, which is why `search_limit` cuts it short. Narrowing has no limit, so a rule on many variables takes many questions: about 100 for a total of twelve, and 500 for one of forty.
 
 ## What's proved
 **Constraints.** `is_broken_by` matches a separate definition of each kind, for any Ints. An example only breaks a constraint if it shows all of its variables, and no other variable matters. Another pool's variable is never given a value. The claims all use that definition, `Constraint.forbids`.
@@ -80,18 +93,20 @@ Showing that no question can settle a candidate means trying every combination o
 
 **A `Learner`, whatever the answers are.** A *cause* is a refused example that has been narrowed.
 - No question breaks a confirmed constraint, is empty, or contains an earlier cause. This is proved of the searches themselves, and nothing checks it at run time.
+- Once `gap_limit` narrowed gaps show exactly the same variables, a question only shows all of those with values that one accepted example had, unless it's a part of the refusal that's being narrowed.
 - A candidate is reported as eliminated exactly when an accepted example breaks it, and no answer changes one that's eliminated or confirmed.
 - A confirmed candidate is the only remaining one that some cause breaks. Either `refusals_to_confirm` different causes break it, or, when it was confirmed, each way to break it contained a cause, broke another confirmed constraint, or broke every explanation of a cause with fewer variables.
 - A cause with several values has been accepted without each one of them.
 - No refusal is dropped, unless a part of it is refused in its place. The gaps are exactly the kept refusals that no remaining candidate explains.
-- Each candidate is in exactly one of the report's first four lists. `indistinguishable` is empty until the questions end, and `undecided` is empty after that.
-- An indistinguishable candidate isn't the only explanation of any cause, and whatever breaks it contains a cause or breaks every explanation of one.
+- Each candidate is in exactly one of the report's first four lists. `indistinguishable` is empty until the questions end.
+- When they end, `undecided` is empty, unless some variables have had their share of gaps or a search gave up. A search only gives up if some candidate has more than `search_limit` combinations of values.
+- An indistinguishable candidate isn't the only explanation of any cause, and whatever breaks it contains a cause or breaks every explanation of one. It has had its double checks, just as a confirmed one has.
 - The `alternatives` are exactly the explanations of the causes that aren't gaps and that no confirmed constraint explains.
 - The `model` has every confirmed constraint and a member of each group, and nothing from outside those. No accepted example breaks it, and every cause that isn't a gap does.
 
-**`learn`, in terms of what `ask` answered** (acquire.stet). It lists each candidate once, and leaves none undecided. It eliminates exactly those that an accepted example breaks. Each gap is a refusal that only eliminated candidates explain, and each such refusal contains a gap.
+**`learn`, in terms of what `ask` answered** (acquire.stet). It lists each candidate once. It leaves none undecided, unless `gap_limit` of its gaps show exactly the same variables, or some candidate has more than `search_limit` combinations. It eliminates exactly those that an accepted example breaks. Each gap is a refusal that only eliminated candidates explain, and each such refusal contains a gap.
 
-**If all of an expert's rules are in the pool,** only their rules are confirmed, none of them is eliminated, each group of alternatives has one, and there are no gaps. That holds for `learn`, and for a `Learner` whenever they stop (src/proved.stet). Once the questions end, the `model` judges every example as they do, including those that they were never shown.
+**If all of an expert's rules are in the pool,** only their rules are confirmed, none of them is eliminated, each group of alternatives has one, and there are no gaps. That holds for `learn`, and for a `Learner` whenever they stop (src/proved.stet). If the questions end with nothing undecided, the `model` judges every example as they do, including those that they were never shown.
 
 **Where the proofs stop.** They're about calls that return, so they don't show that a session ends or never panics. A custom `holds` that panics will end it. "Every example" means those that use the declared values. Stet proves a package for the functions that its own code passes, so to have a claim proved for your `ask` and `holds`, state it on your function that calls the package.
 
@@ -101,6 +116,8 @@ Showing that no question can settle a candidate means trying every combination o
 - The questions end without a panic, use only declared values, and never ask about part of an accepted example.
 - `learn` shows `ask` just the questions that a `Learner` would, and passes its answers and failures on unchanged.
 - If the pool has every rule, each candidate only takes a few questions, in pools that mix candidates of one, two and three variables. A rule that has no rival and is easy to break is confirmed quickly, with up to 22 variables or 86,400 values (tests/cost.tests).
-- A missing rule's gaps show just that rule's variables, and with `refusals_to_confirm: Int.max_value()`, no candidate that's left forbids an example that the expert would accept.
-- `refusals_to_confirm` is three by default, and a lone candidate takes no more refusals than that option asks for.
+- A missing rule's gaps show just that rule's variables, and with `refusals_to_confirm: Int.max_value()`, no confirmed or indistinguishable candidate forbids an example that the expert would accept, even if a limit is reached.
+- The limit on gaps only leaves undecided the candidates that it blocks, and the rest of the pool is still worked out.
+- A search gives up only after the work described above, and isn't repeated at every question. Sessions with wide candidates take at most two seconds for each (tests/limits.tests and test/wide.stet).
+- `gap_limit` and `refusals_to_confirm` are five by default, and a lone candidate takes no more refusals than `refusals_to_confirm` asks for.
 - What a pool refuses, which repeats it notices, `add_pairs`, listing and printing an example's values, printing a constraint, replaying answers, and the numbers of questions above.
