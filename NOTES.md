@@ -4,20 +4,23 @@
 None.
 
 ## What must always hold
+These cover earlier answers and known rules too. Those that suppose that all my rules are in the
+pool also suppose that what was given is true.
+
 1. A candidate that an example I accepted breaks is eliminated for good, and no other is.
 2. I'm never shown an example that breaks a confirmed constraint.
 3. A refusal that no remaining candidate explains is reported as a gap, and nothing else is.
 4. If all my rules are in the pool, nothing is confirmed that isn't one of them, and none of them
    is eliminated.
 5. Each refusal is narrowed to its cause: values that I refuse together, and accept without any
-   one of them.
+   one of them. Only an earlier refusal may stay unnarrowed, under rule 15.
 6. The questions come to an end, and I'm never asked about part of an example that I accepted, or
    about one that contains an example that I refused.
 7. A candidate is called indistinguishable only if no question could settle it. A missing rule can
    mislead this, just as it can a confirmation.
 8. A candidate isn't confirmed until I've refused as many different ways to break it as the caller
    asked for, or there's no other way that could count. A way doesn't count if I'm expected to
-   refuse fewer of its values for another reason.
+   refuse fewer of its values for another reason. A known rule needs no refusals.
 9. The report lists each candidate exactly once. Its model allows every example that I accepted,
    and if all my rules are in the pool and nothing is undecided, it judges every example as I do.
 10. Once some variables have had their share of gaps, I'm asked about no new values for them
@@ -25,6 +28,16 @@ None.
 11. Reaching a limit never gets a candidate confirmed, eliminated or called indistinguishable that
     the answers don't justify.
 12. If neither limit is reached, nothing is left undecided.
+13. A known rule is confirmed from the start, and I'm never shown an example that breaks it.
+14. No earlier answer is lost: an acceptance eliminates what it breaks, and in every report, a
+    refusal is explained by a remaining candidate, or it or a part of it is a gap.
+15. Narrowing by questions never begins on an earlier refusal that contains a smaller refusal, that
+    breaks a confirmed constraint or a whole group of alternatives, or that gives new values to
+    variables that have had their share of gaps.
+16. Every report's history has the earlier answers as given, and then my own in order.
+17. If all my rules are in the pool and no limit was reached, starting again from a finished
+    interview's history, with the same pool, known rules and options, asks nothing and sorts the
+    candidates the same way.
 
 ## Other rules
 - A candidate is confirmed once it's the only explanation of one refusal, and rule 8 is met.
@@ -49,4 +62,12 @@ None.
   limit leaves every explanation of that refusal undecided, so is the candidate.
 - A search that gave up is only tried again if its candidate becomes the only explanation of a
   refusal, or if some refusal loses its last explanation, and then only once the rest is done.
+- An earlier refusal counts as narrowed as soon as it has been accepted without each one of its
+  values, even if rule 15 kept questions from it.
+- Earlier refusals are narrowed in the order given, before any other question. One that was passed
+  over for a group of alternatives, which may have just one member, is taken up again if the whole
+  group is eliminated.
+- A way to break a candidate that's an unnarrowed refusal isn't one of its double checks, and can't
+  be asked again. If only such ways are left, the candidate has had all the checks that it can.
+- A failure to begin names the first fault that's found, and counts the answers' places from 1.
 - Answering when there's no question is the caller's mistake, and panics.
