@@ -7,6 +7,7 @@ pub module
 
 import ./src/constraint { breaks_any }
 import ./src/example
+import ./src/history
 import ./src/learner
 import ./src/options as settings
 import ./src/pool
@@ -29,7 +30,8 @@ pub type Relation = constraint.Relation
 pub type Limit = constraint.Limit
 pub type Custom = constraint.Custom
 pub type Learner = learner.Learner
-pub type Answer = learner.Answer
+pub type Answer = history.Answer
+pub type Answered = history.Answered
 pub type Options = settings.Options
 pub type Report = report.Report
 

@@ -2,13 +2,12 @@
 import ./evidence { Evidence, is_singled_out, is_unrefused }
 import ./example { Example }
 import ./gaps { closing_lasts, spares_closed }
+import ./history { Answer, Answered }
 import ./narrowing
 import ./options { Options }
 import ./planner { Planner, counting_finds_new_gaps, double_checks_last, predictions_last }
 import ./pool { Pool }
 import ./report { Report, summarize }
-
-pub type Answer = accept | refuse
 
 pub type Learner {
   pub readonly question: Example?,  // This is none once there's nothing left to ask.
@@ -17,6 +16,7 @@ pub type Learner {
   internal readonly narrowing: Example?,
   internal readonly pool: Pool,
   internal readonly planner: Planner,
+  internal readonly history: List<Answered>,
 }
   claim identical(@evidence.candidates, @pool.candidates)
 
@@ -56,7 +56,7 @@ pub fn Learner.new(take pool: Pool, options: Options = Options {}) -> Learner {
   var evidence = Evidence.new(pool.candidates)
   var planner = Planner.new(pool.candidates.size, options)
   question = planner.next_question(pool, edit evidence)
-  Learner { question, evidence, narrowing: none, pool, planner }
+  Learner { question, evidence, narrowing: none, pool, planner, history: [] }
 }
 
 // Records the expert's answer to `question`, and chooses the next one.
@@ -67,6 +67,9 @@ pub fn Learner.answer(edit self, answer: Answer) {
   claim identical(@pool, old @pool) and @planner.options == old @planner.options
   claim old @question is some(asked)
     and @evidence.accepted == old @evidence.accepted + if answer == :accept { [asked] } else { [] }
+
+  // The history gains this answer, at its end.
+  claim old @question is some(asked) and @history == old @history + [Answered.of(asked, answer)]
 
   // A refusal is kept, and only makes way for a part of it that's refused too.
   claim old @question is some(asked)
@@ -87,6 +90,7 @@ pub fn Learner.answer(edit self, answer: Answer) {
 
   spec before = @evidence
   asked = @question.take() else panic("there's a question to answer")
+  @history.push(Answered.of(asked, answer))
   match answer {
     :accept => {
       gaps_before = @evidence.causes.count(cause => cause.is_gap())
@@ -116,7 +120,8 @@ pub fn Learner.answer(edit self, answer: Answer) {
 
 // Returns what the answers so far have shown.
 pub fn Learner.report(self) -> Report {
-  claim identical(result, summarize(@evidence, @narrowing, @finished_with()))
+  claim identical(result, summarize(@evidence, @narrowing, @finished_with(), @history))
+  claim result.history == @history
   claim every candidate in result.indistinguishable { @evidence.cannot_settle(@pool, candidate) }
 
   // A refusal that no remaining candidate explains is a gap.
@@ -147,7 +152,7 @@ pub fn Learner.report(self) -> Report {
     every id, status in @evidence.statuses { status != :undecided or finished.has(id) }
   }
 
-  summarize(@evidence, @narrowing, finished)
+  summarize(@evidence, @narrowing, finished, @history)
 }
 
 // While questions remain, an answer could still withdraw any prediction.

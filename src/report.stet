@@ -4,6 +4,7 @@ part proofs/report
 import ./constraint { Constraint, breaks_any }
 import ./evidence { Cause, Evidence, Status }
 import ./example { Example }
+import ./history { Answered }
 
 // Each candidate is in exactly one of the first four lists, in the pool's order.
 pub data Report {
@@ -24,6 +25,9 @@ pub data Report {
   // The confirmed constraints, and enough of the alternatives to have one from each group. If the
   // pool had every rule and nothing is undecided, these judge every example as the expert does.
   model: List<Constraint>,
+
+  // Every answer so far, in order.
+  history: List<Answered> = [],
 }
 
 // Which of a report's lists a candidate is in.
@@ -31,7 +35,12 @@ type Verdict = confirmed | eliminated | indistinguishable | undecided
 
 // `narrowing` is a refused example whose cause hasn't been found yet, and `finished` has the
 // candidates that no question can settle.
-internal fn summarize(evidence: Evidence, narrowing: Example?, finished: Set<Size>) -> Report {
+internal fn summarize(
+  evidence: Evidence,
+  narrowing: Example?,
+  finished: Set<Size>,
+  take history: List<Answered>,
+) -> Report {
   // A candidate is reported as eliminated exactly when an accepted example breaks it.
   claim identical(
     result.eliminated,
@@ -92,6 +101,7 @@ internal fn summarize(evidence: Evidence, narrowing: Example?, finished: Set<Siz
     gaps: gaps(evidence, narrowing),
     alternatives: groups.map(group => look_up(evidence, group)),
     model: confirmed + look_up(evidence, one_from_each(groups)),
+    history,
   }
 }
 
