@@ -8,6 +8,7 @@ pub module
 import ./src/constraint { breaks_any }
 import ./src/example
 import ./src/history
+import ./src/knowledge
 import ./src/learner
 import ./src/options as settings
 import ./src/pool
@@ -32,6 +33,8 @@ pub type Custom = constraint.Custom
 pub type Learner = learner.Learner
 pub type Answer = history.Answer
 pub type Answered = history.Answered
+pub type Knowledge = knowledge.Knowledge
+pub type KnowledgeError = knowledge.KnowledgeError
 pub type Options = settings.Options
 pub type Report = report.Report
 
@@ -131,6 +134,18 @@ pub fn learn<E>(
   }
 
   found
+}
+
+// Does the same, beginning with what's already known.
+pub fn learn_from<E>(
+  candidates: Pool,
+  given: Knowledge,
+  ask: fn(Example) -> Answer fails E,
+  options: Options = Options {},
+) -> Report fails E | KnowledgeError {
+  var session = Learner.new_from(candidates, given, options)
+  while session.question is some(question) { session.answer(consult(question, ask)) }
+  session.report()
 }
 
 // A claim can't name a closure's calls, so `learn` makes them through this.

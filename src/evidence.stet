@@ -27,6 +27,7 @@ internal fn Cause.is_only_explained_by(self, id: Size) -> Bool {
 internal type Evidence {
   internal readonly candidates: List<Constraint>,
   internal readonly statuses: List<Status>,
+  internal readonly known: List<Size>,  // The rules that were confirmed from the start.
   internal readonly accepted: List<Example>,
   internal readonly causes: List<Cause>,
 }
@@ -59,16 +60,24 @@ internal type Evidence {
   }
   claim every cause in @causes { has_no_repeats(cause.explanations) }
 
-  // A confirmed candidate is the only explanation of some refusal.
+  // A confirmed candidate is a known rule, or the only explanation of some refusal.
+  claim every id in @known { id < @statuses.size and @statuses[id] == :confirmed }
   claim every id, status in @statuses {
-    if status == :confirmed { @causes.any(cause => cause.is_only_explained_by(id)) }
+    if status == :confirmed {
+      @known.has(id) or @causes.any(cause => cause.is_only_explained_by(id))
+    }
   }
 
-internal fn Evidence.new(take candidates: List<Constraint>) -> Evidence {
+internal fn Evidence.new(
+  take candidates: List<Constraint>,
+  take known: List<Size> = [],
+) -> Evidence {
   proved require every candidate in candidates { candidate.has_variables() }
+  proved require every id in known { id < candidates.size }
 
-  statuses = List.filled(candidates.size, Status.undecided)
-  Evidence { candidates, statuses, accepted: [], causes: [] }
+  var statuses = List.filled(candidates.size, Status.undecided)
+  for id in known { statuses[id] = :confirmed }
+  Evidence { candidates, statuses, known, accepted: [], causes: [] }
 }
 
 // Returns the remaining candidates that an example breaks.
@@ -95,6 +104,18 @@ internal spec fn Evidence.obeys_confirmed(self, example: Example) -> Bool {
   }
 }
 
+internal spec fn Evidence.obeys_known(self, example: Example) -> Bool {
+  opaque
+
+  every id in @known { not @candidates[id].forbids(example) }
+}
+
+internal fn Evidence.is_any_broken(self, ids: [Size], example: Example) -> Bool {
+  claim result == any id in ids { id < @candidates.size and @candidates[id].forbids(example) }
+
+  ids.any(id => @candidates[id].is_broken_by_own(example))
+}
+
 // Whether an example is fit to be a question.
 internal spec fn Evidence.may_ask(self, example: Example) -> Bool {
   @obeys_confirmed(example) and example.shows_something() and is_unrefused(example, @causes)
@@ -115,6 +136,8 @@ internal fn Evidence.has_accepted(self, example: Example, positions: [Size]) -> 
 // Records an accepted example, and eliminates each candidate that it breaks. A cause that loses its
 // last explanation becomes a gap.
 internal fn Evidence.accept(edit self, example: Example) {
+  proved require @obeys_known(example)
+
   claim @accepted == old @accepted + [example]
   claim @cause_examples() == (old self).cause_examples()
   claim every at, cause in old @causes { @causes[at].positions == cause.positions }
@@ -194,6 +217,7 @@ spec fn has_no_repeats(ids: [Size]) -> Bool {
 // Whether this keeps every cause and every confirmed constraint that `earlier` had.
 internal spec fn Evidence.builds_on(self, earlier: Evidence) -> Bool {
   identical(@candidates, earlier.candidates)
+    and @known == earlier.known
     and @causes.size >= earlier.causes.size
     and (every at, cause in earlier.causes {
       @causes[at].example == cause.example and @causes[at].positions == cause.positions
@@ -204,6 +228,7 @@ internal spec fn Evidence.builds_on(self, earlier: Evidence) -> Bool {
 // Whether all that has happened since `earlier` is that some candidates were confirmed.
 internal spec fn Evidence.has_same_answers(self, earlier: Evidence) -> Bool {
   identical(@candidates, earlier.candidates)
+    and @known == earlier.known
     and identical(@accepted, earlier.accepted)
     and identical(@causes, earlier.causes)
     and every id, status in earlier.statuses { status == :undecided or @statuses[id] == status }
@@ -287,11 +312,12 @@ internal spec fn Evidence.cannot_settle(self, pool: Pool, candidate: Constraint)
   }
 }
 
-// Whether an example contains a cause, or breaks every candidate that could explain one.
+// Whether an example breaks a known rule, contains a cause, or breaks every candidate that could
+// explain one.
 internal spec fn Evidence.predicts_refusal(self, example: Example) -> Bool {
   opaque
 
-  any cause in @causes {
+  not @obeys_known(example) or any cause in @causes {
     example.contains(cause.example)
       or (not cause.is_gap() and cause.explanations.all(id => @candidates[id].forbids(example)))
   }

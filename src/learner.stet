@@ -3,6 +3,7 @@ import ./evidence { Evidence, is_singled_out, is_unrefused }
 import ./example { Example }
 import ./gaps { closing_lasts, spares_closed }
 import ./history { Answer, Answered }
+import ./knowledge { Knowledge, KnowledgeError, add_rules }
 import ./narrowing
 import ./options { Options }
 import ./planner { Planner, counting_finds_new_gaps, double_checks_last, predictions_last }
@@ -53,7 +54,17 @@ pub fn Learner.new(take pool: Pool, options: Options = Options {}) -> Learner {
   claim result.narrowing is none
   claim result.was_made_from(pool, options)
 
-  var evidence = Evidence.new(pool.candidates)
+  begin(pool, Evidence.new(pool.candidates), options)
+}
+
+// Begins a session with what's already known.
+pub fn Learner.new_from(take pool: Pool, given: Knowledge, options: Options = Options {}) -> Learner
+    fails KnowledgeError {
+  known = add_rules(edit pool, given.rules)
+  begin(pool, Evidence.new(pool.candidates, known), options)
+}
+
+fn begin(take pool: Pool, take evidence: Evidence, options: Options) -> Learner {
   var planner = Planner.new(pool.candidates.size, options)
   question = planner.next_question(pool, edit evidence)
   Learner { question, evidence, narrowing: none, pool, planner, history: [] }

@@ -24,15 +24,15 @@ pub type Pool {
   pub readonly candidates: List<Constraint>,
   internal readonly domains: List<List<Int>>,  // Each variable's values, by its position.
   names: Set<Text>,
-  candidates_by_text: Map<Text, List<Constraint>>,  // Finds a repeated candidate without a scan.
+  ids_by_text: Map<Text, List<Size>>,  // Finds a repeated candidate without a scan.
 }
   claim every candidate in @candidates { candidate.has_variables() }
   claim every candidate in @candidates { candidate.is_about(@variables) }
   claim @domains.size == @variables.size and @domains.all(values => not values.is_empty())
-  claim every _, alike in @candidates_by_text { alike.all(each => each.is_one_of(@candidates)) }
+  claim every _, alike in @ids_by_text { alike.all(id => id < @candidates.size) }
 
 pub fn Pool.new() -> Pool {
-  Pool { variables: [], candidates: [], domains: [], names: Set(), candidates_by_text: Map() }
+  Pool { variables: [], candidates: [], domains: [], names: Set(), ids_by_text: Map() }
 }
 
 // Declares a variable and the values that it can take. A repeated value counts once.
@@ -64,13 +64,30 @@ pub fn Pool.add(edit self, candidate: Constraint) fails PoolError {
   claim identical(@candidates, old @candidates)
     or identical(@candidates, old @candidates + [candidate])
 
+  _ = @include(candidate)
+}
+
+// Does the same, and returns where the candidate or its twin is among the candidates.
+internal fn Pool.include(edit self, candidate: Constraint) -> Size fails PoolError {
+  claim if succeeds {
+    @candidates.get(result) is some(kept)
+      and (kept == candidate or candidate.means_the_same_as(kept))
+  }
+
+  claim identical(@candidates, old @candidates)
+    or identical(@candidates, old @candidates + [candidate])
+
   variables = candidate.variables()
   if variables.is_empty() { fail :no_variables("{candidate}") }
   @check_declared(variables)
 
-  if @has(candidate) or (candidate.mirror() is some(twin) and @has(twin)) { return }
-  @candidates_by_text.get_or_insert("{candidate}", []).push(candidate)
+  if @find(candidate) is some(id) { return id }
+  if candidate.mirror() is some(twin) and @find(twin) is some(id) { return id }
+
+  id = @candidates.size
+  @ids_by_text.get_or_insert("{candidate}", []).push(id)
   @candidates.push(candidate)
+  id
 }
 
 // Adds each relation between each two of the variables, in both directions if those differ.
@@ -99,8 +116,9 @@ pub spec fn Pool.allows(self, example: Example) -> Bool {
   }
 }
 
-fn Pool.has(self, candidate: Constraint) -> Bool {
-  @candidates_by_text.get("{candidate}") is some(alike) and alike.has(candidate)
+fn Pool.find(self, candidate: Constraint) -> Size? {
+  alike = try @ids_by_text.get("{candidate}")
+  alike.first_where(id => @candidates[id] == candidate)
 }
 
 fn Pool.check_declared(self, variables: [Variable]) fails PoolError {

@@ -81,6 +81,7 @@ internal spec fn is_sought(
     and id < evidence.candidates.size
     and evidence.candidates[id].forbids(example)
     and is_worth_asking(evidence, example, novelty)
+    and evidence.obeys_known(example)
 }
 
 internal type Outcome = found(Example) | nothing | gave_up
@@ -123,7 +124,8 @@ data Level {
   position: Size,
   values: List<Int>,
 
-  // The causes and the closed sets that can first be tested once this variable has a value.
+  // What can first be tested once this variable has a value.
+  known: List<Size>,
   causes: List<Cause>,
   closed: List<List<Size>>,
   cost: Int,  // How many values those tests may read.
@@ -224,10 +226,12 @@ internal fn find_breaking(
     is_obeyed = is_last and not candidate.is_broken_by_own(example)
     work += 1 + (if is_last { width } else { 0 }) + (if is_obeyed { 0 } else { level.cost })
     if is_obeyed
+        or evidence.is_any_broken(level.known, example)
         or level.causes.any(cause => rules_out(evidence, cause, example, novelty))
         or not level.closed.all(positions => evidence.has_accepted(example, positions)) {
       prove (is_last and not candidate.forbids(example))
         or not is_worth_asking(evidence, example, novelty)
+        or not evidence.obeys_known(example)
         or not closed.is_empty()
       prove every sought: Example {
         if closed.is_empty() and is_sought(pool, evidence, id, novelty, sought) {
@@ -278,16 +282,27 @@ fn levels_for(
     and result.all(level => level.tried == 0)
 
   scope.map(position => {
+    known = known_ending_at(position, scope, evidence)
     causes = causes_ending_at(position, scope, evidence.causes)
     ending = closed.filter(positions => positions.last() == position)
     Level {
       position,
       values: values_to_try(pool, evidence, position, closed, edit rng),
-      cost: causes.sum(cause => cause.positions.size * (1 + cause.explanations.size))
+      cost: known.sum(id => evidence.candidates[id].variables().size)
+        + causes.sum(cause => cause.positions.size * (1 + cause.explanations.size))
         + ending.sum(positions => positions.size * evidence.accepted.size),
+      known,
       causes,
       closed: ending,
     }
+  })
+}
+
+// Returns the known rules whose variables are all in `scope`, and whose last is at `position`.
+fn known_ending_at(position: Size, scope: [Size], evidence: Evidence) -> List<Size> {
+  evidence.known.filter(id => {
+    own = evidence.candidates[id].scope()
+    own.last() == position and own.all(other => scope.has(other))
   })
 }
 

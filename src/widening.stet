@@ -12,8 +12,8 @@ import ./search {
   worth_asking_may_be_asked,
 }
 
-// The ids of the undecided candidates and of the causes that mention one variable.
-data Mentions { candidates: List<Size> = [], causes: List<Size> = [] }
+// The ids of the undecided candidates, the known rules and the causes that mention one variable.
+data Mentions { candidates: List<Size> = [], known: List<Size> = [], causes: List<Size> = [] }
 
 // Gives each of the other variables the value that breaks the most undecided candidates, among
 // those that leave the example a chance of being accepted. Stops once it breaks `enough` of them.
@@ -91,6 +91,7 @@ fn has_a_chance(
   }
 
   gap_scopes.all(scope => evidence.has_accepted(example, scope))
+    and not evidence.is_any_broken(mentions.known, example)
     and not mentions.causes.any(
       at => rules_out(evidence, evidence.causes[at], example, :unpredicted)
     )
@@ -162,6 +163,10 @@ fn find_mentions(pool: Pool, evidence: Evidence) -> List<Mentions> {
   for id, candidate in evidence.candidates {
     if evidence.statuses[id] != :undecided { continue }
     for position in candidate.scope() { mentions[position].candidates.push(id) }
+  }
+
+  for id in evidence.known {
+    for position in evidence.candidates[id].scope() { mentions[position].known.push(id) }
   }
 
   for at, cause in evidence.causes {

@@ -1,5 +1,8 @@
 // Checks the history, and interviews that start from what's already known.
-import acquire { Answer, Answered, Constraint, Example, Learner, Pool, Relation }
+import acquire {
+  Answer, Answered, Constraint, Custom, Example, Knowledge, Learner, Options, Pool, Relation,
+  Report,
+}
 
 // The candidates' order decides the exact numbers of questions.
 fn talks(names: Str, first: Int, last: Int, relations: [Relation]) -> Pool {
@@ -35,6 +38,25 @@ fn judge(rules: [Constraint], question: Example) -> Answer {
   if rules.any(rule => rule.is_broken_by(question)) { :refuse } else { :accept }
 }
 
+fn texts<T: Shown>(items: [T]) -> List<Text> { items.map(item => "{item}") }
+
+data Interview { report: Report, questions: List<Example> }
+
+fn interview(
+  pool: Pool,
+  given: Knowledge,
+  rules: [Constraint],
+  options: Options = Options {},
+) -> Interview {
+  var questions = List<Example>()
+  report = acquire.learn_from(pool, given, options: options, ask: question => {
+    questions.push(question)
+    judge(rules, question)
+  })
+
+  Interview { report, questions }
+}
+
 test "every report has the answers so far, as names and values" {
   day = the_day()
   var session = Learner.new(day), heard = List<Answered>()
@@ -54,4 +76,55 @@ test "with nothing known, a day in one room takes 261 questions" {
   day = the_day()
   rules = four_rules(day) + one_room(day)
   expect acquire.learn(day, question => judge(rules, question)).history.size == 261
+}
+
+test "known rules are confirmed from the start, even one that isn't a candidate" {
+  var day = talks("keynote panel", 9, 12, [])
+  lunch = day.add_variable("lunch", [11, 12, 13])
+  day.add_pairs(day.variables, [:different, :before, :adjacent])
+  day.add(:single(lunch, :at_least(12)))
+  rules: List<Constraint> = [
+    :pair(day.variables[0], :before, day.variables[1]),
+    :single(lunch, :at_most(12)),
+  ]
+
+  at_first = Learner.new_from(day, Knowledge { rules }).report()
+  expect at_first.confirmed == rules and at_first.model == rules
+
+  Interview { report, questions } = interview(day, Knowledge { rules }, rules)
+  expect questions.all(question => judge(rules, question) == :accept)
+  expect report.confirmed == rules and report.model == rules
+  expect texts(report.indistinguishable) == ["keynote different from panel"]
+  expect report.eliminated.size == 11
+}
+
+test "knowing that there's one room spares most of the questions, and a repeated rule counts once" {
+  day = the_day()
+  known = one_room(day) + [Constraint.pair(day.variables[5], :different, day.variables[2])]
+  Interview { report, questions } =
+    interview(day, Knowledge { rules: known }, four_rules(day) + known)
+
+  expect questions.size <= 100 and questions.all(question => judge(known, question) == :accept)
+  expect report.confirmed.size == 32 and report.eliminated.size == 80
+  expect report.indistinguishable.is_empty() and report.undecided.is_empty()
+}
+
+fn totals_at_most(values: [Int], most: Int) -> Bool { values.sum() <= most }
+
+fn failure(pool: Pool, given: Knowledge) -> Text? {
+  _ = acquire.learn_from(pool, given, _ => panic("it shouldn't ask")) catch why { return "{why}" }
+  none
+}
+
+test "a known rule needs variables, all from its own pool" {
+  day = talks("a b", 0, 7, [:before])
+  empty = Constraint.custom(Custom { name: "budget", variables: [], holds: totals_at_most(_, 1) })
+  expect Learner.new_from(day, Knowledge { rules: [empty] }) fails :bad_rule(
+    _,
+    :no_variables("budget()"),
+  )
+
+  foreign = Constraint.pair(day.variables[0], :before, talks("a c", 0, 7, []).variables[1])
+  expect failure(day, Knowledge { rules: [foreign] })
+    == `the known rule "a before c" can't be used: the variable c belongs to another pool`
 }
