@@ -18,6 +18,8 @@ import ./src/proved {
 }
 import ./src/report
 
+pub type Place = knowledge.Place
+
 pub type RefusalCount = settings.RefusalCount
 pub type GapCount = settings.GapCount
 pub type SearchSize = settings.SearchSize

@@ -3,7 +3,7 @@ import ./evidence { Evidence, is_singled_out, is_unrefused }
 import ./example { Example }
 import ./gaps { closing_lasts, spares_closed }
 import ./history { Answer, Answered }
-import ./knowledge { Knowledge, KnowledgeError, add_rules }
+import ./knowledge { Knowledge, KnowledgeError, add_rules, read_answers }
 import ./narrowing
 import ./options { Options }
 import ./planner { Planner, counting_finds_new_gaps, double_checks_last, predictions_last }
@@ -61,6 +61,7 @@ pub fn Learner.new(take pool: Pool, options: Options = Options {}) -> Learner {
 pub fn Learner.new_from(take pool: Pool, given: Knowledge, options: Options = Options {}) -> Learner
     fails KnowledgeError {
   known = add_rules(edit pool, given.rules)
+  _ = read_answers(pool, given)
   begin(pool, Evidence.new(pool.candidates, known), options)
 }
 

@@ -23,7 +23,7 @@ pub type Pool {
   pub readonly variables: List<Variable>,
   pub readonly candidates: List<Constraint>,
   internal readonly domains: List<List<Int>>,  // Each variable's values, by its position.
-  names: Set<Text>,
+  positions_by_name: Map<Text, Size>,
   ids_by_text: Map<Text, List<Size>>,  // Finds a repeated candidate without a scan.
 }
   claim every candidate in @candidates { candidate.has_variables() }
@@ -32,7 +32,7 @@ pub type Pool {
   claim every _, alike in @ids_by_text { alike.all(id => id < @candidates.size) }
 
 pub fn Pool.new() -> Pool {
-  Pool { variables: [], candidates: [], domains: [], names: Set(), ids_by_text: Map() }
+  Pool { variables: [], candidates: [], domains: [], positions_by_name: Map(), ids_by_text: Map() }
 }
 
 // Declares a variable and the values that it can take. A repeated value counts once.
@@ -45,9 +45,10 @@ pub fn Pool.add_variable(edit self, name: Str, values: [Int]) -> Variable fails 
   }
 
   if values.is_empty() { fail :no_values(name) }
-  if not @names.add(name) { fail :duplicate_name(name) }
+  if @positions_by_name.has(name) { fail :duplicate_name(name) }
 
   variable = Variable.new(@variables.size, name)
+  @positions_by_name[name] = variable.position
   @variables.push(variable)
   @domains.push(Set.of(values).keys())
   variable
@@ -104,6 +105,8 @@ pub fn Pool.add_pairs(edit self, variables: [Variable], relations: [Relation]) f
     }
   }
 }
+
+internal fn Pool.position_of(self, name: Str) -> Size? { @positions_by_name.get(name) }
 
 // Whether each value that an example shows is one of those that its variable was declared with.
 pub spec fn Pool.allows(self, example: Example) -> Bool {

@@ -128,3 +128,49 @@ test "a known rule needs variables, all from its own pool" {
   expect failure(day, Knowledge { rules: [foreign] })
     == `the known rule "a before c" can't be used: the variable c belongs to another pool`
 }
+
+// These take an example as it prints, such as "a=1, b=2".
+fn accepted(example: Str) -> Answered { Answered { values: parse(example), answer: :accept } }
+fn refused(example: Str) -> Answered { Answered { values: parse(example), answer: :refuse } }
+
+fn parse(example: Str) -> List<(Text, Int)> {
+  example.words().map(word => {
+    (name, value) = word.trim_suffix(",").cut('=')
+    (copy name, value?.to_int() else panic("each name has a value"))
+  })
+}
+
+fn a_before_b(last_hour: Int = 7) -> Pool {
+  var day = talks("a b", 0, last_hour, [])
+  day.add(:pair(day.variables[0], :before, day.variables[1]))
+  day
+}
+
+test "an earlier answer has to show some of the variables, once each, with their own values" {
+  (example, message) = each(
+    ("c=1", "answer 2 shows c, which isn't one of the variables"),
+    ("a=8", "answer 2 shows a=8, but a wasn't declared with that value"),
+    ("a=1, a=2", "answer 2 shows a twice"),
+    ("a=1, b=2, a=1", "answer 2 shows a twice"),
+    ("", "answer 2 shows no variable"),
+  )
+  answers: List<Answered> = [accepted("b=7"), each(accepted(example), refused(example))]
+  expect failure(a_before_b(), Knowledge { answers }) == message
+}
+
+test "an accepted example can't break a known rule" {
+  day = a_before_b()
+  expect failure(day, Knowledge { rules: day.candidates, answers: [accepted("a=3, b=1")] })
+    == `answer 1 accepts an example that breaks the known rule "a before b"`
+}
+
+test "an accepted example can't contain a refused one, or equal it" {
+  day = a_before_b()
+  expect failure(day, Knowledge {
+    answers: [refused("a=1"), accepted("b=5"), accepted("a=1, b=2")],
+  }) == "answer 1 refuses an example, but answer 3 accepts one that contains it"
+
+  expect Learner.new_from(day, Knowledge {
+    answers: [accepted("a=1, b=2"), refused("b=2, a=1")],
+  }) fails :contradiction(2, 1)
+}
