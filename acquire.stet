@@ -18,8 +18,6 @@ import ./src/proved {
 }
 import ./src/report
 
-pub type Place = knowledge.Place
-
 pub type RefusalCount = settings.RefusalCount
 pub type GapCount = settings.GapCount
 pub type SearchSize = settings.SearchSize
@@ -37,6 +35,7 @@ pub type Answer = history.Answer
 pub type Answered = history.Answered
 pub type Knowledge = knowledge.Knowledge
 pub type KnowledgeError = knowledge.KnowledgeError
+pub type Place = knowledge.Place
 pub type Options = settings.Options
 pub type Report = report.Report
 

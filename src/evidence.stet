@@ -24,12 +24,20 @@ internal fn Cause.is_only_explained_by(self, id: Size) -> Bool {
   @explanations.has(id) and @explanations.all(other => other == id)
 }
 
+// An earlier refusal that hasn't been narrowed, and the variables that it shows.
+internal data Refusal { example: Example, positions: List<Size> }
+
+internal fn Refusal.is_part_of(self, whole: Example) -> Bool {
+  whole.agrees_with(@example, @positions)
+}
+
 internal type Evidence {
   internal readonly candidates: List<Constraint>,
   internal readonly statuses: List<Status>,
   internal readonly known: List<Size>,  // The rules that were confirmed from the start.
   internal readonly accepted: List<Example>,
   internal readonly causes: List<Cause>,
+  internal readonly unnarrowed: List<Refusal>,
 }
   claim @statuses.size == @candidates.size
   claim every candidate in @candidates { candidate.has_variables() }
@@ -77,7 +85,7 @@ internal fn Evidence.new(
 
   var statuses = List.filled(candidates.size, Status.undecided)
   for id in known { statuses[id] = :confirmed }
-  Evidence { candidates, statuses, known, accepted: [], causes: [] }
+  Evidence { candidates, statuses, known, accepted: [], causes: [], unnarrowed: [] }
 }
 
 // Returns the remaining candidates that an example breaks.
@@ -167,6 +175,22 @@ internal fn Evidence.add_cause(edit self, example: Example) {
   explanations = @broken_by(example)
   @causes.push(Cause { example, positions: example.shown(), explanations })
 }
+
+// Records an earlier refusal. Where one contains another, only the smaller is kept.
+internal fn Evidence.add_refusal(edit self, example: Example) {
+  if @unnarrowed.any(refusal => refusal.is_part_of(example)) { return }
+
+  @drop_refusals_containing(example)
+  @unnarrowed.push(Refusal { example, positions: example.shown() })
+}
+
+internal fn Evidence.drop_refusals_containing(edit self, part: Example) {
+  positions = part.shown()
+  @unnarrowed.retain(refusal => not refusal.example.agrees_with(part, positions))
+}
+
+// Hands over an earlier refusal, to be narrowed.
+internal fn Evidence.take_refusal(edit self, at: Size) -> Example { @unnarrowed.remove(at).example }
 
 internal fn Evidence.confirm(edit self, id: Size) {
   require @causes.any(cause => cause.is_only_explained_by(id))

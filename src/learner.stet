@@ -1,4 +1,5 @@
 // A session with the expert, one question at a time.
+import ./backlog { collect_causes, next_to_narrow }
 import ./evidence { Evidence, is_singled_out, is_unrefused }
 import ./example { Example }
 import ./gaps { closing_lasts, spares_closed }
@@ -54,21 +55,40 @@ pub fn Learner.new(take pool: Pool, options: Options = Options {}) -> Learner {
   claim result.narrowing is none
   claim result.was_made_from(pool, options)
 
-  begin(pool, Evidence.new(pool.candidates), options)
+  begin(pool, Evidence.new(pool.candidates), [], options)
 }
 
 // Begins a session with what's already known.
 pub fn Learner.new_from(take pool: Pool, given: Knowledge, options: Options = Options {}) -> Learner
     fails KnowledgeError {
   known = add_rules(edit pool, given.rules)
-  _ = read_answers(pool, given)
-  begin(pool, Evidence.new(pool.candidates, known), options)
+  earlier = read_answers(pool, given)
+  var evidence = Evidence.new(pool.candidates, known)
+  for example, _ in earlier.accepted { evidence.accept(example) }
+  for example, _ in earlier.refused { evidence.add_refusal(example) }
+  collect_causes(edit evidence, latest: none)
+  begin(pool, evidence, given.answers, options)
 }
 
-fn begin(take pool: Pool, take evidence: Evidence, options: Options) -> Learner {
+fn begin(
+  take pool: Pool,
+  take evidence: Evidence,
+  take history: List<Answered>,
+  options: Options,
+) -> Learner {
   var planner = Planner.new(pool.candidates.size, options)
-  question = planner.next_question(pool, edit evidence)
-  Learner { question, evidence, narrowing: none, pool, planner, history: [] }
+  (question, refused) = move_on(pool, edit evidence, edit planner)
+  Learner { question, evidence, narrowing: refused, pool, planner, history }
+}
+
+// Chooses a question when no refusal is being narrowed. If it's a part of an earlier refusal,
+// that's returned too. Those come first, since they may show that the pool lacks a rule.
+fn move_on(pool: Pool, edit evidence: Evidence, edit planner: Planner) -> (Example?, Example?) {
+  at = next_to_narrow(pool, evidence, planner.options.gap_limit)
+    else return (planner.next_question(pool, edit evidence), none)
+  refused = evidence.take_refusal(at)
+  part = narrowing.next_part(evidence, refused) else panic("one that's narrowed is a cause already")
+  (part, refused)
 }
 
 // Records the expert's answer to `question`, and chooses the next one.
@@ -109,8 +129,12 @@ pub fn Learner.answer(edit self, answer: Answer) {
       @evidence.accept(asked)
       proof counting_finds_new_gaps(before, @evidence)
       if @evidence.causes.count(cause => cause.is_gap()) > gaps_before { @planner.reopen() }
+      collect_causes(edit @evidence, latest: asked)
     }
-    :refuse => @narrowing = asked
+    :refuse => {
+      @evidence.drop_refusals_containing(asked)
+      @narrowing = asked
+    }
   }
 
   if @narrowing is some(refused) {
@@ -127,7 +151,9 @@ pub fn Learner.answer(edit self, answer: Answer) {
     predictions_last(@pool, before, @evidence)
   }
 
-  if @question is none { @question = @planner.next_question(@pool, edit @evidence) }
+  if @question is none {
+    (@question, @narrowing) = move_on(@pool, edit @evidence, edit @planner)
+  }
 }
 
 // Returns what the answers so far have shown.

@@ -26,7 +26,7 @@ pub data Report {
   // pool had every rule and nothing is undecided, these judge every example as the expert does.
   model: List<Constraint>,
 
-  // Every answer so far, in order.
+  // The earlier answers as they were given, and then the interview's own in order.
   history: List<Answered> = [],
 }
 
@@ -195,6 +195,10 @@ fn gaps(evidence: Evidence, narrowing: Example?) -> List<Example> {
     explanations = evidence.broken_by(refused)
     proof no_explanations_means_unexplained(evidence, explanations, refused)
     if explanations.is_empty() { found.push(refused) }
+  }
+
+  for refusal in evidence.unnarrowed {
+    if evidence.broken_by(refusal.example).is_empty() { found.push(refusal.example) }
   }
 
   found

@@ -8,7 +8,7 @@ import random { Rng }
 import ./constraint {
   Constraint, breaking_shows_each_variable, only_its_variables_matter, some_variable_is_mentioned,
 }
-import ./evidence { Cause, Evidence, explanation_spans_cause }
+import ./evidence { Cause, Evidence, Refusal, explanation_spans_cause }
 import ./example { Example }
 import ./gaps { are_of_causes, blank_spares, has_no_new_values, spares, still_spares }
 import ./pool { Pool }
@@ -129,6 +129,9 @@ data Level {
   causes: List<Cause>,
   closed: List<List<Size>>,
   cost: Int,  // How many values those tests may read.
+
+  // These are only tested, and counted as work, if all the others pass.
+  refusals: List<Refusal>,
   tried: Size = 0,
 }
 
@@ -162,7 +165,7 @@ internal fn find_breaking(
   }
 
   candidate = evidence.candidates[id]
-  var levels = levels_for(pool, evidence, candidate.scope(), closed, edit rng)
+  var levels = levels_for(pool, evidence, candidate.scope(), novelty, closed, edit rng)
   var example = Example.blank(pool.variables), depth = 0
   may_give_up = is_large(pool, candidate.scope(), limit)
   width = candidate.variables().size
@@ -225,10 +228,12 @@ internal fn find_breaking(
     level.tried += 1
     is_obeyed = is_last and not candidate.is_broken_by_own(example)
     work += 1 + (if is_last { width } else { 0 }) + (if is_obeyed { 0 } else { level.cost })
-    if is_obeyed
-        or evidence.is_any_broken(level.known, example)
-        or level.causes.any(cause => rules_out(evidence, cause, example, novelty))
-        or not level.closed.all(positions => evidence.has_accepted(example, positions)) {
+    is_unfit = is_obeyed
+      or evidence.is_any_broken(level.known, example)
+      or level.causes.any(cause => rules_out(evidence, cause, example, novelty))
+      or not level.closed.all(positions => evidence.has_accepted(example, positions))
+    if not is_unfit { work += level.refusals.size }
+    if is_unfit or level.refusals.any(refusal => refusal.is_part_of(example)) {
       prove (is_last and not candidate.forbids(example))
         or not is_worth_asking(evidence, example, novelty)
         or not evidence.obeys_known(example)
@@ -275,6 +280,7 @@ fn levels_for(
   pool: Pool,
   evidence: Evidence,
   scope: [Size],
+  novelty: Novelty,
   closed: [List<Size>],
   edit rng: Rng,
 ) -> List<Level> {
@@ -294,6 +300,7 @@ fn levels_for(
       known,
       causes,
       closed: ending,
+      refusals: refusals_ending_at(position, scope, evidence, novelty),
     }
   })
 }
@@ -311,6 +318,21 @@ fn causes_ending_at(position: Size, scope: [Size], causes: [Cause]) -> List<Caus
   claim are_causes_ending_at(result, position, scope, causes)
 
   causes.filter(cause => cause.positions.last() == position and cause.is_within(scope))
+}
+
+// The same, for the unnarrowed refusals. Those have all been set aside by the time that a search's
+// result is asked, so only a double check could contain one.
+fn refusals_ending_at(
+  position: Size,
+  scope: [Size],
+  evidence: Evidence,
+  novelty: Novelty,
+) -> List<Refusal> {
+  if novelty is :unpredicted { return [] }
+  evidence.unnarrowed.filter(
+    refusal => refusal.positions.last() == position
+      and refusal.positions.all(other => scope.has(other))
+  )
 }
 
 // Values that have been accepted come first, since a refusal then can't be down to one of them

@@ -3,6 +3,7 @@ import acquire {
   Answer, Answered, Constraint, Custom, Example, Knowledge, Learner, Options, Pool, Relation,
   Report,
 }
+import random
 
 // The candidates' order decides the exact numbers of questions.
 fn talks(names: Str, first: Int, last: Int, relations: [Relation]) -> Pool {
@@ -173,4 +174,136 @@ test "an accepted example can't contain a refused one, or equal it" {
   expect Learner.new_from(day, Knowledge {
     answers: [accepted("a=1, b=2"), refused("b=2, a=1")],
   }) fails :contradiction(2, 1)
+}
+
+test "a refusal that a known rule explains needs no question" {
+  day = a_before_b()
+  given = Knowledge { rules: day.candidates, answers: [refused("a=3, b=1")] }
+  Interview { report, questions } = interview(day, given, day.candidates)
+  expect questions.is_empty() and report.gaps.is_empty()
+}
+
+test "earlier answers count as double checks, and a repeated one counts once" {
+  (fifth, refusal_count) = each(("a=5, b=4", 0), ("b=0, a=1", 1))
+  day = a_before_b()
+  answers = List.filled_by(4, b => refused("a={b + 1}, b={b}"))
+    + [refused(fifth)]
+    + List.filled_by(6, a => accepted("a={a}, b={a + 1}"))
+    + [accepted("b=0")]
+  Interview { report, questions } = interview(day, Knowledge { answers }, day.candidates)
+
+  expect report.confirmed == day.candidates
+  expect questions.count(question => judge(day.candidates, question) == :refuse) == refusal_count
+  expect questions.is_empty() == (refusal_count == 0)
+  expect report.history[..answers.size] == answers
+}
+
+test "a history carries over to a pool with the missing rules, and its variables in another order" {
+  day = talks("a b", 9, 14, [:different, :before])
+  [a, b] = day.variables else panic("there are two")
+  first = interview(day, Knowledge {}, [:single(a, :at_most(11)), :single(b, :at_least(12))]).report
+  expect first.gaps.size == 6
+
+  var larger = talks("b a", 9, 14, [:different, :before])
+  rules: List<Constraint> = [
+    :single(larger.variables[1], :at_most(11)),
+    :single(larger.variables[0], :at_least(12)),
+  ]
+  for rule in rules { larger.add(rule) }
+  Interview { report, questions } = interview(larger, Knowledge { answers: first.history }, rules)
+  expect questions.is_empty() and report.confirmed == rules and report.gaps.is_empty()
+  expect report.history == first.history
+}
+
+test "a slip at any place is withdrawn by leaving it out" {
+  slip_at = each(0..66)
+  day = the_day()
+  rules = four_rules(day)
+  var at = -1
+  var answers = acquire.learn(day, question => {
+    at += 1
+    if (judge(rules, question) == :accept) != (at == slip_at) { :accept } else { :refuse }
+  }).history
+
+  _ = answers.remove(slip_at)
+
+  report = interview(day, Knowledge { answers }, rules).report
+  expect report.confirmed == rules and report.gaps.is_empty()
+}
+
+test "an earlier refusal shows up a missing rule that no question would" {
+  day = the_day()
+  rules = four_rules(day) + [Constraint.single(day.variables[5], :other_than(13))]
+  expect interview(day, Knowledge {}, rules).report.gaps.is_empty()
+
+  bad_day = refused("1=9, 2=10, 3=11, 4=14, 5=15, 6=13, 7=12, 8=16")
+  report = interview(day, Knowledge { answers: [bad_day] }, rules).report
+  expect report.confirmed == four_rules(day) and texts(report.gaps) == ["6=13"]
+}
+
+test "five hundred bad schedules don't flood the expert" (seed: Int) {
+  day = the_day()
+  var rng = random.new(seed), answers = List<Answered>()
+  while answers.size < 500 {
+    hour = List.filled_by(8, _ => rng.between(9, 16))
+    if hour[0] < min(hour[1], hour[2]) and (hour[3] - hour[4]).abs() == 1 and hour[6] < hour[7] {
+      continue
+    }
+
+    answers.push(Answered {
+      values: day.variables.map(talk => (talk.name, hour[talk.position])),
+      answer: :refuse,
+    })
+  }
+
+  Interview { report, questions } = interview(day, Knowledge { answers }, four_rules(day))
+  expect questions.size <= 150
+  expect report.confirmed == four_rules(day) and report.gaps.is_empty()
+}
+
+test "earlier refusals past a talk's share of gaps aren't narrowed, and aren't lost" {
+  day = talks("a b", 0, 1439, [:different, :before, :adjacent])
+  [a, b] = day.variables else panic("there are two")
+  var answers = List.filled_by(300, n => refused("a={720 + n}, b=1439"))
+  are_explained = each(true, false)
+  if not are_explained { answers.push(accepted("a=0, b=1439")) }
+
+  var session = Learner.new_from(day, Knowledge { answers })
+  loop {
+    report = session.report()
+    expect report.confirmed.is_empty() and report.history.size <= 300 + 60
+
+    // These are the two candidates that each of the refusals breaks.
+    gaps = Set.of(texts(report.gaps))
+    if report.eliminated.has(:pair(b, :before, a))
+        and report.eliminated.has(:pair(a, :adjacent, b)) {
+      for minute in 720..1020 {
+        expect gaps.has("a={minute}") or gaps.has("a={minute}, b=1439")
+      }
+    }
+
+    question = session.question else break
+    session.answer(judge([:single(a, :at_most(719)), :single(b, :at_least(720))], question))
+  }
+
+  expect session.report().gaps.count(gap => gap.entries().size == 2)
+    == if are_explained { 0 } else { 295 }
+}
+
+test "a double check doesn't repeat a refusal that was left unnarrowed" {
+  day = a_before_b(last_hour: 1)
+  answers: List<Answered> = [refused("a=0, b=0"), refused("a=1, b=0"), refused("a=1, b=1")]
+  Interview { report, questions } = interview(day, Knowledge { answers }, day.candidates)
+  expect texts(questions) == ["a=0", "b=0"] and report.confirmed == day.candidates
+}
+
+test "a refusal that was passed over is narrowed once its group is eliminated" {
+  var day = a_before_b()
+  c = day.add_variable("c", [0, 1])
+  answers: List<Answered> = [refused("a=1, b=0"), refused("a=2, b=0, c=1")]
+  report = acquire.learn_from(day, Knowledge { answers }, question => {
+    if question.get(c) == 1 or "{question}".starts_with("a=1, b=0") { :refuse } else { :accept }
+  })
+
+  expect texts(report.gaps) == ["a=1, b=0", "c=1"]
 }
