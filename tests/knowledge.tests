@@ -307,3 +307,30 @@ test "a refusal that was passed over is narrowed once its group is eliminated" {
 
   expect texts(report.gaps) == ["a=1, b=0", "c=1"]
 }
+
+fn expect_nothing_more_to_ask(
+  pool: Pool,
+  rules: [Constraint],
+  first: Report,
+  options: Options = Options {},
+) {
+  Interview { report, questions } =
+    interview(pool, Knowledge { answers: first.history }, rules, options)
+  expect questions.is_empty() and report == first
+}
+
+test "starting again from a finished day asks nothing" {
+  day = the_day()
+  expect_nothing_more_to_ask(
+    day,
+    four_rules(day),
+    interview(day, Knowledge {}, four_rules(day)).report,
+  )
+}
+
+test "starting again from twenty talks in one room asks nothing" {
+  day = talks("a b c d e f g h i j k l m n o p q r s t", 0, 19, [:different, :before, :adjacent])
+  first = interview(day, Knowledge {}, one_room(day)).report
+  expect first.history.size == 1602
+  expect_nothing_more_to_ask(day, one_room(day), first)
+}

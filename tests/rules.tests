@@ -1,7 +1,10 @@
 // Checks each rule in NOTES.md against brute force, on whole sessions in random worlds.
-import acquire { Constraint, Learner, Options, Report }
-import random
-import ./world { Values, World, breaks, contains, gappy_world, random_world, values_of, wide_world }
+import acquire { Answered, Constraint, Knowledge, Learner, Options, Report }
+import random { Rng }
+import ./world {
+  Values, World, answered, breaks, contains, gappy_world, random_world, values_in, values_of,
+  wide_world,
+}
 
 type Few = Int where 0 <= it <= 3
 
@@ -11,13 +14,46 @@ fn options_of(more_refusals: Few, gaps: Few) -> Options {
   Options { refusals_to_confirm: 1 + more_refusals, gap_limit: gap_limits[gaps] }
 }
 
-data Transcript { accepted: List<Values> = [], refused: List<Values> = [] }
+// `accepted` and `refused` begin with the earlier answers.
+data Transcript {
+  known: List<Constraint>,
+  accepted: List<Values>,
+  refused: List<Values>,
+  refused_earlier: List<Values>,
+  history: List<Answered>,
+}
+
+fn transcript_of(world: World, given: Knowledge) -> Transcript {
+  accepted =
+    given.answers.filter(each => each.answer == :accept).map(each => values_in(world, each))
+  refused = given.answers.filter(each => each.answer == :refuse).map(each => values_in(world, each))
+  distinct = Set.of(refused).keys()
+  Transcript {
+    known: given.rules,
+    accepted,
+    refused: distinct,
+    refused_earlier: distinct,
+    history: given.answers,
+  }
+}
 
 // Runs a session, and checks what has to hold after each answer and at the end, whatever the
 // answers are.
-fn run(world: World, options: Options, refuses: fn(Values) -> Bool) -> Report {
-  var session = Learner.new(world.pool, options), heard = Transcript {}
+fn run(
+  world: World,
+  options: Options,
+  refuses: fn(Values) -> Bool,
+  given: Knowledge = Knowledge {},
+) -> Report {
+  var session = Learner.new_from(world.pool, given, options), heard = transcript_of(world, given)
   var report = session.report(), closed = List<List<Size>>()
+  check_progress(world, heard, report)
+  for rule in report.confirmed.filter(rule => not given.rules.has(rule)) {
+    check_confirmation(world, heard, report, rule, options.refusals_to_confirm)
+  }
+
+  // The refusals that a question may be narrowing.
+  var open = List<Values>()
   while session.question is some(question) {
     values = values_of(world, question)
     expect values.any(value => value is not none)
@@ -29,13 +65,20 @@ fn run(world: World, options: Options, refuses: fn(Values) -> Bool) -> Report {
     expect not heard.refused.any(earlier => contains(values, earlier))
 
     // Variables that have had their share of gaps get no new values, except to finish narrowing.
-    if heard.refused.last() is not some(latest) or is_minimal(heard, latest) {
-      closed = with_enough_gaps(report, options.gap_limit)
+    open.retain(refused => contains(refused, values) and not is_minimal(heard, refused))
+    if open.is_empty() {
+      closed = with_enough_gaps(world, heard, report, options.gap_limit)
     }
 
     expect not has_new_values(heard, closed, values)
+    open += heard.refused_earlier.filter(
+      refused => contains(refused, values)
+        and not is_passed_over(world, heard, report, options, refused)
+    )
 
     is_refused = refuses(values)
+    if is_refused { open = [values] }
+    heard.history.push(answered(world, values, is_refused))
     if is_refused { heard.refused.push(values) } else { heard.accepted.push(values) }
     session.answer(if is_refused { :refuse } else { :accept })
 
@@ -51,9 +94,29 @@ fn run(world: World, options: Options, refuses: fn(Values) -> Bool) -> Report {
   report
 }
 
-// Returns each set of variables that at least this many gaps show, and show alone.
-fn with_enough_gaps(report: Report, enough: Int) -> List<List<Size>> {
-  shown = report.gaps.map(gap => gap.entries().map(((variable, _)) => variable.position))
+// Whether an earlier refusal is one that narrowing by questions mustn't begin on.
+fn is_passed_over(
+  world: World,
+  heard: Transcript,
+  report: Report,
+  options: Options,
+  values: Values,
+) -> Bool {
+  heard.refused.any(other => other != values and contains(values, other))
+    or report.confirmed.any(rule => breaks(values, rule))
+    or report.alternatives.any(group => breaks_whole_group(values, group))
+    or has_new_values(heard, with_enough_gaps(world, heard, report, options.gap_limit), values)
+}
+
+// Returns each set of variables that at least this many narrowed gaps show, and show alone.
+fn with_enough_gaps(
+  world: World,
+  heard: Transcript,
+  report: Report,
+  enough: Int,
+) -> List<List<Size>> {
+  narrowed = report.gaps.filter(gap => is_minimal(heard, values_of(world, gap)))
+  shown = narrowed.map(gap => gap.entries().map(((variable, _)) => variable.position))
   Set.of(shown).filter(positions => shown.count(each => each == positions) >= enough).keys()
 }
 
@@ -80,7 +143,9 @@ fn check_progress(world: World, heard: Transcript, report: Report) {
   expect gaps.all(gap => unexplained.has(gap))
   expect unexplained.all(values => gaps.any(gap => contains(values, gap)))
 
-  for rule in report.confirmed {
+  expect report.history == heard.history
+  expect heard.known.all(rule => report.confirmed.has(rule) and report.model.has(rule))
+  for rule in report.confirmed.filter(rule => not heard.known.has(rule)) {
     expect heard.refused.any(values => left.filter(other => breaks(values, other)) == [rule])
   }
 }
@@ -134,12 +199,18 @@ fn is_minimal(heard: Transcript, values: Values) -> Bool {
 
 fn check_ending(world: World, heard: Transcript, report: Report, options: Options) {
   causes = heard.refused.filter(values => is_minimal(heard, values))
-  expect heard.refused.all(values => causes.any(cause => contains(values, cause)))
-  expect report.gaps.all(gap => causes.has(values_of(world, gap)))
+  unnarrowed = heard.refused.filter(values => not causes.any(cause => contains(values, cause)))
+  for values in unnarrowed {
+    expect heard.refused_earlier.has(values)
+      and is_passed_over(world, heard, report, options, values)
+  }
+
+  expect report.gaps.all(gap => (causes + unnarrowed).has(values_of(world, gap)))
 
   // The only explanation of a cause is never left as indistinguishable.
   left = remaining(world, heard)
-  groups = causes.map(cause => left.filter(rule => breaks(cause, rule)))
+  var groups = causes.map(cause => left.filter(rule => breaks(cause, rule)))
+  for rule in heard.known { groups.push([rule]) }
   expect groups.all(group => group.size != 1 or not report.indistinguishable.has(group[0]))
 
   // Whatever breaks an indistinguishable candidate is bound to be refused for another reason.
@@ -150,7 +221,7 @@ fn check_ending(world: World, heard: Transcript, report: Report, options: Option
 
   // An undecided candidate needs values that can't be asked about, or rests on a smaller one that
   // does. Each way to break it that could be accepted has such values.
-  closed = with_enough_gaps(report, options.gap_limit)
+  closed = with_enough_gaps(world, heard, report, options.gap_limit)
   is_any_large = world.pool.candidates.any(rule => is_large(world, rule, options.search_limit))
   if closed.is_empty() and not is_any_large { expect report.undecided.is_empty() }
   for rule in report.undecided.filter(rule => not is_large(world, rule, options.search_limit)) {
@@ -189,8 +260,10 @@ test "rules that are all in the pool are learned exactly" (
   gaps: Few,
 ) {
   world = random_world(seed, missing_count: 0)
-  report = run(world, options_of(more_refusals, gaps), values => world.refuses(values))
+  check_exact(world, run(world, options_of(more_refusals, gaps), values => world.refuses(values)))
+}
 
+fn check_exact(world: World, report: Report) {
   expect report.gaps.is_empty() and report.undecided.is_empty()
   expect report.confirmed.all(rule => world.rules.has(rule))
   expect not report.eliminated.any(rule => world.rules.has(rule))
@@ -346,4 +419,84 @@ test "among many variables, a whole missing rule never misleads if double checks
   for values in world.examples {
     if standing.any(rule => breaks(values, rule)) { expect world.refuses(values) }
   }
+}
+
+// Some of the expert's rules, some answers from another interview, and some about random examples.
+fn true_knowledge(world: World, edit rng: Rng) -> Knowledge {
+  (rule_share, answer_share) = (rng.float() - 0.3, rng.float() * 2.0 - 1.0)
+  other = acquire.learn(world.pool, question => if world.refuses(values_of(world, question)) {
+    :refuse
+  } else {
+    :accept
+  })
+
+  var answers = other.history.filter(_ => rng.float() < answer_share)
+  has_acceptances = rng.chance(0.5)
+  for _ in 0..rng.below(60) {
+    values = world.examples[rng.between(1, world.examples.size - 1)]
+    is_refused = world.refuses(values)
+    if is_refused or has_acceptances { answers.push(answered(world, values, is_refused)) }
+  }
+
+  rng.shuffle(edit answers)
+  for edit each in answers { rng.shuffle(edit each.values) }
+  Knowledge { rules: world.rules.filter(_ => rng.float() < rule_share), answers }
+}
+
+test "rules are learned exactly from any true start, and then starting again asks nothing" (
+  seed: Int,
+  more_refusals: Few,
+) {
+  var rng = random.new(seed)
+  world = each(random_world(seed, missing_count: 0), gappy_world(seed, missing_count: 0))
+  given = each(Knowledge {}, true_knowledge(world, edit rng))
+  options = Options { refusals_to_confirm: 1 + 2 * more_refusals }
+  first = run(world, options, values => world.refuses(values), given)
+  check_exact(world, first)
+
+  again = run(world, options, _ => panic("it shouldn't ask"), Knowledge {
+    ..given,
+    answers: first.history,
+  })
+
+  check_exact(world, again)
+  expect again.confirmed == first.confirmed and again.indistinguishable == first.indistinguishable
+}
+
+test "a true start doesn't derail a session whose pool lacks some rules" (
+  seed: Int,
+  missing: Few,
+  gaps: Few,
+) {
+  var rng = random.new(seed)
+  world = each(random_world(seed, 1 + missing), gappy_world(seed, 1 + missing))
+  is_thorough = rng.chance(0.5)
+  options = Options {
+    refusals_to_confirm: if is_thorough { Int.max_value() } else { rng.between(1, 5) },
+    gap_limit: gap_limits[gaps],
+    search_limit: if rng.chance(0.3) { rng.between(1, 30) } else { Int.max_value() },
+  }
+
+  report = run(world, options, values => world.refuses(values), true_knowledge(world, edit rng))
+  standing = report.confirmed + report.indistinguishable
+  for values in world.examples {
+    if is_thorough and standing.any(rule => breaks(values, rule)) { expect world.refuses(values) }
+  }
+}
+
+test "some of an expert's random answers can begin a session with more of them" (
+  seed: Int,
+  more_refusals: Few,
+  gaps: Few,
+) {
+  var rng = random.new(seed)
+  (world, options) = (random_world(seed, missing_count: 0), options_of(more_refusals, gaps))
+  (chance, share) = (rng.float(), rng.float())
+  first = run(world, options, _ => rng.chance(chance))
+  given = Knowledge {
+    rules: first.confirmed.filter(_ => rng.chance(0.5)),
+    answers: first.history.filter(_ => rng.chance(share)),
+  }
+
+  _ = run(world, options, _ => rng.chance(chance), given)
 }

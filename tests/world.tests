@@ -1,6 +1,6 @@
 // Random problems, with a simulated expert who judges by definitions that are written out
 // here. Nothing that decides what's right calls the package.
-import acquire { Constraint, Custom, Example, Limit, Pool, Relation, Variable }
+import acquire { Answered, Constraint, Custom, Example, Limit, Pool, Relation, Variable }
 import random { Rng }
 
 // An example as a plain list, with a place for each variable.
@@ -20,6 +20,20 @@ pub data World {
 
 pub fn values_of(world: World, example: Example) -> Values {
   world.pool.variables.map(variable => example.get(variable))
+}
+
+pub fn values_in(world: World, given: Answered) -> Values {
+  by_name = Map.of_pairs(given.values)
+  world.pool.variables.map(variable => by_name.get(variable.name))
+}
+
+pub fn answered(world: World, values: Values, is_refused: Bool) -> Answered {
+  Answered {
+    values: world.pool.variables.filter_map(
+      variable => (variable.name, try values[variable.position])
+    ),
+    answer: if is_refused { :refuse } else { :accept },
+  }
 }
 
 pub fn contains(whole: Values, part: Values) -> Bool {
