@@ -77,6 +77,7 @@ fn begin(
   options: Options,
 ) -> Learner {
   var planner = Planner.new(pool.candidates.size, options)
+  planner.catch_up(pool, edit evidence)
   (question, refused) = move_on(pool, edit evidence, edit planner)
   Learner { question, evidence, narrowing: refused, pool, planner, history }
 }

@@ -155,6 +155,33 @@ fn Planner.change_holds(edit self, was: Hold, now: Hold) {
   }
 }
 
+// Confirms each candidate that earlier answers have left no question about. Confirming one can take
+// away another's last double checks, so this goes on until nothing changes, whatever their order.
+internal fn Planner.catch_up(edit self, pool: Pool, edit evidence: Evidence) {
+  while @confirm_unasked(pool, edit evidence) {}
+}
+
+// Goes through the suspects once, and returns whether any was confirmed.
+fn Planner.confirm_unasked(edit self, pool: Pool, edit evidence: Evidence) -> Bool {
+  var has_confirmed = false, widest_allowed = Int.max_value()
+  for id, suspicion in in_checking_order(evidence, find_suspects(evidence)) {
+    // A double check trusts what's known about fewer variables, so it waits for their questions.
+    width = evidence.candidates[id].scope().size
+    if width > widest_allowed { break }
+
+    if @challenge(pool, evidence, id) is not none
+        or @double_check(pool, evidence, id, suspicion.refusals) is not none {
+      widest_allowed = width
+    } else if suspicion.is_only_explanation and @is_done_with(id) {
+      // allow(slow-guard): It runs once for each confirmed candidate, and costs less than a question.
+      evidence.confirm(id)
+      has_confirmed = true
+    }
+  }
+
+  has_confirmed
+}
+
 // Returns the next question, or none if there's nothing left to learn within the limits. On the
 // way, it confirms the candidates that need no more questions.
 internal fn Planner.next_question(edit self, pool: Pool, edit evidence: Evidence) -> Example? {

@@ -334,3 +334,15 @@ test "starting again from twenty talks in one room asks nothing" {
   expect first.history.size == 1602
   expect_nothing_more_to_ask(day, one_room(day), first)
 }
+
+test "starting again asks nothing, though one rule's double checks relied on another's confirmation" {
+  var day = talks("a b", 0, 4, [:within(1)])
+  day.add(:pair(day.variables[0], :not_after, day.variables[1]))
+
+  // "Not after" is refused first and narrowed last. It has only four ways that obey "within 1".
+  answers = ["a=1, b=0", "a=0, b=2", "a=0, b=3", "a=0, b=4", "a=1, b=3", "a=1, b=4"].map(refused)
+    + ["a=0", "a=1, b=2", "b=3", "b=4"].map(accepted)
+  first = interview(day, Knowledge { answers }, day.candidates).report
+  expect first.confirmed == day.candidates
+  expect_nothing_more_to_ask(day, day.candidates, first)
+}
