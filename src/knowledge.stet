@@ -63,7 +63,7 @@ internal fn read_answers(pool: Pool, given: Knowledge) -> Earlier fails Knowledg
   var earlier = Earlier {}
   for at, answered in given.answers {
     place = at + 1
-    example = fill_in(blank, pool, answered.values, place)
+    example = fill_in(copy blank, pool, answered.values, place)
     if answered.answer == :refuse {
       _ = earlier.refused.get_or_insert(example, place)
     } else if given.rules.first_where(rule => rule.is_broken_by_own(example)) is some(rule) {

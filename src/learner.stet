@@ -19,6 +19,9 @@ pub type Learner {
   internal readonly pool: Pool,
   internal readonly planner: Planner,
   internal readonly history: List<Answered>,
+
+  // This saves going through the unnarrowed refusals before every question.
+  are_all_set_aside: Bool,
 }
   claim identical(@evidence.candidates, @pool.candidates)
 
@@ -78,18 +81,37 @@ fn begin(
 ) -> Learner {
   var planner = Planner.new(pool.candidates.size, options)
   planner.catch_up(pool, edit evidence)
-  (question, refused) = move_on(pool, edit evidence, edit planner)
-  Learner { question, evidence, narrowing: refused, pool, planner, history }
+  Step { question, refused } = move_on(pool, edit evidence, edit planner, are_all_set_aside: false)
+  Learner {
+    question,
+    evidence,
+    are_all_set_aside: refused is none,
+    narrowing: refused,
+    pool,
+    planner,
+    history,
+  }
 }
 
-// Chooses a question when no refusal is being narrowed. If it's a part of an earlier refusal,
-// that's returned too. Those come first, since they may show that the pool lacks a rule.
-fn move_on(pool: Pool, edit evidence: Evidence, edit planner: Planner) -> (Example?, Example?) {
-  at = next_to_narrow(pool, evidence, planner.options.gap_limit)
-    else return (planner.next_question(pool, edit evidence), none)
-  refused = evidence.take_refusal(at)
-  part = narrowing.next_part(evidence, refused) else panic("one that's narrowed is a cause already")
-  (part, refused)
+// A question, and the earlier refusal that it's a part of, if it is.
+data Step { question: Example?, refused: Example? }
+
+// Chooses a question when no refusal is being narrowed. Earlier refusals come first, since they may
+// show that the pool lacks a rule.
+fn move_on(
+  pool: Pool,
+  edit evidence: Evidence,
+  edit planner: Planner,
+  are_all_set_aside: Bool,
+) -> Step {
+  if not are_all_set_aside
+      and next_to_narrow(pool, evidence, planner.options.gap_limit) is some(at) {
+    refused = evidence.take_refusal(at)
+    part = narrowing.next_part(evidence, refused) else panic("one that's narrowed is a cause")
+    return Step { question: part, refused }
+  }
+
+  Step { question: planner.next_question(pool, edit evidence), refused: none }
 }
 
 // Records the expert's answer to `question`, and chooses the next one.
@@ -129,7 +151,11 @@ pub fn Learner.answer(edit self, answer: Answer) {
       gaps_before = @evidence.causes.count(cause => cause.is_gap())
       @evidence.accept(asked)
       proof counting_finds_new_gaps(before, @evidence)
-      if @evidence.causes.count(cause => cause.is_gap()) > gaps_before { @planner.reopen() }
+      if @evidence.causes.count(cause => cause.is_gap()) > gaps_before {
+        @planner.reopen()
+        @are_all_set_aside = false
+      }
+
       collect_causes(edit @evidence, latest: asked)
     }
     :refuse => {
@@ -153,7 +179,9 @@ pub fn Learner.answer(edit self, answer: Answer) {
   }
 
   if @question is none {
-    (@question, @narrowing) = move_on(@pool, edit @evidence, edit @planner)
+    Step { question, refused } = move_on(@pool, edit @evidence, edit @planner, @are_all_set_aside)
+    @are_all_set_aside = refused is none
+    (@question, @narrowing) = (question, refused)
   }
 }
 
