@@ -39,7 +39,7 @@ internal fn collect_causes(edit evidence: Evidence, latest: Example?) {
     refusal = evidence.unnarrowed[at]
     if (latest is not some(accepted) or misses_by_one(accepted, refusal))
         and needs_each_value(evidence, refusal) {
-      evidence.add_cause(evidence.take_refusal(at))
+      evidence.add_cause(evidence.take_refusal(at), is_given: true)
     } else {
       at += 1
     }

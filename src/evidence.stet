@@ -12,6 +12,7 @@ internal data Cause {
   example: Example,
   positions: List<Size>,     // The variables that it shows.
   explanations: List<Size>,  // The remaining candidates that it breaks.
+  is_given: Bool,            // Whether it's an earlier refusal that needed no questions of its own.
 }
 
 internal fn Cause.is_gap(self) -> Bool { @explanations.is_empty() }
@@ -168,12 +169,12 @@ internal fn Evidence.accept(edit self, example: Example) {
 }
 
 // Records a refused example that has been narrowed.
-internal fn Evidence.add_cause(edit self, example: Example) {
+internal fn Evidence.add_cause(edit self, example: Example, is_given: Bool = false) {
   proved require is_narrowed(example, example.shown(), @accepted)
   proved require example.shows_something() and is_unrefused(example, @causes)
 
   explanations = @broken_by(example)
-  @causes.push(Cause { example, positions: example.shown(), explanations })
+  @causes.push(Cause { example, positions: example.shown(), explanations, is_given })
 }
 
 // Records an earlier refusal. Where one contains another, only the smaller is kept.

@@ -128,11 +128,36 @@ data Level {
   known: List<Size>,
   causes: List<Cause>,
   closed: List<List<Size>>,
-  cost: Int,  // How many values those tests may read.
-
-  // These are only tested, and counted as work, if all the others pass.
   refusals: List<Refusal>,
+
+  // How many values the first three tests may read, by how many of the causes are reached.
+  costs: List<Int>,
   tried: Size = 0,
+}
+
+// Whether an example passes this level's tests. Adds what they cost to `work`.
+fn Level.admits(
+  self,
+  evidence: Evidence,
+  example: Example,
+  novelty: Novelty,
+  edit work: Int,
+) -> Bool {
+  if evidence.is_any_broken(@known, example) {
+    work += @costs[0]
+    return false
+  }
+
+  if @causes.find_where(cause => rules_out(evidence, cause, example, novelty)) is some(at) {
+    work += @costs[at + 1]
+    return false
+  }
+
+  work += @costs[@causes.size]
+  if not @closed.all(positions => evidence.has_accepted(example, positions)) { return false }
+
+  work += @refusals.size
+  not @refusals.any(refusal => refusal.is_part_of(example))
 }
 
 // Gives no new values to the `closed` sets of variables. `limit` is the caller's `search_limit`.
@@ -227,13 +252,8 @@ internal fn find_breaking(
 
     level.tried += 1
     is_obeyed = is_last and not candidate.is_broken_by_own(example)
-    work += 1 + (if is_last { width } else { 0 }) + (if is_obeyed { 0 } else { level.cost })
-    is_unfit = is_obeyed
-      or evidence.is_any_broken(level.known, example)
-      or level.causes.any(cause => rules_out(evidence, cause, example, novelty))
-      or not level.closed.all(positions => evidence.has_accepted(example, positions))
-    if not is_unfit { work += level.refusals.size }
-    if is_unfit or level.refusals.any(refusal => refusal.is_part_of(example)) {
+    work += 1 + (if is_last { width } else { 0 })
+    if is_obeyed or not level.admits(evidence, example, novelty, edit work) {
       prove (is_last and not candidate.forbids(example))
         or not is_worth_asking(evidence, example, novelty)
         or not evidence.obeys_known(example)
@@ -294,9 +314,7 @@ fn levels_for(
     Level {
       position,
       values: values_to_try(pool, evidence, position, closed, edit rng),
-      cost: known.sum(id => evidence.candidates[id].variables().size)
-        + causes.sum(cause => cause.positions.size * (1 + cause.explanations.size))
-        + ending.sum(positions => positions.size * evidence.accepted.size),
+      costs: costs_of(evidence, known, causes, ending),
       known,
       causes,
       closed: ending,
@@ -304,6 +322,23 @@ fn levels_for(
     }
   })
 }
+
+// A given cause only costs something if it's reached. Otherwise a search that once fit the limit
+// could give up when it starts from the history, for the causes that were found after it.
+fn costs_of(evidence: Evidence, known: [Size], causes: [Cause], closed: [List<Size>]) -> List<Int> {
+  var total = known.sum(id => evidence.candidates[id].variables().size)
+    + causes.sum(cause => if cause.is_given { 0 } else { cost_of(cause) })
+    + closed.sum(positions => positions.size * evidence.accepted.size)
+  var costs: List<Int> = [total]
+  for cause in causes {
+    if cause.is_given { total += cost_of(cause) }
+    costs.push(total)
+  }
+
+  costs
+}
+
+fn cost_of(cause: Cause) -> Int { cause.positions.size * (1 + cause.explanations.size) }
 
 // Returns the known rules whose variables are all in `scope`, and whose last is at `position`.
 fn known_ending_at(position: Size, scope: [Size], evidence: Evidence) -> List<Size> {

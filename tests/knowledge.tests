@@ -346,3 +346,13 @@ test "starting again asks nothing, though one rule's double checks relied on ano
   expect first.confirmed == day.candidates
   expect_nothing_more_to_ask(day, day.candidates, first)
 }
+
+test "a search that just fit the limit still does when it starts with the later refusals too" {
+  var day = a_before_b(last_hour: 99)
+  [a, b] = copy day.variables else panic("there are two")
+  for relation in [Relation.not_after, :different] { day.add(:pair(a, relation, b)) }
+  (rules, options) = (day.candidates[..1], Options { search_limit: 9500 })
+  first = interview(day, Knowledge {}, rules, options).report
+  expect first.indistinguishable == day.candidates
+  expect_nothing_more_to_ask(day, rules, first, options)
+}
