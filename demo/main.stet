@@ -1,5 +1,6 @@
-// You're the expert. Think of some rules for a morning's three talks, and answer y or n.
-import acquire { Answer, Example, Learner, Pool, Report }
+// You're the expert. Think of some rules for a morning's three talks, and answer y or n, or u to
+// take back your last answer.
+import acquire { Answer, Example, Knowledge, Learner, Pool, Report }
 import io
 
 fn morning() -> Pool {
@@ -9,17 +10,35 @@ fn morning() -> Pool {
   pool
 }
 
-// Returns none if the input ends first.
-fn ask(question: Example, edit input: io.Reader) -> Answer? {
-  loop {
-    Console.print("{question}. Is that acceptable? (y/n)")
-    line = try input.read_line()
-    match line.utf8_lossy().trim().lower_ascii() {
-      "y" | "yes" => return :accept
-      "n" | "no" => return :refuse
-      else => {}
-    }
+type Reply = answer(Answer) | undo | other
+
+// Returns none if the input has ended. The last answer may be a slip too, so the end has a prompt.
+fn ask(question: Example?, edit input: io.Reader) -> Reply? {
+  Console.print(match question {
+    some(example) => "{example}. Is that acceptable? (y/n)"
+    none => "That was the last question. Press Enter for the report, or u to take your answer back."
+  })
+
+  line = try input.read_line()
+  match line.utf8_lossy().trim().lower_ascii() {
+    "y" | "yes" => :answer(:accept)
+    "n" | "no" => :answer(:refuse)
+    "u" | "undo" => :undo
+    else => :other
   }
+}
+
+// Starts again from every answer but the last.
+fn undo(edit learner: Learner) {
+  var answers = learner.report().history
+  slip = answers.pop() else {
+    Console.print("There's no answer to take back.")
+    return
+  }
+
+  shown = slip.values.map(((name, value)) => "{name}={value}").join(", ")
+  Console.print("Took back your answer about {shown}.")
+  learner = Learner.new_from(morning(), Knowledge { answers })
 }
 
 fn print_list<T: Shown>(title: Str, items: [T]) {
@@ -41,8 +60,17 @@ fn main() {
     "Think of rules for three talks: at different hours, one before another, or adjacent."
   )
   Console.print("If an example leaves a talk out, judge only the talks that it shows.")
+  Console.print("Type u to take back your last answer.")
 
   var learner = Learner.new(morning()), input = io.stdin()
-  while learner.question is some(question) { learner.answer(ask(question, edit input) else break) }
+  while ask(learner.question, edit input) is some(reply) {
+    match reply {
+      :undo => undo(edit learner)
+      _ if learner.question is none => break
+      :answer(answer) => learner.answer(answer)
+      :other => {}
+    }
+  }
+
   print_report(learner.report())
 }
