@@ -13,8 +13,10 @@ import ./src/learner
 import ./src/options as settings
 import ./src/pool
 import ./src/proved {
-  explain_answers, final_model_is_exact, is_at_a_limit, is_true_of, is_unexplained, judge_alike,
-  only_a_limit_leaves_undecided, report_is_true, unexplained_refusal_has_a_gap,
+  acceptances_eliminate, explain_answers, final_model_is_exact, is_at_a_limit, is_new_to,
+  is_true_of, is_true_start, is_unexplained, judge_alike, known_rules_are_reported,
+  only_a_limit_leaves_undecided, question_is_new, refusals_last, report_is_true,
+  unexplained_refusal_has_a_gap,
 }
 import ./src/report
 
@@ -144,9 +146,128 @@ pub fn learn_from<E>(
   ask: fn(Example) -> Answer fails E,
   options: Options = Options {},
 ) -> Report fails E | KnowledgeError {
+  // Each candidate is listed once, and only known rules join them. Each of those is confirmed.
+  claim if succeeds {
+    any larger: Pool {
+      larger.only_adds(candidates, given.rules)
+        and is_permutation(all_listed(result), larger.candidates)
+    }
+  }
+
+  claim if succeeds {
+    every rule in given.rules { result.confirmed.any(kept => rule.is_like(kept)) }
+  }
+
+  // `ask` is never shown an example that breaks a known rule, or that contains an earlier refusal.
+  claim before consult(asked, _) { is_new_to(given, candidates, asked) }
+
+  // The history begins with the earlier answers.
+  claim if succeeds { given.answers.is_prefix_of(result.history) }
+
+  // The rest are as for `learn`, with the earlier answers counted among those of `ask`.
+  claim if succeeds {
+    result.undecided.is_empty() or any larger: Pool {
+      larger.only_adds(candidates, given.rules) and is_at_a_limit(result, larger, options)
+    }
+  }
+
+  claim if succeeds {
+    every candidate in candidates.candidates {
+      candidate.is_one_of(result.eliminated) == any accepted: Example {
+        was_ever_answered(given, candidates, accepted, :accept) and candidate.forbids(accepted)
+      }
+    }
+  }
+
+  claim if succeeds {
+    every gap in result.gaps {
+      was_ever_answered(given, candidates, gap, :refuse)
+        and is_unexplained(gap, candidates, result)
+        and not breaks_any(gap, result.confirmed)
+    }
+  }
+
+  claim if succeeds {
+    every refused: Example {
+      if was_ever_answered(given, candidates, refused, :refuse)
+          and is_unexplained(refused, candidates, result)
+          and not breaks_any(refused, given.rules) {
+        result.gaps.any(gap => refused.contains(gap))
+      }
+    }
+  }
+
+  claim every rules: List<Constraint> {
+    if succeeds
+        and is_true_start(given, candidates, all_listed(result), rules)
+        and answers_follow(rules) {
+      is_true_of(result, rules)
+        and if result.undecided.is_empty() { judge_alike(result.model, rules, candidates) }
+    }
+  }
+
   var session = Learner.new_from(candidates, given, options)
-  while session.question is some(question) { session.answer(consult(question, ask)) }
-  session.report()
+  spec larger = session.whole_pool()
+  while session.question is some(question) {
+    invariant session.was_made_from(larger, options) and session.knows_just(given)
+    invariant given.answers.is_prefix_of(session.answers())
+    invariant every accepted: Example {
+      session.acceptances().has(accepted) == was_ever_answered(given, candidates, accepted, :accept)
+    }
+
+    invariant every refused: Example {
+      if session.keeps(refused) { was_ever_answered(given, candidates, refused, :refuse) }
+    }
+
+    invariant every refused: Example {
+      if was_ever_answered(given, candidates, refused, :refuse) { session.keeps_part_of(refused) }
+    }
+
+    proof question_is_new(session, given)
+    spec before = session
+    spec latest = question
+    answer = consult(question, ask)
+    session.answer(answer)
+    proof refusals_last(before, session, latest, answer)
+  }
+
+  found = session.report()
+  proof acceptances_eliminate(session, candidates, given.rules)
+  proof known_rules_are_reported(session, given, candidates)
+  proof only_a_limit_leaves_undecided(session, larger, options)
+  prove every refused: Example {
+    if session.keeps_part_of(refused) and is_unexplained(refused, larger, found) {
+      found.gaps.any(gap => refused.contains(gap))
+    }
+  } by {
+    unexplained_refusal_has_a_gap(session, refused)
+  }
+
+  prove every rules: List<Constraint> {
+    if is_true_start(given, candidates, all_listed(found), rules) and answers_follow(rules) {
+      is_true_of(found, rules)
+        and if found.undecided.is_empty() { judge_alike(found.model, rules, candidates) }
+    }
+  } by {
+    prove explain_answers(rules, session)
+    report_is_true(session, rules)
+    final_model_is_exact(session, rules)
+  }
+
+  found
+}
+
+spec fn all_listed(found: Report) -> [Constraint] {
+  found.confirmed + found.eliminated + found.indistinguishable + found.undecided
+}
+
+spec fn was_ever_answered(
+  given: Knowledge,
+  candidates: Pool,
+  question: Example,
+  answer: Answer,
+) -> Bool {
+  given.says(candidates, question, answer) or was_answered(question, answer)
 }
 
 // A claim can't name a closure's calls, so `learn` makes them through this.

@@ -2,43 +2,75 @@
 //
 // One that's expected to be refused anyway, or that gives new values to closed variables, is *set
 // aside*. No questions are spent on it, though the answers to others may happen to narrow it.
-import ./evidence { Evidence, Refusal }
-import ./example { Example }
-import ./gaps { closed_within }
-import ./pool { Pool }
-import ./search { rules_out }
+part proofs/backlog
+
+import ./constraint { whole_breaks_what_part_does }
+import ./evidence { Evidence, Refusal, avoids, is_apart_from, is_narrowed, is_needed, is_unrefused }
+import ./example { Example, agreeing_is_containing }
+import ./gaps {
+  are_closed_within, closed_within, gap_count, gap_counts_grow, has_no_new_values, spares,
+  spares_closed,
+}
+import ./search { is_ruled_out_by, is_worth_asking, rules_out, worth_asking_may_be_asked }
+
+internal spec fn is_set_aside(evidence: Evidence, refused: Example, gap_limit: Int) -> Bool {
+  evidence.predicts_refusal(refused) or not spares_closed(evidence, refused, gap_limit)
+}
+
+internal spec fn is_each_set_aside(evidence: Evidence, gap_limit: Int) -> Bool {
+  opaque
+
+  every refusal in evidence.unnarrowed { is_set_aside(evidence, refusal.example, gap_limit) }
+}
 
 // Returns where the first unnarrowed refusal is that isn't set aside.
-internal fn next_to_narrow(pool: Pool, evidence: Evidence, gap_limit: Int) -> Size? {
-  if evidence.unnarrowed.is_empty() { return none }
+internal fn next_to_narrow(evidence: Evidence, gap_limit: Int) -> Size? {
+  proved require gap_limit >= 1
 
-  closed = closed_within(evidence, pool.variables.map(variable => variable.position), gap_limit)
+  claim if result is some(at) {
+    evidence.unnarrowed.get(at) is some(refusal)
+      and not is_set_aside(evidence, refusal.example, gap_limit)
+  } else {
+    is_each_set_aside(evidence, gap_limit)
+  }
+
   evidence.unnarrowed.find_where(
     refusal => not is_expected(evidence, refusal.example)
-      and not has_new_values(evidence, refusal.example, closed)
+      and not has_new_values(evidence, refusal.example, gap_limit)
   )
 }
 
 fn is_expected(evidence: Evidence, refused: Example) -> Bool {
+  claim result == evidence.predicts_refusal(refused)
+
+  proof predicted_is_not_worth_asking(evidence, refused)
   evidence.is_any_broken(evidence.known, refused)
     or evidence.causes.any(cause => rules_out(evidence, cause, refused, :unpredicted))
 }
 
-fn has_new_values(evidence: Evidence, example: Example, closed: [List<Size>]) -> Bool {
-  closed.any(
-    positions => positions.all(position => example.at(position) is not none)
-      and not evidence.has_accepted(example, positions)
-  )
+fn has_new_values(evidence: Evidence, example: Example, gap_limit: Int) -> Bool {
+  proved require gap_limit >= 1
+
+  claim result == not spares_closed(evidence, example, gap_limit)
+
+  shown = example.shown()
+  closed = closed_within(evidence, shown, gap_limit)
+  proof shown_sets_decide(evidence, example, closed, shown, gap_limit)
+  not closed.all(positions => evidence.has_accepted(example, positions))
 }
 
 // Makes a cause of each refusal that has been accepted without each one of its values. If this has
 // been done for all but the `latest` acceptance, only those that it misses by one value are tested.
 internal fn collect_causes(edit evidence: Evidence, latest: Example?) {
+  claim only_collects(old evidence, evidence)
+
   var at = 0
   while at < evidence.unnarrowed.size {
+    invariant only_collects(old evidence, evidence)
+
     refusal = evidence.unnarrowed[at]
     if (latest is not some(accepted) or misses_by_one(accepted, refusal))
-        and needs_each_value(evidence, refusal) {
+        and needs_each_value(evidence, refusal.example) {
       evidence.add_cause(evidence.take_refusal(at), is_given: true)
     } else {
       at += 1
@@ -50,11 +82,20 @@ fn misses_by_one(accepted: Example, refusal: Refusal) -> Bool {
   refusal.positions.count(position => accepted.at(position) != refusal.example.at(position)) == 1
 }
 
-fn needs_each_value(evidence: Evidence, refusal: Refusal) -> Bool {
-  refusal.positions.all(
-    left_out => evidence.has_accepted(
-      refusal.example,
-      refusal.positions.filter(other => other != left_out),
-    )
-  )
+fn needs_each_value(evidence: Evidence, refused: Example) -> Bool {
+  claim if result { is_narrowed(refused, refused.shown(), evidence.accepted) }
+
+  shown = refused.shown()
+  shown.all(left_out => evidence.has_accepted(refused, shown.filter(other => other != left_out)))
+}
+
+// Whether all that has happened is that some unnarrowed refusals became causes.
+internal spec fn only_collects(was: Evidence, now: Evidence) -> Bool {
+  identical(now.candidates, was.candidates)
+    and now.statuses == was.statuses
+    and now.has_same_start(was)
+    and now.accepted == was.accepted
+    and was.causes.is_prefix_of(now.causes)
+    and (every refusal in now.unnarrowed { was.unnarrowed.has(refusal) })
+    and every refused: Example { now.keeps(refused) == was.keeps(refused) }
 }

@@ -100,6 +100,14 @@ pub spec fn Constraint.means_the_same_as(self, other: Constraint) -> Bool {
   every example: Example { @forbids(example) == other.forbids(example) }
 }
 
+// Whether a pool may keep `other` in its place. Two stored functions can be equal and not
+// identical.
+pub spec fn Constraint.is_like(self, other: Constraint) -> Bool {
+  opaque
+
+  other == self or @means_the_same_as(other)
+}
+
 // A constraint may hold a function, so claims compare them by `identical` and not by `==`.
 pub spec fn Constraint.is_one_of(self, constraints: [Constraint]) -> Bool {
   constraints.any(constraint => identical(constraint, self))

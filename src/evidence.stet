@@ -2,7 +2,7 @@
 import ./constraint {
   Constraint, breaking_shows_each_variable, only_its_variables_matter, some_variable_is_mentioned,
 }
-import ./example { Example }
+import ./example { Example, agreeing_is_containing }
 import ./pool { Pool }
 
 internal type Status = undecided | confirmed | eliminated
@@ -39,6 +39,9 @@ internal type Evidence {
   internal readonly accepted: List<Example>,
   internal readonly causes: List<Cause>,
   internal readonly unnarrowed: List<Refusal>,
+
+  // Every earlier refusal, even one that has been dropped or handed over.
+  internal readonly refused_earlier: ProofOnly<List<Example>> = proof_only([]),
 }
   claim @statuses.size == @candidates.size
   claim every candidate in @candidates { candidate.has_variables() }
@@ -69,6 +72,11 @@ internal type Evidence {
   }
   claim every cause in @causes { has_no_repeats(cause.explanations) }
 
+  // An unnarrowed refusal has some values, and contains no other refusal.
+  claim are_distinct_refusals(@unnarrowed)
+  claim every refusal in @unnarrowed { @refused_earlier.has(refusal.example) }
+  claim every refusal in @unnarrowed { is_unrefused(refusal.example, @causes) }
+
   // A confirmed candidate is a known rule, or the only explanation of some refusal.
   claim every id in @known { id < @statuses.size and @statuses[id] == :confirmed }
   claim every id, status in @statuses {
@@ -83,6 +91,10 @@ internal fn Evidence.new(
 ) -> Evidence {
   proved require every candidate in candidates { candidate.has_variables() }
   proved require every id in known { id < candidates.size }
+
+  claim identical(result.candidates, old candidates) and result.known == old known
+  claim result.refused_earlier.size == 0
+  claim result.accepted.is_empty() and result.causes.is_empty() and result.unnarrowed.is_empty()
 
   var statuses = List.filled(candidates.size, Status.undecided)
   for id in known { statuses[id] = :confirmed }
@@ -136,6 +148,37 @@ internal spec fn is_unrefused(example: Example, causes: [Cause]) -> Bool {
   not causes.any(cause => example.contains(cause.example))
 }
 
+// Whether an example contains none of these refusals.
+internal spec fn avoids(example: Example, refusals: [Refusal]) -> Bool {
+  opaque
+
+  every refusal in refusals { not example.contains(refusal.example) }
+}
+
+// Whether none of them contains it either.
+internal spec fn is_apart_from(example: Example, refusals: [Refusal]) -> Bool {
+  avoids(example, refusals) and every refusal in refusals { not refusal.example.contains(example) }
+}
+
+internal spec fn are_distinct_refusals(refusals: [Refusal]) -> Bool {
+  opaque
+
+  (every refusal in refusals {
+    refusal.example.shows_just(refusal.positions) and refusal.example.shows_something()
+  })
+    and every i, whole in refusals {
+      every j, part in refusals { i == j or not whole.example.contains(part.example) }
+    }
+}
+
+// Whether an example is kept as a refusal, narrowed or not.
+internal spec fn Evidence.keeps(self, refused: Example) -> Bool {
+  opaque
+
+  @causes.any(cause => cause.example == refused)
+    or @unnarrowed.any(refusal => refusal.example == refused)
+}
+
 // Whether an example's values at these positions have been accepted together. No values at all
 // can't break a rule, so they count as accepted.
 internal fn Evidence.has_accepted(self, example: Example, positions: [Size]) -> Bool {
@@ -148,6 +191,7 @@ internal fn Evidence.accept(edit self, example: Example) {
   proved require @obeys_known(example)
 
   claim @accepted == old @accepted + [example]
+  claim @has_same_start(old self) and @unnarrowed == old @unnarrowed
   claim @cause_examples() == (old self).cause_examples()
   claim every at, cause in old @causes { @causes[at].positions == cause.positions }
   claim identical(@candidates, old @candidates)
@@ -172,6 +216,15 @@ internal fn Evidence.accept(edit self, example: Example) {
 internal fn Evidence.add_cause(edit self, example: Example, is_given: Bool = false) {
   proved require is_narrowed(example, example.shown(), @accepted)
   proved require example.shows_something() and is_unrefused(example, @causes)
+  proved require is_apart_from(example, @unnarrowed)
+
+  claim identical(self, Evidence { ..old self, causes: @causes })
+  claim @causes.last() is some(cause)
+    and cause.example == example
+    and @causes == old @causes + [cause]
+  claim every refused: Example {
+    @keeps(refused) == ((old self).keeps(refused) or refused == example)
+  }
 
   explanations = @broken_by(example)
   @causes.push(Cause { example, positions: example.shown(), explanations, is_given })
@@ -179,6 +232,27 @@ internal fn Evidence.add_cause(edit self, example: Example, is_given: Bool = fal
 
 // Records an earlier refusal. Where one contains another, only the smaller is kept.
 internal fn Evidence.add_refusal(edit self, example: Example) {
+  proved require @causes.is_empty() and example.shows_something()
+
+  claim identical(self, Evidence {
+    ..old self,
+    unnarrowed: @unnarrowed,
+    refused_earlier: @refused_earlier,
+  })
+
+  claim @refused_earlier == old @refused_earlier + [example]
+  claim every kept in @unnarrowed { kept.example == example or (old @unnarrowed).has(kept) }
+  claim every whole: Example {
+    avoids(whole, @unnarrowed) == (avoids(whole, old @unnarrowed) and not whole.contains(example))
+  }
+
+  prove every refusal in @unnarrowed {
+    refusal.is_part_of(example) == example.contains(refusal.example)
+  } by {
+    agreeing_is_containing(refusal.example, refusal.positions)
+  }
+
+  @refused_earlier = proof_only(@refused_earlier + [example])
   if @unnarrowed.any(refusal => refusal.is_part_of(example)) { return }
 
   @drop_refusals_containing(example)
@@ -186,12 +260,31 @@ internal fn Evidence.add_refusal(edit self, example: Example) {
 }
 
 internal fn Evidence.drop_refusals_containing(edit self, part: Example) {
+  claim identical(self, Evidence { ..old self, unnarrowed: @unnarrowed })
+  claim every refusal: Refusal {
+    @unnarrowed.has(refusal)
+      == ((old @unnarrowed).has(refusal) and not refusal.example.contains(part))
+  }
+
   positions = part.shown()
+  proof agreeing_is_containing(part, positions)
   @unnarrowed.retain(refusal => not refusal.example.agrees_with(part, positions))
 }
 
 // Hands over an earlier refusal, to be narrowed.
-internal fn Evidence.take_refusal(edit self, at: Size) -> Example { @unnarrowed.remove(at).example }
+internal fn Evidence.take_refusal(edit self, at: Size) -> Example {
+  claim identical(self, Evidence { ..old self, unnarrowed: @unnarrowed })
+  claim result == (old @unnarrowed)[at].example
+    and @unnarrowed.all(kept => (old @unnarrowed).has(kept))
+  claim result.shows_something()
+    and is_unrefused(result, @causes)
+    and is_apart_from(result, @unnarrowed)
+  claim every refused: Example {
+    (old self).keeps(refused) == (@keeps(refused) or refused == result)
+  }
+
+  @unnarrowed.remove(at).example
+}
 
 internal fn Evidence.confirm(edit self, id: Size) {
   require @causes.any(cause => cause.is_only_explained_by(id))
@@ -242,7 +335,7 @@ spec fn has_no_repeats(ids: [Size]) -> Bool {
 // Whether this keeps every cause and every confirmed constraint that `earlier` had.
 internal spec fn Evidence.builds_on(self, earlier: Evidence) -> Bool {
   identical(@candidates, earlier.candidates)
-    and @known == earlier.known
+    and @has_same_start(earlier)
     and @causes.size >= earlier.causes.size
     and (every at, cause in earlier.causes {
       @causes[at].example == cause.example and @causes[at].positions == cause.positions
@@ -252,8 +345,17 @@ internal spec fn Evidence.builds_on(self, earlier: Evidence) -> Bool {
 
 // Whether all that has happened since `earlier` is that some candidates were confirmed.
 internal spec fn Evidence.has_same_answers(self, earlier: Evidence) -> Bool {
+  @has_same_findings(earlier) and identical(@unnarrowed, earlier.unnarrowed)
+}
+
+internal spec fn Evidence.has_same_start(self, other: Evidence) -> Bool {
+  @known == other.known and @refused_earlier == other.refused_earlier
+}
+
+// Whether no example has been accepted since `earlier`, and no cause has been found.
+internal spec fn Evidence.has_same_findings(self, earlier: Evidence) -> Bool {
   identical(@candidates, earlier.candidates)
-    and @known == earlier.known
+    and @has_same_start(earlier)
     and identical(@accepted, earlier.accepted)
     and identical(@causes, earlier.causes)
     and every id, status in earlier.statuses { status == :undecided or @statuses[id] == status }
@@ -278,8 +380,8 @@ internal spec fn Evidence.only_confirms_checked(
 }
 
 // Whether a candidate has been broken in as many causes as were wanted, or else each way to break
-// it contains a cause, breaks another confirmed constraint, or is bound to be refused for fewer of
-// its values.
+// it contains a cause or an earlier refusal, breaks another confirmed constraint, or is bound to be
+// refused for fewer of its values.
 internal spec fn Evidence.is_double_checked(self, pool: Pool, id: Size, wanted: Int) -> Bool {
   opaque
 
@@ -294,9 +396,11 @@ internal spec fn Evidence.is_double_checked(self, pool: Pool, id: Size, wanted: 
 internal spec fn Evidence.is_off_limits(self, example: Example, id: Size) -> Bool {
   opaque
 
-  @causes.any(cause => example.contains(cause.example)) or any other, candidate in @candidates {
-    other != id and @statuses[other] == :confirmed and candidate.forbids(example)
-  }
+  @causes.any(cause => example.contains(cause.example))
+    or @refused_earlier.any(refused => example.contains(refused))
+    or any other, candidate in @candidates {
+      other != id and @statuses[other] == :confirmed and candidate.forbids(example)
+    }
 }
 
 // Whether an example breaks every explanation of a cause that has fewer than this many variables.

@@ -107,3 +107,24 @@ internal spec fn Example.shows_just(self, positions: [Size]) -> Bool {
 pub spec fn Example.contains(self, part: Example) -> Bool {
   every position, value in part.values { value is none or value == @at(position) }
 }
+
+// The example that gives each of these variables the value that's listed beside its name, if any.
+internal spec fn Example.named(variables: List<Variable>, listed: [(Text, Int)]) -> Example {
+  Example {
+    variables: Frozen.of(variables),
+    values: variables.map(variable => value_named(variable.name, listed)),
+  }
+}
+
+internal spec fn value_named(name: Text, listed: [(Text, Int)]) -> Int? {
+  at = listed.find_where(entry => entry.0 == name) else return none
+  listed[at].1
+}
+
+internal proof fn agreeing_is_containing(part: Example, positions: [Size]) {
+  require part.shows_just(positions)
+
+  claim every whole: Example {
+    whole.contains(part) == every position in positions { whole.at(position) == part.at(position) }
+  }
+}

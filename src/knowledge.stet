@@ -1,7 +1,7 @@
 // What an interview may begin with, and why it may be refused.
 import ./constraint { Constraint }
 import ./example { Example }
-import ./history { Answered }
+import ./history { Answer, Answered }
 import ./pool { Pool, PoolError }
 
 pub data Knowledge {
@@ -10,6 +10,35 @@ pub data Knowledge {
 
   // These count just as the interview's own do. A report's `history` is such a list.
   answers: List<Answered> = [],
+}
+
+// Whether an earlier answer was about just this example of a pool's, going by the names.
+pub spec fn Knowledge.says(self, pool: Pool, example: Example, answer: Answer) -> Bool {
+  opaque
+
+  is_among(@answers, pool, example, answer)
+}
+
+spec fn is_among(answers: [Answered], pool: Pool, example: Example, answer: Answer) -> Bool {
+  answers.any(
+    each => each.answer == answer and Example.named(pool.variables, each.values) == example
+  )
+}
+
+// Whether a candidate is one of the known rules, or says the same as one.
+pub spec fn Knowledge.has_rule(self, candidate: Constraint) -> Bool {
+  opaque
+
+  @rules.any(rule => rule.is_like(candidate))
+}
+
+// Whether an example obeys each known rule, as the pool keeps it.
+pub spec fn Knowledge.is_obeyed_by(self, example: Example) -> Bool {
+  opaque
+
+  every rule in @rules {
+    any kept: Constraint { rule.is_like(kept) and not kept.forbids(example) }
+  }
 }
 
 // Where an earlier answer is in its list. The first is at 1.
@@ -41,14 +70,26 @@ KnowledgeError is Shown {
   }
 }
 
-// Makes each known rule a candidate, and returns their ids.
+// Makes each known rule a candidate, and returns each one's id.
 internal fn add_rules(edit pool: Pool, rules: [Constraint]) -> List<Size> fails KnowledgeError {
-  var ids = Set<Size>()
-  for rule in rules {
-    ids.add(pool.include(rule) catch why { fail :bad_rule(rule, why) })
+  claim pool.only_adds(old pool, rules)
+  claim if succeeds {
+    result.size == rules.size and every at, id in result {
+      id < pool.candidates.size and rules[at].is_like(pool.candidates[id])
+    }
   }
 
-  ids.keys()
+  var ids = List<Size>()
+  for done, rule in rules {
+    invariant pool.only_adds(old pool, rules)
+    invariant ids.size == done and every at, id in ids {
+      id < pool.candidates.size and rules[at].is_like(pool.candidates[id])
+    }
+
+    ids.push(pool.include(rule) catch why { fail :bad_rule(rule, why) })
+  }
+
+  ids
 }
 
 // The earlier answers as a pool's own examples, each with the place where it first came.
@@ -57,17 +98,45 @@ internal data Earlier {
   refused: Map<Example, Place> = Map(),
 }
 
-// The known rules have to be on the pool's variables.
-internal fn read_answers(pool: Pool, given: Knowledge) -> Earlier fails KnowledgeError {
+internal spec fn Earlier.is_sound(self, pool: Pool, known: [Size]) -> Bool {
+  (every example, _ in @accepted {
+    every id in known {
+      id < pool.candidates.size and not pool.candidates[id].forbids(example)
+    }
+  })
+    and every example, _ in @refused {
+      example.shows_something() and example.variables == pool.variables
+    }
+}
+
+// `known` has each known rule's id in the pool.
+internal fn read_answers(pool: Pool, given: Knowledge, known: [Size]) -> Earlier
+    fails KnowledgeError {
+  claim if succeeds {
+    every example: Example {
+      result.accepted.has(example) == given.says(pool, example, :accept)
+        and result.refused.has(example) == given.says(pool, example, :refuse)
+    }
+  }
+
+  claim if succeeds { result.is_sound(pool, known) }
+
   blank = Example.blank(pool.variables)
   var earlier = Earlier {}
   for at, answered in given.answers {
+    invariant earlier.is_sound(pool, known)
+    invariant every example: Example {
+      earlier.accepted.has(example) == is_among(given.answers[..at], pool, example, :accept)
+        and earlier.refused.has(example) == is_among(given.answers[..at], pool, example, :refuse)
+    }
+
     place = at + 1
     example = fill_in(copy blank, pool, answered.values, place)
     if answered.answer == :refuse {
       _ = earlier.refused.get_or_insert(example, place)
-    } else if given.rules.first_where(rule => rule.is_broken_by_own(example)) is some(rule) {
-      fail :broken_rule(place, rule)
+    } else if known.find_where(id => pool.candidates[id].is_broken_by_own(example))
+        is some(broken) {
+      fail :broken_rule(place, given.rules[broken])
     } else {
       _ = earlier.accepted.get_or_insert(example, place)
     }
@@ -85,8 +154,18 @@ internal fn read_answers(pool: Pool, given: Knowledge) -> Earlier fails Knowledg
 
 fn fill_in(take example: Example, pool: Pool, values: [(Text, Int)], place: Place) -> Example
     fails KnowledgeError {
+  proved require example == Example.blank(pool.variables)
+
+  claim if succeeds { result == Example.named(pool.variables, values) }
+  claim if succeeds {
+    result.shows_something() and result.variables == pool.variables
+  }
+
   if values.is_empty() { fail :empty_answer(place) }
-  for (name, value) in values {
+  for done, (name, value) in values {
+    invariant example == Example.named(pool.variables, values[..done])
+    invariant done == 0 or example.shows_something()
+
     position = pool.position_of(name) else fail :unknown_name(place, name)
     if example.at(position) is not none { fail :repeated_name(place, name) }
     if not pool.domains[position].has(value) { fail :undeclared_value(place, name, value) }

@@ -1,6 +1,11 @@
 // A session with the expert, one question at a time.
-import ./backlog { collect_causes, next_to_narrow }
-import ./evidence { Evidence, is_singled_out, is_unrefused }
+import ./backlog {
+  answer_leaves_aside, collect_causes, collecting_keeps_apart, confirming_leaves_aside,
+  is_each_set_aside, is_set_aside, next_to_narrow, question_avoids_backlog, question_leaves_aside,
+  unexpected_may_be_asked, will_stay_aside,
+}
+import ./constraint { breaks_any }
+import ./evidence { Evidence, avoids, is_apart_from, is_singled_out, is_unrefused }
 import ./example { Example }
 import ./gaps { closing_lasts, spares_closed }
 import ./history { Answer, Answered }
@@ -9,7 +14,7 @@ import ./narrowing
 import ./options { Options }
 import ./planner { Planner, counting_finds_new_gaps, double_checks_last, predictions_last }
 import ./pool { Pool }
-import ./report { Report, summarize }
+import ./report { Report, gap_examples, summarize }
 
 pub type Learner {
   pub readonly question: Example?,  // This is none once there's nothing left to ask.
@@ -37,6 +42,17 @@ pub type Learner {
     question.shows_something() and is_unrefused(question, @evidence.causes)
   }
 
+  // Nor does it contain a refusal that hasn't been narrowed.
+  claim if @question is some(question) { avoids(question, @evidence.unnarrowed) }
+  claim if @narrowing is some(refused) { is_apart_from(refused, @evidence.unnarrowed) }
+  claim every refusal in @evidence.unnarrowed { refusal.example.variables == @pool.variables }
+
+  // Those are only left alone while they're set aside.
+  claim if @narrowing is none { is_each_set_aside(@evidence, @planner.options.gap_limit) }
+  claim if @are_all_set_aside and (@narrowing else @question) is some(open) {
+    will_stay_aside(@evidence, open, @planner.options.gap_limit)
+  }
+
   // Variables that have had their share of gaps get no new values, except to finish narrowing.
   claim if @question is some(question) and @narrowing is none {
     spares_closed(@evidence, question, @planner.options.gap_limit)
@@ -49,13 +65,16 @@ pub type Learner {
   claim if @question is none { @planner.is_finished(@evidence) }
 
   // A refusal is followed by questions about its parts.
-  claim if @narrowing is some(refused) { @question is some(part) and refused.contains(part) }
+  claim if @narrowing is some(refused) {
+    @question is some(part) and refused.contains(part) and not part.contains(refused)
+  }
   claim if @narrowing is some(refused) { @evidence.may_ask(refused) }
 
 pub fn Learner.new(take pool: Pool, options: Options = Options {}) -> Learner {
   claim identical(result.evidence.candidates, old pool.candidates)
   claim result.evidence.accepted.is_empty() and result.evidence.causes.is_empty()
-  claim result.narrowing is none
+  claim result.evidence.known.is_empty() and result.evidence.unnarrowed.is_empty()
+  claim result.narrowing is none and result.history.is_empty()
   claim result.was_made_from(pool, options)
 
   begin(pool, Evidence.new(pool.candidates), [], options)
@@ -64,13 +83,107 @@ pub fn Learner.new(take pool: Pool, options: Options = Options {}) -> Learner {
 // Begins a session with what's already known.
 pub fn Learner.new_from(take pool: Pool, given: Knowledge, options: Options = Options {}) -> Learner
     fails KnowledgeError {
+  claim if succeeds { result.pool.only_adds(old pool, given.rules) }
+  claim if succeeds {
+    result.planner.options == options and result.history == given.answers
+  }
+
+  claim if succeeds { result.knows_just(given) }
+
+  // It has just the earlier answers, except that a refusal makes way for a refused part of it.
+  claim if succeeds {
+    every example: Example {
+      result.acceptances().has(example) == given.says(old pool, example, :accept)
+    }
+  }
+
+  claim if succeeds {
+    every refused: Example {
+      if result.keeps(refused) { given.says(old pool, refused, :refuse) }
+    }
+  }
+
+  claim if succeeds {
+    every refused: Example {
+      if given.says(old pool, refused, :refuse) { result.keeps_part_of(refused) }
+    }
+  }
+
+  claim if succeeds {
+    every refused in result.evidence.refused_earlier { given.says(old pool, refused, :refuse) }
+  }
+
+  // Only a known rule is confirmed without its double checks.
+  claim if succeeds {
+    every id, status in result.evidence.statuses {
+      if status == :confirmed and not result.evidence.known.has(id) {
+        result.evidence.is_double_checked(result.pool, id, options.refusals_to_confirm)
+      }
+    }
+  }
+
   known = add_rules(edit pool, given.rules)
-  earlier = read_answers(pool, given)
-  var evidence = Evidence.new(pool.candidates, known)
-  for example, _ in earlier.accepted { evidence.accept(example) }
-  for example, _ in earlier.refused { evidence.add_refusal(example) }
-  collect_causes(edit evidence, latest: none)
+  earlier = read_answers(pool, given, known)
+  evidence =
+    evidence_from(pool, Set.of(known).keys(), earlier.accepted.keys(), earlier.refused.keys())
   begin(pool, evidence, given.answers, options)
+}
+
+fn evidence_from(pool: Pool, known: [Size], accepted: [Example], refused: [Example]) -> Evidence {
+  proved require every id in known {
+    id < pool.candidates.size and not accepted.any(example => pool.candidates[id].forbids(example))
+  }
+
+  proved require every example in refused { example.shows_something() }
+
+  claim identical(result.candidates, pool.candidates)
+    and result.known == known
+    and result.accepted == accepted
+    and result.refused_earlier == refused
+  claim every id, status in result.statuses {
+    if status == :confirmed { known.has(id) }
+  }
+
+  claim every example: Example {
+    if result.keeps(example) { refused.has(example) }
+  }
+
+  claim every example in refused {
+    any part: Example { result.keeps(part) and example.contains(part) }
+  }
+
+  var evidence = Evidence.new(pool.candidates, known)
+  for done, example in accepted {
+    invariant identical(evidence.candidates, pool.candidates) and evidence.known == known
+    invariant evidence.refused_earlier.size == 0
+    invariant evidence.accepted == accepted[..done]
+      and evidence.causes.is_empty()
+      and evidence.unnarrowed.is_empty()
+    invariant every id, status in evidence.statuses {
+      if status == :confirmed { known.has(id) }
+    }
+
+    evidence.accept(example)
+  }
+
+  spec before = evidence
+  for done, example in refused {
+    invariant identical(evidence.candidates, pool.candidates) and evidence.known == known
+    invariant evidence.accepted == accepted and evidence.causes.is_empty()
+    invariant evidence.statuses == before.statuses and evidence.refused_earlier == refused[..done]
+    invariant every kept in evidence.unnarrowed { refused.has(kept.example) }
+    invariant every each in refused[..done] { not avoids(each, evidence.unnarrowed) }
+
+    evidence.add_refusal(example)
+  }
+
+  prove every example: Example {
+    if evidence.keeps(example) { refused.has(example) }
+  }
+
+  prove every kept in evidence.unnarrowed { evidence.keeps(kept.example) }
+  collect_causes(edit evidence, latest: none)
+  evidence
 }
 
 fn begin(
@@ -79,9 +192,24 @@ fn begin(
   take history: List<Answered>,
   options: Options,
 ) -> Learner {
+  proved require identical(evidence.candidates, pool.candidates)
+  proved require every refusal in evidence.unnarrowed {
+    refusal.example.variables == pool.variables
+  }
+
+  claim result.was_made_from(old pool, options) and result.history == old history
+  claim result.evidence.has_same_findings(old evidence)
+  claim result.evidence.only_confirms_checked(old evidence, old pool, options.refusals_to_confirm)
+  claim every refused: Example { result.keeps(refused) == (old evidence).keeps(refused) }
+  claim if (old evidence).unnarrowed.is_empty() {
+    result.evidence.unnarrowed.is_empty() and result.narrowing is none
+  }
+
   var planner = Planner.new(pool.candidates.size, options)
   planner.catch_up(pool, edit evidence)
+  spec caught_up = evidence
   Step { question, refused } = move_on(pool, edit evidence, edit planner, are_all_set_aside: false)
+  proof double_checks_last(pool, caught_up, evidence, options.refusals_to_confirm)
   Learner {
     question,
     evidence,
@@ -104,14 +232,68 @@ fn move_on(
   edit planner: Planner,
   are_all_set_aside: Bool,
 ) -> Step {
-  if not are_all_set_aside
-      and next_to_narrow(pool, evidence, planner.options.gap_limit) is some(at) {
+  proved require planner.is_right(pool, evidence)
+  proved require every refusal in evidence.unnarrowed {
+    refusal.example.variables == pool.variables
+  }
+
+  proved require if are_all_set_aside { is_each_set_aside(evidence, planner.options.gap_limit) }
+
+  claim planner.is_right(pool, evidence) and planner.options == old planner.options
+  claim evidence.has_same_findings(old evidence)
+  claim evidence.only_confirms_checked(old evidence, pool, planner.options.refusals_to_confirm)
+  claim every refusal in evidence.unnarrowed { (old evidence.unnarrowed).has(refusal) }
+  claim every refused: Example {
+    (old evidence).keeps(refused) == (evidence.keeps(refused) or result.refused == refused)
+  }
+
+  claim if result.question is some(question) {
+    evidence.may_ask(question)
+      and question.variables == pool.variables
+      and avoids(question, evidence.unnarrowed)
+  } else {
+    planner.is_finished(evidence)
+  }
+
+  // Narrowing never begins on a refusal that's set aside, and only those are passed over.
+  claim if result.refused is some(refused) {
+    not is_set_aside(old evidence, refused, planner.options.gap_limit)
+      and (old evidence.unnarrowed).any(refusal => refusal.example == refused)
+      and evidence.may_ask(refused)
+      and is_apart_from(refused, evidence.unnarrowed)
+      and result.question is some(part)
+      and refused.contains(part)
+      and not part.contains(refused)
+  } else {
+    is_each_set_aside(evidence, planner.options.gap_limit)
+  }
+
+  claim if result.refused is none and result.question is some(question) {
+    spares_closed(evidence, question, planner.options.gap_limit)
+      and will_stay_aside(evidence, question, planner.options.gap_limit)
+  }
+
+  spec before = evidence
+  gap_limit = planner.options.gap_limit
+  if not are_all_set_aside and next_to_narrow(evidence, gap_limit) is some(at) {
     refused = evidence.take_refusal(at)
     part = narrowing.next_part(evidence, refused) else panic("one that's narrowed is a cause")
+    proof unexpected_may_be_asked(before, refused)
+    proof double_checks_last(pool, before, evidence, planner.options.refusals_to_confirm)
+    proof predictions_last(pool, before, evidence)
     return Step { question: part, refused }
   }
 
-  Step { question: planner.next_question(pool, edit evidence), refused: none }
+  question = planner.next_question(pool, edit evidence)
+  proof confirming_leaves_aside(before, evidence, gap_limit)
+  proof if question is some(asked) {
+    question_leaves_aside(evidence, asked, gap_limit)
+    if not avoids(asked, evidence.unnarrowed) {
+      question_avoids_backlog(evidence, asked, gap_limit)
+    }
+  }
+
+  Step { question, refused: none }
 }
 
 // Records the expert's answer to `question`, and chooses the next one.
@@ -127,13 +309,17 @@ pub fn Learner.answer(edit self, answer: Answer) {
   claim old @question is some(asked) and @history == old @history + [Answered.of(asked, answer)]
 
   // A refusal is kept, and only makes way for a part of it that's refused too.
-  claim old @question is some(asked)
-    and @refusals()
+  claim @evidence.builds_on(old @evidence)
+  claim old @question is some(asked) and every refused: Example {
+    @keeps(refused)
       == if answer == :accept {
-        (old self).refusals()
+        (old self).keeps(refused)
       } else {
-        (old @evidence).cause_examples() + [asked]
+        refused == asked
+          or (old @evidence.causes).any(cause => cause.example == refused)
+          or ((old self).keeps(refused) and not refused.contains(asked))
       }
+  }
 
   // What's eliminated or confirmed stays that way.
   claim every id, status in old @evidence.statuses {
@@ -145,6 +331,8 @@ pub fn Learner.answer(edit self, answer: Answer) {
 
   spec before = @evidence
   asked = @question.take() else panic("there's a question to answer")
+  spec open = @narrowing else asked
+  spec latest = asked
   @history.push(Answered.of(asked, answer))
   match answer {
     :accept => {
@@ -156,12 +344,27 @@ pub fn Learner.answer(edit self, answer: Answer) {
         @are_all_set_aside = false
       }
 
+      spec accepted = @evidence
+      prove every refused: Example { accepted.keeps(refused) == before.keeps(refused) }
       collect_causes(edit @evidence, latest: asked)
+      proof if @narrowing is some(refused) { collecting_keeps_apart(accepted, @evidence, refused) }
     }
     :refuse => {
       @evidence.drop_refusals_containing(asked)
+      prove every refused: Example {
+        @evidence.keeps(refused)
+          == (before.causes.any(cause => cause.example == refused)
+            or (before.keeps(refused) and not refused.contains(asked)))
+      }
+
       @narrowing = asked
     }
+  }
+
+  prove @evidence.builds_on(before)
+  prove if @narrowing is some(refused) { @evidence.obeys_confirmed(refused) }
+  prove if @narrowing is some(refused) {
+    @evidence.may_ask(refused) and is_apart_from(refused, @evidence.unnarrowed)
   }
 
   if @narrowing is some(refused) {
@@ -178,6 +381,10 @@ pub fn Learner.answer(edit self, answer: Answer) {
     predictions_last(@pool, before, @evidence)
   }
 
+  proof if @are_all_set_aside {
+    answer_leaves_aside(before, @evidence, open, latest, @planner.options.gap_limit)
+  }
+
   if @question is none {
     Step { question, refused } = move_on(@pool, edit @evidence, edit @planner, @are_all_set_aside)
     @are_all_set_aside = refused is none
@@ -191,7 +398,9 @@ pub fn Learner.report(self) -> Report {
   claim result.history == @history
   claim every candidate in result.indistinguishable { @evidence.cannot_settle(@pool, candidate) }
 
-  // A refusal that no remaining candidate explains is a gap.
+  // A refusal that no remaining candidate explains is a gap, and nothing else is.
+  claim every gap in result.gaps { @keeps(gap) and @evidence.cannot_explain(gap) }
+  claim gap_examples(@evidence.causes).is_prefix_of(result.gaps)
   claim every refused in @refusals() {
     if @evidence.cannot_explain(refused) { result.gaps.has(refused) }
   }
@@ -231,9 +440,37 @@ pub spec fn Learner.was_made_from(self, pool: Pool, options: Options) -> Bool {
   identical(@pool, pool) and @planner.options == options
 }
 
+// The pool that it was made from, with the known rules among its candidates.
+pub spec fn Learner.whole_pool(self) -> Pool { @pool }
+
+pub spec fn Learner.answers(self) -> [Answered] { @history }
+
 pub spec fn Learner.acceptances(self) -> [Example] { @evidence.accepted }
+
+// Whether its known rules are just those that were given.
+pub spec fn Learner.knows_just(self, given: Knowledge) -> Bool {
+  (every id in @evidence.known { given.has_rule(@evidence.candidates[id]) })
+    and every rule in given.rules {
+      @evidence.known.any(id => rule.is_like(@evidence.candidates[id]))
+    }
+}
+
+// Whether an example is one of `refusals()`.
+pub spec fn Learner.keeps(self, refused: Example) -> Bool {
+  @evidence.keeps(refused) or @narrowing == refused
+}
+
+pub spec fn Learner.keeps_part_of(self, refused: Example) -> Bool {
+  opaque
+
+  any part: Example { @keeps(part) and refused.contains(part) }
+}
 
 // The refused examples that the report is drawn from.
 pub spec fn Learner.refusals(self) -> [Example] {
-  @evidence.cause_examples() + if @narrowing is some(refused) { [refused] } else { [] }
+  claim every refused: Example { result.has(refused) == @keeps(refused) }
+
+  @evidence.cause_examples()
+    + @evidence.unnarrowed.map(refusal => refusal.example)
+    + if @narrowing is some(refused) { [refused] } else { [] }
 }

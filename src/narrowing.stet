@@ -9,20 +9,33 @@ import ./example { Example }
 // Returns the next part to ask about, or none if every part has been accepted.
 internal fn next_part(evidence: Evidence, refused: Example) -> Example? {
   claim if result is some(part) {
-    refused.contains(part) and part.variables == refused.variables
+    refused.contains(part) and not part.contains(refused) and part.variables == refused.variables
   }
 
   claim if result is some(part) and evidence.may_ask(refused) { evidence.may_ask(part) }
   claim if result is none { is_narrowed(refused, refused.shown(), evidence.accepted) }
 
   positions = try (halve_candidates(evidence, refused) else halve_variables(evidence, refused))
+  proof some_value_is_left_out(refused, refused.shown(), positions)
   refused.only(positions)
+}
+
+proof fn some_value_is_left_out(refused: Example, shown: [Size], positions: [Size]) {
+  require refused.shows_just(shown) and positions.size < shown.size
+
+  claim any position: Size { refused.shows(position) and not positions.has(position) }
+
+  if shown.all(position => positions.has(position)) {
+    pigeonhole(shown, position => position, positions)
+  }
 }
 
 // Chooses variables that break about half of the candidates that could be to blame. Returns none
 // if no part of the example breaks one.
 fn halve_candidates(evidence: Evidence, refused: Example) -> List<Size>? {
-  claim if result is some(positions) { is_shown_scope(positions, refused) }
+  claim if result is some(positions) {
+    is_shown_scope(positions, refused) and positions.size < refused.shown().size
+  }
 
   shown_count = refused.shown().size
   var scopes = evidence.broken_by(refused).map(id => evidence.candidates[id].scope())
@@ -40,7 +53,7 @@ fn halve_candidates(evidence: Evidence, refused: Example) -> List<Size>? {
   var ranks = Map<Size, Size>(), lengths = List<Size>()
   for scope in scopes {
     invariant every position, _ in ranks { refused.shows(position) }
-    invariant every each in lengths { each > 0 }
+    invariant every each in lengths { 0 < each < shown_count }
 
     var length: Size = 0
     for at, position in scope {
@@ -65,7 +78,9 @@ spec fn is_shown_scope(scope: [Size], example: Example) -> Bool {
 // none if the example is known to be accepted without any one of them.
 fn halve_variables(evidence: Evidence, refused: Example) -> List<Size>? {
   claim if result is none { is_narrowed(refused, refused.shown(), evidence.accepted) }
-  claim if result is some(positions) { is_shown_scope(positions, refused) }
+  claim if result is some(positions) {
+    is_shown_scope(positions, refused) and positions.size < refused.shown().size
+  }
 
   shown = refused.shown()
   var needed = List<Size>(), doubtful = List<Size>()

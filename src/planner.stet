@@ -3,7 +3,7 @@ part proofs/planner
 
 import random { Rng }
 import ./constraint { Constraint }
-import ./evidence { Cause, Evidence, is_singled_out }
+import ./evidence { Cause, Evidence, avoids, is_singled_out }
 import ./example { Example }
 import ./gaps {
   are_of_causes, closed_sets_have_gaps, closed_within, is_anything_closed, only_sets_within_matter,
@@ -12,7 +12,7 @@ import ./gaps {
 import ./options { Options }
 import ./pool { Pool }
 import ./search {
-  Novelty, find_breaking, is_any_large, is_ruled_out_by, is_sought, is_worth_asking,
+  Novelty, find_breaking, is_any_large, is_ruled_out_by, is_sought, is_worth_asking, respects_given,
 }
 import ./widening { widen }
 
@@ -92,6 +92,7 @@ spec fn Planner.may_ask(self, pool: Pool, evidence: Evidence, example: Example) 
   evidence.may_ask(example)
     and example.variables == pool.variables
     and spares_closed(evidence, example, @options.gap_limit)
+    and (is_worth_asking(evidence, example, :unpredicted) or avoids(example, evidence.unnarrowed))
 }
 
 // Whether a candidate has been asked about as far as it can be.
@@ -158,13 +159,42 @@ fn Planner.change_holds(edit self, was: Hold, now: Hold) {
 // Confirms each candidate that earlier answers have left no question about. Confirming one can take
 // away another's last double checks, so this goes on until nothing changes, whatever their order.
 internal fn Planner.catch_up(edit self, pool: Pool, edit evidence: Evidence) {
-  while @confirm_unasked(pool, edit evidence) {}
+  proved require @is_right(pool, evidence)
+
+  claim @is_right(pool, evidence) and @options == old @options
+  claim evidence.only_confirms_checked(old evidence, pool, @options.refusals_to_confirm)
+  claim evidence.has_same_answers(old evidence)
+
+  loop {
+    invariant @is_right(pool, evidence) and @options == old @options
+    invariant evidence.only_confirms_checked(old evidence, pool, @options.refusals_to_confirm)
+    invariant evidence.has_same_answers(old evidence)
+
+    spec before = evidence
+    has_confirmed = @confirm_unasked(pool, edit evidence)
+    proof double_checks_last(pool, before, evidence, @options.refusals_to_confirm)
+    if not has_confirmed { return }
+  }
 }
 
 // Goes through the suspects once, and returns whether any was confirmed.
 fn Planner.confirm_unasked(edit self, pool: Pool, edit evidence: Evidence) -> Bool {
+  proved require @is_right(pool, evidence)
+
+  claim @is_right(pool, evidence) and @options == old @options
+  claim evidence.only_confirms_checked(old evidence, pool, @options.refusals_to_confirm)
+  claim evidence.has_same_answers(old evidence)
+
+  suspects = in_checking_order(evidence, find_suspects(evidence))
   var has_confirmed = false, widest_allowed = Int.max_value()
-  for id, suspicion in in_checking_order(evidence, find_suspects(evidence)) {
+  for id, suspicion in suspects {
+    invariant @is_right(pool, evidence) and @options == old @options
+    invariant evidence.only_confirms_checked(old evidence, pool, @options.refusals_to_confirm)
+    invariant evidence.has_same_answers(old evidence)
+    invariant every suspect, _ in suspects {
+      if _rest.has(suspect) { evidence.statuses.get(suspect) == :undecided }
+    }
+
     // A double check trusts what's known about fewer variables, so it waits for their questions.
     width = evidence.candidates[id].scope().size
     if width > widest_allowed { break }
@@ -173,8 +203,12 @@ fn Planner.confirm_unasked(edit self, pool: Pool, edit evidence: Evidence) -> Bo
         or @double_check(pool, evidence, id, suspicion.refusals) is not none {
       widest_allowed = width
     } else if suspicion.is_only_explanation and @is_done_with(id) {
-      // allow(slow-guard): It runs once for each confirmed candidate, and costs less than a question.
+      spec before = evidence
+
+      // allow(slow-guard): It runs once for each confirmed candidate.
       evidence.confirm(id)
+      proof double_checks_last(pool, before, evidence, @options.refusals_to_confirm)
+      proof predictions_last(pool, before, evidence)
       has_confirmed = true
     }
   }

@@ -29,6 +29,10 @@ pub type Pool {
   claim every candidate in @candidates { candidate.has_variables() }
   claim every candidate in @candidates { candidate.is_about(@variables) }
   claim @domains.size == @variables.size and @domains.all(values => not values.is_empty())
+  claim every name, position in @positions_by_name {
+    position < @variables.size and @variables[position].name == name
+  }
+  claim every position, variable in @variables { @positions_by_name.get(variable.name) == position }
   claim every _, alike in @ids_by_text { alike.all(id => id < @candidates.size) }
 
 pub fn Pool.new() -> Pool {
@@ -71,8 +75,7 @@ pub fn Pool.add(edit self, candidate: Constraint) fails PoolError {
 // Does the same, and returns where the candidate or its twin is among the candidates.
 internal fn Pool.include(edit self, candidate: Constraint) -> Size fails PoolError {
   claim if succeeds {
-    @candidates.get(result) is some(kept)
-      and (kept == candidate or candidate.means_the_same_as(kept))
+    result < @candidates.size and candidate.is_like(@candidates[result])
   }
 
   claim identical(@candidates, old @candidates)
@@ -107,6 +110,20 @@ pub fn Pool.add_pairs(edit self, variables: [Variable], relations: [Relation]) f
 }
 
 internal fn Pool.position_of(self, name: Str) -> Size? { @positions_by_name.get(name) }
+
+// Whether this is the `earlier` pool, with perhaps some of these rules after its candidates.
+pub spec fn Pool.only_adds(self, earlier: Pool, rules: [Constraint]) -> Bool {
+  @variables == earlier.variables
+    and @domains == earlier.domains
+    and @candidates.size >= earlier.candidates.size
+    and every id, candidate in @candidates {
+      if id < earlier.candidates.size {
+        identical(candidate, earlier.candidates[id])
+      } else {
+        candidate.is_one_of(rules)
+      }
+    }
+}
 
 // Whether each value that an example shows is one of those that its variable was declared with.
 pub spec fn Pool.allows(self, example: Example) -> Bool {

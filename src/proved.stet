@@ -3,6 +3,8 @@ import ./constraint { Constraint, breaks_any, whole_breaks_what_part_does }
 import ./evidence { Cause, Evidence }
 import ./example { Example }
 import ./gaps { gap_count, is_anything_closed }
+import ./history { Answer }
+import ./knowledge { Knowledge }
 import ./learner { Learner }
 import ./options { Options }
 import ./pool { Pool }
@@ -45,9 +47,33 @@ pub spec fn is_unexplained(refused: Example, declared: Pool, found: Report) -> B
   }
 }
 
-// Whether these rules are all candidates, and account for each answer so far.
+// Whether these rules are all listed, include the known ones, and account for each earlier answer.
+pub spec fn is_true_start(
+  given: Knowledge,
+  pool: Pool,
+  listed: [Constraint],
+  rules: [Constraint],
+) -> Bool {
+  rules.all(rule => rule.is_one_of(listed))
+    and (every candidate in listed {
+      if given.has_rule(candidate) { candidate.is_one_of(rules) }
+    })
+    and every example: Example {
+      not given.says(pool, example, if breaks_any(example, rules) { :accept } else { :refuse })
+    }
+}
+
+// Whether a question obeys each known rule, and contains no earlier refusal.
+pub spec fn is_new_to(given: Knowledge, pool: Pool, question: Example) -> Bool {
+  given.is_obeyed_by(question) and every refused: Example {
+    if given.says(pool, refused, :refuse) { not question.contains(refused) }
+  }
+}
+
+// Whether these rules are all candidates, include the known ones, and account for each answer.
 pub spec fn explain_answers(rules: [Constraint], learner: Learner) -> Bool {
   rules.all(rule => rule.is_one_of(learner.evidence.candidates))
+    and covers_known(rules, learner.evidence)
     and not learner.evidence.accepted.any(example => breaks_any(example, rules))
     and learner.refusals().all(example => breaks_any(example, rules))
 }
@@ -103,7 +129,74 @@ pub proof fn report_is_true(learner: Learner, rules: [Constraint]) {
     prove report.confirmed.all(listed => listed.is_one_of(rules))
     prove not report.eliminated.any(listed => listed.is_one_of(rules))
     prove report.alternatives.all(group => group.any(member => member.is_one_of(rules)))
+    prove if report.gaps.first() is some(gap) { learner.refusals().has(gap) }
     prove report.gaps.is_empty()
+  }
+}
+
+pub proof fn question_is_new(learner: Learner, given: Knowledge) {
+  require learner.knows_just(given)
+
+  claim if learner.question is some(question) {
+    given.is_obeyed_by(question) and every refused: Example {
+      if learner.keeps_part_of(refused) { not question.contains(refused) }
+    }
+  }
+}
+
+pub proof fn refusals_last(was: Learner, now: Learner, asked: Example, answer: Answer) {
+  require every refused: Example {
+    if was.keeps(refused) {
+      now.keeps(refused) or (answer == :refuse and refused.contains(asked))
+    }
+  }
+
+  require answer == :accept or now.keeps(asked)
+
+  claim every refused: Example {
+    if was.keeps_part_of(refused) { now.keeps_part_of(refused) }
+  }
+
+  claim answer == :accept or now.keeps_part_of(asked)
+}
+
+// The known rules are confirmed, so a refusal that breaks one is explained.
+pub proof fn known_rules_are_reported(learner: Learner, given: Knowledge, declared: Pool) {
+  require learner.knows_just(given) and learner.pool.only_adds(declared, given.rules)
+
+  claim if learner.report() returns report {
+    every rule in given.rules { report.confirmed.any(kept => rule.is_like(kept)) }
+  }
+
+  claim if learner.report() returns report {
+    every gap in report.gaps {
+      learner.keeps(gap)
+        and is_unexplained(gap, declared, report)
+        and not breaks_any(gap, report.confirmed)
+    }
+  }
+
+  claim if learner.report() returns report {
+    every refused: Example {
+      if is_unexplained(refused, declared, report) and not breaks_any(refused, given.rules) {
+        is_unexplained(refused, learner.pool, report)
+      }
+    }
+  }
+}
+
+pub proof fn acceptances_eliminate(learner: Learner, declared: Pool, rules: [Constraint]) {
+  require learner.pool.only_adds(declared, rules)
+
+  claim if learner.report() returns report {
+    every candidate in declared.candidates {
+      candidate.is_one_of(report.eliminated)
+        == learner.acceptances().any(example => candidate.forbids(example))
+    }
+  }
+
+  prove every id, candidate in declared.candidates {
+    identical(candidate, learner.evidence.candidates[id])
   }
 }
 
@@ -137,8 +230,17 @@ pub proof fn only_a_limit_leaves_undecided(learner: Learner, pool: Pool, options
         <= report.gaps.count(gap => gap.shows_just(cause.positions))
     } by {
       each_gap_is_counted(causes, cause.positions)
+      more_gaps_count_more(gap_examples(causes), report.gaps, cause.positions)
     }
   }
+}
+
+proof fn more_gaps_count_more(first: [Example], all: [Example], positions: [Size]) {
+  require first.is_prefix_of(all)
+
+  claim first.count(gap => gap.shows_just(positions)) <= all.count(gap => gap.shows_just(positions))
+
+  prove all == first + all[first.size..]
 }
 
 proof fn each_gap_is_counted(causes: [Cause], positions: [Size]) {
@@ -168,6 +270,10 @@ pub proof fn final_model_is_exact(learner: Learner, rules: [Constraint]) {
   }
 }
 
+spec fn covers_known(rules: [Constraint], evidence: Evidence) -> Bool {
+  every id in evidence.known { evidence.candidates[id].is_one_of(rules) }
+}
+
 spec fn covers_causes(rules: [Constraint], evidence: Evidence) -> Bool {
   every cause in evidence.causes {
     cause.explanations.any(id => evidence.candidates[id].is_one_of(rules))
@@ -193,6 +299,7 @@ proof fn one_cover_implies_another(
   require evidence.is_complete(pool)
     and all_remain(broken, evidence)
     and covers_causes(cover, evidence)
+    and covers_known(cover, evidence)
 
   claim every example: Example {
     if pool.allows(example) and breaks_any(example, broken) { breaks_any(example, cover) }
@@ -238,6 +345,7 @@ proof fn only_a_rule_is_confirmed(evidence: Evidence, rules: [Constraint], id: S
   require every example in evidence.accepted { not breaks_any(example, rules) }
   require every cause in evidence.causes { breaks_any(cause.example, rules) }
   require id < evidence.statuses.size and evidence.statuses[id] == :confirmed
+  require covers_known(rules, evidence)
 
   claim evidence.candidates[id].is_one_of(rules)
 

@@ -91,16 +91,26 @@ internal fn summarize(
   }
 
   proof each_has_one_verdict(evidence.candidates, evidence.statuses, finished)
+  proof eliminated_are_broken(evidence.candidates, evidence.statuses, evidence.accepted, finished)
   confirmed = with_verdict(evidence, finished, :confirmed)
   groups = unconfirmed_explanations(evidence)
+  alternatives = groups.map(group => look_up(evidence, group))
+  picked = look_up(evidence, one_from_each(groups))
+  prove every at, group in groups {
+    every id in group { evidence.candidates[id].is_one_of(alternatives[at]) }
+  }
+
+  prove every rule in picked { alternatives.any(group => rule.is_one_of(group)) }
+  prove every example in evidence.accepted { not breaks_any(example, confirmed) }
+  prove every example in evidence.accepted { not breaks_any(example, picked) }
   Report {
     confirmed,
     eliminated: with_verdict(evidence, finished, :eliminated),
     indistinguishable: with_verdict(evidence, finished, :indistinguishable),
     undecided: with_verdict(evidence, finished, :undecided),
     gaps: gaps(evidence, narrowing),
-    alternatives: groups.map(group => look_up(evidence, group)),
-    model: confirmed + look_up(evidence, one_from_each(groups)),
+    alternatives,
+    model: confirmed + picked,
     history,
   }
 }
@@ -168,16 +178,22 @@ internal spec fn gap_examples(causes: [Cause]) -> [Example] {
 }
 
 fn gaps(evidence: Evidence, narrowing: Example?) -> List<Example> {
-  claim if narrowing is none { result == gap_examples(evidence.causes) }
+  claim gap_examples(evidence.causes).is_prefix_of(result)
+  claim if narrowing is none and evidence.unnarrowed.is_empty() {
+    result == gap_examples(evidence.causes)
+  }
 
   // The gaps are just the refusals that no remaining candidate explains.
   claim every gap in result {
-    evidence.cannot_explain(gap)
-      and (narrowing == gap or evidence.causes.any(cause => cause.example == gap))
+    evidence.cannot_explain(gap) and (narrowing == gap or evidence.keeps(gap))
   }
 
   claim every cause in evidence.causes {
     if evidence.cannot_explain(cause.example) { result.has(cause.example) }
+  }
+
+  claim every refusal in evidence.unnarrowed {
+    if evidence.cannot_explain(refusal.example) { result.has(refusal.example) }
   }
 
   claim if narrowing is some(refused) and evidence.cannot_explain(refused) { result.has(refused) }
@@ -191,17 +207,19 @@ fn gaps(evidence: Evidence, narrowing: Example?) -> List<Example> {
   var found = evidence.causes.filter(cause => cause.is_gap()).map(cause => cause.example)
 
   // A caller may stop before a refusal has been narrowed, and still has to hear of it.
-  if narrowing is some(refused) {
-    explanations = evidence.broken_by(refused)
-    proof no_explanations_means_unexplained(evidence, explanations, refused)
-    if explanations.is_empty() { found.push(refused) }
-  }
+  if narrowing is some(refused) and has_no_explanation(evidence, refused) { found.push(refused) }
 
-  for refusal in evidence.unnarrowed {
-    if evidence.broken_by(refusal.example).is_empty() { found.push(refusal.example) }
-  }
+  found + evidence.unnarrowed
+    .filter(refusal => has_no_explanation(evidence, refusal.example))
+    .map(refusal => refusal.example)
+}
 
-  found
+fn has_no_explanation(evidence: Evidence, refused: Example) -> Bool {
+  claim result == evidence.cannot_explain(refused)
+
+  explanations = evidence.broken_by(refused)
+  proof no_explanations_means_unexplained(evidence, explanations, refused)
+  explanations.is_empty()
 }
 
 spec fn is_ambiguous(evidence: Evidence, cause: Cause) -> Bool {

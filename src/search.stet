@@ -7,9 +7,10 @@ part proofs/search
 import random { Rng }
 import ./constraint {
   Constraint, breaking_shows_each_variable, only_its_variables_matter, some_variable_is_mentioned,
+  whole_breaks_what_part_does,
 }
-import ./evidence { Cause, Evidence, Refusal, explanation_spans_cause }
-import ./example { Example }
+import ./evidence { Cause, Evidence, Refusal, avoids, explanation_spans_cause }
+import ./example { Example, agreeing_is_containing }
 import ./gaps { are_of_causes, blank_spares, has_no_new_values, spares, still_spares }
 import ./pool { Pool }
 
@@ -67,6 +68,14 @@ internal spec fn is_worth_asking(evidence: Evidence, example: Example, novelty: 
   every cause in evidence.causes { not is_ruled_out_by(evidence, cause, example, novelty) }
 }
 
+// Whether nothing else that the caller gave rules it out.
+internal spec fn respects_given(evidence: Evidence, example: Example, novelty: Novelty) -> Bool {
+  opaque
+
+  evidence.obeys_known(example)
+    and (novelty is :unpredicted or avoids(example, evidence.unnarrowed))
+}
+
 // Whether the search for a way to break a candidate may return this example.
 internal spec fn is_sought(
   pool: Pool,
@@ -81,7 +90,7 @@ internal spec fn is_sought(
     and id < evidence.candidates.size
     and evidence.candidates[id].forbids(example)
     and is_worth_asking(evidence, example, novelty)
-    and evidence.obeys_known(example)
+    and respects_given(evidence, example, novelty)
 }
 
 internal type Outcome = found(Example) | nothing | gave_up
@@ -143,6 +152,11 @@ fn Level.admits(
   novelty: Novelty,
   edit work: Int,
 ) -> Bool {
+  claim result
+    == (@passes_given(evidence, example)
+      and (every cause in @causes { not is_ruled_out_by(evidence, cause, example, novelty) })
+      and every positions in @closed { evidence.has_accepted(example, positions) })
+
   if evidence.is_any_broken(@known, example) {
     work += @costs[0]
     return false
@@ -176,6 +190,7 @@ internal fn find_breaking(
     is_worth_asking(evidence, found, novelty) and evidence.may_ask(found)
   }
 
+  claim if result is :found(found) { respects_given(evidence, found, novelty) }
   claim if result is :found(found) { evidence.candidates[id].forbids(found) }
   claim if result is :found(found) { found.variables == pool.variables }
   claim if result is :found(found) {
@@ -199,6 +214,7 @@ internal fn find_breaking(
   spec scope = candidate.scope()
   spec var passed = example  // This is the latest example that no cause ruled out.
   proof blank_is_worth_asking(evidence, example, novelty)
+  proof blank_respects_given(evidence, example, novelty)
   proof blank_spares(evidence, example, closed)
 
   // At first, everything is still ahead.
@@ -213,10 +229,15 @@ internal fn find_breaking(
   while depth >= 0 {
     invariant -1 <= depth and (depth < scope.size or depth == 0)
     invariant are_levels_for(levels, scope, pool, evidence, closed)
+    invariant every each in levels {
+      tests_given(each.known, each.refusals, each.position, scope, evidence, novelty)
+    }
+
     invariant has_reached(example, levels, scope, depth)
 
     // Only the latest value can have made the example unfit to ask about.
     invariant is_worth_asking(evidence, passed, novelty) and spares(evidence, passed, closed)
+    invariant respects_given(evidence, passed, novelty)
     invariant if 0 <= depth < scope.size { example.differs_only_at(passed, scope[depth]) }
 
     // Nothing that could be returned has been passed over.
@@ -234,6 +255,7 @@ internal fn find_breaking(
     if value is none {
       proof stays_worth_asking(evidence, passed, example, level.position, novelty)
       proof still_spares(evidence, passed, example, level.position, closed)
+      proof part_respects_given(evidence, passed, example, novelty)
       spec passed = example
       level.tried = 0
       prove every sought: Example {
@@ -250,13 +272,14 @@ internal fn find_breaking(
 
     if may_give_up and work / reads_per_combination >= limit { return :gave_up }
 
+    proof level_tests_given(evidence, level, scope, passed, example, novelty)
     level.tried += 1
     is_obeyed = is_last and not candidate.is_broken_by_own(example)
     work += 1 + (if is_last { width } else { 0 })
     if is_obeyed or not level.admits(evidence, example, novelty, edit work) {
       prove (is_last and not candidate.forbids(example))
         or not is_worth_asking(evidence, example, novelty)
-        or not evidence.obeys_known(example)
+        or not respects_given(evidence, example, novelty)
         or not closed.is_empty()
       prove every sought: Example {
         if closed.is_empty() and is_sought(pool, evidence, id, novelty, sought) {
@@ -306,6 +329,9 @@ fn levels_for(
 ) -> List<Level> {
   claim are_levels_for(result, scope, pool, evidence, closed)
     and result.all(level => level.tried == 0)
+  claim every level in result {
+    tests_given(level.known, level.refusals, level.position, scope, evidence, novelty)
+  }
 
   scope.map(position => {
     known = known_ending_at(position, scope, evidence)
@@ -342,10 +368,16 @@ fn cost_of(cause: Cause) -> Int { cause.positions.size * (1 + cause.explanations
 
 // Returns the known rules whose variables are all in `scope`, and whose last is at `position`.
 fn known_ending_at(position: Size, scope: [Size], evidence: Evidence) -> List<Size> {
-  evidence.known.filter(id => {
-    own = evidence.candidates[id].scope()
-    own.last() == position and own.all(other => scope.has(other))
-  })
+  claim are_known_ending_at(result, position, scope, evidence)
+
+  evidence.known.filter(id => ends_at(evidence.candidates[id], position, scope))
+}
+
+fn ends_at(rule: Constraint, position: Size, scope: [Size]) -> Bool {
+  claim if is_completed_at(rule, position, scope) { result }
+
+  own = rule.scope()
+  own.last() == position and own.all(other => scope.has(other))
 }
 
 // Returns the causes whose variables are all in `scope`, and whose last is at `position`.
@@ -363,6 +395,8 @@ fn refusals_ending_at(
   evidence: Evidence,
   novelty: Novelty,
 ) -> List<Refusal> {
+  claim are_refusals_ending_at(result, position, scope, evidence, novelty)
+
   if novelty is :unpredicted { return [] }
   evidence.unnarrowed.filter(
     refusal => refusal.positions.last() == position

@@ -3,6 +3,7 @@
 // This is greedy, and never backtracks. It leaves out a variable that has no value that fits, which
 // may cost more questions, but loses nothing that could be learned.
 import random { Rng }
+import ./constraint { only_its_variables_matter }
 import ./evidence { Cause, Evidence }
 import ./example { Example }
 import ./gaps { adds_no_new_values, has_no_new_values, still_adds_no_new_values }
@@ -25,7 +26,9 @@ internal fn widen(
   edit rng: Rng,
 ) -> Example {
   proved require is_worth_asking(evidence, example, :unpredicted) and example.shows_something()
+  proved require evidence.obeys_known(example)
 
+  claim is_worth_asking(evidence, result, :unpredicted)
   claim evidence.may_ask(result) and result.variables == old example.variables
   claim adds_no_new_values(evidence, old example, result)
 
@@ -33,6 +36,7 @@ internal fn widen(
   for position, mentions in find_mentions(pool, evidence) {
     // No variable that's added takes away the example's chance of being accepted.
     invariant is_worth_asking(evidence, example, :unpredicted) and example.shows_something()
+    invariant evidence.obeys_known(example)
 
     // Nor does it complete a gap's variables with values that weren't accepted together.
     invariant adds_no_new_values(evidence, old example, example)
@@ -49,12 +53,14 @@ internal fn widen(
     for value in values {
       // `chosen` is the example with the best value so far.
       invariant is_worth_asking(evidence, chosen, :unpredicted) and chosen.shows_something()
+      invariant evidence.obeys_known(chosen)
 
       example.set(position, value)
       broken = mentions.candidates.count(id => evidence.candidates[id].is_broken_by_own(example))
       if broken > most_broken and has_a_chance(evidence, mentions, gap_scopes, example) {
         (best, most_broken) = (value, broken)
         proof stays_worth_asking(evidence, chosen, example, position, :unpredicted)
+        proof still_obeys_known(evidence, chosen, example, position)
         proof completed_scopes_suffice(evidence, gap_scopes, start, example, position)
         spec chosen = example
       }
@@ -62,6 +68,7 @@ internal fn widen(
 
     example.set(position, best)
     proof same_values_are_worth_asking(evidence, chosen, example, :unpredicted)
+    proof still_obeys_known(evidence, chosen, example, position)
     proof still_adds_no_new_values(evidence, old example, chosen, example, position)
     if best is not none { total_broken += most_broken }
   }
@@ -87,6 +94,12 @@ fn has_a_chance(
   claim if result {
     every scope in gap_scopes {
       has_no_new_values(evidence, example, scope) or scope.is_empty()
+    }
+  }
+
+  claim if result {
+    every id in evidence.known {
+      if mentions.known.has(id) { not evidence.candidates[id].forbids(example) }
     }
   }
 
@@ -151,6 +164,32 @@ proof fn completed_scopes_suffice(
   }
 }
 
+// After one variable changes, only the known rules that mention it need to be tested again.
+proof fn still_obeys_known(evidence: Evidence, was: Example, now: Example, changed: Size) {
+  require evidence.obeys_known(was) and now.differs_only_at(was, changed)
+  require now.at(changed) == was.at(changed) or every id in evidence.known {
+    if evidence.candidates[id].mentions(changed) { not evidence.candidates[id].forbids(now) }
+  }
+
+  claim evidence.obeys_known(now)
+
+  prove every id in evidence.known {
+    if evidence.candidates[id].forbids(now) { evidence.candidates[id].forbids(was) }
+  } by {
+    only_its_variables_matter(evidence.candidates[id], was, now)
+  }
+}
+
+spec fn lists_known(mentions: [Mentions], evidence: Evidence, ids: [Size]) -> Bool {
+  every position, listed in mentions {
+    every id in ids {
+      if id < evidence.candidates.size and evidence.candidates[id].mentions(position) {
+        listed.known.has(id)
+      }
+    }
+  }
+}
+
 // The result is indexed by a variable's position.
 fn find_mentions(pool: Pool, evidence: Evidence) -> List<Mentions> {
   claim every position, listed in result {
@@ -159,14 +198,26 @@ fn find_mentions(pool: Pool, evidence: Evidence) -> List<Mentions> {
     }
   }
 
+  claim lists_known(result, evidence, evidence.known)
+
   var mentions = List.filled(pool.variables.size, Mentions {})
   for id, candidate in evidence.candidates {
     if evidence.statuses[id] != :undecided { continue }
     for position in candidate.scope() { mentions[position].candidates.push(id) }
   }
 
-  for id in evidence.known {
-    for position in evidence.candidates[id].scope() { mentions[position].known.push(id) }
+  for done, id in evidence.known {
+    invariant lists_known(mentions, evidence, evidence.known[..done])
+
+    scope = evidence.candidates[id].scope()
+    for at, position in scope {
+      invariant lists_known(mentions, evidence, evidence.known[..done])
+      invariant every earlier in scope[..at] {
+        earlier < mentions.size and mentions[earlier].known.has(id)
+      }
+
+      mentions[position].known.push(id)
+    }
   }
 
   for at, cause in evidence.causes {

@@ -81,6 +81,17 @@ internal proof fn closing_lasts(was: Evidence, now: Evidence, gap_limit: Int) {
 
   claim if is_anything_closed(was, gap_limit) { is_anything_closed(now, gap_limit) }
 
+  gap_counts_grow(was, now)
+}
+
+internal proof fn gap_counts_grow(was: Evidence, now: Evidence) {
+  require now.builds_on(was)
+
+  claim every at, cause in was.causes {
+    (if cause.is_gap() { now.causes[at].is_gap() })
+      and gap_count(was.causes, cause.positions) <= gap_count(now.causes, cause.positions)
+  }
+
   prove every at, cause in was.causes {
     if cause.is_gap() { now.causes[at].is_gap() }
   } by {

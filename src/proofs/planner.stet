@@ -9,6 +9,12 @@ proof fn no_way_is_left(pool: Pool, evidence: Evidence, id: Size, wanted: Int) {
 
   claim evidence.is_double_checked(pool, id, wanted)
 
+  // A known rule is another confirmed constraint, and an unnarrowed refusal is an earlier one.
+  novelty = Novelty.unasked(evidence.candidates[id].scope().size)
+  prove every example: Example {
+    respects_given(evidence, example, novelty) or evidence.is_off_limits(example, id)
+  }
+
   prove every example: Example {
     if pool.allows(example) and evidence.candidates[id].forbids(example) {
       evidence.is_off_limits(example, id)

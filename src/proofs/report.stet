@@ -17,6 +17,26 @@ proof fn each_has_one_verdict(candidates: [Constraint], statuses: [Status], fini
   }
 }
 
+proof fn eliminated_are_broken(
+  candidates: [Constraint],
+  statuses: [Status],
+  accepted: [Example],
+  finished: Set<Size>,
+) {
+  require candidates.size <= statuses.size and every id, candidate in candidates {
+    (statuses[id] == :eliminated) == accepted.any(example => candidate.forbids(example))
+  }
+
+  claim identical(
+    having(candidates, statuses, finished, :eliminated),
+    candidates.filter(candidate => accepted.any(example => candidate.forbids(example))),
+  )
+
+  if candidates.size > 0 {
+    eliminated_are_broken(candidates[..candidates.size - 1], statuses, accepted, finished)
+  }
+}
+
 proof fn no_explanations_means_unexplained(
   evidence: Evidence,
   explanations: [Size],

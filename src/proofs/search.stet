@@ -2,13 +2,15 @@
 // nothing.
 part of search
 
-// A confirmed constraint is the only explanation of some cause, which rules out what breaks it.
+// A confirmed constraint is a known rule, or else the only explanation of some cause, which rules
+// out what breaks it.
 internal proof fn worth_asking_may_be_asked(
   evidence: Evidence,
   example: Example,
   novelty: Novelty,
 ) {
   require is_worth_asking(evidence, example, novelty) and example.shows_something()
+  require evidence.obeys_known(example)
 
   claim evidence.may_ask(example)
 
@@ -178,6 +180,139 @@ proof fn level_spares_enough(
   }
 }
 
+spec fn is_completed_at(rule: Constraint, latest: Size, scope: [Size]) -> Bool {
+  rule.mentions(latest) and every position: Size {
+    if rule.mentions(position) { scope.has(position) and position <= latest }
+  }
+}
+
+spec fn are_known_ending_at(
+  found: [Size],
+  position: Size,
+  scope: [Size],
+  evidence: Evidence,
+) -> Bool {
+  opaque
+
+  (every id in found { evidence.known.has(id) }) and every id in evidence.known {
+    if is_completed_at(evidence.candidates[id], position, scope) { found.has(id) }
+  }
+}
+
+spec fn are_refusals_ending_at(
+  found: [Refusal],
+  position: Size,
+  scope: [Size],
+  evidence: Evidence,
+  novelty: Novelty,
+) -> Bool {
+  opaque
+
+  if novelty is :unpredicted { return found.size == 0 }
+  (every refusal in found { evidence.unnarrowed.has(refusal) })
+    and every refusal in evidence.unnarrowed {
+      if refusal.positions.last() == position and refusal.positions.all(other => scope.has(other)) {
+        found.has(refusal)
+      }
+    }
+}
+
+spec fn tests_given(
+  known: [Size],
+  refusals: [Refusal],
+  position: Size,
+  scope: [Size],
+  evidence: Evidence,
+  novelty: Novelty,
+) -> Bool {
+  are_known_ending_at(known, position, scope, evidence)
+    and are_refusals_ending_at(refusals, position, scope, evidence, novelty)
+}
+
+spec fn Level.passes_given(self, evidence: Evidence, example: Example) -> Bool {
+  passes(@known, @refusals, evidence, example)
+}
+
+spec fn passes(known: [Size], refusals: [Refusal], evidence: Evidence, example: Example) -> Bool {
+  opaque
+
+  (not any id in known {
+    id < evidence.candidates.size and evidence.candidates[id].forbids(example)
+  }) and every refusal in refusals { not refusal.is_part_of(example) }
+}
+
+proof fn blank_respects_given(evidence: Evidence, blank: Example, novelty: Novelty) {
+  require every position: Size { not blank.shows(position) }
+
+  claim respects_given(evidence, blank, novelty)
+
+  prove every id in evidence.known {
+    if evidence.candidates[id].forbids(blank) { false }
+  } by {
+    some_variable_is_mentioned(evidence.candidates[id])
+    breaking_shows_each_variable(evidence.candidates[id], blank)
+  }
+}
+
+proof fn part_respects_given(evidence: Evidence, whole: Example, part: Example, novelty: Novelty) {
+  require respects_given(evidence, whole, novelty)
+  require every position: Size {
+    if part.shows(position) { whole.at(position) == part.at(position) }
+  }
+
+  claim respects_given(evidence, part, novelty)
+
+  prove whole.contains(part)
+  prove every id in evidence.known {
+    if evidence.candidates[id].forbids(part) { evidence.candidates[id].forbids(whole) }
+  } by {
+    whole_breaks_what_part_does(evidence.candidates[id], whole, part)
+  }
+}
+
+// A known rule or a refusal that the latest value has brought into play ends at its level.
+proof fn level_tests_given(
+  evidence: Evidence,
+  level: Level,
+  scope: [Size],
+  was: Example,
+  now: Example,
+  novelty: Novelty,
+) {
+  require tests_given(level.known, level.refusals, level.position, scope, evidence, novelty)
+  require respects_given(evidence, was, novelty) and now.differs_only_at(was, level.position)
+  require every position: Size {
+    if now.shows(position) { scope.has(position) and position <= level.position }
+  }
+
+  claim level.passes_given(evidence, now) == respects_given(evidence, now, novelty)
+
+  prove every id in evidence.known {
+    if evidence.candidates[id].forbids(now) { level.known.has(id) }
+  } by {
+    breaking_shows_each_variable(evidence.candidates[id], now)
+    if not evidence.candidates[id].mentions(level.position) {
+      only_its_variables_matter(evidence.candidates[id], was, now)
+    }
+  }
+
+  prove every refusal in evidence.unnarrowed {
+    refusal.is_part_of(now) == now.contains(refusal.example)
+  } by {
+    agreeing_is_containing(refusal.example, refusal.positions)
+  }
+
+  prove every refusal in evidence.unnarrowed {
+    if novelty is not :unpredicted and now.contains(refusal.example) { level.refusals.has(refusal) }
+  } by {
+    agreeing_is_containing(refusal.example, refusal.positions)
+    prove not was.contains(refusal.example)
+    prove refusal.positions.has(level.position)
+    prove every position in refusal.positions { now.shows(position) }
+    prove refusal.positions.last() == level.position
+  }
+}
+
 spec fn are_levels_for(
   levels: [Level],
   scope: [Size],
@@ -302,6 +437,7 @@ proof fn dead_end_is_not_sought(
 
   require (depth == scope.size - 1 and not evidence.candidates[id].forbids(dead_end))
     or not is_worth_asking(evidence, dead_end, novelty)
+    or not respects_given(evidence, dead_end, novelty)
 
   claim any at in 0..=depth { sought.at(scope[at]) != dead_end.at(scope[at]) }
 
@@ -314,6 +450,7 @@ proof fn dead_end_is_not_sought(
       only_cause_variables_matter(evidence, at, dead_end, sought, novelty)
     }
 
+    part_respects_given(evidence, sought, dead_end, novelty)
     only_its_variables_matter(evidence.candidates[id], sought, dead_end)
   }
 }

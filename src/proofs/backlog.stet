@@ -1,0 +1,191 @@
+// Why no question contains a refusal that's set aside, and why it stays aside until there's a new
+// gap.
+part of backlog
+
+proof fn predicted_is_not_worth_asking(evidence: Evidence, example: Example) {
+  claim evidence.predicts_refusal(example)
+    == not (evidence.obeys_known(example) and is_worth_asking(evidence, example, :unpredicted))
+
+  prove every cause in evidence.causes {
+    is_ruled_out_by(evidence, cause, example, :unpredicted)
+      == (example.contains(cause.example)
+        or (not cause.is_gap()
+          and cause.explanations.all(id => evidence.candidates[id].forbids(example))))
+  } by {
+    agreeing_is_containing(cause.example, cause.positions)
+  }
+}
+
+proof fn shown_sets_decide(
+  evidence: Evidence,
+  example: Example,
+  closed: [List<Size>],
+  shown: [Size],
+  gap_limit: Int,
+) {
+  require gap_limit >= 1 and example.shows_just(shown)
+  require are_closed_within(closed, evidence.causes, shown, gap_limit)
+
+  claim spares_closed(evidence, example, gap_limit)
+    == every positions in closed { evidence.has_accepted(example, positions) }
+
+  prove every positions in closed {
+    evidence.causes.any(cause => cause.is_gap() and cause.positions == positions)
+  }
+
+  prove every positions in closed {
+    evidence.has_accepted(example, positions) == has_no_new_values(evidence, example, positions)
+  }
+}
+
+// Whatever contains a refusal that's set aside would be set aside too.
+internal proof fn question_avoids_backlog(evidence: Evidence, question: Example, gap_limit: Int) {
+  require is_each_set_aside(evidence, gap_limit) and spares_closed(evidence, question, gap_limit)
+  require evidence.obeys_known(question) and is_worth_asking(evidence, question, :unpredicted)
+
+  claim avoids(question, evidence.unnarrowed)
+
+  predicted_is_not_worth_asking(evidence, question)
+  prove every refusal in evidence.unnarrowed {
+    if question.contains(refusal.example) { not is_set_aside(evidence, refusal.example, gap_limit) }
+  } by {
+    prove every rule in evidence.candidates {
+      if rule.forbids(refusal.example) { rule.forbids(question) }
+    } by {
+      whole_breaks_what_part_does(rule, question, refusal.example)
+    }
+
+    part_has_no_new_values(evidence, question, refusal.example)
+    prove not evidence.predicts_refusal(refusal.example)
+  }
+}
+
+proof fn part_has_no_new_values(evidence: Evidence, whole: Example, part: Example) {
+  require whole.contains(part)
+
+  claim every cause in evidence.causes {
+    if has_no_new_values(evidence, whole, cause.positions) {
+      has_no_new_values(evidence, part, cause.positions)
+    }
+  }
+}
+
+// Whether each unnarrowed refusal is set aside, for a reason that accepting a part of `open` can
+// only take away by making a new gap.
+internal spec fn will_stay_aside(evidence: Evidence, open: Example, gap_limit: Int) -> Bool {
+  opaque
+
+  every refusal in evidence.unnarrowed {
+    evidence.predicts_refusal(refusal.example)
+      or is_shut_out(evidence, refusal.example, open, gap_limit)
+  }
+}
+
+// Whether `refused` has new values for some closed set, and `open` doesn't.
+spec fn is_shut_out(evidence: Evidence, refused: Example, open: Example, gap_limit: Int) -> Bool {
+  opaque
+
+  any cause in evidence.causes {
+    cause.is_gap()
+      and gap_count(evidence.causes, cause.positions) >= gap_limit
+      and not has_no_new_values(evidence, refused, cause.positions)
+      and has_no_new_values(evidence, open, cause.positions)
+  }
+}
+
+internal proof fn question_leaves_aside(evidence: Evidence, question: Example, gap_limit: Int) {
+  require is_each_set_aside(evidence, gap_limit) and spares_closed(evidence, question, gap_limit)
+
+  claim will_stay_aside(evidence, question, gap_limit)
+}
+
+internal proof fn confirming_leaves_aside(was: Evidence, now: Evidence, gap_limit: Int) {
+  require is_each_set_aside(was, gap_limit) and now.has_same_answers(was)
+
+  claim is_each_set_aside(now, gap_limit)
+
+  prove every example: Example {
+    now.predicts_refusal(example) == was.predicts_refusal(example)
+  }
+
+  prove every example: Example {
+    spares_closed(now, example, gap_limit) == spares_closed(was, example, gap_limit)
+  }
+}
+
+internal proof fn answer_leaves_aside(
+  was: Evidence,
+  now: Evidence,
+  open: Example,
+  asked: Example,
+  gap_limit: Int,
+) {
+  require will_stay_aside(was, open, gap_limit) and open.contains(asked)
+  require now.builds_on(was) and now.has_no_new_gap(was)
+  require now.accepted == was.accepted or now.accepted == was.accepted + [asked]
+  require every refusal in now.unnarrowed { was.unnarrowed.has(refusal) }
+
+  claim will_stay_aside(now, open, gap_limit) and will_stay_aside(now, asked, gap_limit)
+  claim is_each_set_aside(now, gap_limit)
+
+  prove every refused: Example {
+    if was.predicts_refusal(refused) { now.predicts_refusal(refused) }
+  }
+
+  prove every refused: Example {
+    if is_shut_out(was, refused, open, gap_limit) {
+      is_shut_out(now, refused, open, gap_limit)
+        and is_shut_out(now, refused, asked, gap_limit)
+        and not spares_closed(now, refused, gap_limit)
+    }
+  } by {
+    stays_shut_out(was, now, refused, open, asked, gap_limit)
+    part_has_no_new_values(now, open, asked)
+  }
+}
+
+proof fn stays_shut_out(
+  was: Evidence,
+  now: Evidence,
+  refused: Example,
+  open: Example,
+  asked: Example,
+  gap_limit: Int,
+) {
+  require is_shut_out(was, refused, open, gap_limit) and open.contains(asked) and now.builds_on(was)
+  require now.accepted == was.accepted or now.accepted == was.accepted + [asked]
+
+  claim is_shut_out(now, refused, open, gap_limit)
+
+  gap_counts_grow(was, now)
+  prove every cause in was.causes {
+    if has_no_new_values(was, open, cause.positions) {
+      has_no_new_values(now, open, cause.positions)
+    }
+  }
+
+  prove every cause in was.causes {
+    if has_no_new_values(was, open, cause.positions)
+        and has_no_new_values(now, refused, cause.positions) {
+      has_no_new_values(was, refused, cause.positions)
+    }
+  }
+}
+
+internal proof fn unexpected_may_be_asked(evidence: Evidence, refused: Example) {
+  require not evidence.predicts_refusal(refused) and refused.shows_something()
+
+  claim evidence.may_ask(refused)
+
+  predicted_is_not_worth_asking(evidence, refused)
+  worth_asking_may_be_asked(evidence, refused, :unpredicted)
+}
+
+internal proof fn collecting_keeps_apart(was: Evidence, now: Evidence, refused: Example) {
+  require only_collects(was, now)
+  require is_unrefused(refused, was.causes) and is_apart_from(refused, was.unnarrowed)
+
+  claim is_unrefused(refused, now.causes) and is_apart_from(refused, now.unnarrowed)
+
+  prove every cause in now.causes { now.keeps(cause.example) and was.keeps(cause.example) }
+}
