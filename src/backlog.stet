@@ -4,14 +4,12 @@
 // aside*. No questions are spent on it, though the answers to others may happen to narrow it.
 part proofs/backlog
 
-import ./constraint { whole_breaks_what_part_does }
-import ./evidence { Evidence, Refusal, avoids, is_apart_from, is_narrowed, is_needed, is_unrefused }
-import ./example { Example, agreeing_is_containing }
+import ./evidence { Evidence, Refusal, avoids, is_apart_from, is_narrowed, is_unrefused }
+import ./example { Example }
 import ./gaps {
-  are_closed_within, closed_within, gap_count, gap_counts_grow, has_no_new_values, spares,
-  spares_closed,
+  are_closed_within, closed_within, gap_count, gap_counts_grow, has_no_new_values, spares_closed,
 }
-import ./search { is_ruled_out_by, is_worth_asking, rules_out, worth_asking_may_be_asked }
+import ./search { is_worth_asking, rules_out }
 
 internal spec fn is_set_aside(evidence: Evidence, refused: Example, gap_limit: Int) -> Bool {
   evidence.predicts_refusal(refused) or not spares_closed(evidence, refused, gap_limit)
@@ -43,7 +41,6 @@ internal fn next_to_narrow(evidence: Evidence, gap_limit: Int) -> Size? {
 fn is_expected(evidence: Evidence, refused: Example) -> Bool {
   claim result == evidence.predicts_refusal(refused)
 
-  proof predicted_is_not_worth_asking(evidence, refused)
   evidence.is_any_broken(evidence.known, refused)
     or evidence.causes.any(cause => rules_out(evidence, cause, refused, :unpredicted))
 }
@@ -66,8 +63,6 @@ internal fn collect_causes(edit evidence: Evidence, latest: Example?) {
 
   var at = 0
   while at < evidence.unnarrowed.size {
-    invariant only_collects(old evidence, evidence)
-
     refusal = evidence.unnarrowed[at]
     if (latest is not some(accepted) or misses_by_one(accepted, refusal))
         and needs_each_value(evidence, refusal.example) {

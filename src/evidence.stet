@@ -248,8 +248,6 @@ internal fn Evidence.add_refusal(edit self, example: Example) {
 
   prove every refusal in @unnarrowed {
     refusal.is_part_of(example) == example.contains(refusal.example)
-  } by {
-    agreeing_is_containing(refusal.example, refusal.positions)
   }
 
   @refused_earlier = proof_only(@refused_earlier + [example])

@@ -81,7 +81,6 @@ internal fn add_rules(edit pool: Pool, rules: [Constraint]) -> List<Size> fails 
 
   var ids = List<Size>()
   for done, rule in rules {
-    invariant pool.only_adds(old pool, rules)
     invariant ids.size == done and every at, id in ids {
       id < pool.candidates.size and rules[at].is_like(pool.candidates[id])
     }
@@ -164,7 +163,6 @@ fn fill_in(take example: Example, pool: Pool, values: [(Text, Int)], place: Plac
   if values.is_empty() { fail :empty_answer(place) }
   for done, (name, value) in values {
     invariant example == Example.named(pool.variables, values[..done])
-    invariant done == 0 or example.shows_something()
 
     position = pool.position_of(name) else fail :unknown_name(place, name)
     if example.at(position) is not none { fail :repeated_name(place, name) }

@@ -1,8 +1,8 @@
 // A session with the expert, one question at a time.
 import ./backlog {
   answer_leaves_aside, collect_causes, collecting_keeps_apart, confirming_leaves_aside,
-  is_each_set_aside, is_set_aside, next_to_narrow, question_avoids_backlog, question_leaves_aside,
-  unexpected_may_be_asked, will_stay_aside,
+  is_each_set_aside, is_set_aside, next_to_narrow, question_avoids_backlog, unexpected_may_be_asked,
+  will_stay_aside,
 }
 import ./constraint { breaks_any }
 import ./evidence { Evidence, avoids, is_apart_from, is_singled_out, is_unrefused }
@@ -153,25 +153,9 @@ fn evidence_from(pool: Pool, known: [Size], accepted: [Example], refused: [Examp
   }
 
   var evidence = Evidence.new(pool.candidates, known)
-  for done, example in accepted {
-    invariant identical(evidence.candidates, pool.candidates) and evidence.known == known
-    invariant evidence.refused_earlier.size == 0
-    invariant evidence.accepted == accepted[..done]
-      and evidence.causes.is_empty()
-      and evidence.unnarrowed.is_empty()
-    invariant every id, status in evidence.statuses {
-      if status == :confirmed { known.has(id) }
-    }
+  for example in accepted { evidence.accept(example) }
 
-    evidence.accept(example)
-  }
-
-  spec before = evidence
   for done, example in refused {
-    invariant identical(evidence.candidates, pool.candidates) and evidence.known == known
-    invariant evidence.accepted == accepted and evidence.causes.is_empty()
-    invariant evidence.statuses == before.statuses and evidence.refused_earlier == refused[..done]
-    invariant every kept in evidence.unnarrowed { refused.has(kept.example) }
     invariant every each in refused[..done] { not avoids(each, evidence.unnarrowed) }
 
     evidence.add_refusal(example)
@@ -279,15 +263,12 @@ fn move_on(
     refused = evidence.take_refusal(at)
     part = narrowing.next_part(evidence, refused) else panic("one that's narrowed is a cause")
     proof unexpected_may_be_asked(before, refused)
-    proof double_checks_last(pool, before, evidence, planner.options.refusals_to_confirm)
-    proof predictions_last(pool, before, evidence)
     return Step { question: part, refused }
   }
 
   question = planner.next_question(pool, edit evidence)
   proof confirming_leaves_aside(before, evidence, gap_limit)
   proof if question is some(asked) {
-    question_leaves_aside(evidence, asked, gap_limit)
     if not avoids(asked, evidence.unnarrowed) {
       question_avoids_backlog(evidence, asked, gap_limit)
     }

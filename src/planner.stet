@@ -4,7 +4,7 @@ part proofs/planner
 import random { Rng }
 import ./constraint { Constraint }
 import ./evidence { Cause, Evidence, avoids, is_singled_out }
-import ./example { Example }
+import ./example { Example, agreeing_is_containing }
 import ./gaps {
   are_of_causes, closed_sets_have_gaps, closed_within, is_anything_closed, only_sets_within_matter,
   spares, spares_closed,
@@ -166,10 +166,6 @@ internal fn Planner.catch_up(edit self, pool: Pool, edit evidence: Evidence) {
   claim evidence.has_same_answers(old evidence)
 
   loop {
-    invariant @is_right(pool, evidence) and @options == old @options
-    invariant evidence.only_confirms_checked(old evidence, pool, @options.refusals_to_confirm)
-    invariant evidence.has_same_answers(old evidence)
-
     spec before = evidence
     has_confirmed = @confirm_unasked(pool, edit evidence)
     proof double_checks_last(pool, before, evidence, @options.refusals_to_confirm)

@@ -114,10 +114,13 @@ pub proof fn report_is_true(learner: Learner, rules: [Constraint]) {
   claim if learner.report() returns report { is_true_of(report, rules) }
 
   prove every cause in learner.evidence.causes { breaks_any(cause.example, rules) }
+
+  // Some rule explains each refusal, so none is a gap, and an only explanation is that rule.
   prove every refused in learner.refusals() { not learner.evidence.cannot_explain(refused) } by {
     a_rule_explains(learner.evidence, rules, refused)
   }
 
+  // A known rule is one of the rules too.
   prove every id, status in learner.evidence.statuses {
     if status == :confirmed { learner.evidence.candidates[id].is_one_of(rules) }
   } by {
@@ -194,10 +197,6 @@ pub proof fn acceptances_eliminate(learner: Learner, declared: Pool, rules: [Con
         == learner.acceptances().any(example => candidate.forbids(example))
     }
   }
-
-  prove every id, candidate in declared.candidates {
-    identical(candidate, learner.evidence.candidates[id])
-  }
 }
 
 // Whatever explains a part of a refusal would explain the whole.
@@ -239,8 +238,6 @@ proof fn more_gaps_count_more(first: [Example], all: [Example], positions: [Size
   require first.is_prefix_of(all)
 
   claim first.count(gap => gap.shows_just(positions)) <= all.count(gap => gap.shows_just(positions))
-
-  prove all == first + all[first.size..]
 }
 
 proof fn each_gap_is_counted(causes: [Cause], positions: [Size]) {

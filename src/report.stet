@@ -218,7 +218,6 @@ fn has_no_explanation(evidence: Evidence, refused: Example) -> Bool {
   claim result == evidence.cannot_explain(refused)
 
   explanations = evidence.broken_by(refused)
-  proof no_explanations_means_unexplained(evidence, explanations, refused)
   explanations.is_empty()
 }
 

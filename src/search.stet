@@ -7,10 +7,9 @@ part proofs/search
 import random { Rng }
 import ./constraint {
   Constraint, breaking_shows_each_variable, only_its_variables_matter, some_variable_is_mentioned,
-  whole_breaks_what_part_does,
 }
 import ./evidence { Cause, Evidence, Refusal, avoids, explanation_spans_cause }
-import ./example { Example, agreeing_is_containing }
+import ./example { Example }
 import ./gaps { are_of_causes, blank_spares, has_no_new_values, spares, still_spares }
 import ./pool { Pool }
 

@@ -60,6 +60,8 @@ internal fn widen(
       if broken > most_broken and has_a_chance(evidence, mentions, gap_scopes, example) {
         (best, most_broken) = (value, broken)
         proof stays_worth_asking(evidence, chosen, example, position, :unpredicted)
+
+        // `has_a_chance` only tested the known rules on this variable.
         proof still_obeys_known(evidence, chosen, example, position)
         proof completed_scopes_suffice(evidence, gap_scopes, start, example, position)
         spec chosen = example
@@ -211,7 +213,6 @@ fn find_mentions(pool: Pool, evidence: Evidence) -> List<Mentions> {
 
     scope = evidence.candidates[id].scope()
     for at, position in scope {
-      invariant lists_known(mentions, evidence, evidence.known[..done])
       invariant every earlier in scope[..at] {
         earlier < mentions.size and mentions[earlier].known.has(id)
       }

@@ -5,15 +5,6 @@ part of backlog
 proof fn predicted_is_not_worth_asking(evidence: Evidence, example: Example) {
   claim evidence.predicts_refusal(example)
     == not (evidence.obeys_known(example) and is_worth_asking(evidence, example, :unpredicted))
-
-  prove every cause in evidence.causes {
-    is_ruled_out_by(evidence, cause, example, :unpredicted)
-      == (example.contains(cause.example)
-        or (not cause.is_gap()
-          and cause.explanations.all(id => evidence.candidates[id].forbids(example))))
-  } by {
-    agreeing_is_containing(cause.example, cause.positions)
-  }
 }
 
 proof fn shown_sets_decide(
@@ -28,10 +19,6 @@ proof fn shown_sets_decide(
 
   claim spares_closed(evidence, example, gap_limit)
     == every positions in closed { evidence.has_accepted(example, positions) }
-
-  prove every positions in closed {
-    evidence.causes.any(cause => cause.is_gap() and cause.positions == positions)
-  }
 
   prove every positions in closed {
     evidence.has_accepted(example, positions) == has_no_new_values(evidence, example, positions)
@@ -51,21 +38,6 @@ internal proof fn question_avoids_backlog(evidence: Evidence, question: Example,
   } by {
     prove every rule in evidence.candidates {
       if rule.forbids(refusal.example) { rule.forbids(question) }
-    } by {
-      whole_breaks_what_part_does(rule, question, refusal.example)
-    }
-
-    part_has_no_new_values(evidence, question, refusal.example)
-    prove not evidence.predicts_refusal(refusal.example)
-  }
-}
-
-proof fn part_has_no_new_values(evidence: Evidence, whole: Example, part: Example) {
-  require whole.contains(part)
-
-  claim every cause in evidence.causes {
-    if has_no_new_values(evidence, whole, cause.positions) {
-      has_no_new_values(evidence, part, cause.positions)
     }
   }
 }
@@ -93,24 +65,10 @@ spec fn is_shut_out(evidence: Evidence, refused: Example, open: Example, gap_lim
   }
 }
 
-internal proof fn question_leaves_aside(evidence: Evidence, question: Example, gap_limit: Int) {
-  require is_each_set_aside(evidence, gap_limit) and spares_closed(evidence, question, gap_limit)
-
-  claim will_stay_aside(evidence, question, gap_limit)
-}
-
 internal proof fn confirming_leaves_aside(was: Evidence, now: Evidence, gap_limit: Int) {
   require is_each_set_aside(was, gap_limit) and now.has_same_answers(was)
 
   claim is_each_set_aside(now, gap_limit)
-
-  prove every example: Example {
-    now.predicts_refusal(example) == was.predicts_refusal(example)
-  }
-
-  prove every example: Example {
-    spares_closed(now, example, gap_limit) == spares_closed(was, example, gap_limit)
-  }
 }
 
 internal proof fn answer_leaves_aside(
@@ -140,7 +98,6 @@ internal proof fn answer_leaves_aside(
     }
   } by {
     stays_shut_out(was, now, refused, open, asked, gap_limit)
-    part_has_no_new_values(now, open, asked)
   }
 }
 
@@ -158,27 +115,12 @@ proof fn stays_shut_out(
   claim is_shut_out(now, refused, open, gap_limit)
 
   gap_counts_grow(was, now)
-  prove every cause in was.causes {
-    if has_no_new_values(was, open, cause.positions) {
-      has_no_new_values(now, open, cause.positions)
-    }
-  }
-
-  prove every cause in was.causes {
-    if has_no_new_values(was, open, cause.positions)
-        and has_no_new_values(now, refused, cause.positions) {
-      has_no_new_values(was, refused, cause.positions)
-    }
-  }
 }
 
 internal proof fn unexpected_may_be_asked(evidence: Evidence, refused: Example) {
   require not evidence.predicts_refusal(refused) and refused.shows_something()
 
   claim evidence.may_ask(refused)
-
-  predicted_is_not_worth_asking(evidence, refused)
-  worth_asking_may_be_asked(evidence, refused, :unpredicted)
 }
 
 internal proof fn collecting_keeps_apart(was: Evidence, now: Evidence, refused: Example) {
@@ -186,6 +128,4 @@ internal proof fn collecting_keeps_apart(was: Evidence, now: Evidence, refused: 
   require is_unrefused(refused, was.causes) and is_apart_from(refused, was.unnarrowed)
 
   claim is_unrefused(refused, now.causes) and is_apart_from(refused, now.unnarrowed)
-
-  prove every cause in now.causes { now.keeps(cause.example) and was.keeps(cause.example) }
 }

@@ -10,16 +10,35 @@ proof fn no_way_is_left(pool: Pool, evidence: Evidence, id: Size, wanted: Int) {
   claim evidence.is_double_checked(pool, id, wanted)
 
   // A known rule is another confirmed constraint, and an unnarrowed refusal is an earlier one.
-  novelty = Novelty.unasked(evidence.candidates[id].scope().size)
+  width = evidence.candidates[id].scope().size
   prove every example: Example {
-    respects_given(evidence, example, novelty) or evidence.is_off_limits(example, id)
+    respects_given(evidence, example, :unasked(width)) or evidence.is_off_limits(example, id)
   }
 
+  // Any other way is ruled out by a cause.
   prove every example: Example {
-    if pool.allows(example) and evidence.candidates[id].forbids(example) {
-      evidence.is_off_limits(example, id)
-        or evidence.predicts_smaller_refusal(example, evidence.candidates[id].scope().size)
+    if not is_worth_asking(evidence, example, :unasked(width)) {
+      evidence.is_off_limits(example, id) or evidence.predicts_smaller_refusal(example, width)
     }
+  } by {
+    ruled_out_way_cannot_count(evidence, id, width, example)
+  }
+}
+
+proof fn ruled_out_way_cannot_count(evidence: Evidence, id: Size, width: Size, example: Example) {
+  require id < evidence.statuses.size and evidence.statuses[id] == :undecided
+  require not is_worth_asking(evidence, example, :unasked(width))
+
+  claim evidence.is_off_limits(example, id) or evidence.predicts_smaller_refusal(example, width)
+
+  // If a cause isn't trusted, its explanations are all confirmed, so look at the first.
+  prove every cause in evidence.causes {
+    if is_ruled_out_by(evidence, cause, example, :unasked(width)) {
+      evidence.is_off_limits(example, id) or evidence.predicts_smaller_refusal(example, width)
+    }
+  } by {
+    agreeing_is_containing(cause.example, cause.positions)
+    prove cause.is_gap() or cause.explanations.has(cause.explanations[0])
   }
 }
 

@@ -245,13 +245,6 @@ proof fn blank_respects_given(evidence: Evidence, blank: Example, novelty: Novel
   require every position: Size { not blank.shows(position) }
 
   claim respects_given(evidence, blank, novelty)
-
-  prove every id in evidence.known {
-    if evidence.candidates[id].forbids(blank) { false }
-  } by {
-    some_variable_is_mentioned(evidence.candidates[id])
-    breaking_shows_each_variable(evidence.candidates[id], blank)
-  }
 }
 
 proof fn part_respects_given(evidence: Evidence, whole: Example, part: Example, novelty: Novelty) {
@@ -262,11 +255,8 @@ proof fn part_respects_given(evidence: Evidence, whole: Example, part: Example, 
 
   claim respects_given(evidence, part, novelty)
 
-  prove whole.contains(part)
   prove every id in evidence.known {
     if evidence.candidates[id].forbids(part) { evidence.candidates[id].forbids(whole) }
-  } by {
-    whole_breaks_what_part_does(evidence.candidates[id], whole, part)
   }
 }
 
@@ -290,7 +280,6 @@ proof fn level_tests_given(
   prove every id in evidence.known {
     if evidence.candidates[id].forbids(now) { level.known.has(id) }
   } by {
-    breaking_shows_each_variable(evidence.candidates[id], now)
     if not evidence.candidates[id].mentions(level.position) {
       only_its_variables_matter(evidence.candidates[id], was, now)
     }
@@ -298,18 +287,6 @@ proof fn level_tests_given(
 
   prove every refusal in evidence.unnarrowed {
     refusal.is_part_of(now) == now.contains(refusal.example)
-  } by {
-    agreeing_is_containing(refusal.example, refusal.positions)
-  }
-
-  prove every refusal in evidence.unnarrowed {
-    if novelty is not :unpredicted and now.contains(refusal.example) { level.refusals.has(refusal) }
-  } by {
-    agreeing_is_containing(refusal.example, refusal.positions)
-    prove not was.contains(refusal.example)
-    prove refusal.positions.has(level.position)
-    prove every position in refusal.positions { now.shows(position) }
-    prove refusal.positions.last() == level.position
   }
 }
 
