@@ -69,5 +69,7 @@ pool also suppose that what was given is true.
   group is eliminated.
 - A way to break a candidate that's an unnarrowed refusal isn't one of its double checks, and can't
   be asked again. If only such ways are left, the candidate has had all the checks that it can.
+- `search_limit` binds an interview that starts again too, so rule 17 means that neither interview
+  reaches it. A search is only charged for the earlier answers' causes that it gets as far as.
 - A failure to begin names the first fault that's found, and counts the answers' places from 1.
 - Answering when there's no question is the caller's mistake, and panics.

@@ -31,7 +31,7 @@ fn main() {
 
 **An example may leave variables out.** The expert should refuse it only if the values that it shows already break a rule.
 
-To play the expert yourself, run `stet build demo/main.stet -o tmp/demo && tmp/demo`.
+To play the expert yourself, run `stet build demo/main.stet -o tmp/demo && tmp/demo`. Type `u` to take back your last answer.
 
 ## Candidates
 Values are Ints. A candidate that the pool already has is ignored.
@@ -45,26 +45,91 @@ Values are Ints. A candidate that the pool already has is ignored.
 ## The report
 | Field | What it lists |
 |-|-|
-| `confirmed` | Candidates that are the only explanation of some refusal. |
+| `confirmed` | Known rules, and candidates that are the only explanation of some refusal. |
 | `eliminated` | Candidates that an accepted example breaks. |
 | `indistinguishable` | Candidates that no question can settle. Above, "different" can't be broken without breaking "before". |
 | `undecided` | Candidates that a [limit](#the-two-limits) kept from being settled, or from getting their double checks. Before the questions end, it's all that isn't settled yet. |
 | `gaps` | Refused examples that no remaining candidate explains, so the pool lacks a rule. |
 | `alternatives` | Groups of unconfirmed candidates, of which at least one is a rule. If the pool also had `:not_after`, the expert above might mean "before", or both "different" and "not after". |
 | `model` | What to give a solver: the confirmed constraints, and one from each group. If anything is undecided, it may lack a rule or have a guess. |
+| `history` | Every answer, as names and values: the earlier ones as they were given, then the interview's own in order. |
 
 ## One question at a time
-`learn` runs a whole session. If answers arrive as events, or the expert may leave early, use `Learner.new(pool)`. Show its `question` until that's none, call `answer(:accept)` or `answer(:refuse)` for each, and call `report()` at any time, as the demo does. The same pool, options and answers always lead to the same questions, so you can resume a session or undo a slip by replaying its answers. Another version of this package may ask different ones, so save each question with its answer, and compare it when you replay.
+`learn` runs a whole session. If answers arrive as events, or the expert may leave early, use `Learner.new(pool)`. Show its `question` until that's none, call `answer(:accept)` or `answer(:refuse)` for each, and call `report()` at any time, as the demo does. The same pool, options and answers always lead to the same questions. Another version of this package may ask different ones, so to resume a session, save its `history`.
+
+## Starting from what's known
+`learn_from` and `Learner.new_from` take a `Knowledge { rules, answers }` after the pool. Either field may be left out.
+
+```stet
+import json { Json }
+import local/acquire { Answer, Answered, Example, Knowledge, Pool }
+
+data Saved { answers: List<Answered> }
+
+Saved is Json
+
+// This person wants the keynote in the morning, and the panel in the afternoon.
+fn expert(example: Example) -> Answer {
+  for (talk, hour) in example.entries() {
+    if talk.name == "keynote" and hour > 11 { return :refuse }
+    if talk.name == "panel" and hour < 12 { return :refuse }
+  }
+
+  :accept
+}
+
+fn main() {
+  var pool = Pool.new()
+  keynote = pool.add_variable("keynote", [9, 10, 11, 12, 13, 14])
+  panel = pool.add_variable("panel", [9, 10, 11, 12, 13, 14])
+  pool.add_pairs([keynote, panel], [:different, :before])
+  first = acquire.learn(pool, expert)
+  Console.print("{first.gaps.size} gaps")  // 6 gaps
+
+  // This text has only names, values and answers, and could go in a file.
+  saved = json.encode(Saved { answers: first.history })
+
+  // Later, the pool gains the two rules that it lacked, and lunch, whose rule is known.
+  pool.add(:single(keynote, :at_most(11)))
+  pool.add(:single(panel, :at_least(12)))
+  lunch = pool.add_variable("lunch", [11, 12, 13])
+  var answers = json.decode<Saved>(saved).answers
+  answers.push(Answered { values: [("lunch", 12), ("panel", 14)], answer: :accept })
+  given = Knowledge { rules: [:single(lunch, :exactly(12))], answers }
+
+  second = acquire.learn_from(pool, given, expert)
+  Console.print("{second.confirmed}")  // [keynote at most 11, panel at least 12, lunch exactly 12]
+  Console.print("{second.history.size - given.answers.size} new questions")  // 0 new questions
+}
+```
+
+**Known rules** are confirmed from the start, with no refusal or double check, and no question breaks one. One that isn't a candidate joins them, at the end. Repeats count once, as in a pool.
+
+**Earlier answers** count just as the interview's own do, and a repeated one counts once. Each is an `Answered`, which has an example as names and values, and may leave variables out. Variables are matched by name, so a `history` can begin an interview whose pool has other candidates, more variables, or another order. To withdraw a slip, leave that answer out, as the demo does. If the pool has every rule and neither interview reaches a limit, starting again from a finished one's history, with the same pool, known rules and options, asks nothing and sorts the candidates the same way.
+
+An earlier refusal is narrowed to its cause, and only then counts toward double checks and `gap_limit`. No questions are spent on one that contains a smaller refusal, that breaks a confirmed constraint or a whole group of alternatives, or that gives new values to variables that have had their share of gaps. So a second fault in a bad schedule may go unnoticed. If no remaining candidate explains it, it's listed as a gap as it stands, or a part of it is.
+
+**The interview doesn't begin** if what was given is at fault. It fails with a `KnowledgeError`, which prints as a sentence. An answer's `place` counts from 1.
+
+| Failure | What's wrong |
+|-|-|
+| `:bad_rule(rule, why)` | A known rule has no variables, or another pool's. |
+| `:empty_answer(place)` | An answer shows no variable. |
+| `:unknown_name(place, name)` | It shows a name that the pool doesn't have. |
+| `:repeated_name(place, name)` | It shows a name twice. |
+| `:undeclared_value(place, name, value)` | It shows a value that the variable wasn't declared with. |
+| `:broken_rule(place, rule)` | It accepts an example that breaks a known rule. |
+| `:contradiction(refusal, acceptance)` | The answer at the first place refuses an example, and the one at the second accepts one that contains it. |
 
 ## When the pool lacks a rule
-No question is asked just to look for a missing rule. One is only noticed if some question happens to break it, so a report with no gaps doesn't show that the pool is complete. It can also be mistaken for a candidate on the same variables, as when "at least 3 apart" is taken for "before". Then `confirmed`, `indistinguishable`, `alternatives` and `model` may all be wrong. To make that less likely, a candidate isn't confirmed until it has been broken in five refused examples, or in every way that's left. Those *double checks* can still be fooled, since five refusals may all happen to break the wrong candidate. `Options { refusals_to_confirm: n }`, the last argument of `learn` and `Learner.new`, changes that. Use 1 if you trust the pool. `Int.max_value()` rules the mistake out, at the price of a question for each way to break a rule.
+No question is asked just to look for a missing rule. One is only noticed if some question happens to break it, so a report with no gaps doesn't show that the pool is complete. It can also be mistaken for a candidate on the same variables, as when "at least 3 apart" is taken for "before". Then `confirmed`, `indistinguishable`, `alternatives` and `model` may all be wrong. To make that less likely, a candidate isn't confirmed until it has been broken in five refused examples, or in every way that's left. Those *double checks* can still be fooled, since five refusals may all happen to break the wrong candidate. `Options { refusals_to_confirm: n }`, the last argument of each call that starts an interview, changes that. Use 1 if you trust the pool. `Int.max_value()` rules the mistake out, at the price of a question for each way to break a rule.
 
 ## The two limits
 Both are fields of `Options`, and can be any number from 1 up.
 
 | Option | Default | What it limits |
 |-|-:|-|
-| `gap_limit` | 5 | A gap doesn't end the session. But once this many show exactly the same variables, a question only shows all of those with values that one accepted example showed together. A refusal that's being narrowed is still narrowed to its cause. |
+| `gap_limit` | 5 | A gap doesn't end the session. But once this many narrowed ones show exactly the same variables, a question only shows all of those with values that one accepted example showed together. A refusal that's being narrowed is still narrowed to its cause. |
 | `search_limit` | 2,500,000 | A candidate with at most this many combinations of values is always searched in full, as one on two variables with 1,440 values each is. Any other search gives up once it has read ten times this many values. That takes a few tenths of a second, unless a custom `holds` is slow. The clock plays no part. |
 
 A candidate that either limit keeps from being settled, or from getting its double checks, is listed as `undecided`. An accepted example that breaks it still eliminates it. The rest of the pool is still worked out, so a report may have both undecided and indistinguishable candidates.
@@ -84,6 +149,8 @@ These are from test/large.stet. The time is for the whole session.
 | A conference | 100 | 40 | 19,800 | 100 | 1,743 | 0.4 s |
 | Sudoku | 81 | 9 | 19,440 | 810 | 8,903 | 1.6 s |
 
+In test/resumed.stet, forty talks in one room take 6,457 questions, and starting again from that history takes 0.3 s. Bad schedules alone don't shorten an interview, since narrowing one takes questions: with 2,000 of them, the same problem takes 7,100.
+
 Showing that no question can settle a candidate means trying every combination of its own variables' values, unless it's the only explanation of a refusal. That takes a few seconds for each hundred million, which is why `search_limit` cuts it short. Narrowing has no limit, so a rule on many variables takes many questions: about 100 for a total of twelve, and 500 for one of forty.
 
 ## What's proved
@@ -91,29 +158,35 @@ Showing that no question can settle a candidate means trying every combination o
 
 **A `Pool`.** A variable gets just the values that it was declared with. `add` only leaves a candidate out if the pool has an equal one, or one that forbids the same examples.
 
-**A `Learner`, whatever the answers are.** A *cause* is a refused example that has been narrowed.
-- No question breaks a confirmed constraint, is empty, or contains an earlier cause. This is proved of the searches themselves, and nothing checks it at run time.
+**A `Learner`, whatever the answers are.** A *cause* is a refused example that has been narrowed. Earlier answers count as answers.
+- If `new_from` succeeds, each known rule is confirmed, or else the candidate that it repeats is, and only known rules join the candidates. It has every earlier acceptance, every earlier refusal or a refused part of it, and no other answer, with each value given to the variable of that name.
+- The `history` begins as the earlier answers, and each answer adds one entry at its end.
+- Narrowing by questions never begins on an earlier refusal of the three kinds above, and when the questions end, only those are unnarrowed.
+- No question breaks a known rule or another confirmed constraint, is empty, or contains a refused example. This is proved of the searches themselves, and nothing checks it at run time.
 - Once `gap_limit` narrowed gaps show exactly the same variables, a question only shows all of those with values that one accepted example had, unless it's a part of the refusal that's being narrowed.
 - A candidate is reported as eliminated exactly when an accepted example breaks it, and no answer changes one that's eliminated or confirmed.
-- A confirmed candidate is the only remaining one that some cause breaks. Either `refusals_to_confirm` different causes break it, or, when it was confirmed, each way to break it contained a cause, broke another confirmed constraint, or broke every explanation of a cause with fewer variables.
+- A confirmed candidate that isn't a known rule is the only remaining one that some cause breaks. Either `refusals_to_confirm` different causes break it, or, when it was confirmed, each way to break it contained a cause or an earlier refusal, broke another confirmed constraint, or broke every explanation of a cause with fewer variables.
 - A cause with several values has been accepted without each one of them.
 - No refusal is dropped, unless a part of it is refused in its place. The gaps are exactly the kept refusals that no remaining candidate explains.
 - Each candidate is in exactly one of the report's first four lists. `indistinguishable` is empty until the questions end.
 - When they end, `undecided` is empty, unless some variables have had their share of gaps or a search gave up. A search only gives up if some candidate has more than `search_limit` combinations of values.
-- An indistinguishable candidate isn't the only explanation of any cause, and whatever breaks it contains a cause or breaks every explanation of one. It has had its double checks, just as a confirmed one has.
+- An indistinguishable candidate isn't the only explanation of any cause, and whatever breaks it breaks a known rule, contains a cause or breaks every explanation of one. It has had its double checks, just as a confirmed one has.
 - The `alternatives` are exactly the explanations of the causes that aren't gaps and that no confirmed constraint explains.
 - The `model` has every confirmed constraint and a member of each group, and nothing from outside those. No accepted example breaks it, and every cause that isn't a gap does.
 
-**`learn`, in terms of what `ask` answered** (acquire.stet). It lists each candidate once. It leaves none undecided, unless `gap_limit` of its gaps show exactly the same variables, or some candidate has more than `search_limit` combinations. It eliminates exactly those that an accepted example breaks. Each gap is a refusal that only eliminated candidates explain, and each such refusal contains a gap.
+**`learn`, in terms of what `ask` answered** (acquire.stet). It lists each candidate once. It leaves none undecided, unless `gap_limit` of its gaps show exactly the same variables, or some candidate has more than `search_limit` combinations. It eliminates exactly those that an accepted example breaks. Each gap is a refusal that only eliminated candidates explain, and each such refusal contains a gap. The same holds for `learn_from`, with the earlier answers counted too. It also never shows `ask` an example that breaks a known rule or contains an earlier refusal.
 
-**If all of an expert's rules are in the pool,** only their rules are confirmed, none of them is eliminated, each group of alternatives has one, and there are no gaps. That holds for `learn`, and for a `Learner` whenever they stop (src/proved.stet). If the questions end with nothing undecided, the `model` judges every example as they do, including those that they were never shown.
+**If all of an expert's rules are in the pool,** only their rules are confirmed, none of them is eliminated, each group of alternatives has one, and there are no gaps. That holds for `learn` and `learn_from`, and for a `Learner` whenever they stop (src/proved.stet), if any known rules and earlier answers are true too. If the questions end with nothing undecided, the `model` judges every example as they do, including those that they were never shown.
 
 **Where the proofs stop.** They're about calls that return, so they don't show that a session ends or never panics. A custom `holds` that panics will end it. "Every example" means those that use the declared values. Stet proves a package for the functions that its own code passes, so to have a claim proved for your `ask` and `holds`, state it on your function that calls the package.
 
-**Checked at run time:** `answer` is only called when there's a question, and indexes and sums are in range. `Evidence.confirm` also tests, each time, that the candidate is the only explanation of a cause. Each of these panics if it fails.
+**Checked at run time:** `answer` is only called when there's a question, and indexes and sums are in range. `Evidence.confirm` also tests, each time, that the candidate is the only explanation of a cause. An earlier refusal that's taken up for narrowing is tested to still need a question. Each of these panics if it fails.
 
 **Only tested,** mostly over whole sessions in random worlds (tests/rules.tests). Small worlds are checked against every example. Wide ones have up to 14 variables, and whole rules that are missing from the pool.
-- The questions end without a panic, use only declared values, and never ask about part of an accepted example.
+- The questions end without a panic, use only declared values, and never ask about part of an accepted example, earlier ones included.
+- Which starts are refused, and what the failure says.
+- The history's own entries have the names and values that were asked about, and starting again from a finished one asks nothing.
+- An earlier refusal becomes a cause as soon as other answers have narrowed it, and many bad schedules don't flood the expert (tests/knowledge.tests).
 - `learn` shows `ask` just the questions that a `Learner` would, and passes its answers and failures on unchanged.
 - If the pool has every rule, each candidate only takes a few questions, in pools that mix candidates of one, two and three variables. A rule that has no rival and is easy to break is confirmed quickly, with up to 22 variables or 86,400 values (tests/cost.tests).
 - A missing rule's gaps show just that rule's variables, and with `refusals_to_confirm: Int.max_value()`, no confirmed or indistinguishable candidate forbids an example that the expert would accept, even if a limit is reached.
