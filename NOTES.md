@@ -1,11 +1,13 @@
 # Notes
 
 ## Open questions
-None.
+- Should a draft be exempt from rule 2 or rule 10? The ticket says that a draft becomes the question,
+  and names neither, so both are kept, as are rules 6 and 13. A draft therefore can't challenge a
+  constraint that was confirmed by mistake, or try new values where there are already enough gaps.
 
 ## What must always hold
-These cover earlier answers and known rules too. Those that suppose that all my rules are in the
-pool also suppose that what was given is true.
+These cover earlier answers, known rules and drafts too. Those that suppose that all my rules are in
+the pool also suppose that what was given is true.
 
 1. A candidate that an example I accepted breaks is eliminated for good, and no other is.
 2. I'm never shown an example that breaks a confirmed constraint.
@@ -38,6 +40,11 @@ pool also suppose that what was given is true.
 17. If all my rules are in the pool and no limit was reached, starting again from a finished
     interview's history, with the same pool, known rules and options, asks nothing and sorts the
     candidates the same way.
+18. A draft that I accept eliminates what it breaks, and one that I refuse is narrowed to its cause.
+19. An offer that's turned down leaves the interview just as it was.
+20. Drafts are put to me in the order offered, with just the values given, as soon as no refusal is
+    being narrowed. One is only turned down if its names or values are at fault, or if asking it
+    would break rule 2, 6, 10 or 13, and the caller is told why.
 
 ## Other rules
 - A candidate is confirmed once it's the only explanation of one refusal, and rule 8 is met.
@@ -72,4 +79,9 @@ pool also suppose that what was given is true.
 - `search_limit` binds an interview that starts again too, so rule 17 means that neither interview
   reaches it. A search is only charged for the earlier answers' causes that it gets as far as.
 - A failure to begin names the first fault that's found, and counts the answers' places from 1.
+- A draft is judged when it's offered, on the answers so far, and again when its turn comes. If
+  there are several reasons to turn it down, the first in README.md's table is given.
+- Nothing is confirmed while a draft is waiting or being asked, so it can still eliminate a
+  candidate that has had its double checks.
+- A question that a draft displaces has no part in how many candidates later ones aim to break.
 - Answering when there's no question is the caller's mistake, and panics.
