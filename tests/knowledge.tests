@@ -4,42 +4,7 @@ import acquire {
   Report,
 }
 import random
-
-// The candidates' order decides the exact numbers of questions.
-fn talks(names: Str, first: Int, last: Int, relations: [Relation]) -> Pool {
-  var pool = Pool.new()
-  values = List.filled_by(last - first + 1, n => first + n)
-  variables = names.words().map(name => pool.add_variable(name, values))
-  for at, one in variables {
-    for other in variables[at + 1..] { pool.add_pairs([one, other], relations) }
-  }
-
-  pool
-}
-
-fn the_day() -> Pool {
-  talks("1 2 3 4 5 6 7 8", 9, 16, [:different, :before, :adjacent])
-}
-
-fn four_rules(day: Pool) -> List<Constraint> {
-  talk = day.variables
-  [
-    :pair(talk[0], :before, talk[1]),
-    :pair(talk[0], :before, talk[2]),
-    :pair(talk[3], :adjacent, talk[4]),
-    :pair(talk[6], :before, talk[7]),
-  ]
-}
-
-fn one_room(day: Pool) -> List<Constraint> {
-  day.candidates.filter(rule => rule is :pair(_, :different, _))
-}
-
-fn judge(rules: [Constraint], question: Example) -> Answer {
-  if rules.any(rule => rule.is_broken_by(question)) { :refuse } else { :accept }
-}
-
-fn texts<T: Shown>(items: [T]) -> List<Text> { items.map(item => "{item}") }
+import ./days { a_before_b, accepted, four_rules, judge, one_room, refused, talks, texts, the_day }
 
 data Interview { report: Report, questions: List<Example> }
 
@@ -128,23 +93,6 @@ test "a known rule needs variables, all from its own pool" {
   foreign = Constraint.pair(day.variables[0], :before, talks("a c", 0, 7, []).variables[1])
   expect failure(day, Knowledge { rules: [foreign] })
     == `the known rule "a before c" can't be used: the variable c belongs to another pool`
-}
-
-// These take an example as it prints, such as "a=1, b=2".
-fn accepted(example: Str) -> Answered { Answered { values: parse(example), answer: :accept } }
-fn refused(example: Str) -> Answered { Answered { values: parse(example), answer: :refuse } }
-
-fn parse(example: Str) -> List<(Text, Int)> {
-  example.words().map(word => {
-    (name, value) = word.trim_suffix(",").cut('=')
-    (copy name, value?.to_int() else panic("each name has a value"))
-  })
-}
-
-fn a_before_b(last_hour: Int = 7) -> Pool {
-  var day = talks("a b", 0, last_hour, [])
-  day.add(:pair(day.variables[0], :before, day.variables[1]))
-  day
 }
 
 test "an earlier answer has to show some of the variables, once each, with their own values" {
