@@ -2,6 +2,7 @@
 import ./constraint { Constraint }
 import ./example { Example }
 import ./history { Answer, Answered }
+import ./naming { Fault, fill_in }
 import ./pool { Pool, PoolError }
 
 pub data Knowledge {
@@ -130,7 +131,7 @@ internal fn read_answers(pool: Pool, given: Knowledge, known: [Size]) -> Earlier
     }
 
     place = at + 1
-    example = fill_in(copy blank, pool, answered.values, place)
+    example = fill_in(copy blank, pool, answered.values) catch fault { fail fault_at(place, fault) }
     if answered.answer == :refuse {
       _ = earlier.refused.get_or_insert(example, place)
     } else if known.find_where(id => pool.candidates[id].is_broken_by_own(example))
@@ -151,24 +152,11 @@ internal fn read_answers(pool: Pool, given: Knowledge, known: [Size]) -> Earlier
   earlier
 }
 
-fn fill_in(take example: Example, pool: Pool, values: [(Text, Int)], place: Place) -> Example
-    fails KnowledgeError {
-  proved require example == Example.blank(pool.variables)
-
-  claim if succeeds { result == Example.named(pool.variables, values) }
-  claim if succeeds {
-    result.shows_something() and result.variables == pool.variables
+fn fault_at(place: Place, fault: Fault) -> KnowledgeError {
+  match fault {
+    :empty => :empty_answer(place)
+    :unknown_name(name) => :unknown_name(place, name)
+    :repeated_name(name) => :repeated_name(place, name)
+    :undeclared_value(name, value) => :undeclared_value(place, name, value)
   }
-
-  if values.is_empty() { fail :empty_answer(place) }
-  for done, (name, value) in values {
-    invariant example == Example.named(pool.variables, values[..done])
-
-    position = pool.position_of(name) else fail :unknown_name(place, name)
-    if example.at(position) is not none { fail :repeated_name(place, name) }
-    if not pool.domains[position].has(value) { fail :undeclared_value(place, name, value) }
-    example.set(position, value)
-  }
-
-  example
 }
