@@ -34,7 +34,7 @@ internal fn next_to_narrow(evidence: Evidence, gap_limit: Int) -> Size? {
 
   evidence.unnarrowed.find_where(
     refusal => not is_expected(evidence, refusal.example)
-      and not has_new_values(evidence, refusal.example, gap_limit)
+      and closed_with_new_values(evidence, refusal.example, gap_limit) is none
   )
 }
 
@@ -45,15 +45,20 @@ fn is_expected(evidence: Evidence, refused: Example) -> Bool {
     or evidence.causes.any(cause => rules_out(evidence, cause, refused, :unpredicted))
 }
 
-fn has_new_values(evidence: Evidence, example: Example, gap_limit: Int) -> Bool {
+// Returns a closed set of variables that an example gives new values to.
+internal fn closed_with_new_values(
+  evidence: Evidence,
+  example: Example,
+  gap_limit: Int,
+) -> List<Size>? {
   proved require gap_limit >= 1
 
-  claim result == not spares_closed(evidence, example, gap_limit)
+  claim (result is none) == spares_closed(evidence, example, gap_limit)
 
   shown = example.shown()
   closed = closed_within(evidence, shown, gap_limit)
   proof shown_sets_decide(evidence, example, closed, shown, gap_limit)
-  not closed.all(positions => evidence.has_accepted(example, positions))
+  closed.first_where(positions => not evidence.has_accepted(example, positions))
 }
 
 // Makes a cause of each refusal that has been accepted without each one of its values. If this has

@@ -1,0 +1,83 @@
+// Decides whether a caller's own example can be put to the expert.
+//
+// A draft is held to the same promises as any other question.
+import ./backlog { closed_with_new_values }
+import ./constraint { Constraint }
+import ./evidence { Evidence }
+import ./example { Example, Variable }
+import ./naming { fill_in }
+import ./pool { Pool }
+
+pub type DraftError =
+  | empty
+  | unknown_name(Text)
+  | repeated_name(Text)
+  | undeclared_value(Text, Int)
+  | broken_rule(Constraint)   // It breaks this known rule, or this other confirmed constraint.
+  | already_refused(Example)  // It contains this refused example.
+  | already_accepted
+  | enough_gaps(List<Variable>)  // It gives new values to these, which have had their share.
+
+DraftError is Shown {
+  fn text(self) -> Text {
+    match self {
+      :empty => "the draft shows no variable"
+      :unknown_name(name) => "the draft shows {name}, which isn't one of the variables"
+      :repeated_name(name) => "the draft shows {name} twice"
+      :undeclared_value(name, value) =>
+        "the draft shows {name}={value}, but {name} wasn't declared with that value"
+      :broken_rule(rule) => "the draft breaks the confirmed rule \"{rule}\""
+      :already_refused(part) => "the draft has {part}, which the expert has already refused"
+      :already_accepted => "the expert has already accepted an example that contains the draft"
+      :enough_gaps(variables) => {
+        names = variables.map(variable => variable.name).join(" with ")
+        "the draft has new values for {names}, where the gaps have already reached gap_limit"
+      }
+    }
+  }
+}
+
+internal fn read_draft(pool: Pool, values: [(Text, Int)]) -> Example fails DraftError {
+  fill_in(Example.blank(pool.variables), pool, values) catch fault {
+    match fault {
+      :empty => fail :empty
+      :unknown_name(name) => fail :unknown_name(name)
+      :repeated_name(name) => fail :repeated_name(name)
+      :undeclared_value(name, value) => fail :undeclared_value(name, value)
+    }
+  }
+}
+
+// Returns why a draft mustn't be asked about, if there's a reason. `narrowing` is a refused example
+// whose cause hasn't been found yet.
+internal fn objection_to(
+  draft: Example,
+  evidence: Evidence,
+  narrowing: Example?,
+  gap_limit: Int,
+) -> DraftError? {
+  proved require gap_limit >= 1
+
+  if evidence.broken_by(draft).first_where(id => evidence.statuses[id] == :confirmed) is some(id) {
+    return :broken_rule(evidence.candidates[id])
+  }
+
+  if refused_part(draft, evidence, narrowing) is some(part) { return :already_refused(part) }
+  if evidence.has_accepted(draft, draft.shown()) { return :already_accepted }
+
+  closed = try closed_with_new_values(evidence, draft, gap_limit)
+  :enough_gaps(closed.map(position => draft.variables[position]))
+}
+
+fn refused_part(draft: Example, evidence: Evidence, narrowing: Example?) -> Example? {
+  for cause in evidence.causes {
+    if draft.agrees_with(cause.example, cause.positions) { return cause.example }
+  }
+
+  for refusal in evidence.unnarrowed {
+    if refusal.is_part_of(draft) { return refusal.example }
+  }
+
+  refused = try narrowing
+  if draft.agrees_with(refused, refused.shown()) { refused } else { none }
+}
