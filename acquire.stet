@@ -1,11 +1,13 @@
 // Works out an expert's unstated constraints by asking whether example assignments are acceptable.
 //
 // Declare variables and candidate constraints in a Pool, and pass it to `learn`. If the answers
-// arrive as events, as in a web page, use a Learner instead.
+// arrive as events, as in a web page, or you have drafts of your own to offer, use a Learner
+// instead.
 
 pub module
 
 import ./src/constraint { breaks_any }
+import ./src/drafts
 import ./src/example
 import ./src/history
 import ./src/knowledge
@@ -38,6 +40,8 @@ pub type Answered = history.Answered
 pub type Knowledge = knowledge.Knowledge
 pub type KnowledgeError = knowledge.KnowledgeError
 pub type Place = knowledge.Place
+pub type DraftError = drafts.DraftError
+pub type DroppedDraft = drafts.DroppedDraft
 pub type Options = settings.Options
 pub type Report = report.Report
 

@@ -1,4 +1,4 @@
-// Decides whether a caller's own example can be put to the expert.
+// Keeps a caller's own examples in order, and decides whether each can be put to the expert.
 //
 // A draft is held to the same promises as any other question.
 import ./backlog { closed_with_new_values }
@@ -34,6 +34,33 @@ DraftError is Shown {
         "the draft has new values for {names}, where the gaps have already reached gap_limit"
       }
     }
+  }
+}
+
+// A draft that was turned down when its turn came, for the answers that were given while it waited.
+pub data DroppedDraft { draft: Example, why: DraftError }
+
+internal type Drafts {
+  // The first of these is the question, unless a refusal is being narrowed.
+  internal readonly unanswered: Deque<Example>,
+  internal readonly dropped: List<DroppedDraft>,
+}
+
+internal fn Drafts.new() -> Drafts { Drafts { unanswered: Deque(), dropped: [] } }
+
+internal fn Drafts.add(edit self, take draft: Example) { @unanswered.push_back(draft) }
+
+internal fn Drafts.remove_first(edit self) { @unanswered.pop_front() }
+
+// Drops drafts until the first can be asked about, and returns that one.
+internal fn Drafts.first_usable(edit self, evidence: Evidence, gap_limit: Int) -> Example? {
+  proved require gap_limit >= 1
+
+  loop {
+    draft = try @unanswered.first()
+    why = objection_to(draft, evidence, none, gap_limit) else return draft
+    @dropped.push(DroppedDraft { draft, why })
+    @remove_first()
   }
 }
 

@@ -5,6 +5,7 @@ import ./backlog {
   will_stay_aside,
 }
 import ./constraint { breaks_any }
+import ./drafts { DraftError, Drafts, DroppedDraft, objection_to, read_draft }
 import ./evidence { Evidence, avoids, is_apart_from, is_singled_out, is_unrefused }
 import ./example { Example }
 import ./gaps { closing_lasts, spares_closed }
@@ -24,6 +25,7 @@ pub type Learner {
   internal readonly pool: Pool,
   internal readonly planner: Planner,
   internal readonly history: List<Answered>,
+  internal readonly drafts: Drafts,
 
   // This saves going through the unnarrowed refusals before every question.
   are_all_set_aside: Bool,
@@ -192,7 +194,9 @@ fn begin(
   var planner = Planner.new(pool.candidates.size, options)
   planner.catch_up(pool, edit evidence)
   spec caught_up = evidence
-  Step { question, refused } = move_on(pool, edit evidence, edit planner, are_all_set_aside: false)
+  var offered = Drafts.new()
+  Step { question, refused } =
+    move_on(pool, edit evidence, edit planner, edit offered, are_all_set_aside: false)
   proof double_checks_last(pool, caught_up, evidence, options.refusals_to_confirm)
   Learner {
     question,
@@ -202,6 +206,7 @@ fn begin(
     pool,
     planner,
     history,
+    drafts: offered,
   }
 }
 
@@ -209,11 +214,12 @@ fn begin(
 data Step { question: Example?, refused: Example? }
 
 // Chooses a question when no refusal is being narrowed. Earlier refusals come first, since they may
-// show that the pool lacks a rule.
+// show that the pool lacks a rule, and then the caller's drafts.
 fn move_on(
   pool: Pool,
   edit evidence: Evidence,
   edit planner: Planner,
+  edit offered: Drafts,
   are_all_set_aside: Bool,
 ) -> Step {
   proved require planner.is_right(pool, evidence)
@@ -266,6 +272,11 @@ fn move_on(
     return Step { question: part, refused }
   }
 
+  // The planner isn't consulted, since it might confirm a candidate that the draft would test.
+  if offered.first_usable(evidence, gap_limit) is some(draft) {
+    return Step { question: draft, refused: none }
+  }
+
   question = planner.next_question(pool, edit evidence)
   proof confirming_leaves_aside(before, evidence, gap_limit)
   proof if question is some(asked) {
@@ -315,6 +326,7 @@ pub fn Learner.answer(edit self, answer: Answer) {
   spec open = @narrowing else asked
   spec latest = asked
   @history.push(Answered.of(asked, answer))
+  if @narrowing is none { @drafts.remove_first() }
   match answer {
     :accept => {
       gaps_before = @evidence.causes.count(cause => cause.is_gap())
@@ -367,11 +379,27 @@ pub fn Learner.answer(edit self, answer: Answer) {
   }
 
   if @question is none {
-    Step { question, refused } = move_on(@pool, edit @evidence, edit @planner, @are_all_set_aside)
+    Step { question, refused } =
+      move_on(@pool, edit @evidence, edit @planner, edit @drafts, @are_all_set_aside)
     @are_all_set_aside = refused is none
     (@question, @narrowing) = (question, refused)
   }
 }
+
+// Puts the caller's own example to the expert, even if the questions had ended. It becomes the
+// question at once, unless it has to wait for narrowing or for the drafts that were offered before.
+pub fn Learner.offer(edit self, values: [(Text, Int)]) fails DraftError {
+  draft = read_draft(@pool, values)
+  if objection_to(draft, @evidence, @narrowing, @planner.options.gap_limit) is some(why) {
+    fail why
+  }
+
+  if @narrowing is none and @drafts.unanswered.is_empty() { @question = draft }
+  @drafts.add(draft)
+}
+
+// Returns the drafts that had to wait, and could no longer be used when their turn came.
+pub fn Learner.dropped_drafts(self) -> [DroppedDraft] { @drafts.dropped }
 
 // Returns what the answers so far have shown.
 pub fn Learner.report(self) -> Report {
