@@ -394,7 +394,11 @@ pub fn Learner.offer(edit self, values: [(Text, Int)]) fails DraftError {
     fail why
   }
 
-  if @narrowing is none and @drafts.unanswered.is_empty() { @question = draft }
+  if @narrowing is none and @drafts.unanswered.is_empty() {
+    @planner.withdraw_question()
+    @question = draft
+  }
+
   @drafts.add(draft)
 }
 

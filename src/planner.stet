@@ -34,6 +34,7 @@ internal type Planner {
   internal readonly options: Options,
   rng: Rng,
   last_widening: Widening? = none,
+  answered_widening: Widening? = none,  // What that was before the latest question was chosen.
   has_given_up: ProofOnly<Bool> = proof_only(false),  // Whether any search has.
 }
   claim @holds.size == @stages.size
@@ -227,6 +228,7 @@ internal fn Planner.next_question(edit self, pool: Pool, edit evidence: Evidence
   claim evidence.only_confirms_checked(old evidence, pool, @options.refusals_to_confirm)
   claim evidence.has_same_answers(old evidence)
 
+  @answered_widening = @last_widening
   if @plan(pool, edit evidence) is some(question) { return question }
   if not @holds.has(:held_back) { return none }
 
@@ -234,6 +236,9 @@ internal fn Planner.next_question(edit self, pool: Pool, edit evidence: Evidence
   @change_holds(:held_back, :free)
   @plan(pool, edit evidence)
 }
+
+// Takes back the latest question, which won't be answered.
+internal fn Planner.withdraw_question(edit self) { @last_widening = @answered_widening }
 
 // Goes through the candidates once, until one of them has a question.
 fn Planner.plan(edit self, pool: Pool, edit evidence: Evidence) -> Example? {

@@ -183,3 +183,15 @@ test "an earlier refusal whose group a draft eliminates is narrowed before the n
   report = finish(session, question => judge([:single(c, :exactly(0))], question))
   expect texts(report.gaps) == ["a=1, b=0", "c=1"] and report.history.last() == accepted("c=0")
 }
+
+test "a displaced first question doesn't make the next one aim for fewer candidates" {
+  var session = Learner.new(the_day())
+  expect session.question?.entries().size == 8
+
+  session.offer(parse("8=16"))
+  session.answer(:refuse)
+  expect session.report().history == [refused("8=16")]
+
+  // Only talk 8 is left out, since it has a gap and no accepted value.
+  expect session.question?.entries().size == 7
+}
