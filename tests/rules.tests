@@ -1,5 +1,5 @@
 // Checks each rule in NOTES.md against brute force, on whole sessions in random worlds.
-import acquire { Answered, Constraint, Knowledge, Learner, Options, Report }
+import acquire { Answered, Constraint, DraftError, Knowledge, Learner, Options, Report }
 import random { Rng }
 import ./world {
   Values, World, answered, breaks, contains, gappy_world, random_world, values_in, values_of,
@@ -21,6 +21,7 @@ data Transcript {
   refused: List<Values>,
   refused_earlier: List<Values>,
   history: List<Answered>,
+  drafts: List<Values> = [],  // Those that were taken, and haven't been answered or dropped.
 }
 
 fn transcript_of(world: World, given: Knowledge) -> Transcript {
@@ -38,12 +39,13 @@ fn transcript_of(world: World, given: Knowledge) -> Transcript {
 }
 
 // Runs a session, and checks what has to hold after each answer and at the end, whatever the
-// answers are.
+// answers are. Before each answer, and at the end, the next batch of `offers` is made.
 fn run(
   world: World,
   options: Options,
   refuses: fn(Values) -> Bool,
   given: Knowledge = Knowledge {},
+  offers: [List<Values>] = [],
 ) -> Report {
   var session = Learner.new_from(world.pool, given, options), heard = transcript_of(world, given)
   var report = session.report(), closed = List<List<Size>>()
@@ -53,8 +55,13 @@ fn run(
   }
 
   // The refusals that a question may be narrowing.
-  var open = List<Values>()
-  while session.question is some(question) {
+  var open = List<Values>(), batches = Deque.of(offers)
+  while session.question is not none or not batches.is_empty() {
+    if batches.pop_front() is some(batch) {
+      for draft in batch { check_offer(world, edit heard, edit session, options, draft) }
+    }
+
+    question = session.question else continue
     values = values_of(world, question)
     expect values.any(value => value is not none)
     expect every at, value in values { value is not some(shown) or world.domains[at].has(shown) }
@@ -76,10 +83,18 @@ fn run(
         and not is_passed_over(world, heard, report, options, refused)
     )
 
+    // A draft waits for narrowing, and for nothing else.
+    if heard.drafts.first() is some(draft) and open.is_empty() {
+      expect values == draft
+      check_narrowed(world, heard, report, options)
+      _ = heard.drafts.remove(0)
+    }
+
     is_refused = refuses(values)
     if is_refused { open = [values] }
     heard.history.push(answered(world, values, is_refused))
     if is_refused { heard.refused.push(values) } else { heard.accepted.push(values) }
+    dropped_count = session.dropped_drafts().size
     session.answer(if is_refused { :refuse } else { :accept })
 
     previous = replace(edit report, session.report())
@@ -88,10 +103,58 @@ fn run(
     for rule in report.confirmed.filter(rule => not previous.confirmed.has(rule)) {
       check_confirmation(world, heard, report, rule, options.refusals_to_confirm)
     }
+
+    for dropped in session.dropped_drafts()[dropped_count..] {
+      draft = heard.drafts.remove(0)
+      expect values_of(world, dropped.draft) == draft
+      expect is_true_reason(world, heard, report, options, draft, dropped.why)
+    }
   }
 
+  expect heard.drafts.is_empty()
   check_ending(world, heard, report, options)
   report
+}
+
+fn check_offer(
+  world: World,
+  edit heard: Transcript,
+  edit session: Learner,
+  options: Options,
+  draft: Values,
+) {
+  (question, report) = (session.question, session.report())
+  session.offer(answered(world, draft, is_refused: false).values) catch why {
+    expect is_true_reason(world, heard, report, options, draft, why)
+    expect session.question == question and session.report() == report
+    return
+  }
+
+  expect session.question is not none
+  check_progress(world, heard, session.report())
+  heard.drafts.push(draft)
+}
+
+fn is_true_reason(
+  world: World,
+  heard: Transcript,
+  report: Report,
+  options: Options,
+  draft: Values,
+  why: DraftError,
+) -> Bool {
+  match why {
+    :broken_rule(rule) => report.confirmed.has(rule) and breaks(draft, rule)
+    :already_refused(part) =>
+      heard.refused.has(values_of(world, part)) and contains(draft, values_of(world, part))
+    :already_accepted => heard.accepted.any(whole => contains(whole, draft))
+    :enough_gaps(variables) => {
+      positions = variables.map(variable => variable.position)
+      with_enough_gaps(world, heard, report, options.gap_limit).has(positions)
+        and has_new_values(heard, [positions], draft)
+    }
+    else => false
+  }
 }
 
 // Whether an earlier refusal is one that narrowing by questions mustn't begin on.
@@ -197,7 +260,8 @@ fn is_minimal(heard: Transcript, values: Values) -> Bool {
   true
 }
 
-fn check_ending(world: World, heard: Transcript, report: Report, options: Options) {
+// Checks that no refusal is left that should be narrowed.
+fn check_narrowed(world: World, heard: Transcript, report: Report, options: Options) {
   causes = heard.refused.filter(values => is_minimal(heard, values))
   unnarrowed = heard.refused.filter(values => not causes.any(cause => contains(values, cause)))
   for values in unnarrowed {
@@ -206,6 +270,11 @@ fn check_ending(world: World, heard: Transcript, report: Report, options: Option
   }
 
   expect report.gaps.all(gap => (causes + unnarrowed).has(values_of(world, gap)))
+}
+
+fn check_ending(world: World, heard: Transcript, report: Report, options: Options) {
+  check_narrowed(world, heard, report, options)
+  causes = heard.refused.filter(values => is_minimal(heard, values))
 
   // The only explanation of a cause is never left as indistinguishable.
   left = remaining(world, heard)
@@ -499,4 +568,76 @@ test "some of an expert's random answers can begin a session with more of them" 
   }
 
   _ = run(world, options, _ => rng.chance(chance), given)
+}
+
+// Some of these come in bursts, some are repeats, and in a short session, some come after the end.
+fn random_offers(world: World, edit rng: Rng) -> List<List<Values>> {
+  (share, fullness) = (rng.float(), 0.5 + rng.float())
+  List.filled_by(rng.between(1, 60), _ => {
+    count = if rng.chance(share) { rng.between(1, 3) } else { 0 }
+    List.filled_by(count, _ => random_draft(world, fullness, edit rng))
+  })
+}
+
+fn random_draft(world: World, fullness: F64, edit rng: Rng) -> Values {
+  var draft =
+    world.domains.map(domain => if rng.float() < fullness { rng.choice(domain) } else { none })
+  at = rng.below(draft.size)
+  draft[at] = rng.choice(world.domains[at])
+  draft
+}
+
+test "rules are learned exactly whatever drafts are offered, and then starting again asks nothing" (
+  seed: Int,
+  more_refusals: Few,
+) {
+  var rng = random.new(seed)
+  world = each(random_world(seed, missing_count: 0), gappy_world(seed, missing_count: 0))
+  given = each(Knowledge {}, true_knowledge(world, edit rng))
+  options = Options { refusals_to_confirm: 1 + 2 * more_refusals }
+  first =
+    run(world, options, values => world.refuses(values), given, random_offers(world, edit rng))
+  check_exact(world, first)
+
+  again = Learner.new_from(world.pool, Knowledge { ..given, answers: first.history }, options)
+  expect again.question is none
+  expect again.report().confirmed == first.confirmed
+  expect again.report().indistinguishable == first.indistinguishable
+}
+
+test "drafts don't derail a session whose pool lacks some rules" (
+  seed: Int,
+  missing: Few,
+  gaps: Few,
+) {
+  var rng = random.new(seed)
+  world = each(random_world(seed, 1 + missing), gappy_world(seed, 1 + missing))
+  given = each(Knowledge {}, true_knowledge(world, edit rng))
+  is_thorough = rng.chance(0.5)
+  options = Options {
+    refusals_to_confirm: if is_thorough { Int.max_value() } else { rng.between(1, 5) },
+    gap_limit: gap_limits[gaps],
+    search_limit: if rng.chance(0.3) { rng.between(1, 30) } else { Int.max_value() },
+  }
+
+  report =
+    run(world, options, values => world.refuses(values), given, random_offers(world, edit rng))
+  standing = report.confirmed + report.indistinguishable
+  for values in world.examples {
+    if is_thorough and standing.any(rule => breaks(values, rule)) { expect world.refuses(values) }
+  }
+}
+
+test "drafts don't derail a session whose expert answers at random" (
+  seed: Int,
+  more_refusals: Few,
+  gaps: Few,
+) {
+  var rng = random.new(seed)
+  (world, options) = (random_world(seed, missing_count: 0), options_of(more_refusals, gaps))
+  (chance, share) = (rng.float(), rng.float())
+  (offers, later_offers) = (random_offers(world, edit rng), random_offers(world, edit rng))
+  first = run(world, options, _ => rng.chance(chance), offers: offers)
+  given = Knowledge { answers: first.history.filter(_ => rng.chance(share)) }
+  _ = run(world, options, _ => rng.chance(chance), given, later_offers)
 }
