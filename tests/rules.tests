@@ -54,8 +54,8 @@ fn run(
     check_confirmation(world, heard, report, rule, options.refusals_to_confirm)
   }
 
-  // The refusals that a question may be narrowing.
-  var open = List<Values>(), batches = Deque.of(offers)
+  // The refusal that should be being narrowed.
+  var open: Values? = none, batches = Deque.of(offers)
   while session.question is not none or not batches.is_empty() {
     if batches.pop_front() is some(batch) {
       for draft in batch { check_offer(world, edit heard, edit session, options, draft) }
@@ -72,26 +72,27 @@ fn run(
     expect not heard.refused.any(earlier => contains(values, earlier))
 
     // Variables that have had their share of gaps get no new values, except to finish narrowing.
-    open.retain(refused => contains(refused, values) and not is_minimal(heard, refused))
-    if open.is_empty() {
+    if open is not some(refused) or is_minimal(heard, refused) {
       closed = with_enough_gaps(world, heard, report, options.gap_limit)
+      open = heard.refused_earlier.first_where(
+        each => not is_minimal(heard, each)
+          and not is_passed_over(world, heard, report, options, each)
+      )
     }
 
     expect not has_new_values(heard, closed, values)
-    open += heard.refused_earlier.filter(
-      refused => contains(refused, values)
-        and not is_passed_over(world, heard, report, options, refused)
-    )
 
     // A draft waits for narrowing, and for nothing else.
-    if heard.drafts.first() is some(draft) and open.is_empty() {
+    if open is some(refused) {
+      expect contains(refused, values)
+    } else if heard.drafts.first() is some(draft) {
       expect values == draft
       check_narrowed(world, heard, report, options)
       _ = heard.drafts.remove(0)
     }
 
     is_refused = refuses(values)
-    if is_refused { open = [values] }
+    if is_refused { open = values }
     heard.history.push(answered(world, values, is_refused))
     if is_refused { heard.refused.push(values) } else { heard.accepted.push(values) }
     dropped_count = session.dropped_drafts().size
