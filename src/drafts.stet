@@ -3,9 +3,10 @@
 // A draft is held to the same promises as any other question.
 import ./backlog { closed_with_new_values }
 import ./constraint { Constraint }
-import ./evidence { Evidence }
+import ./evidence { Evidence, avoids, is_unrefused }
 import ./example { Example, Variable }
-import ./naming { fill_in }
+import ./gaps { spares_closed }
+import ./naming { are_well_formed, fill_in }
 import ./pool { Pool }
 
 pub type DraftError =
@@ -46,6 +47,23 @@ internal type Drafts {
   internal readonly dropped: List<DroppedDraft>,
 }
 
+// The unanswered drafts, in order.
+internal spec fn Drafts.line(self) -> [Example] { @unanswered.into_list() }
+
+internal spec fn Drafts.are_from(self, pool: Pool) -> Bool {
+  every draft in @line() {
+    draft.shows_something() and draft.variables == pool.variables
+  }
+}
+
+// Whether all that has happened is that some drafts moved from the front of `line` to `dropped`.
+internal spec fn Drafts.only_drops(self, line: [Example], dropped: [DroppedDraft]) -> Bool {
+  opaque
+
+  dropped.is_prefix_of(@dropped)
+    and @dropped[dropped.size..].map(each => each.draft) + @line() == line
+}
+
 internal fn Drafts.new() -> Drafts { Drafts { unanswered: Deque(), dropped: [] } }
 
 internal fn Drafts.add(edit self, take draft: Example) { @unanswered.push_back(draft) }
@@ -56,6 +74,14 @@ internal fn Drafts.remove_first(edit self) { @unanswered.pop_front() }
 internal fn Drafts.first_usable(edit self, evidence: Evidence, gap_limit: Int) -> Example? {
   proved require gap_limit >= 1
 
+  claim result == @line().first()
+  claim if result is some(draft) { is_usable(draft, evidence, gap_limit) }
+  claim @only_drops((old self).line(), old @dropped)
+  claim every draft in @line() { (old self).line().has(draft) }
+  claim every each in @dropped[(old @dropped).size..] {
+    not is_usable(each.draft, evidence, gap_limit)
+  }
+
   loop {
     draft = try @unanswered.first()
     why = objection_to(draft, evidence, none, gap_limit) else return draft
@@ -65,6 +91,11 @@ internal fn Drafts.first_usable(edit self, evidence: Evidence, gap_limit: Int) -
 }
 
 internal fn read_draft(pool: Pool, values: [(Text, Int)]) -> Example fails DraftError {
+  claim succeeds == are_well_formed(values, pool)
+  claim if succeeds {
+    result == Example.named(pool.variables, values) and result.shows_something()
+  }
+
   fill_in(Example.blank(pool.variables), pool, values) catch fault {
     match fault {
       :empty => fail :empty
@@ -73,6 +104,14 @@ internal fn read_draft(pool: Pool, values: [(Text, Int)]) -> Example fails Draft
       :undeclared_value(name, value) => fail :undeclared_value(name, value)
     }
   }
+}
+
+// Whether asking about a draft would keep every promise that's made of a question.
+internal spec fn is_usable(draft: Example, evidence: Evidence, gap_limit: Int) -> Bool {
+  evidence.may_ask(draft)
+    and avoids(draft, evidence.unnarrowed)
+    and not evidence.accepted.any(whole => whole.contains(draft))
+    and spares_closed(evidence, draft, gap_limit)
 }
 
 // Returns why a draft mustn't be asked about, if there's a reason. `narrowing` is a refused example
@@ -84,6 +123,10 @@ internal fn objection_to(
   gap_limit: Int,
 ) -> DraftError? {
   proved require gap_limit >= 1
+
+  claim (result is none)
+    == (is_usable(draft, evidence, gap_limit)
+      and not (narrowing is some(refused) and draft.contains(refused)))
 
   if evidence.broken_by(draft).first_where(id => evidence.statuses[id] == :confirmed) is some(id) {
     return :broken_rule(evidence.candidates[id])
@@ -97,6 +140,11 @@ internal fn objection_to(
 }
 
 fn refused_part(draft: Example, evidence: Evidence, narrowing: Example?) -> Example? {
+  claim (result is none)
+    == (is_unrefused(draft, evidence.causes)
+      and avoids(draft, evidence.unnarrowed)
+      and not (narrowing is some(open) and draft.contains(open)))
+
   for cause in evidence.causes {
     if draft.agrees_with(cause.example, cause.positions) { return cause.example }
   }

@@ -5,12 +5,13 @@ import ./backlog {
   will_stay_aside,
 }
 import ./constraint { breaks_any }
-import ./drafts { DraftError, Drafts, DroppedDraft, objection_to, read_draft }
+import ./drafts { DraftError, Drafts, DroppedDraft, is_usable, objection_to, read_draft }
 import ./evidence { Evidence, avoids, is_apart_from, is_singled_out, is_unrefused }
 import ./example { Example }
 import ./gaps { closing_lasts, spares_closed }
 import ./history { Answer, Answered }
 import ./knowledge { Knowledge, KnowledgeError, add_rules, read_answers }
+import ./naming { are_well_formed }
 import ./narrowing
 import ./options { Options }
 import ./planner { Planner, counting_finds_new_gaps, double_checks_last, predictions_last }
@@ -71,6 +72,10 @@ pub type Learner {
     @question is some(part) and refused.contains(part) and not part.contains(refused)
   }
   claim if @narrowing is some(refused) { @evidence.may_ask(refused) }
+
+  // A draft only waits for narrowing, and for the drafts before it.
+  claim if @narrowing is none and @drafts.line().first() is some(draft) { @question == draft }
+  claim @drafts.are_from(@pool)
 
 pub fn Learner.new(take pool: Pool, options: Options = Options {}) -> Learner {
   claim identical(result.evidence.candidates, old pool.candidates)
@@ -228,6 +233,7 @@ fn move_on(
   }
 
   proved require if are_all_set_aside { is_each_set_aside(evidence, planner.options.gap_limit) }
+  proved require offered.are_from(pool)
 
   claim planner.is_right(pool, evidence) and planner.options == old planner.options
   claim evidence.has_same_findings(old evidence)
@@ -261,6 +267,12 @@ fn move_on(
   claim if result.refused is none and result.question is some(question) {
     spares_closed(evidence, question, planner.options.gap_limit)
       and will_stay_aside(evidence, question, planner.options.gap_limit)
+  }
+
+  // The first draft that can be used comes next, and those before it are listed as dropped.
+  claim offered.are_from(pool) and offered.only_drops((old offered).line(), old offered.dropped)
+  claim if result.refused is none and offered.line().first() is some(draft) {
+    result.question == draft
   }
 
   spec before = evidence
@@ -312,6 +324,16 @@ pub fn Learner.answer(edit self, answer: Answer) {
           or ((old self).keeps(refused) and not refused.contains(asked))
       }
   }
+
+  // Nothing interrupts narrowing, which only ends with a cause.
+  claim if (if answer == :refuse { old @question } else { old @narrowing }) is some(refused) {
+    @narrowing == refused or @evidence.causes.any(cause => cause.example == refused)
+  }
+
+  // The drafts keep their order, and one only leaves when it's answered or listed as dropped.
+  spec line = (old @drafts).line()
+  spec is_about_draft = old @narrowing is none and not line.is_empty()
+  claim @drafts.only_drops(if is_about_draft { line[1..] } else { line }, old @drafts.dropped)
 
   // What's eliminated or confirmed stays that way.
   claim every id, status in old @evidence.statuses {
@@ -389,6 +411,28 @@ pub fn Learner.answer(edit self, answer: Answer) {
 // Puts the caller's own example to the expert, even if the questions had ended. It becomes the
 // question at once, unless it has to wait for narrowing or for the drafts that were offered before.
 pub fn Learner.offer(edit self, values: [(Text, Int)]) fails DraftError {
+  spec named = Example.named(old @pool.variables, values)
+
+  // It's only turned down for its names and values, or to keep a promise, and then nothing changes.
+  claim succeeds
+    == (are_well_formed(values, old @pool)
+      and is_usable(named, old @evidence, old @planner.options.gap_limit)
+      and not (old @narrowing is some(refused) and named.contains(refused)))
+  claim if fails { identical(self, old self) }
+
+  // Otherwise it joins the end of the line, and only displaces a question of the planner's.
+  claim if succeeds { @drafts.line() == (old @drafts).line() + [named] }
+  claim if old @narrowing is not none or not (old @drafts).line().is_empty() {
+    @question == old @question
+  }
+
+  // An offer isn't an answer.
+  claim identical(@evidence, old @evidence)
+    and @narrowing == old @narrowing
+    and @history == old @history
+  claim @was_made_from(old @pool, old @planner.options)
+    and identical(@drafts.dropped, old @drafts.dropped)
+
   draft = read_draft(@pool, values)
   if objection_to(draft, @evidence, @narrowing, @planner.options.gap_limit) is some(why) {
     fail why
