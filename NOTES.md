@@ -79,8 +79,8 @@ the pool also suppose that what was given is true.
 - `search_limit` binds an interview that starts again too, so rule 17 means that neither interview
   reaches it. A search is only charged for the earlier answers' causes that it gets as far as.
 - A failure to begin names the first fault that's found, and counts the answers' places from 1.
-- A draft is judged when it's offered, on the answers so far, and again when its turn comes. If
-  there are several reasons to turn it down, the first in README.md's table is given.
+- A draft is judged when it's offered, on the answers so far, and again when its turn comes. Only
+  one reason is given: its first faulty name or value, or else the first in README.md's table.
 - Nothing is confirmed while a draft is waiting or being asked, so it can still eliminate a
   candidate that has had its double checks.
 - A question that a draft displaces has no part in how many candidates later ones aim to break.

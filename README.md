@@ -55,7 +55,52 @@ Values are Ints. A candidate that the pool already has is ignored.
 | `history` | Every answer, as names and values: the earlier ones as they were given, then the interview's own in order. |
 
 ## One question at a time
-`learn` runs a whole session. If answers arrive as events, or the expert may leave early, use `Learner.new(pool)`. Show its `question` until that's none, call `answer(:accept)` or `answer(:refuse)` for each, and call `report()` at any time, as the demo does. The same pool, options and answers always lead to the same questions. Another version of this package may ask different ones, so to resume a session, save its `history`.
+`learn` runs a whole session. If answers arrive as events, or the expert may leave early, use `Learner.new(pool)`. Show its `question` until that's none, call `answer(:accept)` or `answer(:refuse)` for each, and call `report()` at any time, as the demo does. The same pool, options, answers and offers always lead to the same questions. Another version of this package may ask different ones, so to resume a session, save its `history`.
+
+## Offering a draft
+`Learner.offer` puts your own example to the expert, at any point, even after the questions have ended. A draft is names and values, and may leave variables out.
+
+```stet
+import local/acquire { Example, Learner, Pool }
+
+// This person won't have the panel at 10, which no candidate says.
+fn is_refused(example: Example) -> Bool {
+  example.entries().any(((talk, hour)) => talk.name == "panel" and hour == 10)
+}
+
+fn main() {
+  var pool = Pool.new()
+  for name in ["keynote", "panel", "lunch"] { _ = pool.add_variable(name, [9, 10, 11, 12]) }
+
+  var learner = Learner.new(pool)
+  learner.offer([("keynote", 9), ("panel", 10), ("lunch", 12)])
+  while learner.question is some(question) {
+    learner.answer(if is_refused(question) { :refuse } else { :accept })
+  }
+
+  Console.print("{learner.report().gaps}")  // [panel=10]
+  learner.offer([("keynote", 11), ("panel", 10)]) catch why {
+    Console.print("{why}")  // the draft has panel=10, which the expert has already refused
+  }
+}
+```
+
+The draft becomes the `question`, with just the values given. A question that it displaces counts as never asked, and may come up later. While refusals are being narrowed, earlier ones included, the draft waits, and comes straight after. Several drafts come in the order offered. The answer to one counts as any other does, and goes in the `history`. An unanswered draft isn't there, so offer it again if you resume from that.
+
+**A draft that can't be used is turned down.** `offer` then changes nothing, and fails with a `DraftError`, which prints as a sentence. The last four keep the promises that are made of every question.
+
+| Failure | What's wrong |
+|-|-|
+| `:empty` | The draft shows no variable. |
+| `:unknown_name(name)` | It shows a name that the pool doesn't have. |
+| `:repeated_name(name)` | It shows a name twice. |
+| `:undeclared_value(name, value)` | It shows a value that the variable wasn't declared with. |
+| `:broken_rule(rule)` | It breaks a known rule, or another confirmed constraint. |
+| `:already_refused(part)` | It contains an example that the expert refused, or equals it. |
+| `:already_accepted` | An example that the expert accepted contains it, or equals it. |
+| `:enough_gaps(variables)` | It gives new values to variables that have had [their share of gaps](#the-two-limits). |
+
+The answers that are given while a draft waits may make it unusable too. It's then passed over when its turn comes, and `dropped_drafts()` lists it from then on, as a `DroppedDraft { draft, why }`.
 
 ## Starting from what's known
 `learn_from` and `Learner.new_from` take a `Knowledge { rules, answers }` after the pool. Either field may be left out.
@@ -122,7 +167,7 @@ An earlier refusal is narrowed to its cause, and only then counts toward double 
 | `:contradiction(refusal, acceptance)` | The answer at the first place refuses an example, and the one at the second accepts one that contains it. |
 
 ## When the pool lacks a rule
-No question is asked just to look for a missing rule. One is only noticed if some question happens to break it, so a report with no gaps doesn't show that the pool is complete. It can also be mistaken for a candidate on the same variables, as when "at least 3 apart" is taken for "before". Then `confirmed`, `indistinguishable`, `alternatives` and `model` may all be wrong. To make that less likely, a candidate isn't confirmed until it has been broken in five refused examples, or in every way that's left. Those *double checks* can still be fooled, since five refusals may all happen to break the wrong candidate. `Options { refusals_to_confirm: n }`, the last argument of each call that starts an interview, changes that. Use 1 if you trust the pool. `Int.max_value()` rules the mistake out, at the price of a question for each way to break a rule.
+No question is asked just to look for a missing rule. One is only noticed if some question happens to break it, so a report with no gaps doesn't show that the pool is complete. To try a schedule that you care about, [offer it](#offering-a-draft). A missing rule can also be mistaken for a candidate on the same variables, as when "at least 3 apart" is taken for "before". Then `confirmed`, `indistinguishable`, `alternatives` and `model` may all be wrong. To make that less likely, a candidate isn't confirmed until it has been broken in five refused examples, or in every way that's left. Those *double checks* can still be fooled, since five refusals may all happen to break the wrong candidate. `Options { refusals_to_confirm: n }`, the last argument of each call that starts an interview, changes that. Use 1 if you trust the pool. `Int.max_value()` rules the mistake out, at the price of a question for each way to break a rule.
 
 ## The two limits
 Both are fields of `Options`, and can be any number from 1 up.
@@ -151,6 +196,8 @@ These are from test/large.stet. The time is for the whole session.
 
 In test/resumed.stet, forty talks in one room take 6,457 questions, and starting again from that history takes 0.3 s. Bad schedules alone don't shorten an interview, since narrowing one takes questions: with 2,000 of them, the same problem takes 7,100.
 
+In test/drafts.stet, an interview with 2,000 drafts of forty talks takes 0.2 s. Each draft is compared with the answers so far, so 100,000 take half a minute and 1.4 GB.
+
 Showing that no question can settle a candidate means trying every combination of its own variables' values, unless it's the only explanation of a refusal. That takes a few seconds for each hundred million, which is why `search_limit` cuts it short. Narrowing has no limit, so a rule on many variables takes many questions: about 100 for a total of twelve, and 500 for one of forty.
 
 ## What's proved
@@ -174,6 +221,12 @@ Showing that no question can settle a candidate means trying every combination o
 - The `alternatives` are exactly the explanations of the causes that aren't gaps and that no confirmed constraint explains.
 - The `model` has every confirmed constraint and a member of each group, and nothing from outside those. No accepted example breaks it, and every cause that isn't a gap does.
 
+**Drafts.** All of that holds whatever drafts are offered, and a draft counts as a question. So an accepted one eliminates what it breaks.
+- `offer` succeeds exactly when none of the faults in its table applies. If it fails, the `Learner` is just as it was. If it succeeds, no answer, candidate or narrowing is affected.
+- A draft that's taken joins the end of the line, with each value given to the variable of that name. Whenever no refusal is being narrowed, the first in line is the question. An offer never displaces a draft or a question that's narrowing a refusal.
+- Drafts keep their order, and one only leaves the line when it's answered or listed as dropped. It's only dropped if one of the last four faults applies when its turn comes.
+- A refused question, draft or not, goes on being narrowed until it, or a refused part of it, is a cause.
+
 **`learn`, in terms of what `ask` answered** (acquire.stet). It lists each candidate once. It leaves none undecided, unless `gap_limit` of its gaps show exactly the same variables, or some candidate has more than `search_limit` combinations. It eliminates exactly those that an accepted example breaks. Each gap is a refusal that only eliminated candidates explain, and each such refusal contains a gap. The same holds for `learn_from`, with the earlier answers counted too. It also never shows `ask` an example that breaks a known rule or contains an earlier refusal.
 
 **If all of an expert's rules are in the pool,** only their rules are confirmed, none of them is eliminated, each group of alternatives has one, and there are no gaps. That holds for `learn` and `learn_from`, and for a `Learner` whenever they stop (src/proved.stet), if any known rules and earlier answers are true too. If the questions end with nothing undecided, the `model` judges every example as they do, including those that they were never shown.
@@ -185,6 +238,7 @@ Showing that no question can settle a candidate means trying every combination o
 **Only tested,** mostly over whole sessions in random worlds (tests/rules.tests). Small worlds are checked against every example. Wide ones have up to 14 variables, and whole rules that are missing from the pool.
 - The questions end without a panic, use only declared values, and never ask about part of an accepted example, earlier ones included.
 - Which starts are refused, and what the failure says.
+- Which reason is given for turning a draft down, and that a displaced question doesn't steer the next one (tests/drafts.tests). The random sessions are run with random drafts too.
 - The history's own entries have the names and values that were asked about, and starting again from a finished one asks nothing.
 - An earlier refusal becomes a cause as soon as other answers have narrowed it, and many bad schedules don't flood the expert (tests/knowledge.tests).
 - `learn` shows `ask` just the questions that a `Learner` would, and passes its answers and failures on unchanged.
