@@ -209,7 +209,7 @@ Showing that no question can settle a candidate means trying every combination o
 - If `new_from` succeeds, each known rule is confirmed, or else the candidate that it repeats is, and only known rules join the candidates. It has every earlier acceptance, every earlier refusal or a refused part of it, and no other answer, with each value given to the variable of that name.
 - The `history` begins as the earlier answers, and each answer adds one entry at its end.
 - Narrowing by questions never begins on an earlier refusal of the three kinds above, and when the questions end, only those are unnarrowed.
-- No question breaks a known rule or another confirmed constraint, is empty, or contains a refused example. This is proved of the searches themselves, and nothing checks it at run time.
+- No question breaks a known rule or another confirmed constraint, is empty, or contains a refused example. This is proved of the searches themselves, and only a draft is checked for it at run time.
 - Once `gap_limit` narrowed gaps show exactly the same variables, a question only shows all of those with values that one accepted example had, unless it's a part of the refusal that's being narrowed.
 - A candidate is reported as eliminated exactly when an accepted example breaks it, and no answer changes one that's eliminated or confirmed.
 - A confirmed candidate that isn't a known rule is the only remaining one that some cause breaks. Either `refusals_to_confirm` different causes break it, or, when it was confirmed, each way to break it contained a cause or an earlier refusal, broke another confirmed constraint, or broke every explanation of a cause with fewer variables.

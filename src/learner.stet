@@ -275,6 +275,10 @@ fn move_on(
     result.question == draft
   }
 
+  claim every each in offered.dropped[(old offered.dropped).size..] {
+    not is_usable(each.draft, old evidence, planner.options.gap_limit)
+  }
+
   spec before = evidence
   gap_limit = planner.options.gap_limit
   if not are_all_set_aside and next_to_narrow(evidence, gap_limit) is some(at) {
