@@ -201,15 +201,15 @@ In test/drafts.stet, an interview with 2,000 drafts of forty talks takes 0.2 s. 
 Showing that no question can settle a candidate means trying every combination of its own variables' values, unless it's the only explanation of a refusal. That takes a few seconds for each hundred million, which is why `search_limit` cuts it short. Narrowing has no limit, so a rule on many variables takes many questions: about 100 for a total of twelve, and 500 for one of forty.
 
 ## What's proved
-**Constraints.** `is_broken_by` matches a separate definition of each kind, for any Ints. An example only breaks a constraint if it shows all of its variables, and no other variable matters. Another pool's variable is never given a value. The claims all use that definition, `Constraint.forbids`.
+**Constraints.** `is_broken_by` matches a separate definition of each kind, for any Ints. An example only breaks a constraint if it shows all of its variables, and no other variable matters. Another pool's variable is never given a value, unless it has the same name and position in both pools. The claims all use that definition, `Constraint.forbids`.
 
 **A `Pool`.** A variable gets just the values that it was declared with. `add` only leaves a candidate out if the pool has an equal one, or one that forbids the same examples.
 
 **A `Learner`, whatever the answers are.** A *cause* is a refused example that has been narrowed. Earlier answers count as answers.
 - If `new_from` succeeds, each known rule is confirmed, or else the candidate that it repeats is, and only known rules join the candidates. It has every earlier acceptance, every earlier refusal or a refused part of it, and no other answer, with each value given to the variable of that name.
 - The `history` begins as the earlier answers, and each answer adds one entry at its end.
-- Narrowing by questions never begins on an earlier refusal of the three kinds above, and when the questions end, only those are unnarrowed.
-- No question breaks a known rule or another confirmed constraint, is empty, or contains a refused example. This is proved of the searches themselves, and only a draft is checked for it at run time.
+- Narrowing by questions never begins on an earlier refusal of [the three kinds above](#starting-from-whats-known). When the questions end, every other refusal has been narrowed.
+- No question breaks a known rule or another confirmed constraint, is empty, or contains a refused example. A draft is checked for this before it's asked. The interview's own questions need no such check.
 - Once `gap_limit` narrowed gaps show exactly the same variables, a question only shows all of those with values that one accepted example had, unless it's a part of the refusal that's being narrowed.
 - A candidate is reported as eliminated exactly when an accepted example breaks it, and no answer changes one that's eliminated or confirmed.
 - A confirmed candidate that isn't a known rule is the only remaining one that some cause breaks. Either `refusals_to_confirm` different causes break it, or, when it was confirmed, each way to break it contained a cause or an earlier refusal, broke another confirmed constraint, or broke every explanation of a cause with fewer variables.
@@ -222,16 +222,16 @@ Showing that no question can settle a candidate means trying every combination o
 - The `model` has every confirmed constraint and a member of each group, and nothing from outside those. No accepted example breaks it, and every cause that isn't a gap does.
 
 **Drafts.** All of that holds whatever drafts are offered, and a draft counts as a question. So an accepted one eliminates what it breaks.
-- `offer` succeeds exactly when none of the faults in its table applies. If it fails, the `Learner` is just as it was. If it succeeds, no answer, candidate or narrowing is affected.
+- `offer` succeeds exactly when none of the faults in its table applies. If it fails, the `Learner` is just as it was. If it succeeds, nothing is confirmed or eliminated, and no answer or narrowing changes. An interview that had ended is open again, so its indistinguishable candidates are listed as undecided until it ends.
 - A draft that's taken joins the end of the line, with each value given to the variable of that name. Whenever no refusal is being narrowed, the first in line is the question. An offer never displaces a draft or a question that's narrowing a refusal.
 - Drafts keep their order, and one only leaves the line when it's answered or listed as dropped. It's only dropped if one of the last four faults applies when its turn comes.
 - A refused question, draft or not, goes on being narrowed until it, or a refused part of it, is a cause.
 
 **`learn`, in terms of what `ask` answered** (acquire.stet). It lists each candidate once. It leaves none undecided, unless `gap_limit` of its gaps show exactly the same variables, or some candidate has more than `search_limit` combinations. It eliminates exactly those that an accepted example breaks. Each gap is a refusal that only eliminated candidates explain, and each such refusal contains a gap. The same holds for `learn_from`, with the earlier answers counted too. It also never shows `ask` an example that breaks a known rule or contains an earlier refusal.
 
-**If all of an expert's rules are in the pool,** only their rules are confirmed, none of them is eliminated, each group of alternatives has one, and there are no gaps. That holds for `learn` and `learn_from`, and for a `Learner` whenever they stop (src/proved.stet), if any known rules and earlier answers are true too. If the questions end with nothing undecided, the `model` judges every example as they do, including those that they were never shown.
+**If all of an expert's rules are in the pool.** Suppose too that they never slip: they refuse an example exactly when the values that it shows break a rule. Then only their rules are confirmed, none of them is eliminated, each group of alternatives has one, and there are no gaps. That holds for `learn` and `learn_from`, and for a `Learner` whenever they stop (src/proved.stet), if any known rules and earlier answers are true too. If the questions end with nothing undecided, the `model` judges every example as they do, including those that they were never shown.
 
-**Where the proofs stop.** They're about calls that return, so they don't show that a session ends or never panics. A custom `holds` that panics will end it. "Every example" means those that use the declared values. Stet proves a package for the functions that its own code passes, so to have a claim proved for your `ask` and `holds`, state it on your function that calls the package.
+**Where the proofs stop.** They're about calls that return, so they don't show that a session ends or never panics. A custom `holds` that panics will end it. They say nothing of how many questions or how much time it takes. Once either limit is reached, they don't say which candidates are left undecided, or how many. "Every example" means those that use the declared values. The proofs here don't cover your own `ask` and `holds`. To have a claim proved for those, state it on your function that calls the package.
 
 **Checked at run time:** `answer` is only called when there's a question, and indexes and sums are in range. `Evidence.confirm` also tests, each time, that the candidate is the only explanation of a cause. An earlier refusal that's taken up for narrowing is tested to still need a question. Each of these panics if it fails.
 
@@ -242,9 +242,10 @@ Showing that no question can settle a candidate means trying every combination o
 - The history's own entries have the names and values that were asked about, and starting again from a finished one asks nothing.
 - An earlier refusal becomes a cause as soon as other answers have narrowed it, and many bad schedules don't flood the expert (tests/knowledge.tests).
 - `learn` shows `ask` just the questions that a `Learner` would, and passes its answers and failures on unchanged.
-- If the pool has every rule, each candidate only takes a few questions, in pools that mix candidates of one, two and three variables. A rule that has no rival and is easy to break is confirmed quickly, with up to 22 variables or 86,400 values (tests/cost.tests).
+- If the pool has every rule, each candidate only takes a few questions, in pools that mix candidates of one, two and three variables (tests/cost.tests).
+- A rule that has no rival and is easy to break is confirmed quickly. That's tested for "all different" and "an even total" on up to 22 variables, and for two variables with 86,400 values. A limit on a total can be left undecided with no question asked, as one on 16 variables with 1,440 values is.
 - A missing rule's gaps show just that rule's variables, and with `refusals_to_confirm: Int.max_value()`, no confirmed or indistinguishable candidate forbids an example that the expert would accept, even if a limit is reached.
 - The limit on gaps only leaves undecided the candidates that it blocks, and the rest of the pool is still worked out.
 - A search gives up only after the work described above, and isn't repeated at every question. Sessions with wide candidates take at most two seconds for each (tests/limits.tests and test/wide.stet).
 - `gap_limit` and `refusals_to_confirm` are five by default, and a lone candidate takes no more refusals than `refusals_to_confirm` asks for.
-- What a pool refuses, which repeats it notices, `add_pairs`, listing and printing an example's values, printing a constraint, replaying answers, and the numbers of questions above.
+- What a pool refuses, which repeats it notices, `add_pairs`, reading, listing and printing an example's values, printing a constraint, replaying answers, and the numbers of questions above.
