@@ -66,3 +66,69 @@ README.md or NOTES.md allows each of these, but each could hurt a user.
 6. **Does narrowing need a limit, or to be faster?** One total of 120 variables with the values 0 to
    7 takes 3,570 questions and 166 s, and one of 200 hadn't ended after nine minutes. One of forty
    takes 1 s.
+
+## 2027-01-08, second review, at fe756e8
+I looked where the first review didn't, calling the package from another project. I tried resuming
+in the middle of an interview, once and repeatedly; experts who judge a partial example by a wide
+rule; 4,950 known rules; 20,000 good schedules; 1,000 variables; drafts after a day by the minute;
+and `stet prove deps` from the caller. I ran 60,000 random interviews that mix drafts, known rules,
+resumes and custom candidates, 40,000 of them with every rule in the pool. In those I saw no panic,
+no repeated question, and no breach of rule 17.
+
+I found three more bugs, numbered on from the two above, which are still open. Options are the
+defaults, and "the three relations" are `add_pairs` of `[:different, :before, :adjacent]`. To
+"resume" is to call `Learner.new_from` with the same pool and `report().history`, as README.md says
+to. Times are from `stet build`, with up to four runs at once on four cores.
+
+### Bug 3: resuming unconfirms rules, and the expert can then be shown an example that breaks one
+- **Input:** keynote and panel take the hours 9 to 14, and lunch takes 9 to 13. The pool has the
+  three relations for all three, and then "lunch at least 12". The expert wants that and "keynote
+  before panel", and never slips. After 16 answers, "keynote before panel" is confirmed. Resume
+  there, and offer keynote=14, panel=9.
+- **Right answer:** the rule is still confirmed, and the draft is turned down with `:broken_rule`,
+  as it is without the resume. Earlier answers "count just as the interview's own do", and SPEC.md
+  says that no question violates a constraint that has already been confirmed.
+- **What it did:** `confirmed` is **empty**, the rule is listed as undecided, and **the draft becomes
+  the question**. Accepting it eliminates the rule. If the expert never slips, the rule is confirmed
+  again later.
+- **Larger:** eight talks take 0 to 23. The pool has the three relations, and then "at least 9" and
+  "at most 16" for each talk in turn. The expert wants those limits, and every two different.
+  Resuming loses a confirmed rule at 64 of the 349 places. After answer 335, **41 become 13**.
+
+### Bug 4: resuming after each answer leads the expert through every way to break a rule
+- **Input:** two talks by the minute, the three relations, and an expert who wants them different.
+  Resume after each answer, as a server would that saves the history between requests.
+- **Right answer:** about the **17 questions** that it takes without resuming. The pool has every
+  rule, and README.md says that five refusals confirm one.
+- **What it did:** **1,444 questions**. It asks t0=61, t1=61, then t0=817, t1=817, and so on, until
+  all 1,440 minutes have been refused. Neither limit stops it.
+- **Larger:** four such talks, all different, take 70 questions and 0.1 s without resuming. Resumed
+  after every second answer, they take 3,874 and 81 s. Resumed after each, they hadn't ended after
+  5,433 questions and nine minutes. Resuming after every fifth does little harm, at 84.
+- **One resume can also lose a gap.** Two talks take 0 to 7, with the three relations. The expert
+  wants them different, and won't have t0=2. The seventh question, t0=2, t1=2, is refused, and the
+  interview goes on to report the gap t0=2. Resumed just after that refusal, it ends with no gap and
+  nothing undecided. Rule 15 allows that for a bad schedule that the caller brings, but this was the
+  interview's own question, and its narrowing had begun.
+
+### Bug 5: a limit on talks per hour takes tens of thousands of questions, in spite of `gap_limit`
+- **Input:** twelve talks take the hours 0 to 3. The pool has the three relations, and one `:custom`
+  on all twelve, that no hour has more than three talks. The expert has just that rule, and refuses
+  as soon as an example shows four talks in one hour. That's how a person would take README.md's
+  "only if the values that it shows already break a rule".
+- **Right answer:** a few hundred questions. To the package, such a refusal is a gap, so it may
+  fairly stop with some gaps and the candidate undecided. The same expert takes **143 questions**
+  without that candidate. With it, one who waits to see all twelve talks takes 174.
+- **What it did:** **20,058 questions** and 1,757 gaps, and the candidate was still undecided.
+- **Larger:** sixteen talks with eight hours take 31,208 questions and 44 s. Twenty hadn't ended
+  after 85,739 questions and 400 s, against 480 questions and 12 ms without the candidate.
+- **Smaller:** eight talks, four hours, at most two in each, and no other candidate take 1,537
+  questions. The expert's only rule is then called indistinguishable.
+
+### For the owner to decide
+7. **Should a custom candidate be able to explain a partial example?** It's only broken once all of
+   its variables are shown, but a person refuses as soon as a budget is spent or two talks clash.
+   Four variables take 0 to 7, and the only candidate and rule is a total of at most 14. With such an
+   expert, it's left undecided, with 13 gaps. "All different" on eight variables with eight values
+   is left undecided, with 88. README.md then advises adding the missing rule, which the user
+   believes is there already, and it only mentions all the variables under "What's proved".
