@@ -1,0 +1,60 @@
+// Checks interviews that start again from their own history before they've ended.
+import acquire { Constraint, Knowledge, Learner, Pool, Relation, Report }
+import ./days { judge, one_room, parse, talks }
+
+const three_relations: List<Relation> = [:different, :before, :adjacent]
+
+// Returns the report before each answer, and the last one.
+fn reports_along_the_way(pool: Pool, rules: [Constraint]) -> List<Report> {
+  var session = Learner.new(pool), reports: List<Report> = [session.report()]
+  while session.question is some(question) {
+    session.answer(judge(rules, question))
+    reports.push(session.report())
+  }
+
+  reports
+}
+
+fn resume(pool: Pool, report: Report) -> Learner {
+  Learner.new_from(pool, Knowledge { answers: report.history })
+}
+
+test "a rule stays confirmed after resuming, and a draft that breaks it is still turned down" {
+  var day = talks("keynote panel", 9, 14, [])
+  lunch = day.add_variable("lunch", [9, 10, 11, 12, 13])
+  day.add_pairs(day.variables, three_relations)
+  day.add(:single(lunch, :at_least(12)))
+  in_order = Constraint.pair(day.variables[0], :before, day.variables[1])
+
+  reports = reports_along_the_way(day, [in_order, :single(lunch, :at_least(12))])
+  expect reports.any(report => report.confirmed == [in_order])
+  for report in reports {
+    var resumed = resume(day, report)
+    kept = resumed.report().confirmed
+    expect report.confirmed.all(rule => kept.has(rule))
+    if report.confirmed.has(in_order) {
+      expect resumed.offer(parse("keynote=14, panel=9")) fails :broken_rule(in_order)
+    }
+  }
+}
+
+test "eight talks in office hours lose no confirmed rule, wherever they're resumed" {
+  set_time_limit(120s)
+  var day = talks("a b c d e f g h", 0, 23, [])
+  day.add_pairs(day.variables, three_relations)
+  limits: List<Constraint> = day.variables.flat_map(talk => [
+    Constraint.single(talk, :at_least(9)),
+    :single(talk, :at_most(16)),
+  ])
+  for limit in limits { day.add(limit) }
+  rules = one_room(day) + limits
+
+  reports = reports_along_the_way(day, rules)
+  for report in reports {
+    kept = resume(day, report).report().confirmed
+    expect report.confirmed.all(rule => kept.has(rule))
+  }
+
+  last = reports.last() else panic("there's a first")
+  expect last.confirmed == rules and rules.size == 44 and last.eliminated.size == 84
+}
