@@ -2,8 +2,8 @@
 import acquire { Answered, Constraint, DraftError, Knowledge, Learner, Options, Report }
 import random { Rng }
 import ./world {
-  Values, World, answered, breaks, contains, gappy_world, random_world, values_in, values_of,
-  wide_world,
+  Values, World, answered, breaks, contains, gappy_world, hazy_world, random_world, values_in,
+  values_of, wide_world,
 }
 
 type Few = Int where 0 <= it <= 3
@@ -641,4 +641,29 @@ test "drafts don't derail a session whose expert answers at random" (
   first = run(world, options, _ => rng.chance(chance), offers: offers)
   given = Knowledge { answers: first.history.filter(_ => rng.chance(share)) }
   _ = run(world, options, _ => rng.chance(chance), given, later_offers)
+}
+
+test "if every rule is in the pool, resuming at any point keeps every confirmed one" (
+  seed: Int,
+  more_refusals: Few,
+) {
+  set_time_limit(120s)
+  var rng = random.new(seed)
+  world = each(random_world(seed, 0), gappy_world(seed, 0), hazy_world(seed))
+  given = each(Knowledge {}, true_knowledge(world, edit rng))
+  options = Options { refusals_to_confirm: [1, 3, 5, Int.max_value()][more_refusals] }
+  var session = Learner.new_from(world.pool, given, options)
+  while session.question is some(question) {
+    session.answer(if world.refuses(values_of(world, question)) { :refuse } else { :accept })
+
+    report = session.report()
+    resumed = Learner.new_from(world.pool, Knowledge { ..given, answers: report.history }, options)
+    kept = resumed.report().confirmed
+    expect report.confirmed.all(rule => kept.has(rule))
+
+    if rng.chance(0.1) { session = resumed }
+    if rng.chance(0.1) {
+      session.offer(answered(world, random_draft(world, 0.7, edit rng), false).values) catch _ {}
+    }
+  }
 }

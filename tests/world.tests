@@ -78,7 +78,7 @@ pub fn breaks(values: Values, rule: Constraint) -> Bool {
     :custom(custom) => {
       var total = 0
       for variable in custom.variables { total += values[variable.position] else return false }
-      total % 3 == 0
+      if custom.name == "from 2" { total < 2 } else { total % 3 == 0 }
     }
   }
 }
@@ -121,6 +121,27 @@ pub fn gappy_world(seed: Int, missing_count: Size) -> World {
     List.filled_by(missing_count, _ => unlisted_rule(world.pool.variables, edit rng))
   world
 }
+
+// Returns a world whose rules are all in the pool. Some of its limits on one variable can't be told
+// from their rivals, so a wider rule's double checks rest on groups of alternatives.
+pub fn hazy_world(seed: Int) -> World {
+  var rng = random.new(seed)
+  domains = List.filled_by(3, _ => List.filled_by(rng.between(5, 8), value => value))
+  var world = world_of(domains, edit rng)
+  for variable in rng.sample(world.pool.variables, 3) {
+    // The first two forbid the same values.
+    world.pool.add(:single(variable, :at_least(2)))
+    world.pool.add(:custom(Custom { name: "from 2", variables: [variable], holds: is_from_two }))
+    world.pool.add(:single(variable, :other_than(4)))
+    for rule in [Constraint.single(variable, :at_least(2)), :single(variable, :other_than(4))] {
+      if rng.chance(0.6) { world.rules.push_unique(rule) }
+    }
+  }
+
+  world
+}
+
+fn is_from_two(values: [Int]) -> Bool { values[0] >= 2 }
 
 // Returns a world that lists all its examples, and whose rules are all in the pool.
 fn world_of(domains: [List<Int>], edit rng: Rng) -> World {
