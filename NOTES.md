@@ -45,6 +45,7 @@ the pool also suppose that what was given is true.
 20. Drafts are put to me in the order offered, with just the values given, as soon as no refusal is
     being narrowed. One is only turned down if its names or values are at fault, or if asking it
     would break rule 2, 6, 10 or 13, and the caller is told why.
+21. If all my rules are in the pool and no limit is reached, resuming never unconfirms one.
 
 ## Other rules
 - A candidate is confirmed once it's the only explanation of one refusal, and rule 8 is met.
@@ -76,8 +77,11 @@ the pool also suppose that what was given is true.
   group is eliminated.
 - A way to break a candidate that's an unnarrowed refusal isn't one of its double checks, and can't
   be asked again. If only such ways are left, the candidate has had all the checks that it can.
-- `search_limit` binds an interview that starts again too, so rule 17 means that neither interview
-  reaches it. A search is only charged for the earlier answers' causes that it gets as far as.
+- `search_limit` binds an interview that starts again too, so rules 17 and 21 mean that neither
+  interview reaches it. A search is only charged for the earlier answers' causes that it gets as far
+  as.
+- An interview that starts from earlier answers first confirms all that they settle. So resuming may
+  confirm a rule sooner than carrying on would have.
 - A failure to begin names the first fault that's found, and counts the answers' places from 1.
 - A draft is judged when it's offered, on the answers so far, and again when its turn comes. Only
   one reason is given: its first faulty name or value, or else the first in README.md's table.

@@ -166,6 +166,11 @@ An earlier refusal is narrowed to its cause, and only then counts toward double 
 | `:broken_rule(place, rule)` | It accepts an example that breaks a known rule. |
 | `:contradiction(refusal, acceptance)` | The answer at the first place refuses an example, and the one at the second accepts one that contains it. |
 
+## Resuming
+To resume is to start again from a report's `history`, with the same pool, known rules and options. If the pool has every rule and neither interview reaches a limit, resuming at any point keeps every confirmed rule.
+
+Otherwise no answer is lost, but a confirmation can be. That only happens to a rule with fewer than `refusals_to_confirm` refusals, which was confirmed because no way to break it was left. Some ways may have been skipped for a refusal whose explanations have all been eliminated since, or a limit may now keep it from being shown that none is left. The rule is then undecided again, and a question or a draft may break it. To keep such a rule, give it as a known rule.
+
 ## When the pool lacks a rule
 No question is asked just to look for a missing rule. One is only noticed if some question happens to break it, so a report with no gaps doesn't show that the pool is complete. To try a schedule that you care about, [offer it](#offering-a-draft). A missing rule can also be mistaken for a candidate on the same variables, as when "at least 3 apart" is taken for "before". Then `confirmed`, `indistinguishable`, `alternatives` and `model` may all be wrong. To make that less likely, a candidate isn't confirmed until it has been broken in five refused examples, or in every way that's left. Those *double checks* can still be fooled, since five refusals may all happen to break the wrong candidate. `Options { refusals_to_confirm: n }`, the last argument of each call that starts an interview, changes that. Use 1 if you trust the pool. `Int.max_value()` rules the mistake out, at the price of a question for each way to break a rule.
 

@@ -183,7 +183,7 @@ fn Planner.confirm_unasked(edit self, pool: Pool, edit evidence: Evidence) -> Bo
   claim evidence.has_same_answers(old evidence)
 
   suspects = in_checking_order(evidence, find_suspects(evidence))
-  var has_confirmed = false, widest_allowed = Int.max_value()
+  var has_confirmed = false
   for id, suspicion in suspects {
     invariant @is_right(pool, evidence) and @options == old @options
     invariant evidence.only_confirms_checked(old evidence, pool, @options.refusals_to_confirm)
@@ -192,14 +192,22 @@ fn Planner.confirm_unasked(edit self, pool: Pool, edit evidence: Evidence) -> Bo
       if _rest.has(suspect) { evidence.statuses.get(suspect) == :undecided }
     }
 
-    // A double check trusts what's known about fewer variables, so it waits for their questions.
-    width = evidence.candidates[id].scope().size
-    if width > widest_allowed { break }
+    if @challenge(pool, evidence, id) is not none { continue }
 
-    if @challenge(pool, evidence, id) is not none
-        or @double_check(pool, evidence, id, suspicion.refusals) is not none {
-      widest_allowed = width
-    } else if suspicion.is_only_explanation and @is_done_with(id) {
+    // A double check skips the ways that a smaller cause predicts. If there are any, it waits for
+    // the questions about that cause, but not for any others.
+    if suspicion.refusals < @options.refusals_to_confirm and not @is_done_with(id) {
+      unchecked = in_doubt(
+        evidence,
+        id,
+        other => evidence.statuses[other] == :undecided and not @is_done_with(other),
+      )
+      if @has_way_despite(pool, evidence, id, unchecked) { continue }
+    }
+
+    if @double_check(pool, evidence, id, suspicion.refusals) is none
+        and suspicion.is_only_explanation
+        and @is_done_with(id) {
       spec before = evidence
 
       // allow(slow-guard): It runs once for each confirmed candidate.
@@ -444,16 +452,15 @@ fn Planner.double_check(
 
   if @stages[id] != :predicted { return none }
   if refusals < @options.refusals_to_confirm {
-    scope = evidence.candidates[id].scope()
-    if @seek(pool, evidence, id, :unasked(scope.size)) is some(question) { return question }
+    width = evidence.candidates[id].scope().size
+    if @seek(pool, evidence, id, :unasked(width, Set())) is some(question) { return question }
     if @holds[id] != :free { return none }
     proof no_way_is_left(pool, evidence, id, @options.refusals_to_confirm)
 
     // The ways that were passed over for a smaller cause are only as sure as its explanations.
-    if @smallest_unchecked_cause(evidence, scope) is some(size) {
-      if @search(pool, evidence, id, :unasked(size)) is not none { @holds[id] = :held_back }
-      if @holds[id] != :free { return none }
-    }
+    held = in_doubt(evidence, id, other => @holds[other] != :free)
+    if @has_way_despite(pool, evidence, id, held) { @holds[id] = :held_back }
+    if @holds[id] != :free { return none }
   }
 
   @stages[id] = :checked
@@ -461,16 +468,35 @@ fn Planner.double_check(
   none
 }
 
-// Looks at the causes on only some of these variables, whose explanations are all held by a limit.
-// Returns how many variables the smallest one has.
-fn Planner.smallest_unchecked_cause(self, evidence: Evidence, scope: [Size]) -> Size? {
-  claim result is none or @holds.any(hold => hold != :free)
+// Whether a candidate has a way left to be double-checked once the `doubted` ones aren't trusted.
+// It doesn't search if there are none.
+fn Planner.has_way_despite(
+  edit self,
+  pool: Pool,
+  evidence: Evidence,
+  id: Size,
+  take doubted: Set<Size>,
+) -> Bool {
+  width = evidence.candidates[id].scope().size
+  not doubted.is_empty()
+    and @holds[id] == :free
+    and @search(pool, evidence, id, :unasked(width, doubted)) is not none
+}
 
-  evidence.causes
-    .filter(cause => cause.positions.size < scope.size and cause.is_within(scope))
-    .filter(cause => not cause.is_gap() and cause.explanations.all(id => @holds[id] != :free))
-    .map(cause => cause.positions.size)
-    .min()
+// Looks at the causes on only some of a candidate's variables, and returns the explanations of
+// those that have none but doubtful ones.
+fn in_doubt(evidence: Evidence, id: Size, is_doubtful: fn(Size) -> Bool) -> Set<Size> {
+  scope = evidence.candidates[id].scope()
+  var doubted = Set<Size>()
+  for cause in evidence.causes {
+    if cause.positions.size < scope.size
+        and cause.is_within(scope)
+        and cause.explanations.all(is_doubtful) {
+      doubted.extend(cause.explanations)
+    }
+  }
+
+  doubted
 }
 
 // How many refusals a candidate explains, and whether one of them has no other explanation.

@@ -18,8 +18,9 @@ internal type Novelty =
   // It could be accepted even if all the expert's rules are in the pool.
   | unpredicted
   // It doesn't contain an example that was refused. Nor is it expected to be refused for fewer than
-  // this many of its values, since that would say nothing about a candidate with more.
-  | unasked(Size)
+  // this many of its values, since that would say nothing about a candidate with more. A cause
+  // whose explanations are all in the set is in doubt, and nothing is expected on its account.
+  | unasked(Size, Set<Size>)
 
 // Whether a cause is a reason not to ask about an example.
 internal fn rules_out(
@@ -33,7 +34,8 @@ internal fn rules_out(
   if example.agrees_with(cause.example, cause.positions) { return true }
 
   // One of a cause's explanations is a rule, so an example that breaks them all would be refused.
-  is_trusted = novelty is not :unasked(variable_count) or cause.positions.size < variable_count
+  is_trusted = novelty is not :unasked(variable_count, doubted)
+    or (cause.positions.size < variable_count and not cause.explanations.all(id => doubted.has(id)))
   not cause.is_gap()
     and cause.explanations.all(
       id => (is_trusted or evidence.statuses[id] == :confirmed)
@@ -55,7 +57,8 @@ internal spec fn is_ruled_out_by(
         and evidence.candidates[id].forbids(example)
         and (evidence.statuses[id] == :confirmed or match novelty {
           :unpredicted => true
-          :unasked(variable_count) => cause.positions.size < variable_count
+          :unasked(variable_count, doubted) => cause.positions.size < variable_count
+            and not cause.explanations.all(other => doubted.has(other))
         })
     })
 }

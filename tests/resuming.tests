@@ -1,6 +1,6 @@
 // Checks interviews that start again from their own history before they've ended.
-import acquire { Constraint, Knowledge, Learner, Pool, Relation, Report }
-import ./days { judge, one_room, parse, talks }
+import acquire { Constraint, Knowledge, Learner, Options, Pool, Relation, Report }
+import ./days { accepted, judge, one_room, parse, refused, talks, texts }
 
 const three_relations: List<Relation> = [:different, :before, :adjacent]
 
@@ -57,4 +57,20 @@ test "eight talks in office hours lose no confirmed rule, wherever they're resum
 
   last = reports.last() else panic("there's a first")
   expect last.confirmed == rules and rules.size == 44 and last.eliminated.size == 84
+}
+
+test "a rule waits for the double checks that its own rest on, and for no others" {
+  var day = talks("a b", 0, 4, [:different])
+  [a, b] = copy day.variables else panic("there are two")
+  day.add(:single(a, :at_least(4)))
+  day.add(:single(a, :exactly(4)))
+  day.add(:single(b, :at_least(2)))
+
+  // Every other clash has a below 4. The limit on b still needs its second refusal.
+  var answers = ["a=4", "b=4"].map(accepted) + ["a=4, b=4", "a=0", "b=0"].map(refused)
+  is_a_checked = each(true, false)
+  if is_a_checked { answers.push(refused("a=1")) }
+
+  report = Learner.new_from(day, Knowledge { answers }, Options { refusals_to_confirm: 2 }).report()
+  expect texts(report.confirmed).has("a different from b") == is_a_checked
 }
