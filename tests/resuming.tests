@@ -1,5 +1,5 @@
 // Checks interviews that start again from their own history before they've ended.
-import acquire { Constraint, Knowledge, Learner, Options, Pool, Relation, Report }
+import acquire { Answered, Constraint, Knowledge, Learner, Options, Pool, Relation, Report }
 import ./days { accepted, judge, one_room, parse, refused, talks, texts }
 
 const three_relations: List<Relation> = [:different, :before, :adjacent]
@@ -73,4 +73,34 @@ test "a rule waits for the double checks that its own rest on, and for no others
 
   report = Learner.new_from(day, Knowledge { answers }, Options { refusals_to_confirm: 2 }).report()
   expect texts(report.confirmed).has("a different from b") == is_a_checked
+}
+
+test "resuming after each answer, or each second one, doesn't lead the expert through every clash" {
+  set_time_limit(120s)
+  (names, stride, most) = each(("a b", 1, 35), ("a b c d", 1, 140), ("a b c d", 2, 140))
+  day = talks(names, 0, 1439, three_relations)
+  var session = Learner.new(day)
+  while session.question is some(question) {
+    session.answer(judge(one_room(day), question))
+    report = session.report()
+    expect report.history.size <= most
+    if report.history.size % stride == 0 { session = resume(day, report) }
+  }
+
+  expect session.report().confirmed == one_room(day)
+  expect session.report().eliminated.size == 3 * one_room(day).size
+}
+
+test "the last earlier refusal is narrowed though it's expected, unless it breaks a known rule" {
+  day = talks("a b", 0, 7, three_relations)
+  answers: List<Answered> = [refused("a=1, b=1")]
+    + ["a=1", "b=1", "a=1, b=0", "a=1, b=2", "a=1, b=5"].map(accepted)
+    + [refused("a=2, b=2")]
+  rules = one_room(day) + [Constraint.single(day.variables[0], :other_than(2))]
+
+  report = acquire.learn_from(day, Knowledge { answers }, question => judge(rules, question))
+  expect report.confirmed == one_room(day) and texts(report.gaps) == ["a=2"]
+
+  known = Learner.new_from(day, Knowledge { rules: one_room(day), answers })
+  expect known.question is none and known.report().gaps.is_empty()
 }
