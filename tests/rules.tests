@@ -39,13 +39,15 @@ fn transcript_of(world: World, given: Knowledge) -> Transcript {
 }
 
 // Runs a session, and checks what has to hold after each answer and at the end, whatever the
-// answers are. Before each answer, and at the end, the next batch of `offers` is made.
+// answers are. Before each answer, and at the end, the next batch of `offers` is made. The expert
+// leaves after `patience` answers.
 fn run(
   world: World,
   options: Options,
   refuses: fn(Values) -> Bool,
   given: Knowledge = Knowledge {},
   offers: [List<Values>] = [],
+  patience: Int = Int.max_value(),
 ) -> Report {
   var session = Learner.new_from(world.pool, given, options), heard = transcript_of(world, given)
   var report = session.report(), closed = List<List<Size>>()
@@ -55,8 +57,9 @@ fn run(
   }
 
   // The refusal that should be being narrowed.
-  var open: Values? = none, batches = Deque.of(offers)
+  var open = cut_short(world, heard, report), batches = Deque.of(offers)
   while session.question is not none or not batches.is_empty() {
+    if heard.history.size - given.answers.size == patience { return report }
     if batches.pop_front() is some(batch) {
       for draft in batch { check_offer(world, edit heard, edit session, options, draft) }
     }
@@ -112,7 +115,7 @@ fn run(
     }
   }
 
-  expect heard.drafts.is_empty()
+  expect heard.drafts.is_empty() and (open is not some(refused) or is_minimal(heard, refused))
   check_ending(world, heard, report, options)
   report
 }
@@ -158,7 +161,29 @@ fn is_true_reason(
   }
 }
 
-// Whether an earlier refusal is one that narrowing by questions mustn't begin on.
+// Returns the last earlier refusal, if it has to be narrowed before anything else.
+fn cut_short(world: World, heard: Transcript, report: Report) -> Values? {
+  last = values_in(world, try heard.history.last_where(each => each.answer == :refuse))
+  if heard.refused.any(other => other != last and contains(last, other))
+      or heard.known.any(rule => breaks(last, rule))
+      or has_part_that_breaks(last, report.confirmed) {
+    return none
+  }
+
+  last
+}
+
+fn has_part_that_breaks(values: Values, rules: [Constraint]) -> Bool {
+  for at, value in values {
+    var part = copy values
+    part[at] = none
+    if value is not none and rules.any(rule => breaks(part, rule)) { return true }
+  }
+
+  false
+}
+
+// Whether any other earlier refusal is one that narrowing by questions mustn't begin on.
 fn is_passed_over(
   world: World,
   heard: Transcript,
@@ -665,5 +690,37 @@ test "if every rule is in the pool, resuming at any point keeps every confirmed 
     if rng.chance(0.1) {
       session.offer(answered(world, random_draft(world, 0.7, edit rng), false).values) catch _ {}
     }
+  }
+}
+
+test "however often an interview is resumed, each of its own refusals is narrowed to its cause" (
+  seed: Int,
+  missing: Few,
+  more_refusals: Few,
+  gaps: Few,
+) {
+  set_time_limit(120s)
+  var rng = random.new(seed)
+  world = each(random_world(seed, missing), gappy_world(seed, missing))
+  is_plain = each(true, false)
+  start = if is_plain { Knowledge {} } else { true_knowledge(world, edit rng) }
+  (options, longest) = (options_of(more_refusals, gaps), rng.between(1, 6))
+  var given = copy start, confirmed = List<Constraint>()
+  loop {
+    offers = if is_plain or rng.chance(0.7) { [] } else { random_offers(world, edit rng) }
+    report =
+      run(world, options, values => world.refuses(values), given, offers, rng.between(1, longest))
+    for rule in report.confirmed { confirmed.push_unique(rule) }
+    if report.history == given.answers { break }
+    given.answers = report.history
+  }
+
+  // Only what the caller brings can have a part that breaks a rule, which a resume then confirms.
+  heard = transcript_of(world, given)
+  causes = heard.refused.filter(values => is_minimal(heard, values))
+  for own in given.answers[start.answers.size..].filter(each => each.answer == :refuse) {
+    values = values_in(world, own)
+    expect causes.any(cause => contains(values, cause))
+      or (not is_plain and has_part_that_breaks(values, confirmed))
   }
 }
