@@ -15,7 +15,7 @@ the pool also suppose that what was given is true.
 4. If all my rules are in the pool, nothing is confirmed that isn't one of them, and none of them
    is eliminated.
 5. Each refusal is narrowed to its cause: values that I refuse together, and accept without any
-   one of them. Only an earlier refusal may stay unnarrowed, under rule 15.
+   one of them. Only an earlier refusal may stay unnarrowed, under rules 15 and 22.
 6. The questions come to an end, and I'm never asked about part of an example that I accepted, or
    about one that contains an example that I refused.
 7. A candidate is called indistinguishable only if no question could settle it. A missing rule can
@@ -35,7 +35,9 @@ the pool also suppose that what was given is true.
     refusal is explained by a remaining candidate, or it or a part of it is a gap.
 15. Narrowing by questions never begins on an earlier refusal that contains a smaller refusal, that
     breaks a confirmed constraint or a whole group of alternatives, or that gives new values to
-    variables that have had their share of gaps.
+    variables that have had their share of gaps. The last earlier refusal is the exception. It's
+    only passed over if it contains a smaller one, breaks a known rule, or has a smaller part that
+    breaks a confirmed constraint.
 16. Every report's history has the earlier answers as given, and then my own in order.
 17. If all my rules are in the pool and no limit was reached, starting again from a finished
     interview's history, with the same pool, known rules and options, asks nothing and sorts the
@@ -46,6 +48,8 @@ the pool also suppose that what was given is true.
     being narrowed. One is only turned down if its names or values are at fault, or if asking it
     would break rule 2, 6, 10 or 13, and the caller is told why.
 21. If all my rules are in the pool and no limit is reached, resuming never unconfirms one.
+22. However often I resume, each refusal that I give in the interview is narrowed to its cause,
+    unless that would show me something that breaks a confirmed rule.
 
 ## Other rules
 - A candidate is confirmed once it's the only explanation of one refusal, and rule 8 is met.
@@ -72,9 +76,9 @@ the pool also suppose that what was given is true.
   refusal, or if some refusal loses its last explanation, and then only once the rest is done.
 - An earlier refusal counts as narrowed as soon as it has been accepted without each one of its
   values, even if rule 15 kept questions from it.
-- Earlier refusals are narrowed in the order given, before any other question. One that was passed
-  over for a group of alternatives, which may have just one member, is taken up again if the whole
-  group is eliminated.
+- Earlier refusals are narrowed before any other question: the last one first, and then the rest in
+  the order given. One that was passed over for a group of alternatives, which may have just one
+  member, is taken up again if the whole group is eliminated.
 - A way to break a candidate that's an unnarrowed refusal isn't one of its double checks, and can't
   be asked again. If only such ways are left, the candidate has had all the checks that it can.
 - `search_limit` binds an interview that starts again too, so rules 17 and 21 mean that neither

@@ -154,6 +154,8 @@ fn main() {
 
 An earlier refusal is narrowed to its cause, and only then counts toward double checks and `gap_limit`. No questions are spent on one that contains a smaller refusal, that breaks a confirmed constraint or a whole group of alternatives, or that gives new values to variables that have had their share of gaps. So a second fault in a bad schedule may go unnoticed. If no remaining candidate explains it, it's listed as a gap as it stands, or a part of it is.
 
+The last earlier refusal is the exception, since a [resume](#resuming) may have cut its narrowing short. It's narrowed first, whoever brought it, unless it contains a smaller refusal, breaks a known rule, or has a smaller part that breaks a confirmed constraint.
+
 **The interview doesn't begin** if what was given is at fault. It fails with a `KnowledgeError`, which prints as a sentence. An answer's `place` counts from 1.
 
 | Failure | What's wrong |
@@ -167,7 +169,9 @@ An earlier refusal is narrowed to its cause, and only then counts toward double 
 | `:contradiction(refusal, acceptance)` | The answer at the first place refuses an example, and the one at the second accepts one that contains it. |
 
 ## Resuming
-To resume is to start again from a report's `history`, with the same pool, known rules and options. If the pool has every rule and neither interview reaches a limit, resuming at any point keeps every confirmed rule.
+To resume is to start again from a report's `history`, with the same pool, known rules and options. A server can do that after each answer. Narrowing that a resume cuts short is finished, and counts as it would have, unless that would show the expert something that breaks a confirmed rule. The questions may differ, and there may be more: resumed after each answer, four talks in one room take 74 in place of 70, and twenty take 2,683 in place of 1,590.
+
+If the pool has every rule and neither interview reaches a limit, resuming at any point keeps every confirmed rule.
 
 Otherwise no answer is lost, but a confirmation can be. That only happens to a rule with fewer than `refusals_to_confirm` refusals, which was confirmed because no way to break it was left. Some ways may have been skipped for a refusal whose explanations have all been eliminated since, or a limit may now keep it from being shown that none is left. The rule is then undecided again, and a question or a draft may break it. To keep such a rule, give it as a known rule.
 
@@ -213,7 +217,7 @@ Showing that no question can settle a candidate means trying every combination o
 **A `Learner`, whatever the answers are.** A *cause* is a refused example that has been narrowed. Earlier answers count as answers.
 - If `new_from` succeeds, each known rule is confirmed, or else the candidate that it repeats is, and only known rules join the candidates. It has every earlier acceptance, every earlier refusal or a refused part of it, and no other answer, with each value given to the variable of that name.
 - The `history` begins as the earlier answers, and each answer adds one entry at its end.
-- Narrowing by questions never begins on an earlier refusal of [the three kinds above](#starting-from-whats-known). When the questions end, every other refusal has been narrowed.
+- Apart from the last, narrowing by questions never begins on an earlier refusal of [the three kinds above](#starting-from-whats-known). When the questions end, every other refusal has been narrowed.
 - No question breaks a known rule or another confirmed constraint, is empty, or contains a refused example. A draft is checked for this before it's asked. The interview's own questions need no such check.
 - Once `gap_limit` narrowed gaps show exactly the same variables, a question only shows all of those with values that one accepted example had, unless it's a part of the refusal that's being narrowed.
 - A candidate is reported as eliminated exactly when an accepted example breaks it, and no answer changes one that's eliminated or confirmed.

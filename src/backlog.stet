@@ -1,7 +1,8 @@
 // Decides when an earlier refusal is narrowed.
 //
 // One that's expected to be refused anyway, or that gives new values to closed variables, is *set
-// aside*. No questions are spent on it, though the answers to others may happen to narrow it.
+// aside*. No questions are spent on it, though the answers to others may happen to narrow it. The
+// last one is the exception, since a resume may have cut its narrowing short.
 part proofs/backlog
 
 import ./evidence { Evidence, Refusal, avoids, is_apart_from, is_narrowed, is_unrefused }
@@ -19,6 +20,31 @@ internal spec fn is_each_set_aside(evidence: Evidence, gap_limit: Int) -> Bool {
   opaque
 
   every refusal in evidence.unnarrowed { is_set_aside(evidence, refusal.example, gap_limit) }
+}
+
+// Whether the last earlier refusal is narrowed before all else. One that breaks a known rule can't
+// have been an interview's own question.
+internal spec fn comes_first(evidence: Evidence, last: Example) -> Bool {
+  evidence.unnarrowed.any(refusal => refusal.example == last)
+    and evidence.obeys_known(last)
+    and evidence.parts_obey_confirmed(last)
+}
+
+// Returns where the last earlier refusal is among the unnarrowed ones, if it comes first.
+internal fn find_cut_short(evidence: Evidence, last: Example) -> Size? {
+  claim (result is not none) == comes_first(evidence, last)
+  claim if result is some(at) { evidence.unnarrowed.get(at)?.example == last }
+
+  if evidence.is_any_broken(evidence.known, last) { return none }
+
+  shown = last.shown()
+  for id in evidence.broken_by(last) {
+    if evidence.statuses[id] != :confirmed { continue }
+    scope = evidence.candidates[id].scope()
+    if not shown.all(position => scope.has(position)) { return none }
+  }
+
+  evidence.unnarrowed.find_where(refusal => refusal.example == last)
 }
 
 // Returns where the first unnarrowed refusal is that isn't set aside.

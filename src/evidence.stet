@@ -142,6 +142,22 @@ internal spec fn Evidence.may_ask(self, example: Example) -> Bool {
   @obeys_confirmed(example) and example.shows_something() and is_unrefused(example, @causes)
 }
 
+// Whether each smaller part of a refused example is fit to be a question. The whole may break a
+// confirmed constraint, since it isn't shown again.
+internal spec fn Evidence.may_narrow(self, refused: Example) -> Bool {
+  refused.shows_something() and is_unrefused(refused, @causes) and @parts_obey_confirmed(refused)
+}
+
+internal spec fn Evidence.parts_obey_confirmed(self, whole: Example) -> Bool {
+  every id, candidate in @candidates {
+    if @statuses[id] == :confirmed and candidate.forbids(whole) {
+      every position: Size {
+        if whole.shows(position) { candidate.mentions(position) }
+      }
+    }
+  }
+}
+
 internal spec fn is_unrefused(example: Example, causes: [Cause]) -> Bool {
   opaque
 

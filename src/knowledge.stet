@@ -96,6 +96,7 @@ internal fn add_rules(edit pool: Pool, rules: [Constraint]) -> List<Size> fails 
 internal data Earlier {
   accepted: Map<Example, Place> = Map(),
   refused: Map<Example, Place> = Map(),
+  last_refused: Example? = none,
 }
 
 internal spec fn Earlier.is_sound(self, pool: Pool, known: [Size]) -> Bool {
@@ -134,6 +135,7 @@ internal fn read_answers(pool: Pool, given: Knowledge, known: [Size]) -> Earlier
     example = fill_in(copy blank, pool, answered.values) catch fault { fail fault_at(place, fault) }
     if answered.answer == :refuse {
       _ = earlier.refused.get_or_insert(example, place)
+      earlier.last_refused = example
     } else if known.find_where(id => pool.candidates[id].is_broken_by_own(example))
         is some(broken) {
       fail :broken_rule(place, given.rules[broken])

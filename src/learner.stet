@@ -1,8 +1,8 @@
 // A session with the expert, one question at a time.
 import ./backlog {
   answer_leaves_aside, collect_causes, collecting_keeps_apart, confirming_leaves_aside,
-  is_each_set_aside, is_set_aside, next_to_narrow, question_avoids_backlog, unexpected_may_be_asked,
-  will_stay_aside,
+  find_cut_short, is_each_set_aside, is_set_aside, next_to_narrow, question_avoids_backlog,
+  unexpected_may_be_asked, will_stay_aside,
 }
 import ./constraint { breaks_any }
 import ./drafts { DraftError, Drafts, DroppedDraft, is_usable, objection_to, read_draft }
@@ -71,7 +71,7 @@ pub type Learner {
   claim if @narrowing is some(refused) {
     @question is some(part) and refused.contains(part) and not part.contains(refused)
   }
-  claim if @narrowing is some(refused) { @evidence.may_ask(refused) }
+  claim if @narrowing is some(refused) { @evidence.may_narrow(refused) }
 
   // A draft only waits for narrowing, and for the drafts before it.
   claim if @narrowing is none and @drafts.line().first() is some(draft) { @question == draft }
@@ -84,7 +84,7 @@ pub fn Learner.new(take pool: Pool, options: Options = Options {}) -> Learner {
   claim result.narrowing is none and result.history.is_empty()
   claim result.was_made_from(pool, options)
 
-  begin(pool, Evidence.new(pool.candidates), [], options)
+  begin(pool, Evidence.new(pool.candidates), [], options, last_refused: none)
 }
 
 // Begins a session with what's already known.
@@ -133,7 +133,7 @@ pub fn Learner.new_from(take pool: Pool, given: Knowledge, options: Options = Op
   earlier = read_answers(pool, given, known)
   evidence =
     evidence_from(pool, Set.of(known).keys(), earlier.accepted.keys(), earlier.refused.keys())
-  begin(pool, evidence, given.answers, options)
+  begin(pool, evidence, given.answers, options, earlier.last_refused)
 }
 
 fn evidence_from(pool: Pool, known: [Size], accepted: [Example], refused: [Example]) -> Evidence {
@@ -182,6 +182,7 @@ fn begin(
   take evidence: Evidence,
   take history: List<Answered>,
   options: Options,
+  last_refused: Example?,
 ) -> Learner {
   proved require identical(evidence.candidates, pool.candidates)
   proved require every refusal in evidence.unnarrowed {
@@ -200,8 +201,12 @@ fn begin(
   planner.catch_up(pool, edit evidence)
   spec caught_up = evidence
   var offered = Drafts.new()
-  Step { question, refused } =
-    move_on(pool, edit evidence, edit planner, edit offered, are_all_set_aside: false)
+  cut_short = if last_refused is some(last) { find_cut_short(evidence, last) } else { none }
+  Step { question, refused } = match cut_short {
+    some(at) => take_up(edit evidence, at)
+    none => move_on(pool, edit evidence, edit planner, edit offered, are_all_set_aside: false)
+  }
+
   proof double_checks_last(pool, caught_up, evidence, options.refusals_to_confirm)
   Learner {
     question,
@@ -217,6 +222,13 @@ fn begin(
 
 // A question, and the earlier refusal that it's a part of, if it is.
 data Step { question: Example?, refused: Example? }
+
+// Begins to narrow an earlier refusal.
+fn take_up(edit evidence: Evidence, at: Size) -> Step {
+  refused = evidence.take_refusal(at)
+  part = narrowing.next_part(evidence, refused) else panic("one that's narrowed is a cause")
+  Step { question: part, refused }
+}
 
 // Chooses a question when no refusal is being narrowed. Earlier refusals come first, since they may
 // show that the pool lacks a rule, and then the caller's drafts.
@@ -282,10 +294,8 @@ fn move_on(
   spec before = evidence
   gap_limit = planner.options.gap_limit
   if not are_all_set_aside and next_to_narrow(evidence, gap_limit) is some(at) {
-    refused = evidence.take_refusal(at)
-    part = narrowing.next_part(evidence, refused) else panic("one that's narrowed is a cause")
-    proof unexpected_may_be_asked(before, refused)
-    return Step { question: part, refused }
+    proof unexpected_may_be_asked(evidence, evidence.unnarrowed[at].example)
+    return take_up(edit evidence, at)
   }
 
   // The planner isn't consulted, since it might confirm a candidate that the draft would test.
@@ -381,9 +391,9 @@ pub fn Learner.answer(edit self, answer: Answer) {
   }
 
   prove @evidence.builds_on(before)
-  prove if @narrowing is some(refused) { @evidence.obeys_confirmed(refused) }
+  prove if @narrowing is some(refused) { @evidence.parts_obey_confirmed(refused) }
   prove if @narrowing is some(refused) {
-    @evidence.may_ask(refused) and is_apart_from(refused, @evidence.unnarrowed)
+    @evidence.may_narrow(refused) and is_apart_from(refused, @evidence.unnarrowed)
   }
 
   if @narrowing is some(refused) {

@@ -12,7 +12,7 @@ internal fn next_part(evidence: Evidence, refused: Example) -> Example? {
     refused.contains(part) and not part.contains(refused) and part.variables == refused.variables
   }
 
-  claim if result is some(part) and evidence.may_ask(refused) { evidence.may_ask(part) }
+  claim if result is some(part) and evidence.may_narrow(refused) { evidence.may_ask(part) }
   claim if result is none { is_narrowed(refused, refused.shown(), evidence.accepted) }
 
   positions = try (halve_candidates(evidence, refused) else halve_variables(evidence, refused))

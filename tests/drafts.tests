@@ -174,7 +174,7 @@ test "a waiting draft can eliminate a candidate that was about to be confirmed" 
 test "an earlier refusal whose group a draft eliminates is narrowed before the next draft" {
   var day = a_before_b()
   c = day.add_variable("c", [0, 1])
-  answers = ["a=1", "b=0"].map(accepted) + ["a=1, b=0", "a=2, b=0, c=1"].map(refused)
+  answers = ["a=1", "b=0"].map(accepted) + ["a=2, b=0, c=1", "a=1, b=0"].map(refused)
   var session = Learner.new_from(day, Knowledge { answers })
   session.offer(parse("a=7, b=0"))
   session.offer(parse("c=0"))

@@ -240,7 +240,7 @@ test "earlier refusals past a talk's share of gaps aren't narrowed, and aren't l
 
 test "a double check doesn't repeat a refusal that was left unnarrowed" {
   day = a_before_b(last_hour: 1)
-  answers: List<Answered> = [refused("a=0, b=0"), refused("a=1, b=0"), refused("a=1, b=1")]
+  answers: List<Answered> = [refused("a=1, b=0"), refused("a=1, b=1"), refused("a=0, b=0")]
   Interview { report, questions } = interview(day, Knowledge { answers }, day.candidates)
   expect texts(questions) == ["a=0", "b=0"] and report.confirmed == day.candidates
 }
@@ -248,7 +248,7 @@ test "a double check doesn't repeat a refusal that was left unnarrowed" {
 test "a refusal that was passed over is narrowed once its group is eliminated" {
   var day = a_before_b()
   c = day.add_variable("c", [0, 1])
-  answers: List<Answered> = [refused("a=1, b=0"), refused("a=2, b=0, c=1")]
+  answers: List<Answered> = [refused("a=2, b=0, c=1"), refused("a=1, b=0")]
   report = acquire.learn_from(day, Knowledge { answers }, question => {
     if question.get(c) == 1 or "{question}".starts_with("a=1, b=0") { :refuse } else { :accept }
   })

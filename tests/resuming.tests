@@ -104,3 +104,14 @@ test "the last earlier refusal is narrowed though it's expected, unless it break
   known = Learner.new_from(day, Knowledge { rules: one_room(day), answers })
   expect known.question is none and known.report().gaps.is_empty()
 }
+
+test "the last refusal may break a confirmed rule and still be narrowed, but no part of it may" {
+  var day = talks("a b", 0, 1, [:different])
+  _ = day.add_variable("c", [0, 1])
+  (last, is_narrowed) = each(("a=1, b=1", true), ("a=1, b=1, c=1", false))
+  answers = ["a=0", "b=0"].map(accepted) + ["a=0, b=0", last].map(refused)
+
+  session = Learner.new_from(day, Knowledge { answers }, Options { refusals_to_confirm: 1 })
+  expect session.report().confirmed == day.candidates
+  expect session.question.map(question => "{question}") == if is_narrowed { "a=1" } else { none }
+}
