@@ -1,5 +1,7 @@
 // Checks where an interview stops short, and what it then reports.
-import acquire { Constraint, Custom, Example, Options, Pool, Relation, Report }
+import acquire {
+  Answer, Answered, Constraint, Custom, Example, Knowledge, Options, Pool, Relation, Report,
+}
 
 data Interview { report: Report, questions: List<Example> }
 
@@ -205,4 +207,66 @@ test "among eight talks, a missing 'at least 3 apart' isn't taken for 'before'" 
 
   rule = Constraint.pair(day.variables[first], :apart(3), day.variables[second])
   expect not interview(day, [rule]).report.confirmed.any(listed => listed is :pair(_, :before, _))
+}
+
+fn share_at_most(hours: [Int], most: Int) -> Bool {
+  hours.all(hour => hours.count(other => other == hour) <= most)
+}
+
+// Adds the candidate that no hour has more than `most` of the talks.
+fn add_rooms(edit day: Pool, most: Int) -> Constraint {
+  rooms = Constraint.custom(Custom {
+    name: "rooms",
+    variables: day.variables,
+    holds: share_at_most(_, most),
+  })
+
+  day.add(rooms)
+  rooms
+}
+
+fn hours_in(example: Example) -> List<Int> { example.entries().map(((_, hour)) => hour) }
+
+// This expert doesn't wait to see every talk.
+fn count_rooms(question: Example, most: Int) -> Answer {
+  if share_at_most(hours_in(question), most) { :accept } else { :refuse }
+}
+
+test "an expert who refuses parts of a wide candidate isn't led through them all" {
+  (declared, most, question_limit) = each(
+    (talks("a b c d e f g h i j k l", 0, 3, [:different, :before, :adjacent]), 3, 500),
+    (talks("a b c d e f g h", 0, 3, []), 2, 300),
+  )
+  var day = copy declared
+  rooms = add_rooms(edit day, most)
+
+  var question_count = 0
+  report = acquire.learn(day, question => {
+    question_count += 1
+    expect question_count <= question_limit
+    count_rooms(question, most)
+  })
+
+  expect report.eliminated == declared.candidates and report.undecided == [rooms]
+  expect not report.gaps.is_empty()
+  for gap in report.gaps {
+    expect gap.entries().size == most + 1 and Set.of(hours_in(gap)).size == 1
+  }
+}
+
+test "an expert who waits to see every talk has a wide candidate confirmed, in spite of a gap" {
+  var day = talks("a b c d e f g h i j k l", 0, 3, [:different, :before, :adjacent])
+  var rules: List<Constraint> = [add_rooms(edit day, 3)], answers = List<Answered>()
+  has_gap = each(false, true)
+  if has_gap {
+    rules.push(:single(day.variables[0], :other_than(0)))
+    answers.push(Answered { values: [("a", 0)], answer: :refuse })
+  }
+
+  report = acquire.learn_from(day, Knowledge { answers }, question => {
+    if rules.any(rule => rule.is_broken_by(question)) { :refuse } else { :accept }
+  })
+
+  expect report.history.size <= 300 and report.confirmed == rules[..1]
+  expect texts(report.gaps) == if has_gap { ["a=0"] } else { [] }
 }
