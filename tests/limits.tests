@@ -1,7 +1,9 @@
 // Checks where an interview stops short, and what it then reports.
 import acquire {
-  Answer, Answered, Constraint, Custom, Example, Knowledge, Options, Pool, Relation, Report,
+  Answer, Answered, Constraint, Custom, Example, Knowledge, Learner, Options, Pool, Relation,
+  Report,
 }
+import random
 
 data Interview { report: Report, questions: List<Example> }
 
@@ -269,4 +271,44 @@ test "an expert who waits to see every talk has a wide candidate confirmed, in s
 
   expect report.history.size <= 300 and report.confirmed == rules[..1]
   expect texts(report.gaps) == if has_gap { ["a=0"] } else { [] }
+}
+
+test "whatever parts of a wide candidate are refused, the limit on gaps stops it unsettled" (
+  seed: Int,
+) {
+  set_time_limit(120s)
+  var rng = random.new(seed), pool = Pool.new()
+  (width, hours) = (Size(rng.between(3, 8)), List.filled_by(rng.between(2, 4), hour => hour))
+  variables = List.filled_by(width, n => pool.add_variable("v{n}", hours))
+  holds = each(share_at_most(_, rng.between(1, 3)), totals_at_most(_, rng.below(width)))
+  pool.add(:custom(Custom { name: "wide", variables, holds }))
+  (options, resume_chance) = (Options { gap_limit: rng.between(1, 8) }, each(0.0, 1.0))
+
+  var session = Learner.new(pool, options)
+  while session.question is some(question) {
+    session.answer(if holds(hours_in(question)) { :accept } else { :refuse })
+    if rng.chance(resume_chance) {
+      session = Learner.new_from(pool, Knowledge { answers: session.report().history }, options)
+    }
+  }
+
+  // Each variable has a share of gaps of its own, and the rest have one between them.
+  report = session.report()
+  expect report.gaps.count(gap => gap.entries().size > 1) <= options.gap_limit + 1
+  expect report.eliminated.is_empty()
+  expect report.undecided.is_empty() or report.gaps.size >= options.gap_limit
+
+  // It's only settled if that was refused in whole, or no way to break it is left.
+  refusals = report.history.filter(each => each.answer == :refuse).map(each => each.values)
+  whole_count = refusals.count(values => values.size == width)
+  expect report.confirmed.is_empty() or whole_count > 0
+  if report.indistinguishable.is_empty() and (report.confirmed.is_empty() or whole_count >= 5) {
+    return
+  }
+
+  for n in 0..hours.size.pow(width) {
+    values = List.filled_by(width, at => n / hours.size.pow(at) % hours.size)
+    named = variables.map(variable => (variable.name, values[variable.position]))
+    expect holds(values) or refusals.any(part => part.all(value => named.has(value)))
+  }
 }
