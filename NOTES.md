@@ -26,7 +26,9 @@ the pool also suppose that what was given is true.
 9. The report lists each candidate exactly once. Its model allows every example that I accepted,
    and if all my rules are in the pool and nothing is undecided, it judges every example as I do.
 10. Once some variables have had their share of gaps, I'm asked about no new values for them
-    together, except to finish narrowing.
+    together, except to finish narrowing. The limit on gaps also stops a candidate, once a share of
+    them each show two or more of its variables, but not all and no others, unless they all show
+    the same ones.
 11. Reaching a limit never gets a candidate confirmed, eliminated or called indistinguishable that
     the answers don't justify.
 12. If neither limit is reached, nothing is left undecided.
@@ -50,6 +52,8 @@ the pool also suppose that what was given is true.
 21. If all my rules are in the pool and no limit is reached, resuming never unconfirms one.
 22. However often I resume, each refusal that I give in the interview is narrowed to its cause,
     unless that would show me something that breaks a confirmed rule.
+23. A candidate that the limit on gaps stops is undecided, and never confirmed or called
+    indistinguishable for that reason.
 
 ## Other rules
 - A candidate is confirmed once it's the only explanation of one refusal, and rule 8 is met.
@@ -70,6 +74,8 @@ the pool also suppose that what was given is true.
   A gap that's still being narrowed when the report is made is listed as it stands.
 - More gaps than `gap_limit` may show the same variables, since an earlier refusal becomes a gap
   when its last explanation is eliminated.
+- A stopped candidate closes no variables, so drafts and earlier refusals may still show all of its
+  own. It's still settled if the answers have left nothing to ask about it.
 - A candidate's double checks may skip ways that are expected to be refused for fewer values. If a
   limit leaves every explanation of that refusal undecided, so is the candidate.
 - A search that gave up is only tried again if its candidate becomes the only explanation of a

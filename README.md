@@ -42,6 +42,8 @@ Values are Ints. A candidate that the pool already has is ignored.
 | `:single(a, limit)` | `:exactly(n)`, `:other_than(n)`, `:at_least(n)` and `:at_most(n)` |
 | `:custom(Custom { name, variables, holds })` | Any number of variables. `holds` is a named `fn([Int]) -> Bool`, which gets their values in order. |
 
+**A custom candidate is only broken once all of its variables are shown.** Take "at most three talks in an hour", on twelve talks. An expert who refuses on seeing just four in one hour gives a refusal that it can't explain. That's a gap, and [the limit on gaps](#the-two-limits) soon leaves the candidate undecided. So tell such an expert to apply that rule only when every one of its variables is shown, and to ignore it until then.
+
 ## The report
 | Field | What it lists |
 |-|-|
@@ -183,13 +185,16 @@ Both are fields of `Options`, and can be any number from 1 up.
 
 | Option | Default | What it limits |
 |-|-:|-|
-| `gap_limit` | 5 | A gap doesn't end the session. But once this many narrowed ones show exactly the same variables, a question only shows all of those with values that one accepted example showed together. A refusal that's being narrowed is still narrowed to its cause. |
+| `gap_limit` | 5 | A gap doesn't end the session. But once this many narrowed ones show exactly the same variables, a question only shows all of those with values that one accepted example showed together. A refusal that's being narrowed is still narrowed to its cause. It also stops a wide candidate, as below. |
 | `search_limit` | 2,500,000 | A candidate with at most this many combinations of values is always searched in full, as one on two variables with 1,440 values each is. Any other search gives up once it has read ten times this many values. That takes a few tenths of a second, unless a custom `holds` is slow. The clock plays no part. |
+
+**The limit on gaps also stops a candidate whose parts keep being refused.** Count the narrowed gaps that show two or more of its variables, but not all of them, and no others. Once there are `gap_limit` of those, and they don't all show the same variables, no more questions are asked to settle it. That counts as reaching the limit. It can only happen to a custom candidate on three or more variables, and it turns down no draft.
 
 A candidate that either limit keeps from being settled, or from getting its double checks, is listed as `undecided`. An accepted example that breaks it still eliminates it. The rest of the pool is still worked out, so a report may have both undecided and indistinguishable candidates.
 
 **An undecided candidate may or may not be a rule,** even if it's in the `model`. To settle it:
-- If there are gaps on its variables, add the missing rule to the pool and ask again. Raising `gap_limit` may settle it too, but can cost a question for each value that the rule forbids.
+- If it's a custom candidate, and the gaps are parts of examples that would break it, tell the expert to [wait for all of its variables](#candidates). Then start again, and leave out the refusals that didn't wait.
+- If there are other gaps on its variables, add the missing rule to the pool and ask again. Raising `gap_limit` may settle it too, but can cost a question for each value that the rule forbids.
 - Otherwise it, or a candidate on some of its variables, was too large to search. Raise `search_limit`, give those variables fewer values, or split it into candidates on fewer variables.
 - Or show the expert the candidate itself, and ask whether it's a rule.
 

@@ -2,6 +2,9 @@
 //
 // A set of variables is *closed* once enough gaps show exactly those. From then on, they're only
 // shown together with values that have been accepted together.
+//
+// A wide candidate has too many sets of variables to close them one by one. So it's *stopped* once
+// enough gaps are spread among them, and no more ways to break it are sought.
 part proofs/gaps
 
 import ./evidence { Cause, Evidence }
@@ -17,6 +20,19 @@ internal spec fn is_anything_closed(evidence: Evidence, gap_limit: Int) -> Bool 
   any cause in evidence.causes {
     cause.is_gap() and gap_count(evidence.causes, cause.positions) >= gap_limit
   }
+}
+
+// Whether a cause is a gap that shows several of these variables, but not all, and no others.
+fn is_gap_among(cause: Cause, scope: [Size]) -> Bool {
+  cause.is_gap() and 1 < cause.positions.size < scope.size and cause.is_within(scope)
+}
+
+// Whether a candidate with these variables is stopped. Gaps that all show the same ones close them
+// instead, which leaves the candidate a chance of being settled.
+internal fn is_stopped(causes: [Cause], scope: [Size], gap_limit: Int) -> Bool {
+  first = causes.first_where(cause => is_gap_among(cause, scope)) else return false
+  causes.count(cause => is_gap_among(cause, scope)) >= gap_limit
+    and causes.any(cause => is_gap_among(cause, scope) and cause.positions != first.positions)
 }
 
 // Whether an example gives no new values to a closed set of variables.

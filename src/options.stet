@@ -12,6 +12,7 @@ pub data Options {
 
   // Once this many gaps show exactly the same variables, a question only shows all of those with
   // values that have been accepted together. A candidate that needs other values is left undecided.
+  // So is one with this many gaps on just some of its variables, as README.md describes.
   gap_limit: GapCount = 5,
 
   // A candidate with at most this many combinations of values is always searched in full. Any other

@@ -6,8 +6,8 @@ import ./constraint { Constraint }
 import ./evidence { Cause, Evidence, avoids, is_singled_out }
 import ./example { Example, agreeing_is_containing }
 import ./gaps {
-  are_of_causes, closed_sets_have_gaps, closed_within, is_anything_closed, only_sets_within_matter,
-  spares, spares_closed,
+  are_of_causes, closed_sets_have_gaps, closed_within, is_anything_closed, is_stopped,
+  only_sets_within_matter, spares, spares_closed,
 }
 import ./options { Options }
 import ./pool { Pool }
@@ -370,15 +370,16 @@ fn Planner.seek(edit self, pool: Pool, evidence: Evidence, id: Size, novelty: No
   scope = evidence.candidates[id].scope()
   closed = closed_within(evidence, scope, @options.gap_limit)
   proof closed_sets_have_gaps(evidence, closed, scope, @options.gap_limit)
-  if @search(pool, evidence, id, novelty, closed) is some(question) {
+  has_stopped = is_stopped(evidence.causes, scope, @options.gap_limit)
+  if not has_stopped and @search(pool, evidence, id, novelty, closed) is some(question) {
     // The question only shows this candidate's variables, so no other closed set matters.
     proof only_sets_within_matter(evidence, question, closed, scope, @options.gap_limit)
     return question
   }
 
-  // The closed variables are only to blame if there would be something to ask without them.
+  // The limit on gaps is only to blame if there would be something to ask without it.
   if @holds[id] == :free
-      and not closed.is_empty()
+      and (has_stopped or not closed.is_empty())
       and @search(pool, evidence, id, novelty) is not none {
     @holds[id] = :held_back
   }

@@ -1,7 +1,7 @@
 // Checks where an interview stops short, and what it then reports.
 import acquire {
   Answer, Answered, Constraint, Custom, Example, Knowledge, Learner, Options, Pool, Relation,
-  Report,
+  Report, Variable,
 }
 import random
 
@@ -311,4 +311,24 @@ test "whatever parts of a wide candidate are refused, the limit on gaps stops it
     named = variables.map(variable => (variable.name, values[variable.position]))
     expect holds(values) or refusals.any(part => part.all(value => named.has(value)))
   }
+}
+
+test "a wide candidate isn't stopped by gaps on single variables, or all on the same ones" {
+  var day = talks("a b c d", 0, 7, [])
+  [a, b, c, _] = copy day.variables else panic("there are four")
+  rooms = add_rooms(edit day, 1)
+  (shown, is_stopped): (List<List<Variable>>, Bool) =
+    each(([[a], [b]], false), ([[a, b], [a, b]], false), ([[a, b], [b, c]], true))
+  answers = List.filled_by(2, hour => Answered {
+    values: shown[hour].map(talk => (talk.name, hour)),
+    answer: :refuse,
+  }) + [Answered { values: [("a", 4), ("b", 5), ("c", 6)], answer: :accept }]
+
+  options = Options { gap_limit: 2 }
+  report = acquire.learn_from(day, Knowledge { answers }, options: options, ask: question => {
+    if rooms.is_broken_by(question) { :refuse } else { :accept }
+  })
+
+  expect report.gaps.size == 2
+    and [rooms] == if is_stopped { report.undecided } else { report.confirmed }
 }

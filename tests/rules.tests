@@ -315,13 +315,23 @@ fn check_ending(world: World, heard: Transcript, report: Report, options: Option
   }
 
   // An undecided candidate needs values that can't be asked about, or rests on a smaller one that
-  // does. Each way to break it that could be accepted has such values.
+  // does. Each way to break it that could be accepted has such values. Or else its own gaps stopped
+  // it while there was still a way to ask about.
   closed = with_enough_gaps(world, heard, report, options.gap_limit)
   is_any_large = world.pool.candidates.any(rule => is_large(world, rule, options.search_limit))
-  if closed.is_empty() and not is_any_large { expect report.undecided.is_empty() }
+  stopped = report.undecided.filter(rule => is_stopped(world, heard, report, rule, options))
+  if closed.is_empty() and stopped.is_empty() and not is_any_large {
+    expect report.undecided.is_empty()
+  }
+
   for rule in report.undecided.filter(rule => not is_large(world, rule, options.search_limit)) {
     ways = world.examples.filter(values => breaks(values, rule))
     unrefused = ways.filter(values => not causes.any(cause => contains(values, cause)))
+    if stopped.has(rule) {
+      expect not unrefused.is_empty()
+      continue
+    }
+
     unchecked = groups.filter(
       group => group.all(other => report.undecided.has(other) and width(other) < width(rule))
     )
@@ -333,6 +343,23 @@ fn check_ending(world: World, heard: Transcript, report: Report, options: Option
       values => is_predicted(values, causes, groups) or has_new_values(heard, closed, values)
     )
   }
+}
+
+// Whether enough narrowed gaps show several of a rule's variables but not all, and not all the
+// same.
+fn is_stopped(
+  world: World,
+  heard: Transcript,
+  report: Report,
+  rule: Constraint,
+  options: Options,
+) -> Bool {
+  shown = report.gaps
+    .filter(gap => is_minimal(heard, values_of(world, gap)))
+    .map(gap => gap.entries().map(((variable, _)) => variable))
+    .filter(some_of => 2 <= some_of.size < width(rule))
+    .filter(some_of => some_of.all(variable => rule.variables().has(variable)))
+  shown.size >= options.gap_limit and shown.any(each => each != shown[0])
 }
 
 fn is_large(world: World, rule: Constraint, search_limit: Int) -> Bool {
