@@ -1,5 +1,5 @@
 // Checks that a session's cost doesn't grow with the number of ways to break a rule.
-import acquire { Constraint, Custom, Options, Pool, Relation, Report }
+import acquire { Constraint, Custom, Limit, Options, Pool, Relation, Report }
 import random { Rng }
 
 type Few = Int where 0 <= it <= 3
@@ -86,4 +86,51 @@ test "if every rule is in the pool, each candidate only takes a few questions" (
   // a refusal of three values typically takes three more questions.
   expect interview(pool, rules, 1 + more_refusals).question_count
     <= pool.candidates.size * (2 + more_refusals) * 4
+}
+
+type Order = rising | falling | shuffled
+
+fn in_order(count: Int, order: Order, seed: Int) -> List<Int> {
+  var values = values_below(count), rng = random.new(seed)
+  match order {
+    :rising => {}
+    :falling => values.reverse()
+    :shuffled => rng.shuffle(edit values)
+  }
+
+  values
+}
+
+fn thresholds(talk_count: Int, count: Int, order: Order, limit: fn(Int) -> Limit) -> Pool {
+  var pool = Pool.new()
+  for n in 0..talk_count {
+    talk = pool.add_variable("t{n}", values_below(count))
+    for value in in_order(count, order, seed: n) { pool.add(:single(talk, limit(value))) }
+  }
+
+  pool
+}
+
+test "a threshold for every minute takes a few dozen questions, in any order" {
+  set_time_limit(120s)
+  (is_lower, wanted, eliminated_count) = each((true, 540, 899), (false, 1020, 1020))
+  pool = thresholds(1, 1440, each(Order.all), minute => bound(is_lower, minute))
+  rule = Constraint.single(pool.variables[0], bound(is_lower, wanted))
+  Interview { report, question_count } = interview(pool, [rule], 5)
+
+  expect question_count <= 40 and report.confirmed == [rule]
+  expect report.eliminated.size == eliminated_count
+  expect report.indistinguishable.size == 1439 - eliminated_count
+}
+
+fn bound(is_lower: Bool, value: Int) -> Limit {
+  if is_lower { :at_least(value) } else { :at_most(value) }
+}
+
+test "eight talks with a threshold for every value take a few dozen questions each, in any order" {
+  set_time_limit(120s)
+  pool = thresholds(8, 288, each(Order.all), value => :at_least(value))
+  rules = pool.variables.map(talk => Constraint.single(talk, :at_least(108)))
+  Interview { report, question_count } = interview(pool, rules, 5)
+  expect question_count <= 250 and report.confirmed == rules
 }
