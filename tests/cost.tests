@@ -1,5 +1,5 @@
 // Checks that a session's cost doesn't grow with the number of ways to break a rule.
-import acquire { Constraint, Custom, Limit, Options, Pool, Relation, Report }
+import acquire { Constraint, Custom, Knowledge, Learner, Limit, Options, Pool, Relation, Report }
 import random { Rng }
 
 type Few = Int where 0 <= it <= 3
@@ -133,4 +133,46 @@ test "eight talks with a threshold for every value take a few dozen questions ea
   rules = pool.variables.map(talk => Constraint.single(talk, :at_least(108)))
   Interview { report, question_count } = interview(pool, rules, 5)
   expect question_count <= 250 and report.confirmed == rules
+}
+
+fn totals_at_most(values: [Int], most: Int) -> Bool { values.sum() <= most }
+
+type Family = at_least | at_most | apart | within | total
+
+fn member(family: Family, pool: Pool, n: Int) -> Constraint {
+  [a, b] = pool.variables else panic("there are two")
+  match family {
+    :at_least => :single(a, :at_least(n))
+    :at_most => :single(a, :at_most(n))
+    :apart => :pair(a, :apart(n), b)
+    :within => :pair(a, :within(n), b)
+    :total =>
+      :custom(Custom { name: "at most {n}", variables: [a, b], holds: totals_at_most(_, n) })
+  }
+}
+
+test "candidates that each imply the next take a few refusals, whatever their kind and order" (
+  seed: Int,
+  family: Family,
+) {
+  set_time_limit(120s)
+  var rng = random.new(seed), pool = Pool.new()
+  for name in ["a", "b"] { _ = pool.add_variable(name, values_below(64)) }
+  for n in in_order(64, each(Order.all), seed) { pool.add(member(family, pool, n)) }
+  (rule, is_resumed) = (member(family, pool, rng.below(64)), rng.chance(0.2))
+
+  var session = Learner.new(pool, Options { refusals_to_confirm: 1 }), refusal_count = 0
+  while session.question is some(question) {
+    if rule.is_broken_by(question) { refusal_count += 1 }
+    session.answer(if rule.is_broken_by(question) { :refuse } else { :accept })
+    if is_resumed {
+      given = Knowledge { answers: session.report().history }
+      session = Learner.new_from(pool, given, Options { refusals_to_confirm: 1 })
+    }
+  }
+
+  // Halving would take six. Narrowing each may take two more questions, which are accepted.
+  report = session.report()
+  expect refusal_count <= 18 and report.history.size <= 54
+  expect report.undecided.is_empty() and report.confirmed.all(listed => listed == rule)
 }
