@@ -66,6 +66,8 @@ the pool also suppose that what was given is true.
 - "b different from a" is a repeat of "a different from b", and so for each symmetric relation.
 - A question shows at least one variable. The first breaks as many candidates as it readily can,
   and later ones aim for more after an acceptance and for fewer after a refusal.
+- Where many candidates could explain a refusal, the next question aims to split them evenly,
+  whatever their order in the pool.
 - A question obeys each confirmed constraint whose variables it shows, but there may be no way to
   finish it. So a candidate that only follows from a chain of rules, as "a before c" does from
   "a before b" and "b before c", is eliminated unless the expert refuses it on its own.

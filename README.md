@@ -212,6 +212,8 @@ In test/resumed.stet, forty talks in one room take 6,457 questions, and starting
 
 In test/drafts.stet, an interview with 2,000 drafts of forty talks takes 0.2 s. Each draft is compared with the answers so far, so 100,000 take half a minute and 1.4 GB.
 
+Thresholds are searched roughly by halving, in whatever order they were added. With "at least m" for every minute of the day, a talk takes about 15 questions, and with "at most m" too, about 30. A narrow window takes more, since some value in it has to be found first.
+
 Showing that no question can settle a candidate means trying every combination of its own variables' values, unless it's the only explanation of a refusal. That takes a few seconds for each hundred million, which is why `search_limit` cuts it short. Narrowing has no limit, so a rule on many variables takes many questions: about 100 for a total of twelve, and 500 for one of forty.
 
 ## What's proved
@@ -257,6 +259,7 @@ Showing that no question can settle a candidate means trying every combination o
 - An earlier refusal becomes a cause as soon as other answers have narrowed it, and many bad schedules don't flood the expert (tests/knowledge.tests).
 - `learn` shows `ask` just the questions that a `Learner` would, and passes its answers and failures on unchanged.
 - If the pool has every rule, each candidate only takes a few questions, in pools that mix candidates of one, two and three variables (tests/cost.tests).
+- Candidates that each imply the next, such as thresholds, take a few dozen questions in any order.
 - A rule that has no rival and is easy to break is confirmed quickly. That's tested for "all different" and "an even total" on up to 22 variables, and for two variables with 86,400 values. A limit on a total can be left undecided with no question asked, as one on 16 variables with 1,440 values is.
 - A missing rule's gaps show just that rule's variables, and with `refusals_to_confirm: Int.max_value()`, no confirmed or indistinguishable candidate forbids an example that the expert would accept, even if a limit is reached.
 - The limit on gaps only leaves undecided the candidates that it blocks, and the rest of the pool is still worked out.

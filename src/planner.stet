@@ -271,7 +271,9 @@ fn Planner.plan(edit self, pool: Pool, edit evidence: Evidence) -> Example? {
     // No question could eliminate the suspects that are done, or a limit holds them.
     invariant every suspect, _ in suspects { _rest.has(suspect) or @is_challenged(suspect) }
 
-    if @challenge(pool, evidence, id) is some(question) { return question }
+    if @challenge(pool, evidence, id) is some(question) {
+      return @improve(pool, evidence, question)
+    }
   }
 
   for id, suspicion in suspects {
@@ -350,6 +352,53 @@ fn Planner.challenge(edit self, pool: Pool, evidence: Evidence, id: Size) -> Exa
   }
 
   question
+}
+
+// How many rivals are tried for one question. Some pools have no better one, as when each candidate
+// allows just one value, so trying them all would be slow.
+const rivals_to_try = 8
+
+// Returns a question that challenges a suspect, or else one whose answer would say more. Where each
+// candidate implies the next, as thresholds do, challenging them in order can settle one at a time.
+fn Planner.improve(edit self, pool: Pool, evidence: Evidence, take question: Example) -> Example {
+  proved require @is_right(pool, evidence) and @may_ask(pool, evidence, question)
+
+  claim @is_right(pool, evidence) and @options == old @options
+  claim @may_ask(pool, evidence, result)
+
+  var best = rate(evidence, question, to_beat: 0)
+  for _ in 0..rivals_to_try {
+    invariant @is_right(pool, evidence) and @options == old @options
+    invariant @may_ask(pool, evidence, question)
+
+    if best.worth >= best.broken.size / 4 { break }
+    rival = best.broken[@rng.below(best.broken.size)]
+    other = @challenge(pool, evidence, rival) else continue
+    rating = rate(evidence, other, to_beat: best.worth)
+    if rating.worth > best.worth { (question, best) = (other, rating) }
+  }
+
+  question
+}
+
+// The candidates that a question breaks, and the fewest that its answer could say something new
+// about. An acceptance eliminates them all, but a refusal only differs from an earlier one by those
+// that just one of the two breaks.
+data Rating { broken: List<Size>, worth: Int }
+
+// Stops as soon as the question is known to be worth no more than `to_beat`.
+fn rate(evidence: Evidence, question: Example, to_beat: Int) -> Rating {
+  broken = Set.of(evidence.broken_by(question))
+  shown = question.shown()
+  var worth = broken.size
+  for cause in evidence.causes {
+    if worth <= to_beat { break }
+    if cause.positions != shown { continue }
+    in_both = cause.explanations.count(id => broken.has(id))
+    worth = min(worth, broken.size + cause.explanations.size - 2 * in_both)
+  }
+
+  Rating { broken: broken.keys(), worth }
 }
 
 // Searches within the limits. If one of them is why nothing is found, the candidate is held.

@@ -154,11 +154,12 @@ fn member(family: Family, pool: Pool, n: Int) -> Constraint {
 test "candidates that each imply the next take a few refusals, whatever their kind and order" (
   seed: Int,
   family: Family,
+  order: Order,
 ) {
   set_time_limit(120s)
   var rng = random.new(seed), pool = Pool.new()
   for name in ["a", "b"] { _ = pool.add_variable(name, values_below(64)) }
-  for n in in_order(64, each(Order.all), seed) { pool.add(member(family, pool, n)) }
+  for n in in_order(64, order, seed) { pool.add(member(family, pool, n)) }
   (rule, is_resumed) = (member(family, pool, rng.below(64)), rng.chance(0.2))
 
   var session = Learner.new(pool, Options { refusals_to_confirm: 1 }), refusal_count = 0
@@ -175,4 +176,15 @@ test "candidates that each imply the next take a few refusals, whatever their ki
   report = session.report()
   expect refusal_count <= 18 and report.history.size <= 54
   expect report.undecided.is_empty() and report.confirmed.all(listed => listed == rule)
+}
+
+test "a window between two thresholds is found wherever it is, in any order" {
+  set_time_limit(120s)
+  var pool = thresholds(1, 288, each(Order.all), value => :at_least(value))
+  talk = pool.variables[0]
+  for value in in_order(288, each(Order.all), seed: 1) { pool.add(:single(talk, :at_most(value))) }
+  first = each(10, 130, 250)
+  rules: List<Constraint> = [:single(talk, :at_least(first)), :single(talk, :at_most(first + 24))]
+  Interview { report, question_count } = interview(pool, rules, 5)
+  expect question_count <= 48 and report.confirmed == rules
 }
