@@ -1,0 +1,29 @@
+import ../tests/world { gappy_world, values_of, wide_world }
+
+type Few = Int where 0 <= it <= 3
+
+// Showing that no question can settle a candidate takes a full search, which is the slow part.
+test "a finished candidate is only searched again if a cause on its own variables becomes a gap" (
+  seed: Int,
+  missing: Few,
+) {
+  set_time_limit(120s)
+  world = each(gappy_world(seed, 1 + missing), wide_world(seed, 1 + missing))
+  var session = Learner.new(world.pool)
+  while session.question is some(question) {
+    (finished, causes) = (session.planner.checked(), copy session.evidence.causes)
+    session.answer(if world.refuses(values_of(world, question)) { :refuse } else { :accept })
+
+    var new_gaps = List<List<Size>>()
+    for at, cause in causes {
+      if not cause.is_gap() and session.evidence.causes[at].is_gap() {
+        new_gaps.push(cause.positions)
+      }
+    }
+
+    for id in finished.difference(session.planner.checked()) {
+      own = world.pool.candidates[id].variables().map(variable => variable.position)
+      expect new_gaps.any(positions => positions.all(position => own.has(position)))
+    }
+  }
+}
