@@ -81,7 +81,8 @@ the pool also suppose that what was given is true.
 - A candidate's double checks may skip ways that are expected to be refused for fewer values. If a
   limit leaves every explanation of that refusal undecided, so is the candidate.
 - A search that gave up is only tried again if its candidate becomes the only explanation of a
-  refusal, or if some refusal loses its last explanation, and then only once the rest is done.
+  refusal, or if a refusal on its variables alone loses its last explanation, and then only once
+  the rest is done.
 - An earlier refusal counts as narrowed as soon as it has been accepted without each one of its
   values, even if rule 15 kept questions from it.
 - Earlier refusals are narrowed before any other question: the last one first, and then the rest in

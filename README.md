@@ -210,6 +210,8 @@ These are from test/large.stet. The time is for the whole session.
 
 In test/resumed.stet, forty talks in one room take 6,457 questions, and starting again from that history takes 0.3 s. Bad schedules alone don't shorten an interview, since narrowing one takes questions: with 2,000 of them, the same problem takes 7,100.
 
+In test/missing.stet, twenty talks take about as long when the pool lacks their rule as when it has it: 0.6 s with 288 values each, and 12 s by the minute.
+
 In test/drafts.stet, an interview with 2,000 drafts of forty talks takes 0.2 s. Each draft is compared with the answers so far, so 100,000 take half a minute and 1.4 GB.
 
 Thresholds are searched roughly by halving, in whatever order they were added. With "at least m" for every minute of the day, a talk takes about 15 questions, and with "at most m" too, about 30. A narrow window takes more, since some value in it has to be found first.
@@ -263,6 +265,7 @@ Showing that no question can settle a candidate means trying every combination o
 - A rule that has no rival and is easy to break is confirmed quickly. That's tested for "all different" and "an even total" on up to 22 variables, and for two variables with 86,400 values. A limit on a total can be left undecided with no question asked, as one on 16 variables with 1,440 values is.
 - A missing rule's gaps show just that rule's variables, and with `refusals_to_confirm: Int.max_value()`, no confirmed or indistinguishable candidate forbids an example that the expert would accept, even if a limit is reached.
 - The limit on gaps only leaves undecided the candidates that it blocks, and the rest of the pool is still worked out.
+- A new gap only reopens the candidates that have all of its variables (src/learner.tests).
 - A search gives up only after the work described above, and isn't repeated at every question. Sessions with wide candidates take at most two seconds for each (tests/limits.tests and test/wide.stet).
 - `gap_limit` and `refusals_to_confirm` are five by default, and a lone candidate takes no more refusals than `refusals_to_confirm` asks for.
 - What a pool refuses, which repeats it notices, `add_pairs`, reading, listing and printing an example's values, printing a constraint, replaying answers, and the numbers of questions above.

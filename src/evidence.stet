@@ -201,6 +201,14 @@ internal fn Evidence.has_accepted(self, example: Example, positions: [Size]) -> 
   positions.is_empty() or @accepted.any(earlier => earlier.agrees_with(example, positions))
 }
 
+// Returns the causes that would become gaps if an example were accepted.
+internal fn Evidence.causes_refuted_by(self, example: Example) -> List<Cause> {
+  @causes.filter(
+    cause => not cause.is_gap()
+      and cause.explanations.all(id => @candidates[id].is_broken_by_own(example))
+  )
+}
+
 // Records an accepted example, and eliminates each candidate that it breaks. A cause that loses its
 // last explanation becomes a gap.
 internal fn Evidence.accept(edit self, example: Example) {

@@ -365,11 +365,10 @@ pub fn Learner.answer(edit self, answer: Answer) {
   if @narrowing is none { @drafts.remove_first() }
   match answer {
     :accept => {
-      gaps_before = @evidence.causes.count(cause => cause.is_gap())
+      new_gaps = @evidence.causes_refuted_by(asked)
       @evidence.accept(asked)
-      proof counting_finds_new_gaps(before, @evidence)
-      if @evidence.causes.count(cause => cause.is_gap()) > gaps_before {
-        @planner.reopen()
+      if not new_gaps.is_empty() {
+        @planner.reopen(@evidence, new_gaps)
         @are_all_set_aside = false
       }
 

@@ -140,20 +140,15 @@ internal spec fn Planner.is_finished(self, evidence: Evidence) -> Bool {
   }
 }
 
-// Withdraws every prediction, for when a refusal turns out not to be explained by the pool. A
-// search that gave up may then have an easier time.
-internal fn Planner.reopen(edit self) {
-  @stages.fill(:open)
-  @change_holds(:gave_up, :held_back)
-}
-
-fn Planner.change_holds(edit self, was: Hold, now: Hold) {
-  claim every id, hold in old @holds {
-    @holds[id] == if hold == was { now } else { hold }
-  }
-
-  for edit hold in @holds {
-    if hold == was { hold = now }
+// Withdraws the predictions that may have rested on causes that have become gaps. A search that
+// gave up may then have an easier time. A search only shows one candidate's variables, so a cause
+// on any others had no part in it.
+internal fn Planner.reopen(edit self, evidence: Evidence, new_gaps: [Cause]) {
+  for id, candidate in evidence.candidates {
+    scope = candidate.scope()
+    if not new_gaps.any(gap => gap.is_within(scope)) { continue }
+    @stages[id] = :open
+    if @holds[id] == :gave_up { @holds[id] = :held_back }
   }
 }
 
@@ -241,7 +236,10 @@ internal fn Planner.next_question(edit self, pool: Pool, edit evidence: Evidence
   if not @holds.has(:held_back) { return none }
 
   // What has been learned since a candidate was held back may settle it after all.
-  @change_holds(:held_back, :free)
+  for edit hold in @holds {
+    if hold == :held_back { hold = :free }
+  }
+
   @plan(pool, edit evidence)
 }
 
