@@ -203,6 +203,12 @@ internal fn Evidence.has_accepted(self, example: Example, positions: [Size]) -> 
 
 // Returns the causes that would become gaps if an example were accepted.
 internal fn Evidence.causes_refuted_by(self, example: Example) -> List<Cause> {
+  claim every cause in @causes {
+    cause.is_gap()
+      or result.has(cause)
+      or cause.explanations.any(id => not @candidates[id].forbids(example))
+  }
+
   @causes.filter(
     cause => not cause.is_gap()
       and cause.explanations.all(id => @candidates[id].is_broken_by_own(example))

@@ -79,6 +79,20 @@ internal fn Example.only(self, positions: [Size]) -> Example {
   Example { variables: @variables, values }
 }
 
+// The same, for proofs.
+internal spec fn Example.part_at(self, positions: [Size]) -> Example {
+  claim @contains(result)
+  claim every position: Size {
+    result.at(position) == if positions.has(position) { @at(position) } else { none }
+  }
+
+  Example {
+    variables: @variables,
+    values: range_list(0, @values.size)
+      .map(at => if positions.has(at) { @values[at] } else { none }),
+  }
+}
+
 internal fn Example.agrees_with(self, other: Example, positions: [Size]) -> Bool {
   positions.all(position => @at(position) == other.at(position))
 }

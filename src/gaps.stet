@@ -23,13 +23,34 @@ internal spec fn is_anything_closed(evidence: Evidence, gap_limit: Int) -> Bool 
 }
 
 // Whether a cause is a gap that shows several of these variables, but not all, and no others.
-fn is_gap_among(cause: Cause, scope: [Size]) -> Bool {
+internal fn is_gap_among(cause: Cause, scope: [Size]) -> Bool {
   cause.is_gap() and 1 < cause.positions.size < scope.size and cause.is_within(scope)
+}
+
+// Whether enough gaps are among these variables, and two of them show different ones.
+internal spec fn has_spread_gaps(causes: [Cause], scope: [Size], gap_limit: Int) -> Bool {
+  opaque
+
+  causes.count(cause => is_gap_among(cause, scope)) >= gap_limit and any one in causes {
+    is_gap_among(one, scope) and any other in causes {
+      is_gap_among(other, scope) and other.positions != one.positions
+    }
+  }
+}
+
+internal spec fn is_anything_stopped(evidence: Evidence, gap_limit: Int) -> Bool {
+  opaque
+
+  any candidate in evidence.candidates {
+    has_spread_gaps(evidence.causes, candidate.scope(), gap_limit)
+  }
 }
 
 // Whether a candidate with these variables is stopped. Gaps that all show the same ones close them
 // instead, which leaves the candidate a chance of being settled.
 internal fn is_stopped(causes: [Cause], scope: [Size], gap_limit: Int) -> Bool {
+  claim result == has_spread_gaps(causes, scope, gap_limit)
+
   first = causes.first_where(cause => is_gap_among(cause, scope)) else return false
   causes.count(cause => is_gap_among(cause, scope)) >= gap_limit
     and causes.any(cause => is_gap_among(cause, scope) and cause.positions != first.positions)

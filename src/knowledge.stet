@@ -1,6 +1,6 @@
 // What an interview may begin with, and why it may be refused.
 import ./constraint { Constraint }
-import ./example { Example }
+import ./example { Example, Variable }
 import ./history { Answer, Answered }
 import ./naming { Fault, fill_in }
 import ./pool { Pool, PoolError }
@@ -24,6 +24,16 @@ spec fn is_among(answers: [Answered], pool: Pool, example: Example, answer: Answ
   answers.any(
     each => each.answer == answer and Example.named(pool.variables, each.values) == example
   )
+}
+
+internal spec fn Knowledge.last_refusal(self, variables: List<Variable>) -> Example? {
+  last_refusal_in(@answers, variables)
+}
+
+spec fn last_refusal_in(answers: [Answered], variables: List<Variable>) -> Example? {
+  last = answers.last() else return none
+  if last.answer == :refuse { return Example.named(variables, last.values) }
+  last_refusal_in(answers[..answers.size - 1], variables)
 }
 
 // Whether a candidate is one of the known rules, or says the same as one.
@@ -121,11 +131,13 @@ internal fn read_answers(pool: Pool, given: Knowledge, known: [Size]) -> Earlier
   }
 
   claim if succeeds { result.is_sound(pool, known) }
+  claim if succeeds { result.last_refused == given.last_refusal(pool.variables) }
 
   blank = Example.blank(pool.variables)
   var earlier = Earlier {}
   for at, answered in given.answers {
     invariant earlier.is_sound(pool, known)
+    invariant earlier.last_refused == last_refusal_in(given.answers[..at], pool.variables)
     invariant every example: Example {
       earlier.accepted.has(example) == is_among(given.answers[..at], pool, example, :accept)
         and earlier.refused.has(example) == is_among(given.answers[..at], pool, example, :refuse)

@@ -1,6 +1,6 @@
 // A session with the expert, one question at a time.
 import ./backlog {
-  answer_leaves_aside, collect_causes, collecting_keeps_apart, confirming_leaves_aside,
+  answer_leaves_aside, collect_causes, collecting_keeps_apart, comes_first, confirming_leaves_aside,
   find_cut_short, is_each_set_aside, is_set_aside, next_to_narrow, question_avoids_backlog,
   unexpected_may_be_asked, will_stay_aside,
 }
@@ -14,7 +14,7 @@ import ./knowledge { Knowledge, KnowledgeError, add_rules, read_answers }
 import ./naming { are_well_formed }
 import ./narrowing
 import ./options { Options }
-import ./planner { Planner, counting_finds_new_gaps, double_checks_last, predictions_last }
+import ./planner { Planner, double_checks_last, lists_new_gaps, predictions_last, the_rest_lasts }
 import ./pool { Pool }
 import ./report { Report, gap_examples, summarize }
 
@@ -120,6 +120,17 @@ pub fn Learner.new_from(take pool: Pool, given: Knowledge, options: Options = Op
     every refused in result.evidence.refused_earlier { given.says(old pool, refused, :refuse) }
   }
 
+  // The last refusal isn't left waiting if it can be narrowed, and no other is taken up if it's set
+  // aside.
+  claim if succeeds and result.narrowing is some(refused) {
+    given.last_refusal(old pool.variables) == refused
+      or not is_set_aside(result.evidence, refused, options.gap_limit)
+  }
+
+  claim if succeeds and given.last_refusal(old pool.variables) is some(last) {
+    not comes_first(result.evidence, last)
+  }
+
   // Only a known rule is confirmed without its double checks.
   claim if succeeds {
     every id, status in result.evidence.statuses {
@@ -193,6 +204,11 @@ fn begin(
   claim result.evidence.has_same_findings(old evidence)
   claim result.evidence.only_confirms_checked(old evidence, old pool, options.refusals_to_confirm)
   claim every refused: Example { result.keeps(refused) == (old evidence).keeps(refused) }
+  claim if last_refused is some(last) { not comes_first(result.evidence, last) }
+  claim if result.narrowing is some(refused) {
+    last_refused == refused or not is_set_aside(result.evidence, refused, options.gap_limit)
+  }
+
   claim if (old evidence).unnarrowed.is_empty() {
     result.evidence.unnarrowed.is_empty() and result.narrowing is none
   }
@@ -361,18 +377,26 @@ pub fn Learner.answer(edit self, answer: Answer) {
   asked = @question.take() else panic("there's a question to answer")
   spec open = @narrowing else asked
   spec latest = asked
+
+  // The evidence once any acceptance is in. No cause becomes a gap after that.
+  spec var settled = @evidence
   @history.push(Answered.of(asked, answer))
   if @narrowing is none { @drafts.remove_first() }
   match answer {
     :accept => {
       new_gaps = @evidence.causes_refuted_by(asked)
       @evidence.accept(asked)
+      prove lists_new_gaps(new_gaps, before, @evidence)
+      proof the_rest_lasts(@pool, before, @evidence, new_gaps, @planner.options.refusals_to_confirm)
       if not new_gaps.is_empty() {
         @planner.reopen(@evidence, new_gaps)
         @are_all_set_aside = false
       }
 
+      proof closing_lasts(before, @evidence, @planner.options.gap_limit)
+      prove @planner.is_right(@pool, @evidence)
       spec accepted = @evidence
+      spec settled = @evidence
       prove every refused: Example { accepted.keeps(refused) == before.keeps(refused) }
       collect_causes(edit @evidence, latest: asked)
       proof if @narrowing is some(refused) { collecting_keeps_apart(accepted, @evidence, refused) }
@@ -403,12 +427,9 @@ pub fn Learner.answer(edit self, answer: Answer) {
     }
   }
 
-  proof closing_lasts(before, @evidence, @planner.options.gap_limit)
-  proof if @evidence.has_no_new_gap(before) {
-    double_checks_last(@pool, before, @evidence, @planner.options.refusals_to_confirm)
-    predictions_last(@pool, before, @evidence)
-  }
-
+  proof closing_lasts(settled, @evidence, @planner.options.gap_limit)
+  proof double_checks_last(@pool, settled, @evidence, @planner.options.refusals_to_confirm)
+  proof predictions_last(@pool, settled, @evidence)
   proof if @are_all_set_aside {
     answer_leaves_aside(before, @evidence, open, latest, @planner.options.gap_limit)
   }

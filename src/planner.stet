@@ -2,12 +2,14 @@
 part proofs/planner
 
 import random { Rng }
-import ./constraint { Constraint }
-import ./evidence { Cause, Evidence, avoids, is_singled_out }
+import ./constraint {
+  Constraint, breaking_shows_each_variable, only_its_variables_matter, whole_breaks_what_part_does,
+}
+import ./evidence { Cause, Evidence, avoids, explanation_spans_cause, is_singled_out }
 import ./example { Example, agreeing_is_containing }
 import ./gaps {
-  are_of_causes, closed_sets_have_gaps, closed_within, is_anything_closed, is_stopped,
-  only_sets_within_matter, spares, spares_closed,
+  are_of_causes, closed_sets_have_gaps, closed_within, has_spread_gaps, is_anything_closed,
+  is_anything_stopped, is_stopped, only_sets_within_matter, spares, spares_closed,
 }
 import ./options { Options }
 import ./pool { Pool }
@@ -78,7 +80,9 @@ spec fn Planner.holds_rightly(self, pool: Pool, evidence: Evidence) -> Bool {
 }
 
 internal spec fn Planner.has_reached_a_limit(self, evidence: Evidence) -> Bool {
-  @has_given_up or is_anything_closed(evidence, @options.gap_limit)
+  @has_given_up
+    or is_anything_closed(evidence, @options.gap_limit)
+    or is_anything_stopped(evidence, @options.gap_limit)
 }
 
 // Whether the evidence bears out each stage and each hold.
@@ -144,12 +148,25 @@ internal spec fn Planner.is_finished(self, evidence: Evidence) -> Bool {
 // gave up may then have an easier time. A search only shows one candidate's variables, so a cause
 // on any others had no part in it.
 internal fn Planner.reopen(edit self, evidence: Evidence, new_gaps: [Cause]) {
+  proved require @stages.size == evidence.candidates.size
+
+  claim identical(self, Planner { ..old self, stages: @stages, holds: @holds })
+  claim @stages.size == old @stages.size and every id, candidate in evidence.candidates {
+    @stages[id]
+      == if has_any_within(new_gaps, candidate.scope()) { :open } else { (old @stages)[id] }
+  }
+
+  claim every id, hold in old @holds { (hold == :free) == (@holds[id] == :free) }
+
   for id, candidate in evidence.candidates {
-    scope = candidate.scope()
-    if not new_gaps.any(gap => gap.is_within(scope)) { continue }
+    if not has_any_within(new_gaps, candidate.scope()) { continue }
     @stages[id] = :open
     if @holds[id] == :gave_up { @holds[id] = :held_back }
   }
+}
+
+fn has_any_within(causes: [Cause], scope: [Size]) -> Bool {
+  causes.any(cause => cause.is_within(scope))
 }
 
 // Confirms each candidate that earlier answers have left no question about. Confirming one can take
@@ -408,6 +425,11 @@ fn Planner.seek(edit self, pool: Pool, evidence: Evidence, id: Size, novelty: No
     @may_ask(pool, evidence, question) and is_worth_asking(evidence, question, novelty)
   }
 
+  // No way to break a stopped candidate is put to the expert.
+  claim if result is not none {
+    not has_spread_gaps(evidence.causes, evidence.candidates[id].scope(), @options.gap_limit)
+  }
+
   claim if result is none and @holds[id] == :free {
     every missed: Example { not is_sought(pool, evidence, id, novelty, missed) }
   }
@@ -507,6 +529,10 @@ fn Planner.double_check(
 
     // The ways that were passed over for a smaller cause are only as sure as its explanations.
     held = in_doubt(evidence, id, other => @holds[other] != :free)
+    prove held.is_empty() or @has_reached_a_limit(evidence) by {
+      if held.keys().first() is some(other) { prove held.has(other) and @holds[other] != :free }
+    }
+
     if @has_way_despite(pool, evidence, id, held) { @holds[id] = :held_back }
     if @holds[id] != :free { return none }
   }
@@ -525,6 +551,12 @@ fn Planner.has_way_despite(
   id: Size,
   take doubted: Set<Size>,
 ) -> Bool {
+  proved require @is_right(pool, evidence)
+
+  claim @is_right(pool, evidence) and @only_differs_at(old self, id) and @stages == old @stages
+  claim if result { not (old doubted).is_empty() }
+  claim if old @has_given_up { @has_given_up }
+
   width = evidence.candidates[id].scope().size
   not doubted.is_empty()
     and @holds[id] == :free
@@ -534,6 +566,8 @@ fn Planner.has_way_despite(
 // Looks at the causes on only some of a candidate's variables, and returns the explanations of
 // those that have none but doubtful ones.
 fn in_doubt(evidence: Evidence, id: Size, is_doubtful: fn(Size) -> Bool) -> Set<Size> {
+  claim every doubted in result { doubted < evidence.candidates.size and is_doubtful(doubted) }
+
   scope = evidence.candidates[id].scope()
   var doubted = Set<Size>()
   for cause in evidence.causes {

@@ -2,7 +2,7 @@
 import ./constraint { Constraint, breaks_any, whole_breaks_what_part_does }
 import ./evidence { Cause, Evidence }
 import ./example { Example }
-import ./gaps { gap_count, is_anything_closed }
+import ./gaps { gap_count, has_spread_gaps, is_anything_closed, is_gap_among }
 import ./history { Answer }
 import ./knowledge { Knowledge }
 import ./learner { Learner }
@@ -30,14 +30,42 @@ pub spec fn judge_alike(model: [Constraint], rules: [Constraint], pool: Pool) ->
   }
 }
 
-// Whether enough of a report's gaps show exactly the same variables, or some candidate has more
-// combinations of values than are always searched.
+// Whether enough of a report's gaps show exactly the same variables, or are spread over one
+// candidate's, or some candidate has more combinations of values than are always searched.
 pub spec fn is_at_a_limit(report: Report, pool: Pool, options: Options) -> Bool {
   opaque
 
-  is_any_large(pool, pool.candidates, options.search_limit) or any positions: List<Size> {
-    report.gaps.count(gap => gap.shows_just(positions)) >= options.gap_limit
+  is_any_large(pool, pool.candidates, options.search_limit)
+    or (any candidate in pool.candidates {
+      are_spread_over(report.gaps, candidate.scope(), options.gap_limit)
+    })
+    or any positions: List<Size> {
+      report.gaps.count(gap => gap.shows_just(positions)) >= options.gap_limit
+    }
+}
+
+// Whether enough gaps are among these variables, and two of them show different ones.
+spec fn are_spread_over(gaps: [Example], scope: [Size], gap_limit: Int) -> Bool {
+  opaque
+
+  gaps.count(gap => is_among(gap, scope)) >= gap_limit and any one: List<Size> {
+    has_gap_among(gaps, one, scope)
+      and any other: List<Size> { other != one and has_gap_among(gaps, other, scope) }
   }
+}
+
+spec fn is_among(gap: Example, scope: [Size]) -> Bool {
+  any positions: List<Size> {
+    gap.shows_just(positions) and are_several_of(positions, scope)
+  }
+}
+
+spec fn has_gap_among(gaps: [Example], positions: [Size], scope: [Size]) -> Bool {
+  gaps.any(gap => gap.shows_just(positions)) and are_several_of(positions, scope)
+}
+
+spec fn are_several_of(positions: [Size], scope: [Size]) -> Bool {
+  1 < positions.size < scope.size and positions.all(position => scope.has(position))
 }
 
 // Whether only eliminated candidates explain a refusal.
@@ -231,7 +259,40 @@ pub proof fn only_a_limit_leaves_undecided(learner: Learner, pool: Pool, options
       each_gap_is_counted(causes, cause.positions)
       more_gaps_count_more(gap_examples(causes), report.gaps, cause.positions)
     }
+
+    prove every candidate in pool.candidates {
+      if has_spread_gaps(causes, candidate.scope(), options.gap_limit) {
+        are_spread_over(report.gaps, candidate.scope(), options.gap_limit)
+      }
+    } by {
+      spread_is_reported(causes, report.gaps, candidate.scope(), options.gap_limit)
+    }
   }
+}
+
+proof fn spread_is_reported(causes: [Cause], gaps: [Example], scope: [Size], gap_limit: Int) {
+  require every cause in causes { cause.example.shows_just(cause.positions) }
+  require gap_examples(causes).is_prefix_of(gaps) and has_spread_gaps(causes, scope, gap_limit)
+
+  claim are_spread_over(gaps, scope, gap_limit)
+
+  each_gap_among_is_counted(causes, scope)
+  prove gap_examples(causes).count(gap => is_among(gap, scope))
+    <= gaps.count(gap => is_among(gap, scope))
+  prove every cause in causes {
+    if is_gap_among(cause, scope) { has_gap_among(gaps, cause.positions, scope) }
+  } by {
+    prove gap_examples(causes).has(cause.example)
+  }
+}
+
+proof fn each_gap_among_is_counted(causes: [Cause], scope: [Size]) {
+  require every cause in causes { cause.example.shows_just(cause.positions) }
+
+  claim causes.count(cause => is_gap_among(cause, scope))
+    <= gap_examples(causes).count(gap => is_among(gap, scope))
+
+  if causes.size > 0 { each_gap_among_is_counted(causes[..causes.size - 1], scope) }
 }
 
 proof fn more_gaps_count_more(first: [Example], all: [Example], positions: [Size]) {

@@ -75,13 +75,32 @@ internal proof fn still_adds_no_new_values(
   claim adds_no_new_values(evidence, core, now)
 }
 
-// A gap stays one, so a set that's closed stays closed.
+// A gap stays one, so a set that's closed stays closed, and a stopped candidate stays stopped.
 internal proof fn closing_lasts(was: Evidence, now: Evidence, gap_limit: Int) {
   require now.builds_on(was)
 
   claim if is_anything_closed(was, gap_limit) { is_anything_closed(now, gap_limit) }
+  claim if is_anything_stopped(was, gap_limit) { is_anything_stopped(now, gap_limit) }
 
   gap_counts_grow(was, now)
+  prove every candidate in was.candidates {
+    if has_spread_gaps(was.causes, candidate.scope(), gap_limit) {
+      has_spread_gaps(now.causes, candidate.scope(), gap_limit)
+    }
+  } by {
+    spread_only_grows(was.causes, now.causes, candidate.scope())
+  }
+}
+
+proof fn spread_only_grows(was: [Cause], now: [Cause], scope: [Size]) {
+  require now.size >= was.size and every at, cause in was {
+    now[at].positions == cause.positions and if cause.is_gap() { now[at].is_gap() }
+  }
+
+  claim was.count(cause => is_gap_among(cause, scope))
+    <= now.count(cause => is_gap_among(cause, scope))
+
+  if was.size > 0 { spread_only_grows(was[1..], now[1..], scope) }
 }
 
 internal proof fn gap_counts_grow(was: Evidence, now: Evidence) {
