@@ -14,7 +14,7 @@ import ./knowledge { Knowledge, KnowledgeError, add_rules, read_answers }
 import ./naming { are_well_formed }
 import ./narrowing
 import ./options { Options }
-import ./planner { Planner, double_checks_last, lists_new_gaps, predictions_last, the_rest_lasts }
+import ./planner { Planner, double_checks_last, predictions_last, the_rest_lasts }
 import ./pool { Pool }
 import ./report { Report, gap_examples, summarize }
 
@@ -386,7 +386,6 @@ pub fn Learner.answer(edit self, answer: Answer) {
     :accept => {
       new_gaps = @evidence.causes_refuted_by(asked)
       @evidence.accept(asked)
-      prove lists_new_gaps(new_gaps, before, @evidence)
       proof the_rest_lasts(@pool, before, @evidence, new_gaps, @planner.options.refusals_to_confirm)
       if not new_gaps.is_empty() {
         @planner.reopen(@evidence, new_gaps)

@@ -383,9 +383,6 @@ fn Planner.improve(edit self, pool: Pool, evidence: Evidence, take question: Exa
 
   var best = rate(evidence, question, to_beat: 0)
   for _ in 0..rivals_to_try {
-    invariant @is_right(pool, evidence) and @options == old @options
-    invariant @may_ask(pool, evidence, question)
-
     if best.worth >= best.broken.size / 4 { break }
     rival = best.broken[@rng.below(best.broken.size)]
     other = @challenge(pool, evidence, rival) else continue

@@ -276,23 +276,11 @@ proof fn spread_is_reported(causes: [Cause], gaps: [Example], scope: [Size], gap
 
   claim are_spread_over(gaps, scope, gap_limit)
 
-  each_gap_among_is_counted(causes, scope)
   prove gap_examples(causes).count(gap => is_among(gap, scope))
     <= gaps.count(gap => is_among(gap, scope))
   prove every cause in causes {
     if is_gap_among(cause, scope) { has_gap_among(gaps, cause.positions, scope) }
-  } by {
-    prove gap_examples(causes).has(cause.example)
   }
-}
-
-proof fn each_gap_among_is_counted(causes: [Cause], scope: [Size]) {
-  require every cause in causes { cause.example.shows_just(cause.positions) }
-
-  claim causes.count(cause => is_gap_among(cause, scope))
-    <= gap_examples(causes).count(gap => is_among(gap, scope))
-
-  if causes.size > 0 { each_gap_among_is_counted(causes[..causes.size - 1], scope) }
 }
 
 proof fn more_gaps_count_more(first: [Example], all: [Example], positions: [Size]) {

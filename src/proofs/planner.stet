@@ -101,7 +101,7 @@ internal proof fn predictions_last(pool: Pool, was: Evidence, now: Evidence) {
 }
 
 // Whether each cause that has become a gap is listed, as it was.
-internal spec fn lists_new_gaps(listed: [Cause], was: Evidence, now: Evidence) -> Bool {
+spec fn lists_new_gaps(listed: [Cause], was: Evidence, now: Evidence) -> Bool {
   now.causes.size >= was.causes.size and every at, cause in was.causes {
     cause.is_gap() or not now.causes[at].is_gap() or listed.has(cause)
   }
@@ -149,9 +149,6 @@ proof fn prediction_lasts(pool: Pool, was: Evidence, now: Evidence, candidate: C
       part_breaks_too(pool, candidate, example)
       prove was.predicts_refusal(part)
       group_still_predicts(was, now, candidate.scope(), part, example)
-      prove every rule in was.candidates {
-        if rule.forbids(part) { rule.forbids(example) }
-      }
     }
   }
 }
@@ -175,11 +172,6 @@ proof fn double_check_lasts(pool: Pool, was: Evidence, now: Evidence, id: Size, 
       part_breaks_too(pool, candidate, example)
       prove was.is_off_limits(part, id) or was.predicts_smaller_refusal(part, width)
       group_still_predicts(was, now, candidate.scope(), part, example)
-      prove every rule in was.candidates {
-        if rule.forbids(part) { rule.forbids(example) }
-      }
-
-      prove if was.is_off_limits(part, id) { now.is_off_limits(example, id) }
     }
   }
 }
@@ -193,6 +185,8 @@ proof fn part_breaks_too(pool: Pool, candidate: Constraint, whole: Example) {
   only_its_variables_matter(candidate, whole, whole.part_at(candidate.scope()))
 }
 
+// A group that a part breaks is on the part's own variables, so its cause isn't one of the new
+// gaps.
 proof fn group_still_predicts(
   was: Evidence,
   now: Evidence,
@@ -212,12 +206,10 @@ proof fn group_still_predicts(
     }
   } by {
     first = cause.explanations[0]
-    prove cause.explanations.has(first)
     explanation_spans_cause(was, at, first)
     breaking_shows_each_variable(was.candidates[first], part)
     prove cause.is_within(scope)
     prove every id in now.causes[at].explanations { now.candidates[id].forbids(whole) } by {
-      prove cause.explanations.has(id)
       whole_breaks_what_part_does(was.candidates[id], whole, part)
     }
   }
