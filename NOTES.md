@@ -1,9 +1,7 @@
 # Notes
 
 ## Open questions
-- Should a draft be exempt from rule 2 or rule 10? The ticket says that a draft becomes the question,
-  and names neither, so both are kept, as are rules 6 and 13. A draft therefore can't challenge a
-  constraint that was confirmed by mistake, or try new values where there are already enough gaps.
+None.
 
 ## What must always hold
 These cover earlier answers, known rules and drafts too. Those that suppose that all my rules are in

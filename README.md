@@ -87,7 +87,7 @@ fn main() {
 }
 ```
 
-The draft becomes the `question`, with just the values given. A question that it displaces counts as never asked, and may come up later. While refusals are being narrowed, earlier ones included, the draft waits, and comes straight after. Several drafts come in the order offered. The answer to one counts as any other does, and goes in the `history`. An unanswered draft isn't there, so offer it again if you resume from that.
+The draft becomes the `question`, with just the values given. A question that it displaces counts as never asked, and may come up later. While refusals are being narrowed, earlier ones included, the draft waits, and comes straight after. Several drafts come in the order offered. The answer to one counts as any other does, and goes in the `history`. An unanswered draft isn't there, so offer it again if you [resume](#resuming). It may then be turned down, since resuming confirms rules that were only waiting for the draft's answer.
 
 **A draft that can't be used is turned down.** `offer` then changes nothing, and fails with a `DraftError`, which prints as a sentence. The last four keep the promises that are made of every question.
 
@@ -101,6 +101,10 @@ The draft becomes the `question`, with just the values given. A question that it
 | `:already_refused(part)` | It contains an example that the expert refused, or equals it. |
 | `:already_accepted` | An example that the expert accepted contains it, or equals it. |
 | `:enough_gaps(variables)` | It gives new values to variables that have had [their share of gaps](#the-two-limits). |
+
+**A draft is exempt from neither confirmed rules nor the limit on gaps.** To get one past them, start again from the `history`:
+- If it breaks a rule that was confirmed by mistake, leave out the answers behind that rule, which are the refusals that break it. If it was given as a known rule, leave it out of those.
+- If it fails with `:enough_gaps`, add the missing rule to the pool, or raise `gap_limit`.
 
 The answers that are given while a draft waits may make it unusable too. It's then passed over when its turn comes, and `dropped_drafts()` lists it from then on, as a `DroppedDraft { draft, why }`.
 
@@ -171,11 +175,11 @@ The last earlier refusal is the exception, since a [resume](#resuming) may have 
 | `:contradiction(refusal, acceptance)` | The answer at the first place refuses an example, and the one at the second accepts one that contains it. |
 
 ## Resuming
-To resume is to start again from a report's `history`, with the same pool, known rules and options. A server can do that after each answer. Narrowing that a resume cuts short is finished, and counts as it would have, unless that would show the expert something that breaks a confirmed rule. The questions may differ, and there may be more: resumed after each answer, four talks in one room take 74 in place of 70, and twenty take 2,683 in place of 1,590.
+To resume is to start again from a report's `history`, with the same pool, known rules and options. A server can do that after each answer. Narrowing that a resume cuts short is finished, and counts as it would have, unless that would show the expert something that breaks a confirmed rule. The questions may differ, and there may be more: resumed after each answer, four talks in one room take 74 in place of 70, and twenty take 2,683 in place of 1,590. Each resume also repeats the [full searches](#cost) made so far, so keep the `Learner` if those are slow.
 
 If the pool has every rule and neither interview reaches a limit, resuming at any point keeps every confirmed rule.
 
-Otherwise no answer is lost, but a confirmation can be. That only happens to a rule with fewer than `refusals_to_confirm` refusals, which was confirmed because no way to break it was left. Some ways may have been skipped for a refusal whose explanations have all been eliminated since, or a limit may now keep it from being shown that none is left. The rule is then undecided again, and a question or a draft may break it. To keep such a rule, give it as a known rule.
+Otherwise no answer is lost, but a confirmation can be. That only happens to a rule with fewer than `refusals_to_confirm` refusals, which was confirmed because no way to break it was left. Some ways may have been skipped as bound to be refused for another reason, which later answers have put in doubt. Or a limit may now keep it from being shown that none is left. The rule is then undecided again, and a question or a draft may break it. To keep such a rule, give it as a known rule.
 
 ## When the pool lacks a rule
 No question is asked just to look for a missing rule. One is only noticed if some question happens to break it, so a report with no gaps doesn't show that the pool is complete. To try a schedule that you care about, [offer it](#offering-a-draft). A missing rule can also be mistaken for a candidate on the same variables, as when "at least 3 apart" is taken for "before". Then `confirmed`, `indistinguishable`, `alternatives` and `model` may all be wrong. To make that less likely, a candidate isn't confirmed until it has been broken in five refused examples, or in every way that's left. Those *double checks* can still be fooled, since five refusals may all happen to break the wrong candidate. `Options { refusals_to_confirm: n }`, the last argument of each call that starts an interview, changes that. Use 1 if you trust the pool. `Int.max_value()` rules the mistake out, at the price of a question for each way to break a rule.
@@ -208,9 +212,9 @@ These are from test/large.stet. The time is for the whole session.
 | A conference | 100 | 40 | 19,800 | 100 | 1,743 | 0.4 s |
 | Sudoku | 81 | 9 | 19,440 | 810 | 8,903 | 1.6 s |
 
-In test/resumed.stet, forty talks in one room take 6,457 questions, and starting again from that history takes 0.3 s. Bad schedules alone don't shorten an interview, since narrowing one takes questions: with 2,000 of them, the same problem takes 7,100.
+In test/resumed.stet, forty talks in one room take 6,457 questions, and starting again from that history takes 0.3 s. Bad schedules alone don't shorten an interview, since narrowing one takes questions: with 2,000 of them, the same problem takes about 7,100.
 
-In test/missing.stet, twenty talks take about as long when the pool lacks their rule as when it has it: 0.6 s with 288 values each, and 12 s by the minute.
+In test/missing.stet, twenty talks take about as long when the pool lacks their rule as when it has it: 0.6 s with 288 values each, and 12 s by the minute. It can take a few times longer if the missing rule is mistaken for others, and leaves more candidates to search in full.
 
 In test/drafts.stet, an interview with 2,000 drafts of forty talks takes 0.2 s. Each draft is compared with the answers so far, so 100,000 take half a minute and 1.4 GB.
 
@@ -226,7 +230,7 @@ Showing that no question can settle a candidate means trying every combination o
 **A `Learner`, whatever the answers are.** A *cause* is a refused example that has been narrowed. Earlier answers count as answers.
 - If `new_from` succeeds, each known rule is confirmed, or else the candidate that it repeats is, and only known rules join the candidates. It has every earlier acceptance, every earlier refusal or a refused part of it, and no other answer, with each value given to the variable of that name.
 - The `history` begins as the earlier answers, and each answer adds one entry at its end.
-- Apart from the last, narrowing by questions never begins on an earlier refusal of [the three kinds above](#starting-from-whats-known). When the questions end, every other refusal has been narrowed.
+- Apart from the last, narrowing by questions never begins on an earlier refusal of [the three kinds above](#starting-from-whats-known). The last isn't left waiting, unless it contains a smaller refusal, breaks a known rule, or has a smaller part that breaks a confirmed constraint. When the questions end, every refusal that isn't of the three kinds has been narrowed.
 - No question breaks a known rule or another confirmed constraint, is empty, or contains a refused example. A draft is checked for this before it's asked. The interview's own questions need no such check.
 - Once `gap_limit` narrowed gaps show exactly the same variables, a question only shows all of those with values that one accepted example had, unless it's a part of the refusal that's being narrowed.
 - A candidate is reported as eliminated exactly when an accepted example breaks it, and no answer changes one that's eliminated or confirmed.
@@ -234,8 +238,8 @@ Showing that no question can settle a candidate means trying every combination o
 - A cause with several values has been accepted without each one of them.
 - No refusal is dropped, unless a part of it is refused in its place. The gaps are exactly the kept refusals that no remaining candidate explains.
 - Each candidate is in exactly one of the report's first four lists. `indistinguishable` is empty until the questions end.
-- When they end, `undecided` is empty, unless some variables have had their share of gaps or a search gave up. A search only gives up if some candidate has more than `search_limit` combinations of values.
-- An indistinguishable candidate isn't the only explanation of any cause, and whatever breaks it breaks a known rule, contains a cause or breaks every explanation of one. It has had its double checks, just as a confirmed one has.
+- When they end, `undecided` is empty, unless some variables have had their share of gaps, a share is [spread over one candidate's variables](#the-two-limits), or a search gave up. A search only gives up if some candidate has more than `search_limit` combinations of values.
+- An indistinguishable candidate isn't the only explanation of any cause, and whatever breaks it breaks a known rule, contains a cause or breaks every explanation of one. It has had its double checks, just as a confirmed one has. That holds when a limit is reached too, so stopping a candidate never settles it.
 - The `alternatives` are exactly the explanations of the causes that aren't gaps and that no confirmed constraint explains.
 - The `model` has every confirmed constraint and a member of each group, and nothing from outside those. No accepted example breaks it, and every cause that isn't a gap does.
 
@@ -245,7 +249,7 @@ Showing that no question can settle a candidate means trying every combination o
 - Drafts keep their order, and one only leaves the line when it's answered or listed as dropped. It's only dropped if one of the last four faults applies when its turn comes.
 - A refused question, draft or not, goes on being narrowed until it, or a refused part of it, is a cause.
 
-**`learn`, in terms of what `ask` answered** (acquire.stet). It lists each candidate once. It leaves none undecided, unless `gap_limit` of its gaps show exactly the same variables, or some candidate has more than `search_limit` combinations. It eliminates exactly those that an accepted example breaks. Each gap is a refusal that only eliminated candidates explain, and each such refusal contains a gap. The same holds for `learn_from`, with the earlier answers counted too. It also never shows `ask` an example that breaks a known rule or contains an earlier refusal.
+**`learn`, in terms of what `ask` answered** (acquire.stet). It lists each candidate once. It leaves none undecided, unless `gap_limit` of its gaps show exactly the same variables or are spread over one candidate's, or some candidate has more than `search_limit` combinations. It eliminates exactly those that an accepted example breaks. Each gap is a refusal that only eliminated candidates explain, and each such refusal contains a gap. The same holds for `learn_from`, with the earlier answers counted too. It also never shows `ask` an example that breaks a known rule or contains an earlier refusal.
 
 **If all of an expert's rules are in the pool.** Suppose too that they never slip: they refuse an example exactly when the values that it shows break a rule. Then only their rules are confirmed, none of them is eliminated, each group of alternatives has one, and there are no gaps. That holds for `learn` and `learn_from`, and for a `Learner` whenever they stop (src/proved.stet), if any known rules and earlier answers are true too. If the questions end with nothing undecided, the `model` judges every example as they do, including those that they were never shown.
 
@@ -258,6 +262,8 @@ Showing that no question can settle a candidate means trying every combination o
 - Which starts are refused, and what the failure says.
 - Which reason is given for turning a draft down, and that a displaced question doesn't steer the next one (tests/drafts.tests). The random sessions are run with random drafts too.
 - The history's own entries have the names and values that were asked about, and starting again from a finished one asks nothing.
+- Resuming keeps the confirmed rules as described, and however often it's done, each of the interview's own refusals is narrowed (tests/resuming.tests too).
+- A wide candidate whose parts are refused is stopped after its share of gaps, and ends undecided (tests/limits.tests).
 - An earlier refusal becomes a cause as soon as other answers have narrowed it, and many bad schedules don't flood the expert (tests/knowledge.tests).
 - `learn` shows `ask` just the questions that a `Learner` would, and passes its answers and failures on unchanged.
 - If the pool has every rule, each candidate only takes a few questions, in pools that mix candidates of one, two and three variables (tests/cost.tests).

@@ -751,3 +751,23 @@ test "however often an interview is resumed, each of its own refusals is narrowe
       or (not is_plain and has_part_that_breaks(values, confirmed))
   }
 }
+
+test "whatever the pool and the limits, resuming keeps a rule that had all of its refusals" (
+  seed: Int,
+  missing: Few,
+  more_refusals: Few,
+  gaps: Few,
+) {
+  var rng = random.new(seed)
+  world = gappy_world(seed, 1 + missing)
+  options = Options { ..options_of(more_refusals, gaps), search_limit: rng.between(1, 100) }
+  report = run(world, options, values => world.refuses(values), patience: rng.between(1, 80))
+  given = Knowledge { answers: report.history }
+  kept = Learner.new_from(world.pool, given, options).report().confirmed
+
+  heard = transcript_of(world, given)
+  causes = heard.refused.filter(values => is_minimal(heard, values))
+  for rule in report.confirmed {
+    expect kept.has(rule) or causes.count(cause => breaks(cause, rule)) < 1 + more_refusals
+  }
+}
