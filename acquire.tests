@@ -1,17 +1,7 @@
-fn talks(names: [Str], hours: [Int], relations: [Relation]) -> Pool {
-  var talks = Pool.new()
-  talks.add_pairs(names.map(name => talks.add_variable(name, hours)), relations)
-  talks
-}
-
-fn judge(rules: [Constraint], question: Example) -> Answer {
-  if rules.any(rule => rule.is_broken_by(question)) { :refuse } else { :accept }
-}
-
-fn texts<T: Shown>(items: [T]) -> List<Text> { items.map(item => "{item}") }
+import ./tests/days { Interview, interview, judge, talks, texts, three_relations, totals_at_most }
 
 test "each candidate ends up confirmed, eliminated or indistinguishable" {
-  day = talks(["a", "b", "c"], [1, 2, 3, 4], [:different, :before, :adjacent])
+  day = talks("a b c", 1, 4, three_relations)
   [a, b, c] = day.variables else panic("there are three")
   found = learn(day, question => judge([:pair(b, :before, a), :pair(b, :adjacent, c)], question))
 
@@ -22,7 +12,7 @@ test "each candidate ends up confirmed, eliminated or indistinguishable" {
 }
 
 test "a candidate that only follows from a chain of rules is told apart by a partial example" {
-  day = talks(["a", "b", "c"], [1, 2, 3], [:before])
+  day = talks("a b c", 1, 3, [:before])
   [a, b, c] = day.variables else panic("there are three")
   found = learn(day, question => judge([:pair(a, :before, b), :pair(b, :before, c)], question))
   expect texts(found.confirmed) == ["a before b", "b before c"]
@@ -30,7 +20,7 @@ test "a candidate that only follows from a chain of rules is told apart by a par
 }
 
 test "rules that can stand in for each other are reported as alternatives" {
-  day = talks(["a", "b"], [1, 2, 3], [:different, :not_after, :before])
+  day = talks("a b", 1, 3, [:different, :not_after, :before])
   [a, b] = day.variables else panic("there are two")
   found = learn(day, question => judge([:pair(a, :before, b)], question))
 
@@ -43,12 +33,12 @@ test "rules that can stand in for each other are reported as alternatives" {
 }
 
 test "rules that no full schedule can meet are still learned" {
-  day = talks(["a", "b", "c"], [1, 2], [:different])
+  day = talks("a b c", 1, 2, [:different])
   expect learn(day, question => judge(day.candidates, question)).confirmed == day.candidates
 }
 
 test "a candidate that can't be broken is indistinguishable, and needs no question" {
-  day = talks(["a", "b"], [1, 2], [:within(5)])
+  day = talks("a b", 1, 2, [:within(5)])
   session = Learner.new(day)
   expect session.question is none and session.report().indistinguishable == day.candidates
 }
@@ -56,7 +46,7 @@ test "a candidate that can't be broken is indistinguishable, and needs no questi
 test "an empty pool has nothing to ask" { expect Learner.new(Pool.new()).question is none }
 
 test "a rule about one variable is reported as a gap, and isn't blamed on a pair" {
-  day = talks(["a", "b"], [1, 2], [:before])
+  day = talks("a b", 1, 2, [:before])
   [a, b] = day.variables else panic("there are two")
   found =
     learn(day, question => judge([:single(a, :other_than(1)), :pair(b, :before, a)], question))
@@ -64,7 +54,7 @@ test "a rule about one variable is reported as a gap, and isn't blamed on a pair
 }
 
 test "a missing rule isn't mistaken for a candidate that it overlaps" {
-  day = talks(["a", "b"], [1, 2, 3], [:different])
+  day = talks("a b", 1, 3, [:different])
 
   // The expert only objects to the two talks sharing one particular hour.
   clash = Learner.new(day).question else panic("the candidate can be broken")
@@ -79,8 +69,7 @@ test "a missing rule isn't mistaken for a candidate that it overlaps" {
 // Learns from an expert who wants one of twenty talks after d, and at least 3 hours from another.
 // The pool lacks the second rule.
 fn learn_without_apart(first: Size, second: Size, options: Options) -> Report {
-  names = "a b c d e f g h i j k l m n o p q r s t".words().list()
-  day = talks(names, [1, 2, 3, 4, 5, 6, 7, 8], [:different, :before])
+  day = talks("a b c d e f g h i j k l m n o p q r s t", 1, 8, [:different, :before])
   rules: List<Constraint> = [
     :pair(day.variables[3], :before, day.variables[second]),
     :pair(day.variables[first], :apart(3), day.variables[second]),
@@ -120,16 +109,10 @@ test "by default, a missing rule can only be mistaken for a candidate on its own
 
 // There are six ways to break the one rule.
 fn refusals_until_confirmed(options: Options) -> Int {
-  day = talks(["a", "b"], [1, 2, 3, 4, 5, 6], [:different])
-  var refusals = 0
-  found = learn(day, options: options, ask: question => {
-    answer = judge(day.candidates, question)
-    if answer == :refuse { refusals += 1 }
-    answer
-  })
-
+  day = talks("a b", 1, 6, [:different])
+  Interview { report: found, questions } = interview(day, day.candidates, options)
   expect found.confirmed == day.candidates
-  refusals
+  questions.count(question => judge(day.candidates, question) == :refuse)
 }
 
 test "confirming takes just as many refusals as were asked for, or all that there are" {
@@ -141,10 +124,8 @@ test "by default, confirming takes five refusals" {
   expect refusals_until_confirmed(Options {}) == 5
 }
 
-fn totals_at_most(values: [Int], most: Int) -> Bool { values.sum() <= most }
-
 test "a rule about twelve variables is learned" {
-  var hours = talks("a b c d e f g h i j k l".words().list(), [0, 1, 2, 3, 4, 5, 6, 7], [])
+  var hours = talks("a b c d e f g h i j k l", 0, 7, [])
   hours.add(:custom(Custom {
     name: "budget",
     variables: hours.variables,
@@ -155,23 +136,19 @@ test "a rule about twelve variables is learned" {
 }
 
 test "a talk with a fixed start isn't asked about at every other minute of the day" {
-  var day = talks(["a", "b"], List.filled_by(1440, minute => minute), [:different])
+  var day = talks("a b", 0, 1439, [:different])
   [a, b] = copy day.variables else panic("there are two")
   for limit in [Limit.exactly(720), :at_least(720), :at_most(720)] { day.add(:single(a, limit)) }
 
-  var question_count = 0
-  found = learn(day, question => {
-    question_count += 1
-    judge([:single(a, :exactly(720)), :pair(a, :different, b)], question)
-  })
-
+  Interview { report: found, questions } =
+    interview(day, [:single(a, :exactly(720)), :pair(a, :different, b)])
   expect texts(found.model) == ["a different from b", "a exactly 720"]
-  expect question_count <= 30
+  expect questions.size <= 30
 }
 
 test "with no limit on double checks, a guess about one talk doesn't confirm a rule about two" {
   (usual, other) = (each(1..=6), each(1..=6))
-  var day = talks(["a", "b"], [1, 2, 3, 4, 5, 6], [:different])
+  var day = talks("a b", 1, 6, [:different])
   [a, b] = copy day.variables else panic("there are two")
   for limit in [Limit.exactly(usual), :at_least(usual), :at_most(usual)] {
     day.add(:single(a, limit))
@@ -187,7 +164,7 @@ test "with no limit on double checks, a guess about one talk doesn't confirm a r
 }
 
 test "a session that stops early reports what's still undecided" {
-  day = talks(["a", "b"], [1, 2], [:different])
+  day = talks("a b", 1, 2, [:different])
   var session = Learner.new(day)
   session.answer(:refuse)
   expect session.report().undecided == day.candidates and session.report().gaps.is_empty()
@@ -198,18 +175,18 @@ test "a session that stops early reports what's still undecided" {
   expect session.report().gaps == [part]
 }
 
-test "a session is resumed by replaying its answers" (answers: List<Answer>) {
-  day = talks(["a", "b", "c"], [1, 2, 3], [:different, :before])
-  var first = Learner.new(day), resumed = Learner.new(day)
+test "the same answers lead to the same question and the same report" (answers: List<Answer>) {
+  day = talks("a b c", 1, 3, [:different, :before])
+  var first = Learner.new(day), second = Learner.new(day)
   for answer in answers {
     if first.question is not none { first.answer(answer) }
   }
 
   for answer in answers {
-    if resumed.question is not none { resumed.answer(answer) }
+    if second.question is not none { second.answer(answer) }
   }
 
-  expect resumed.question == first.question and resumed.report() == first.report()
+  expect second.question == first.question and second.report() == first.report()
 }
 
 test "an example doesn't show another pool's variable" {
@@ -225,5 +202,5 @@ test "an example doesn't show another pool's variable" {
 data WentHome {}
 
 test "a failure to get an answer reaches the caller" {
-  expect learn(talks(["a", "b"], [1, 2], [:before]), _ => fail WentHome {}) fails WentHome {}
+  expect learn(talks("a b", 1, 2, [:before]), _ => fail WentHome {}) fails WentHome {}
 }

@@ -1,4 +1,4 @@
-import ../tests/world { gappy_world, values_of, wide_world }
+import ../tests/world { gappy_world, wide_world }
 
 type Few = Int where 0 <= it <= 3
 
@@ -12,7 +12,7 @@ test "a finished candidate is only searched again if a cause on its own variable
   var session = Learner.new(world.pool)
   while session.question is some(question) {
     (finished, causes) = (session.planner.checked(), copy session.evidence.causes)
-    session.answer(if world.refuses(values_of(world, question)) { :refuse } else { :accept })
+    session.answer(world.judge(question))
 
     var new_gaps = List<List<Size>>()
     for at, cause in causes {

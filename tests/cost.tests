@@ -1,26 +1,13 @@
 // Checks that a session's cost doesn't grow with the number of ways to break a rule.
-import acquire { Constraint, Custom, Knowledge, Learner, Limit, Options, Pool, Relation, Report }
+import acquire { Constraint, Custom, Knowledge, Learner, Limit, Options, Pool, Relation }
 import random { Rng }
+import ./days { Interview, are_all_different, interview, judge, totals_at_most }
 
 type Few = Int where 0 <= it <= 3
 
 fn values_below(count: Int) -> List<Int> { List.filled_by(count, value => value) }
 
-fn are_all_different(values: [Int]) -> Bool { Set.of(values).size == values.size }
-
 fn have_an_even_total(values: [Int]) -> Bool { values.sum() % 2 == 0 }
-
-data Interview { report: Report, question_count: Int }
-
-fn interview(pool: Pool, rules: [Constraint], refusals_to_confirm: Int) -> Interview {
-  var question_count = 0
-  report = acquire.learn(pool, options: Options { refusals_to_confirm }, ask: question => {
-    question_count += 1
-    if rules.any(rule => rule.is_broken_by(question)) { :refuse } else { :accept }
-  })
-
-  Interview { report, question_count }
-}
 
 test "a rule with no rival is confirmed, however many variables it has" (
   seed: Int,
@@ -42,7 +29,8 @@ test "a rule with no rival is confirmed, however many variables it has" (
     holds: have_an_even_total,
   }))
 
-  expect interview(pool, pool.candidates, 1 + more_refusals).report.confirmed == pool.candidates
+  options = Options { refusals_to_confirm: 1 + more_refusals }
+  expect interview(pool, pool.candidates, options).report.confirmed == pool.candidates
 }
 
 test "a rule with no rival is confirmed, however many values it has" {
@@ -52,7 +40,8 @@ test "a rule with no rival is confirmed, however many values it has" {
   end = pool.add_variable("end", values_below(86_400))
   pool.add(:pair(start, relation, end))
 
-  expect interview(pool, pool.candidates, 3).report.confirmed == pool.candidates
+  options = Options { refusals_to_confirm: 3 }
+  expect interview(pool, pool.candidates, options).report.confirmed == pool.candidates
 }
 
 const value_count = 30
@@ -84,7 +73,7 @@ test "if every rule is in the pool, each candidate only takes a few questions" (
 
   // A candidate takes a refusal or an acceptance of its own, and then its double checks. Narrowing
   // a refusal of three values typically takes three more questions.
-  expect interview(pool, rules, 1 + more_refusals).question_count
+  expect interview(pool, rules, Options { refusals_to_confirm: 1 + more_refusals }).questions.size
     <= pool.candidates.size * (2 + more_refusals) * 4
 }
 
@@ -116,9 +105,9 @@ test "a threshold for every minute takes a few dozen questions, in any order" {
   (is_lower, wanted, eliminated_count) = each((true, 540, 899), (false, 1020, 1020))
   pool = thresholds(1, 1440, each(Order.all), minute => bound(is_lower, minute))
   rule = Constraint.single(pool.variables[0], bound(is_lower, wanted))
-  Interview { report, question_count } = interview(pool, [rule], 5)
+  Interview { report, questions } = interview(pool, [rule])
 
-  expect question_count <= 40 and report.confirmed == [rule]
+  expect questions.size <= 40 and report.confirmed == [rule]
   expect report.eliminated.size == eliminated_count
   expect report.indistinguishable.size == 1439 - eliminated_count
 }
@@ -131,11 +120,9 @@ test "eight talks with a threshold for every value take a few dozen questions ea
   set_time_limit(120s)
   pool = thresholds(8, 288, each(Order.all), value => :at_least(value))
   rules = pool.variables.map(talk => Constraint.single(talk, :at_least(108)))
-  Interview { report, question_count } = interview(pool, rules, 5)
-  expect question_count <= 250 and report.confirmed == rules
+  Interview { report, questions } = interview(pool, rules)
+  expect questions.size <= 250 and report.confirmed == rules
 }
-
-fn totals_at_most(values: [Int], most: Int) -> Bool { values.sum() <= most }
 
 type Family = at_least | at_most | apart | within | total
 
@@ -165,7 +152,7 @@ test "candidates that each imply the next take a few refusals, whatever their ki
   var session = Learner.new(pool, Options { refusals_to_confirm: 1 }), refusal_count = 0
   while session.question is some(question) {
     if rule.is_broken_by(question) { refusal_count += 1 }
-    session.answer(if rule.is_broken_by(question) { :refuse } else { :accept })
+    session.answer(judge([rule], question))
     if is_resumed {
       given = Knowledge { answers: session.report().history }
       session = Learner.new_from(pool, given, Options { refusals_to_confirm: 1 })
@@ -185,6 +172,6 @@ test "a window between two thresholds is found wherever it is, in any order" {
   for value in in_order(288, each(Order.all), seed: 1) { pool.add(:single(talk, :at_most(value))) }
   first = each(10, 130, 250)
   rules: List<Constraint> = [:single(talk, :at_least(first)), :single(talk, :at_most(first + 24))]
-  Interview { report, question_count } = interview(pool, rules, 5)
-  expect question_count <= 48 and report.confirmed == rules
+  Interview { report, questions } = interview(pool, rules)
+  expect questions.size <= 48 and report.confirmed == rules
 }

@@ -1,6 +1,8 @@
 // Checks interviews in which the caller offers drafts.
 import acquire { Answer, Constraint, Example, Knowledge, Learner, Options, Pool, Report }
-import ./days { a_before_b, accepted, four_rules, judge, parse, refused, talks, texts, the_day }
+import ./days {
+  a_before_b, accepted, four_rules, judge, parse, refused, talks, texts, the_day, three_relations,
+}
 
 const days_draft = "1=9, 2=10, 3=11, 4=14, 5=15, 6=13, 7=12, 8=16"
 
@@ -56,7 +58,7 @@ test "an accepted draft eliminates what it breaks" {
 test "drafts come in the order offered, with just the values given" {
   var day = talks("keynote panel", 9, 12, [])
   lunch = day.add_variable("lunch", [11, 12, 13])
-  day.add_pairs(day.variables, [:different, :before, :adjacent])
+  day.add_pairs(day.variables, three_relations)
   day.add(:single(lunch, :at_least(12)))
   rules: List<Constraint> = [:pair(day.variables[0], :before, day.variables[1])]
 

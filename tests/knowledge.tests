@@ -1,26 +1,9 @@
 // Checks the history, and interviews that start from what's already known.
-import acquire {
-  Answer, Answered, Constraint, Custom, Example, Knowledge, Learner, Options, Pool, Relation,
-  Report,
-}
+import acquire { Answered, Constraint, Custom, Knowledge, Learner, Options, Pool, Relation, Report }
 import random
-import ./days { a_before_b, accepted, four_rules, judge, one_room, refused, talks, texts, the_day }
-
-data Interview { report: Report, questions: List<Example> }
-
-fn interview(
-  pool: Pool,
-  given: Knowledge,
-  rules: [Constraint],
-  options: Options = Options {},
-) -> Interview {
-  var questions = List<Example>()
-  report = acquire.learn_from(pool, given, options: options, ask: question => {
-    questions.push(question)
-    judge(rules, question)
-  })
-
-  Interview { report, questions }
+import ./days {
+  Interview, a_before_b, accepted, four_rules, interview, judge, one_room, refused, talks,
+  talks_in_dictionary_order, texts, the_day, three_relations, totals_at_most,
 }
 
 test "every report has the answers so far, as names and values" {
@@ -47,7 +30,7 @@ test "with nothing known, a day in one room takes 261 questions" {
 test "known rules are confirmed from the start, even one that isn't a candidate" {
   var day = talks("keynote panel", 9, 12, [])
   lunch = day.add_variable("lunch", [11, 12, 13])
-  day.add_pairs(day.variables, [:different, :before, :adjacent])
+  day.add_pairs(day.variables, three_relations)
   day.add(:single(lunch, :at_least(12)))
   rules: List<Constraint> = [
     :pair(day.variables[0], :before, day.variables[1]),
@@ -57,7 +40,7 @@ test "known rules are confirmed from the start, even one that isn't a candidate"
   at_first = Learner.new_from(day, Knowledge { rules }).report()
   expect at_first.confirmed == rules and at_first.model == rules
 
-  Interview { report, questions } = interview(day, Knowledge { rules }, rules)
+  Interview { report, questions } = interview(day, rules, given: Knowledge { rules })
   expect questions.all(question => judge(rules, question) == :accept)
   expect report.confirmed == rules and report.model == rules
   expect texts(report.indistinguishable) == ["keynote different from panel"]
@@ -68,14 +51,12 @@ test "knowing that there's one room spares most of the questions, and a repeated
   day = the_day()
   known = one_room(day) + [Constraint.pair(day.variables[5], :different, day.variables[2])]
   Interview { report, questions } =
-    interview(day, Knowledge { rules: known }, four_rules(day) + known)
+    interview(day, four_rules(day) + known, given: Knowledge { rules: known })
 
   expect questions.size <= 100 and questions.all(question => judge(known, question) == :accept)
   expect report.confirmed.size == 32 and report.eliminated.size == 80
   expect report.indistinguishable.is_empty() and report.undecided.is_empty()
 }
-
-fn totals_at_most(values: [Int], most: Int) -> Bool { values.sum() <= most }
 
 fn failure(pool: Pool, given: Knowledge) -> Text? {
   _ = acquire.learn_from(pool, given, _ => panic("it shouldn't ask")) catch why { return "{why}" }
@@ -127,7 +108,7 @@ test "an accepted example can't contain a refused one, or equal it" {
 test "a refusal that a known rule explains needs no question" {
   day = a_before_b()
   given = Knowledge { rules: day.candidates, answers: [refused("a=3, b=1")] }
-  Interview { report, questions } = interview(day, given, day.candidates)
+  Interview { report, questions } = interview(day, day.candidates, given: given)
   expect questions.is_empty() and report.gaps.is_empty()
 }
 
@@ -138,7 +119,7 @@ test "earlier answers count as double checks, and a repeated one counts once" {
     + [refused(fifth)]
     + List.filled_by(6, a => accepted("a={a}, b={a + 1}"))
     + [accepted("b=0")]
-  Interview { report, questions } = interview(day, Knowledge { answers }, day.candidates)
+  Interview { report, questions } = interview(day, day.candidates, given: Knowledge { answers })
 
   expect report.confirmed == day.candidates
   expect questions.count(question => judge(day.candidates, question) == :refuse) == refusal_count
@@ -149,7 +130,11 @@ test "earlier answers count as double checks, and a repeated one counts once" {
 test "a history carries over to a pool with the missing rules, and its variables in another order" {
   day = talks("a b", 9, 14, [:different, :before])
   [a, b] = day.variables else panic("there are two")
-  first = interview(day, Knowledge {}, [:single(a, :at_most(11)), :single(b, :at_least(12))]).report
+  first = interview(
+    day,
+    [:single(a, :at_most(11)), :single(b, :at_least(12))],
+    given: Knowledge {},
+  ).report
   expect first.gaps.size == 6
 
   var larger = talks("b a", 9, 14, [:different, :before])
@@ -158,7 +143,8 @@ test "a history carries over to a pool with the missing rules, and its variables
     :single(larger.variables[0], :at_least(12)),
   ]
   for rule in rules { larger.add(rule) }
-  Interview { report, questions } = interview(larger, Knowledge { answers: first.history }, rules)
+  Interview { report, questions } =
+    interview(larger, rules, given: Knowledge { answers: first.history })
   expect questions.is_empty() and report.confirmed == rules and report.gaps.is_empty()
   expect report.history == first.history
 }
@@ -175,17 +161,17 @@ test "a slip at any place is withdrawn by leaving it out" {
 
   _ = answers.remove(slip_at)
 
-  report = interview(day, Knowledge { answers }, rules).report
+  report = interview(day, rules, given: Knowledge { answers }).report
   expect report.confirmed == rules and report.gaps.is_empty()
 }
 
 test "an earlier refusal shows up a missing rule that no question would" {
   day = the_day()
   rules = four_rules(day) + [Constraint.single(day.variables[5], :other_than(13))]
-  expect interview(day, Knowledge {}, rules).report.gaps.is_empty()
+  expect interview(day, rules, given: Knowledge {}).report.gaps.is_empty()
 
   bad_day = refused("1=9, 2=10, 3=11, 4=14, 5=15, 6=13, 7=12, 8=16")
-  report = interview(day, Knowledge { answers: [bad_day] }, rules).report
+  report = interview(day, rules, given: Knowledge { answers: [bad_day] }).report
   expect report.confirmed == four_rules(day) and texts(report.gaps) == ["6=13"]
 }
 
@@ -204,13 +190,13 @@ test "five hundred bad schedules don't flood the expert" (seed: Int) {
     })
   }
 
-  Interview { report, questions } = interview(day, Knowledge { answers }, four_rules(day))
+  Interview { report, questions } = interview(day, four_rules(day), given: Knowledge { answers })
   expect questions.size <= 150
   expect report.confirmed == four_rules(day) and report.gaps.is_empty()
 }
 
 test "earlier refusals past a talk's share of gaps aren't narrowed, and aren't lost" {
-  day = talks("a b", 0, 1439, [:different, :before, :adjacent])
+  day = talks("a b", 0, 1439, three_relations)
   [a, b] = day.variables else panic("there are two")
   var answers = List.filled_by(300, n => refused("a={720 + n}, b=1439"))
   are_explained = each(true, false)
@@ -241,7 +227,7 @@ test "earlier refusals past a talk's share of gaps aren't narrowed, and aren't l
 test "a double check doesn't repeat a refusal that was left unnarrowed" {
   day = a_before_b(last_hour: 1)
   answers: List<Answered> = [refused("a=1, b=0"), refused("a=1, b=1"), refused("a=0, b=0")]
-  Interview { report, questions } = interview(day, Knowledge { answers }, day.candidates)
+  Interview { report, questions } = interview(day, day.candidates, given: Knowledge { answers })
   expect texts(questions) == ["a=0", "b=0"] and report.confirmed == day.candidates
 }
 
@@ -263,7 +249,7 @@ fn expect_nothing_more_to_ask(
   options: Options = Options {},
 ) {
   Interview { report, questions } =
-    interview(pool, Knowledge { answers: first.history }, rules, options)
+    interview(pool, rules, options, given: Knowledge { answers: first.history })
   expect questions.is_empty() and report == first
 }
 
@@ -272,13 +258,14 @@ test "starting again from a finished day asks nothing" {
   expect_nothing_more_to_ask(
     day,
     four_rules(day),
-    interview(day, Knowledge {}, four_rules(day)).report,
+    interview(day, four_rules(day), given: Knowledge {}).report,
   )
 }
 
 test "starting again from twenty talks in one room asks nothing" {
-  day = talks("a b c d e f g h i j k l m n o p q r s t", 0, 19, [:different, :before, :adjacent])
-  first = interview(day, Knowledge {}, one_room(day)).report
+  names = "a b c d e f g h i j k l m n o p q r s t"
+  day = talks_in_dictionary_order(names, 0, 19, three_relations)
+  first = interview(day, one_room(day), given: Knowledge {}).report
   expect first.history.size == 1602
   expect_nothing_more_to_ask(day, one_room(day), first)
 }
@@ -290,7 +277,7 @@ test "starting again asks nothing, though one rule's double checks relied on ano
   // "Not after" is refused first and narrowed last. It has only four ways that obey "within 1".
   answers = ["a=1, b=0", "a=0, b=2", "a=0, b=3", "a=0, b=4", "a=1, b=3", "a=1, b=4"].map(refused)
     + ["a=0", "a=1, b=2", "b=3", "b=4"].map(accepted)
-  first = interview(day, Knowledge { answers }, day.candidates).report
+  first = interview(day, day.candidates, given: Knowledge { answers }).report
   expect first.confirmed == day.candidates
   expect_nothing_more_to_ask(day, day.candidates, first)
 }
@@ -300,7 +287,7 @@ test "a search that just fit the limit still does when it starts with the later 
   [a, b] = copy day.variables else panic("there are two")
   for relation in [Relation.not_after, :different] { day.add(:pair(a, relation, b)) }
   (rules, options) = (day.candidates[..1], Options { search_limit: 9500 })
-  first = interview(day, Knowledge {}, rules, options).report
+  first = interview(day, rules, options, given: Knowledge {}).report
   expect first.indistinguishable == day.candidates
   expect_nothing_more_to_ask(day, rules, first, options)
 }

@@ -1,30 +1,11 @@
 // Checks where an interview stops short, and what it then reports.
 import acquire {
-  Answer, Answered, Constraint, Custom, Example, Knowledge, Learner, Options, Pool, Relation,
-  Report, Variable,
+  Answer, Answered, Constraint, Custom, Example, Knowledge, Learner, Options, Pool, Variable,
 }
 import random
-
-data Interview { report: Report, questions: List<Example> }
-
-fn interview(pool: Pool, rules: [Constraint], options: Options = Options {}) -> Interview {
-  var questions = List<Example>()
-  report = acquire.learn(pool, options: options, ask: question => {
-    questions.push(question)
-    if rules.any(rule => rule.is_broken_by(question)) { :refuse } else { :accept }
-  })
-
-  Interview { report, questions }
+import ./days {
+  Interview, a_before_b, interview, judge, talks, texts, three_relations, totals_at_most,
 }
-
-fn talks(names: Str, first: Int, last: Int, relations: [Relation]) -> Pool {
-  var pool = Pool.new()
-  values = List.filled_by(last - first + 1, n => first + n)
-  pool.add_pairs(names.words().map(name => pool.add_variable(name, values)), relations)
-  pool
-}
-
-fn texts<T: Shown>(items: [T]) -> List<Text> { items.map(item => "{item}") }
 
 // The pool has no candidate for either of these rules.
 fn either_side_of(noon: Int, day: Pool) -> List<Constraint> {
@@ -32,7 +13,7 @@ fn either_side_of(noon: Int, day: Pool) -> List<Constraint> {
 }
 
 test "a missing rule isn't asked about at every minute that it forbids" {
-  day = talks("a b", 0, 1439, [:different, :before, :adjacent])
+  day = talks("a b", 0, 1439, three_relations)
   rules = either_side_of(720, day)
   Interview { report, questions } = interview(day, rules)
 
@@ -47,7 +28,7 @@ test "a missing rule isn't asked about at every minute that it forbids" {
 }
 
 test "the rest of the pool is worked out after a talk has had its share of gaps" {
-  day = talks("a b c d", 540, 1019, [:different, :before, :adjacent])
+  day = talks("a b c d", 540, 1019, three_relations)
   [a, _, c, d] = day.variables else panic("there are four")
   report = interview(day, [:single(a, :exactly(720)), :pair(c, :before, d)]).report
 
@@ -109,13 +90,11 @@ test "a guess that a limit kept from its double checks doesn't settle a wider ca
   options = Options { refusals_to_confirm: Int.max_value(), gap_limit: 1 }
   report = acquire.learn(day, options: options, ask: question => {
     if question.get(a) == shared_hour { return :accept }
-    if rules.any(rule => rule.is_broken_by(question)) { :refuse } else { :accept }
+    judge(rules, question)
   })
 
   expect report.confirmed.is_empty() and report.indistinguishable.is_empty()
 }
-
-fn totals_at_most(values: [Int], most: Int) -> Bool { values.sum() <= most }
 
 // Each variable takes 1 to 8, and each candidate is a limit on the total of them all.
 fn budgets(variable_count: Size, totals: [Int]) -> Pool {
@@ -153,7 +132,7 @@ test "a wide rule that's hard to break doesn't stall the interview" {
 }
 
 test "two talks by the minute are searched in full" {
-  day = talks("a b", 0, 1439, [:different, :before, :adjacent])
+  day = talks("a b", 0, 1439, three_relations)
   report = interview(day, [:pair(day.variables[0], :before, day.variables[1])]).report
 
   expect texts(report.confirmed) == ["a before b"]
@@ -161,7 +140,7 @@ test "two talks by the minute are searched in full" {
 }
 
 test "the questions still end if every search gives up at once" {
-  day = talks("a b", 0, 1439, [:different, :before, :adjacent])
+  day = talks("a b", 0, 1439, three_relations)
   rules: List<Constraint> = [:pair(day.variables[0], :before, day.variables[1])]
   report = interview(day, rules, Options { search_limit: 1 }).report
   expect texts(report.undecided).has("a different from b")
@@ -188,9 +167,8 @@ test "a search that gave up isn't repeated at every question" {
 }
 
 fn refusal_count(options: Options) -> Int {
-  var day = talks("a b", 0, 7, [])
-  rule = Constraint.pair(day.variables[0], :before, day.variables[1])
-  day.add(rule)
+  day = a_before_b()
+  rule = day.candidates[0]
   Interview { report, questions } = interview(day, [rule], options)
 
   expect report.confirmed == [rule]
@@ -203,7 +181,7 @@ test "a rule is confirmed after five refusals, or three if the caller asks" {
 }
 
 test "among eight talks, a missing 'at least 3 apart' isn't taken for 'before'" {
-  day = talks("a b c d e f g h", 9, 16, [:different, :before, :adjacent])
+  day = talks("a b c d e f g h", 9, 16, three_relations)
   (first, second) = (each(0..8), each(0..8))
   if first >= second { return }
 
@@ -236,7 +214,7 @@ fn count_rooms(question: Example, most: Int) -> Answer {
 
 test "an expert who refuses parts of a wide candidate isn't led through them all" {
   (declared, most, question_limit) = each(
-    (talks("a b c d e f g h i j k l", 0, 3, [:different, :before, :adjacent]), 3, 500),
+    (talks("a b c d e f g h i j k l", 0, 3, three_relations), 3, 500),
     (talks("a b c d e f g h", 0, 3, []), 2, 300),
   )
   var day = copy declared
@@ -257,7 +235,7 @@ test "an expert who refuses parts of a wide candidate isn't led through them all
 }
 
 test "an expert who waits to see every talk has a wide candidate confirmed, in spite of a gap" {
-  var day = talks("a b c d e f g h i j k l", 0, 3, [:different, :before, :adjacent])
+  var day = talks("a b c d e f g h i j k l", 0, 3, three_relations)
   var rules: List<Constraint> = [add_rooms(edit day, 3)], answers = List<Answered>()
   has_gap = each(false, true)
   if has_gap {
@@ -265,9 +243,7 @@ test "an expert who waits to see every talk has a wide candidate confirmed, in s
     answers.push(Answered { values: [("a", 0)], answer: :refuse })
   }
 
-  report = acquire.learn_from(day, Knowledge { answers }, question => {
-    if rules.any(rule => rule.is_broken_by(question)) { :refuse } else { :accept }
-  })
+  report = acquire.learn_from(day, Knowledge { answers }, question => judge(rules, question))
 
   expect report.history.size <= 300 and report.confirmed == rules[..1]
   expect texts(report.gaps) == if has_gap { ["a=0"] } else { [] }
@@ -325,9 +301,8 @@ test "a wide candidate isn't stopped by gaps on single variables, or all on the 
   }) + [Answered { values: [("a", 4), ("b", 5), ("c", 6)], answer: :accept }]
 
   options = Options { gap_limit: 2 }
-  report = acquire.learn_from(day, Knowledge { answers }, options: options, ask: question => {
-    if rooms.is_broken_by(question) { :refuse } else { :accept }
-  })
+  report =
+    acquire.learn_from(day, Knowledge { answers }, question => judge([rooms], question), options)
 
   expect report.gaps.size == 2
     and [rooms] == if is_stopped { report.undecided } else { report.confirmed }

@@ -1,8 +1,9 @@
 // Checks interviews that start again from their own history before they've ended.
-import acquire { Answered, Constraint, Knowledge, Learner, Options, Pool, Relation, Report }
-import ./days { accepted, judge, one_room, parse, refused, talks, texts }
-
-const three_relations: List<Relation> = [:different, :before, :adjacent]
+import acquire { Answered, Constraint, Knowledge, Learner, Options, Pool, Report }
+import ./days {
+  accepted, judge, one_room, parse, refused, talks, talks_in_dictionary_order, texts,
+  three_relations,
+}
 
 // Returns the report before each answer, and the last one.
 fn reports_along_the_way(pool: Pool, rules: [Constraint]) -> List<Report> {
@@ -78,7 +79,7 @@ test "a rule waits for the double checks that its own rest on, and for no others
 test "resuming after each answer, or each second one, doesn't lead the expert through every clash" {
   set_time_limit(120s)
   (names, stride, most) = each(("a b", 1, 35), ("a b c d", 1, 140), ("a b c d", 2, 140))
-  day = talks(names, 0, 1439, three_relations)
+  day = talks_in_dictionary_order(names, 0, 1439, three_relations)
   var session = Learner.new(day)
   while session.question is some(question) {
     session.answer(judge(one_room(day), question))

@@ -484,9 +484,8 @@ test "learn asks a Learner's questions and no others, and returns its report" (
 
   options = options_of(more_refusals, gaps)
   learned = acquire.learn(world.pool, options: options, ask: question => {
-    values = values_of(world, question)
-    asked.push(values)
-    if world.refuses(values) { :refuse } else { :accept }
+    asked.push(values_of(world, question))
+    world.judge(question)
   })
 
   expect asked == stepped and learned == report
@@ -531,11 +530,7 @@ test "among many variables, a whole missing rule never misleads if double checks
   set_time_limit(120s)
   world = wide_world(seed, missing_count: 1 + missing)
   options = Options { refusals_to_confirm: Int.max_value() }
-  report = acquire.learn(
-    world.pool,
-    question => if world.refuses(values_of(world, question)) { :refuse } else { :accept },
-    options,
-  )
+  report = acquire.learn(world.pool, question => world.judge(question), options)
 
   standing = report.confirmed + report.indistinguishable
   for values in world.examples {
@@ -546,11 +541,7 @@ test "among many variables, a whole missing rule never misleads if double checks
 // Some of the expert's rules, some answers from another interview, and some about random examples.
 fn true_knowledge(world: World, edit rng: Rng) -> Knowledge {
   (rule_share, answer_share) = (rng.float() - 0.3, rng.float() * 2.0 - 1.0)
-  other = acquire.learn(world.pool, question => if world.refuses(values_of(world, question)) {
-    :refuse
-  } else {
-    :accept
-  })
+  other = acquire.learn(world.pool, question => world.judge(question))
 
   var answers = other.history.filter(_ => rng.float() < answer_share)
   has_acceptances = rng.chance(0.5)
@@ -706,7 +697,7 @@ test "if every rule is in the pool, resuming at any point keeps every confirmed 
   options = Options { refusals_to_confirm: [1, 3, 5, Int.max_value()][more_refusals] }
   var session = Learner.new_from(world.pool, given, options)
   while session.question is some(question) {
-    session.answer(if world.refuses(values_of(world, question)) { :refuse } else { :accept })
+    session.answer(world.judge(question))
 
     report = session.report()
     resumed = Learner.new_from(world.pool, Knowledge { ..given, answers: report.history }, options)

@@ -1,6 +1,6 @@
 // Random problems, with a simulated expert who judges by definitions that are written out
 // here. Nothing that decides what's right calls the package.
-import acquire { Answered, Constraint, Custom, Example, Limit, Pool, Relation, Variable }
+import acquire { Answer, Answered, Constraint, Custom, Example, Limit, Pool, Relation, Variable }
 import random { Rng }
 
 // An example as a plain list, with a place for each variable.
@@ -48,6 +48,10 @@ pub fn World.refuses(self, values: Values) -> Bool {
   @rules.any(rule => breaks(values, rule))
     or @missing_rules.any(rule => breaks(values, rule))
     or @forbidden.any(part => contains(values, part))
+}
+
+pub fn World.judge(self, question: Example) -> Answer {
+  if @refuses(values_of(self, question)) { :refuse } else { :accept }
 }
 
 pub fn breaks(values: Values, rule: Constraint) -> Bool {
