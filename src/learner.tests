@@ -1,6 +1,5 @@
+import ../tests/drawing { Few }
 import ../tests/world { gappy_world, wide_world }
-
-type Few = Int where 0 <= it <= 3
 
 // Showing that no question can settle a candidate takes a full search, which is the slow part.
 test "a finished candidate is only searched again if a cause on its own variables becomes a gap" (

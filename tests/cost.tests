@@ -2,8 +2,7 @@
 import acquire { Constraint, Custom, Knowledge, Learner, Limit, Options, Pool, Relation }
 import random { Rng }
 import ./days { Interview, are_all_different, interview, judge, totals_at_most }
-
-type Few = Int where 0 <= it <= 3
+import ./drawing { Few }
 
 fn values_below(count: Int) -> List<Int> { List.filled_by(count, value => value) }
 
