@@ -1,5 +1,7 @@
 // Small pools of talks, their experts, and examples written as text.
-import acquire { Answer, Answered, Constraint, Example, Knowledge, Options, Pool, Relation, Report }
+import acquire {
+  Answer, Answered, Constraint, Example, Knowledge, Learner, Options, Pool, Relation, Report,
+}
 
 pub const three_relations: List<Relation> = [:different, :before, :adjacent]
 
@@ -79,6 +81,8 @@ fn note_and_judge(rules: [Constraint], question: Example, edit questions: List<E
 pub fn totals_at_most(values: [Int], most: Int) -> Bool { values.sum() <= most }
 
 pub fn are_all_different(values: [Int]) -> Bool { Set.of(values).size == values.size }
+
+pub fn asking(session: Learner) -> Text? { session.question.map(question => "{question}") }
 
 pub fn texts<T: Shown>(items: [T]) -> List<Text> { items.map(item => "{item}") }
 

@@ -1,12 +1,11 @@
 // Checks interviews in which the caller offers drafts.
 import acquire { Answer, Constraint, Example, Knowledge, Learner, Options, Pool, Report }
 import ./days {
-  a_before_b, accepted, four_rules, judge, parse, refused, talks, texts, the_day, three_relations,
+  a_before_b, accepted, asking, four_rules, judge, parse, refused, talks, texts, the_day,
+  three_relations,
 }
 
 const days_draft = "1=9, 2=10, 3=11, 4=14, 5=15, 6=13, 7=12, 8=16"
-
-fn asking(session: Learner) -> Text? { session.question.map(question => "{question}") }
 
 fn finish(take session: Learner, ask: fn(Example) -> Answer) -> Report {
   while session.question is some(question) { session.answer(ask(question)) }
@@ -196,4 +195,61 @@ test "a displaced first question doesn't make the next one aim for fewer candida
 
   // Only talk 8 is left out, since it has a gap and no accepted value.
   expect session.question?.entries().size == 7
+}
+
+test "a draft with several faults is turned down for the first" {
+  day = a_before_b()
+  given = Knowledge { rules: day.candidates, answers: [refused("a=5")] }
+  var learner = Learner.new_from(day, given, Options { gap_limit: 1 })
+  expect learner.question is none and texts(learner.report().gaps) == ["a=5"]
+
+  expect why_not(edit learner, "a=5, b=2") == `the draft breaks the confirmed rule "a before b"`
+  expect why_not(edit learner, "a=5, b=7")
+    == "the draft has a=5, which the expert has already refused"
+  expect learner.offer(parse("a=8, c=1")) fails :undeclared_value("a", 8)
+  expect learner.offer(parse("c=1, a=8")) fails :unknown_name("c")
+}
+
+test "a draft that the limit on gaps turns down is asked once the limit is raised" {
+  day = a_before_b()
+  given = Knowledge { rules: day.candidates, answers: [refused("a=5")] }
+  var learner = Learner.new_from(day, given, Options { gap_limit: 1 })
+  expect why_not(edit learner, "a=4, b=7")
+    == "the draft has new values for a, where the gaps have already reached gap_limit"
+
+  learner = Learner.new_from(day, given, Options { gap_limit: 2 })
+  learner.offer(parse("a=4, b=7"))
+  expect asking(learner) == "a=4, b=7"
+}
+
+test "a draft that breaks a mistaken rule is asked once the refusals behind it are left out" {
+  day = a_before_b()
+  acceptances = [accepted("a=7")] + List.filled_by(5, b => accepted("b={b}"))
+  refusals = List.filled_by(5, b => refused("a=7, b={b}"))
+  var learner = Learner.new_from(day, Knowledge { answers: acceptances + refusals })
+  expect learner.question is none and learner.report().confirmed == day.candidates
+  expect why_not(edit learner, "a=3, b=3") == `the draft breaks the confirmed rule "a before b"`
+
+  learner = Learner.new_from(day, Knowledge { answers: acceptances })
+  learner.offer(parse("a=3, b=3"))
+  expect asking(learner) == "a=3, b=3"
+
+  learner.answer(:accept)
+  expect learner.question is none and learner.report().eliminated == day.candidates
+}
+
+test "resuming confirms a rule that was waiting for a draft, which is then turned down" {
+  (day, options) = (a_before_b(), Options { refusals_to_confirm: 1 })
+  var learner = Learner.new(day, options)
+  learner.offer(parse("a=5, b=2"))
+  learner.offer(parse("a=3, b=3"))
+  for answer in [Answer.refuse, :accept, :accept] { learner.answer(answer) }
+
+  report = learner.report()
+  expect report.history == [refused("a=5, b=2"), accepted("a=5"), accepted("b=2")]
+  expect asking(learner) == "a=3, b=3" and report.confirmed.is_empty()
+
+  var resumed = Learner.new_from(day, Knowledge { answers: report.history }, options)
+  expect resumed.question is none and resumed.report().confirmed == day.candidates
+  expect why_not(edit resumed, "a=3, b=3") == `the draft breaks the confirmed rule "a before b"`
 }

@@ -2,8 +2,8 @@
 import acquire { Answered, Constraint, Custom, Knowledge, Learner, Options, Pool, Relation, Report }
 import random
 import ./days {
-  Interview, a_before_b, accepted, four_rules, interview, judge, one_room, refused, talks,
-  talks_in_dictionary_order, texts, the_day, three_relations, totals_at_most,
+  Interview, a_before_b, accepted, asking, four_rules, interview, judge, one_room, parse, refused,
+  talks, talks_in_dictionary_order, texts, the_day, three_relations, totals_at_most,
 }
 
 test "every report has the answers so far, as names and values" {
@@ -92,6 +92,29 @@ test "an accepted example can't break a known rule" {
   day = a_before_b()
   expect failure(day, Knowledge { rules: day.candidates, answers: [accepted("a=3, b=1")] })
     == `answer 1 accepts an example that breaks the known rule "a before b"`
+}
+
+test "a known rule is reported as the pool has it, and quoted in a failure as it was given" {
+  day = talks("a b", 0, 7, three_relations)
+  rules: List<Constraint> = [:pair(day.variables[1], :different, day.variables[0])]
+  report = Learner.new_from(day, Knowledge { rules }).report()
+  expect texts(report.confirmed) == ["a different from b"] and report.undecided.size == 3
+
+  expect failure(day, Knowledge { rules, answers: [accepted("a=1, b=1")] })
+    == `answer 1 accepts an example that breaks the known rule "b different from a"`
+}
+
+test "known rules that no schedule can meet leave no question, but a draft can still be asked" {
+  day = talks("a b", 0, 7, three_relations)
+  [a, b] = day.variables else panic("there are two")
+  rules: List<Constraint> = [:pair(a, :before, b), :pair(b, :before, a)]
+  var learner = Learner.new_from(day, Knowledge { rules })
+  report = learner.report()
+  expect learner.question is none and report.confirmed == rules and report.model == rules
+  expect texts(report.indistinguishable) == ["a different from b", "a adjacent to b"]
+
+  learner.offer(parse("a=3"))
+  expect asking(learner) == "a=3"
 }
 
 test "an accepted example can't contain a refused one, or equal it" {

@@ -4,7 +4,8 @@ import acquire {
 }
 import random
 import ./days {
-  Interview, a_before_b, interview, judge, talks, texts, three_relations, totals_at_most,
+  Interview, a_before_b, accepted, are_all_different, asking, interview, judge, parse, refused,
+  talks, texts, three_relations, totals_at_most,
 }
 
 // The pool has no candidate for either of these rules.
@@ -306,4 +307,46 @@ test "a wide candidate isn't stopped by gaps on single variables, or all on the 
 
   expect report.gaps.size == 2
     and [rooms] == if is_stopped { report.undecided } else { report.confirmed }
+}
+
+// There are five talks, and the only candidate is that all but the last are different.
+fn four_of_five_differ() -> Pool {
+  var day = talks("a b c d e", 0, 7, [])
+  variables = copy day.variables[..4]
+  day.add(:custom(Custom { name: "different", variables, holds: are_all_different }))
+  day
+}
+
+// These leave two gaps, one on a and b, and one on b and the other talk.
+fn clashes_with(other: Str) -> Knowledge {
+  Knowledge {
+    answers: ["a=0, b=1", "b=0, {other}=1"].map(accepted)
+      + ["a=0, b=0", "b=1, {other}=1"].map(refused),
+  }
+}
+
+test "a draft may show all of a stopped candidate's variables, and eliminate it" {
+  day = four_of_five_differ()
+  var learner = Learner.new_from(day, clashes_with("c"), Options { gap_limit: 2 })
+  expect learner.question is none and learner.report().undecided == day.candidates
+  expect texts(learner.report().gaps) == ["a=0, b=0", "b=1, c=1"]
+
+  learner.offer(parse("a=2, b=2, c=3, d=4"))
+  expect asking(learner) == "a=2, b=2, c=3, d=4"
+
+  learner.answer(:accept)
+  expect learner.question is none and learner.report().eliminated == day.candidates
+}
+
+test "a gap that reaches outside a candidate doesn't help to stop it" {
+  day = four_of_five_differ()
+  gaps: List<Text> = ["a=0, b=0", "b=1, e=1"]
+  options = Options { gap_limit: 2 }
+  report = acquire.learn_from(day, clashes_with("e"), options: options, ask: question => {
+    shown = question.entries().map(((talk, hour)) => (talk.name, hour))
+    if gaps.any(gap => parse(gap).all(value => shown.has(value))) { return :refuse }
+    judge(day.candidates, question)
+  })
+
+  expect report.confirmed == day.candidates and texts(report.gaps) == gaps
 }
