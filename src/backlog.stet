@@ -5,11 +5,12 @@
 // last one is the exception, since a resume may have cut its narrowing short.
 part proofs/backlog
 
-import ./evidence { Evidence, Refusal, avoids, is_apart_from, is_narrowed, is_unrefused }
+import ./evidence { Evidence, avoids, is_apart_from, is_narrowed, is_unrefused }
 import ./example { Example }
 import ./gaps {
-  are_closed_within, closed_within, gap_count, gap_counts_grow, has_no_new_values, spares_closed,
+  closed_with_new_values, gap_count, gap_counts_grow, has_no_new_values, spares_closed,
 }
+import ./refusal { Refusal }
 import ./search { is_worth_asking, rules_out }
 
 internal spec fn is_set_aside(evidence: Evidence, refused: Example, gap_limit: Int) -> Bool {
@@ -37,11 +38,11 @@ internal fn find_cut_short(evidence: Evidence, last: Example) -> Size? {
 
   if evidence.is_any_broken(evidence.known, last) { return none }
 
-  shown = last.shown()
+  // If it shows more than a broken constraint's variables, a smaller part breaks that too.
+  whole = Refusal.of(last)
   for id in evidence.broken_by(last) {
     if evidence.statuses[id] != :confirmed { continue }
-    scope = evidence.candidates[id].scope()
-    if not shown.all(position => scope.has(position)) { return none }
+    if not whole.is_within(evidence.candidates[id].scope()) { return none }
   }
 
   evidence.unnarrowed.find_where(refusal => refusal.example == last)
@@ -69,22 +70,6 @@ fn is_expected(evidence: Evidence, refused: Example) -> Bool {
 
   evidence.is_any_broken(evidence.known, refused)
     or evidence.causes.any(cause => rules_out(evidence, cause, refused, :unpredicted))
-}
-
-// Returns a closed set of variables that an example gives new values to.
-internal fn closed_with_new_values(
-  evidence: Evidence,
-  example: Example,
-  gap_limit: Int,
-) -> List<Size>? {
-  proved require gap_limit >= 1
-
-  claim (result is none) == spares_closed(evidence, example, gap_limit)
-
-  shown = example.shown()
-  closed = closed_within(evidence, shown, gap_limit)
-  proof shown_sets_decide(evidence, example, closed, shown, gap_limit)
-  closed.first_where(positions => not evidence.has_accepted(example, positions))
 }
 
 // Makes a cause of each refusal that has been accepted without each one of its values. If this has

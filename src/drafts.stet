@@ -1,13 +1,13 @@
 // Keeps a caller's own examples in order, and decides whether each can be put to the expert.
 //
 // A draft is held to the same promises as any other question.
-import ./backlog { closed_with_new_values }
 import ./constraint { Constraint }
 import ./evidence { Evidence, avoids, is_unrefused }
 import ./example { Example, Variable }
-import ./gaps { spares_closed }
+import ./gaps { closed_with_new_values, spares_closed }
 import ./naming { are_well_formed, fill_in }
 import ./pool { Pool }
+import ./refusal { Refusal }
 
 pub type DraftError =
   | empty
@@ -146,7 +146,7 @@ fn refused_part(draft: Example, evidence: Evidence, narrowing: Example?) -> Exam
       and not (narrowing is some(open) and draft.contains(open)))
 
   for cause in evidence.causes {
-    if draft.agrees_with(cause.example, cause.positions) { return cause.example }
+    if cause.refusal.is_part_of(draft) { return cause.refusal.example }
   }
 
   for refusal in evidence.unnarrowed {
@@ -154,5 +154,5 @@ fn refused_part(draft: Example, evidence: Evidence, narrowing: Example?) -> Exam
   }
 
   refused = try narrowing
-  if draft.agrees_with(refused, refused.shown()) { refused } else { none }
+  if Refusal.of(refused).is_part_of(draft) { refused } else { none }
 }

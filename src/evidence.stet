@@ -2,35 +2,11 @@
 import ./constraint {
   Constraint, breaking_shows_each_variable, only_its_variables_matter, some_variable_is_mentioned,
 }
-import ./example { Example, agreeing_is_containing }
+import ./example { Example }
 import ./pool { Pool }
+import ./refusal { Cause, Refusal }
 
 internal type Status = undecided | confirmed | eliminated
-
-// A refused example that has been narrowed as far as it goes.
-internal data Cause {
-  example: Example,
-  positions: List<Size>,     // The variables that it shows.
-  explanations: List<Size>,  // The remaining candidates that it breaks.
-  is_given: Bool,            // Whether it's an earlier refusal that needed no questions of its own.
-}
-
-internal fn Cause.is_gap(self) -> Bool { @explanations.is_empty() }
-
-internal fn Cause.is_within(self, scope: [Size]) -> Bool {
-  @positions.all(position => scope.has(position))
-}
-
-internal fn Cause.is_only_explained_by(self, id: Size) -> Bool {
-  @explanations.has(id) and @explanations.all(other => other == id)
-}
-
-// An earlier refusal that hasn't been narrowed, and the variables that it shows.
-internal data Refusal { example: Example, positions: List<Size> }
-
-internal fn Refusal.is_part_of(self, whole: Example) -> Bool {
-  whole.agrees_with(@example, @positions)
-}
 
 internal type Evidence {
   internal readonly candidates: List<Constraint>,
@@ -47,8 +23,10 @@ internal type Evidence {
   claim every candidate in @candidates { candidate.has_variables() }
 
   // A cause has some values, and has been accepted without each one of them.
-  claim every cause in @causes { not cause.positions.is_empty() }
-  claim every cause in @causes { is_narrowed(cause.example, cause.positions, @accepted) }
+  claim every cause in @causes { not cause.refusal.positions.is_empty() }
+  claim every cause in @causes {
+    is_narrowed(cause.refusal.example, cause.refusal.positions, @accepted)
+  }
 
   // A candidate is eliminated exactly when an accepted example breaks it.
   claim every id, candidate in @candidates {
@@ -62,13 +40,13 @@ internal type Evidence {
   claim every cause in @causes {
     every id, candidate in @candidates {
       cause.explanations.has(id)
-        == (@statuses[id] != :eliminated and candidate.forbids(cause.example))
+        == (@statuses[id] != :eliminated and candidate.forbids(cause.refusal.example))
     }
   }
 
   // No cause counts twice against a candidate.
   claim every j in 0..@causes.size {
-    every i in 0..j { @causes[i].example != @causes[j].example }
+    every i in 0..j { @causes[i].refusal.example != @causes[j].refusal.example }
   }
   claim every cause in @causes { has_no_repeats(cause.explanations) }
 
@@ -161,7 +139,7 @@ internal spec fn Evidence.parts_obey_confirmed(self, whole: Example) -> Bool {
 internal spec fn is_unrefused(example: Example, causes: [Cause]) -> Bool {
   opaque
 
-  not causes.any(cause => example.contains(cause.example))
+  not causes.any(cause => example.contains(cause.refusal.example))
 }
 
 // Whether an example contains none of these refusals.
@@ -179,19 +157,16 @@ internal spec fn is_apart_from(example: Example, refusals: [Refusal]) -> Bool {
 internal spec fn are_distinct_refusals(refusals: [Refusal]) -> Bool {
   opaque
 
-  (every refusal in refusals {
-    refusal.example.shows_just(refusal.positions) and refusal.example.shows_something()
-  })
-    and every i, whole in refusals {
-      every j, part in refusals { i == j or not whole.example.contains(part.example) }
-    }
+  (every refusal in refusals { refusal.example.shows_something() }) and every i, whole in refusals {
+    every j, part in refusals { i == j or not whole.example.contains(part.example) }
+  }
 }
 
 // Whether an example is kept as a refusal, narrowed or not.
 internal spec fn Evidence.keeps(self, refused: Example) -> Bool {
   opaque
 
-  @causes.any(cause => cause.example == refused)
+  @causes.any(cause => cause.refusal.example == refused)
     or @unnarrowed.any(refusal => refusal.example == refused)
 }
 
@@ -223,7 +198,7 @@ internal fn Evidence.accept(edit self, example: Example) {
   claim @accepted == old @accepted + [example]
   claim @has_same_start(old self) and @unnarrowed == old @unnarrowed
   claim @cause_examples() == (old self).cause_examples()
-  claim every at, cause in old @causes { @causes[at].positions == cause.positions }
+  claim every at, cause in old @causes { @causes[at].refusal.positions == cause.refusal.positions }
   claim identical(@candidates, old @candidates)
   claim every id, candidate in @candidates {
     @statuses[id] == if candidate.forbids(example) { :eliminated } else { (old @statuses)[id] }
@@ -250,14 +225,14 @@ internal fn Evidence.add_cause(edit self, example: Example, is_given: Bool = fal
 
   claim identical(self, Evidence { ..old self, causes: @causes })
   claim @causes.last() is some(cause)
-    and cause.example == example
+    and cause.refusal.example == example
     and @causes == old @causes + [cause]
   claim every refused: Example {
     @keeps(refused) == ((old self).keeps(refused) or refused == example)
   }
 
   explanations = @broken_by(example)
-  @causes.push(Cause { example, positions: example.shown(), explanations, is_given })
+  @causes.push(Cause { refusal: Refusal.of(example), explanations, is_given })
 }
 
 // Records an earlier refusal. Where one contains another, only the smaller is kept.
@@ -276,15 +251,11 @@ internal fn Evidence.add_refusal(edit self, example: Example) {
     avoids(whole, @unnarrowed) == (avoids(whole, old @unnarrowed) and not whole.contains(example))
   }
 
-  prove every refusal in @unnarrowed {
-    refusal.is_part_of(example) == example.contains(refusal.example)
-  }
-
   @refused_earlier = proof_only(@refused_earlier + [example])
   if @unnarrowed.any(refusal => refusal.is_part_of(example)) { return }
 
   @drop_refusals_containing(example)
-  @unnarrowed.push(Refusal { example, positions: example.shown() })
+  @unnarrowed.push(Refusal.of(example))
 }
 
 internal fn Evidence.drop_refusals_containing(edit self, part: Example) {
@@ -294,9 +265,8 @@ internal fn Evidence.drop_refusals_containing(edit self, part: Example) {
       == ((old @unnarrowed).has(refusal) and not refusal.example.contains(part))
   }
 
-  positions = part.shown()
-  proof agreeing_is_containing(part, positions)
-  @unnarrowed.retain(refusal => not refusal.example.agrees_with(part, positions))
+  smaller = Refusal.of(part)
+  @unnarrowed.retain(refusal => not smaller.is_part_of(refusal.example))
 }
 
 // Hands over an earlier refusal, to be narrowed.
@@ -366,7 +336,8 @@ internal spec fn Evidence.builds_on(self, earlier: Evidence) -> Bool {
     and @has_same_start(earlier)
     and @causes.size >= earlier.causes.size
     and (every at, cause in earlier.causes {
-      @causes[at].example == cause.example and @causes[at].positions == cause.positions
+      @causes[at].refusal.example == cause.refusal.example
+        and @causes[at].refusal.positions == cause.refusal.positions
     })
     and every id, status in earlier.statuses { status == :undecided or @statuses[id] == status }
 }
@@ -390,7 +361,7 @@ internal spec fn Evidence.has_same_findings(self, earlier: Evidence) -> Bool {
 }
 
 internal spec fn Evidence.refusal_count(self, candidate: Constraint) -> Int {
-  @causes.count(cause => candidate.forbids(cause.example))
+  @causes.count(cause => candidate.forbids(cause.refusal.example))
 }
 
 // Whether each candidate that has been confirmed since `earlier` has had its double checks.
@@ -424,7 +395,7 @@ internal spec fn Evidence.is_double_checked(self, pool: Pool, id: Size, wanted: 
 internal spec fn Evidence.is_off_limits(self, example: Example, id: Size) -> Bool {
   opaque
 
-  @causes.any(cause => example.contains(cause.example))
+  @causes.any(cause => example.contains(cause.refusal.example))
     or @refused_earlier.any(refused => example.contains(refused))
     or any other, candidate in @candidates {
       other != id and @statuses[other] == :confirmed and candidate.forbids(example)
@@ -440,7 +411,7 @@ internal spec fn Evidence.predicts_smaller_refusal(
   opaque
 
   any cause in @causes {
-    cause.positions.size < variable_count
+    cause.refusal.positions.size < variable_count
       and not cause.is_gap()
       and cause.explanations.all(id => @candidates[id].forbids(example))
   }
@@ -475,7 +446,7 @@ internal spec fn Evidence.predicts_refusal(self, example: Example) -> Bool {
   opaque
 
   not @obeys_known(example) or any cause in @causes {
-    example.contains(cause.example)
+    example.contains(cause.refusal.example)
       or (not cause.is_gap() and cause.explanations.all(id => @candidates[id].forbids(example)))
   }
 }
@@ -485,7 +456,9 @@ internal spec fn Evidence.has_no_new_gap(self, earlier: Evidence) -> Bool {
     and every at, cause in earlier.causes { cause.is_gap() or not @causes[at].is_gap() }
 }
 
-internal spec fn Evidence.cause_examples(self) -> [Example] { @causes.map(cause => cause.example) }
+internal spec fn Evidence.cause_examples(self) -> [Example] {
+  @causes.map(cause => cause.refusal.example)
+}
 
 // A cause shows just the variables of each candidate that explains it. If it showed another, it
 // would have been accepted without that one, and the candidate would have been eliminated.
@@ -493,17 +466,18 @@ internal proof fn explanation_spans_cause(evidence: Evidence, at: Size, id: Size
   require at < evidence.causes.size and evidence.causes[at].explanations.has(id)
 
   claim every position: Size {
-    evidence.candidates[id].mentions(position) == evidence.causes[at].positions.has(position)
+    evidence.candidates[id].mentions(position)
+      == evidence.causes[at].refusal.positions.has(position)
   }
 
   cause = evidence.causes[at]
   candidate = evidence.candidates[id]
-  prove cause.example.shows_just(cause.positions)
+  prove cause.refusal.example.shows_just(cause.refusal.positions)
   prove every earlier in evidence.accepted {
     any position: Size {
-      candidate.mentions(position) and earlier.at(position) != cause.example.at(position)
+      candidate.mentions(position) and earlier.at(position) != cause.refusal.example.at(position)
     }
   } by {
-    only_its_variables_matter(candidate, earlier, cause.example)
+    only_its_variables_matter(candidate, earlier, cause.refusal.example)
   }
 }

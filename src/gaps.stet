@@ -7,24 +7,27 @@
 // enough gaps are spread among them, and no more ways to break it are sought.
 part proofs/gaps
 
-import ./evidence { Cause, Evidence }
+import ./evidence { Evidence }
 import ./example { Example }
+import ./refusal { Cause }
 
 internal spec fn gap_count(causes: [Cause], positions: [Size]) -> Int {
-  causes.count(cause => cause.is_gap() and cause.positions == positions)
+  causes.count(cause => cause.is_gap() and cause.refusal.positions == positions)
 }
 
 internal spec fn is_anything_closed(evidence: Evidence, gap_limit: Int) -> Bool {
   opaque
 
   any cause in evidence.causes {
-    cause.is_gap() and gap_count(evidence.causes, cause.positions) >= gap_limit
+    cause.is_gap() and gap_count(evidence.causes, cause.refusal.positions) >= gap_limit
   }
 }
 
 // Whether a cause is a gap that shows several of these variables, but not all, and no others.
 internal fn is_gap_among(cause: Cause, scope: [Size]) -> Bool {
-  cause.is_gap() and 1 < cause.positions.size < scope.size and cause.is_within(scope)
+  cause.is_gap()
+    and 1 < cause.refusal.positions.size < scope.size
+    and cause.refusal.is_within(scope)
 }
 
 // Whether enough gaps are among these variables, and two of them show different ones.
@@ -33,7 +36,7 @@ internal spec fn has_spread_gaps(causes: [Cause], scope: [Size], gap_limit: Int)
 
   causes.count(cause => is_gap_among(cause, scope)) >= gap_limit and any one in causes {
     is_gap_among(one, scope) and any other in causes {
-      is_gap_among(other, scope) and other.positions != one.positions
+      is_gap_among(other, scope) and other.refusal.positions != one.refusal.positions
     }
   }
 }
@@ -53,7 +56,9 @@ internal fn is_stopped(causes: [Cause], scope: [Size], gap_limit: Int) -> Bool {
 
   first = causes.first_where(cause => is_gap_among(cause, scope)) else return false
   causes.count(cause => is_gap_among(cause, scope)) >= gap_limit
-    and causes.any(cause => is_gap_among(cause, scope) and cause.positions != first.positions)
+    and causes.any(
+      cause => is_gap_among(cause, scope) and cause.refusal.positions != first.refusal.positions
+    )
 }
 
 // Whether an example gives no new values to a closed set of variables.
@@ -61,8 +66,8 @@ internal spec fn spares_closed(evidence: Evidence, example: Example, gap_limit: 
   opaque
 
   every cause in evidence.causes {
-    if cause.is_gap() and gap_count(evidence.causes, cause.positions) >= gap_limit {
-      has_no_new_values(evidence, example, cause.positions)
+    if cause.is_gap() and gap_count(evidence.causes, cause.refusal.positions) >= gap_limit {
+      has_no_new_values(evidence, example, cause.refusal.positions)
     }
   }
 }
@@ -92,8 +97,8 @@ internal spec fn adds_no_new_values(evidence: Evidence, core: Example, example: 
   opaque
 
   every cause in evidence.causes {
-    if cause.is_gap() and has_no_new_values(evidence, core, cause.positions) {
-      has_no_new_values(evidence, example, cause.positions)
+    if cause.is_gap() and has_no_new_values(evidence, core, cause.refusal.positions) {
+      has_no_new_values(evidence, example, cause.refusal.positions)
     }
   }
 }
@@ -102,7 +107,7 @@ internal spec fn adds_no_new_values(evidence: Evidence, core: Example, example: 
 internal spec fn are_of_causes(sets: [List<Size>], causes: [Cause]) -> Bool {
   opaque
 
-  every positions in sets { causes.any(cause => cause.positions == positions) }
+  every positions in sets { causes.any(cause => cause.refusal.positions == positions) }
 }
 
 spec fn is_subset(positions: [Size], scope: [Size]) -> Bool {
@@ -142,10 +147,26 @@ internal fn closed_within(evidence: Evidence, scope: [Size], gap_limit: Int) -> 
         == (is_subset(positions, scope) and (counts.get(positions) else 0) >= gap_limit)
     }
 
-    if not cause.is_gap() or not cause.is_within(scope) { continue }
-    counts.increment(cause.positions)
-    if counts.get(cause.positions) == gap_limit { closed.push(cause.positions) }
+    if not cause.is_gap() or not cause.refusal.is_within(scope) { continue }
+    counts.increment(cause.refusal.positions)
+    if counts.get(cause.refusal.positions) == gap_limit { closed.push(cause.refusal.positions) }
   }
 
   closed
+}
+
+// Returns a closed set of variables that an example gives new values to.
+internal fn closed_with_new_values(
+  evidence: Evidence,
+  example: Example,
+  gap_limit: Int,
+) -> List<Size>? {
+  proved require gap_limit >= 1
+
+  claim (result is none) == spares_closed(evidence, example, gap_limit)
+
+  shown = example.shown()
+  closed = closed_within(evidence, shown, gap_limit)
+  proof shown_sets_decide(evidence, example, closed, shown, gap_limit)
+  closed.first_where(positions => not evidence.has_accepted(example, positions))
 }

@@ -350,14 +350,14 @@ pub fn Learner.answer(edit self, answer: Answer) {
         (old self).keeps(refused)
       } else {
         refused == asked
-          or (old @evidence.causes).any(cause => cause.example == refused)
+          or (old @evidence.causes).any(cause => cause.refusal.example == refused)
           or ((old self).keeps(refused) and not refused.contains(asked))
       }
   }
 
   // Nothing interrupts narrowing, which only ends with a cause.
   claim if (if answer == :refuse { old @question } else { old @narrowing }) is some(refused) {
-    @narrowing == refused or @evidence.causes.any(cause => cause.example == refused)
+    @narrowing == refused or @evidence.causes.any(cause => cause.refusal.example == refused)
   }
 
   // The drafts keep their order, and one only leaves when it's answered or listed as dropped.
@@ -404,7 +404,7 @@ pub fn Learner.answer(edit self, answer: Answer) {
       @evidence.drop_refusals_containing(asked)
       prove every refused: Example {
         @evidence.keeps(refused)
-          == (before.causes.any(cause => cause.example == refused)
+          == (before.causes.any(cause => cause.refusal.example == refused)
             or (before.keeps(refused) and not refused.contains(asked)))
       }
 

@@ -16,7 +16,7 @@ test "a finished candidate is only searched again if a cause on its own variable
     var new_gaps = List<List<Size>>()
     for at, cause in causes {
       if not cause.is_gap() and session.evidence.causes[at].is_gap() {
-        new_gaps.push(cause.positions)
+        new_gaps.push(cause.refusal.positions)
       }
     }
 

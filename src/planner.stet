@@ -5,7 +5,7 @@ import random { Rng }
 import ./constraint {
   Constraint, breaking_shows_each_variable, only_its_variables_matter, whole_breaks_what_part_does,
 }
-import ./evidence { Cause, Evidence, avoids, explanation_spans_cause, is_singled_out }
+import ./evidence { Evidence, avoids, explanation_spans_cause, is_singled_out }
 import ./example { Example, agreeing_is_containing }
 import ./gaps {
   are_of_causes, closed_sets_have_gaps, closed_within, has_spread_gaps, is_anything_closed,
@@ -13,6 +13,7 @@ import ./gaps {
 }
 import ./options { Options }
 import ./pool { Pool }
+import ./refusal { Cause }
 import ./search {
   Novelty, find_breaking, is_any_large, is_ruled_out_by, is_sought, is_worth_asking, respects_given,
 }
@@ -166,7 +167,7 @@ internal fn Planner.reopen(edit self, evidence: Evidence, new_gaps: [Cause]) {
 }
 
 fn has_any_within(causes: [Cause], scope: [Size]) -> Bool {
-  causes.any(cause => cause.is_within(scope))
+  causes.any(cause => cause.refusal.is_within(scope))
 }
 
 // Confirms each candidate that earlier answers have left no question about. Confirming one can take
@@ -405,7 +406,7 @@ fn rate(evidence: Evidence, question: Example, to_beat: Int) -> Rating {
   var worth = broken.size
   for cause in evidence.causes {
     if worth <= to_beat { break }
-    if cause.positions != shown { continue }
+    if cause.refusal.positions != shown { continue }
     in_both = cause.explanations.count(id => broken.has(id))
     worth = min(worth, broken.size + cause.explanations.size - 2 * in_both)
   }
@@ -568,8 +569,8 @@ fn in_doubt(evidence: Evidence, id: Size, is_doubtful: fn(Size) -> Bool) -> Set<
   scope = evidence.candidates[id].scope()
   var doubted = Set<Size>()
   for cause in evidence.causes {
-    if cause.positions.size < scope.size
-        and cause.is_within(scope)
+    if cause.refusal.positions.size < scope.size
+        and cause.refusal.is_within(scope)
         and cause.explanations.all(is_doubtful) {
       doubted.extend(cause.explanations)
     }
@@ -614,7 +615,7 @@ fn find_suspects(evidence: Evidence) -> Map<Size, Suspicion> {
       id < evidence.statuses.size
         and evidence.statuses[id] == :undecided
         and suspicion.refusals <= evidence.causes[..done].count(
-          earlier => evidence.candidates[id].forbids(earlier.example)
+          earlier => evidence.candidates[id].forbids(earlier.refusal.example)
         )
     }
 
@@ -630,7 +631,7 @@ fn find_suspects(evidence: Evidence) -> Map<Size, Suspicion> {
           and evidence.statuses[suspect] == :undecided
           and suspicion.refusals
             <= evidence.causes[..done].count(
-              earlier => evidence.candidates[suspect].forbids(earlier.example)
+              earlier => evidence.candidates[suspect].forbids(earlier.refusal.example)
             ) + Int(cause.explanations[..at].has(suspect))
       }
 

@@ -1,6 +1,6 @@
 // This file is only here for its proofs, which are about an expert whose rules are all in the pool.
 import ./constraint { Constraint, breaks_any, whole_breaks_what_part_does }
-import ./evidence { Cause, Evidence }
+import ./evidence { Evidence }
 import ./example { Example }
 import ./gaps { gap_count, has_spread_gaps, is_anything_closed, is_gap_among }
 import ./history { Answer }
@@ -8,6 +8,7 @@ import ./knowledge { Knowledge }
 import ./learner { Learner }
 import ./options { Options }
 import ./pool { Pool }
+import ./refusal { Cause }
 import ./report { Report, gap_examples }
 import ./search { is_any_large }
 
@@ -141,7 +142,7 @@ pub proof fn report_is_true(learner: Learner, rules: [Constraint]) {
 
   claim if learner.report() returns report { is_true_of(report, rules) }
 
-  prove every cause in learner.evidence.causes { breaks_any(cause.example, rules) }
+  prove every cause in learner.evidence.causes { breaks_any(cause.refusal.example, rules) }
 
   // Some rule explains each refusal, so none is a gap, and an only explanation is that rule.
   prove every refused in learner.refusals() { not learner.evidence.cannot_explain(refused) } by {
@@ -253,11 +254,11 @@ pub proof fn only_a_limit_leaves_undecided(learner: Learner, pool: Pool, options
   causes = learner.evidence.causes
   if learner.report() returns report {
     prove every cause in causes {
-      gap_count(causes, cause.positions)
-        <= report.gaps.count(gap => gap.shows_just(cause.positions))
+      gap_count(causes, cause.refusal.positions)
+        <= report.gaps.count(gap => gap.shows_just(cause.refusal.positions))
     } by {
-      each_gap_is_counted(causes, cause.positions)
-      more_gaps_count_more(gap_examples(causes), report.gaps, cause.positions)
+      each_gap_is_counted(causes, cause.refusal.positions)
+      more_gaps_count_more(gap_examples(causes), report.gaps, cause.refusal.positions)
     }
 
     prove every candidate in pool.candidates {
@@ -271,7 +272,7 @@ pub proof fn only_a_limit_leaves_undecided(learner: Learner, pool: Pool, options
 }
 
 proof fn spread_is_reported(causes: [Cause], gaps: [Example], scope: [Size], gap_limit: Int) {
-  require every cause in causes { cause.example.shows_just(cause.positions) }
+  require every cause in causes { cause.refusal.example.shows_just(cause.refusal.positions) }
   require gap_examples(causes).is_prefix_of(gaps) and has_spread_gaps(causes, scope, gap_limit)
 
   claim are_spread_over(gaps, scope, gap_limit)
@@ -279,7 +280,7 @@ proof fn spread_is_reported(causes: [Cause], gaps: [Example], scope: [Size], gap
   prove gap_examples(causes).count(gap => is_among(gap, scope))
     <= gaps.count(gap => is_among(gap, scope))
   prove every cause in causes {
-    if is_gap_among(cause, scope) { has_gap_among(gaps, cause.positions, scope) }
+    if is_gap_among(cause, scope) { has_gap_among(gaps, cause.refusal.positions, scope) }
   }
 }
 
@@ -290,7 +291,7 @@ proof fn more_gaps_count_more(first: [Example], all: [Example], positions: [Size
 }
 
 proof fn each_gap_is_counted(causes: [Cause], positions: [Size]) {
-  require every cause in causes { cause.example.shows_just(cause.positions) }
+  require every cause in causes { cause.refusal.example.shows_just(cause.refusal.positions) }
 
   claim gap_count(causes, positions) <= gap_examples(causes).count(gap => gap.shows_just(positions))
 
@@ -305,7 +306,7 @@ pub proof fn final_model_is_exact(learner: Learner, rules: [Constraint]) {
   }
 
   evidence = learner.evidence
-  prove every cause in evidence.causes { breaks_any(cause.example, rules) }
+  prove every cause in evidence.causes { breaks_any(cause.refusal.example, rules) }
   each_cause_has_a_rule(evidence, rules)
   prove all_remain(rules, evidence)
   if learner.report() returns report and report.undecided.is_empty() {
@@ -353,10 +354,12 @@ proof fn one_cover_implies_another(
     prove evidence.predicts_refusal(example)
     prove every rule in cover {
       every cause in evidence.causes {
-        if example.contains(cause.example) and rule.forbids(cause.example) { rule.forbids(example) }
+        if example.contains(cause.refusal.example) and rule.forbids(cause.refusal.example) {
+          rule.forbids(example)
+        }
       }
     } by {
-      whole_breaks_what_part_does(rule, example, cause.example)
+      whole_breaks_what_part_does(rule, example, cause.refusal.example)
     }
   }
 }
@@ -364,7 +367,7 @@ proof fn one_cover_implies_another(
 proof fn each_cause_has_a_rule(evidence: Evidence, rules: [Constraint]) {
   require every rule in rules { rule.is_one_of(evidence.candidates) }
   require every example in evidence.accepted { not breaks_any(example, rules) }
-  require every cause in evidence.causes { breaks_any(cause.example, rules) }
+  require every cause in evidence.causes { breaks_any(cause.refusal.example, rules) }
 
   claim every cause in evidence.causes {
     cause.explanations.any(id => evidence.candidates[id].is_one_of(rules))
@@ -389,7 +392,7 @@ proof fn a_rule_explains(evidence: Evidence, rules: [Constraint], refused: Examp
 proof fn only_a_rule_is_confirmed(evidence: Evidence, rules: [Constraint], id: Size) {
   require every rule in rules { rule.is_one_of(evidence.candidates) }
   require every example in evidence.accepted { not breaks_any(example, rules) }
-  require every cause in evidence.causes { breaks_any(cause.example, rules) }
+  require every cause in evidence.causes { breaks_any(cause.refusal.example, rules) }
   require id < evidence.statuses.size and evidence.statuses[id] == :confirmed
   require covers_known(rules, evidence)
 
@@ -397,6 +400,6 @@ proof fn only_a_rule_is_confirmed(evidence: Evidence, rules: [Constraint], id: S
 
   // Look at the refusal that it was confirmed by.
   if evidence.causes.first_where(cause => cause.is_only_explained_by(id)) is some(cause) {
-    a_rule_explains(evidence, rules, cause.example)
+    a_rule_explains(evidence, rules, cause.refusal.example)
   }
 }

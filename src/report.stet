@@ -2,9 +2,10 @@
 part proofs/report
 
 import ./constraint { Constraint, breaks_any }
-import ./evidence { Cause, Evidence, Status }
+import ./evidence { Evidence, Status }
 import ./example { Example }
 import ./history { Answered }
+import ./refusal { Cause }
 
 // Each candidate is in exactly one of the first four lists, in the pool's order.
 pub data Report {
@@ -174,7 +175,7 @@ fn with_verdict(evidence: Evidence, finished: Set<Size>, wanted: Verdict) -> Lis
 }
 
 internal spec fn gap_examples(causes: [Cause]) -> [Example] {
-  causes.filter(cause => cause.is_gap()).map(cause => cause.example)
+  causes.filter(cause => cause.is_gap()).map(cause => cause.refusal.example)
 }
 
 fn gaps(evidence: Evidence, narrowing: Example?) -> List<Example> {
@@ -189,7 +190,7 @@ fn gaps(evidence: Evidence, narrowing: Example?) -> List<Example> {
   }
 
   claim every cause in evidence.causes {
-    if evidence.cannot_explain(cause.example) { result.has(cause.example) }
+    if evidence.cannot_explain(cause.refusal.example) { result.has(cause.refusal.example) }
   }
 
   claim every refusal in evidence.unnarrowed {
@@ -199,12 +200,12 @@ fn gaps(evidence: Evidence, narrowing: Example?) -> List<Example> {
   claim if narrowing is some(refused) and evidence.cannot_explain(refused) { result.has(refused) }
 
   prove every cause in evidence.causes {
-    cause.is_gap() == evidence.cannot_explain(cause.example)
+    cause.is_gap() == evidence.cannot_explain(cause.refusal.example)
   } by {
-    no_explanations_means_unexplained(evidence, cause.explanations, cause.example)
+    no_explanations_means_unexplained(evidence, cause.explanations, cause.refusal.example)
   }
 
-  var found = evidence.causes.filter(cause => cause.is_gap()).map(cause => cause.example)
+  var found = evidence.causes.filter(cause => cause.is_gap()).map(cause => cause.refusal.example)
 
   // A caller may stop before a refusal has been narrowed, and still has to hear of it.
   if narrowing is some(refused) and has_no_explanation(evidence, refused) { found.push(refused) }

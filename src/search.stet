@@ -8,10 +8,11 @@ import random { Rng }
 import ./constraint {
   Constraint, breaking_shows_each_variable, only_its_variables_matter, some_variable_is_mentioned,
 }
-import ./evidence { Cause, Evidence, Refusal, avoids, explanation_spans_cause }
+import ./evidence { Evidence, avoids, explanation_spans_cause }
 import ./example { Example }
 import ./gaps { are_of_causes, blank_spares, has_no_new_values, spares, still_spares }
 import ./pool { Pool }
+import ./refusal { Cause, Refusal }
 
 // Which examples are worth asking about. Neither kind breaks a confirmed constraint.
 internal type Novelty =
@@ -31,11 +32,12 @@ internal fn rules_out(
 ) -> Bool {
   claim result == is_ruled_out_by(evidence, cause, example, novelty)
 
-  if example.agrees_with(cause.example, cause.positions) { return true }
+  if cause.refusal.is_part_of(example) { return true }
 
   // One of a cause's explanations is a rule, so an example that breaks them all would be refused.
   is_trusted = novelty is not :unasked(variable_count, doubted)
-    or (cause.positions.size < variable_count and not cause.explanations.all(id => doubted.has(id)))
+    or (cause.refusal.positions.size < variable_count
+      and not cause.explanations.all(id => doubted.has(id)))
   not cause.is_gap()
     and cause.explanations.all(
       id => (is_trusted or evidence.statuses[id] == :confirmed)
@@ -51,13 +53,15 @@ internal spec fn is_ruled_out_by(
 ) -> Bool {
   opaque
 
-  (every position in cause.positions { example.at(position) == cause.example.at(position) })
+  (every position in cause.refusal.positions {
+    example.at(position) == cause.refusal.example.at(position)
+  })
     or (cause.explanations.size > 0 and every id in cause.explanations {
       id < evidence.candidates.size
         and evidence.candidates[id].forbids(example)
         and (evidence.statuses[id] == :confirmed or match novelty {
           :unpredicted => true
-          :unasked(variable_count, doubted) => cause.positions.size < variable_count
+          :unasked(variable_count, doubted) => cause.refusal.positions.size < variable_count
             and not cause.explanations.all(other => doubted.has(other))
         })
     })
@@ -366,7 +370,7 @@ fn costs_of(evidence: Evidence, known: [Size], causes: [Cause], closed: [List<Si
   costs
 }
 
-fn cost_of(cause: Cause) -> Int { cause.positions.size * (1 + cause.explanations.size) }
+fn cost_of(cause: Cause) -> Int { cause.refusal.positions.size * (1 + cause.explanations.size) }
 
 // Returns the known rules whose variables are all in `scope`, and whose last is at `position`.
 fn known_ending_at(position: Size, scope: [Size], evidence: Evidence) -> List<Size> {
@@ -386,7 +390,7 @@ fn ends_at(rule: Constraint, position: Size, scope: [Size]) -> Bool {
 fn causes_ending_at(position: Size, scope: [Size], causes: [Cause]) -> List<Cause> {
   claim are_causes_ending_at(result, position, scope, causes)
 
-  causes.filter(cause => cause.positions.last() == position and cause.is_within(scope))
+  causes.filter(cause => cause.refusal.ends_at(position, scope))
 }
 
 // The same, for the unnarrowed refusals. Those have all been set aside by the time that a search's
@@ -400,10 +404,7 @@ fn refusals_ending_at(
   claim are_refusals_ending_at(result, position, scope, evidence, novelty)
 
   if novelty is :unpredicted { return [] }
-  evidence.unnarrowed.filter(
-    refusal => refusal.positions.last() == position
-      and refusal.positions.all(other => scope.has(other))
-  )
+  evidence.unnarrowed.filter(refusal => refusal.ends_at(position, scope))
 }
 
 // Values that have been accepted come first, since a refusal then can't be down to one of them

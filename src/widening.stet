@@ -4,10 +4,11 @@
 // may cost more questions, but loses nothing that could be learned.
 import random { Rng }
 import ./constraint { only_its_variables_matter }
-import ./evidence { Cause, Evidence }
+import ./evidence { Evidence }
 import ./example { Example }
 import ./gaps { adds_no_new_values, has_no_new_values, still_adds_no_new_values }
 import ./pool { Pool }
+import ./refusal { Cause }
 import ./search {
   is_ruled_out_by, is_worth_asking, rules_out, same_values_are_worth_asking, stays_worth_asking,
   worth_asking_may_be_asked,
@@ -120,7 +121,7 @@ fn gap_scopes_completed_by(
 ) -> Set<List<Size>> {
   claim every at, cause in evidence.causes {
     if mentions.causes.has(at) and is_gap_completed_by(cause, example, position) {
-      result.has(cause.positions)
+      result.has(cause.refusal.positions)
     }
   }
 
@@ -128,8 +129,10 @@ fn gap_scopes_completed_by(
   for at in mentions.causes {
     cause = evidence.causes[at]
     if cause.is_gap()
-        and cause.positions.all(other => other == position or example.at(other) is not none) {
-      scopes.add(cause.positions)
+        and cause.refusal.positions.all(
+          other => other == position or example.at(other) is not none
+        ) {
+      scopes.add(cause.refusal.positions)
     }
   }
 
@@ -137,7 +140,7 @@ fn gap_scopes_completed_by(
 }
 
 spec fn is_gap_completed_by(cause: Cause, example: Example, position: Size) -> Bool {
-  cause.is_gap() and cause.positions.all(other => other == position or example.shows(other))
+  cause.is_gap() and cause.refusal.positions.all(other => other == position or example.shows(other))
 }
 
 // Any other gap on the new variable still has one that the example leaves out.
@@ -154,14 +157,14 @@ proof fn completed_scopes_suffice(
   }
 
   require every cause in evidence.causes {
-    if cause.positions.has(position) and is_gap_completed_by(cause, start, position) {
-      scopes.has(cause.positions)
+    if cause.refusal.positions.has(position) and is_gap_completed_by(cause, start, position) {
+      scopes.has(cause.refusal.positions)
     }
   }
 
   claim every cause in evidence.causes {
-    if cause.is_gap() and cause.positions.has(position) {
-      has_no_new_values(evidence, example, cause.positions)
+    if cause.is_gap() and cause.refusal.positions.has(position) {
+      has_no_new_values(evidence, example, cause.refusal.positions)
     }
   }
 }
@@ -196,7 +199,7 @@ spec fn lists_known(mentions: [Mentions], evidence: Evidence, ids: [Size]) -> Bo
 fn find_mentions(pool: Pool, evidence: Evidence) -> List<Mentions> {
   claim every position, listed in result {
     every at, cause in evidence.causes {
-      if cause.positions.has(position) { listed.causes.has(at) }
+      if cause.refusal.positions.has(position) { listed.causes.has(at) }
     }
   }
 
@@ -222,7 +225,7 @@ fn find_mentions(pool: Pool, evidence: Evidence) -> List<Mentions> {
   }
 
   for at, cause in evidence.causes {
-    for position in cause.positions { mentions[position].causes.push(at) }
+    for position in cause.refusal.positions { mentions[position].causes.push(at) }
   }
 
   mentions

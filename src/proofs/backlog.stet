@@ -7,24 +7,6 @@ proof fn predicted_is_not_worth_asking(evidence: Evidence, example: Example) {
     == not (evidence.obeys_known(example) and is_worth_asking(evidence, example, :unpredicted))
 }
 
-proof fn shown_sets_decide(
-  evidence: Evidence,
-  example: Example,
-  closed: [List<Size>],
-  shown: [Size],
-  gap_limit: Int,
-) {
-  require gap_limit >= 1 and example.shows_just(shown)
-  require are_closed_within(closed, evidence.causes, shown, gap_limit)
-
-  claim spares_closed(evidence, example, gap_limit)
-    == every positions in closed { evidence.has_accepted(example, positions) }
-
-  prove every positions in closed {
-    evidence.has_accepted(example, positions) == has_no_new_values(evidence, example, positions)
-  }
-}
-
 // Whatever contains a refusal that's set aside would be set aside too.
 internal proof fn question_avoids_backlog(evidence: Evidence, question: Example, gap_limit: Int) {
   require is_each_set_aside(evidence, gap_limit) and spares_closed(evidence, question, gap_limit)
@@ -59,9 +41,9 @@ spec fn is_shut_out(evidence: Evidence, refused: Example, open: Example, gap_lim
 
   any cause in evidence.causes {
     cause.is_gap()
-      and gap_count(evidence.causes, cause.positions) >= gap_limit
-      and not has_no_new_values(evidence, refused, cause.positions)
-      and has_no_new_values(evidence, open, cause.positions)
+      and gap_count(evidence.causes, cause.refusal.positions) >= gap_limit
+      and not has_no_new_values(evidence, refused, cause.refusal.positions)
+      and has_no_new_values(evidence, open, cause.refusal.positions)
   }
 }
 

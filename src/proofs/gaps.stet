@@ -67,8 +67,8 @@ internal proof fn still_adds_no_new_values(
 ) {
   require adds_no_new_values(evidence, core, was) and now.differs_only_at(was, changed)
   require now.at(changed) == was.at(changed) or every cause in evidence.causes {
-    if cause.is_gap() and cause.positions.has(changed) {
-      has_no_new_values(evidence, now, cause.positions)
+    if cause.is_gap() and cause.refusal.positions.has(changed) {
+      has_no_new_values(evidence, now, cause.refusal.positions)
     }
   }
 
@@ -94,7 +94,7 @@ internal proof fn closing_lasts(was: Evidence, now: Evidence, gap_limit: Int) {
 
 proof fn spread_only_grows(was: [Cause], now: [Cause], scope: [Size]) {
   require now.size >= was.size and every at, cause in was {
-    now[at].positions == cause.positions and if cause.is_gap() { now[at].is_gap() }
+    now[at].refusal.positions == cause.refusal.positions and if cause.is_gap() { now[at].is_gap() }
   }
 
   claim was.count(cause => is_gap_among(cause, scope))
@@ -108,7 +108,8 @@ internal proof fn gap_counts_grow(was: Evidence, now: Evidence) {
 
   claim every at, cause in was.causes {
     (if cause.is_gap() { now.causes[at].is_gap() })
-      and gap_count(was.causes, cause.positions) <= gap_count(now.causes, cause.positions)
+      and gap_count(was.causes, cause.refusal.positions)
+        <= gap_count(now.causes, cause.refusal.positions)
   }
 
   prove every at, cause in was.causes {
@@ -118,18 +119,36 @@ internal proof fn gap_counts_grow(was: Evidence, now: Evidence) {
   }
 
   prove every cause in was.causes {
-    gap_count(was.causes, cause.positions) <= gap_count(now.causes, cause.positions)
+    gap_count(was.causes, cause.refusal.positions) <= gap_count(now.causes, cause.refusal.positions)
   } by {
-    gaps_only_grow(was.causes, now.causes, cause.positions)
+    gaps_only_grow(was.causes, now.causes, cause.refusal.positions)
   }
 }
 
 proof fn gaps_only_grow(was: [Cause], now: [Cause], positions: [Size]) {
   require now.size >= was.size and every at, cause in was {
-    now[at].positions == cause.positions and if cause.is_gap() { now[at].is_gap() }
+    now[at].refusal.positions == cause.refusal.positions and if cause.is_gap() { now[at].is_gap() }
   }
 
   claim gap_count(was, positions) <= gap_count(now, positions)
 
   if was.size > 0 { gaps_only_grow(was[1..], now[1..], positions) }
+}
+
+proof fn shown_sets_decide(
+  evidence: Evidence,
+  example: Example,
+  closed: [List<Size>],
+  shown: [Size],
+  gap_limit: Int,
+) {
+  require gap_limit >= 1 and example.shows_just(shown)
+  require are_closed_within(closed, evidence.causes, shown, gap_limit)
+
+  claim spares_closed(evidence, example, gap_limit)
+    == every positions in closed { evidence.has_accepted(example, positions) }
+
+  prove every positions in closed {
+    evidence.has_accepted(example, positions) == has_no_new_values(evidence, example, positions)
+  }
 }

@@ -43,7 +43,7 @@ proof fn ruled_out_way_cannot_count(evidence: Evidence, id: Size, width: Size, e
       evidence.is_off_limits(example, id) or evidence.predicts_smaller_refusal(example, width)
     }
   } by {
-    agreeing_is_containing(cause.example, cause.positions)
+    agreeing_is_containing(cause.refusal.example, cause.refusal.positions)
     prove cause.is_gap() or cause.explanations.has(cause.explanations[0])
   }
 }
@@ -76,10 +76,11 @@ proof fn smaller_predictions_last(was: Evidence, now: Evidence) {
 }
 
 proof fn refusals_only_grow(was: [Cause], now: [Cause], candidate: Constraint) {
-  require now.size >= was.size and every at, cause in was { now[at].example == cause.example }
+  require now.size >= was.size
+    and every at, cause in was { now[at].refusal.example == cause.refusal.example }
 
-  claim was.count(cause => candidate.forbids(cause.example))
-    <= now.count(cause => candidate.forbids(cause.example))
+  claim was.count(cause => candidate.forbids(cause.refusal.example))
+    <= now.count(cause => candidate.forbids(cause.refusal.example))
 
   if was.size > 0 { refusals_only_grow(was[1..], now[1..], candidate) }
 }
@@ -130,7 +131,7 @@ internal proof fn the_rest_lasts(
 
 spec fn has_no_new_gap_within(was: Evidence, now: Evidence, scope: [Size]) -> Bool {
   now.causes.size >= was.causes.size and every at, cause in was.causes {
-    cause.is_gap() or not now.causes[at].is_gap() or not cause.is_within(scope)
+    cause.is_gap() or not now.causes[at].is_gap() or not cause.refusal.is_within(scope)
   }
 }
 
@@ -208,7 +209,7 @@ proof fn group_still_predicts(
     first = cause.explanations[0]
     explanation_spans_cause(was, at, first)
     breaking_shows_each_variable(was.candidates[first], part)
-    prove cause.is_within(scope)
+    prove cause.refusal.is_within(scope)
     prove every id in now.causes[at].explanations { now.candidates[id].forbids(whole) } by {
       whole_breaks_what_part_does(was.candidates[id], whole, part)
     }

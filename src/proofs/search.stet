@@ -36,8 +36,8 @@ internal proof fn only_cause_variables_matter(
   require at < evidence.causes.size
     and is_ruled_out_by(evidence, evidence.causes[at], example, novelty)
 
-  claim every position in evidence.causes[at].positions { example.shows(position) }
-  claim if every position in evidence.causes[at].positions {
+  claim every position in evidence.causes[at].refusal.positions { example.shows(position) }
+  claim if every position in evidence.causes[at].refusal.positions {
     example.at(position) == other.at(position)
   } {
     is_ruled_out_by(evidence, evidence.causes[at], other, novelty)
@@ -46,13 +46,13 @@ internal proof fn only_cause_variables_matter(
   cause = evidence.causes[at]
   prove every id in cause.explanations {
     if evidence.candidates[id].forbids(example) {
-      every position in cause.positions { example.shows(position) }
+      every position in cause.refusal.positions { example.shows(position) }
     }
   } by {
     explanation_spans_cause(evidence, at, id)
   }
 
-  if every position in cause.positions { example.at(position) == other.at(position) } {
+  if every position in cause.refusal.positions { example.at(position) == other.at(position) } {
     prove every id in cause.explanations {
       evidence.candidates[id].forbids(example) == evidence.candidates[id].forbids(other)
     } by {
@@ -71,7 +71,8 @@ internal proof fn stays_worth_asking(
 ) {
   require is_worth_asking(evidence, was, novelty) and now.differs_only_at(was, changed)
   require every cause in evidence.causes {
-    if cause.positions.has(changed) and cause.positions.all(position => now.shows(position)) {
+    if cause.refusal.positions.has(changed)
+        and cause.refusal.positions.all(position => now.shows(position)) {
       not is_ruled_out_by(evidence, cause, now, novelty)
     }
   }
@@ -116,7 +117,8 @@ spec fn are_causes_ending_at(
   opaque
 
   (every cause in found { causes.has(cause) }) and every cause in causes {
-    if cause.positions.last() == position and cause.positions.all(other => scope.has(other)) {
+    if cause.refusal.positions.last() == position
+        and cause.refusal.positions.all(other => scope.has(other)) {
       found.has(cause)
     }
   }
@@ -136,7 +138,7 @@ proof fn blank_is_worth_asking(evidence: Evidence, blank: Example, novelty: Nove
   claim is_worth_asking(evidence, blank, novelty)
 
   prove every at, cause in evidence.causes {
-    if is_ruled_out_by(evidence, cause, blank, novelty) { cause.positions.is_empty() }
+    if is_ruled_out_by(evidence, cause, blank, novelty) { cause.refusal.positions.is_empty() }
   } by {
     only_cause_variables_matter(evidence, at, blank, blank, novelty)
   }
@@ -159,7 +161,8 @@ proof fn level_tests_enough(
   require every cause in tested { not is_ruled_out_by(evidence, cause, example, novelty) }
 
   claim every cause in evidence.causes {
-    if cause.positions.has(latest) and cause.positions.all(position => example.shows(position)) {
+    if cause.refusal.positions.has(latest)
+        and cause.refusal.positions.all(position => example.shows(position)) {
       not is_ruled_out_by(evidence, cause, example, novelty)
     }
   }
