@@ -82,7 +82,7 @@ internal fn collect_causes(edit evidence: Evidence, latest: Example?) {
     refusal = evidence.unnarrowed[at]
     if (latest is not some(accepted) or misses_by_one(accepted, refusal))
         and needs_each_value(evidence, refusal.example) {
-      evidence.add_cause(evidence.take_refusal(at), is_given: true)
+      evidence.add_cause(evidence.take_refusal(at), narrowed_by: :other_answers)
     } else {
       at += 1
     }

@@ -4,7 +4,7 @@ import ./constraint {
 }
 import ./example { Example }
 import ./pool { Pool }
-import ./refusal { Cause, Refusal }
+import ./refusal { Cause, NarrowedBy, Refusal }
 
 internal type Status = undecided | confirmed | eliminated
 
@@ -218,7 +218,11 @@ internal fn Evidence.accept(edit self, example: Example) {
 }
 
 // Records a refused example that has been narrowed.
-internal fn Evidence.add_cause(edit self, example: Example, is_given: Bool = false) {
+internal fn Evidence.add_cause(
+  edit self,
+  example: Example,
+  narrowed_by: NarrowedBy = :own_questions,
+) {
   proved require is_narrowed(example, example.shown(), @accepted)
   proved require example.shows_something() and is_unrefused(example, @causes)
   proved require is_apart_from(example, @unnarrowed)
@@ -232,7 +236,7 @@ internal fn Evidence.add_cause(edit self, example: Example, is_given: Bool = fal
   }
 
   explanations = @broken_by(example)
-  @causes.push(Cause { refusal: Refusal.of(example), explanations, is_given })
+  @causes.push(Cause { refusal: Refusal.of(example), explanations, narrowed_by })
 }
 
 // Records an earlier refusal. Where one contains another, only the smaller is kept.

@@ -36,8 +36,12 @@ internal fn Refusal.ends_at(self, position: Size, scope: [Size]) -> Bool {
 internal data Cause {
   refusal: Refusal,
   explanations: List<Size>,  // The remaining candidates that it breaks.
-  is_given: Bool,            // Whether it's an earlier refusal that needed no questions of its own.
+  narrowed_by: NarrowedBy,
 }
+
+// An earlier refusal needs no questions of its own if other answers happen to narrow it. A search
+// counts its work differently for the two, so this has a part in when one gives up.
+internal type NarrowedBy = own_questions | other_answers
 
 internal fn Cause.is_gap(self) -> Bool { @explanations.is_empty() }
 

@@ -145,8 +145,7 @@ data Level {
   closed: List<List<Size>>,
   refusals: List<Refusal>,
 
-  // How many values the first three tests may read, by how many of the causes are reached.
-  costs: List<Int>,
+  fixed_cost: Int,  // What each value is charged for those tests, however soon it fails one.
   tried: Size = 0,
 }
 
@@ -163,17 +162,14 @@ fn Level.admits(
       and (every cause in @causes { not is_ruled_out_by(evidence, cause, example, novelty) })
       and every positions in @closed { evidence.has_accepted(example, positions) })
 
-  if evidence.is_any_broken(@known, example) {
-    work += @costs[0]
-    return false
+  work += @fixed_cost
+  if evidence.is_any_broken(@known, example) { return false }
+
+  for cause in @causes {
+    if not is_always_charged(cause) { work += cost_of(cause) }
+    if rules_out(evidence, cause, example, novelty) { return false }
   }
 
-  if @causes.find_where(cause => rules_out(evidence, cause, example, novelty)) is some(at) {
-    work += @costs[at + 1]
-    return false
-  }
-
-  work += @costs[@causes.size]
   if not @closed.all(positions => evidence.has_accepted(example, positions)) { return false }
 
   work += @refusals.size
@@ -346,7 +342,7 @@ fn levels_for(
     Level {
       position,
       values: values_to_try(pool, evidence, position, closed, edit rng),
-      costs: costs_of(evidence, known, causes, ending),
+      fixed_cost: fixed_cost_of(evidence, known, causes, ending),
       known,
       causes,
       closed: ending,
@@ -355,20 +351,17 @@ fn levels_for(
   })
 }
 
-// A given cause only costs something if it's reached. Otherwise a search that once fit the limit
-// could give up when it starts from the history, for the causes that were found after it.
-fn costs_of(evidence: Evidence, known: [Size], causes: [Cause], closed: [List<Size>]) -> List<Int> {
-  var total = known.sum(id => evidence.candidates[id].variables().size)
-    + causes.sum(cause => if cause.is_given { 0 } else { cost_of(cause) })
+// How many values these tests may read, leaving out the causes that are only charged if reached.
+fn fixed_cost_of(evidence: Evidence, known: [Size], causes: [Cause], closed: [List<Size>]) -> Int {
+  known.sum(id => evidence.candidates[id].variables().size)
+    + causes.sum(cause => if is_always_charged(cause) { cost_of(cause) } else { 0 })
     + closed.sum(positions => positions.size * evidence.accepted.size)
-  var costs: List<Int> = [total]
-  for cause in causes {
-    if cause.is_given { total += cost_of(cause) }
-    costs.push(total)
-  }
-
-  costs
 }
+
+// A resumed interview has all of its history's causes from the start, even those that were found
+// after some search. If that search were charged for them all, it could give up where it once fit
+// the limit. So those causes are only charged if they're reached.
+fn is_always_charged(cause: Cause) -> Bool { cause.narrowed_by == :own_questions }
 
 fn cost_of(cause: Cause) -> Int { cause.refusal.positions.size * (1 + cause.explanations.size) }
 

@@ -1,5 +1,6 @@
 import ./constraint { Custom }
 import ./helpers { example_of, pool_of }
+import ./refusal { NarrowedBy }
 
 const different = 0
 const a_before_b = 1
@@ -93,4 +94,19 @@ test "a search only gives up if it has more combinations than the limit" {
   // This one's cheap enough to finish on less.
   expect find_breaking(pool, evidence, 0, :unpredicted, [], 500, edit rng) is :nothing
   expect find_breaking(pool, evidence, 0, :unpredicted, [], 400, edit rng) is :gave_up
+}
+
+test "a cause that other answers narrowed is only charged to a search that reaches it" {
+  var pool = pool_of(2, List.filled_by(40, value => value)), rng = random.new(0)
+  pool.add_pairs(pool.variables, [:different])
+  var evidence = Evidence.new(pool.candidates)
+
+  // The first cause rules out every clash, so the others are never reached.
+  narrowed_by = each(NarrowedBy.all)
+  for value in 0..40 {
+    evidence.add_cause(example_of(pool, [value, value]), narrowed_by)
+  }
+
+  outcome = find_breaking(pool, evidence, different, :unpredicted, [], 600, edit rng)
+  expect if narrowed_by == :own_questions { outcome is :gave_up } else { outcome is :nothing }
 }
