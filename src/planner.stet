@@ -12,11 +12,13 @@ import ./gaps {
   is_anything_stopped, is_stopped, only_sets_within_matter, spares, spares_closed,
 }
 import ./options { Options }
+import ./pace { Pace }
 import ./pool { Pool }
 import ./refusal { Cause }
 import ./search {
   Novelty, find_breaking, is_any_large, is_ruled_out_by, is_sought, is_worth_asking, respects_given,
 }
+import ./suspects { find_suspects, in_checking_order, in_doubt, is_marked }
 import ./widening { widen }
 
 // How far the questions about an undecided candidate have come.
@@ -36,15 +38,10 @@ internal type Planner {
   holds: List<Hold>,
   internal readonly options: Options,
   rng: Rng,
-  last_widening: Widening? = none,
-  answered_widening: Widening? = none,  // What that was before the latest question was chosen.
+  pace: Pace,
   has_given_up: ProofOnly<Bool> = proof_only(false),  // Whether any search has.
 }
   claim @holds.size == @stages.size
-
-// The latest widened question. `aim` is how many candidates it was meant to break, or did break if
-// that's fewer, and `cause_count` is how many causes were known then.
-data Widening { aim: Size, cause_count: Size }
 
 internal fn Planner.new(candidate_count: Size, options: Options) -> Planner {
   // The seed is fixed, so that the same answers always lead to the same questions.
@@ -53,6 +50,7 @@ internal fn Planner.new(candidate_count: Size, options: Options) -> Planner {
     holds: List.filled(candidate_count, Hold.free),
     options,
     rng: random.new(0),
+    pace: Pace.new(),
   }
 }
 
@@ -249,7 +247,7 @@ internal fn Planner.next_question(edit self, pool: Pool, edit evidence: Evidence
   claim evidence.only_confirms_checked(old evidence, pool, @options.refusals_to_confirm)
   claim evidence.has_same_answers(old evidence)
 
-  @answered_widening = @last_widening
+  @pace.begin_question()
   if @plan(pool, edit evidence) is some(question) { return question }
   if not @holds.has(:held_back) { return none }
 
@@ -262,7 +260,7 @@ internal fn Planner.next_question(edit self, pool: Pool, edit evidence: Evidence
 }
 
 // Takes back the latest question, which won't be answered.
-internal fn Planner.withdraw_question(edit self) { @last_widening = @answered_widening }
+internal fn Planner.withdraw_question(edit self) { @pace.withdraw_question() }
 
 // Goes through the candidates once, until one of them has a question.
 fn Planner.plan(edit self, pool: Pool, edit evidence: Evidence) -> Example? {
@@ -476,25 +474,15 @@ fn Planner.search(
   }
 }
 
-// Widens a question. An answer says the most when it could go either way, so this aims to break
-// twice as many candidates as last time if that was accepted, and half as many if it was refused.
+// Adds variables to a question, until it breaks as many candidates as the pace calls for.
 fn Planner.explore(edit self, pool: Pool, evidence: Evidence, take core: Example) -> Example {
   proved require is_worth_asking(evidence, core, :unpredicted) and @may_ask(pool, evidence, core)
 
   claim @may_ask(pool, evidence, result)
 
-  enough = match @last_widening {
-    none => evidence.candidates.size
-    some(last) if evidence.causes.size > last.cause_count => max(last.aim / 2, 1)
-    some(last) => min(last.aim * 2, evidence.candidates.size)
-  }
-
-  question = widen(pool, evidence, core, enough, edit @rng)
-  @last_widening = Widening {
-    aim: min(enough, evidence.broken_by(question).size),
-    cause_count: evidence.causes.size,
-  }
-
+  aim = @pace.next_aim(evidence)
+  question = widen(pool, evidence, core, aim, edit @rng)
+  @pace.record(evidence, question, aim)
   question
 }
 
@@ -559,96 +547,4 @@ fn Planner.has_way_despite(
   not doubted.is_empty()
     and @holds[id] == :free
     and @search(pool, evidence, id, :unasked(width, doubted)) is not none
-}
-
-// Looks at the causes on only some of a candidate's variables, and returns the explanations of
-// those that have none but doubtful ones.
-fn in_doubt(evidence: Evidence, id: Size, is_doubtful: fn(Size) -> Bool) -> Set<Size> {
-  claim every doubted in result { doubted < evidence.candidates.size and is_doubtful(doubted) }
-
-  scope = evidence.candidates[id].scope()
-  var doubted = Set<Size>()
-  for cause in evidence.causes {
-    if cause.refusal.positions.size < scope.size
-        and cause.refusal.is_within(scope)
-        and cause.explanations.all(is_doubtful) {
-      doubted.extend(cause.explanations)
-    }
-  }
-
-  doubted
-}
-
-// How many refusals a candidate explains, and whether one of them has no other explanation.
-data Suspicion { refusals: Int = 0, is_only_explanation: Bool = false }
-
-spec fn is_marked(suspects: Map<Size, Suspicion>, id: Size) -> Bool {
-  suspects.get(id) is some(suspicion) and suspicion.is_only_explanation
-}
-
-// A double check trusts what's known about fewer variables, so those suspects come first. Among the
-// same number, confirming first saves checking the weaker candidates that are implied.
-fn in_checking_order(evidence: Evidence, suspects: Map<Size, Suspicion>) -> Map<Size, Suspicion> {
-  claim every id: Size { result.get(id) == suspects.get(id) }
-
-  Map.of_pairs(
-    suspects.into_list().sorted_by(
-      ((id, suspicion)) => (evidence.candidates[id].scope().size, not suspicion.is_only_explanation)
-    )
-  )
-}
-
-fn find_suspects(evidence: Evidence) -> Map<Size, Suspicion> {
-  claim every id, suspicion in result {
-    id < evidence.statuses.size
-      and evidence.statuses[id] == :undecided
-      and suspicion.refusals <= evidence.refusal_count(evidence.candidates[id])
-  }
-
-  claim every id, status in evidence.statuses {
-    if status == :undecided and is_singled_out(id, evidence.causes) { is_marked(result, id) }
-  }
-
-  var suspects = Map<Size, Suspicion>()
-  for done, cause in evidence.causes {
-    invariant every id, suspicion in suspects {
-      id < evidence.statuses.size
-        and evidence.statuses[id] == :undecided
-        and suspicion.refusals <= evidence.causes[..done].count(
-          earlier => evidence.candidates[id].forbids(earlier.refusal.example)
-        )
-    }
-
-    invariant every id, status in evidence.statuses {
-      if status == :undecided and is_singled_out(id, evidence.causes[..done]) {
-        is_marked(suspects, id)
-      }
-    }
-
-    for at, id in cause.explanations {
-      invariant every suspect, suspicion in suspects {
-        suspect < evidence.statuses.size
-          and evidence.statuses[suspect] == :undecided
-          and suspicion.refusals
-            <= evidence.causes[..done].count(
-              earlier => evidence.candidates[suspect].forbids(earlier.refusal.example)
-            ) + Int(cause.explanations[..at].has(suspect))
-      }
-
-      invariant every suspect, status in evidence.statuses {
-        if status == :undecided
-            and (is_singled_out(suspect, evidence.causes[..done])
-              or (cause.explanations[..at].has(suspect) and cause.is_only_explained_by(suspect))) {
-          is_marked(suspects, suspect)
-        }
-      }
-
-      if evidence.statuses[id] != :undecided { continue }
-      edit suspicion = suspects.get_or_insert(id, Suspicion {})
-      suspicion.refusals += 1
-      if cause.is_only_explained_by(id) { suspicion.is_only_explanation = true }
-    }
-  }
-
-  suspects
 }
