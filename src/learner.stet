@@ -14,8 +14,9 @@ import ./knowledge { Knowledge, KnowledgeError, add_rules, read_answers }
 import ./naming { are_well_formed }
 import ./narrowing
 import ./options { Options }
-import ./planner { Planner, double_checks_last, predictions_last, the_rest_lasts }
+import ./planner { Planner }
 import ./pool { Pool }
+import ./progress { double_checks_last, predictions_last, the_rest_lasts }
 import ./report { Report, gap_examples, summarize }
 
 pub type Learner {
@@ -65,7 +66,7 @@ pub type Learner {
   claim @planner.is_right(@pool, @evidence)
 
   // The questions only end when none could settle a candidate that's left, or a limit holds it.
-  claim if @question is none { @planner.is_finished(@evidence) }
+  claim if @question is none { @planner.progress.is_finished(@evidence) }
 
   // A refusal is followed by questions about its parts.
   claim if @narrowing is some(refused) {
@@ -276,7 +277,7 @@ fn move_on(
       and question.variables == pool.variables
       and avoids(question, evidence.unnarrowed)
   } else {
-    planner.is_finished(evidence)
+    planner.progress.is_finished(evidence)
   }
 
   // Narrowing never begins on a refusal that's set aside, and only those are passed over.
@@ -507,14 +508,16 @@ pub fn Learner.report(self) -> Report {
 
   // If neither limit was reached, nothing is left undecided. If nothing is, no question could
   // settle anything more.
-  claim if @question is none and not @planner.has_reached_a_limit(@evidence) {
+  claim if @question is none
+      and not @planner.progress.has_reached_a_limit(@evidence, @planner.options) {
     result.undecided.is_empty()
   }
 
   claim if @question is none and result.undecided.is_empty() { @evidence.is_complete(@pool) }
 
   finished = @finished_with()
-  prove if @question is none and not @planner.has_reached_a_limit(@evidence) {
+  prove if @question is none
+      and not @planner.progress.has_reached_a_limit(@evidence, @planner.options) {
     every id, status in @evidence.statuses { status != :undecided or finished.has(id) }
   }
 
@@ -523,7 +526,7 @@ pub fn Learner.report(self) -> Report {
 
 // While questions remain, an answer could still withdraw any prediction.
 fn Learner.finished_with(self) -> Set<Size> {
-  if @question is none { @planner.checked() } else { Set() }
+  if @question is none { @planner.progress.checked() } else { Set() }
 }
 
 pub spec fn Learner.was_made_from(self, pool: Pool, options: Options) -> Bool {

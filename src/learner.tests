@@ -10,7 +10,7 @@ test "a finished candidate is only searched again if a cause on its own variable
   world = each(gappy_world(seed, 1 + missing), wide_world(seed, 1 + missing))
   var session = Learner.new(world.pool)
   while session.question is some(question) {
-    (finished, causes) = (session.planner.checked(), copy session.evidence.causes)
+    (finished, causes) = (session.planner.progress.checked(), copy session.evidence.causes)
     session.answer(world.judge(question))
 
     var new_gaps = List<List<Size>>()
@@ -20,7 +20,7 @@ test "a finished candidate is only searched again if a cause on its own variable
       }
     }
 
-    for id in finished.difference(session.planner.checked()) {
+    for id in finished.difference(session.planner.progress.checked()) {
       own = world.pool.candidates[id].variables().map(variable => variable.position)
       expect new_gaps.any(positions => positions.all(position => own.has(position)))
     }

@@ -2,93 +2,43 @@
 part proofs/planner
 
 import random { Rng }
-import ./constraint {
-  Constraint, breaking_shows_each_variable, only_its_variables_matter, whole_breaks_what_part_does,
-}
-import ./evidence { Evidence, avoids, explanation_spans_cause, is_singled_out }
+import ./evidence { Evidence, avoids, is_singled_out }
 import ./example { Example, agreeing_is_containing }
 import ./gaps {
-  are_of_causes, closed_sets_have_gaps, closed_within, has_spread_gaps, is_anything_closed,
-  is_anything_stopped, is_stopped, only_sets_within_matter, spares, spares_closed,
+  are_of_causes, closed_sets_have_gaps, closed_within, has_spread_gaps, is_stopped,
+  only_sets_within_matter, spares_closed,
 }
 import ./options { Options }
 import ./pace { Pace }
 import ./pool { Pool }
+import ./progress { Progress, double_checks_last, predictions_last }
 import ./refusal { Cause }
 import ./search {
-  Novelty, find_breaking, is_any_large, is_ruled_out_by, is_sought, is_worth_asking, respects_given,
+  Novelty, find_breaking, is_ruled_out_by, is_sought, is_worth_asking, respects_given,
 }
 import ./suspects { find_suspects, in_checking_order, in_doubt, is_marked }
 import ./widening { widen }
 
-// How far the questions about an undecided candidate have come.
-type Stage =
-  | open
-  | predicted  // Every example that breaks it is expected to be refused.
-  | checked    // That has been tried as often as the caller asked, or in every way that's left.
-
-// Whether a limit keeps a candidate from its next stage.
-type Hold =
-  | free
-  | held_back  // It's put aside, and tried again when there's nothing else to ask.
-  | gave_up    // Its search would only give up again, unless the evidence takes a new turn.
-
 internal type Planner {
-  stages: List<Stage>,
-  holds: List<Hold>,
+  internal readonly progress: Progress,
   internal readonly options: Options,
   rng: Rng,
   pace: Pace,
-  has_given_up: ProofOnly<Bool> = proof_only(false),  // Whether any search has.
 }
-  claim @holds.size == @stages.size
 
 internal fn Planner.new(candidate_count: Size, options: Options) -> Planner {
   // The seed is fixed, so that the same answers always lead to the same questions.
-  Planner {
-    stages: List.filled(candidate_count, Stage.open),
-    holds: List.filled(candidate_count, Hold.free),
-    options,
-    rng: random.new(0),
-    pace: Pace.new(),
-  }
+  Planner { progress: Progress.new(candidate_count), options, rng: random.new(0), pace: Pace.new() }
 }
 
-// Whether the evidence bears out each prediction.
-spec fn Planner.predicts_rightly(self, pool: Pool, evidence: Evidence) -> Bool {
-  @stages.size == evidence.candidates.size and every id, stage in @stages {
-    if stage != :open { evidence.cannot_settle(pool, evidence.candidates[id]) }
-  }
-}
-
-// Whether each candidate that's checked has had the double checks that were wanted.
-spec fn Planner.has_checked_enough(self, pool: Pool, evidence: Evidence) -> Bool {
-  @stages.size == evidence.statuses.size and every id, stage in @stages {
-    if stage == :checked {
-      evidence.is_double_checked(pool, id, @options.refusals_to_confirm)
-    }
-  }
-}
-
-// Whether candidates are only held once a limit has been reached.
-spec fn Planner.holds_rightly(self, pool: Pool, evidence: Evidence) -> Bool {
-  (@has_reached_a_limit(evidence) or @holds.all(hold => hold == :free))
-    and if @has_given_up {
-      is_any_large(pool, evidence.candidates, @options.search_limit)
-    }
-}
-
-internal spec fn Planner.has_reached_a_limit(self, evidence: Evidence) -> Bool {
-  @has_given_up
-    or is_anything_closed(evidence, @options.gap_limit)
-    or is_anything_stopped(evidence, @options.gap_limit)
-}
-
-// Whether the evidence bears out each stage and each hold.
+// Whether the evidence bears out the progress of each candidate.
 internal spec fn Planner.is_right(self, pool: Pool, evidence: Evidence) -> Bool {
-  @predicts_rightly(pool, evidence)
-    and @has_checked_enough(pool, evidence)
-    and @holds_rightly(pool, evidence)
+  @progress.is_right(pool, evidence, @options)
+}
+
+// Whether the options and every other candidate are as they were.
+spec fn Planner.only_differs_at(self, was: Planner, id: Size) -> Bool {
+  @options == was.options and @progress.only_differs_at(was.progress, id)
 }
 
 // Whether an example is fit to be a question, when there's no refusal to narrow.
@@ -97,75 +47,6 @@ spec fn Planner.may_ask(self, pool: Pool, evidence: Evidence, example: Example) 
     and example.variables == pool.variables
     and spares_closed(evidence, example, @options.gap_limit)
     and (is_worth_asking(evidence, example, :unpredicted) or avoids(example, evidence.unnarrowed))
-}
-
-// Whether a candidate has been asked about as far as it can be.
-fn Planner.is_done_with(self, id: Size) -> Bool { @stages[id] == :checked }
-
-spec fn Planner.is_held(self, id: Size) -> Bool {
-  id < @holds.size and @holds[id] != :free and @stages[id] != :checked
-}
-
-spec fn Planner.is_challenged(self, id: Size) -> Bool {
-  id < @holds.size and (@stages[id] != :open or @holds[id] != :free)
-}
-
-// Whether the options and every other candidate are as they were.
-spec fn Planner.only_differs_at(self, was: Planner, id: Size) -> Bool {
-  @options == was.options and @stages.size == was.stages.size and every other in 0..@stages.size {
-    other == id or (@stages[other] == was.stages[other] and @holds[other] == was.holds[other])
-  }
-}
-
-// Returns the candidates that no question can settle, and that have had their double checks.
-internal fn Planner.checked(self) -> Set<Size> {
-  claim every id: Size { result.has(id) == (@stages.get(id) == :checked) }
-
-  var ids = Set<Size>()
-  for id, stage in @stages {
-    if stage == :checked { ids.add(id) }
-  }
-
-  ids
-}
-
-// Whether each candidate that's left has either been asked about as far as it can be, with no
-// refusal that singles it out, or is held by a limit.
-internal spec fn Planner.is_finished(self, evidence: Evidence) -> Bool {
-  @stages.size == evidence.statuses.size and every id, status in evidence.statuses {
-    if status == :undecided {
-      if @stages[id] == :checked {
-        not is_singled_out(id, evidence.causes)
-      } else {
-        @holds[id] != :free
-      }
-    }
-  }
-}
-
-// Withdraws the predictions that may have rested on causes that have become gaps. A search that
-// gave up may then have an easier time. A search only shows one candidate's variables, so a cause
-// on any others had no part in it.
-internal fn Planner.reopen(edit self, evidence: Evidence, new_gaps: [Cause]) {
-  proved require @stages.size == evidence.candidates.size
-
-  claim identical(self, Planner { ..old self, stages: @stages, holds: @holds })
-  claim @stages.size == old @stages.size and every id, candidate in evidence.candidates {
-    @stages[id]
-      == if has_any_within(new_gaps, candidate.scope()) { :open } else { (old @stages)[id] }
-  }
-
-  claim every id, hold in old @holds { (hold == :free) == (@holds[id] == :free) }
-
-  for id, candidate in evidence.candidates {
-    if not has_any_within(new_gaps, candidate.scope()) { continue }
-    @stages[id] = :open
-    if @holds[id] == :gave_up { @holds[id] = :held_back }
-  }
-}
-
-fn has_any_within(causes: [Cause], scope: [Size]) -> Bool {
-  causes.any(cause => cause.refusal.is_within(scope))
 }
 
 // Confirms each candidate that earlier answers have left no question about. Confirming one can take
@@ -207,18 +88,18 @@ fn Planner.confirm_unasked(edit self, pool: Pool, edit evidence: Evidence) -> Bo
 
     // A double check skips the ways that a smaller cause predicts. If there are any, it waits for
     // the questions about that cause, but not for any others.
-    if suspicion.refusals < @options.refusals_to_confirm and not @is_done_with(id) {
+    if suspicion.refusals < @options.refusals_to_confirm and not @progress.is_done_with(id) {
       unchecked = in_doubt(
         evidence,
         id,
-        other => evidence.statuses[other] == :undecided and not @is_done_with(other),
+        other => evidence.statuses[other] == :undecided and not @progress.is_done_with(other),
       )
       if @has_way_despite(pool, evidence, id, unchecked) { continue }
     }
 
     if @double_check(pool, evidence, id, suspicion.refusals) is none
         and suspicion.is_only_explanation
-        and @is_done_with(id) {
+        and @progress.is_done_with(id) {
       spec before = evidence
 
       // allow(slow-guard): It runs once for each confirmed candidate.
@@ -241,7 +122,7 @@ internal fn Planner.next_question(edit self, pool: Pool, edit evidence: Evidence
   claim if result is some(question) {
     @may_ask(pool, evidence, question)
   } else {
-    @is_finished(evidence)
+    @progress.is_finished(evidence)
   }
 
   claim evidence.only_confirms_checked(old evidence, pool, @options.refusals_to_confirm)
@@ -249,14 +130,17 @@ internal fn Planner.next_question(edit self, pool: Pool, edit evidence: Evidence
 
   @pace.begin_question()
   if @plan(pool, edit evidence) is some(question) { return question }
-  if not @holds.has(:held_back) { return none }
 
   // What has been learned since a candidate was held back may settle it after all.
-  for edit hold in @holds {
-    if hold == :held_back { hold = :free }
-  }
-
+  if not @progress.release() { return none }
   @plan(pool, edit evidence)
+}
+
+// Goes back to the candidates that these new gaps may have unsettled.
+internal fn Planner.reopen(edit self, evidence: Evidence, new_gaps: [Cause]) {
+  proved require @progress.stages.size == evidence.candidates.size
+
+  @progress.reopen(evidence, new_gaps)
 }
 
 // Takes back the latest question, which won't be answered.
@@ -270,7 +154,7 @@ fn Planner.plan(edit self, pool: Pool, edit evidence: Evidence) -> Example? {
   claim if result is some(question) {
     @may_ask(pool, evidence, question)
   } else {
-    @is_finished(evidence)
+    @progress.is_finished(evidence)
   }
 
   claim evidence.only_confirms_checked(old evidence, pool, @options.refusals_to_confirm)
@@ -283,7 +167,9 @@ fn Planner.plan(edit self, pool: Pool, edit evidence: Evidence) -> Example? {
     invariant @is_right(pool, evidence) and @options == old @options
 
     // No question could eliminate the suspects that are done, or a limit holds them.
-    invariant every suspect, _ in suspects { _rest.has(suspect) or @is_challenged(suspect) }
+    invariant every suspect, _ in suspects {
+      _rest.has(suspect) or @progress.is_challenged(suspect)
+    }
 
     if @challenge(pool, evidence, id) is some(question) {
       return @improve(pool, evidence, question)
@@ -295,7 +181,7 @@ fn Planner.plan(edit self, pool: Pool, edit evidence: Evidence) -> Example? {
     invariant @is_right(pool, evidence) and @options == old @options
     invariant evidence.only_confirms_checked(old evidence, pool, @options.refusals_to_confirm)
     invariant evidence.has_same_answers(old evidence)
-    invariant every suspect, _ in suspects { @is_challenged(suspect) }
+    invariant every suspect, _ in suspects { @progress.is_challenged(suspect) }
     invariant every suspect, each in suspects {
       if _rest.has(suspect) or not each.is_only_explanation {
         evidence.statuses.get(suspect) == :undecided
@@ -304,12 +190,12 @@ fn Planner.plan(edit self, pool: Pool, edit evidence: Evidence) -> Example? {
 
     invariant every suspect, status in evidence.statuses {
       if status == :undecided and is_singled_out(suspect, evidence.causes) {
-        is_marked(suspects, suspect) and (_rest.has(suspect) or @is_held(suspect))
+        is_marked(suspects, suspect) and (_rest.has(suspect) or @progress.is_held(suspect))
       }
     }
 
     if @double_check(pool, evidence, id, suspicion.refusals) is some(question) { return question }
-    if not suspicion.is_only_explanation or not @is_done_with(id) { continue }
+    if not suspicion.is_only_explanation or not @progress.is_done_with(id) { continue }
 
     spec before = evidence
 
@@ -322,14 +208,16 @@ fn Planner.plan(edit self, pool: Pool, edit evidence: Evidence) -> Example? {
   for id, status in evidence.statuses {
     invariant @is_right(pool, evidence) and @options == old @options
     invariant every other, each in evidence.statuses {
-      if each == :undecided and is_singled_out(other, evidence.causes) { @is_held(other) }
+      if each == :undecided and is_singled_out(other, evidence.causes) { @progress.is_held(other) }
     }
 
     invariant every done in 0..id {
-      if evidence.statuses[done] == :undecided { @stages[done] == :checked or @is_held(done) }
+      if evidence.statuses[done] == :undecided {
+        @progress.stages[done] == :checked or @progress.is_held(done)
+      }
     }
 
-    if status != :undecided or @is_done_with(id) or @holds[id] != :free { continue }
+    if status != :undecided or @progress.is_done_with(id) or not @progress.is_free(id) { continue }
     if @challenge(pool, evidence, id) is some(core) { return @explore(pool, evidence, core) }
 
     if @double_check(pool, evidence, id, refusals: 0) is some(question) { return question }
@@ -346,23 +234,22 @@ fn Planner.challenge(edit self, pool: Pool, evidence: Evidence, id: Size) -> Exa
   claim if result is some(question) {
     @may_ask(pool, evidence, question) and is_worth_asking(evidence, question, :unpredicted)
   } else {
-    @is_challenged(id)
+    @progress.is_challenged(id)
   }
 
-  if @stages[id] != :open { return none }
+  if @progress.stages[id] != :open { return none }
 
   // Whatever breaks the only explanation of a refusal would be refused too. A search would have to
   // try every combination of values to find that out.
   if evidence.causes.any(cause => cause.is_only_explained_by(id)) {
-    @stages[id] = :predicted
-    if @holds[id] == :gave_up { @holds[id] = :held_back }
+    @progress.mark_predicted(id)
     return none
   }
 
   question = @seek(pool, evidence, id, :unpredicted)
-  if question is none and @holds[id] == :free {
+  if question is none and @progress.is_free(id) {
     proof nothing_could_be_accepted(pool, evidence, id)
-    @stages[id] = :predicted
+    @progress.mark_predicted(id)
   }
 
   question
@@ -414,9 +301,11 @@ fn rate(evidence: Evidence, question: Example, to_beat: Int) -> Rating {
 
 // Searches within the limits. If one of them is why nothing is found, the candidate is held.
 fn Planner.seek(edit self, pool: Pool, evidence: Evidence, id: Size, novelty: Novelty) -> Example? {
-  proved require @holds_rightly(pool, evidence)
+  proved require @progress.holds_rightly(pool, evidence, @options)
 
-  claim @holds_rightly(pool, evidence) and @only_differs_at(old self, id) and @stages == old @stages
+  claim @progress.holds_rightly(pool, evidence, @options)
+    and @only_differs_at(old self, id)
+    and @progress.stages == old @progress.stages
   claim if result is some(question) {
     @may_ask(pool, evidence, question) and is_worth_asking(evidence, question, novelty)
   }
@@ -426,11 +315,11 @@ fn Planner.seek(edit self, pool: Pool, evidence: Evidence, id: Size, novelty: No
     not has_spread_gaps(evidence.causes, evidence.candidates[id].scope(), @options.gap_limit)
   }
 
-  claim if result is none and @holds[id] == :free {
+  claim if result is none and @progress.is_free(id) {
     every missed: Example { not is_sought(pool, evidence, id, novelty, missed) }
   }
 
-  if @holds[id] != :free { return none }
+  if not @progress.is_free(id) { return none }
 
   scope = evidence.candidates[id].scope()
   closed = closed_within(evidence, scope, @options.gap_limit)
@@ -443,10 +332,10 @@ fn Planner.seek(edit self, pool: Pool, evidence: Evidence, id: Size, novelty: No
   }
 
   // The limit on gaps is only to blame if there would be something to ask without it.
-  if @holds[id] == :free
+  if @progress.is_free(id)
       and (has_stopped or not closed.is_empty())
       and @search(pool, evidence, id, novelty) is not none {
-    @holds[id] = :held_back
+    @progress.hold_back(id)
   }
 
   none
@@ -467,8 +356,7 @@ fn Planner.search(
     :found(example) => example
     :nothing => none
     :gave_up => {
-      @holds[id] = :gave_up
-      @has_given_up = proof_only(true)
+      @progress.give_up(id)
       none
     }
   }
@@ -495,7 +383,7 @@ fn Planner.double_check(
   id: Size,
   refusals: Int,
 ) -> Example? {
-  proved require @is_right(pool, evidence) and @is_challenged(id)
+  proved require @is_right(pool, evidence) and @progress.is_challenged(id)
   proved require evidence.statuses[id] == :undecided
   proved require refusals <= evidence.refusal_count(evidence.candidates[id])
 
@@ -503,28 +391,29 @@ fn Planner.double_check(
   claim if result is some(question) {
     @may_ask(pool, evidence, question)
   } else {
-    @is_done_with(id) or @is_held(id)
+    @progress.is_done_with(id) or @progress.is_held(id)
   }
 
-  if @stages[id] != :predicted { return none }
+  if @progress.stages[id] != :predicted { return none }
   if refusals < @options.refusals_to_confirm {
     width = evidence.candidates[id].scope().size
     if @seek(pool, evidence, id, :unasked(width, Set())) is some(question) { return question }
-    if @holds[id] != :free { return none }
+    if not @progress.is_free(id) { return none }
     proof no_way_is_left(pool, evidence, id, @options.refusals_to_confirm)
 
     // The ways that were passed over for a smaller cause are only as sure as its explanations.
-    held = in_doubt(evidence, id, other => @holds[other] != :free)
-    prove held.is_empty() or @has_reached_a_limit(evidence) by {
-      if held.keys().first() is some(other) { prove held.has(other) and @holds[other] != :free }
+    held = in_doubt(evidence, id, other => not @progress.is_free(other))
+    prove held.is_empty() or @progress.has_reached_a_limit(evidence, @options) by {
+      if held.keys().first() is some(other) {
+        prove held.has(other) and not @progress.is_free(other)
+      }
     }
 
-    if @has_way_despite(pool, evidence, id, held) { @holds[id] = :held_back }
-    if @holds[id] != :free { return none }
+    if @has_way_despite(pool, evidence, id, held) { @progress.hold_back(id) }
+    if not @progress.is_free(id) { return none }
   }
 
-  @stages[id] = :checked
-  @holds[id] = :free
+  @progress.mark_checked(id)
   none
 }
 
@@ -539,12 +428,14 @@ fn Planner.has_way_despite(
 ) -> Bool {
   proved require @is_right(pool, evidence)
 
-  claim @is_right(pool, evidence) and @only_differs_at(old self, id) and @stages == old @stages
+  claim @is_right(pool, evidence)
+    and @only_differs_at(old self, id)
+    and @progress.stages == old @progress.stages
   claim if result { not (old doubted).is_empty() }
-  claim if old @has_given_up { @has_given_up }
+  claim if old @progress.has_given_up { @progress.has_given_up }
 
   width = evidence.candidates[id].scope().size
   not doubted.is_empty()
-    and @holds[id] == :free
+    and @progress.is_free(id)
     and @search(pool, evidence, id, :unasked(width, doubted)) is not none
 }
