@@ -1,5 +1,5 @@
 // Chooses what to ask when there's no refusal to narrow, and decides when to confirm a candidate.
-part proofs/planner
+part planner/confirming, proofs/planner
 
 import random { Rng }
 import ./evidence { Evidence, avoids, is_singled_out }
@@ -16,7 +16,7 @@ import ./refusal { Cause }
 import ./search {
   Novelty, find_breaking, is_ruled_out_by, is_sought, is_worth_asking, respects_given,
 }
-import ./suspects { find_suspects, in_checking_order, in_doubt, is_marked }
+import ./suspects { Suspicion, find_suspects, in_checking_order, in_doubt, is_marked }
 import ./widening { widen }
 
 internal type Planner {
@@ -47,70 +47,6 @@ spec fn Planner.may_ask(self, pool: Pool, evidence: Evidence, example: Example) 
     and example.variables == pool.variables
     and spares_closed(evidence, example, @options.gap_limit)
     and (is_worth_asking(evidence, example, :unpredicted) or avoids(example, evidence.unnarrowed))
-}
-
-// Confirms each candidate that earlier answers have left no question about. Confirming one can take
-// away another's last double checks, so this goes on until nothing changes, whatever their order.
-internal fn Planner.catch_up(edit self, pool: Pool, edit evidence: Evidence) {
-  proved require @is_right(pool, evidence)
-
-  claim @is_right(pool, evidence) and @options == old @options
-  claim evidence.only_confirms_checked(old evidence, pool, @options.refusals_to_confirm)
-  claim evidence.has_same_answers(old evidence)
-
-  loop {
-    spec before = evidence
-    has_confirmed = @confirm_unasked(pool, edit evidence)
-    proof double_checks_last(pool, before, evidence, @options.refusals_to_confirm)
-    if not has_confirmed { return }
-  }
-}
-
-// Goes through the suspects once, and returns whether any was confirmed.
-fn Planner.confirm_unasked(edit self, pool: Pool, edit evidence: Evidence) -> Bool {
-  proved require @is_right(pool, evidence)
-
-  claim @is_right(pool, evidence) and @options == old @options
-  claim evidence.only_confirms_checked(old evidence, pool, @options.refusals_to_confirm)
-  claim evidence.has_same_answers(old evidence)
-
-  suspects = in_checking_order(evidence, find_suspects(evidence))
-  var has_confirmed = false
-  for id, suspicion in suspects {
-    invariant @is_right(pool, evidence) and @options == old @options
-    invariant evidence.only_confirms_checked(old evidence, pool, @options.refusals_to_confirm)
-    invariant evidence.has_same_answers(old evidence)
-    invariant every suspect, _ in suspects {
-      if _rest.has(suspect) { evidence.statuses.get(suspect) == :undecided }
-    }
-
-    if @challenge(pool, evidence, id) is not none { continue }
-
-    // A double check skips the ways that a smaller cause predicts. If there are any, it waits for
-    // the questions about that cause, but not for any others.
-    if suspicion.refusals < @options.refusals_to_confirm and not @progress.is_done_with(id) {
-      unchecked = in_doubt(
-        evidence,
-        id,
-        other => evidence.statuses[other] == :undecided and not @progress.is_done_with(other),
-      )
-      if @has_way_despite(pool, evidence, id, unchecked) { continue }
-    }
-
-    if @double_check(pool, evidence, id, suspicion.refusals) is none
-        and suspicion.is_only_explanation
-        and @progress.is_done_with(id) {
-      spec before = evidence
-
-      // allow(slow-guard): It runs once for each confirmed candidate.
-      evidence.confirm(id)
-      proof double_checks_last(pool, before, evidence, @options.refusals_to_confirm)
-      proof predictions_last(pool, before, evidence)
-      has_confirmed = true
-    }
-  }
-
-  has_confirmed
 }
 
 // Returns the next question, or none if there's nothing left to learn within the limits. On the
@@ -194,15 +130,7 @@ fn Planner.plan(edit self, pool: Pool, edit evidence: Evidence) -> Example? {
       }
     }
 
-    if @double_check(pool, evidence, id, suspicion.refusals) is some(question) { return question }
-    if not suspicion.is_only_explanation or not @progress.is_done_with(id) { continue }
-
-    spec before = evidence
-
-    // allow(slow-guard): It runs once for each confirmed candidate, and costs less than a question.
-    evidence.confirm(id)
-    proof double_checks_last(pool, before, evidence, @options.refusals_to_confirm)
-    proof predictions_last(pool, before, evidence)
+    if @check_or_confirm(pool, edit evidence, id, suspicion) is some(question) { return question }
   }
 
   for id, status in evidence.statuses {
