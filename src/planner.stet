@@ -1,5 +1,5 @@
-// Chooses what to ask when there's no refusal to narrow, and decides when to confirm a candidate.
-part planner/confirming, proofs/planner
+// Chooses which candidate to ask about, when there's no refusal to narrow and no draft.
+part planner/breaking, planner/confirming, planner/rivals, proofs/planner
 
 import random { Rng }
 import ./evidence { Evidence, avoids, is_singled_out }
@@ -14,7 +14,7 @@ import ./pool { Pool }
 import ./progress { Progress, double_checks_last, predictions_last }
 import ./refusal { Cause }
 import ./search {
-  Novelty, find_breaking, is_ruled_out_by, is_sought, is_worth_asking, respects_given,
+  Novelty, Trust, find_breaking, is_ruled_out_by, is_sought, is_worth_asking, respects_given,
 }
 import ./suspects { Suspicion, find_suspects, in_checking_order, in_doubt, is_marked }
 import ./widening { widen }
@@ -104,20 +104,21 @@ fn Planner.plan(edit self, pool: Pool, edit evidence: Evidence) -> Example? {
 
     // No question could eliminate the suspects that are done, or a limit holds them.
     invariant every suspect, _ in suspects {
-      _rest.has(suspect) or @progress.is_challenged(suspect)
+      _rest.has(suspect) or @progress.has_tried_to_eliminate(suspect)
     }
 
-    if @challenge(pool, evidence, id) is some(question) {
-      return @improve(pool, evidence, question)
+    if @try_to_eliminate(pool, evidence, id) is some(question) {
+      return @split_rivals(pool, evidence, question)
     }
   }
 
+  // Then each is double-checked, and confirmed if it can be.
   for id, suspicion in suspects {
     // This lets each candidate be confirmed on the strength of its stage alone.
     invariant @is_right(pool, evidence) and @options == old @options
     invariant evidence.only_confirms_checked(old evidence, pool, @options.refusals_to_confirm)
     invariant evidence.has_same_answers(old evidence)
-    invariant every suspect, _ in suspects { @progress.is_challenged(suspect) }
+    invariant every suspect, _ in suspects { @progress.has_tried_to_eliminate(suspect) }
     invariant every suspect, each in suspects {
       if _rest.has(suspect) or not each.is_only_explanation {
         evidence.statuses.get(suspect) == :undecided
@@ -133,6 +134,7 @@ fn Planner.plan(edit self, pool: Pool, edit evidence: Evidence) -> Example? {
     if @check_or_confirm(pool, edit evidence, id, suspicion) is some(question) { return question }
   }
 
+  // The other candidates are likely to be eliminated, so one question breaks many of them.
   for id, status in evidence.statuses {
     invariant @is_right(pool, evidence) and @options == old @options
     invariant every other, each in evidence.statuses {
@@ -146,7 +148,9 @@ fn Planner.plan(edit self, pool: Pool, edit evidence: Evidence) -> Example? {
     }
 
     if status != :undecided or @progress.is_done_with(id) or not @progress.is_free(id) { continue }
-    if @challenge(pool, evidence, id) is some(core) { return @explore(pool, evidence, core) }
+    if @try_to_eliminate(pool, evidence, id) is some(core) {
+      return @widen_at_pace(pool, evidence, core)
+    }
 
     if @double_check(pool, evidence, id, refusals: 0) is some(question) { return question }
   }
@@ -154,144 +158,8 @@ fn Planner.plan(edit self, pool: Pool, edit evidence: Evidence) -> Example? {
   none
 }
 
-// Finds an example that breaks a candidate and may yet be accepted.
-fn Planner.challenge(edit self, pool: Pool, evidence: Evidence, id: Size) -> Example? {
-  proved require @is_right(pool, evidence)
-
-  claim @is_right(pool, evidence) and @only_differs_at(old self, id)
-  claim if result is some(question) {
-    @may_ask(pool, evidence, question) and is_worth_asking(evidence, question, :unpredicted)
-  } else {
-    @progress.is_challenged(id)
-  }
-
-  if @progress.stages[id] != :open { return none }
-
-  // Whatever breaks the only explanation of a refusal would be refused too. A search would have to
-  // try every combination of values to find that out.
-  if evidence.causes.any(cause => cause.is_only_explained_by(id)) {
-    @progress.mark_predicted(id)
-    return none
-  }
-
-  question = @seek(pool, evidence, id, :unpredicted)
-  if question is none and @progress.is_free(id) {
-    proof nothing_could_be_accepted(pool, evidence, id)
-    @progress.mark_predicted(id)
-  }
-
-  question
-}
-
-// How many rivals are tried for one question. Some pools have no better one, as when each candidate
-// allows just one value, so trying them all would be slow.
-const rivals_to_try = 8
-
-// Returns a question that challenges a suspect, or else one whose answer would say more. Where each
-// candidate implies the next, as thresholds do, challenging them in order can settle one at a time.
-fn Planner.improve(edit self, pool: Pool, evidence: Evidence, take question: Example) -> Example {
-  proved require @is_right(pool, evidence) and @may_ask(pool, evidence, question)
-
-  claim @is_right(pool, evidence) and @options == old @options
-  claim @may_ask(pool, evidence, result)
-
-  var best = rate(evidence, question, to_beat: 0)
-  for _ in 0..rivals_to_try {
-    if best.worth >= best.broken.size / 4 { break }
-    rival = best.broken[@rng.below(best.broken.size)]
-    other = @challenge(pool, evidence, rival) else continue
-    rating = rate(evidence, other, to_beat: best.worth)
-    if rating.worth > best.worth { (question, best) = (other, rating) }
-  }
-
-  question
-}
-
-// The candidates that a question breaks, and the fewest that its answer could say something new
-// about. An acceptance eliminates them all, but a refusal only differs from an earlier one by those
-// that just one of the two breaks.
-data Rating { broken: List<Size>, worth: Int }
-
-// Stops as soon as the question is known to be worth no more than `to_beat`.
-fn rate(evidence: Evidence, question: Example, to_beat: Int) -> Rating {
-  broken = Set.of(evidence.broken_by(question))
-  shown = question.shown()
-  var worth = broken.size
-  for cause in evidence.causes {
-    if worth <= to_beat { break }
-    if cause.refusal.positions != shown { continue }
-    in_both = cause.explanations.count(id => broken.has(id))
-    worth = min(worth, broken.size + cause.explanations.size - 2 * in_both)
-  }
-
-  Rating { broken: broken.keys(), worth }
-}
-
-// Searches within the limits. If one of them is why nothing is found, the candidate is held.
-fn Planner.seek(edit self, pool: Pool, evidence: Evidence, id: Size, novelty: Novelty) -> Example? {
-  proved require @progress.holds_rightly(pool, evidence, @options)
-
-  claim @progress.holds_rightly(pool, evidence, @options)
-    and @only_differs_at(old self, id)
-    and @progress.stages == old @progress.stages
-  claim if result is some(question) {
-    @may_ask(pool, evidence, question) and is_worth_asking(evidence, question, novelty)
-  }
-
-  // No way to break a stopped candidate is put to the expert.
-  claim if result is not none {
-    not has_spread_gaps(evidence.causes, evidence.candidates[id].scope(), @options.gap_limit)
-  }
-
-  claim if result is none and @progress.is_free(id) {
-    every missed: Example { not is_sought(pool, evidence, id, novelty, missed) }
-  }
-
-  if not @progress.is_free(id) { return none }
-
-  scope = evidence.candidates[id].scope()
-  closed = closed_within(evidence, scope, @options.gap_limit)
-  proof closed_sets_have_gaps(evidence, closed, scope, @options.gap_limit)
-  has_stopped = is_stopped(evidence.causes, scope, @options.gap_limit)
-  if not has_stopped and @search(pool, evidence, id, novelty, closed) is some(question) {
-    // The question only shows this candidate's variables, so no other closed set matters.
-    proof only_sets_within_matter(evidence, question, closed, scope, @options.gap_limit)
-    return question
-  }
-
-  // The limit on gaps is only to blame if there would be something to ask without it.
-  if @progress.is_free(id)
-      and (has_stopped or not closed.is_empty())
-      and @search(pool, evidence, id, novelty) is not none {
-    @progress.hold_back(id)
-  }
-
-  none
-}
-
-// Runs one search, and holds the candidate if it gives up.
-fn Planner.search(
-  edit self,
-  pool: Pool,
-  evidence: Evidence,
-  id: Size,
-  novelty: Novelty,
-  closed: [List<Size>] = [],
-) -> Example? {
-  proved require are_of_causes(closed, evidence.causes)
-
-  match find_breaking(pool, evidence, id, novelty, closed, @options.search_limit, edit @rng) {
-    :found(example) => example
-    :nothing => none
-    :gave_up => {
-      @progress.give_up(id)
-      none
-    }
-  }
-}
-
 // Adds variables to a question, until it breaks as many candidates as the pace calls for.
-fn Planner.explore(edit self, pool: Pool, evidence: Evidence, take core: Example) -> Example {
+fn Planner.widen_at_pace(edit self, pool: Pool, evidence: Evidence, take core: Example) -> Example {
   proved require is_worth_asking(evidence, core, :unpredicted) and @may_ask(pool, evidence, core)
 
   claim @may_ask(pool, evidence, result)
@@ -300,70 +168,4 @@ fn Planner.explore(edit self, pool: Pool, evidence: Evidence, take core: Example
   question = widen(pool, evidence, core, aim, edit @rng)
   @pace.record(evidence, question, aim)
   question
-}
-
-// Finds another way to break a candidate, in case it's taking the blame for a rule that isn't in
-// the pool.
-fn Planner.double_check(
-  edit self,
-  pool: Pool,
-  evidence: Evidence,
-  id: Size,
-  refusals: Int,
-) -> Example? {
-  proved require @is_right(pool, evidence) and @progress.is_challenged(id)
-  proved require evidence.statuses[id] == :undecided
-  proved require refusals <= evidence.refusal_count(evidence.candidates[id])
-
-  claim @is_right(pool, evidence) and @only_differs_at(old self, id)
-  claim if result is some(question) {
-    @may_ask(pool, evidence, question)
-  } else {
-    @progress.is_done_with(id) or @progress.is_held(id)
-  }
-
-  if @progress.stages[id] != :predicted { return none }
-  if refusals < @options.refusals_to_confirm {
-    width = evidence.candidates[id].scope().size
-    if @seek(pool, evidence, id, :unasked(width, Set())) is some(question) { return question }
-    if not @progress.is_free(id) { return none }
-    proof no_way_is_left(pool, evidence, id, @options.refusals_to_confirm)
-
-    // The ways that were passed over for a smaller cause are only as sure as its explanations.
-    held = in_doubt(evidence, id, other => not @progress.is_free(other))
-    prove held.is_empty() or @progress.has_reached_a_limit(evidence, @options) by {
-      if held.keys().first() is some(other) {
-        prove held.has(other) and not @progress.is_free(other)
-      }
-    }
-
-    if @has_way_despite(pool, evidence, id, held) { @progress.hold_back(id) }
-    if not @progress.is_free(id) { return none }
-  }
-
-  @progress.mark_checked(id)
-  none
-}
-
-// Whether a candidate has a way left to be double-checked once the `doubted` ones aren't trusted.
-// It doesn't search if there are none.
-fn Planner.has_way_despite(
-  edit self,
-  pool: Pool,
-  evidence: Evidence,
-  id: Size,
-  take doubted: Set<Size>,
-) -> Bool {
-  proved require @is_right(pool, evidence)
-
-  claim @is_right(pool, evidence)
-    and @only_differs_at(old self, id)
-    and @progress.stages == old @progress.stages
-  claim if result { not (old doubted).is_empty() }
-  claim if old @progress.has_given_up { @progress.has_given_up }
-
-  width = evidence.candidates[id].scope().size
-  not doubted.is_empty()
-    and @progress.is_free(id)
-    and @search(pool, evidence, id, :unasked(width, doubted)) is not none
 }

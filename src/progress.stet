@@ -174,7 +174,8 @@ internal spec fn Progress.is_held(self, id: Size) -> Bool {
   id < @holds.size and @holds[id] != :free and @stages[id] != :checked
 }
 
-internal spec fn Progress.is_challenged(self, id: Size) -> Bool {
+// Whether no question could eliminate a candidate, or else a limit holds it.
+internal spec fn Progress.has_tried_to_eliminate(self, id: Size) -> Bool {
   id < @holds.size and (@stages[id] != :open or @holds[id] != :free)
 }
 

@@ -18,10 +18,26 @@ import ./refusal { Cause, Refusal }
 internal type Novelty =
   // It could be accepted even if all the expert's rules are in the pool.
   | unpredicted
-  // It doesn't contain an example that was refused. Nor is it expected to be refused for fewer than
-  // this many of its values, since that would say nothing about a candidate with more. A cause
-  // whose explanations are all in the set is in doubt, and nothing is expected on its account.
-  | unasked(Size, Set<Size>)
+  // It doesn't contain an example that was refused, and no trusted cause predicts its refusal.
+  | unasked(Trust)
+
+// Which causes a double check trusts.
+internal data Trust {
+  // How many variables the candidate has. A refusal for fewer would say nothing about it.
+  width: Size,
+
+  // A cause whose explanations are all among these is in doubt, and isn't trusted.
+  doubted: Set<Size> = Set(),
+}
+
+// Whether an example that breaks all of a cause's explanations isn't worth asking about.
+fn Novelty.trusts(self, cause: Cause) -> Bool {
+  match self {
+    :unpredicted => true
+    :unasked(trust) => cause.refusal.positions.size < trust.width
+      and not cause.explanations.all(id => trust.doubted.has(id))
+  }
+}
 
 // Whether a cause is a reason not to ask about an example.
 internal fn rules_out(
@@ -35,9 +51,7 @@ internal fn rules_out(
   if cause.refusal.is_part_of(example) { return true }
 
   // One of a cause's explanations is a rule, so an example that breaks them all would be refused.
-  is_trusted = novelty is not :unasked(variable_count, doubted)
-    or (cause.refusal.positions.size < variable_count
-      and not cause.explanations.all(id => doubted.has(id)))
+  is_trusted = novelty.trusts(cause)
   not cause.is_gap()
     and cause.explanations.all(
       id => (is_trusted or evidence.statuses[id] == :confirmed)
@@ -61,8 +75,8 @@ internal spec fn is_ruled_out_by(
         and evidence.candidates[id].forbids(example)
         and (evidence.statuses[id] == :confirmed or match novelty {
           :unpredicted => true
-          :unasked(variable_count, doubted) => cause.refusal.positions.size < variable_count
-            and not cause.explanations.all(other => doubted.has(other))
+          :unasked(trust) => cause.refusal.positions.size < trust.width
+            and not cause.explanations.all(other => trust.doubted.has(other))
         })
     })
 }

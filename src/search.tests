@@ -33,10 +33,10 @@ test "a predicted refusal is only asked about when that's wanted, and never twic
   evidence.add_cause(example_of(pool, [1, 1]))
   expect found(pool, evidence, a_before_b, :unpredicted) == "a=2, b=1"
   expect found(pool, evidence, different, :unpredicted) is none
-  expect found(pool, evidence, different, :unasked(2, Set())) == "a=2, b=2"
+  expect found(pool, evidence, different, :unasked(Trust { width: 2 })) == "a=2, b=2"
 
   evidence.add_cause(example_of(pool, [2, 2]))
-  expect found(pool, evidence, different, :unasked(2, Set())) is none
+  expect found(pool, evidence, different, :unasked(Trust { width: 2 })) is none
 }
 
 test "a candidate isn't broken at the cost of a confirmed one" {
@@ -44,7 +44,7 @@ test "a candidate isn't broken at the cost of a confirmed one" {
   var evidence = Evidence.new(pool.candidates)
   evidence.add_cause(example_of(pool, [2, 1]))
   evidence.confirm(a_before_b)
-  novelty = each(Novelty.unpredicted, :unasked(2, Set()))
+  novelty = each(Novelty.unpredicted, :unasked(Trust { width: 2 }))
   expect found(pool, evidence, different, novelty) is none
   expect found(pool, evidence, b_before_a, novelty) == "a=1, b=2"
 }
@@ -54,7 +54,7 @@ test "a gap on fewer variables is avoided" {
   pool.add_pairs(pool.variables, [:different])
   var evidence = Evidence.new(pool.candidates)
   evidence.add_cause(example_of(pool, [none, 1]))
-  expect found(pool, evidence, different, each(Novelty.unpredicted, :unasked(2, Set())))
+  expect found(pool, evidence, different, each(Novelty.unpredicted, :unasked(Trust { width: 2 })))
     == "a=2, b=2"
 }
 

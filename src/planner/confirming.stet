@@ -10,7 +10,7 @@ fn Planner.check_or_confirm(
   id: Size,
   suspicion: Suspicion,
 ) -> Example? {
-  proved require @is_right(pool, evidence) and @progress.is_challenged(id)
+  proved require @is_right(pool, evidence) and @progress.has_tried_to_eliminate(id)
   proved require evidence.statuses[id] == :undecided
   proved require suspicion.refusals <= evidence.refusal_count(evidence.candidates[id])
 
@@ -79,7 +79,7 @@ fn Planner.confirm_unasked(edit self, pool: Pool, edit evidence: Evidence) -> Bo
       if _rest.has(suspect) { evidence.statuses.get(suspect) == :undecided }
     }
 
-    if @challenge(pool, evidence, id) is not none { continue }
+    if @try_to_eliminate(pool, evidence, id) is not none { continue }
     if @waits_for_smaller_cause(pool, evidence, id, suspicion) { continue }
 
     // A double check that's found here isn't asked. It only shows that the suspect has to wait.
@@ -99,9 +99,11 @@ fn Planner.waits_for_smaller_cause(
   id: Size,
   suspicion: Suspicion,
 ) -> Bool {
-  proved require @is_right(pool, evidence) and @progress.is_challenged(id)
+  proved require @is_right(pool, evidence) and @progress.has_tried_to_eliminate(id)
 
-  claim @is_right(pool, evidence) and @only_differs_at(old self, id) and @progress.is_challenged(id)
+  claim @is_right(pool, evidence)
+    and @only_differs_at(old self, id)
+    and @progress.has_tried_to_eliminate(id)
 
   if suspicion.refusals >= @options.refusals_to_confirm or @progress.is_done_with(id) {
     return false

@@ -8,7 +8,7 @@ proof fn no_way_is_left(pool: Pool, evidence: Evidence, id: Size, wanted: Int) {
       pool,
       evidence,
       id,
-      :unasked(evidence.candidates[id].scope().size, Set()),
+      :unasked(Trust { width: evidence.candidates[id].scope().size }),
       example,
     )
   }
@@ -18,12 +18,13 @@ proof fn no_way_is_left(pool: Pool, evidence: Evidence, id: Size, wanted: Int) {
   // A known rule is another confirmed constraint, and an unnarrowed refusal is an earlier one.
   width = evidence.candidates[id].scope().size
   prove every example: Example {
-    respects_given(evidence, example, :unasked(width, Set())) or evidence.is_off_limits(example, id)
+    respects_given(evidence, example, :unasked(Trust { width }))
+      or evidence.is_off_limits(example, id)
   }
 
   // Any other way is ruled out by a cause.
   prove every example: Example {
-    if not is_worth_asking(evidence, example, :unasked(width, Set())) {
+    if not is_worth_asking(evidence, example, :unasked(Trust { width })) {
       evidence.is_off_limits(example, id) or evidence.predicts_smaller_refusal(example, width)
     }
   } by {
@@ -33,13 +34,13 @@ proof fn no_way_is_left(pool: Pool, evidence: Evidence, id: Size, wanted: Int) {
 
 proof fn ruled_out_way_cannot_count(evidence: Evidence, id: Size, width: Size, example: Example) {
   require id < evidence.statuses.size and evidence.statuses[id] == :undecided
-  require not is_worth_asking(evidence, example, :unasked(width, Set()))
+  require not is_worth_asking(evidence, example, :unasked(Trust { width }))
 
   claim evidence.is_off_limits(example, id) or evidence.predicts_smaller_refusal(example, width)
 
   // If a cause isn't trusted, its explanations are all confirmed, so look at the first.
   prove every cause in evidence.causes {
-    if is_ruled_out_by(evidence, cause, example, :unasked(width, Set())) {
+    if is_ruled_out_by(evidence, cause, example, :unasked(Trust { width })) {
       evidence.is_off_limits(example, id) or evidence.predicts_smaller_refusal(example, width)
     }
   } by {
