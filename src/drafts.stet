@@ -114,36 +114,36 @@ internal spec fn is_usable(draft: Example, evidence: Evidence, gap_limit: Int) -
     and spares_closed(evidence, draft, gap_limit)
 }
 
-// Returns why a draft mustn't be asked about, if there's a reason. `narrowing` is a refused example
-// whose cause hasn't been found yet.
+// Returns why a draft mustn't be asked about, if there's a reason. `being_narrowed` is a refused
+// example whose cause hasn't been found yet.
 internal fn objection_to(
   draft: Example,
   evidence: Evidence,
-  narrowing: Example?,
+  being_narrowed: Example?,
   gap_limit: Int,
 ) -> DraftError? {
   proved require gap_limit >= 1
 
   claim (result is none)
     == (is_usable(draft, evidence, gap_limit)
-      and not (narrowing is some(refused) and draft.contains(refused)))
+      and not (being_narrowed is some(refused) and draft.contains(refused)))
 
   if evidence.broken_by(draft).first_where(id => evidence.statuses[id] == :confirmed) is some(id) {
     return :broken_rule(evidence.candidates[id])
   }
 
-  if refused_part(draft, evidence, narrowing) is some(part) { return :already_refused(part) }
+  if refused_part(draft, evidence, being_narrowed) is some(part) { return :already_refused(part) }
   if evidence.has_accepted(draft, draft.shown()) { return :already_accepted }
 
   closed = try closed_with_new_values(evidence, draft, gap_limit)
   :enough_gaps(closed.map(position => draft.variables[position]))
 }
 
-fn refused_part(draft: Example, evidence: Evidence, narrowing: Example?) -> Example? {
+fn refused_part(draft: Example, evidence: Evidence, being_narrowed: Example?) -> Example? {
   claim (result is none)
     == (is_unrefused(draft, evidence.causes)
       and avoids(draft, evidence.unnarrowed)
-      and not (narrowing is some(open) and draft.contains(open)))
+      and not (being_narrowed is some(open) and draft.contains(open)))
 
   for cause in evidence.causes {
     if cause.refusal.is_part_of(draft) { return cause.refusal.example }
@@ -153,6 +153,6 @@ fn refused_part(draft: Example, evidence: Evidence, narrowing: Example?) -> Exam
     if refusal.is_part_of(draft) { return refusal.example }
   }
 
-  refused = try narrowing
+  refused = try being_narrowed
   if Refusal.of(refused).is_part_of(draft) { refused } else { none }
 }

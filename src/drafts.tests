@@ -4,10 +4,10 @@ fn objection(
   pool: Pool,
   values: [Int?],
   evidence: Evidence,
-  narrowing: Example? = none,
+  being_narrowed: Example? = none,
   gap_limit: Int = 5,
 ) -> Text? {
-  objection_to(example_of(pool, values), evidence, narrowing, gap_limit).map(why => "{why}")
+  objection_to(example_of(pool, values), evidence, being_narrowed, gap_limit).map(why => "{why}")
 }
 
 test "a draft has just the values given, in whatever order" {
@@ -37,16 +37,16 @@ test "a draft may contain an accepted example, but can't be a part of one" {
 test "a draft can't contain a refused example, however far that has been narrowed" {
   pool = pool_of(2, [1, 2, 3])
   refused = example_of(pool, [none, 2])
-  var evidence = Evidence.new([]), narrowing: Example? = none
+  var evidence = Evidence.new([]), being_narrowed: Example? = none
   match each(0..3) {
     0 => evidence.add_refusal(refused)
-    1 => narrowing = refused
+    1 => being_narrowed = refused
     else => evidence.add_cause(refused)
   }
 
-  expect objection(pool, [each(some(1), none), 2], evidence, narrowing)
+  expect objection(pool, [each(some(1), none), 2], evidence, being_narrowed)
     == "the draft has b=2, which the expert has already refused"
-  expect objection(pool, [2, 1], evidence, narrowing) is none
+  expect objection(pool, [2, 1], evidence, being_narrowed) is none
 }
 
 test "a draft can't give new values to variables that have had their share of gaps" {

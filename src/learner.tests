@@ -10,17 +10,18 @@ test "a finished candidate is only searched again if a cause on its own variable
   world = each(gappy_world(seed, 1 + missing), wide_world(seed, 1 + missing))
   var session = Learner.new(world.pool)
   while session.question is some(question) {
-    (finished, causes) = (session.planner.progress.checked(), copy session.evidence.causes)
+    (finished, causes) =
+      (session.state.planner.progress.checked(), copy session.state.evidence.causes)
     session.answer(world.judge(question))
 
     var new_gaps = List<List<Size>>()
     for at, cause in causes {
-      if not cause.is_gap() and session.evidence.causes[at].is_gap() {
+      if not cause.is_gap() and session.state.evidence.causes[at].is_gap() {
         new_gaps.push(cause.refusal.positions)
       }
     }
 
-    for id in finished.difference(session.planner.progress.checked()) {
+    for id in finished.difference(session.state.planner.progress.checked()) {
       own = world.pool.candidates[id].variables().map(variable => variable.position)
       expect new_gaps.any(positions => positions.all(position => own.has(position)))
     }

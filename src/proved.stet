@@ -101,9 +101,9 @@ pub spec fn is_new_to(given: Knowledge, pool: Pool, question: Example) -> Bool {
 
 // Whether these rules are all candidates, include the known ones, and account for each answer.
 pub spec fn explain_answers(rules: [Constraint], learner: Learner) -> Bool {
-  rules.all(rule => rule.is_one_of(learner.evidence.candidates))
-    and covers_known(rules, learner.evidence)
-    and not learner.evidence.accepted.any(example => breaks_any(example, rules))
+  rules.all(rule => rule.is_one_of(learner.state.evidence.candidates))
+    and covers_known(rules, learner.state.evidence)
+    and not learner.state.evidence.accepted.any(example => breaks_any(example, rules))
     and learner.refusals().all(example => breaks_any(example, rules))
 }
 
@@ -124,7 +124,7 @@ pub fn learn_known_rules(
 
   var learner = Learner.new(pool, options)
   for _ in 0..patience {
-    invariant identical(learner.evidence.candidates, pool.candidates)
+    invariant identical(learner.state.evidence.candidates, pool.candidates)
 
     // The learner only keeps answers that the expert gave.
     invariant explain_answers(rules, learner)
@@ -142,21 +142,23 @@ pub proof fn report_is_true(learner: Learner, rules: [Constraint]) {
 
   claim if learner.report() returns report { is_true_of(report, rules) }
 
-  prove every cause in learner.evidence.causes { breaks_any(cause.refusal.example, rules) }
+  prove every cause in learner.state.evidence.causes { breaks_any(cause.refusal.example, rules) }
 
   // Some rule explains each refusal, so none is a gap, and an only explanation is that rule.
-  prove every refused in learner.refusals() { not learner.evidence.cannot_explain(refused) } by {
-    a_rule_explains(learner.evidence, rules, refused)
+  prove every refused in learner.refusals() {
+    not learner.state.evidence.cannot_explain(refused)
+  } by {
+    a_rule_explains(learner.state.evidence, rules, refused)
   }
 
   // A known rule is one of the rules too.
-  prove every id, status in learner.evidence.statuses {
-    if status == :confirmed { learner.evidence.candidates[id].is_one_of(rules) }
+  prove every id, status in learner.state.evidence.statuses {
+    if status == :confirmed { learner.state.evidence.candidates[id].is_one_of(rules) }
   } by {
-    only_a_rule_is_confirmed(learner.evidence, rules, id)
+    only_a_rule_is_confirmed(learner.state.evidence, rules, id)
   }
 
-  each_cause_has_a_rule(learner.evidence, rules)
+  each_cause_has_a_rule(learner.state.evidence, rules)
   if learner.report() returns report {
     prove report.confirmed.all(listed => listed.is_one_of(rules))
     prove not report.eliminated.any(listed => listed.is_one_of(rules))
@@ -194,7 +196,7 @@ pub proof fn refusals_last(was: Learner, now: Learner, asked: Example, answer: A
 
 // The known rules are confirmed, so a refusal that breaks one is explained.
 pub proof fn known_rules_are_reported(learner: Learner, given: Knowledge, declared: Pool) {
-  require learner.knows_just(given) and learner.pool.only_adds(declared, given.rules)
+  require learner.knows_just(given) and learner.state.pool.only_adds(declared, given.rules)
 
   claim if learner.report() returns report {
     every rule in given.rules { report.confirmed.any(kept => rule.is_like(kept)) }
@@ -211,14 +213,14 @@ pub proof fn known_rules_are_reported(learner: Learner, given: Knowledge, declar
   claim if learner.report() returns report {
     every refused: Example {
       if is_unexplained(refused, declared, report) and not breaks_any(refused, given.rules) {
-        is_unexplained(refused, learner.pool, report)
+        is_unexplained(refused, learner.state.pool, report)
       }
     }
   }
 }
 
 pub proof fn acceptances_eliminate(learner: Learner, declared: Pool, rules: [Constraint]) {
-  require learner.pool.only_adds(declared, rules)
+  require learner.state.pool.only_adds(declared, rules)
 
   claim if learner.report() returns report {
     every candidate in declared.candidates {
@@ -232,14 +234,14 @@ pub proof fn acceptances_eliminate(learner: Learner, declared: Pool, rules: [Con
 pub proof fn unexplained_refusal_has_a_gap(learner: Learner, refused: Example) {
   require learner.refusals().any(part => refused.contains(part))
 
-  claim if learner.report() returns report and is_unexplained(refused, learner.pool, report) {
+  claim if learner.report() returns report and is_unexplained(refused, learner.state.pool, report) {
     report.gaps.any(gap => refused.contains(gap))
   }
 
-  if learner.report() returns report and is_unexplained(refused, learner.pool, report) {
-    prove learner.evidence.cannot_explain(refused)
+  if learner.report() returns report and is_unexplained(refused, learner.state.pool, report) {
+    prove learner.state.evidence.cannot_explain(refused)
     prove every part in learner.refusals() {
-      if refused.contains(part) { learner.evidence.cannot_explain(part) }
+      if refused.contains(part) { learner.state.evidence.cannot_explain(part) }
     }
   }
 }
@@ -251,7 +253,7 @@ pub proof fn only_a_limit_leaves_undecided(learner: Learner, pool: Pool, options
     report.undecided.is_empty() or is_at_a_limit(report, pool, options)
   }
 
-  causes = learner.evidence.causes
+  causes = learner.state.evidence.causes
   if learner.report() returns report {
     prove every cause in causes {
       gap_count(causes, cause.refusal.positions)
@@ -302,18 +304,18 @@ pub proof fn final_model_is_exact(learner: Learner, rules: [Constraint]) {
   require explain_answers(rules, learner) and learner.question is none
 
   claim if learner.report() returns report and report.undecided.is_empty() {
-    judge_alike(report.model, rules, learner.pool)
+    judge_alike(report.model, rules, learner.state.pool)
   }
 
-  evidence = learner.evidence
+  evidence = learner.state.evidence
   prove every cause in evidence.causes { breaks_any(cause.refusal.example, rules) }
   each_cause_has_a_rule(evidence, rules)
   prove all_remain(rules, evidence)
   if learner.report() returns report and report.undecided.is_empty() {
     prove covers_causes(report.model, evidence)
     prove all_remain(report.model, evidence)
-    one_cover_implies_another(evidence, learner.pool, report.model, rules)
-    one_cover_implies_another(evidence, learner.pool, rules, report.model)
+    one_cover_implies_another(evidence, learner.state.pool, report.model, rules)
+    one_cover_implies_another(evidence, learner.state.pool, rules, report.model)
   }
 }
 

@@ -34,11 +34,11 @@ pub data Report {
 // Which of a report's lists a candidate is in.
 type Verdict = confirmed | eliminated | indistinguishable | undecided
 
-// `narrowing` is a refused example whose cause hasn't been found yet, and `finished` has the
+// `being_narrowed` is a refused example whose cause hasn't been found yet, and `finished` has the
 // candidates that no question can settle.
 internal fn summarize(
   evidence: Evidence,
-  narrowing: Example?,
+  being_narrowed: Example?,
   finished: Set<Size>,
   take history: List<Answered>,
 ) -> Report {
@@ -50,7 +50,7 @@ internal fn summarize(
     ),
   )
 
-  claim identical(result.gaps, gaps(evidence, narrowing))
+  claim identical(result.gaps, gaps(evidence, being_narrowed))
 
   // Each candidate is listed once, and in the list that its status calls for.
   claim is_permutation(
@@ -109,7 +109,7 @@ internal fn summarize(
     eliminated: with_verdict(evidence, finished, :eliminated),
     indistinguishable: with_verdict(evidence, finished, :indistinguishable),
     undecided: with_verdict(evidence, finished, :undecided),
-    gaps: gaps(evidence, narrowing),
+    gaps: gaps(evidence, being_narrowed),
     alternatives,
     model: confirmed + picked,
     history,
@@ -178,15 +178,15 @@ internal spec fn gap_examples(causes: [Cause]) -> [Example] {
   causes.filter(cause => cause.is_gap()).map(cause => cause.refusal.example)
 }
 
-fn gaps(evidence: Evidence, narrowing: Example?) -> List<Example> {
+fn gaps(evidence: Evidence, being_narrowed: Example?) -> List<Example> {
   claim gap_examples(evidence.causes).is_prefix_of(result)
-  claim if narrowing is none and evidence.unnarrowed.is_empty() {
+  claim if being_narrowed is none and evidence.unnarrowed.is_empty() {
     result == gap_examples(evidence.causes)
   }
 
   // The gaps are just the refusals that no remaining candidate explains.
   claim every gap in result {
-    evidence.cannot_explain(gap) and (narrowing == gap or evidence.keeps(gap))
+    evidence.cannot_explain(gap) and (being_narrowed == gap or evidence.keeps(gap))
   }
 
   claim every cause in evidence.causes {
@@ -197,7 +197,9 @@ fn gaps(evidence: Evidence, narrowing: Example?) -> List<Example> {
     if evidence.cannot_explain(refusal.example) { result.has(refusal.example) }
   }
 
-  claim if narrowing is some(refused) and evidence.cannot_explain(refused) { result.has(refused) }
+  claim if being_narrowed is some(refused) and evidence.cannot_explain(refused) {
+    result.has(refused)
+  }
 
   prove every cause in evidence.causes {
     cause.is_gap() == evidence.cannot_explain(cause.refusal.example)
@@ -208,7 +210,9 @@ fn gaps(evidence: Evidence, narrowing: Example?) -> List<Example> {
   var found = evidence.causes.filter(cause => cause.is_gap()).map(cause => cause.refusal.example)
 
   // A caller may stop before a refusal has been narrowed, and still has to hear of it.
-  if narrowing is some(refused) and has_no_explanation(evidence, refused) { found.push(refused) }
+  if being_narrowed is some(refused) and has_no_explanation(evidence, refused) {
+    found.push(refused)
+  }
 
   found + evidence.unnarrowed
     .filter(refusal => has_no_explanation(evidence, refusal.example))
