@@ -1,4 +1,5 @@
 // Variables, and the examples that give values to some or all of them.
+part proofs/example
 
 // Something that an example gives a value to, such as the hour of a talk. `Pool.add_variable` makes
 // one, and `position` counts the variables that were added before it.
@@ -133,12 +134,4 @@ internal spec fn Example.named(variables: List<Variable>, listed: [(Text, Int)])
 internal spec fn value_named(name: Text, listed: [(Text, Int)]) -> Int? {
   at = listed.find_where(entry => entry.0 == name) else return none
   listed[at].1
-}
-
-internal proof fn agreeing_is_containing(part: Example, positions: [Size]) {
-  require part.shows_just(positions)
-
-  claim every whole: Example {
-    whole.contains(part) == every position in positions { whole.at(position) == part.at(position) }
-  }
 }

@@ -10,7 +10,7 @@ import ./knowledge { Knowledge, KnowledgeError, add_rules, read_answers }
 import ./naming { are_well_formed }
 import ./options { Options }
 import ./pool { Pool }
-import ./progress { double_checks_last }
+import ./progress { stages_last }
 import ./report { Report, gap_examples, summarize }
 import ./state { State }
 
@@ -206,7 +206,7 @@ fn begin(
   var state = State.new(pool, evidence, options), offered = Drafts.new()
   spec caught_up = state.evidence
   question = state.take_up_last(last_refused) else state.move_on(edit offered)
-  proof double_checks_last(state.pool, caught_up, state.evidence, options.refusals_to_confirm)
+  proof stages_last(state.pool, caught_up, state.evidence, [], options.refusals_to_confirm)
   Learner { question, state, history, drafts: offered }
 }
 

@@ -2,6 +2,8 @@
 //
 // Nothing is kept between questions. A part that's refused takes the example's place, and one
 // that's accepted goes into the evidence, so either answer leads to a new choice.
+part proofs/narrowing
+
 import ./constraint { breaking_shows_each_variable, some_variable_is_mentioned }
 import ./evidence { Evidence, is_narrowed, is_needed }
 import ./example { Example }
@@ -18,16 +20,6 @@ internal fn next_part(evidence: Evidence, refused: Example) -> Example? {
   positions = try (halve_candidates(evidence, refused) else halve_variables(evidence, refused))
   proof some_value_is_left_out(refused, refused.shown(), positions)
   refused.only(positions)
-}
-
-proof fn some_value_is_left_out(refused: Example, shown: [Size], positions: [Size]) {
-  require refused.shows_just(shown) and positions.size < shown.size
-
-  claim any position: Size { refused.shows(position) and not positions.has(position) }
-
-  if shown.all(position => positions.has(position)) {
-    pigeonhole(shown, position => position, positions)
-  }
 }
 
 // Chooses variables that break about half of the candidates that could be to blame. Returns none

@@ -11,7 +11,7 @@ import ./gaps {
 import ./options { Options }
 import ./pace { Pace }
 import ./pool { Pool }
-import ./progress { Progress, double_checks_last, predictions_last }
+import ./progress { Progress, stages_last }
 import ./refusal { Cause }
 import ./search {
   Novelty, Trust, find_breaking, is_ruled_out_by, is_sought, is_worth_asking, respects_given,

@@ -15,7 +15,7 @@ import ./narrowing { next_part }
 import ./options { Options }
 import ./planner { Planner }
 import ./pool { Pool }
-import ./progress { double_checks_last, predictions_last, the_rest_lasts }
+import ./progress { stages_last }
 
 internal type State {
   internal readonly pool: Pool,
@@ -91,7 +91,7 @@ internal fn State.record_acceptance(edit self, asked: Example) {
   }
 
   prove @evidence.builds_on(old @evidence)
-  proof the_rest_lasts(@pool, old @evidence, @evidence, new_gaps, @options().refusals_to_confirm)
+  proof stages_last(@pool, old @evidence, @evidence, new_gaps, @options().refusals_to_confirm)
   proof closing_lasts(old @evidence, @evidence, @options().gap_limit)
   proof if @are_all_set_aside {
     answer_leaves_aside(
@@ -122,8 +122,7 @@ internal fn State.record_refusal(edit self, asked: Example) {
   @being_narrowed = asked
 
   proof closing_lasts(old @evidence, @evidence, @options().gap_limit)
-  proof double_checks_last(@pool, old @evidence, @evidence, @options().refusals_to_confirm)
-  proof predictions_last(@pool, old @evidence, @evidence)
+  proof stages_last(@pool, old @evidence, @evidence, [], @options().refusals_to_confirm)
   proof if @are_all_set_aside {
     answer_leaves_aside(
       old @evidence,
@@ -157,8 +156,7 @@ internal fn State.narrow(edit self) -> Example? {
 
   @evidence.add_cause(refused)
   proof closing_lasts(old @evidence, @evidence, @options().gap_limit)
-  proof double_checks_last(@pool, old @evidence, @evidence, @options().refusals_to_confirm)
-  proof predictions_last(@pool, old @evidence, @evidence)
+  proof stages_last(@pool, old @evidence, @evidence, [], @options().refusals_to_confirm)
   proof if @are_all_set_aside {
     answer_leaves_aside(old @evidence, @evidence, refused, refused, @options().gap_limit)
   }
@@ -249,8 +247,7 @@ fn State.take_up(edit self, at: Size) -> Example {
   part = next_part(@evidence, refused) else panic("one that's narrowed is a cause")
   @being_narrowed = refused
   proof closing_lasts(old @evidence, @evidence, @options().gap_limit)
-  proof double_checks_last(@pool, old @evidence, @evidence, @options().refusals_to_confirm)
-  proof predictions_last(@pool, old @evidence, @evidence)
+  proof stages_last(@pool, old @evidence, @evidence, [], @options().refusals_to_confirm)
   part
 }
 

@@ -35,8 +35,7 @@ fn Planner.check_or_confirm(
   if suspicion.is_only_explanation and @progress.is_done_with(id) {
     // allow(slow-guard): It runs once for each confirmed candidate, and costs less than a question.
     evidence.confirm(id)
-    proof double_checks_last(pool, old evidence, evidence, @options.refusals_to_confirm)
-    proof predictions_last(pool, old evidence, evidence)
+    proof stages_last(pool, old evidence, evidence, [], @options.refusals_to_confirm)
   }
 
   none
@@ -54,7 +53,7 @@ internal fn Planner.catch_up(edit self, pool: Pool, edit evidence: Evidence) {
   loop {
     spec before = evidence
     has_confirmed = @confirm_unasked(pool, edit evidence)
-    proof double_checks_last(pool, before, evidence, @options.refusals_to_confirm)
+    proof stages_last(pool, before, evidence, [], @options.refusals_to_confirm)
     if not has_confirmed { return }
   }
 }

@@ -1,33 +1,6 @@
 // Why a stage that a candidate has reached stays true as more answers come in.
 part of progress
 
-internal proof fn double_checks_last(pool: Pool, was: Evidence, now: Evidence, wanted: Int) {
-  require now.builds_on(was) and now.has_no_new_gap(was)
-
-  claim every id, _ in was.candidates {
-    if was.is_double_checked(pool, id, wanted) { now.is_double_checked(pool, id, wanted) }
-  } by {
-    refusals_only_grow(was.causes, now.causes, was.candidates[id])
-    prove every example: Example {
-      if was.is_off_limits(example, id) { now.is_off_limits(example, id) }
-    }
-
-    smaller_predictions_last(was, now)
-  }
-}
-
-proof fn smaller_predictions_last(was: Evidence, now: Evidence) {
-  require now.builds_on(was) and now.has_no_new_gap(was)
-
-  claim every example: Example {
-    every count: Int {
-      if was.predicts_smaller_refusal(example, count) {
-        now.predicts_smaller_refusal(example, count)
-      }
-    }
-  }
-}
-
 proof fn refusals_only_grow(was: [Cause], now: [Cause], candidate: Constraint) {
   require now.size >= was.size
     and every at, cause in was { now[at].refusal.example == cause.refusal.example }
@@ -38,15 +11,6 @@ proof fn refusals_only_grow(was: [Cause], now: [Cause], candidate: Constraint) {
   if was.size > 0 { refusals_only_grow(was[1..], now[1..], candidate) }
 }
 
-// A cause only loses explanations, so it predicts at least as much until it becomes a gap.
-internal proof fn predictions_last(pool: Pool, was: Evidence, now: Evidence) {
-  require now.builds_on(was) and now.has_no_new_gap(was)
-
-  claim every candidate in was.candidates {
-    if was.cannot_settle(pool, candidate) { now.cannot_settle(pool, candidate) }
-  }
-}
-
 // Whether each cause that has become a gap is listed, as it was.
 spec fn lists_new_gaps(listed: [Cause], was: Evidence, now: Evidence) -> Bool {
   now.causes.size >= was.causes.size and every at, cause in was.causes {
@@ -54,8 +18,9 @@ spec fn lists_new_gaps(listed: [Cause], was: Evidence, now: Evidence) -> Bool {
   }
 }
 
-// What `reopen` leaves alone is still borne out.
-internal proof fn the_rest_lasts(
+// A candidate stays predicted, and stays checked, unless one of the new gaps is within its
+// variables. Those are the ones that `reopen` leaves alone.
+internal proof fn stages_last(
   pool: Pool,
   was: Evidence,
   now: Evidence,
@@ -70,8 +35,8 @@ internal proof fn the_rest_lasts(
         and if was.is_double_checked(pool, id, wanted) { now.is_double_checked(pool, id, wanted) }
     }
   } by {
-    prediction_lasts(pool, was, now, candidate)
-    double_check_lasts(pool, was, now, id, wanted)
+    stays_predicted(pool, was, now, candidate)
+    stays_checked(pool, was, now, id, wanted)
   }
 }
 
@@ -83,7 +48,7 @@ spec fn has_no_new_gap_within(was: Evidence, now: Evidence, scope: [Size]) -> Bo
 
 // Whatever breaks a candidate has a part that does so with just its variables. Only a cause among
 // those can predict that the part is refused, and then it predicts the same of the whole.
-proof fn prediction_lasts(pool: Pool, was: Evidence, now: Evidence, candidate: Constraint) {
+proof fn stays_predicted(pool: Pool, was: Evidence, now: Evidence, candidate: Constraint) {
   require now.builds_on(was) and has_no_new_gap_within(was, now, candidate.scope())
 
   claim if was.cannot_settle(pool, candidate) { now.cannot_settle(pool, candidate) }
@@ -100,7 +65,7 @@ proof fn prediction_lasts(pool: Pool, was: Evidence, now: Evidence, candidate: C
   }
 }
 
-proof fn double_check_lasts(pool: Pool, was: Evidence, now: Evidence, id: Size, wanted: Int) {
+proof fn stays_checked(pool: Pool, was: Evidence, now: Evidence, id: Size, wanted: Int) {
   require id < was.candidates.size
   require now.builds_on(was) and has_no_new_gap_within(was, now, was.candidates[id].scope())
 
