@@ -14,11 +14,12 @@ import ./src/knowledge
 import ./src/learner
 import ./src/options as settings
 import ./src/pool
+import ./src/promises {
+  acceptances_eliminate, is_at_a_limit, is_new_to, is_unexplained, known_rules_are_reported,
+  only_a_limit_leaves_undecided, question_is_new, refusals_last, unexplained_refusal_has_a_gap,
+}
 import ./src/proved {
-  acceptances_eliminate, explain_answers, final_model_is_exact, is_at_a_limit, is_new_to,
-  is_true_of, is_true_start, is_unexplained, judge_alike, known_rules_are_reported,
-  only_a_limit_leaves_undecided, question_is_new, refusals_last, report_is_true,
-  unexplained_refusal_has_a_gap,
+  explain_answers, final_model_is_exact, is_true_of, is_true_start, judge_alike, report_is_true,
 }
 import ./src/report
 

@@ -17,10 +17,10 @@ pub data Knowledge {
 pub spec fn Knowledge.says(self, pool: Pool, example: Example, answer: Answer) -> Bool {
   opaque
 
-  is_among(@answers, pool, example, answer)
+  has_answer(@answers, pool, example, answer)
 }
 
-spec fn is_among(answers: [Answered], pool: Pool, example: Example, answer: Answer) -> Bool {
+spec fn has_answer(answers: [Answered], pool: Pool, example: Example, answer: Answer) -> Bool {
   answers.any(
     each => each.answer == answer and Example.named(pool.variables, each.values) == example
   )
@@ -139,8 +139,8 @@ internal fn read_answers(pool: Pool, given: Knowledge, known: [Size]) -> Earlier
     invariant earlier.is_sound(pool, known)
     invariant earlier.last_refused == last_refusal_in(given.answers[..at], pool.variables)
     invariant every example: Example {
-      earlier.accepted.has(example) == is_among(given.answers[..at], pool, example, :accept)
-        and earlier.refused.has(example) == is_among(given.answers[..at], pool, example, :refuse)
+      earlier.accepted.has(example) == has_answer(given.answers[..at], pool, example, :accept)
+        and earlier.refused.has(example) == has_answer(given.answers[..at], pool, example, :refuse)
     }
 
     place = at + 1
