@@ -36,15 +36,15 @@ pub type Learner {
 
   // Those are only left alone while they're set aside.
   claim if @state.being_narrowed is none {
-    is_each_set_aside(@state.evidence, @state.options().gap_limit)
+    is_each_set_aside(@state.evidence, @state.planner.options.gap_limit)
   }
   claim if @state.being_narrowed is none and @question is some(question) {
-    will_stay_aside(@state.evidence, question, @state.options().gap_limit)
+    will_stay_aside(@state.evidence, question, @state.planner.options.gap_limit)
   }
 
   // Variables that have had their share of gaps get no new values, except to finish narrowing.
   claim if @question is some(question) and @state.being_narrowed is none {
-    spares_closed(@state.evidence, question, @state.options().gap_limit)
+    spares_closed(@state.evidence, question, @state.planner.options.gap_limit)
   }
 
   // The questions only end when none could settle a candidate that's left, or a limit holds it.
@@ -76,7 +76,7 @@ pub fn Learner.new_from(take pool: Pool, given: Knowledge, options: Options = Op
     fails KnowledgeError {
   claim if succeeds { result.state.pool.only_adds(old pool, given.rules) }
   claim if succeeds {
-    result.state.options() == options and result.history == given.answers
+    result.state.planner.options == options and result.history == given.answers
   }
 
   claim if succeeds { result.knows_just(given) }
@@ -215,7 +215,8 @@ pub fn Learner.answer(edit self, answer: Answer) {
   require @question is not none
 
   claim identical(@state.evidence.candidates, old @state.evidence.candidates)
-  claim identical(@state.pool, old @state.pool) and @state.options() == (old @state).options()
+  claim identical(@state.pool, old @state.pool)
+    and @state.planner.options == old @state.planner.options
   claim old @question is some(asked)
     and @state.evidence.accepted
       == old @state.evidence.accepted + if answer == :accept { [asked] } else { [] }
@@ -257,7 +258,7 @@ pub fn Learner.answer(edit self, answer: Answer) {
   claim @state.evidence.only_confirms_checked(
     old @state.evidence,
     @state.pool,
-    @state.options().refusals_to_confirm,
+    @state.planner.options.refusals_to_confirm,
   )
 
   asked = @question.take() else panic("there's a question to answer")
@@ -279,7 +280,7 @@ pub fn Learner.offer(edit self, values: [(Text, Int)]) fails DraftError {
   // It's only turned down for its names and values, or to keep a promise, and then nothing changes.
   claim succeeds
     == (are_well_formed(values, old @state.pool)
-      and is_usable(named, old @state.evidence, (old @state).options().gap_limit)
+      and is_usable(named, old @state.evidence, old @state.planner.options.gap_limit)
       and not (old @state.being_narrowed is some(refused) and named.contains(refused)))
   claim if fails { identical(self, old self) }
 
@@ -293,11 +294,11 @@ pub fn Learner.offer(edit self, values: [(Text, Int)]) fails DraftError {
   claim identical(@state.evidence, old @state.evidence)
     and @state.being_narrowed == old @state.being_narrowed
     and @history == old @history
-  claim @was_made_from(old @state.pool, (old @state).options())
+  claim @was_made_from(old @state.pool, old @state.planner.options)
     and identical(@drafts.dropped, old @drafts.dropped)
 
   draft = read_draft(@state.pool, values)
-  if objection_to(draft, @state.evidence, @state.being_narrowed, @state.options().gap_limit)
+  if objection_to(draft, @state.evidence, @state.being_narrowed, @state.planner.options.gap_limit)
       is some(why) {
     fail why
   }
@@ -337,14 +338,16 @@ pub fn Learner.report(self) -> Report {
     @question is none and any id, candidate in @state.evidence.candidates {
       identical(candidate, listed)
         and not is_singled_out(id, @state.evidence.causes)
-        and @state.evidence.is_double_checked(@state.pool, id, @state.options().refusals_to_confirm)
+        and @state.evidence.is_double_checked(
+          @state.pool, id, @state.planner.options.refusals_to_confirm,
+        )
     }
   }
 
   // If neither limit was reached, nothing is left undecided. If nothing is, no question could
   // settle anything more.
   claim if @question is none
-      and not @state.planner.progress.has_reached_a_limit(@state.evidence, @state.options()) {
+      and not @state.planner.progress.has_reached_a_limit(@state.evidence, @state.planner.options) {
     result.undecided.is_empty()
   }
 
@@ -354,7 +357,7 @@ pub fn Learner.report(self) -> Report {
 
   finished = @finished_with()
   prove if @question is none
-      and not @state.planner.progress.has_reached_a_limit(@state.evidence, @state.options()) {
+      and not @state.planner.progress.has_reached_a_limit(@state.evidence, @state.planner.options) {
     every id, status in @state.evidence.statuses { status != :undecided or finished.has(id) }
   }
 
@@ -367,7 +370,7 @@ fn Learner.finished_with(self) -> Set<Size> {
 }
 
 pub spec fn Learner.was_made_from(self, pool: Pool, options: Options) -> Bool {
-  identical(@state.pool, pool) and @state.options() == options
+  identical(@state.pool, pool) and @state.planner.options == options
 }
 
 // The pool that it was made from, with the known rules among its candidates.

@@ -52,7 +52,7 @@ internal fn State.new(take pool: Pool, take evidence: Evidence, options: Options
     refusal.example.variables == pool.variables
   }
 
-  claim identical(result.pool, old pool) and result.options() == options
+  claim identical(result.pool, old pool) and result.planner.options == options
   claim result.being_narrowed is none and not result.are_all_set_aside
   claim result.evidence.has_same_answers(old evidence)
   claim result.evidence.only_confirms_checked(old evidence, old pool, options.refusals_to_confirm)
@@ -61,8 +61,6 @@ internal fn State.new(take pool: Pool, take evidence: Evidence, options: Options
   planner.catch_up(pool, edit evidence)
   State { pool, evidence, planner }
 }
-
-internal fn State.options(self) -> Options { @planner.options }
 
 // Records an accepted example. It may leave some causes with no explanation, and it may finish
 // narrowing some earlier refusals.
@@ -91,15 +89,15 @@ internal fn State.record_acceptance(edit self, asked: Example) {
   }
 
   prove @evidence.builds_on(old @evidence)
-  proof stages_last(@pool, old @evidence, @evidence, new_gaps, @options().refusals_to_confirm)
-  proof closing_lasts(old @evidence, @evidence, @options().gap_limit)
+  proof stages_last(@pool, old @evidence, @evidence, new_gaps, @planner.options.refusals_to_confirm)
+  proof closing_lasts(old @evidence, @evidence, @planner.options.gap_limit)
   proof if @are_all_set_aside {
     answer_leaves_aside(
       old @evidence,
       @evidence,
       @being_narrowed else asked,
       asked,
-      @options().gap_limit,
+      @planner.options.gap_limit,
     )
   }
 }
@@ -121,15 +119,15 @@ internal fn State.record_refusal(edit self, asked: Example) {
   @evidence.drop_refusals_containing(asked)
   @being_narrowed = asked
 
-  proof closing_lasts(old @evidence, @evidence, @options().gap_limit)
-  proof stages_last(@pool, old @evidence, @evidence, [], @options().refusals_to_confirm)
+  proof closing_lasts(old @evidence, @evidence, @planner.options.gap_limit)
+  proof stages_last(@pool, old @evidence, @evidence, [], @planner.options.refusals_to_confirm)
   proof if @are_all_set_aside {
     answer_leaves_aside(
       old @evidence,
       @evidence,
       (old @being_narrowed) else asked,
       asked,
-      @options().gap_limit,
+      @planner.options.gap_limit,
     )
   }
 }
@@ -155,10 +153,10 @@ internal fn State.narrow(edit self) -> Example? {
   if next_part(@evidence, refused) is some(part) { return part }
 
   @evidence.add_cause(refused)
-  proof closing_lasts(old @evidence, @evidence, @options().gap_limit)
-  proof stages_last(@pool, old @evidence, @evidence, [], @options().refusals_to_confirm)
+  proof closing_lasts(old @evidence, @evidence, @planner.options.gap_limit)
+  proof stages_last(@pool, old @evidence, @evidence, [], @planner.options.refusals_to_confirm)
   proof if @are_all_set_aside {
-    answer_leaves_aside(old @evidence, @evidence, refused, refused, @options().gap_limit)
+    answer_leaves_aside(old @evidence, @evidence, refused, refused, @planner.options.gap_limit)
   }
 
   @being_narrowed = none
@@ -188,7 +186,7 @@ internal fn State.move_on(edit self, edit offered: Drafts) -> Example? {
   proved require @being_narrowed is none and offered.are_from(@pool)
 
   claim @only_takes_up(old self)
-  claim @evidence.only_confirms_checked(old @evidence, @pool, @options().refusals_to_confirm)
+  claim @evidence.only_confirms_checked(old @evidence, @pool, @planner.options.refusals_to_confirm)
   claim if result is some(question) {
     @may_ask(question)
   } else {
@@ -198,7 +196,7 @@ internal fn State.move_on(edit self, edit offered: Drafts) -> Example? {
   // Narrowing never begins on a refusal that's set aside, and only those are left.
   claim if @being_narrowed is some(refused) {
     result is not none
-      and not is_set_aside(old @evidence, refused, @options().gap_limit)
+      and not is_set_aside(old @evidence, refused, @planner.options.gap_limit)
       and (old @evidence.unnarrowed).any(refusal => refusal.example == refused)
       and @evidence.may_ask(refused)
   } else {
@@ -209,10 +207,10 @@ internal fn State.move_on(edit self, edit offered: Drafts) -> Example? {
   claim offered.are_from(@pool) and offered.only_drops((old offered).line(), old offered.dropped)
   claim if @being_narrowed is none and offered.line().first() is some(draft) { result == draft }
   claim every each in offered.dropped[(old offered.dropped).size..] {
-    not is_usable(each.draft, old @evidence, @options().gap_limit)
+    not is_usable(each.draft, old @evidence, @planner.options.gap_limit)
   }
 
-  gap_limit = @options().gap_limit
+  gap_limit = @planner.options.gap_limit
   if not @are_all_set_aside and next_to_narrow(@evidence, gap_limit) is some(at) {
     proof unexpected_may_be_asked(@evidence, @evidence.unnarrowed[at].example)
     return @take_up(at)
@@ -246,8 +244,8 @@ fn State.take_up(edit self, at: Size) -> Example {
   refused = @evidence.take_refusal(at)
   part = next_part(@evidence, refused) else panic("one that's narrowed is a cause")
   @being_narrowed = refused
-  proof closing_lasts(old @evidence, @evidence, @options().gap_limit)
-  proof stages_last(@pool, old @evidence, @evidence, [], @options().refusals_to_confirm)
+  proof closing_lasts(old @evidence, @evidence, @planner.options.gap_limit)
+  proof stages_last(@pool, old @evidence, @evidence, [], @planner.options.refusals_to_confirm)
   part
 }
 
