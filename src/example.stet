@@ -1,5 +1,4 @@
 // Variables, and the examples that give values to some or all of them.
-part proofs/example
 
 // Something that an example gives a value to, such as the hour of a talk. `Pool.add_variable` makes
 // one, and `position` counts the variables that were added before it.

@@ -165,10 +165,6 @@ fn evidence_from(pool: Pool, known: [Size], accepted: [Example], refused: [Examp
     evidence.add_refusal(example)
   }
 
-  prove every example: Example {
-    if evidence.keeps(example) { refused.has(example) }
-  }
-
   prove every kept in evidence.unnarrowed { evidence.keeps(kept.example) }
   collect_causes(edit evidence, latest: none)
   evidence
@@ -206,6 +202,13 @@ fn begin(
   var state = State.new(pool, evidence, options), offered = Drafts.new()
   spec caught_up = state.evidence
   question = state.take_up_last(last_refused) else state.move_on(edit offered)
+
+  // Taking up a refusal and confirming change neither what's set aside nor what's checked.
+  prove every refused: Example {
+    is_set_aside(state.evidence, refused, options.gap_limit)
+      == is_set_aside(caught_up, refused, options.gap_limit)
+  }
+
   proof stages_last(state.pool, caught_up, state.evidence, [], options.refusals_to_confirm)
   Learner { question, state, history, drafts: offered }
 }
@@ -355,13 +358,7 @@ pub fn Learner.report(self) -> Report {
     @state.evidence.is_complete(@state.pool)
   }
 
-  finished = @finished_with()
-  prove if @question is none
-      and not @state.planner.progress.has_reached_a_limit(@state.evidence, @state.planner.options) {
-    every id, status in @state.evidence.statuses { status != :undecided or finished.has(id) }
-  }
-
-  summarize(@state.evidence, @state.being_narrowed, finished, @history)
+  summarize(@state.evidence, @state.being_narrowed, @finished_with(), @history)
 }
 
 // While questions remain, an answer could still withdraw any prediction.

@@ -3,7 +3,7 @@ part planner/breaking, planner/confirming, planner/rivals, proofs/planner
 
 import random { Rng }
 import ./evidence { Evidence, avoids, is_singled_out }
-import ./example { Example, agreeing_is_containing }
+import ./example { Example }
 import ./gaps {
   are_of_causes, closed_sets_have_gaps, closed_within, has_spread_gaps, is_stopped,
   only_sets_within_matter, spares_closed,

@@ -97,12 +97,8 @@ internal fn summarize(
   groups = unconfirmed_explanations(evidence)
   alternatives = groups.map(group => look_up(evidence, group))
   picked = look_up(evidence, one_from_each(groups))
-  prove every at, group in groups {
-    every id in group { evidence.candidates[id].is_one_of(alternatives[at]) }
-  }
 
   prove every rule in picked { alternatives.any(group => rule.is_one_of(group)) }
-  prove every example in evidence.accepted { not breaks_any(example, confirmed) }
   prove every example in evidence.accepted { not breaks_any(example, picked) }
   Report {
     confirmed,

@@ -309,13 +309,10 @@ internal fn find_breaking(
       continue
     }
 
+    // This level's tests are the only ones that the new value could have failed.
     proof level_tests_enough(evidence, level.causes, level.position, scope, example, novelty)
     proof stays_worth_asking(evidence, passed, example, level.position, novelty)
     proof level_spares_enough(evidence, level.closed, level.position, closed, example)
-    prove every position: Size {
-      if example.shows(position) { position <= level.position }
-    }
-
     proof still_spares(evidence, passed, example, level.position, closed)
     proof worth_asking_may_be_asked(evidence, example, novelty)
     spec passed = example

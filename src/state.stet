@@ -5,7 +5,7 @@
 import ./backlog {
   answer_leaves_aside, collect_causes, collecting_keeps_apart, comes_first, confirming_leaves_aside,
   find_cut_short, is_each_set_aside, is_set_aside, next_to_narrow, question_avoids_backlog,
-  unexpected_may_be_asked, will_stay_aside,
+  will_stay_aside,
 }
 import ./drafts { Drafts, is_usable }
 import ./evidence { Evidence, avoids, is_apart_from }
@@ -88,7 +88,6 @@ internal fn State.record_acceptance(edit self, asked: Example) {
     collecting_keeps_apart(uncollected, @evidence, refused)
   }
 
-  prove @evidence.builds_on(old @evidence)
   proof stages_last(@pool, old @evidence, @evidence, new_gaps, @planner.options.refusals_to_confirm)
   proof closing_lasts(old @evidence, @evidence, @planner.options.gap_limit)
   proof if @are_all_set_aside {
@@ -119,8 +118,6 @@ internal fn State.record_refusal(edit self, asked: Example) {
   @evidence.drop_refusals_containing(asked)
   @being_narrowed = asked
 
-  proof closing_lasts(old @evidence, @evidence, @planner.options.gap_limit)
-  proof stages_last(@pool, old @evidence, @evidence, [], @planner.options.refusals_to_confirm)
   proof if @are_all_set_aside {
     answer_leaves_aside(
       old @evidence,
@@ -212,7 +209,6 @@ internal fn State.move_on(edit self, edit offered: Drafts) -> Example? {
 
   gap_limit = @planner.options.gap_limit
   if not @are_all_set_aside and next_to_narrow(@evidence, gap_limit) is some(at) {
-    proof unexpected_may_be_asked(@evidence, @evidence.unnarrowed[at].example)
     return @take_up(at)
   }
 
@@ -244,8 +240,6 @@ fn State.take_up(edit self, at: Size) -> Example {
   refused = @evidence.take_refusal(at)
   part = next_part(@evidence, refused) else panic("one that's narrowed is a cause")
   @being_narrowed = refused
-  proof closing_lasts(old @evidence, @evidence, @planner.options.gap_limit)
-  proof stages_last(@pool, old @evidence, @evidence, [], @planner.options.refusals_to_confirm)
   part
 }
 

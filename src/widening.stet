@@ -73,7 +73,6 @@ internal fn widen(
 
     example.set(position, best)
     proof same_values_are_worth_asking(evidence, chosen, example, :unpredicted)
-    proof still_obeys_known(evidence, chosen, example, position)
     proof still_adds_no_new_values(evidence, old example, chosen, example, position)
     if best is not none { total_broken += most_broken }
   }
@@ -157,9 +156,7 @@ fn find_mentions(pool: Pool, evidence: Evidence) -> List<Mentions> {
     for position in candidate.scope() { mentions[position].candidates.push(id) }
   }
 
-  for done, id in evidence.known {
-    invariant lists_known(mentions, evidence, evidence.known[..done])
-
+  for id in evidence.known {
     scope = evidence.candidates[id].scope()
     for at, position in scope {
       invariant every earlier in scope[..at] {

@@ -35,6 +35,8 @@ fn Planner.check_or_confirm(
   if suspicion.is_only_explanation and @progress.is_done_with(id) {
     // allow(slow-guard): It runs once for each confirmed candidate, and costs less than a question.
     evidence.confirm(id)
+
+    // Confirming makes no new gap, so every other candidate keeps its stage.
     proof stages_last(pool, old evidence, evidence, [], @options.refusals_to_confirm)
   }
 

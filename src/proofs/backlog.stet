@@ -2,11 +2,6 @@
 // gap.
 part of backlog
 
-proof fn predicted_is_not_worth_asking(evidence: Evidence, example: Example) {
-  claim evidence.predicts_refusal(example)
-    == not (evidence.obeys_known(example) and is_worth_asking(evidence, example, :unpredicted))
-}
-
 // Whatever contains a refusal that's set aside would be set aside too.
 internal proof fn question_avoids_backlog(evidence: Evidence, question: Example, gap_limit: Int) {
   require is_each_set_aside(evidence, gap_limit) and spares_closed(evidence, question, gap_limit)
@@ -14,7 +9,6 @@ internal proof fn question_avoids_backlog(evidence: Evidence, question: Example,
 
   claim avoids(question, evidence.unnarrowed)
 
-  predicted_is_not_worth_asking(evidence, question)
   prove every refusal in evidence.unnarrowed {
     if question.contains(refusal.example) { not is_set_aside(evidence, refusal.example, gap_limit) }
   } by {
@@ -97,12 +91,6 @@ proof fn stays_shut_out(
   claim is_shut_out(now, refused, open, gap_limit)
 
   gap_counts_grow(was, now)
-}
-
-internal proof fn unexpected_may_be_asked(evidence: Evidence, refused: Example) {
-  require not evidence.predicts_refusal(refused) and refused.shows_something()
-
-  claim evidence.may_ask(refused)
 }
 
 internal proof fn collecting_keeps_apart(was: Evidence, now: Evidence, refused: Example) {

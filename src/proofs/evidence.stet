@@ -13,7 +13,6 @@ internal proof fn explanation_spans_cause(evidence: Evidence, at: Size, id: Size
 
   cause = evidence.causes[at]
   candidate = evidence.candidates[id]
-  prove cause.refusal.example.shows_just(cause.refusal.positions)
   prove every earlier in evidence.accepted {
     any position: Size {
       candidate.mentions(position) and earlier.at(position) != cause.refusal.example.at(position)

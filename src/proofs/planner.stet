@@ -44,7 +44,6 @@ proof fn ruled_out_way_cannot_count(evidence: Evidence, id: Size, width: Size, e
       evidence.is_off_limits(example, id) or evidence.predicts_smaller_refusal(example, width)
     }
   } by {
-    agreeing_is_containing(cause.refusal.example, cause.refusal.positions)
     prove cause.is_gap() or cause.explanations.has(cause.explanations[0])
   }
 }

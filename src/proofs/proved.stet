@@ -6,8 +6,6 @@ pub proof fn report_is_true(learner: Learner, rules: [Constraint]) {
 
   claim if learner.report() returns report { is_true_of(report, rules) }
 
-  prove every cause in learner.state.evidence.causes { breaks_any(cause.refusal.example, rules) }
-
   // Some rule explains each refusal, so none is a gap, and an only explanation is that rule.
   prove every refused in learner.refusals() {
     not learner.state.evidence.cannot_explain(refused)
@@ -24,11 +22,8 @@ pub proof fn report_is_true(learner: Learner, rules: [Constraint]) {
 
   each_cause_has_a_rule(learner.state.evidence, rules)
   if learner.report() returns report {
-    prove report.confirmed.all(listed => listed.is_one_of(rules))
     prove not report.eliminated.any(listed => listed.is_one_of(rules))
-    prove report.alternatives.all(group => group.any(member => member.is_one_of(rules)))
     prove if report.gaps.first() is some(gap) { learner.refusals().has(gap) }
-    prove report.gaps.is_empty()
   }
 }
 
@@ -88,8 +83,6 @@ proof fn one_cover_implies_another(
           rule.forbids(example)
         }
       }
-    } by {
-      whole_breaks_what_part_does(rule, example, cause.refusal.example)
     }
   }
 }

@@ -287,10 +287,6 @@ proof fn level_tests_given(
       only_its_variables_matter(evidence.candidates[id], was, now)
     }
   }
-
-  prove every refusal in evidence.unnarrowed {
-    refusal.is_part_of(now) == now.contains(refusal.example)
-  }
 }
 
 spec fn are_levels_for(

@@ -39,12 +39,6 @@ proof fn still_obeys_known(evidence: Evidence, was: Example, now: Example, chang
   }
 
   claim evidence.obeys_known(now)
-
-  prove every id in evidence.known {
-    if evidence.candidates[id].forbids(now) { evidence.candidates[id].forbids(was) }
-  } by {
-    only_its_variables_matter(evidence.candidates[id], was, now)
-  }
 }
 
 spec fn lists_known(mentions: [Mentions], evidence: Evidence, ids: [Size]) -> Bool {
