@@ -103,42 +103,42 @@ pub fn learn<E>(
     }
   }
 
-  var session = Learner.new(candidates, options)
-  while session.question is some(question) {
-    invariant session.was_made_from(candidates, options)
-    invariant every accepted in session.acceptances() { was_answered(accepted, :accept) }
-    invariant every refused in session.refusals() { was_answered(refused, :refuse) }
+  var learner = Learner.new(candidates, options)
+  while learner.question is some(question) {
+    invariant learner.was_made_from(candidates, options)
+    invariant every accepted in learner.acceptances() { was_answered(accepted, :accept) }
+    invariant every refused in learner.refusals() { was_answered(refused, :refuse) }
     invariant every consult(asked, _) returned answer {
       if answer == :accept {
-        session.acceptances().has(asked)
+        learner.acceptances().has(asked)
       } else {
-        session.refusals().any(part => asked.contains(part))
+        learner.refusals().any(part => asked.contains(part))
       }
     }
 
-    session.answer(consult(question, ask))
+    learner.answer(consult(question, ask))
   }
 
-  found = session.report()
+  found = learner.report()
   prove every asked: Example {
-    if session.refusals().any(part => asked.contains(part))
+    if learner.refusals().any(part => asked.contains(part))
         and is_unexplained(asked, candidates, found) {
       found.gaps.any(gap => asked.contains(gap))
     }
   } by {
-    unexplained_refusal_has_a_gap(session, asked)
+    unexplained_refusal_has_a_gap(learner, asked)
   }
 
-  proof only_a_limit_leaves_undecided(session, candidates, options)
+  proof only_a_limit_leaves_undecided(learner, candidates, options)
   prove every rules: List<Constraint> {
     if rules.all(rule => rule.is_one_of(candidates.candidates)) and answers_follow(rules) {
       is_true_of(found, rules)
         and if found.undecided.is_empty() { judge_alike(found.model, rules, candidates) }
     }
   } by {
-    prove explain_answers(rules, session)
-    report_is_true(session, rules)
-    final_model_is_exact(session, rules)
+    prove explain_answers(rules, learner)
+    report_is_true(learner, rules)
+    final_model_is_exact(learner, rules)
   }
 
   found
@@ -211,41 +211,41 @@ pub fn learn_from<E>(
     }
   }
 
-  var session = Learner.new_from(candidates, given, options)
-  spec larger = session.whole_pool()
-  while session.question is some(question) {
-    invariant session.was_made_from(larger, options) and session.knows_just(given)
-    invariant given.answers.is_prefix_of(session.answers())
+  var learner = Learner.new_from(candidates, given, options)
+  spec larger = learner.whole_pool()
+  while learner.question is some(question) {
+    invariant learner.was_made_from(larger, options) and learner.knows_just(given)
+    invariant given.answers.is_prefix_of(learner.answers())
     invariant every accepted: Example {
-      session.acceptances().has(accepted) == was_ever_answered(given, candidates, accepted, :accept)
+      learner.acceptances().has(accepted) == was_ever_answered(given, candidates, accepted, :accept)
     }
 
     invariant every refused: Example {
-      if session.keeps(refused) { was_ever_answered(given, candidates, refused, :refuse) }
+      if learner.keeps(refused) { was_ever_answered(given, candidates, refused, :refuse) }
     }
 
     invariant every refused: Example {
-      if was_ever_answered(given, candidates, refused, :refuse) { session.keeps_part_of(refused) }
+      if was_ever_answered(given, candidates, refused, :refuse) { learner.keeps_part_of(refused) }
     }
 
-    proof question_is_new(session, given)
-    spec before = session
+    proof question_is_new(learner, given)
+    spec before = learner
     spec latest = question
     answer = consult(question, ask)
-    session.answer(answer)
-    proof refusals_last(before, session, latest, answer)
+    learner.answer(answer)
+    proof refusals_last(before, learner, latest, answer)
   }
 
-  found = session.report()
-  proof acceptances_eliminate(session, candidates, given.rules)
-  proof known_rules_are_reported(session, given, candidates)
-  proof only_a_limit_leaves_undecided(session, larger, options)
+  found = learner.report()
+  proof acceptances_eliminate(learner, candidates, given.rules)
+  proof known_rules_are_reported(learner, given, candidates)
+  proof only_a_limit_leaves_undecided(learner, larger, options)
   prove every refused: Example {
-    if session.keeps_part_of(refused) and is_unexplained(refused, larger, found) {
+    if learner.keeps_part_of(refused) and is_unexplained(refused, larger, found) {
       found.gaps.any(gap => refused.contains(gap))
     }
   } by {
-    unexplained_refusal_has_a_gap(session, refused)
+    unexplained_refusal_has_a_gap(learner, refused)
   }
 
   prove every rules: List<Constraint> {
@@ -254,9 +254,9 @@ pub fn learn_from<E>(
         and if found.undecided.is_empty() { judge_alike(found.model, rules, candidates) }
     }
   } by {
-    prove explain_answers(rules, session)
-    report_is_true(session, rules)
-    final_model_is_exact(session, rules)
+    prove explain_answers(rules, learner)
+    report_is_true(learner, rules)
+    final_model_is_exact(learner, rules)
   }
 
   found

@@ -39,8 +39,8 @@ test "rules that no full schedule can meet are still learned" {
 
 test "a candidate that can't be broken is indistinguishable, and needs no question" {
   day = talks("a b", 1, 2, [:within(5)])
-  session = Learner.new(day)
-  expect session.question is none and session.report().indistinguishable == day.candidates
+  learner = Learner.new(day)
+  expect learner.question is none and learner.report().indistinguishable == day.candidates
 }
 
 test "an empty pool has nothing to ask" { expect Learner.new(Pool.new()).question is none }
@@ -163,16 +163,16 @@ test "with no limit on double checks, a guess about one talk doesn't confirm a r
   expect found.eliminated.has(:pair(a, :different, b))
 }
 
-test "a session that stops early reports what's still undecided" {
+test "an interview that stops early reports what's still undecided" {
   day = talks("a b", 1, 2, [:different])
-  var session = Learner.new(day)
-  session.answer(:refuse)
-  expect session.report().undecided == day.candidates and session.report().gaps.is_empty()
+  var learner = Learner.new(day)
+  learner.answer(:refuse)
+  expect learner.report().undecided == day.candidates and learner.report().gaps.is_empty()
 
   // The next question shows one variable, and no candidate explains refusing it.
-  part = session.question else panic("the refusal is narrowed")
-  session.answer(:refuse)
-  expect session.report().gaps == [part]
+  part = learner.question else panic("the refusal is narrowed")
+  learner.answer(:refuse)
+  expect learner.report().gaps == [part]
 }
 
 test "the same answers lead to the same question and the same report" (answers: List<Answer>) {

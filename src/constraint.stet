@@ -40,7 +40,7 @@ pub fn Constraint.is_broken_by(self, example: Example) -> Bool {
 }
 
 // The same, for an example from the constraint's own pool. Comparing the variables' names would
-// double the time that a session takes.
+// double the time that an interview takes.
 internal fn Constraint.is_broken_by_own(self, example: Example) -> Bool {
   claim result == @forbids(example)
 

@@ -17,7 +17,7 @@ pub type DraftError =
   | broken_rule(Constraint)   // It breaks this known rule, or this other confirmed constraint.
   | already_refused(Example)  // It contains this refused example.
   | already_accepted
-  | enough_gaps(List<Variable>)  // It gives new values to these, which have had their share.
+  | enough_gaps(List<Variable>)  // It gives new values to these closed variables.
 
 DraftError is Shown {
   fn text(self) -> Text {

@@ -49,7 +49,7 @@ test "a draft can't contain a refused example, however far that has been narrowe
   expect objection(pool, [2, 1], evidence, being_narrowed) is none
 }
 
-test "a draft can't give new values to variables that have had their share of gaps" {
+test "a draft can't give new values to closed variables" {
   pool = pool_of(3, [1, 2, 3])
   var evidence = Evidence.new([])
   evidence.accept(example_of(pool, [1, 1]))

@@ -26,7 +26,7 @@ pub type Learner {
   // It's about the pool's own variables, so `is_broken_by` and `forbids` agree on each candidate.
   claim if @question is some(question) { question.variables == @state.pool.variables }
 
-  // It isn't empty, and it doesn't contain the cause of an earlier refusal.
+  // It isn't empty, and it doesn't contain a cause.
   claim if @question is some(question) {
     question.shows_something() and is_unrefused(question, @state.evidence.causes)
   }
@@ -42,7 +42,7 @@ pub type Learner {
     will_stay_aside(@state.evidence, question, @state.planner.options.gap_limit)
   }
 
-  // Variables that have had their share of gaps get no new values, except to finish narrowing.
+  // Closed variables get no new values, except to finish narrowing.
   claim if @question is some(question) and @state.being_narrowed is none {
     spares_closed(@state.evidence, question, @state.planner.options.gap_limit)
   }
@@ -71,7 +71,7 @@ pub fn Learner.new(take pool: Pool, options: Options = Options {}) -> Learner {
   begin(pool, Evidence.new(pool.candidates), [], options, last_refused: none)
 }
 
-// Begins a session with what's already known.
+// Begins an interview with what's already known.
 pub fn Learner.new_from(take pool: Pool, given: Knowledge, options: Options = Options {}) -> Learner
     fails KnowledgeError {
   claim if succeeds { result.state.pool.only_adds(old pool, given.rules) }

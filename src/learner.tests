@@ -8,20 +8,20 @@ test "a finished candidate is only searched again if a cause on its own variable
 ) {
   set_time_limit(120s)
   world = each(gappy_world(seed, 1 + missing), wide_world(seed, 1 + missing))
-  var session = Learner.new(world.pool)
-  while session.question is some(question) {
+  var learner = Learner.new(world.pool)
+  while learner.question is some(question) {
     (finished, causes) =
-      (session.state.planner.progress.checked(), copy session.state.evidence.causes)
-    session.answer(world.judge(question))
+      (learner.state.planner.progress.checked(), copy learner.state.evidence.causes)
+    learner.answer(world.judge(question))
 
     var new_gaps = List<List<Size>>()
     for at, cause in causes {
-      if not cause.is_gap() and session.state.evidence.causes[at].is_gap() {
+      if not cause.is_gap() and learner.state.evidence.causes[at].is_gap() {
         new_gaps.push(cause.refusal.positions)
       }
     }
 
-    for id in finished.difference(session.state.planner.progress.checked()) {
+    for id in finished.difference(learner.state.planner.progress.checked()) {
       own = world.pool.candidates[id].variables().map(variable => variable.position)
       expect new_gaps.any(positions => positions.all(position => own.has(position)))
     }

@@ -21,7 +21,7 @@ internal type Stage =
 // Whether a limit keeps a candidate from its next stage.
 internal type Hold =
   | free
-  | held_back  // It's put aside, and tried again when there's nothing else to ask.
+  | held_back  // It's tried again when there's nothing else to ask.
   | gave_up    // Its search would only give up again, unless the evidence takes a new turn.
 
 // Both lists are indexed by a candidate's id.

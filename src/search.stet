@@ -256,7 +256,7 @@ internal fn find_breaking(
     invariant respects_given(evidence, passed, novelty)
     invariant if 0 <= depth < scope.size { example.differs_only_at(passed, scope[depth]) }
 
-    // Nothing that could be returned has been passed over.
+    // Nothing that could be returned has been skipped.
     invariant every sought: Example {
       if closed.is_empty() and is_sought(pool, evidence, id, novelty, sought) {
         is_ahead(sought, levels, depth)

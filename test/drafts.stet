@@ -4,9 +4,9 @@ import random
 
 const draft_count = 2000
 
-fn finish(edit session: Learner, rules: [Constraint]) {
-  while session.question is some(question) {
-    session.answer(if rules.any(rule => rule.is_broken_by(question)) { :refuse } else { :accept })
+fn finish(edit learner: Learner, rules: [Constraint]) {
+  while learner.question is some(question) {
+    learner.answer(if rules.any(rule => rule.is_broken_by(question)) { :refuse } else { :accept })
   }
 }
 
@@ -19,7 +19,7 @@ fn main() {
 
   // In every tenth draft, two talks share a slot. The same clash is only asked about once.
   start = Clock.monotonic()
-  var session = Learner.new(pool), expected = List<List<(Text, Int)>>()
+  var learner = Learner.new(pool), expected = List<List<(Text, Int)>>()
   var clashes = Set<(List<Int>, Int)>()
   for n in 0..draft_count {
     var chosen = rng.sample(slots, talks.size)
@@ -31,17 +31,17 @@ fn main() {
     }
 
     draft = talks.map(talk => (talk.name, chosen[talk.position]))
-    session.offer(draft)
+    learner.offer(draft)
     if is_new { expected.push(draft) }
   }
 
-  finish(edit session, one_room)
-  (report, elapsed) = (session.report(), Clock.monotonic() - start)
+  finish(edit learner, one_room)
+  (report, elapsed) = (learner.report(), Clock.monotonic() - start)
   Console.print("{draft_count} drafts: {report.history.size} questions, {elapsed}")
 
   drafts = Set.of(expected)
   if report.history.map(each => each.values).filter(values => drafts.has(values)) != expected
-      or session.dropped_drafts().size != draft_count - expected.size {
+      or learner.dropped_drafts().size != draft_count - expected.size {
     panic("it didn't ask about each draft in order")
   }
 

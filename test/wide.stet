@@ -1,5 +1,5 @@
-// Checks that a session takes at most two seconds for each candidate, however many combinations of
-// values it has and however many rivals.
+// Checks that an interview takes at most two seconds for each candidate, however many combinations
+// of values it has and however many rivals.
 import acquire { Constraint, Custom, Pool }
 
 // The rule limits the total of the variables to `budget`, and each rival allows a little more.

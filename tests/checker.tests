@@ -7,7 +7,7 @@ import ./transcript {
 }
 import ./world { Values, World, answered, breaks, contains, values_of }
 
-// Runs a session, and checks what has to hold after each answer and at the end, whatever the
+// Runs an interview, and checks what has to hold after each answer and at the end, whatever the
 // answers are. Before each answer, and at the end, the next batch of `offers` is made. The expert
 // leaves after `patience` answers.
 pub fn run(
@@ -18,8 +18,8 @@ pub fn run(
   offers: [List<Values>] = [],
   patience: Int = Int.max_value(),
 ) -> Report {
-  var session = Learner.new_from(world.pool, given, options), heard = transcript_of(world, given)
-  var report = session.report(), closed = List<List<Size>>()
+  var learner = Learner.new_from(world.pool, given, options), heard = transcript_of(world, given)
+  var report = learner.report(), closed = List<List<Size>>()
   check_progress(world, heard, report)
   for rule in report.confirmed.filter(rule => not given.rules.has(rule)) {
     check_confirmation(world, heard, report, rule, options.refusals_to_confirm)
@@ -27,13 +27,13 @@ pub fn run(
 
   // The refusal that should be being narrowed.
   var open = cut_short(world, heard, report), batches = Deque.of(offers)
-  while session.question is not none or not batches.is_empty() {
+  while learner.question is not none or not batches.is_empty() {
     if heard.history.size - given.answers.size == patience { return report }
     if batches.pop_front() is some(batch) {
-      for draft in batch { check_offer(world, edit heard, edit session, options, draft) }
+      for draft in batch { check_offer(world, edit heard, edit learner, options, draft) }
     }
 
-    question = session.question else continue
+    question = learner.question else continue
     values = values_of(world, question)
     expect values.any(value => value is not none)
     expect every at, value in values { value is not some(shown) or world.domains[at].has(shown) }
@@ -43,7 +43,7 @@ pub fn run(
     expect not heard.accepted.any(earlier => contains(earlier, values))
     expect not heard.refused.any(earlier => contains(values, earlier))
 
-    // Variables that have had their share of gaps get no new values, except to finish narrowing.
+    // Closed variables get no new values, except to finish narrowing.
     if open is not some(refused) or is_narrowed(heard, refused) {
       closed = closed_sets(world, heard, report, options.gap_limit)
       open = heard.refused_earlier.first_where(
@@ -67,17 +67,17 @@ pub fn run(
     if is_refused { open = values }
     heard.history.push(answered(world, values, is_refused))
     if is_refused { heard.refused.push(values) } else { heard.accepted.push(values) }
-    dropped_count = session.dropped_drafts().size
-    session.answer(if is_refused { :refuse } else { :accept })
+    dropped_count = learner.dropped_drafts().size
+    learner.answer(if is_refused { :refuse } else { :accept })
 
-    previous = replace(edit report, session.report())
+    previous = replace(edit report, learner.report())
     expect previous.confirmed.all(rule => report.confirmed.has(rule))
     check_progress(world, heard, report)
     for rule in report.confirmed.filter(rule => not previous.confirmed.has(rule)) {
       check_confirmation(world, heard, report, rule, options.refusals_to_confirm)
     }
 
-    for dropped in session.dropped_drafts()[dropped_count..] {
+    for dropped in learner.dropped_drafts()[dropped_count..] {
       draft = heard.drafts.remove(0)
       expect values_of(world, dropped.draft) == draft
       expect is_true_reason(world, heard, report, options, draft, dropped.why)
@@ -92,19 +92,19 @@ pub fn run(
 fn check_offer(
   world: World,
   edit heard: Transcript,
-  edit session: Learner,
+  edit learner: Learner,
   options: Options,
   draft: Values,
 ) {
-  (question, report) = (session.question, session.report())
-  session.offer(answered(world, draft, is_refused: false).values) catch why {
+  (question, report) = (learner.question, learner.report())
+  learner.offer(answered(world, draft, is_refused: false).values) catch why {
     expect is_true_reason(world, heard, report, options, draft, why)
-    expect session.question == question and session.report() == report
+    expect learner.question == question and learner.report() == report
     return
   }
 
-  expect session.question is not none
-  check_progress(world, heard, session.report())
+  expect learner.question is not none
+  check_progress(world, heard, learner.report())
   heard.drafts.push(draft)
 }
 

@@ -1,4 +1,4 @@
-// Checks that a session's cost doesn't grow with the number of ways to break a rule.
+// Checks that an interview's cost doesn't grow with the number of ways to break a rule.
 import acquire { Constraint, Custom, Knowledge, Learner, Limit, Options, Pool, Relation }
 import random { Rng }
 import ./days { Interview, are_all_different, interview, judge, totals_at_most }
@@ -148,18 +148,18 @@ test "candidates that each imply the next take a few refusals, whatever their ki
   for n in in_order(64, order, seed) { pool.add(member(family, pool, n)) }
   (rule, is_resumed) = (member(family, pool, rng.below(64)), rng.chance(0.2))
 
-  var session = Learner.new(pool, Options { refusals_to_confirm: 1 }), refusal_count = 0
-  while session.question is some(question) {
+  var learner = Learner.new(pool, Options { refusals_to_confirm: 1 }), refusal_count = 0
+  while learner.question is some(question) {
     if rule.is_broken_by(question) { refusal_count += 1 }
-    session.answer(judge([rule], question))
+    learner.answer(judge([rule], question))
     if is_resumed {
-      given = Knowledge { answers: session.report().history }
-      session = Learner.new_from(pool, given, Options { refusals_to_confirm: 1 })
+      given = Knowledge { answers: learner.report().history }
+      learner = Learner.new_from(pool, given, Options { refusals_to_confirm: 1 })
     }
   }
 
   // Halving would take six. Narrowing each may take two more questions, which are accepted.
-  report = session.report()
+  report = learner.report()
   expect refusal_count <= 18 and report.history.size <= 54
   expect report.undecided.is_empty() and report.confirmed.all(listed => listed == rule)
 }

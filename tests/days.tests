@@ -82,7 +82,7 @@ pub fn totals_at_most(values: [Int], most: Int) -> Bool { values.sum() <= most }
 
 pub fn are_all_different(values: [Int]) -> Bool { Set.of(values).size == values.size }
 
-pub fn asking(session: Learner) -> Text? { session.question.map(question => "{question}") }
+pub fn asking(learner: Learner) -> Text? { learner.question.map(question => "{question}") }
 
 pub fn texts<T: Shown>(items: [T]) -> List<Text> { items.map(item => "{item}") }
 

@@ -7,27 +7,27 @@ import ./days {
 
 const days_draft = "1=9, 2=10, 3=11, 4=14, 5=15, 6=13, 7=12, 8=16"
 
-fn finish(take session: Learner, ask: fn(Example) -> Answer) -> Report {
-  while session.question is some(question) { session.answer(ask(question)) }
-  session.report()
+fn finish(take learner: Learner, ask: fn(Example) -> Answer) -> Report {
+  while learner.question is some(question) { learner.answer(ask(question)) }
+  learner.report()
 }
 
-fn why_not(edit session: Learner, draft: Str) -> Text? {
-  session.offer(parse(draft)) catch why { return "{why}" }
+fn why_not(edit learner: Learner, draft: Str) -> Text? {
+  learner.offer(parse(draft)) catch why { return "{why}" }
   none
 }
 
 test "a draft reopens an interview that had ended, and shows up a missing rule" {
   day = the_day()
-  var session = Learner.new(day)
-  while session.question is some(question) { session.answer(fussy_expert(day, question)) }
-  expect session.report().gaps.is_empty()
+  var learner = Learner.new(day)
+  while learner.question is some(question) { learner.answer(fussy_expert(day, question)) }
+  expect learner.report().gaps.is_empty()
 
-  session.offer(parse(days_draft))
-  expect asking(session) == days_draft and session.report().indistinguishable.is_empty()
-  asked_before = session.report().history.size
+  learner.offer(parse(days_draft))
+  expect asking(learner) == days_draft and learner.report().indistinguishable.is_empty()
+  asked_before = learner.report().history.size
 
-  report = finish(session, question => fussy_expert(day, question))
+  report = finish(learner, question => fussy_expert(day, question))
   expect report.history[asked_before] == refused(days_draft)
   expect report.confirmed == four_rules(day) and texts(report.gaps) == ["3=11, 6=13"]
   expect report.undecided.is_empty()
@@ -41,15 +41,15 @@ fn fussy_expert(day: Pool, question: Example) -> Answer {
 
 test "an accepted draft eliminates what it breaks" {
   day = the_day()
-  var session = Learner.new(day)
-  session.offer(parse(days_draft))
-  expect asking(session) == days_draft
+  var learner = Learner.new(day)
+  learner.offer(parse(days_draft))
+  expect asking(learner) == days_draft
 
-  session.answer(:accept)
-  expect session.report().history == [accepted(days_draft)]
-  expect session.report().eliminated.size == 49
+  learner.answer(:accept)
+  expect learner.report().history == [accepted(days_draft)]
+  expect learner.report().eliminated.size == 49
 
-  report = finish(session, question => judge(four_rules(day), question))
+  report = finish(learner, question => judge(four_rules(day), question))
   expect report.confirmed == four_rules(day)
   expect report.eliminated.size == 104 and report.indistinguishable.size == 4
 }
@@ -61,38 +61,38 @@ test "drafts come in the order offered, with just the values given" {
   day.add(:single(lunch, :at_least(12)))
   rules: List<Constraint> = [:pair(day.variables[0], :before, day.variables[1])]
 
-  var session = Learner.new(day)
-  session.offer(parse("panel=12, keynote=9"))
-  session.offer(parse("lunch=11"))
+  var learner = Learner.new(day)
+  learner.offer(parse("panel=12, keynote=9"))
+  learner.offer(parse("lunch=11"))
   for draft in ["keynote=9, panel=12", "lunch=11"] {
-    expect asking(session) == draft
-    session.answer(:accept)
+    expect asking(learner) == draft
+    learner.answer(:accept)
   }
 
-  expect texts(session.report().eliminated)
+  expect texts(learner.report().eliminated)
     == ["panel before keynote", "keynote adjacent to panel", "lunch at least 12"]
-  report = finish(session, question => judge(rules, question))
+  report = finish(learner, question => judge(rules, question))
   expect report.confirmed == rules and report.eliminated.size == 11
 }
 
 test "a draft waits for narrowing, even of an earlier refusal, and comes straight after" {
   day = talks("a b c", 9, 12, [])
   (first, second) = (refused("a=9, b=10, c=11"), accepted("a=12, b=12, c=12"))
-  var session = Learner.new(day)
-  expect session.question is none
+  var learner = Learner.new(day)
+  expect learner.question is none
   if each(true, false) {
-    session.offer(first.values)
-    session.answer(:refuse)
+    learner.offer(first.values)
+    learner.answer(:refuse)
   } else {
-    session = Learner.new_from(day, Knowledge { answers: [first] })
+    learner = Learner.new_from(day, Knowledge { answers: [first] })
   }
 
-  waiting = asking(session)
-  session.offer(second.values)
-  expect asking(session) == waiting
+  waiting = asking(learner)
+  learner.offer(second.values)
+  expect asking(learner) == waiting
 
   report =
-    finish(session, question => judge([:single(day.variables[1], :other_than(10))], question))
+    finish(learner, question => judge([:single(day.variables[1], :other_than(10))], question))
   parts = report.history[1..report.history.size - 1]
   expect report.history == [first] + parts + [second] and texts(report.gaps) == ["b=10"]
   expect parts.all(part => part.values.all(value => first.values.has(value)))
@@ -100,9 +100,9 @@ test "a draft waits for narrowing, even of an earlier refusal, and comes straigh
 
 test "a refused draft counts toward confirming a rule, and its history can be resumed" {
   (day, options) = (a_before_b(), Options { refusals_to_confirm: 1 })
-  var session = Learner.new(day, options)
-  session.offer(parse("a=5, b=2"))
-  report = finish(session, question => judge(day.candidates, question))
+  var learner = Learner.new(day, options)
+  learner.offer(parse("a=5, b=2"))
+  report = finish(learner, question => judge(day.candidates, question))
   expect report.history == [refused("a=5, b=2"), accepted("a=5"), accepted("b=2")]
   expect report.confirmed == day.candidates
 
@@ -119,42 +119,42 @@ test "a draft with faulty names or values is turned down, and changes nothing" {
     ("", "the draft shows no variable"),
   )
   day = a_before_b()
-  var session = Learner.new(day)
-  expect why_not(edit session, draft) == message
-  expect finish(session, question => judge(day.candidates, question))
+  var learner = Learner.new(day)
+  expect why_not(edit learner, draft) == message
+  expect finish(learner, question => judge(day.candidates, question))
     == acquire.learn(day, question => judge(day.candidates, question))
 }
 
 test "a draft that breaks a known or a learned rule is turned down, and the interview stays ended" {
   day = a_before_b()
-  var session = Learner.new_from(day, each(Knowledge { rules: day.candidates }, Knowledge {}))
-  while session.question is some(question) { session.answer(judge(day.candidates, question)) }
-  expect why_not(edit session, "a=5, b=2") == `the draft breaks the confirmed rule "a before b"`
-  expect session.question is none
+  var learner = Learner.new_from(day, each(Knowledge { rules: day.candidates }, Knowledge {}))
+  while learner.question is some(question) { learner.answer(judge(day.candidates, question)) }
+  expect why_not(edit learner, "a=5, b=2") == `the draft breaks the confirmed rule "a before b"`
+  expect learner.question is none
 }
 
 test "a draft that's the same as the question isn't displaced by the next" {
-  var session = Learner.new(the_day())
-  question = asking(session) else panic("there are candidates")
-  session.offer(parse(question))
-  session.offer(parse(days_draft))
-  expect asking(session) == question
+  var learner = Learner.new(the_day())
+  question = asking(learner) else panic("there are candidates")
+  learner.offer(parse(question))
+  learner.offer(parse(days_draft))
+  expect asking(learner) == question
 }
 
 test "a waiting draft that the answers overtake is dropped with its reason, and the next is asked" {
   day = talks("a b", 9, 12, [])
-  var session = Learner.new(day, Options { gap_limit: 1 })
+  var learner = Learner.new(day, Options { gap_limit: 1 })
   for draft in ["a=9, b=10", "a=9", "a=11, b=10", "b=11", "a=12", "a=12"] {
-    session.offer(parse(draft))
+    learner.offer(parse(draft))
   }
 
-  while session.question is some(question) {
-    session.answer(judge([:single(day.variables[1], :other_than(10))], question))
+  while learner.question is some(question) {
+    learner.answer(judge([:single(day.variables[1], :other_than(10))], question))
   }
 
-  expect session.report().history
+  expect learner.report().history
     == [refused("a=9, b=10"), accepted("a=9"), refused("b=10"), accepted("a=12")]
-  expect session.dropped_drafts().map(dropped => "{dropped.draft}: {dropped.why}") == [
+  expect learner.dropped_drafts().map(dropped => "{dropped.draft}: {dropped.why}") == [
     "a=9: the expert has already accepted an example that contains the draft",
     "a=11, b=10: the draft has b=10, which the expert has already refused",
     "b=11: the draft has new values for b, where the gaps have already reached gap_limit",
@@ -164,11 +164,11 @@ test "a waiting draft that the answers overtake is dropped with its reason, and 
 
 test "a waiting draft can eliminate a candidate that was about to be confirmed" {
   day = a_before_b()
-  var session = Learner.new(day, Options { refusals_to_confirm: 1 })
-  session.offer(parse("a=3, b=2"))
-  session.offer(parse("a=7, b=0"))
+  var learner = Learner.new(day, Options { refusals_to_confirm: 1 })
+  learner.offer(parse("a=3, b=2"))
+  learner.offer(parse("a=7, b=0"))
   rule = Constraint.pair(day.variables[0], :apart(3), day.variables[1])
-  report = finish(session, question => judge([rule], question))
+  report = finish(learner, question => judge([rule], question))
   expect report.eliminated == day.candidates and texts(report.gaps) == ["a=3, b=2"]
 }
 
@@ -176,25 +176,25 @@ test "an earlier refusal whose group a draft eliminates is narrowed before the n
   var day = a_before_b()
   c = day.add_variable("c", [0, 1])
   answers = ["a=1", "b=0"].map(accepted) + ["a=2, b=0, c=1", "a=1, b=0"].map(refused)
-  var session = Learner.new_from(day, Knowledge { answers })
-  session.offer(parse("a=7, b=0"))
-  session.offer(parse("c=0"))
-  expect asking(session) == "a=7, b=0"
+  var learner = Learner.new_from(day, Knowledge { answers })
+  learner.offer(parse("a=7, b=0"))
+  learner.offer(parse("c=0"))
+  expect asking(learner) == "a=7, b=0"
 
-  report = finish(session, question => judge([:single(c, :exactly(0))], question))
+  report = finish(learner, question => judge([:single(c, :exactly(0))], question))
   expect texts(report.gaps) == ["a=1, b=0", "c=1"] and report.history.last() == accepted("c=0")
 }
 
 test "a displaced first question doesn't make the next one aim for fewer candidates" {
-  var session = Learner.new(the_day())
-  expect session.question?.entries().size == 8
+  var learner = Learner.new(the_day())
+  expect learner.question?.entries().size == 8
 
-  session.offer(parse("8=16"))
-  session.answer(:refuse)
-  expect session.report().history == [refused("8=16")]
+  learner.offer(parse("8=16"))
+  learner.answer(:refuse)
+  expect learner.report().history == [refused("8=16")]
 
   // Only talk 8 is left out, since it has a gap and no accepted value.
-  expect session.question?.entries().size == 7
+  expect learner.question?.entries().size == 7
 }
 
 test "a draft with several faults is turned down for the first" {

@@ -46,7 +46,8 @@ pub fn true_knowledge(world: World, edit rng: Rng) -> Knowledge {
   Knowledge { rules: world.rules.filter(_ => rng.float() < rule_share), answers }
 }
 
-// Some of these come in bursts, some are repeats, and in a short session, some come after the end.
+// Some of these come in bursts, some are repeats, and in a short interview, some come after the
+// end.
 pub fn random_offers(world: World, edit rng: Rng) -> List<List<Values>> {
   (share, fullness) = (rng.float(), 0.5 + rng.float())
   List.filled_by(rng.between(1, 60), _ => {

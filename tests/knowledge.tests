@@ -8,14 +8,14 @@ import ./days {
 
 test "every report has the answers so far, as names and values" {
   day = the_day()
-  var session = Learner.new(day), heard = List<Answered>()
-  expect session.report().history.is_empty()
-  while session.question is some(question) {
+  var learner = Learner.new(day), heard = List<Answered>()
+  expect learner.report().history.is_empty()
+  while learner.question is some(question) {
     answer = judge(four_rules(day), question)
     values = day.variables.filter_map(talk => (talk.name, try question.get(talk)))
     heard.push(Answered { values, answer })
-    session.answer(answer)
-    expect session.report().history == heard
+    learner.answer(answer)
+    expect learner.report().history == heard
   }
 
   expect heard.size == 66
@@ -218,16 +218,16 @@ test "five hundred bad schedules don't flood the expert" (seed: Int) {
   expect report.confirmed == four_rules(day) and report.gaps.is_empty()
 }
 
-test "earlier refusals past a talk's share of gaps aren't narrowed, and aren't lost" {
+test "earlier refusals with new values for a closed talk aren't narrowed, and aren't lost" {
   day = talks("a b", 0, 1439, three_relations)
   [a, b] = day.variables else panic("there are two")
   var answers = List.filled_by(300, n => refused("a={720 + n}, b=1439"))
   are_explained = each(true, false)
   if not are_explained { answers.push(accepted("a=0, b=1439")) }
 
-  var session = Learner.new_from(day, Knowledge { answers })
+  var learner = Learner.new_from(day, Knowledge { answers })
   loop {
-    report = session.report()
+    report = learner.report()
     expect report.confirmed.is_empty() and report.history.size <= 300 + 60
 
     // These are the two candidates that each of the refusals breaks.
@@ -239,11 +239,11 @@ test "earlier refusals past a talk's share of gaps aren't narrowed, and aren't l
       }
     }
 
-    question = session.question else break
-    session.answer(judge([:single(a, :at_most(719)), :single(b, :at_least(720))], question))
+    question = learner.question else break
+    learner.answer(judge([:single(a, :at_most(719)), :single(b, :at_least(720))], question))
   }
 
-  expect session.report().gaps.count(gap => gap.entries().size == 2)
+  expect learner.report().gaps.count(gap => gap.entries().size == 2)
     == if are_explained { 0 } else { 295 }
 }
 
@@ -254,7 +254,7 @@ test "a double check doesn't repeat a refusal that was left unnarrowed" {
   expect texts(questions) == ["a=0", "b=0"] and report.confirmed == day.candidates
 }
 
-test "a refusal that was passed over is narrowed once its group is eliminated" {
+test "a refusal that was set aside is narrowed once its group is eliminated" {
   var day = a_before_b()
   c = day.add_variable("c", [0, 1])
   answers: List<Answered> = [refused("a=2, b=0, c=1"), refused("a=1, b=0")]
@@ -276,7 +276,7 @@ fn expect_nothing_more_to_ask(
   expect questions.is_empty() and report == first
 }
 
-test "starting again from a finished day asks nothing" {
+test "resuming a finished day asks nothing" {
   day = the_day()
   expect_nothing_more_to_ask(
     day,
@@ -285,7 +285,7 @@ test "starting again from a finished day asks nothing" {
   )
 }
 
-test "starting again from twenty talks in one room asks nothing" {
+test "resuming twenty talks in one room asks nothing" {
   names = "a b c d e f g h i j k l m n o p q r s t"
   day = talks_in_dictionary_order(names, 0, 19, three_relations)
   first = interview(day, one_room(day), given: Knowledge {}).report
@@ -293,7 +293,7 @@ test "starting again from twenty talks in one room asks nothing" {
   expect_nothing_more_to_ask(day, one_room(day), first)
 }
 
-test "starting again asks nothing, though one rule's double checks relied on another's confirmation" {
+test "resuming asks nothing, though one rule's double checks relied on another's confirmation" {
   var day = talks("a b", 0, 4, [:within(1)])
   day.add(:pair(day.variables[0], :not_after, day.variables[1]))
 

@@ -28,7 +28,7 @@ test "a missing rule isn't asked about at every minute that it forbids" {
   expect Set.of(texts(report.undecided)).has_all(Set.of(["a before b", "a different from b"]))
 }
 
-test "the rest of the pool is worked out after a talk has had its share of gaps" {
+test "the rest of the pool is worked out after a talk is closed" {
   day = talks("a b c d", 540, 1019, three_relations)
   [a, _, c, d] = day.variables else panic("there are four")
   report = interview(day, [:single(a, :exactly(720)), :pair(c, :before, d)]).report
@@ -60,7 +60,7 @@ test "the caller may allow fewer gaps" {
   expect Set.of(texts(report.undecided)).has_all(Set.of(["a before b", "a different from b"]))
 }
 
-test "by default, a talk's share is five gaps" {
+test "by default, five gaps close a talk" {
   day = talks("a b", 0, 99, [:different])
   expect interview(day, [:single(day.variables[0], :at_least(100))]).report.gaps.size == 5
 }
@@ -261,16 +261,16 @@ test "whatever parts of a wide candidate are refused, the limit on gaps stops it
   pool.add(:custom(Custom { name: "wide", variables, holds }))
   (options, resume_chance) = (Options { gap_limit: rng.between(1, 8) }, each(0.0, 1.0))
 
-  var session = Learner.new(pool, options)
-  while session.question is some(question) {
-    session.answer(if holds(hours_in(question)) { :accept } else { :refuse })
+  var learner = Learner.new(pool, options)
+  while learner.question is some(question) {
+    learner.answer(if holds(hours_in(question)) { :accept } else { :refuse })
     if rng.chance(resume_chance) {
-      session = Learner.new_from(pool, Knowledge { answers: session.report().history }, options)
+      learner = Learner.new_from(pool, Knowledge { answers: learner.report().history }, options)
     }
   }
 
-  // Each variable has a share of gaps of its own, and the rest have one between them.
-  report = session.report()
+  // The limit applies to each variable alone, and to all the wider gaps together.
+  report = learner.report()
   expect report.gaps.count(gap => gap.entries().size > 1) <= options.gap_limit + 1
   expect report.eliminated.is_empty()
   expect report.undecided.is_empty() or report.gaps.size >= options.gap_limit

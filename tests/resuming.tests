@@ -1,4 +1,4 @@
-// Checks interviews that start again from their own history before they've ended.
+// Checks interviews that are resumed before they've ended.
 import acquire { Answered, Constraint, Knowledge, Learner, Options, Pool, Report }
 import ./days {
   accepted, judge, one_room, parse, refused, talks, talks_in_dictionary_order, texts,
@@ -7,10 +7,10 @@ import ./days {
 
 // Returns the report before each answer, and the last one.
 fn reports_along_the_way(pool: Pool, rules: [Constraint]) -> List<Report> {
-  var session = Learner.new(pool), reports: List<Report> = [session.report()]
-  while session.question is some(question) {
-    session.answer(judge(rules, question))
-    reports.push(session.report())
+  var learner = Learner.new(pool), reports: List<Report> = [learner.report()]
+  while learner.question is some(question) {
+    learner.answer(judge(rules, question))
+    reports.push(learner.report())
   }
 
   reports
@@ -80,16 +80,16 @@ test "resuming after each answer, or each second one, doesn't lead the expert th
   set_time_limit(120s)
   (names, stride, most) = each(("a b", 1, 35), ("a b c d", 1, 140), ("a b c d", 2, 140))
   day = talks_in_dictionary_order(names, 0, 1439, three_relations)
-  var session = Learner.new(day)
-  while session.question is some(question) {
-    session.answer(judge(one_room(day), question))
-    report = session.report()
+  var learner = Learner.new(day)
+  while learner.question is some(question) {
+    learner.answer(judge(one_room(day), question))
+    report = learner.report()
     expect report.history.size <= most
-    if report.history.size % stride == 0 { session = resume(day, report) }
+    if report.history.size % stride == 0 { learner = resume(day, report) }
   }
 
-  expect session.report().confirmed == one_room(day)
-  expect session.report().eliminated.size == 3 * one_room(day).size
+  expect learner.report().confirmed == one_room(day)
+  expect learner.report().eliminated.size == 3 * one_room(day).size
 }
 
 test "the last earlier refusal is narrowed though it's expected, unless it breaks a known rule" {
@@ -112,7 +112,7 @@ test "the last refusal may break a confirmed rule and still be narrowed, but no 
   (last, is_narrowed) = each(("a=1, b=1", true), ("a=1, b=1, c=1", false))
   answers = ["a=0", "b=0"].map(accepted) + ["a=0, b=0", last].map(refused)
 
-  session = Learner.new_from(day, Knowledge { answers }, Options { refusals_to_confirm: 1 })
-  expect session.report().confirmed == day.candidates
-  expect session.question.map(question => "{question}") == if is_narrowed { "a=1" } else { none }
+  learner = Learner.new_from(day, Knowledge { answers }, Options { refusals_to_confirm: 1 })
+  expect learner.report().confirmed == day.candidates
+  expect learner.question.map(question => "{question}") == if is_narrowed { "a=1" } else { none }
 }

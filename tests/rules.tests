@@ -21,7 +21,7 @@ test "rules that are all in the pool are learned exactly" (
   check_exact(world, run(world, options_of(more_refusals, gaps), values => world.refuses(values)))
 }
 
-test "rules that are missing from the pool don't derail a session" (
+test "rules that are missing from the pool don't derail an interview" (
   seed: Int,
   missing: Few,
   more_refusals: Few,
@@ -90,7 +90,7 @@ test "learn asks a Learner's questions and no others, and returns its report" (
   expect asked == stepped and learned == report
 }
 
-test "an expert who answers at random doesn't derail a session" (
+test "an expert who answers at random doesn't derail an interview" (
   seed: Int,
   more_refusals: Few,
   gaps: Few,
@@ -133,7 +133,7 @@ test "among many variables, a whole missing rule never misleads if double checks
   check_not_misled(world, report)
 }
 
-test "rules are learned exactly from any true start, and then starting again asks nothing" (
+test "rules are learned exactly from any true start, and then resuming asks nothing" (
   seed: Int,
   more_refusals: Few,
 ) {
@@ -153,7 +153,7 @@ test "rules are learned exactly from any true start, and then starting again ask
   expect again.confirmed == first.confirmed and again.indistinguishable == first.indistinguishable
 }
 
-test "a true start doesn't derail a session whose pool lacks some rules" (
+test "a true start doesn't derail an interview whose pool lacks some rules" (
   seed: Int,
   missing: Few,
   gaps: Few,
@@ -165,7 +165,7 @@ test "a true start doesn't derail a session whose pool lacks some rules" (
   if checks_every_way(options) { check_not_misled(world, report) }
 }
 
-test "some of an expert's random answers can begin a session with more of them" (
+test "some of an expert's random answers can begin an interview with more of them" (
   seed: Int,
   more_refusals: Few,
   gaps: Few,
@@ -182,7 +182,7 @@ test "some of an expert's random answers can begin a session with more of them" 
   _ = run(world, options, _ => rng.chance(chance), given)
 }
 
-test "rules are learned exactly whatever drafts are offered, and then starting again asks nothing" (
+test "rules are learned exactly whatever drafts are offered, and then resuming asks nothing" (
   seed: Int,
   more_refusals: Few,
 ) {
@@ -200,7 +200,7 @@ test "rules are learned exactly whatever drafts are offered, and then starting a
   expect again.report().indistinguishable == first.indistinguishable
 }
 
-test "drafts don't derail a session whose pool lacks some rules" (
+test "drafts don't derail an interview whose pool lacks some rules" (
   seed: Int,
   missing: Few,
   gaps: Few,
@@ -214,7 +214,7 @@ test "drafts don't derail a session whose pool lacks some rules" (
   if checks_every_way(options) { check_not_misled(world, report) }
 }
 
-test "drafts don't derail a session whose expert answers at random" (
+test "drafts don't derail an interview whose expert answers at random" (
   seed: Int,
   more_refusals: Few,
   gaps: Few,
@@ -237,18 +237,18 @@ test "if every rule is in the pool, resuming at any point keeps every confirmed 
   world = each(random_world(seed, 0), gappy_world(seed, 0), hazy_world(seed))
   given = each(Knowledge {}, true_knowledge(world, edit rng))
   options = Options { refusals_to_confirm: [1, 3, 5, Int.max_value()][more_refusals] }
-  var session = Learner.new_from(world.pool, given, options)
-  while session.question is some(question) {
-    session.answer(world.judge(question))
+  var learner = Learner.new_from(world.pool, given, options)
+  while learner.question is some(question) {
+    learner.answer(world.judge(question))
 
-    report = session.report()
+    report = learner.report()
     resumed = Learner.new_from(world.pool, Knowledge { ..given, answers: report.history }, options)
     kept = resumed.report().confirmed
     expect report.confirmed.all(rule => kept.has(rule))
 
-    if rng.chance(0.1) { session = resumed }
+    if rng.chance(0.1) { learner = resumed }
     if rng.chance(0.1) {
-      session.offer(answered(world, random_draft(world, 0.7, edit rng), false).values) catch _ {}
+      learner.offer(answered(world, random_draft(world, 0.7, edit rng), false).values) catch _ {}
     }
   }
 }

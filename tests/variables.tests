@@ -17,9 +17,9 @@ fn never_holds(_values: [Int]) -> Bool { false }
 
 test "an example has a value for just the variables that it lists" (seed: Int) {
   var rng = random.new(seed)
-  var session = Learner.new(random_pool(edit rng))
+  var learner = Learner.new(random_pool(edit rng))
   variables = random_pool(edit rng).variables
-  while session.question is some(question) {
+  while learner.question is some(question) {
     listed = question.entries()
     for first in variables {
       value = listed.first_where(entry => entry.0 == first).map(entry => entry.1)
@@ -35,6 +35,6 @@ test "an example has a value for just the variables that it lists" (seed: Int) {
       }
     }
 
-    session.answer(if rng.chance(0.5) { :accept } else { :refuse })
+    learner.answer(if rng.chance(0.5) { :accept } else { :refuse })
   }
 }
