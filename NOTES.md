@@ -37,9 +37,9 @@ was given is true.
     new values for them together, except to finish narrowing. A candidate is stopped once that many
     gaps each show two or more of its variables, but not all and no others, unless they all show the
     same ones.
-12. A candidate is left undecided if a limit stops it or keeps it from being settled, and for no
-    other reason. Reaching a limit never gets a candidate confirmed, eliminated or called
-    indistinguishable that the answers don't justify.
+12. Reaching a limit never gets a candidate confirmed, eliminated or called indistinguishable that
+    the answers don't justify, so one that's stopped is left undecided. If neither limit is reached,
+    nothing is undecided when the questions end.
 13. If all my rules are in the pool and neither interview reaches a limit, resuming never unconfirms
     a rule. Resuming a finished interview then asks nothing, and sorts the candidates the same way.
 14. Drafts are put to me in the order offered, with just the values given, as soon as no refusal is
@@ -92,3 +92,5 @@ was given is true.
   the first in README.md's table.
 - Nothing is confirmed while a draft is waiting or being asked, so it can still eliminate a
   candidate that has had its double checks.
+- A draft reopens an interview that had ended, so its indistinguishable candidates are listed as
+  undecided until it ends again.

@@ -1,8 +1,11 @@
 # acquire
 
-An expert can tell a good schedule from a bad one, but can't write down the rules. This Stet package works them out by asking. You declare variables and a pool of candidate constraints. It builds examples that obey what it has learned and break some undecided candidates, asks whether each is acceptable, and narrows each refusal to its cause with smaller examples.
+An expert can tell a good schedule from a bad one, but can't write down the rules. This Stet package works them out in an *interview*, which shows the expert examples and asks whether each is acceptable.
 
-Add it to a project with `stet add PATH/TO/THIS/FOLDER local/acquire`.
+You give it a *pool*. That has the variables, such as the hour of each talk, and the *candidates*, which are constraints that might be the expert's rules. You get back a report on which of them are.
+
+## A first interview
+Add the package to your project with `stet add PATH/TO/THIS/FOLDER local/acquire`. Then put this in src/main.stet, and run `stet run src/main.stet`.
 
 ```stet
 import local/acquire { Answer, Example, Pool, Variable }
@@ -23,15 +26,39 @@ fn main() {
   pool.add(:single(lunch, :at_least(12)))
 
   report = acquire.learn(pool, example => expert(example, keynote, panel))
-  Console.print("{report.confirmed}")          // [keynote before panel]
-  Console.print("{report.indistinguishable}")  // [keynote different from panel]
-  Console.print("{report.eliminated.size} eliminated, {report.gaps.size} gaps")  // 11 eliminated, 0 gaps
+  Console.print("confirmed: {report.confirmed}")
+  Console.print("indistinguishable: {report.indistinguishable}")
+  Console.print("eliminated: {report.eliminated.size}")
 }
+```
+```text
+confirmed: [keynote before panel]
+indistinguishable: [keynote different from panel]
+eliminated: 11
 ```
 
 **An example may leave variables out.** The expert should refuse it only if the values that it shows already break a rule.
 
-To play the expert yourself, run `stet build demo/main.stet -o tmp/demo && tmp/demo`. Type `u` to take back your last answer.
+To play the expert yourself, run `stet build demo/main.stet -o tmp/demo && tmp/demo` in this folder.
+
+### What the answers lead to
+When the expert accepts an example, every candidate that it breaks is *eliminated*.
+
+When the expert refuses one, the interview *narrows* it by asking about smaller parts. That ends with a *cause*: values that are refused together, and accepted without any one of them. The remaining candidates that a refusal breaks are said to *explain* it. If there are none, the refusal is a *gap*, which shows that the pool lacks a rule.
+
+A candidate that's the only explanation of a cause could still be taking the blame for a missing rule. So the interview *double-checks* it, by asking about other ways to break it. It's *confirmed* once five causes break it, or no way is left that would say anything about it.
+
+### The report
+| Field | What it lists |
+|-|-|
+| `confirmed` | The candidates that were found to be rules, and any rules that you gave as known. |
+| `eliminated` | The candidates that an accepted example breaks. |
+| `indistinguishable` | The candidates that no question can settle. Above, "different" can't be broken without breaking "before". |
+| `undecided` | The candidates that a [limit](#the-two-limits) kept from being settled or double-checked. Until the questions end, it has all that aren't settled yet. |
+| `gaps` | The refusals that no remaining candidate explains. |
+| `alternatives` | Groups of unconfirmed candidates. At least one in each group is a rule, but the answers don't say which. |
+| `model` | What to give a solver: the confirmed constraints, and one from each group. If anything is undecided, it may lack a rule or have a guess. |
+| `history` | Every answer in order, as names and values. Save it to [resume](#resuming) later. |
 
 ## Candidates
 Values are Ints. A candidate that the pool already has is ignored.
@@ -40,27 +67,14 @@ Values are Ints. A candidate that the pool already has is ignored.
 |-|-|
 | `:pair(a, relation, b)` | `:equal`, `:different`, `:before`, `:not_after`, `:adjacent`, `:not_adjacent`, `:apart(n)` (at least n apart) and `:within(n)` (at most n apart). `add_pairs` adds these for every two variables, in both directions. |
 | `:single(a, limit)` | `:exactly(n)`, `:other_than(n)`, `:at_least(n)` and `:at_most(n)` |
-| `:custom(Custom { name, variables, holds })` | Any number of variables. `holds` is a named `fn([Int]) -> Bool`, which gets their values in order. |
+| `:custom(Custom { name, variables, holds })` | Your own, on any number of variables. `holds` is a named `fn([Int]) -> Bool`, which gets their values in order. |
 
-**A custom candidate is only broken once all of its variables are shown.** Take "at most three talks in an hour", on twelve talks. An expert who refuses on seeing just four in one hour gives a refusal that it can't explain. That's a gap, and [the limit on gaps](#the-two-limits) soon leaves the candidate undecided. So tell such an expert to apply that rule only when every one of its variables is shown, and to ignore it until then.
-
-## The report
-| Field | What it lists |
-|-|-|
-| `confirmed` | Known rules, and candidates that are the only explanation of some refusal. |
-| `eliminated` | Candidates that an accepted example breaks. |
-| `indistinguishable` | Candidates that no question can settle. Above, "different" can't be broken without breaking "before". |
-| `undecided` | Candidates that a [limit](#the-two-limits) kept from being settled, or from getting their double checks. Before the questions end, it's all that isn't settled yet. |
-| `gaps` | Refused examples that no remaining candidate explains, so the pool lacks a rule. |
-| `alternatives` | Groups of unconfirmed candidates, of which at least one is a rule. If the pool also had `:not_after`, the expert above might mean "before", or both "different" and "not after". |
-| `model` | What to give a solver: the confirmed constraints, and one from each group. If anything is undecided, it may lack a rule or have a guess. |
-| `history` | Every answer, as names and values: the earlier ones as they were given, then the interview's own in order. |
+**A custom candidate is only broken once all of its variables are shown.** Take "at most three talks in an hour", on twelve talks. If the expert refuses on seeing just four talks in one hour, that's a gap, and the candidate is soon left undecided. So tell the expert to ignore such a rule until every one of its variables is shown.
 
 ## One question at a time
-`learn` runs a whole session. If answers arrive as events, or the expert may leave early, use `Learner.new(pool)`. Show its `question` until that's none, call `answer(:accept)` or `answer(:refuse)` for each, and call `report()` at any time, as the demo does. The same pool, options, answers and offers always lead to the same questions. Another version of this package may ask different ones, so to resume a session, save its `history`.
+`learn` runs a whole interview. If the answers arrive as events, or the expert may leave early, use a `Learner`. Show its `question` and call `answer`, until the question is none. Answering after that panics. You can call `report` at any time.
 
-## Offering a draft
-`Learner.offer` puts your own example to the expert, at any point, even after the questions have ended. A draft is names and values, and may leave variables out.
+A `Learner` can also ask about a *draft*, which is an example of your own. You can `offer` one at any point, even after the questions have ended.
 
 ```stet
 import local/acquire { Example, Learner, Pool }
@@ -80,33 +94,38 @@ fn main() {
     learner.answer(if is_refused(question) { :refuse } else { :accept })
   }
 
-  Console.print("{learner.report().gaps}")  // [panel=10]
-  learner.offer([("keynote", 11), ("panel", 10)]) catch why {
-    Console.print("{why}")  // the draft has panel=10, which the expert has already refused
-  }
+  Console.print("gaps: {learner.report().gaps}")
+  learner.offer([("keynote", 11), ("panel", 10)]) catch why { Console.print("{why}") }
 }
 ```
+```text
+gaps: [panel=10]
+the draft has panel=10, which the expert has already refused
+```
 
-The draft becomes the `question`, with just the values given. A question that it displaces counts as never asked, and may come up later. While refusals are being narrowed, earlier ones included, the draft waits, and comes straight after. Several drafts come in the order offered. The answer to one counts as any other does, and goes in the `history`. An unanswered draft isn't there, so offer it again if you [resume](#resuming). It may then be turned down, since resuming confirms rules that were only waiting for the draft's answer.
+The same pool, options, answers and offers always lead to the same questions, though another version of this package may ask different ones.
 
-**A draft that can't be used is turned down.** `offer` then changes nothing, and fails with a `DraftError`, which prints as a sentence. The last four keep the promises that are made of every question.
+## When the pool lacks a rule
+No question is asked just to look for a missing rule. One is only noticed if some question happens to break it, so a report with no gaps doesn't show that the pool is complete. To try a schedule that you care about, offer it as a draft.
 
-| Failure | What's wrong |
-|-|-|
-| `:empty` | The draft shows no variable. |
-| `:unknown_name(name)` | It shows a name that the pool doesn't have. |
-| `:repeated_name(name)` | It shows a name twice. |
-| `:undeclared_value(name, value)` | It shows a value that the variable wasn't declared with. |
-| `:broken_rule(rule)` | It breaks a known rule, or another confirmed constraint. |
-| `:already_refused(part)` | It contains an example that the expert refused, or equals it. |
-| `:already_accepted` | An example that the expert accepted contains it, or equals it. |
-| `:enough_gaps(variables)` | It gives new values to variables that have had [their share of gaps](#the-two-limits). |
+A missing rule can also be mistaken for a candidate on the same variables, as when "at least 3 apart" is taken for "before". Then `confirmed`, `indistinguishable`, `alternatives` and `model` may all be wrong. Double checks make that less likely, but five refusals may all happen to break the wrong candidate.
 
-**A draft is exempt from neither confirmed rules nor the limit on gaps.** To get one past them, start again from the `history`:
-- If it breaks a rule that was confirmed by mistake, leave out the answers behind that rule, which are the refusals that break it. If it was given as a known rule, leave it out of those.
-- If it fails with `:enough_gaps`, add the missing rule to the pool, or raise `gap_limit`.
+To ask for another number than five, pass `Options { refusals_to_confirm: n }` as the last argument of the call that starts the interview. Use 1 if you trust the pool. `Int.max_value()` rules the mistake out, at the price of a question for each way to break a rule.
 
-The answers that are given while a draft waits may make it unusable too. It's then passed over when its turn comes, and `dropped_drafts()` lists it from then on, as a `DroppedDraft { draft, why }`.
+## The two limits
+Two more fields of `Options` keep an interview from running too long. Each can be any number from 1 up.
+
+**`gap_limit`, which is 5 by default,** spares the expert from going through every value that a missing rule forbids. It counts narrowed gaps, in two ways:
+- Once that many show exactly the same variables, those are *closed*. Except to finish narrowing, a question then only shows all of them with values that one accepted example showed together.
+- Once that many each show two or more of a candidate's variables, but not all of them and no others, the candidate is *stopped*, unless they all show the same ones. No more questions are asked to settle it, but a draft may still show its variables. This can only happen to a custom candidate on three or more variables.
+
+**`search_limit`, which is 2,500,000 by default,** bounds the search for a way to break a candidate. One with at most that many combinations of values, such as two variables with 1,440 values each, is always searched in full. Any other search gives up once it has read ten times that many values. That takes a few tenths of a second, unless a custom `holds` is slow, and the clock plays no part. Even an easy rule can be left undecided with no question asked, as a limit on the total of 16 variables with 1,440 values is.
+
+A candidate that either limit keeps from being settled or double-checked is `undecided`. An accepted example can still eliminate it, and the rest of the pool is still worked out. **It may or may not be a rule,** even if it's in the `model`. To settle it:
+- If it's a custom candidate, and the gaps are parts of examples that would break it, tell the expert to wait for all of its variables. Then [start again](#starting-from-whats-known) without the refusals that didn't wait.
+- If there are other gaps on its variables, add the missing rule to the pool and start again. Raising `gap_limit` may settle it too, but can cost a question for each value that the rule forbids.
+- Otherwise it, or a candidate on some of its variables, was too large to search. Raise `search_limit`, give those variables fewer values, or split it into candidates on fewer variables.
+- Or show the expert the candidate itself, and ask whether it's a rule.
 
 ## Starting from what's known
 `learn_from` and `Learner.new_from` take a `Knowledge { rules, answers }` after the pool. Either field may be left out.
@@ -119,14 +138,10 @@ data Saved { answers: List<Answered> }
 
 Saved is Json
 
-// This person wants the keynote in the morning, and the panel in the afternoon.
+// This person wants the keynote in the morning.
 fn expert(example: Example) -> Answer {
-  for (talk, hour) in example.entries() {
-    if talk.name == "keynote" and hour > 11 { return :refuse }
-    if talk.name == "panel" and hour < 12 { return :refuse }
-  }
-
-  :accept
+  is_late = example.entries().any(((talk, hour)) => talk.name == "keynote" and hour > 11)
+  if is_late { :refuse } else { :accept }
 }
 
 fn main() {
@@ -135,34 +150,32 @@ fn main() {
   panel = pool.add_variable("panel", [9, 10, 11, 12, 13, 14])
   pool.add_pairs([keynote, panel], [:different, :before])
   first = acquire.learn(pool, expert)
-  Console.print("{first.gaps.size} gaps")  // 6 gaps
+  Console.print("gaps: {first.gaps}")
+  saved = json.encode(Saved { answers: first.history })  // This text could go in a file.
 
-  // This text has only names, values and answers, and could go in a file.
-  saved = json.encode(Saved { answers: first.history })
-
-  // Later, the pool gains the two rules that it lacked, and lunch, whose rule is known.
+  // Later, the pool gains the rule that it lacked, and lunch, whose rule is known.
   pool.add(:single(keynote, :at_most(11)))
-  pool.add(:single(panel, :at_least(12)))
   lunch = pool.add_variable("lunch", [11, 12, 13])
-  var answers = json.decode<Saved>(saved).answers
-  answers.push(Answered { values: [("lunch", 12), ("panel", 14)], answer: :accept })
-  given = Knowledge { rules: [:single(lunch, :exactly(12))], answers }
+  given = Knowledge {
+    rules: [:single(lunch, :exactly(12))],
+    answers: json.decode<Saved>(saved).answers,
+  }
 
-  second = acquire.learn_from(pool, given, expert)
-  Console.print("{second.confirmed}")  // [keynote at most 11, panel at least 12, lunch exactly 12]
-  Console.print("{second.history.size - given.answers.size} new questions")  // 0 new questions
+  Console.print("confirmed: {acquire.learn_from(pool, given, expert).confirmed}")
 }
 ```
+```text
+gaps: [keynote=13]
+confirmed: [keynote at most 11, lunch exactly 12]
+```
 
-**Known rules** are confirmed from the start, with no refusal or double check, and no question breaks one. One that isn't a candidate joins them, at the end. Repeats count once, as in a pool.
+**Known rules** are confirmed from the start, and no question breaks one. One that isn't a candidate joins them, at the end. A repeated rule counts once.
 
-**Earlier answers** count just as the interview's own do, and a repeated one counts once. Each is an `Answered`, which has an example as names and values, and may leave variables out. Variables are matched by name, so a `history` can begin an interview whose pool has other candidates, more variables, or another order. To withdraw a slip, leave that answer out, as the demo does. If the pool has every rule and neither interview reaches a limit, starting again from a finished one's history, with the same pool, known rules and options, asks nothing and sorts the candidates the same way.
+**Earlier answers** count just as the interview's own do, and a repeated one counts once. They can come from a `history`, or you can write one, as in `Answered { values: [("panel", 14)], answer: :accept }`. Variables are matched by name, so the new pool may have other candidates, more variables or another order. To withdraw a slip, leave that answer out.
 
-An earlier refusal is narrowed to its cause, and only then counts toward double checks and `gap_limit`. No questions are spent on one that contains a smaller refusal, that breaks a confirmed constraint or a whole group of alternatives, or that gives new values to variables that have had their share of gaps. So a second fault in a bad schedule may go unnoticed. If no remaining candidate explains it, it's listed as a gap as it stands, or a part of it is.
+An earlier refusal only counts toward double checks and `gap_limit` once it has been narrowed. It's *set aside*, with no questions, if it contains a smaller refusal, breaks a confirmed constraint or a whole group of alternatives, or gives new values to closed variables. So a second fault in a bad schedule may go unnoticed. The last earlier refusal is narrowed first, since its narrowing may have been cut short. That one is only set aside if it contains a smaller refusal, breaks a known rule, or has a smaller part that breaks a confirmed constraint.
 
-The last earlier refusal is the exception, since a [resume](#resuming) may have cut its narrowing short. It's narrowed first, whoever brought it, unless it contains a smaller refusal, breaks a known rule, or has a smaller part that breaks a confirmed constraint.
-
-**The interview doesn't begin** if what was given is at fault. It fails with a `KnowledgeError`, which prints as a sentence. An answer's `place` counts from 1.
+If what you give is at fault, the call fails with a `KnowledgeError`, which prints as a sentence. An answer's `place` counts from 1.
 
 | Failure | What's wrong |
 |-|-|
@@ -174,36 +187,33 @@ The last earlier refusal is the exception, since a [resume](#resuming) may have 
 | `:broken_rule(place, rule)` | It accepts an example that breaks a known rule. |
 | `:contradiction(refusal, acceptance)` | The answer at the first place refuses an example, and the one at the second accepts one that contains it. |
 
-## Resuming
-To resume is to start again from a report's `history`, with the same pool, known rules and options. A server can do that after each answer. Narrowing that a resume cuts short is finished, and counts as it would have, unless that would show the expert something that breaks a confirmed rule. The questions may differ, and there may be more: resumed after each answer, four talks in one room take 74 in place of 70, and twenty take 2,683 in place of 1,590. Each resume also repeats the [full searches](#cost) made so far, so keep the `Learner` if those are slow.
+### Resuming
+To *resume* is to start again from a report's `history`, with the same pool, known rules and options. A server can do that after each answer. Narrowing that was cut short is finished and counts as it would have, unless that would show the expert something that breaks a confirmed constraint. There may be more questions: twenty talks in one room take 2,683 in place of 1,590, if they're resumed after each answer. Each resume also repeats the full searches made so far, so keep the `Learner` if those are slow.
 
-If the pool has every rule and neither interview reaches a limit, resuming at any point keeps every confirmed rule.
+If the pool has every rule and neither interview reaches a limit, resuming keeps every confirmed rule, and resuming a finished interview asks nothing. Otherwise no answer is lost, but a rule that was confirmed with fewer than `refusals_to_confirm` refusals can become undecided again, so that a question or a draft may break it. To keep such a rule, give it as a known rule.
 
-Otherwise no answer is lost, but a confirmation can be. That only happens to a rule with fewer than `refusals_to_confirm` refusals, which was confirmed because no way to break it was left. Some ways may have been skipped as bound to be refused for another reason, which later answers have put in doubt. Or a limit may now keep it from being shown that none is left. The rule is then undecided again, and a question or a draft may break it. To keep such a rule, give it as a known rule.
+## More about drafts
+A draft becomes the question at once, with just the values given. It only waits for narrowing, and for the drafts that were offered before it. Its answer counts as any other does, and a question that it displaces may come up later.
 
-## When the pool lacks a rule
-No question is asked just to look for a missing rule. One is only noticed if some question happens to break it, so a report with no gaps doesn't show that the pool is complete. To try a schedule that you care about, [offer it](#offering-a-draft). A missing rule can also be mistaken for a candidate on the same variables, as when "at least 3 apart" is taken for "before". Then `confirmed`, `indistinguishable`, `alternatives` and `model` may all be wrong. To make that less likely, a candidate isn't confirmed until it has been broken in five refused examples, or in every way that's left. Those *double checks* can still be fooled, since five refusals may all happen to break the wrong candidate. `Options { refusals_to_confirm: n }`, the last argument of each call that starts an interview, changes that. Use 1 if you trust the pool. `Int.max_value()` rules the mistake out, at the price of a question for each way to break a rule.
+A draft that can't be used is *turned down*. Then `offer` changes nothing, and fails with a `DraftError`, which prints as a sentence.
 
-## The two limits
-Both are fields of `Options`, and can be any number from 1 up.
+| Failure | What's wrong |
+|-|-|
+| `:empty` | The draft shows no variable. |
+| `:unknown_name(name)` | It shows a name that the pool doesn't have. |
+| `:repeated_name(name)` | It shows a name twice. |
+| `:undeclared_value(name, value)` | It shows a value that the variable wasn't declared with. |
+| `:broken_rule(rule)` | It breaks a known rule, or another confirmed constraint. |
+| `:already_refused(part)` | It contains an example that the expert refused, or equals it. |
+| `:already_accepted` | An example that the expert accepted contains it, or equals it. |
+| `:enough_gaps(variables)` | It gives new values to closed variables. |
 
-| Option | Default | What it limits |
-|-|-:|-|
-| `gap_limit` | 5 | A gap doesn't end the session. But once this many narrowed ones show exactly the same variables, a question only shows all of those with values that one accepted example showed together. A refusal that's being narrowed is still narrowed to its cause. It also stops a wide candidate, as below. |
-| `search_limit` | 2,500,000 | A candidate with at most this many combinations of values is always searched in full, as one on two variables with 1,440 values each is. Any other search gives up once it has read ten times this many values. That takes a few tenths of a second, unless a custom `holds` is slow. The clock plays no part. |
+To get a draft past a mistaken rule, start again without the refusals that break that rule, or without the rule if you gave it as known. To get one past `:enough_gaps`, add the missing rule to the pool or raise `gap_limit`, and start again.
 
-**The limit on gaps also stops a candidate whose parts keep being refused.** Count the narrowed gaps that show two or more of its variables, but not all of them, and no others. Once there are `gap_limit` of those, and they don't all show the same variables, no more questions are asked to settle it. That counts as reaching the limit. It can only happen to a custom candidate on three or more variables, and it turns down no draft.
-
-A candidate that either limit keeps from being settled, or from getting its double checks, is listed as `undecided`. An accepted example that breaks it still eliminates it. The rest of the pool is still worked out, so a report may have both undecided and indistinguishable candidates.
-
-**An undecided candidate may or may not be a rule,** even if it's in the `model`. To settle it:
-- If it's a custom candidate, and the gaps are parts of examples that would break it, tell the expert to [wait for all of its variables](#candidates). Then start again, and leave out the refusals that didn't wait.
-- If there are other gaps on its variables, add the missing rule to the pool and ask again. Raising `gap_limit` may settle it too, but can cost a question for each value that the rule forbids.
-- Otherwise it, or a candidate on some of its variables, was too large to search. Raise `search_limit`, give those variables fewer values, or split it into candidates on fewer variables.
-- Or show the expert the candidate itself, and ask whether it's a rule.
+A waiting draft is judged again when its turn comes. If it's turned down then, `dropped_drafts()` lists it with the reason. An unanswered draft isn't in the `history`, so offer it again if you resume. It may then be turned down, since resuming confirms the rules that were only waiting for its answer.
 
 ## Cost
-These are from test/large.stet. The time is for the whole session.
+These are whole interviews, from test/large.stet.
 
 | Problem | Variables | Values each | Candidates | Rules | Questions | Time |
 |-|-:|-:|-:|-:|-:|-:|
@@ -212,66 +222,44 @@ These are from test/large.stet. The time is for the whole session.
 | A conference | 100 | 40 | 19,800 | 100 | 1,743 | 0.4 s |
 | Sudoku | 81 | 9 | 19,440 | 810 | 8,903 | 1.6 s |
 
-In test/resumed.stet, forty talks in one room take 6,457 questions, and starting again from that history takes 0.3 s. Bad schedules alone don't shorten an interview, since narrowing one takes questions: with 2,000 of them, the same problem takes about 7,100.
-
-In test/missing.stet, twenty talks take about as long when the pool lacks their rule as when it has it: 0.6 s with 288 values each, and 12 s by the minute. It can take a few times longer if the missing rule is mistaken for others, and leaves more candidates to search in full.
-
-In test/drafts.stet, an interview with 2,000 drafts of forty talks takes 0.2 s. Each draft is compared with the answers so far, so 100,000 take half a minute and 1.4 GB.
-
-Thresholds are searched roughly by halving, in whatever order they were added. With "at least m" for every minute of the day, a talk takes about 15 questions, and with "at most m" too, about 30. A narrow window takes more, since some value in it has to be found first.
-
-Showing that no question can settle a candidate means trying every combination of its own variables' values, unless it's the only explanation of a refusal. That takes a few seconds for each hundred million, which is why `search_limit` cuts it short. Narrowing has no limit, so a rule on many variables takes many questions: about 100 for a total of twelve, and 500 for one of forty.
+- Narrowing has no limit, so a rule on many variables takes many questions: about 100 for a total of twelve, and 500 for one of forty. Giving bad schedules as earlier answers doesn't shorten an interview, since they have to be narrowed too.
+- Showing that a candidate is indistinguishable takes a full search of its variables' values, at a few seconds for each hundred million combinations.
+- With "at least m" for every minute of the day, in any order, a talk takes about 15 questions, and with "at most m" too, about 30. A narrow window takes more, since some value in it has to be found first.
+- A missing rule usually adds little time. It can take a few times longer if it's mistaken for other rules, which leaves more candidates to search in full.
+- Each draft is compared with the answers so far. With forty talks, 2,000 drafts take 0.2 s, but 100,000 take half a minute and 1.4 GB.
 
 ## What's proved
-**Constraints.** `is_broken_by` matches a separate definition of each kind, for any Ints. An example only breaks a constraint if it shows all of its variables, and no other variable matters. Another pool's variable is never given a value, unless it has the same name and position in both pools. The claims all use that definition, `Constraint.forbids`.
+These hold for a `Learner`, whatever the answers, known rules and drafts are.
+- Each candidate is in exactly one of the report's first four lists. It's eliminated exactly when an accepted example breaks it, and no answer changes one that's eliminated or confirmed.
+- No question is empty, breaks a confirmed constraint or contains a refused example. None gives new values to closed variables, except to finish narrowing. A draft is checked for all this before it's asked.
+- Known rules are confirmed from the start. Any other confirmed candidate is the only explanation of a cause, and has had its double checks.
+- An indistinguishable candidate has had its double checks too, even if a limit was reached. Whatever breaks it breaks a known rule, contains a cause, or breaks every explanation of one.
+- A refused question is narrowed until it, or a part of it, is a cause. By the end, each earlier refusal has been narrowed or set aside.
+- A refusal is kept unless a part of it is refused in its place. The gaps are exactly the kept refusals that no remaining candidate explains.
+- When the questions end, nothing is undecided unless some variables are closed, a candidate is stopped, or one has more combinations than `search_limit`.
+- The `model` has the confirmed constraints, a member of each group, and nothing from outside those. No accepted example breaks it.
+- The `history` begins with the earlier answers, and each answer adds one entry.
+- `offer` fails exactly when a fault in its table applies, and then changes nothing. Drafts keep their order, and each waits until it's answered or listed as dropped.
+- `is_broken_by` matches a separate definition of each kind of constraint. A pool gives a variable just its declared values, and only ignores a candidate that repeats another.
 
-**A `Pool`.** A variable gets just the values that it was declared with. `add` only leaves a candidate out if the pool has an equal one, or one that forbids the same examples.
+For `learn` and `learn_from` themselves, it's proved that the report lists each candidate once, and that `eliminated`, `gaps` and `undecided` follow from what `ask` answered in the same way. `learn_from` also confirms each known rule, and never shows `ask` an example that breaks one or contains an earlier refusal.
 
-**A `Learner`, whatever the answers are.** A *cause* is a refused example that has been narrowed. Earlier answers count as answers.
-- If `new_from` succeeds, each known rule is confirmed, or else the candidate that it repeats is, and only known rules join the candidates. It has every earlier acceptance, every earlier refusal or a refused part of it, and no other answer, with each value given to the variable of that name.
-- The `history` begins as the earlier answers, and each answer adds one entry at its end.
-- Apart from the last, narrowing by questions never begins on an earlier refusal of [the three kinds above](#starting-from-whats-known). The last isn't left waiting, unless it contains a smaller refusal, breaks a known rule, or has a smaller part that breaks a confirmed constraint. When the questions end, every refusal that isn't of the three kinds has been narrowed.
-- No question breaks a known rule or another confirmed constraint, is empty, or contains a refused example. A draft is checked for this before it's asked. The interview's own questions need no such check.
-- Once `gap_limit` narrowed gaps show exactly the same variables, a question only shows all of those with values that one accepted example had, unless it's a part of the refusal that's being narrowed.
-- A candidate is reported as eliminated exactly when an accepted example breaks it, and no answer changes one that's eliminated or confirmed.
-- A confirmed candidate that isn't a known rule is the only remaining one that some cause breaks. Either `refusals_to_confirm` different causes break it, or, when it was confirmed, each way to break it contained a cause or an earlier refusal, broke another confirmed constraint, or broke every explanation of a cause with fewer variables.
-- A cause with several values has been accepted without each one of them.
-- No refusal is dropped, unless a part of it is refused in its place. The gaps are exactly the kept refusals that no remaining candidate explains.
-- Each candidate is in exactly one of the report's first four lists. `indistinguishable` is empty until the questions end.
-- When they end, `undecided` is empty, unless some variables have had their share of gaps, a share is [spread over one candidate's variables](#the-two-limits), or a search gave up. A search only gives up if some candidate has more than `search_limit` combinations of values.
-- An indistinguishable candidate isn't the only explanation of any cause, and whatever breaks it breaks a known rule, contains a cause or breaks every explanation of one. It has had its double checks, just as a confirmed one has. That holds when a limit is reached too, so stopping a candidate never settles it.
-- The `alternatives` are exactly the explanations of the causes that aren't gaps and that no confirmed constraint explains.
-- The `model` has every confirmed constraint and a member of each group, and nothing from outside those. No accepted example breaks it, and every cause that isn't a gap does.
+**More is proved of all three if the pool has all of the expert's rules,** the expert never slips, and any known rules and earlier answers are true. Then only the expert's rules are confirmed, none of them is eliminated, each group of alternatives has one, and there are no gaps. If the questions end with nothing undecided, the `model` judges every example of the declared values as the expert would.
 
-**Drafts.** All of that holds whatever drafts are offered, and a draft counts as a question. So an accepted one eliminates what it breaks.
-- `offer` succeeds exactly when none of the faults in its table applies. If it fails, the `Learner` is just as it was. If it succeeds, nothing is confirmed or eliminated, and no answer or narrowing changes. An interview that had ended is open again, so its indistinguishable candidates are listed as undecided until it ends.
-- A draft that's taken joins the end of the line, with each value given to the variable of that name. Whenever no refusal is being narrowed, the first in line is the question. An offer never displaces a draft or a question that's narrowing a refusal.
-- Drafts keep their order, and one only leaves the line when it's answered or listed as dropped. It's only dropped if one of the last four faults applies when its turn comes.
-- A refused question, draft or not, goes on being narrowed until it, or a refused part of it, is a cause.
+The proofs are about calls that return. They don't show that an interview ends or never panics, or say how long it takes, or which candidates a limit leaves undecided. They don't cover your own `ask` and `holds`, and a `holds` that panics ends the interview. To have a claim proved for those, state it on your function that calls the package.
 
-**`learn`, in terms of what `ask` answered** (acquire.stet). It lists each candidate once. It leaves none undecided, unless `gap_limit` of its gaps show exactly the same variables or are spread over one candidate's, or some candidate has more than `search_limit` combinations. It eliminates exactly those that an accepted example breaks. Each gap is a refusal that only eliminated candidates explain, and each such refusal contains a gap. The same holds for `learn_from`, with the earlier answers counted too. It also never shows `ask` an example that breaks a known rule or contains an earlier refusal.
+Some things are checked on every call, and panic if they fail: indexes and sums are in range, a candidate that's being confirmed is the only explanation of a cause, and an earlier refusal that's taken up for narrowing still needs a question.
 
-**If all of an expert's rules are in the pool.** Suppose too that they never slip: they refuse an example exactly when the values that it shows break a rule. Then only their rules are confirmed, none of them is eliminated, each group of alternatives has one, and there are no gaps. That holds for `learn` and `learn_from`, and for a `Learner` whenever they stop (src/proved.stet), if any known rules and earlier answers are true too. If the questions end with nothing undecided, the `model` judges every example as they do, including those that they were never shown.
+## What's only tested
+Most of these are checked against brute force, over whole interviews with random pools and experts (tests/rules.tests).
+- The questions end without a panic, use only declared values, and never ask about part of an accepted example.
+- `learn` asks just what a `Learner` would, and passes on any failure of `ask`.
+- The `history` has the names and values that were asked about.
+- Resuming does what's described above.
+- A faulty pool or `Knowledge` makes the call fail, and each failure gives the right reason.
+- With `refusals_to_confirm: Int.max_value()`, no confirmed or indistinguishable candidate forbids an example that the expert would accept, even if the pool lacks a rule.
+- A candidate is stopped, and a search gives up, just when they should. The limit on gaps only leaves undecided the candidates that it blocks.
+- The numbers of questions and the times stay within bounds. The scripts in test/ and slow/ run large problems, and the examples on this page.
+- The defaults, `add_pairs`, and the printing of examples and constraints are as described.
 
-**Where the proofs stop.** They're about calls that return, so they don't show that a session ends or never panics. A custom `holds` that panics will end it. They say nothing of how many questions or how much time it takes. Once either limit is reached, they don't say which candidates are left undecided, or how many. "Every example" means those that use the declared values. The proofs here don't cover your own `ask` and `holds`. To have a claim proved for those, state it on your function that calls the package.
-
-**Checked at run time:** `answer` is only called when there's a question, and indexes and sums are in range. `Evidence.confirm` also tests, each time, that the candidate is the only explanation of a cause. An earlier refusal that's taken up for narrowing is tested to still need a question. Each of these panics if it fails.
-
-**Only tested,** mostly over whole sessions in random worlds (tests/rules.tests). Small worlds are checked against every example. Wide ones have up to 14 variables, and whole rules that are missing from the pool.
-- The questions end without a panic, use only declared values, and never ask about part of an accepted example, earlier ones included.
-- Which starts are refused, and what the failure says.
-- Which reason is given for turning a draft down, and that a displaced question doesn't steer the next one (tests/drafts.tests). The random sessions are run with random drafts too.
-- The history's own entries have the names and values that were asked about, and starting again from a finished one asks nothing.
-- Resuming keeps the confirmed rules as described, and however often it's done, each of the interview's own refusals is narrowed (tests/resuming.tests too).
-- A wide candidate whose parts are refused is stopped after its share of gaps, and ends undecided (tests/limits.tests).
-- An earlier refusal becomes a cause as soon as other answers have narrowed it, and many bad schedules don't flood the expert (tests/knowledge.tests).
-- `learn` shows `ask` just the questions that a `Learner` would, and passes its answers and failures on unchanged.
-- If the pool has every rule, each candidate only takes a few questions, in pools that mix candidates of one, two and three variables (tests/cost.tests).
-- Candidates that each imply the next, such as thresholds, take a few dozen questions in any order.
-- A rule that has no rival and is easy to break is confirmed quickly. That's tested for "all different" and "an even total" on up to 22 variables, and for two variables with 86,400 values. A limit on a total can be left undecided with no question asked, as one on 16 variables with 1,440 values is.
-- A missing rule's gaps show just that rule's variables, and with `refusals_to_confirm: Int.max_value()`, no confirmed or indistinguishable candidate forbids an example that the expert would accept, even if a limit is reached.
-- The limit on gaps only leaves undecided the candidates that it blocks, and the rest of the pool is still worked out.
-- A new gap only reopens the candidates that have all of its variables (src/learner.tests).
-- A search gives up only after the work described above, and isn't repeated at every question. Sessions with wide candidates take at most two seconds for each (tests/limits.tests and test/wide.stet).
-- `gap_limit` and `refusals_to_confirm` are five by default, and a lone candidate takes no more refusals than `refusals_to_confirm` asks for.
-- What a pool refuses, which repeats it notices, `add_pairs`, reading, listing and printing an example's values, printing a constraint, replaying answers, and the numbers of questions above.
+To run the proofs and the tests, use `stet prove` and `stet test --scripts`.

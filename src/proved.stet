@@ -1,4 +1,4 @@
-// What's proved of a *complete* pool, which has all of the expert's rules. No interview runs this.
+// What's proved of a *complete* pool, which has all of the expert's rules. No caller runs this.
 part proofs/proved
 
 import ./constraint { Constraint, breaks_any, whole_breaks_what_part_does }
