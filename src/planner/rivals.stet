@@ -34,13 +34,13 @@ fn Planner.split_rivals(
 }
 
 // The candidates that a question breaks, and the fewest that its answer could say something new
-// about. An acceptance eliminates them all, but a refusal only differs from a cause by those
-// that just one of the two breaks.
+// about. An acceptance eliminates them all, but a refusal only differs from a cause by those that
+// just one of the two breaks.
 data Rating { broken: List<Size>, worth: Int }
 
-// The best split of a refusal's explanations is worth all that it breaks, but each try costs a
-// search. A quarter of that still settles a fixed fraction of them, so the number of questions
-// grows about as it would with halving. It also leaves most questions in a small pool as they are.
+// An even split of a cause's explanations is worth all that it breaks, but each try costs a search.
+// At a quarter of that, a refusal still clears about a fifth of them, so the number of refusals
+// grows as it would with halving. It also leaves most questions in a small pool as they are.
 fn Rating.is_good_enough(self) -> Bool { @worth >= @broken.size / 4 }
 
 // Stops as soon as the question is known to be worth no more than `to_beat`.
